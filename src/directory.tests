@@ -1,11 +1,11 @@
 import server/scenarios { anonymous, kill, start }
-import ./scene { log_in, with_server }
+import ./scene { signed_in, with_server }
 
 with scenarios
 
 test "the operator adds a carrier once, and it outlasts a crash" {
   with_server(() => {
-    operator = log_in("operator")
+    operator = signed_in("operator")
     north = `{"id":"north","name":"North Tel"}`
     expect anonymous().post("/carriers", north).status() == 401
     expect operator.post("/carriers", `{"id":"North","name":"North Tel"}`).status() == 400

@@ -9,11 +9,10 @@ import server/config
 import server/http
 import server/members
 import server/saved_state
+import ./access { operator_role }
 import ./accounts
 import ./directory
 import ./state { database }
-
-const operator_role = 1
 
 fn add_routes(edit router: http.Router<Text>) {
   accounts.add_routes(edit router)

@@ -12,7 +12,26 @@ pub fn with_server(scene: fn()) {
   )
 }
 
-pub fn log_in(name: Str) -> TestClient {
+pub fn signed_in(name: Str) -> TestClient {
   login = json.object().put("name", name).put("password", "{name} password").finish()
   as_user(name).with_login(anonymous().post("/login", login))
+}
+
+// Opens an account and logs in to it. `party` is JSON.
+pub fn new_account(operator: TestClient, name: Str, party: Str) -> TestClient {
+  body = "\{\"name\":\"{name}\",\"password\":\"{name} password\",\"party\":{party}}"
+  expect operator.post("/accounts", body).status() == 201
+  signed_in(name)
+}
+
+pub fn new_carrier(operator: TestClient, id: Str) -> TestClient {
+  entry = json.object().put("id", id).put("name", "Carrier {id}").finish()
+  expect operator.post("/carriers", entry).status() == 201
+  new_account(operator, id, json.object().put("carrier", id).finish())
+}
+
+pub fn new_company(operator: TestClient, name: Str, org_number: Str) -> TestClient {
+  entry = json.object().put("org_number", org_number).put("name", "{name} AB").finish()
+  expect operator.post("/companies", entry).status() == 201
+  new_account(operator, name, json.object().put("company", org_number).finish())
 }
