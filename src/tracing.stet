@@ -33,18 +33,49 @@ pub data Trace { ending: Ending, hops: Size }
 // Calls to this number never end.
 pub data Loop { number: Number }
 
+// Whether `traces` has a trace for this number that agrees with its route. Hops go down along every
+// forward, so if this is true of all the lines, they have no loop.
+pub fn is_traced(lines: Map<Number, Line>, traces: Map<Number, Trace>, number: Str) -> Bool {
+  line = lines.get(number) else return false
+  trace = traces.get(number) else return false
+  match line.route {
+    :forwards(next) if lines.has(next) => {
+      traces.get(next) is some(rest) and trace.ending == rest.ending and trace.hops > rest.hops
+    }
+    :forwards(next) => trace.ending is :outside(last) and last == next
+    :rings(service) => trace.ending is :service(last) and last == service
+    :nowhere => trace.ending is :nowhere
+  }
+}
+
 // Traces a call to each of a company's numbers. Each number is visited once, however long the
 // chains are.
 pub fn trace_all(lines: Map<Number, Line>) -> Map<Number, Trace> {
+  claim if succeeds { every number, _ in lines { is_traced(lines, result, number) } }
+
   var traces = Map<Number, Trace>()
-  for number, _ in lines { trace_from(lines, number, edit traces) }
+  for number, _ in lines {
+    invariant every done, _ in traces { is_traced(lines, traces, done) }
+    invariant every done, _ in lines { _rest.has(done) or traces.has(done) }
+    trace_from(lines, number, edit traces)
+  }
+
   traces
 }
 
 fn trace_from(lines: Map<Number, Line>, start: Number, edit traces: Map<Number, Trace>) {
+  proved require lines.has(start)
+  proved require every number, _ in traces { is_traced(lines, traces, number) }
+  claim every number, _ in traces { is_traced(lines, traces, number) }
+  claim every number, _ in old traces { traces.has(number) }
+  claim if succeeds { traces.has(start) }
+
   // Follow the call until it ends, or joins one that's already traced.
   var path = List<Number>(), at = copy start
   while not traces.has(at) {
+    invariant lines.has(at) and is_path(lines, start, path, at)
+    invariant every number, _ in traces { is_traced(lines, traces, number) }
+    invariant every number, _ in old traces { traces.has(number) }
     match lines[at].route {
       :forwards(next) if lines.has(next) => {
         if path.size == lines.size { fail Loop { number: start } }
@@ -59,8 +90,52 @@ fn trace_from(lines: Map<Number, Line>, start: Number, edit traces: Map<Number, 
 
   // Every number on the way has the same ending.
   while path.pop() is some(number) {
+    invariant lines.has(at) and traces.has(at) and is_path(lines, start, path, at)
+    invariant every done, _ in traces { is_traced(lines, traces, done) }
+    invariant every done, _ in old traces { traces.has(done) }
     Trace { ending, hops } = traces[at]
-    traces[number] = Trace { ending, hops: hops + 1 }
+    _ = traces.get_or_insert(number, Trace { ending, hops: hops + 1 })
     at = number
+  }
+}
+
+// Whether a call to `start` is forwarded by each number of `path` in turn, and so comes to `end`.
+spec fn is_path(lines: Map<Number, Line>, start: Str, path: [Number], end: Str) -> Bool {
+  if path.size == 0 { return start == end }
+  path[0] == start
+    and forwards_to(lines, path[path.size - 1], end)
+    and every at in 1..path.size { forwards_to(lines, path[at - 1], path[at]) }
+}
+
+spec fn forwards_to(lines: Map<Number, Line>, number: Str, target: Str) -> Bool {
+  lines.get(number) is some(line) and line.route is :forwards(next) and next == target
+}
+
+// Where a call ends up, found by following it one forward at a time. It's none if the call is still
+// being forwarded after `hops` of them.
+pub spec fn ending_within(lines: Map<Number, Line>, number: Number, hops: Int) -> Ending? {
+  line = lines.get(number) else return :outside(number)
+  if hops < 0 { return none }
+  match line.route {
+    :rings(service) => :service(service)
+    :nowhere => :nowhere
+    :forwards(next) => ending_within(lines, next, hops - 1)
+  }
+}
+
+// A call to a traced number does end, and where its trace says.
+pub proof fn call_ends_as_traced(
+  lines: Map<Number, Line>,
+  traces: Map<Number, Trace>,
+  number: Number,
+  hops: Int,
+) {
+  require every each, _ in lines { is_traced(lines, traces, each) }
+  require lines.has(number) and traces.has(number) and hops >= traces[number].hops
+  claim ending_within(lines, number, hops) == traces[number].ending
+  decreases hops
+
+  if lines[number].route is :forwards(next) and lines.has(next) {
+    call_ends_as_traced(lines, traces, next, hops - 1)
   }
 }
