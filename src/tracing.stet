@@ -51,12 +51,15 @@ pub fn is_traced(lines: Map<Number, Line>, traces: Map<Number, Trace>, number: S
 // Traces a call to each of a company's numbers. Each number is visited once, however long the
 // chains are.
 pub fn trace_all(lines: Map<Number, Line>) -> Map<Number, Trace> {
-  claim if succeeds { every number, _ in lines { is_traced(lines, result, number) } }
+  claim if succeeds {
+    every number, _ in lines { is_traced(lines, result, number) }
+  }
 
   var traces = Map<Number, Trace>()
   for number, _ in lines {
     invariant every done, _ in traces { is_traced(lines, traces, done) }
     invariant every done, _ in lines { _rest.has(done) or traces.has(done) }
+
     trace_from(lines, number, edit traces)
   }
 
@@ -76,6 +79,7 @@ fn trace_from(lines: Map<Number, Line>, start: Number, edit traces: Map<Number, 
     invariant lines.has(at) and is_path(lines, start, path, at)
     invariant every number, _ in traces { is_traced(lines, traces, number) }
     invariant every number, _ in old traces { traces.has(number) }
+
     match lines[at].route {
       :forwards(next) if lines.has(next) => {
         if path.size == lines.size { fail Loop { number: start } }
@@ -93,6 +97,7 @@ fn trace_from(lines: Map<Number, Line>, start: Number, edit traces: Map<Number, 
     invariant lines.has(at) and traces.has(at) and is_path(lines, start, path, at)
     invariant every done, _ in traces { is_traced(lines, traces, done) }
     invariant every done, _ in old traces { traces.has(done) }
+
     Trace { ending, hops } = traces[at]
     _ = traces.get_or_insert(number, Trace { ending, hops: hops + 1 })
     at = number

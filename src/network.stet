@@ -1,0 +1,127 @@
+// A company's numbers, and the services that use them. A Network can't be made if it has a loop, or
+// a service that's split between carriers, so no change can save one.
+import graph
+import json { Json }
+import server/store
+import ./party { CarrierId }
+import ./refusal { Refusal }
+import ./tracing { Ending, Line, Number, ServiceName, Trace, is_traced }
+
+// A company's quota. A number counts as one tie for each service that uses it.
+pub const max_numbers = 10_000
+pub const max_ties = 20_000
+
+pub type Kind =
+  | switchboard
+  | forwarding_chain
+  | elevator_phone
+  | alarm
+  | payment_terminal
+  | fax
+  | phone
+
+pub Kind is Json
+
+// A service is connected to one carrier, so it ties its numbers together. `dials` is a number that
+// it has to be able to call, such as an elevator phone's emergency center.
+pub data Service { kind: Kind, carrier: CarrierId, numbers: Set<Number>, dials: Number? = none }
+
+pub type Network {
+  pub readonly lines: Map<Number, Line> = Map(),
+  pub readonly services: Map<ServiceName, Service> = Map(),
+  traces: Map<Number, Trace> = Map(),
+}
+  // Every call ends.
+  claim every number, _ in @lines { is_traced(@lines, @traces, number) }
+
+  // A service's numbers are all with its carrier.
+  // allow(slow-guard): it takes one step for each tie, and `max_ties` limits those.
+  claim every _, service in @services { is_whole(@lines, service) }
+
+pub Network is store.Row, Equal
+
+pub fn is_whole(lines: Map<Number, Line>, service: Service) -> Bool {
+  service.numbers.all(number => lines.get(number) is some(line) and line.carrier == service.carrier)
+}
+
+pub fn Network.empty() -> Network { Network {} }
+
+pub fn Network.new(
+  take lines: Map<Number, Line>,
+  take services: Map<ServiceName, Service>,
+) -> Network {
+  claim if succeeds {
+    identical(result.lines, old lines) and identical(result.services, old services)
+  }
+
+  if lines.size > max_numbers or count_ties(services) > max_ties {
+    fail Refusal { reason: :too_large }
+  }
+
+  check_services(lines, services)
+  check_routes(lines, services)
+  traces = tracing.trace_all(lines) catch e {
+    fail Refusal { reason: :forwarding_loop, number: e.number }
+  }
+
+  Network { lines, services, traces }
+}
+
+fn count_ties(services: Map<ServiceName, Service>) -> Int {
+  services.map((_, service) => service.numbers.size).sum()
+}
+
+fn check_services(lines: Map<Number, Line>, services: Map<ServiceName, Service>) {
+  claim succeeds == every _, service in services { is_whole(lines, service) }
+
+  for name, service in services {
+    if is_whole(lines, service) { continue }
+    for number in service.numbers {
+      if not lines.has(number) { fail Refusal { reason: :unknown_number, number } }
+    }
+
+    fail Refusal { reason: :splits_group, service: name }
+  }
+}
+
+fn check_routes(lines: Map<Number, Line>, services: Map<ServiceName, Service>) {
+  for number, line in lines {
+    :rings(name) = line.route else continue
+    uses_number = services.get(name) is some(service) and service.numbers.has(number)
+    if not uses_number {
+      fail Refusal { reason: :unknown_service, number, service: name }
+    }
+  }
+}
+
+// Where a call to any number ends up, whether or not it's the company's.
+pub fn Network.ending(self, number: Number) -> Ending {
+  // This also says that the call isn't forwarded for ever.
+  claim any hops: Int { tracing.ending_within(@lines, number, hops) == result }
+
+  if not @lines.has(number) {
+    prove tracing.ending_within(@lines, number, 0) == :outside(number)
+    return :outside(number)
+  }
+
+  proof tracing.call_ends_as_traced(@lines, @traces, number, @traces[number].hops)
+  @traces[number].ending
+}
+
+// The sets of numbers that have to move together. Two services that share a number are in one
+// group, and a number that no service uses is a group by itself.
+pub fn Network.groups(self) -> List<List<Number>> {
+  numbers = Set.of(@lines.keys())
+  var tied = graph.UnionFind()
+  for _, service in @services {
+    positions = service.numbers.map(number => numbers.position(number) else panic("it has a line"))
+    for position in positions { _ = tied.union(positions[0], position) }
+  }
+
+  var groups = Map<Size, List<Number>>()
+  for position, label in tied.labels(numbers.size) {
+    groups.get_or_insert(label, []).push(numbers.key_at(position))
+  }
+
+  groups.values()
+}

@@ -1,0 +1,12 @@
+// Why the rules refuse something, in the words that the caller is sent.
+
+pub table Reason  | status: u16 | message: Str {
+  too_large       | 422         | "that would be over the company's quota of numbers or services"
+  unknown_number  | 422         | "that number isn't one of the company's"
+  unknown_service | 422         | "a number can only ring a service that uses it"
+  splits_group    | 409         | "that service's numbers wouldn't all be with one carrier"
+  forwarding_loop | 409         | "calls to that number would be forwarded in a loop"
+}
+
+// The other fields say what it's about, where that helps.
+pub data Refusal { reason: Reason, number: Text? = none, service: Text? = none }
