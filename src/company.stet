@@ -1,4 +1,21 @@
 // A company that has phone numbers.
+import server/store
+import ./network { Network }
 import ./party { Name }
 
-pub data Company { name: Name }
+// `revision` goes up each time that the network changes, and never comes back to an earlier value.
+pub type Company {
+  pub readonly name: Name,
+  pub readonly network: Network = Network.empty(),
+  pub readonly revision: Int = 0,
+}
+
+pub Company is store.Row, Equal
+
+pub fn Company.new(name: Name) -> Company { Company { name } }
+
+pub fn Company.set_network(edit self, take changed: Network) {
+  if changed == @network { return }
+  @network = changed
+  @revision += 1
+}

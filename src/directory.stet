@@ -30,7 +30,7 @@ fn add_company(operator: Staff<Text>, request: Request, new: CompanyEntry) -> Re
       fail error.conflict("that company is already registered", code: "taken")
     }
 
-    state.companies.insert(new.org_number, Company { name: new.name })
+    state.companies.insert(new.org_number, Company(new.name))
     Created(new).respond()
   })
 }

@@ -12,11 +12,13 @@ import server/saved_state
 import ./access { operator_role }
 import ./accounts
 import ./directory
+import ./numbers
 import ./state { database }
 
 fn add_routes(edit router: http.Router<Text>) {
   accounts.add_routes(edit router)
   directory.add_routes(edit router)
+  numbers.add_routes(edit router)
   router.health("/healthz", () => true)
 }
 

@@ -25,6 +25,7 @@ pub Kind is Json
 // A service is connected to one carrier, so it ties its numbers together. `dials` is a number that
 // it has to be able to call, such as an elevator phone's emergency center.
 pub data Service { kind: Kind, carrier: CarrierId, numbers: Set<Number>, dials: Number? = none }
+pub Service is Json
 
 pub type Network {
   pub readonly lines: Map<Number, Line> = Map(),
@@ -92,6 +93,18 @@ fn check_routes(lines: Map<Number, Line>, services: Map<ServiceName, Service>) {
       fail Refusal { reason: :unknown_service, number, service: name }
     }
   }
+}
+
+// Adds numbers that lead nowhere yet.
+pub fn Network.with_numbers(self, numbers: [Number], carrier: CarrierId) -> Network {
+  var lines = copy @lines
+  for number in numbers {
+    if not number.starts_with("+46") { fail Refusal { reason: :not_swedish, number } }
+    if lines.has(number) { fail Refusal { reason: :number_taken, number } }
+    lines[number] = Line { carrier, route: :nowhere }
+  }
+
+  Network(lines, @services)
 }
 
 // Where a call to any number ends up, whether or not it's the company's.

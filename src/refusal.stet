@@ -2,6 +2,9 @@
 
 pub table Reason  | status: u16 | message: Str {
   too_large       | 422         | "that would be over the company's quota of numbers or services"
+  unknown_carrier | 422         | "no such carrier is registered"
+  not_swedish     | 422         | "only a Swedish number can be registered"
+  number_taken    | 409         | "that number is already registered"
   unknown_number  | 422         | "that number isn't one of the company's"
   unknown_service | 422         | "a number can only ring a service that uses it"
   splits_group    | 409         | "that service's numbers wouldn't all be with one carrier"

@@ -1,8 +1,9 @@
 // What the tests of the routes share. They run the real server on a simulated network, disk and
 // clock.
 import json
-import server/scenarios { TestClient, anonymous, as_user }
+import server/scenarios { Reply, TestClient, anonymous, as_user }
 import ./main
+import ./sample { extension, lift_line, main_line, support }
 
 pub fn with_server(scene: fn()) {
   scenarios.run(
@@ -34,4 +35,28 @@ pub fn new_company(operator: TestClient, name: Str, org_number: Str) -> TestClie
   entry = json.object().put("org_number", org_number).put("name", "{name} AB").finish()
   expect operator.post("/companies", entry).status() == 201
   new_account(operator, name, json.object().put("company", org_number).finish())
+}
+
+pub const bakery_org: Str = "556036-0793"
+pub const bakery_path: Str = "/companies/556036-0793"
+
+pub fn register(operator: TestClient, org_number: Str, carrier: Str, numbers: [Text]) -> Reply {
+  body = json.object().put("carrier", carrier).put("numbers", numbers).finish()
+  operator.post("/companies/{org_number}/numbers", body)
+}
+
+pub data Cast { operator: TestClient, north: TestClient, south: TestClient, bakery: TestClient }
+
+// The bakery has the sample's four numbers, all at north.
+pub fn set_up() -> Cast {
+  operator = signed_in("operator")
+  (north, south) = (new_carrier(operator, "north"), new_carrier(operator, "south"))
+  bakery = new_company(operator, "bakery", bakery_org)
+  numbers: List<Text> = [main_line, extension, lift_line, support]
+  expect register(operator, bakery_org, "north", numbers).status() == 204
+  Cast { operator, north, south, bakery }
+}
+
+pub fn carrier_of(client: TestClient, number: Str) -> Text {
+  client.get("/numbers/{number}").text_at("carrier")
 }

@@ -4,15 +4,28 @@ import server/store
 import ./company { Company }
 import ./party { Carrier, CarrierId, OrgNumber, Party }
 
+pub data CompanyIndexes { number: store.Index<Text> }
+
+pub CompanyIndexes is store.Indexes<OrgNumber, Company> {
+  fn add_keys(edit self, _org_number: OrgNumber, company: Company) {
+    // A number is on one line of one company, and a line has one carrier.
+    for number, _ in company.network.lines { @number.add_unique(number) }
+  }
+}
+
 pub type State {
   pub accounts: store.Table<Text, Party> = store.Table(),  // by member id
   pub carriers: store.Table<CarrierId, Carrier> = store.Table(),
-  pub companies: store.Table<OrgNumber, Company> = store.Table(),
+  pub companies: store.Table<OrgNumber, Company, store.InMemory, CompanyIndexes> = store.Table(),
 }
 
 pub State is store.Tables
 
 pub const database = saved_state.Database<State>.new()
+
+pub fn State.owner_of(self, number: Str) -> OrgNumber? {
+  @companies.all_with_key(it => it.number, number).keys().first()
+}
 
 pub State is saved_state.Stored {
   keeps_members = true
@@ -26,7 +39,12 @@ pub State is saved_state.Stored {
     carriers_stay = carriers.all_changes(before.carriers, (_, _, now) => now is not none)
     tx.guard_rule("a carrier is never removed", carriers_stay)
 
-    companies_stay = companies.all_changes(before.companies, (_, _, now) => now is not none)
-    tx.guard_rule("a company is never removed", companies_stay)
+    numbers_stay = companies.all_changes(before.companies, (_, was, now) => {
+      earlier = was else return true
+      later = now else return false
+      earlier.network.lines.all((number, _) => later.network.lines.has(number))
+    })
+
+    tx.guard_rule("a number is never left without a carrier", numbers_stay)
   }
 }

@@ -1,0 +1,79 @@
+// The routes for a company's numbers and services.
+import error
+import json { Json }
+import server/http { Request, Response, SignedIn, Staff }
+import server/verbs { Verbs }
+import ./access
+import ./network { Service }
+import ./party { CarrierId, OrgNumber }
+import ./refusal { Refusal }
+import ./replies { read_for, write_for }
+import ./tracing { Ending, Line, Number, Route, ServiceName }
+
+pub fn add_routes(edit router: http.Router<Text>) {
+  router.read("GET /numbers/:number", look_up)
+  router.read("GET /companies/:org_number", show_company)
+  router.write("POST /companies/:org_number/numbers", register)
+}
+
+data ServingCarrier is Json { number: Number, carrier: CarrierId }
+
+fn look_up(caller: SignedIn<Text>, request: Request, number: Number) -> Response {
+  read_for(caller, request, (state, party) => {
+    owner = error.found(state.owner_of(number))
+    access.permit_look_up(party, owner)
+    carrier = state.companies.read(owner, company => company.network.lines[number].carrier)
+    http.json_of(200, ServingCarrier { number, carrier: carrier else panic("it owns the number") })
+  })
+}
+
+data LineView is Json { carrier: CarrierId, route: Route, ends: Ending? }
+
+data CompanyView is Json {
+  org_number: OrgNumber,
+  name: Text,
+  numbers: Map<Number, LineView>,
+  services: Map<ServiceName, Service>,
+  groups: List<List<Number>>,
+}
+
+fn show_company(caller: SignedIn<Text>, request: Request, org_number: OrgNumber) -> Response {
+  read_for(caller, request, (state, party) => {
+    company = access.company(state, party, org_number)
+    network = company.network
+
+    var numbers = Map<Number, LineView>()
+    for number, line in network.lines {
+      if not access.may_see(party, line.carrier) { continue }
+      ends = if access.may_see_endings(party) { some(network.ending(number)) } else { none }
+      numbers[number] = LineView { carrier: line.carrier, route: line.route, ends }
+    }
+
+    services = network.services.filter((_, service) => access.may_see(party, service.carrier))
+    groups = network.groups().filter(group => numbers.has(group[0]))
+    http.json_of(200, CompanyView { org_number, name: company.name, numbers, services, groups })
+  })
+}
+
+data NewNumbers is Json { carrier: CarrierId, numbers: List<Number> }
+
+// Only the operator does this, or a carrier could lay claim to a rival's numbers.
+fn register(
+  caller: SignedIn<Text>,
+  request: Request,
+  org_number: OrgNumber,
+  new: NewNumbers,
+) -> Response {
+  write_for(caller, request, (state, _, party) => {
+    access.permit_operator(party)
+    var company = access.company(state, party, org_number)
+    if not state.carriers.has(new.carrier) { fail Refusal { reason: :unknown_carrier } }
+    for number in new.numbers {
+      if state.owner_of(number) is not none { fail Refusal { reason: :number_taken, number } }
+    }
+
+    company.set_network(company.network.with_numbers(new.numbers, new.carrier))
+    state.companies.put(org_number, company)
+    http.empty(204)
+  })
+}
