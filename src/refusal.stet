@@ -1,4 +1,5 @@
 // Why the rules refuse something, in the words that the caller is sent.
+import ./cut_off { CutOffs }
 
 pub table Reason  | status: u16 | message: Str {
   too_large       | 422         | "that would be over the company's quota of numbers or services"
@@ -9,7 +10,14 @@ pub table Reason  | status: u16 | message: Str {
   unknown_service | 422         | "a number can only ring a service that uses it"
   splits_group    | 409         | "that service's numbers wouldn't all be with one carrier"
   forwarding_loop | 409         | "calls to that number would be forwarded in a loop"
+  unacknowledged  | 409         | "the customer has to acknowledge each of these services being cut off"
+  not_cut_off     | 409         | "that service was acknowledged, but wouldn't be cut off"
 }
 
 // The other fields say what it's about, where that helps.
-pub data Refusal { reason: Reason, number: Text? = none, service: Text? = none }
+pub data Refusal {
+  reason: Reason,
+  number: Text? = none,
+  service: Text? = none,
+  cut_offs: CutOffs? = none,
+}

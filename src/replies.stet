@@ -4,6 +4,7 @@ import json { Json }
 import server/http { Request, Response, SignedIn }
 import server/saved_state { Tx }
 import ./access
+import ./cut_off { CutOffs }
 import ./party { Party }
 import ./refusal { Refusal }
 import ./state { State, database }
@@ -30,10 +31,16 @@ pub fn write_for(
 }
 
 // The library's errors have the first two fields too.
-data RefusalView is Json { error: Text, message: Text, number: Text?, service: Text? }
+data RefusalView is Json {
+  error: Text,
+  message: Text,
+  number: Text?,
+  service: Text?,
+  cut_offs: CutOffs?,
+}
 
 fn respond_with(refused: Refusal) -> Response {
-  Refusal { reason, number, service } = refused
-  view = RefusalView { error: reason.name, message: reason.message, number, service }
+  Refusal { reason, number, service, cut_offs } = refused
+  view = RefusalView { error: reason.name, message: reason.message, number, service, cut_offs }
   http.json(reason.status, json.encode(view))
 }

@@ -1,0 +1,49 @@
+import ./sample { extension, lift_line, main_line, mobile, office, support }
+import ./tracing { Route }
+
+fn rerouted(before: Network, number: Number, route: Route) -> Network {
+  var lines = copy before.lines
+  lines[number].route = route
+  Network(lines, before.services)
+}
+
+fn with_lift(lift: Service) -> Network {
+  var services = copy office().services
+  services["lift"] = lift
+  Network(office().lines, services)
+}
+
+test "a call that takes another way to the same service cuts nothing off" {
+  expect between(office(), rerouted(office(), support, :forwards(extension))).is_empty()
+}
+
+test "a dead end strands the service that it led to, and the one that dials through it" {
+  found = between(office(), rerouted(office(), main_line, each(:nowhere, :forwards(mobile))))
+  expect found.size == 2
+  expect found["board"].lost_numbers == [main_line, support] and not found["board"].is_disconnected
+  expect found["lift"].lost_dial == support and found["lift"].lost_numbers.is_empty()
+}
+
+test "a dialed number that was already dead isn't lost" {
+  broken = rerouted(office(), support, :nowhere)
+  expect between(broken, broken).is_empty() and between(broken, office()).is_empty()
+}
+
+test "a service that's given another kind, or another number to dial, is cut off" {
+  as_phone = with_lift(sample.service(:phone, [lift_line], dials: support))
+  expect between(office(), as_phone)["lift"].is_disconnected
+
+  redialed =
+    with_lift(sample.service(:elevator_phone, [lift_line], dials: each(none, some(mobile))))
+  expect between(office(), redialed)["lift"].lost_dial == support
+}
+
+test "an acknowledgment names exactly the services that are cut off" {
+  found = between(office(), rerouted(office(), lift_line, :nowhere))
+  check_acknowledged(found, Set.of<ServiceName>(["lift"]))
+  expect check_acknowledged(found, Set()) fails Refusal { reason: :unacknowledged, .. }
+  expect check_acknowledged(found, Set.of<ServiceName>(["lift", "board"])) fails Refusal {
+    reason: :not_cut_off,
+    ..,
+  }
+}
