@@ -2,7 +2,9 @@
 import error
 import server/http { SignedIn }
 import ./company { Company }
+import ./network { Network }
 import ./party { OrgNumber, Party }
+import ./rewiring { Rewiring }
 import ./state { State }
 
 pub const operator_role = 1
@@ -39,3 +41,34 @@ pub fn may_see(party: Party, carrier: Str) -> Bool { party is not :carrier(id) o
 
 // Where a call ends depends on routes at the company's other carriers.
 pub fn may_see_endings(party: Party) -> Bool { party is not :carrier(_) }
+
+// The customer may change anything of their own. A carrier may change what it serves, but can't
+// acknowledge a cut-off for them.
+pub fn permit_rewiring(party: Party, network: Network, change: Rewiring) {
+  claim if succeeds and not change.acknowledged.is_empty() { party is :company(_) }
+
+  match party {
+    :operator => fail error.forbidden("only the customer and its carriers may do that")
+    :company(_) => {}
+    :carrier(id) => {
+      if not change.acknowledged.is_empty() {
+        fail error.forbidden("only the customer may acknowledge a cut-off")
+      }
+
+      if not stays_with(id, network, change) {
+        fail error.forbidden("a carrier may change only the numbers and services that it serves")
+      }
+    }
+  }
+}
+
+fn stays_with(carrier: Str, network: Network, change: Rewiring) -> Bool {
+  for name, wanted in change.services {
+    if network.services.get(name) is some(service) and service.carrier != carrier { return false }
+    if wanted is some(new) and not new.numbers.all(number => network.serves(carrier, number)) {
+      return false
+    }
+  }
+
+  change.routes.all((number, _) => network.serves(carrier, number))
+}

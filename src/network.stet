@@ -107,6 +107,10 @@ pub fn Network.with_numbers(self, numbers: [Number], carrier: CarrierId) -> Netw
   Network(lines, @services)
 }
 
+pub fn Network.serves(self, carrier: Str, number: Str) -> Bool {
+  @lines.get(number) is some(line) and line.carrier == carrier
+}
+
 // Where a call to any number ends up, whether or not it's the company's.
 pub fn Network.ending(self, number: Number) -> Ending {
   // This also says that the call isn't forwarded for ever.

@@ -8,12 +8,14 @@ import ./network { Service }
 import ./party { CarrierId, OrgNumber }
 import ./refusal { Refusal }
 import ./replies { read_for, write_for }
+import ./rewiring { Rewiring }
 import ./tracing { Ending, Line, Number, Route, ServiceName }
 
 pub fn add_routes(edit router: http.Router<Text>) {
   router.read("GET /numbers/:number", look_up)
   router.read("GET /companies/:org_number", show_company)
   router.write("POST /companies/:org_number/numbers", register)
+  router.write("PATCH /companies/:org_number", rewire)
 }
 
 data ServingCarrier is Json { number: Number, carrier: CarrierId }
@@ -73,6 +75,21 @@ fn register(
     }
 
     company.set_network(company.network.with_numbers(new.numbers, new.carrier))
+    state.companies.put(org_number, company)
+    http.empty(204)
+  })
+}
+
+fn rewire(
+  caller: SignedIn<Text>,
+  request: Request,
+  org_number: OrgNumber,
+  change: Rewiring,
+) -> Response {
+  write_for(caller, request, (state, _, party) => {
+    var company = access.company(state, party, org_number)
+    access.permit_rewiring(party, company.network, change)
+    company.set_network(change.applied_to(company.network))
     state.companies.put(org_number, company)
     http.empty(204)
   })

@@ -1,7 +1,9 @@
 import tasks
 import server/scenarios
-import ./sample { main_line, mobile }
-import ./scene { Cast, bakery_org, bakery_path, carrier_of, new_company, set_up, with_server }
+import ./sample { extension, lift_line, main_line, mobile, support }
+import ./scene {
+  Cast, bakery_org, bakery_path, carrier_of, new_company, rerouting, set_up, with_server,
+}
 
 with scenarios
 
@@ -50,6 +52,60 @@ test "a carrier sees only the numbers that it serves" {
     expect south.get(bakery_path).json_at("groups") == `[["+46701740605"]]`
     expect not south.get(bakery_path).contains(main_line)
     expect not north.get(bakery_path).contains(mobile)
-    expect bakery.get(bakery_path).int_at("groups.size") == 5
+    expect bakery.get(bakery_path).int_at("groups.size") == 4
+  })
+}
+
+test "the customer sees where each call ends, and which numbers are tied together" {
+  with_server(() => {
+    Cast { north, bakery, .. } = set_up()
+    shown = bakery.get(bakery_path)
+    expect shown.text_at("numbers.{support}.ends.service") == "board"
+    expect shown.json_at("groups.0") == json.encode([main_line, extension])
+    expect not north.get(bakery_path).contains("ends")
+  })
+}
+
+test "a route that would loop is refused" {
+  with_server(() => {
+    reply = set_up().bakery.patch(bakery_path, rerouting(main_line, :forwards(support)))
+    expect reply.status() == 409 and reply.text_at("error") == "forwarding_loop"
+  })
+}
+
+test "only the customer can cut a service off, and only by naming it" {
+  with_server(() => {
+    Cast { operator, north, bakery, .. } = set_up()
+    refused = north.patch(bakery_path, rerouting(lift_line, :nowhere))
+    expect refused.text_at("error") == "unacknowledged"
+    expect refused.text_at("cut_offs.lift.lost_numbers.0") == lift_line
+    expect bakery.patch(bakery_path, rerouting(lift_line, :nowhere)).status() == 409
+
+    acknowledged = rerouting(lift_line, :nowhere, ["lift"])
+    expect north.patch(bakery_path, acknowledged).status() == 403
+    expect operator.patch(bakery_path, acknowledged).status() == 403
+    expect bakery.patch(bakery_path, acknowledged).status() == 204
+
+    // It can still dial out, so removing it cuts it off too.
+    expect north.patch(bakery_path, `{"services":{"lift":null}}`).status() == 409
+    expect bakery.patch(bakery_path, `{"services":{"lift":null},"acknowledged":["lift"]}`).status()
+      == 204
+    expect not bakery.get(bakery_path).contains("lift")
+  })
+}
+
+test "a carrier can't change what another serves" {
+  with_server(() => {
+    Cast { operator, south, .. } = set_up()
+    expect scene.register(operator, bakery_org, "south", [mobile]).status() == 204
+    expect south.patch(bakery_path, rerouting(mobile, :forwards(main_line))).status() == 204
+    for body in [
+      rerouting(support, :forwards(extension)),
+      `{"services":{"lift":null}}`,
+      `{"services":{"lift":{"kind":"fax","numbers":["+46701740605"]}}}`,
+      `{"services":{"fax":{"kind":"fax","numbers":["+4680000004"]}}}`,
+    ] {
+      expect south.patch(bakery_path, body).status() == 403
+    }
   })
 }

@@ -3,6 +3,8 @@
 import json
 import server/scenarios { Reply, TestClient, anonymous, as_user }
 import ./main
+import ./rewiring { Rewiring }
+import ./tracing { Number, Route, ServiceName }
 import ./sample { extension, lift_line, main_line, support }
 
 pub fn with_server(scene: fn()) {
@@ -47,16 +49,40 @@ pub fn register(operator: TestClient, org_number: Str, carrier: Str, numbers: [T
 
 pub data Cast { operator: TestClient, north: TestClient, south: TestClient, bakery: TestClient }
 
-// The bakery has the sample's four numbers, all at north.
+const office_wiring: Str = """
+  \{
+    "services": \{
+      "board": \{"kind": "switchboard", "numbers": ["+4680000001", "+4680000002"]},
+      "lift": \{"kind": "elevator_phone", "numbers": ["+4680000003"], "dials": "+4680000004"}
+    },
+    "routes": \{
+      "+4680000001": \{"rings": "board"},
+      "+4680000002": \{"rings": "board"},
+      "+4680000003": \{"rings": "lift"},
+      "+4680000004": \{"forwards": "+4680000001"}
+    }
+  }
+  """
+
+// The bakery has `sample.office()`, all at north.
 pub fn set_up() -> Cast {
   operator = signed_in("operator")
   (north, south) = (new_carrier(operator, "north"), new_carrier(operator, "south"))
   bakery = new_company(operator, "bakery", bakery_org)
   numbers: List<Text> = [main_line, extension, lift_line, support]
   expect register(operator, bakery_org, "north", numbers).status() == 204
+  expect north.patch(bakery_path, office_wiring).status() == 204
   Cast { operator, north, south, bakery }
 }
 
 pub fn carrier_of(client: TestClient, number: Str) -> Text {
   client.get("/numbers/{number}").text_at("carrier")
+}
+
+// The body of a PATCH that changes one route.
+pub fn rerouting(number: Number, route: Route, acknowledged: [ServiceName] = []) -> Text {
+  json.encode(Rewiring {
+    routes: Map.of_pairs([(number, route)]),
+    acknowledged: Set.of(acknowledged),
+  })
 }

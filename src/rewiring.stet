@@ -1,0 +1,44 @@
+// An everyday change to a company's routes and services, in which no number changes carrier.
+import json { Json }
+import ./cut_off
+import ./network { Kind, Network, Service }
+import ./refusal { Refusal }
+import ./tracing { Number, Route, ServiceName }
+
+pub type Numbers = List<Number> where not it.is_empty(), "needs at least one number"
+
+pub data NewService { kind: Kind, numbers: Numbers, dials: Number? = none }
+
+pub data Rewiring {
+  routes: Map<Number, Route> = Map(),
+  services: Map<ServiceName, NewService?> = Map(),  // None removes the service.
+  acknowledged: Set<ServiceName> = Set(),
+}
+
+pub Rewiring is Json
+
+pub fn Rewiring.applied_to(self, before: Network) -> Network {
+  var lines = copy before.lines, services = copy before.services
+  for number, route in @routes {
+    edit line = lines.get(number) else fail Refusal { reason: :unknown_number, number }
+    line.route = route
+  }
+
+  for name, wanted in @services {
+    if wanted is some(new) {
+      services[name] = connected(new, before)
+    } else {
+      _ = services.swap_remove(name)
+    }
+  }
+
+  after = Network(lines, services)
+  cut_off.check_acknowledged(cut_off.between(before, after), @acknowledged)
+  after
+}
+
+fn connected(new: NewService, before: Network) -> Service {
+  number = new.numbers[0]
+  line = before.lines.get(number) else fail Refusal { reason: :unknown_number, number }
+  Service { kind: new.kind, carrier: line.carrier, numbers: Set.of(new.numbers), dials: new.dials }
+}
