@@ -1,17 +1,20 @@
 // Why the rules refuse something, in the words that the caller is sent.
 import ./cut_off { CutOffs }
 
-pub table Reason  | status: u16 | message: Str {
-  too_large       | 422         | "that would be over the company's quota of numbers or services"
-  unknown_carrier | 422         | "no such carrier is registered"
-  not_swedish     | 422         | "only a Swedish number can be registered"
-  number_taken    | 409         | "that number is already registered"
-  unknown_number  | 422         | "that number isn't one of the company's"
-  unknown_service | 422         | "a number can only ring a service that uses it"
-  splits_group    | 409         | "that service's numbers wouldn't all be with one carrier"
-  forwarding_loop | 409         | "calls to that number would be forwarded in a loop"
-  unacknowledged  | 409         | "the customer has to acknowledge each of these services being cut off"
-  not_cut_off     | 409         | "that service was acknowledged, but wouldn't be cut off"
+pub table Reason      | status: u16 | message: Str {
+  too_large           | 422         | "that would be over the company's quota of numbers or services"
+  unknown_carrier     | 422         | "no such carrier is registered"
+  not_swedish         | 422         | "only a Swedish number can be registered"
+  number_taken        | 409         | "that number is already registered"
+  unknown_number      | 422         | "that number isn't one of the company's"
+  unknown_service     | 422         | "a number can only ring a service that uses it"
+  not_at_old_carrier  | 409         | "that number isn't with the request's old carrier"
+  route_outside_stage | 422         | "a stage can only reroute the numbers that it moves"
+  group_in_two_stages | 422         | "that number, or one that's tied to it, is in another stage"
+  splits_group        | 409         | "that service's numbers wouldn't all be with one carrier"
+  forwarding_loop     | 409         | "calls to that number would be forwarded in a loop"
+  unacknowledged      | 409         | "the customer has to acknowledge each of these services being cut off"
+  not_cut_off         | 409         | "that service was acknowledged, but wouldn't be cut off"
 }
 
 // The other fields say what it's about, where that helps.

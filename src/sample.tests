@@ -1,5 +1,6 @@
 // A small company, for the tests of the rules.
 import ./network { Kind, Network, Service }
+import ./stage { Handover, Stage }
 import ./tracing { Line, Number, Route, ServiceName }
 
 pub const main_line: Number = "+4680000001"
@@ -30,4 +31,12 @@ pub fn office() -> Network {
   services["board"] = service(:switchboard, [main_line, extension])
   services["lift"] = service(:elevator_phone, [lift_line], dials: support)
   Network(lines, services)
+}
+
+pub fn to_south(supports: [Kind] = Kind.all) -> Handover {
+  Handover { old_carrier: "north", new_carrier: "south", supports: Set.of(supports) }
+}
+
+pub fn moving(numbers: [Number], routes: [(Number, Route)] = []) -> Stage {
+  Stage { numbers: Set.of(numbers), routes: Map.of_pairs(routes) }
 }

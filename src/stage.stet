@@ -1,0 +1,104 @@
+// A move goes in stages. Each takes whole groups of numbers to the new carrier, with the routes
+// that they'll have there.
+import json { Json }
+import ./network { Kind, Network, Service }
+import ./party { CarrierId }
+import ./refusal { Refusal }
+import ./tracing { Line, Number, Route, ServiceName }
+
+// `supports` is the kinds of service that the new carrier will connect.
+pub data Handover { old_carrier: CarrierId, new_carrier: CarrierId, supports: Set<Kind> }
+
+// A number that isn't in `routes` keeps the route that it has.
+pub data Stage { numbers: Set<Number>, routes: Map<Number, Route> = Map() }
+pub Stage is Json
+
+// Widens each stage to the whole groups of the numbers that it names.
+pub fn with_whole_groups(stages: [Stage], network: Network) -> List<Stage> {
+  var stage_of = Map<Number, Size>()
+  for index, stage in stages {
+    for number in stage.numbers {
+      if not network.lines.has(number) { fail Refusal { reason: :unknown_number, number } }
+      if stage_of.has(number) { fail Refusal { reason: :group_in_two_stages, number } }
+      stage_of[number] = index
+    }
+  }
+
+  var widened = copy stages
+  for group in network.groups() {
+    named = group.filter(number => stage_of.has(number))
+    index = stage_of[named.first() else continue]
+    if named.first_where(number => stage_of[number] != index) is some(number) {
+      fail Refusal { reason: :group_in_two_stages, number }
+    }
+
+    widened[index].numbers.extend(group)
+  }
+
+  widened
+}
+
+// The network as it is after this stage.
+pub fn Stage.applied_to(self, before: Network, handover: Handover) -> Network {
+  @check_fits(before, handover)
+  services = @moved_services(before.services, handover)
+  Network(@moved_lines(before.lines, services, handover.new_carrier), services)
+}
+
+fn Stage.check_fits(self, before: Network, handover: Handover) {
+  for number in @numbers {
+    if not before.serves(handover.old_carrier, number) {
+      fail Refusal { reason: :not_at_old_carrier, number }
+    }
+  }
+
+  for number, _ in @routes {
+    if not @numbers.has(number) { fail Refusal { reason: :route_outside_stage, number } }
+  }
+
+  for name, service in before.services {
+    if @splits(service) { fail Refusal { reason: :splits_group, service: name } }
+  }
+}
+
+fn Stage.splits(self, service: Service) -> Bool {
+  service.numbers.any(number => @numbers.has(number))
+    and not service.numbers.all(number => @numbers.has(number))
+}
+
+// A service goes with its numbers, unless the new carrier can't connect it.
+fn Stage.moved_services(
+  self,
+  before: Map<ServiceName, Service>,
+  handover: Handover,
+) -> Map<ServiceName, Service> {
+  var services = Map<ServiceName, Service>()
+  for name, service in before {
+    if not service.numbers.any(number => @numbers.has(number)) {
+      services[name] = service
+    } else if handover.supports.has(service.kind) {
+      services[name] = Service { ..service, carrier: handover.new_carrier }
+    }
+  }
+
+  services
+}
+
+fn Stage.moved_lines(
+  self,
+  before: Map<Number, Line>,
+  services: Map<ServiceName, Service>,
+  carrier: CarrierId,
+) -> Map<Number, Line> {
+  var lines = copy before
+  for number in @numbers {
+    route = @routes.get(number) else kept_route(before[number].route, services)
+    lines[number] = Line { carrier, route }
+  }
+
+  lines
+}
+
+fn kept_route(route: Route, services: Map<ServiceName, Service>) -> Route {
+  if route is :rings(name) and not services.has(name) { :nowhere } else { route }
+}
