@@ -20,6 +20,7 @@ pub table Reason      | status: u16 | message: Str {
 // The other fields say what it's about, where that helps.
 pub data Refusal {
   reason: Reason,
+  stage: Int? = none,
   number: Text? = none,
   service: Text? = none,
   cut_offs: CutOffs? = none,

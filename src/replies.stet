@@ -34,13 +34,22 @@ pub fn write_for(
 data RefusalView is Json {
   error: Text,
   message: Text,
+  stage: Int?,
   number: Text?,
   service: Text?,
   cut_offs: CutOffs?,
 }
 
 fn respond_with(refused: Refusal) -> Response {
-  Refusal { reason, number, service, cut_offs } = refused
-  view = RefusalView { error: reason.name, message: reason.message, number, service, cut_offs }
+  Refusal { reason, stage, number, service, cut_offs } = refused
+  view = RefusalView {
+    error: reason.name,
+    message: reason.message,
+    stage,
+    number,
+    service,
+    cut_offs,
+  }
+
   http.json(reason.status, json.encode(view))
 }
