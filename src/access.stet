@@ -3,9 +3,10 @@ import error
 import server/http { SignedIn }
 import ./company { Company }
 import ./network { Network }
-import ./party { OrgNumber, Party }
+import ./party { CarrierId, OrgNumber, Party }
 import ./rewiring { Rewiring }
 import ./state { State }
+import ./transfer { Transfer }
 
 pub const operator_role = 1
 
@@ -71,4 +72,29 @@ fn stays_with(carrier: Str, network: Network, change: Rewiring) -> Bool {
   }
 
   change.routes.all((number, _) => network.serves(carrier, number))
+}
+
+pub fn filing_carrier(party: Party) -> CarrierId {
+  :carrier(id) = party else fail error.forbidden("only the new carrier may file a transfer")
+  id
+}
+
+// A party's part in one transfer.
+pub type Role = old_carrier | new_carrier | customer | operator
+
+pub fn role_in(transfer: Transfer, party: Party) -> Role? {
+  match party {
+    :operator => :operator
+    :company(own) if own == transfer.company => :customer
+    :carrier(id) if id == transfer.handover.old_carrier => :old_carrier
+    :carrier(id) if id == transfer.handover.new_carrier => :new_carrier
+    :company(_) | :carrier(_) => none
+  }
+}
+
+// Those who have no part in a transfer get 404, as if it didn't exist.
+pub fn transfer(state: State, party: Party, id: Str) -> Transfer {
+  found = error.found(state.transfers.get(id))
+  _ = error.found(role_in(found, party))
+  found
 }

@@ -14,11 +14,13 @@ import ./accounts
 import ./directory
 import ./numbers
 import ./state { database }
+import ./transfers
 
 fn add_routes(edit router: http.Router<Text>) {
   accounts.add_routes(edit router)
   directory.add_routes(edit router)
   numbers.add_routes(edit router)
+  transfers.add_routes(edit router)
   router.health("/healthz", () => true)
 }
 

@@ -4,11 +4,14 @@ import ./cut_off { CutOffs }
 pub table Reason      | status: u16 | message: Str {
   too_large           | 422         | "that would be over the company's quota of numbers or services"
   unknown_carrier     | 422         | "no such carrier is registered"
+  unknown_company     | 422         | "no such company is registered"
+  already_served      | 409         | "that number is already with the new carrier"
+  number_in_transfer  | 409         | "that number is in another transfer that's still open"
   not_swedish         | 422         | "only a Swedish number can be registered"
   number_taken        | 409         | "that number is already registered"
   unknown_number      | 422         | "that number isn't one of the company's"
   unknown_service     | 422         | "a number can only ring a service that uses it"
-  not_at_old_carrier  | 409         | "that number isn't with the request's old carrier"
+  not_at_old_carrier  | 409         | "that number isn't with the transfer's old carrier"
   route_outside_stage | 422         | "a stage can only reroute the numbers that it moves"
   group_in_two_stages | 422         | "that number, or one that's tied to it, is in another stage"
   splits_group        | 409         | "that service's numbers wouldn't all be with one carrier"

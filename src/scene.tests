@@ -5,6 +5,8 @@ import server/scenarios { Reply, TestClient, anonymous, as_user }
 import ./main
 import ./rewiring { Rewiring }
 import ./tracing { Number, Route, ServiceName }
+import ./network { Kind }
+import ./stage { Stage }
 import ./sample { extension, lift_line, main_line, support }
 
 pub fn with_server(scene: fn()) {
@@ -85,4 +87,14 @@ pub fn rerouting(number: Number, route: Route, acknowledged: [ServiceName] = [])
     routes: Map.of_pairs([(number, route)]),
     acknowledged: Set.of(acknowledged),
   })
+}
+
+// The body of a filing for the bakery.
+pub fn filing(stages: [Stage], supports: [Kind] = Kind.all) -> Text {
+  json.object().put("company", bakery_org).put("supports", supports).put("stages", stages).finish()
+}
+
+// Files a transfer, and returns its path.
+pub fn filed_by(carrier: TestClient, stages: [Stage], supports: [Kind] = Kind.all) -> Text {
+  "/transfers/{carrier.post("/transfers", filing(stages, supports)).text_at("id")}"
 }

@@ -3,6 +3,7 @@ import server/saved_state { Tx }
 import server/store
 import ./company { Company }
 import ./party { Carrier, CarrierId, OrgNumber, Party }
+import ./transfer { Transfer }
 
 pub data CompanyIndexes { number: store.Index<Text> }
 
@@ -13,10 +14,19 @@ pub CompanyIndexes is store.Indexes<OrgNumber, Company> {
   }
 }
 
+pub data TransferIndexes { held: store.Index<Text> }
+
+pub TransferIndexes is store.Indexes<Text, Transfer> {
+  fn add_keys(edit self, _id: Text, row: Transfer) {
+    for number in row.held_numbers() { @held.add_unique(number) }
+  }
+}
+
 pub type State {
   pub accounts: store.Table<Text, Party> = store.Table(),  // by member id
   pub carriers: store.Table<CarrierId, Carrier> = store.Table(),
   pub companies: store.Table<OrgNumber, Company, store.InMemory, CompanyIndexes> = store.Table(),
+  pub transfers: store.Table<Text, Transfer, store.InMemory, TransferIndexes> = store.Table(),
 }
 
 pub State is store.Tables
@@ -27,6 +37,8 @@ pub fn State.owner_of(self, number: Str) -> OrgNumber? {
   @companies.all_with_key(it => it.number, number).keys().first()
 }
 
+pub fn State.is_held(self, number: Str) -> Bool { @transfers.count_by(it => it.held, number) > 0 }
+
 pub State is saved_state.Stored {
   keeps_members = true
 
@@ -34,7 +46,7 @@ pub State is saved_state.Stored {
   // saved.
   fn rules(before: State, after: State, edit tx: Tx) {
     // A new table won't compile until it's listed here. Give it a rule, or write `name: _`.
-    State { accounts: _, carriers, companies } = after
+    State { accounts: _, carriers, companies, transfers } = after
 
     carriers_stay = carriers.all_changes(before.carriers, (_, _, now) => now is not none)
     tx.guard_rule("a carrier is never removed", carriers_stay)
@@ -46,5 +58,15 @@ pub State is saved_state.Stored {
     })
 
     tx.guard_rule("a number is never left without a carrier", numbers_stay)
+
+    terms_stay = transfers.all_changes(before.transfers, (_, was, now) => {
+      earlier = was else return true
+      later = now else return false
+      later.company == earlier.company
+        and later.handover == earlier.handover
+        and later.stages == earlier.stages
+    })
+
+    tx.guard_rule("a transfer keeps the terms that it was filed with", terms_stay)
   }
 }

@@ -1,0 +1,61 @@
+// The routes that take a transfer from its filing to its last switch.
+import json { Json }
+import server/http { Request, Response, SignedIn }
+import server/verbs { Verbs }
+import ./access
+import ./network { Kind }
+import ./party { CarrierId, OrgNumber }
+import ./refusal { Refusal }
+import ./replies { read_for, write_for }
+import ./stage { Stage }
+import ./transfer { Filing, Status, Transfer }
+
+pub fn add_routes(edit router: http.Router<Text>) {
+  router.write("POST /transfers", file)
+  router.read("GET /transfers/:id", show)
+}
+
+data TransferView is Json {
+  id: Text,
+  company: OrgNumber,
+  old_carrier: CarrierId,
+  new_carrier: CarrierId,
+  filed_at: Moment,
+  status: Status,
+  supports: Set<Kind>,
+  stages: List<Stage>,
+}
+
+fn view_of(id: Str, shown: Transfer) -> TransferView {
+  TransferView {
+    id,
+    company: shown.company,
+    old_carrier: shown.handover.old_carrier,
+    new_carrier: shown.handover.new_carrier,
+    filed_at: shown.filed_at,
+    status: shown.status,
+    supports: shown.handover.supports,
+    stages: shown.stages,
+  }
+}
+
+fn file(caller: SignedIn<Text>, request: Request, filing: Filing) -> Response {
+  write_for(caller, request, (state, tx, party) => {
+    new_carrier = access.filing_carrier(party)
+    company = state.companies.get(filing.company) else fail Refusal { reason: :unknown_company }
+    filed = transfer.file(filing, new_carrier, company.network, tx.now)
+    for number in filed.held_numbers() {
+      if state.is_held(number) { fail Refusal { reason: :number_in_transfer, number } }
+    }
+
+    id = tx.new_id()
+    state.transfers.insert(id, filed)
+    http.json_of(201, view_of(id, filed))
+  })
+}
+
+fn show(caller: SignedIn<Text>, request: Request, id: Str) -> Response {
+  read_for(caller, request, (state, party) => {
+    http.json_of(200, view_of(id, access.transfer(state, party, id)))
+  })
+}

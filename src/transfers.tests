@@ -1,0 +1,65 @@
+import tasks
+import server/scenarios
+import ./sample { extension, lift_line, main_line, mobile, moving, support }
+import ./scene { Cast, bakery_org, filed_by, filing, new_carrier, new_company, set_up, with_server }
+
+with scenarios
+
+test "a filing is widened to whole groups, and only its parties see it" {
+  with_server(() => {
+    Cast { operator, north, south, bakery } = set_up()
+    path = filed_by(south, [moving([extension])])
+    for party in [operator, north, south, bakery] {
+      shown = party.get(path)
+      expect shown.text_at("status") == "filed" and shown.text_at("old_carrier") == "north"
+      expect shown.json_at("stages.0.numbers") == json.encode([extension, main_line])
+    }
+
+    expect new_carrier(operator, "west").get(path).status() == 404
+    expect new_company(operator, "mill", "556016-0680").get(path).status() == 404
+  })
+}
+
+test "a filing is validated" {
+  with_server(() => {
+    Cast { operator, north, south, bakery } = set_up()
+    fair = filing([moving([support])])
+    expect bakery.post("/transfers", fair).status() == 403
+    expect north.post("/transfers", fair).text_at("error") == "already_served"
+    expect south.post("/transfers", filing([])).status() == 400
+    expect south.post("/transfers", filing([moving([])])).status() == 400
+
+    for_mill = fair.replace(bakery_org, "556016-0680")
+    expect south.post("/transfers", for_mill).text_at("error") == "unknown_company"
+    _ = new_company(operator, "mill", "556016-0680")
+    expect south.post("/transfers", for_mill).text_at("error") == "unknown_number"
+
+    _ = new_carrier(operator, "west")
+    expect scene.register(operator, bakery_org, "west", [mobile]).status() == 204
+    from_two = filing([moving([support, mobile])])
+    expect south.post("/transfers", from_two).text_at("error") == "not_at_old_carrier"
+  })
+}
+
+test "a filing whose stage leaves a loop is refused" {
+  with_server(() => {
+    stages = [moving([lift_line]), moving([main_line], [(main_line, :forwards(support))])]
+    refused = set_up().south.post("/transfers", filing(stages))
+    expect refused.status() == 409 and refused.text_at("error") == "forwarding_loop"
+    expect refused.int_at("stage") == 2
+  })
+}
+
+test "when two carriers ask for one group at once, one gets it" {
+  with_server(() => {
+    Cast { operator, south, .. } = set_up()
+    rivals = [(south, main_line), (new_carrier(operator, "west"), extension)]
+    replies = simulate(only: [], () => tasks.map_index(2, index => {
+      (carrier, number) = rivals[index]
+      carrier.post("/transfers", filing([moving([number])]))
+    }))
+
+    expect replies.count(reply => reply.status() == 201) == 1
+    expect replies.count(reply => reply.contains("number_in_transfer")) == 1
+  })
+}
