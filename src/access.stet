@@ -92,9 +92,22 @@ pub fn role_in(transfer: Transfer, party: Party) -> Role? {
   }
 }
 
+pub type Action = see | answer | cancel
+
+table may(role: Role, action: Action) -> Bool {
+  _                         | :see    => true
+  :old_carrier              | :answer => true
+  :new_carrier or :customer | :cancel => true
+  _                         | _       => false
+}
+
 // Those who have no part in a transfer get 404, as if it didn't exist.
-pub fn transfer(state: State, party: Party, id: Str) -> Transfer {
+pub fn transfer(state: State, party: Party, id: Str, action: Action) -> Transfer {
   found = error.found(state.transfers.get(id))
-  _ = error.found(role_in(found, party))
+  role = error.found(role_in(found, party))
+  if not may(role, action) {
+    fail error.forbidden("that's for another party to the transfer")
+  }
+
   found
 }

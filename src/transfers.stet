@@ -2,17 +2,20 @@
 import json { Json }
 import server/http { Request, Response, SignedIn }
 import server/verbs { Verbs }
-import ./access
+import ./access { Action }
 import ./network { Kind }
 import ./party { CarrierId, OrgNumber }
 import ./refusal { Refusal }
 import ./replies { read_for, write_for }
 import ./stage { Stage }
-import ./transfer { Filing, Status, Transfer }
+import ./transfer { Filing, Objection, Status, Transfer }
 
 pub fn add_routes(edit router: http.Router<Text>) {
   router.write("POST /transfers", file)
   router.read("GET /transfers/:id", show)
+  router.write("POST /transfers/:id/confirm", confirm_ownership)
+  router.write("POST /transfers/:id/object", object)
+  router.write("POST /transfers/:id/cancel", cancel)
 }
 
 data TransferView is Json {
@@ -22,6 +25,7 @@ data TransferView is Json {
   new_carrier: CarrierId,
   filed_at: Moment,
   status: Status,
+  objection: Objection?,
   supports: Set<Kind>,
   stages: List<Stage>,
 }
@@ -34,6 +38,7 @@ fn view_of(id: Str, shown: Transfer) -> TransferView {
     new_carrier: shown.handover.new_carrier,
     filed_at: shown.filed_at,
     status: shown.status,
+    objection: shown.objection,
     supports: shown.handover.supports,
     stages: shown.stages,
   }
@@ -56,6 +61,34 @@ fn file(caller: SignedIn<Text>, request: Request, filing: Filing) -> Response {
 
 fn show(caller: SignedIn<Text>, request: Request, id: Str) -> Response {
   read_for(caller, request, (state, party) => {
-    http.json_of(200, view_of(id, access.transfer(state, party, id)))
+    http.json_of(200, view_of(id, access.transfer(state, party, id, :see)))
+  })
+}
+
+fn confirm_ownership(caller: SignedIn<Text>, request: Request, id: Str) -> Response {
+  advance(caller, request, id, :answer, (edit found) => found.confirm_ownership())
+}
+
+fn object(caller: SignedIn<Text>, request: Request, id: Str, objection: Objection) -> Response {
+  advance(caller, request, id, :answer, (edit found) => found.object(objection))
+}
+
+fn cancel(caller: SignedIn<Text>, request: Request, id: Str) -> Response {
+  advance(caller, request, id, :cancel, (edit found) => found.cancel())
+}
+
+// Takes a step that changes only the transfer.
+fn advance(
+  caller: SignedIn<Text>,
+  request: Request,
+  id: Str,
+  action: Action,
+  step: fn(edit Transfer) fails Refusal,
+) -> Response {
+  write_for(caller, request, (state, _, party) => {
+    var found = access.transfer(state, party, id, action)
+    step(edit found)
+    state.transfers.put(id, found)
+    http.json_of(200, view_of(id, found))
   })
 }

@@ -63,3 +63,45 @@ test "when two carriers ask for one group at once, one gets it" {
     expect replies.count(reply => reply.contains("number_in_transfer")) == 1
   })
 }
+
+test "only the old carrier confirms ownership, and it answers once" {
+  with_server(() => {
+    Cast { operator, north, south, bakery } = set_up()
+    path = filed_by(south, [moving([support])])
+    for other in [operator, south, bakery] {
+      expect other.post("{path}/confirm", "").status() == 403
+    }
+
+    expect north.post("{path}/confirm", "").text_at("status") == "confirmed"
+
+    objection = `{"ground":"wrong_customer","explanation":"Second thoughts"}`
+    expect north.post("{path}/object", objection).text_at("error") == "wrong_status"
+  })
+}
+
+test "a permitted objection ends the transfer and frees its numbers, and no other is accepted" {
+  with_server(() => {
+    Cast { north, south, bakery, .. } = set_up()
+    path = filed_by(south, [moving([support])])
+    unpaid = `{"ground":"unpaid_bill","explanation":"They owe us"}`
+    expect north.post("{path}/object", unpaid).status() == 400
+
+    permitted = `{"ground":"no_authorization","explanation":"Nobody has signed"}`
+    expect south.post("{path}/object", permitted).status() == 403
+    expect north.post("{path}/object", permitted).text_at("status") == "objected"
+    expect bakery.get(path).json_at("objection") == permitted
+    expect north.post("{path}/confirm", "").status() == 409
+    expect south.post("/transfers", filing([moving([support])])).status() == 201
+  })
+}
+
+test "the customer or the new carrier can cancel, but not the old one" {
+  with_server(() => {
+    Cast { north, south, bakery, .. } = set_up()
+    for party in [south, bakery] {
+      path = filed_by(south, [moving([support])])
+      expect north.post("{path}/cancel", "").status() == 403
+      expect party.post("{path}/cancel", "").text_at("status") == "canceled"
+    }
+  })
+}
