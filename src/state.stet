@@ -3,7 +3,8 @@ import server/saved_state { Tx }
 import server/store
 import ./company { Company }
 import ./party { Carrier, CarrierId, OrgNumber, Party }
-import ./transfer { Transfer }
+import ./stage { Handover }
+import ./transfer { Status, Transfer }
 
 pub data CompanyIndexes { number: store.Index<Text> }
 
@@ -14,11 +15,34 @@ pub CompanyIndexes is store.Indexes<OrgNumber, Company> {
   }
 }
 
-pub data TransferIndexes { held: store.Index<Text> }
+// Whose list of transfers, and with which status. It's "" for all of them.
+pub type ListKey = (Text, Text, Text)
+
+pub fn list_key(party: Party, status: Status?) -> ListKey {
+  status_name = status?.name else ""
+  match party {
+    :operator => ("operator", "", status_name)
+    :carrier(id) => ("carrier", id, status_name)
+    :company(org_number) => ("company", org_number, status_name)
+  }
+}
+
+pub data TransferIndexes { held: store.Index<Text>, list: store.Index<ListKey> }
 
 pub TransferIndexes is store.Indexes<Text, Transfer> {
   fn add_keys(edit self, _id: Text, row: Transfer) {
     for number in row.held_numbers() { @held.add_unique(number) }
+
+    Handover { old_carrier, new_carrier, .. } = row.handover
+    for party in [
+      Party.operator,
+      :company(row.company),
+      :carrier(old_carrier),
+      :carrier(new_carrier),
+    ] {
+      @list.add(list_key(party, none))
+      @list.add(list_key(party, row.status))
+    }
   }
 }
 

@@ -7,11 +7,13 @@ import ./network { Kind }
 import ./party { CarrierId, OrgNumber }
 import ./refusal { Refusal }
 import ./replies { read_for, write_for }
-import ./stage { Stage }
+import ./stage { Handover, Stage }
+import ./state { list_key }
 import ./transfer { Filing, Objection, Status, Transfer }
 
 pub fn add_routes(edit router: http.Router<Text>) {
   router.write("POST /transfers", file)
+  router.read("GET /transfers", list)
   router.read("GET /transfers/:id", show)
   router.write("POST /transfers/:id/confirm", confirm_ownership)
   router.write("POST /transfers/:id/object", object)
@@ -56,6 +58,32 @@ fn file(caller: SignedIn<Text>, request: Request, filing: Filing) -> Response {
     id = tx.new_id()
     state.transfers.insert(id, filed)
     http.json_of(201, view_of(id, filed))
+  })
+}
+
+type PageSize = Int where 1 <= it <= 200
+data Wanted is http.Query { status: Status? = none, from: Text = "", limit: PageSize = 50 }
+
+data Summary {
+  id: Text,
+  company: OrgNumber,
+  old_carrier: CarrierId,
+  new_carrier: CarrierId,
+  status: Status,
+}
+
+data Listing is Json { transfers: List<Summary>, next: Text? }
+
+fn list(caller: SignedIn<Text>, request: Request, wanted: Wanted) -> Response {
+  read_for(caller, request, (state, party) => {
+    rows = state.transfers.all_with_key(it => it.list, list_key(party, wanted.status))
+    page = rows.reversed().page(wanted.from, wanted.limit, (id, row) => {
+      _ = try access.role_in(row, party)
+      Handover { old_carrier, new_carrier, .. } = row.handover
+      Summary { id, company: row.company, old_carrier, new_carrier, status: row.status }
+    })
+
+    http.json_of(200, Listing { transfers: page.items, next: page.next })
   })
 }
 

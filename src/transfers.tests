@@ -105,3 +105,28 @@ test "the customer or the new carrier can cancel, but not the old one" {
     }
   })
 }
+
+test "each party lists its own transfers, newest first, by status and in pages" {
+  with_server(() => {
+    Cast { operator, north, south, bakery } = set_up()
+    west = new_carrier(operator, "west")
+    first = filed_by(south, [moving([support])])
+    second = filed_by(west, [moving([lift_line])])
+    expect north.post("{first}/confirm", "").status() == 200
+
+    expect listed(south, "") == [first] and listed(west, "") == [second]
+    for party in [operator, north, bakery] { expect listed(party, "") == [second, first] }
+    expect listed(north, "status=filed") == [second]
+
+    next = north.get("/transfers?limit=1").text_at("next")
+    expect listed(north, "limit=1&from={next}") == [first]
+  })
+}
+
+fn listed(party: scenarios.TestClient, query: Str) -> List<Text> {
+  reply = party.get("/transfers?{query}")
+  List.filled_by(
+    reply.int_at("transfers.size"),
+    at => "/transfers/{reply.text_at("transfers.{at}.id")}",
+  )
+}
