@@ -92,13 +92,14 @@ pub fn role_in(transfer: Transfer, party: Party) -> Role? {
   }
 }
 
-pub type Action = see | answer | cancel
+pub type Action = see | answer | approve | cancel
 
 table may(role: Role, action: Action) -> Bool {
-  _                         | :see    => true
-  :old_carrier              | :answer => true
-  :new_carrier or :customer | :cancel => true
-  _                         | _       => false
+  _                         | :see     => true
+  :old_carrier              | :answer  => true
+  :customer                 | :approve => true
+  :new_carrier or :customer | :cancel  => true
+  _                         | _        => false
 }
 
 // Those who have no part in a transfer get 404, as if it didn't exist.
@@ -110,4 +111,12 @@ pub fn transfer(state: State, party: Party, id: Str, action: Action) -> Transfer
   }
 
   found
+}
+
+// Anyone can be named in a filing, so the new carrier learns nothing of their routing until the old
+// one has confirmed it.
+pub fn permit_consequences(party: Party, transfer: Transfer) {
+  if transfer.status is :filed and role_in(transfer, party) is some(:new_carrier) {
+    fail error.forbidden("the old carrier hasn't confirmed this transfer yet")
+  }
 }

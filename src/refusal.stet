@@ -8,6 +8,7 @@ pub table Reason      | status: u16 | message: Str {
   already_served      | 409         | "that number is already with the new carrier"
   number_in_transfer  | 409         | "that number is in another transfer that's still open"
   wrong_status        | 409         | "the transfer's status doesn't allow that"
+  network_changed     | 409         | "the network has changed, so the customer has to approve the consequences anew"
   not_swedish         | 422         | "only a Swedish number can be registered"
   number_taken        | 409         | "that number is already registered"
   unknown_number      | 422         | "that number isn't one of the company's"

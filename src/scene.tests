@@ -7,6 +7,7 @@ import ./rewiring { Rewiring }
 import ./tracing { Number, Route, ServiceName }
 import ./network { Kind }
 import ./stage { Stage }
+import ./transfer { Acknowledgment, Approval }
 import ./sample { extension, lift_line, main_line, support }
 
 pub fn with_server(scene: fn()) {
@@ -97,4 +98,18 @@ pub fn filing(stages: [Stage], supports: [Kind] = Kind.all) -> Text {
 // Files a transfer, and returns its path.
 pub fn filed_by(carrier: TestClient, stages: [Stage], supports: [Kind] = Kind.all) -> Text {
   "/transfers/{carrier.post("/transfers", filing(stages, supports)).text_at("id")}"
+}
+
+// The customer reads a transfer's consequences, and approves with these stages and services.
+pub fn approve_with(
+  customer: TestClient,
+  path: Str,
+  acknowledged: [(Int, ServiceName)] = [],
+) -> Reply {
+  approval = Approval {
+    revision: customer.get("{path}/consequences").int_at("revision"),
+    acknowledged: Set.of(acknowledged.map(((stage, service)) => Acknowledgment { stage, service })),
+  }
+
+  customer.post("{path}/approve", json.encode(approval))
 }

@@ -61,6 +61,10 @@ pub fn State.owner_of(self, number: Str) -> OrgNumber? {
   @companies.all_with_key(it => it.number, number).keys().first()
 }
 
+pub fn State.company_of(self, moving: Transfer) -> Company {
+  @companies.get(moving.company) else panic("a transfer's company is never removed")
+}
+
 pub fn State.is_held(self, number: Str) -> Bool { @transfers.count_by(it => it.held, number) > 0 }
 
 pub State is saved_state.Stored {

@@ -1,12 +1,14 @@
 // A request to move some of a company's numbers from one carrier to another, and its progress.
 import json { Json }
 import server/store
-import ./forecast
+import ./company { Company }
+import ./cut_off
+import ./forecast { Outcome }
 import ./network { Kind, Network }
 import ./party { CarrierId, OrgNumber }
 import ./refusal { Refusal }
 import ./stage { Handover, Stage }
-import ./tracing { Number }
+import ./tracing { Number, ServiceName }
 
 pub type Stages = List<Stage>
   where 1 <= it.size <= 20 and it.all(stage => not stage.numbers.is_empty()),
@@ -20,6 +22,7 @@ pub table Status | is_open: Bool {
   filed          | true
   objected       | false
   confirmed      | true
+  approved       | true
   canceled       | false
 }
 
@@ -35,6 +38,22 @@ pub type Explanation = Text
 pub data Objection { ground: Ground, explanation: Explanation }
 pub Objection is Json
 
+// The customer accepts that this stage cuts this service off.
+pub data Acknowledgment { stage: Int, service: ServiceName }
+
+// `revision` is that of the network whose consequences the customer was shown.
+pub data Approval { revision: Int, acknowledged: Set<Acknowledgment> = Set() }
+pub Approval is Json
+
+fn Approval.services_at(self, stage: Int) -> Set<ServiceName> {
+  var services = Set<ServiceName>()
+  for each in @acknowledged {
+    if each.stage == stage { services.add(each.service) }
+  }
+
+  services
+}
+
 pub type Transfer {
   pub readonly company: OrgNumber,
   pub readonly handover: Handover,
@@ -42,6 +61,7 @@ pub type Transfer {
   pub readonly filed_at: Moment,
   pub readonly status: Status = :filed,
   pub readonly objection: Objection? = none,
+  pub readonly approval: Approval? = none,
 }
 
 pub Transfer is store.Row, Equal
@@ -76,8 +96,33 @@ pub fn Transfer.object(edit self, objection: Objection) {
   @objection = objection
 }
 
+// What the stages would do to the company's network as it is now.
+pub fn Transfer.consequences(self, company: Company) -> List<Outcome> {
+  if not @status.is_open { fail Refusal { reason: :wrong_status } }
+  forecast.outcomes(company.network, @handover, @stages, 0)
+}
+
+// The customer approves the consequences. If the network changes, they have to do so again.
+pub fn Transfer.approve(edit self, approval: Approval, company: Company) {
+  @check_status([:confirmed, :approved])
+  if approval.revision != company.revision { fail Refusal { reason: :network_changed } }
+
+  for Acknowledgment { stage, service } in approval.acknowledged {
+    if not (0 < stage <= @stages.size) { fail Refusal { reason: :not_cut_off, stage, service } }
+  }
+
+  for outcome in @consequences(company) {
+    cut_off.check_acknowledged(outcome.cut_offs, approval.services_at(outcome.stage)) catch e {
+      fail Refusal { ..e, stage: outcome.stage }
+    }
+  }
+
+  @status = :approved
+  @approval = approval
+}
+
 pub fn Transfer.cancel(edit self) {
-  @check_status([:filed, :confirmed])
+  @check_status([:filed, :confirmed, :approved])
   @status = :canceled
 }
 

@@ -3,13 +3,14 @@ import json { Json }
 import server/http { Request, Response, SignedIn }
 import server/verbs { Verbs }
 import ./access { Action }
+import ./forecast { Outcome }
 import ./network { Kind }
 import ./party { CarrierId, OrgNumber }
 import ./refusal { Refusal }
 import ./replies { read_for, write_for }
 import ./stage { Handover, Stage }
 import ./state { list_key }
-import ./transfer { Filing, Objection, Status, Transfer }
+import ./transfer { Approval, Filing, Objection, Status, Transfer }
 
 pub fn add_routes(edit router: http.Router<Text>) {
   router.write("POST /transfers", file)
@@ -17,6 +18,8 @@ pub fn add_routes(edit router: http.Router<Text>) {
   router.read("GET /transfers/:id", show)
   router.write("POST /transfers/:id/confirm", confirm_ownership)
   router.write("POST /transfers/:id/object", object)
+  router.read("GET /transfers/:id/consequences", show_consequences)
+  router.write("POST /transfers/:id/approve", approve)
   router.write("POST /transfers/:id/cancel", cancel)
 }
 
@@ -28,6 +31,7 @@ data TransferView is Json {
   filed_at: Moment,
   status: Status,
   objection: Objection?,
+  approval: Approval?,
   supports: Set<Kind>,
   stages: List<Stage>,
 }
@@ -41,6 +45,7 @@ fn view_of(id: Str, shown: Transfer) -> TransferView {
     filed_at: shown.filed_at,
     status: shown.status,
     objection: shown.objection,
+    approval: shown.approval,
     supports: shown.handover.supports,
     stages: shown.stages,
   }
@@ -99,6 +104,29 @@ fn confirm_ownership(caller: SignedIn<Text>, request: Request, id: Str) -> Respo
 
 fn object(caller: SignedIn<Text>, request: Request, id: Str, objection: Objection) -> Response {
   advance(caller, request, id, :answer, (edit found) => found.object(objection))
+}
+
+data Consequences is Json { revision: Int, stages: List<Outcome> }
+
+fn show_consequences(caller: SignedIn<Text>, request: Request, id: Str) -> Response {
+  read_for(caller, request, (state, party) => {
+    found = access.transfer(state, party, id, :see)
+    access.permit_consequences(party, found)
+    company = state.company_of(found)
+    http.json_of(200, Consequences {
+      revision: company.revision,
+      stages: found.consequences(company),
+    })
+  })
+}
+
+fn approve(caller: SignedIn<Text>, request: Request, id: Str, approval: Approval) -> Response {
+  write_for(caller, request, (state, _, party) => {
+    var found = access.transfer(state, party, id, :approve)
+    found.approve(approval, state.company_of(found))
+    state.transfers.put(id, found)
+    http.json_of(200, view_of(id, found))
+  })
 }
 
 fn cancel(caller: SignedIn<Text>, request: Request, id: Str) -> Response {

@@ -1,7 +1,10 @@
 import tasks
 import server/scenarios
 import ./sample { extension, lift_line, main_line, mobile, moving, support }
-import ./scene { Cast, bakery_org, filed_by, filing, new_carrier, new_company, set_up, with_server }
+import ./scene {
+  Cast, approve_with, bakery_org, bakery_path, filed_by, filing, new_carrier, new_company,
+  rerouting, set_up, with_server,
+}
 
 with scenarios
 
@@ -129,4 +132,53 @@ fn listed(party: scenarios.TestClient, query: Str) -> List<Text> {
     reply.int_at("transfers.size"),
     at => "/transfers/{reply.text_at("transfers.{at}.id")}",
   )
+}
+
+test "the consequences trace each stage, and wait for the old carrier before the new one sees them" {
+  with_server(() => {
+    Cast { north, south, bakery, .. } = set_up()
+    path = filed_by(south, [moving([support]), moving([main_line])], supports: [:elevator_phone])
+    shown = bakery.get("{path}/consequences")
+    expect shown.text_at("stages.0.calls.{support}.after.service") == "board"
+    expect shown.json_at("stages.0.cut_offs") == `{}`
+    expect shown.text_at("stages.1.calls.{support}.after") == "nowhere"
+    expect shown.json_at("stages.1.cut_offs.board.is_disconnected") == "true"
+    expect shown.text_at("stages.1.cut_offs.lift.lost_dial") == support
+
+    expect south.get("{path}/consequences").status() == 403
+    expect north.post("{path}/confirm", "").status() == 200
+    expect south.get("{path}/consequences").body == shown.body
+    expect bakery.post("{path}/cancel", "").status() == 200
+    expect south.get("{path}/consequences").status() == 409
+  })
+}
+
+test "only the customer approves, after the old carrier, naming each cut-off at its stage" {
+  with_server(() => {
+    Cast { operator, north, south, bakery } = set_up()
+    path = filed_by(south, [moving([support]), moving([lift_line])], supports: [])
+    expect approve_with(bakery, path, [(2, "lift")]).text_at("error") == "wrong_status"
+    expect north.post("{path}/confirm", "").status() == 200
+    for other in [operator, north, south] {
+      expect approve_with(other, path, [(2, "lift")]).status() == 403
+    }
+
+    refused = approve_with(bakery, path)
+    expect refused.text_at("error") == "unacknowledged" and refused.int_at("stage") == 2
+    expect approve_with(bakery, path, [(1, "lift")]).text_at("error") == "not_cut_off"
+    expect approve_with(bakery, path, [(2, "lift"), (3, "lift")]).text_at("error") == "not_cut_off"
+    expect approve_with(bakery, path, [(2, "lift")]).text_at("status") == "approved"
+  })
+}
+
+test "consequences that have changed since they were read can't be approved" {
+  with_server(() => {
+    Cast { north, south, bakery, .. } = set_up()
+    path = filed_by(south, [moving([lift_line])])
+    expect north.post("{path}/confirm", "").status() == 200
+    seen =
+      json.object().put("revision", bakery.get("{path}/consequences").int_at("revision")).finish()
+    expect north.patch(bakery_path, rerouting(support, :forwards(extension))).status() == 204
+    expect bakery.post("{path}/approve", seen).text_at("error") == "network_changed"
+  })
 }
