@@ -6,7 +6,7 @@ import ./network { Network }
 import ./party { CarrierId, OrgNumber, Party }
 import ./rewiring { Rewiring }
 import ./state { State }
-import ./transfer { Transfer }
+import ./transfer { Side, Transfer }
 
 pub const operator_role = 1
 
@@ -92,14 +92,16 @@ pub fn role_in(transfer: Transfer, party: Party) -> Role? {
   }
 }
 
-pub type Action = see | answer | approve | cancel
+pub type Action = see | answer | approve | cancel | begin_switch | abort_switch
 
 table may(role: Role, action: Action) -> Bool {
-  _                         | :see     => true
-  :old_carrier              | :answer  => true
-  :customer                 | :approve => true
-  :new_carrier or :customer | :cancel  => true
-  _                         | _        => false
+  _                                         | :see          => true
+  :old_carrier                              | :answer       => true
+  :customer                                 | :approve      => true
+  :new_carrier                              | :begin_switch => true
+  :old_carrier or :new_carrier or :customer | :abort_switch => true
+  :new_carrier or :customer                 | :cancel       => true
+  _                                         | _             => false
 }
 
 // Those who have no part in a transfer get 404, as if it didn't exist.
@@ -118,5 +120,14 @@ pub fn transfer(state: State, party: Party, id: Str, action: Action) -> Transfer
 pub fn permit_consequences(party: Party, transfer: Transfer) {
   if transfer.status is :filed and role_in(transfer, party) is some(:new_carrier) {
     fail error.forbidden("the old carrier hasn't confirmed this transfer yet")
+  }
+}
+
+// Which of the transfer's two carriers is confirming a switch.
+pub fn confirming_side(party: Party, transfer: Transfer) -> Side {
+  match role_in(transfer, party) {
+    some(:old_carrier) => :old_carrier
+    some(:new_carrier) => :new_carrier
+    else => fail error.forbidden("only the two carriers confirm a switch")
   }
 }

@@ -69,6 +69,7 @@ fn register(
   write_for(caller, request, (state, _, party) => {
     access.permit_operator(party)
     var company = access.company(state, party, org_number)
+    state.check_not_switching(org_number)
     if not state.carriers.has(new.carrier) { fail Refusal { reason: :unknown_carrier } }
     for number in new.numbers {
       if state.owner_of(number) is not none { fail Refusal { reason: :number_taken, number } }
@@ -89,6 +90,7 @@ fn rewire(
   write_for(caller, request, (state, _, party) => {
     var company = access.company(state, party, org_number)
     access.permit_rewiring(party, company.network, change)
+    state.check_not_switching(org_number)
     company.set_network(change.applied_to(company.network))
     state.companies.put(org_number, company)
     http.empty(204)

@@ -9,6 +9,9 @@ pub table Reason      | status: u16 | message: Str {
   number_in_transfer  | 409         | "that number is in another transfer that's still open"
   wrong_status        | 409         | "the transfer's status doesn't allow that"
   network_changed     | 409         | "the network has changed, so the customer has to approve the consequences anew"
+  not_next_stage      | 409         | "that isn't the next stage"
+  switch_under_way    | 409         | "the company's network can't change while a switch is under way"
+  switch_over         | 409         | "that switch isn't under way"
   not_swedish         | 422         | "only a Swedish number can be registered"
   number_taken        | 409         | "that number is already registered"
   unknown_number      | 422         | "that number isn't one of the company's"

@@ -113,3 +113,22 @@ pub fn approve_with(
 
   customer.post("{path}/approve", json.encode(approval))
 }
+
+// Takes a transfer to south as far as the customer's approval, and returns its path.
+pub fn Cast.approved(self, stages: [Stage]) -> Text {
+  path = filed_by(@south, stages)
+  expect @north.post("{path}/confirm", "").status() == 200
+  expect approve_with(@bakery, path).status() == 200
+  path
+}
+
+pub fn Cast.begin(self, path: Str, stage: Int) -> Reply {
+  @south.post("{path}/switches", json.object().put("stage", stage).finish())
+}
+
+// Begins a stage's switch, and has both carriers confirm it.
+pub fn Cast.switch(self, path: Str, stage: Int) -> Reply {
+  confirm = "{path}/switches/{@begin(path, stage).int_at("switch.id")}/confirm"
+  expect @north.post(confirm, "").text_at("status") == "switching"
+  @south.post(confirm, "")
+}

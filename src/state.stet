@@ -3,6 +3,7 @@ import server/saved_state { Tx }
 import server/store
 import ./company { Company }
 import ./party { Carrier, CarrierId, OrgNumber, Party }
+import ./refusal { Refusal }
 import ./stage { Handover }
 import ./transfer { Status, Transfer }
 
@@ -27,11 +28,16 @@ pub fn list_key(party: Party, status: Status?) -> ListKey {
   }
 }
 
-pub data TransferIndexes { held: store.Index<Text>, list: store.Index<ListKey> }
+pub data TransferIndexes {
+  held: store.Index<Text>,
+  list: store.Index<ListKey>,
+  switching: store.Index<Text>,
+}
 
 pub TransferIndexes is store.Indexes<Text, Transfer> {
   fn add_keys(edit self, _id: Text, row: Transfer) {
     for number in row.held_numbers() { @held.add_unique(number) }
+    if row.switch is not none { @switching.add_unique(row.company) }
 
     Handover { old_carrier, new_carrier, .. } = row.handover
     for party in [
@@ -63,6 +69,13 @@ pub fn State.owner_of(self, number: Str) -> OrgNumber? {
 
 pub fn State.company_of(self, moving: Transfer) -> Company {
   @companies.get(moving.company) else panic("a transfer's company is never removed")
+}
+
+// A rollback puts back the company's whole network, so nothing else may change it during a switch.
+pub fn State.check_not_switching(self, org_number: Str) {
+  if @transfers.count_by(it => it.switching, org_number) > 0 {
+    fail Refusal { reason: :switch_under_way }
+  }
 }
 
 pub fn State.is_held(self, number: Str) -> Bool { @transfers.count_by(it => it.held, number) > 0 }

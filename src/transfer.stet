@@ -1,4 +1,6 @@
 // A request to move some of a company's numbers from one carrier to another, and its progress.
+part switching
+
 import json { Json }
 import server/store
 import ./company { Company }
@@ -23,6 +25,8 @@ pub table Status | is_open: Bool {
   objected       | false
   confirmed      | true
   approved       | true
+  switching      | true
+  completed      | false
   canceled       | false
 }
 
@@ -41,7 +45,8 @@ pub Objection is Json
 // The customer accepts that this stage cuts this service off.
 pub data Acknowledgment { stage: Int, service: ServiceName }
 
-// `revision` is that of the network whose consequences the customer was shown.
+// `revision` is that of the network whose consequences the customer was shown. A transfer's own
+// switches keep it up to date, since they're what was approved.
 pub data Approval { revision: Int, acknowledged: Set<Acknowledgment> = Set() }
 pub Approval is Json
 
@@ -62,7 +67,12 @@ pub type Transfer {
   pub readonly status: Status = :filed,
   pub readonly objection: Objection? = none,
   pub readonly approval: Approval? = none,
+  pub readonly stages_done: Size = 0,
+  pub readonly switch: Switch? = none,
+  pub readonly last_rollback: Rollback? = none,
+  switches_begun: Int = 0,
 }
+  claim (@switch is not none) == (@status is :switching)
 
 pub Transfer is store.Row, Equal
 
@@ -81,7 +91,7 @@ pub fn file(filing: Filing, new_carrier: CarrierId, network: Network, now: Momen
 // The numbers that no other transfer may ask for.
 pub fn Transfer.held_numbers(self) -> List<Number> {
   if not @status.is_open { return [] }
-  @stages.flat_map(stage => stage.numbers.keys())
+  @stages[@stages_done..].flat_map(stage => stage.numbers.keys())
 }
 
 // The old carrier confirms that the numbers are the customer's.
@@ -96,10 +106,11 @@ pub fn Transfer.object(edit self, objection: Objection) {
   @objection = objection
 }
 
-// What the stages would do to the company's network as it is now.
+// What the stages that aren't done would do to the company's network.
 pub fn Transfer.consequences(self, company: Company) -> List<Outcome> {
   if not @status.is_open { fail Refusal { reason: :wrong_status } }
-  forecast.outcomes(company.network, @handover, @stages, 0)
+  start = @switch?.earlier else company.network
+  forecast.outcomes(start, @handover, @stages, @stages_done)
 }
 
 // The customer approves the consequences. If the network changes, they have to do so again.
@@ -108,7 +119,9 @@ pub fn Transfer.approve(edit self, approval: Approval, company: Company) {
   if approval.revision != company.revision { fail Refusal { reason: :network_changed } }
 
   for Acknowledgment { stage, service } in approval.acknowledged {
-    if not (0 < stage <= @stages.size) { fail Refusal { reason: :not_cut_off, stage, service } }
+    if not (@stages_done < stage <= @stages.size) {
+      fail Refusal { reason: :not_cut_off, stage, service }
+    }
   }
 
   for outcome in @consequences(company) {
@@ -117,8 +130,14 @@ pub fn Transfer.approve(edit self, approval: Approval, company: Company) {
     }
   }
 
+  // What was acknowledged for the stages that are done stays on record.
+  var acknowledged = copy approval.acknowledged
+  if @approval is some(earlier) {
+    acknowledged.add_all(earlier.acknowledged.filter(each => each.stage <= @stages_done))
+  }
+
   @status = :approved
-  @approval = approval
+  @approval = Approval { revision: approval.revision, acknowledged }
 }
 
 pub fn Transfer.cancel(edit self) {

@@ -10,7 +10,7 @@ import ./refusal { Refusal }
 import ./replies { read_for, write_for }
 import ./stage { Handover, Stage }
 import ./state { list_key }
-import ./transfer { Approval, Filing, Objection, Status, Transfer }
+import ./transfer { Approval, Filing, Objection, Rollback, Side, Status, Transfer }
 
 pub fn add_routes(edit router: http.Router<Text>) {
   router.write("POST /transfers", file)
@@ -21,7 +21,12 @@ pub fn add_routes(edit router: http.Router<Text>) {
   router.read("GET /transfers/:id/consequences", show_consequences)
   router.write("POST /transfers/:id/approve", approve)
   router.write("POST /transfers/:id/cancel", cancel)
+  router.write("POST /transfers/:id/switches", begin_switch)
+  router.write("POST /transfers/:id/switches/:switch/confirm", confirm_switch)
+  router.write("POST /transfers/:id/switches/:switch/abort", abort_switch)
 }
+
+data SwitchView { id: Int, stage: Int, deadline: Moment, confirmed_by: Side? }
 
 data TransferView is Json {
   id: Text,
@@ -34,6 +39,9 @@ data TransferView is Json {
   approval: Approval?,
   supports: Set<Kind>,
   stages: List<Stage>,
+  stages_done: Int,
+  switch: SwitchView?,
+  last_rollback: Rollback?,
 }
 
 fn view_of(id: Str, shown: Transfer) -> TransferView {
@@ -48,6 +56,14 @@ fn view_of(id: Str, shown: Transfer) -> TransferView {
     approval: shown.approval,
     supports: shown.handover.supports,
     stages: shown.stages,
+    stages_done: shown.stages_done,
+    switch: shown.switch.map(switch => SwitchView {
+      id: switch.id,
+      stage: shown.stages_done + 1,
+      deadline: switch.deadline,
+      confirmed_by: switch.confirmed_by,
+    }),
+    last_rollback: shown.last_rollback,
   }
 }
 
@@ -131,6 +147,41 @@ fn approve(caller: SignedIn<Text>, request: Request, id: Str, approval: Approval
 
 fn cancel(caller: SignedIn<Text>, request: Request, id: Str) -> Response {
   advance(caller, request, id, :cancel, (edit found) => found.cancel())
+}
+
+data NewSwitch is Json { stage: Int }
+
+fn begin_switch(caller: SignedIn<Text>, request: Request, id: Str, new: NewSwitch) -> Response {
+  write_for(caller, request, (state, tx, party) => {
+    var found = access.transfer(state, party, id, :begin_switch)
+    var company = state.company_of(found)
+    state.check_not_switching(found.company)
+    found.begin_switch(edit company, new.stage, tx.now)
+    state.companies.put(found.company, company)
+    state.transfers.put(id, found)
+    http.json_of(201, view_of(id, found))
+  })
+}
+
+fn confirm_switch(caller: SignedIn<Text>, request: Request, id: Str, switch: Int) -> Response {
+  write_for(caller, request, (state, tx, party) => {
+    var found = access.transfer(state, party, id, :see)
+    found.confirm_switch(switch, access.confirming_side(party, found), tx.now)
+    state.transfers.put(id, found)
+    http.json_of(200, view_of(id, found))
+  })
+}
+
+fn abort_switch(caller: SignedIn<Text>, request: Request, id: Str, switch: Int) -> Response {
+  write_for(caller, request, (state, tx, party) => {
+    var found = access.transfer(state, party, id, :abort_switch)
+    var company = state.company_of(found)
+    tx.allow_when_full()
+    found.roll_back(edit company, switch, :aborted, tx.now)
+    state.companies.put(found.company, company)
+    state.transfers.put(id, found)
+    http.json_of(200, view_of(id, found))
+  })
 }
 
 // Takes a step that changes only the transfer.

@@ -1,0 +1,121 @@
+// Switches, as the carriers and the customer see them.
+import server/scenarios
+import ./sample { extension, lift_line, main_line, mobile, moving, support }
+import ./scene {
+  approve_with, bakery_org, bakery_path, carrier_of, filed_by, filing, rerouting, set_up,
+  with_server,
+}
+
+with scenarios
+
+test "stages move their groups in order, once both carriers have confirmed each" {
+  with_server(() => {
+    cast = set_up()
+    path = cast.approved([moving([extension]), moving([support])])
+    expect cast.begin(path, 2).text_at("error") == "not_next_stage"
+    expect cast.switch(path, 1).text_at("status") == "approved"
+    carriers = [main_line, extension, support].map(number => carrier_of(cast.bakery, number))
+    expect carriers == ["south", "south", "north"]
+
+    expect cast.begin(path, 1).text_at("error") == "not_next_stage"
+    expect cast.switch(path, 2).text_at("status") == "completed"
+    expect carrier_of(cast.bakery, support) == "south"
+    expect cast.bakery.post("{path}/cancel", "").status() == 409
+    expect cast.north.post("/transfers", filing([moving([support])])).status() == 201
+  })
+}
+
+test "only the new carrier begins a switch, and not before the customer has approved" {
+  with_server(() => {
+    cast = set_up()
+    path = filed_by(cast.south, [moving([support])])
+    expect cast.begin(path, 1).text_at("error") == "wrong_status"
+    expect cast.north.post("{path}/confirm", "").status() == 200
+    expect cast.begin(path, 1).text_at("error") == "wrong_status"
+    expect approve_with(cast.bakery, path).status() == 200
+    for other in [cast.operator, cast.north, cast.bakery] {
+      expect other.post("{path}/switches", `{"stage":1}`).status() == 403
+    }
+  })
+}
+
+test "one carrier can't confirm for both, and nobody else can confirm" {
+  with_server(() => {
+    cast = set_up()
+    path = cast.approved([moving([support])])
+    expect cast.begin(path, 1).status() == 201
+    confirm = "{path}/switches/1/confirm"
+    for _ in 0..2 {
+      expect cast.south.post(confirm, "").text_at("switch.confirmed_by") == "new_carrier"
+    }
+
+    for other in [cast.operator, cast.bakery] { expect other.post(confirm, "").status() == 403 }
+  })
+}
+
+test "an abort by any party restores the routing, and the next try needs new confirmations" {
+  with_server(() => {
+    cast = set_up()
+    earlier = cast.bakery.get(bakery_path).body
+    path = cast.approved([moving([support], [(support, :forwards(extension))])])
+    for index, party in [cast.north, cast.south, cast.bakery] {
+      expect cast.begin(path, 1).int_at("switch.id") == index + 1
+      expect cast.south.post("{path}/switches/{index}/confirm", "").text_at("error")
+        == "switch_over"
+      expect cast.south.post("{path}/switches/{index}/abort", "").text_at("error") == "switch_over"
+      expect cast.north.post("{path}/switches/{index + 1}/confirm", "").text_at("status")
+        == "switching"
+      expect carrier_of(cast.bakery, support) == "south"
+
+      aborted = party.post("{path}/switches/{index + 1}/abort", "")
+      expect aborted.text_at("last_rollback.cause") == "aborted"
+      expect cast.bakery.get(bakery_path).body == earlier
+    }
+  })
+}
+
+test "nothing else changes the network during a switch" {
+  with_server(() => {
+    cast = set_up()
+    (path, other) = (cast.approved([moving([support])]), cast.approved([moving([lift_line])]))
+    expect cast.begin(path, 1).status() == 201
+    for reply in [
+      cast.begin(other, 1),
+      cast.bakery.patch(bakery_path, rerouting(support, :forwards(extension))),
+      scene.register(cast.operator, bakery_org, "north", [mobile]),
+    ] {
+      expect reply.text_at("error") == "switch_under_way"
+    }
+
+    expect cast.bakery.post("{path}/cancel", "").text_at("error") == "wrong_status"
+  })
+}
+
+test "a service that's added after the approval isn't cut off without a new one" {
+  with_server(() => {
+    cast = set_up()
+    path = filed_by(cast.south, [moving([lift_line]), moving([support])], supports: [])
+    expect cast.north.post("{path}/confirm", "").status() == 200
+    expect approve_with(cast.bakery, path, [(1, "lift")]).status() == 200
+    expect cast.switch(path, 1).int_at("stages_done") == 1
+
+    alarm = `{"services":{"alarm":{"kind":"alarm","numbers":["+4680000004"]}}}`
+    expect cast.north.patch(bakery_path, alarm).status() == 204
+    expect cast.begin(path, 2).text_at("error") == "network_changed"
+    expect approve_with(cast.bakery, path).text_at("error") == "unacknowledged"
+    expect approve_with(cast.bakery, path, [(2, "alarm")]).int_at("approval.acknowledged.size") == 2
+    expect cast.switch(path, 2).text_at("status") == "completed"
+  })
+}
+
+test "a group that has grown since the filing isn't split" {
+  with_server(() => {
+    cast = set_up()
+    path = cast.approved([moving([support])])
+    chain =
+      `{"services":{"chain":{"kind":"forwarding_chain","numbers":["+4680000004","+4680000001"]}}}`
+    expect cast.north.patch(bakery_path, chain).status() == 204
+    expect cast.begin(path, 1).status() == 409
+    expect cast.bakery.get("{path}/consequences").text_at("error") == "splits_group"
+  })
+}

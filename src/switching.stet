@@ -1,0 +1,63 @@
+// The switch that carries out one stage. The numbers go to the new carrier as it begins, so that
+// both carriers can try calls. They stay there only if both confirm in time.
+part of transfer
+
+pub const time_to_confirm = 1h
+
+pub type Side = old_carrier | new_carrier
+pub Side is Json
+
+// Each try has a new `id`, so that a confirmation that comes late can't count for the next.
+pub data Switch { id: Int, deadline: Moment, earlier: Network, confirmed_by: Side? = none }
+
+pub type RollbackCause = aborted | timed_out
+pub data Rollback { stage: Int, cause: RollbackCause, at: Moment }
+pub Rollback is Json
+
+pub fn Transfer.begin_switch(edit self, edit company: Company, stage: Int, now: Moment) {
+  @check_status([:approved])
+  if stage != @stages_done + 1 { fail Refusal { reason: :not_next_stage } }
+  approval = @approval else panic("an approved transfer has an approval")
+  if approval.revision != company.revision { fail Refusal { reason: :network_changed } }
+
+  earlier = copy company.network
+  after = @stages[@stages_done].applied_to(earlier, @handover)
+  cut_off.check_acknowledged(cut_off.between(earlier, after), approval.services_at(stage))
+
+  company.set_network(after)
+  @approval = Approval { ..approval, revision: company.revision }
+  @switches_begun += 1
+  @status = :switching
+  @switch = Switch { id: @switches_begun, deadline: now + time_to_confirm, earlier }
+}
+
+pub fn Transfer.confirm_switch(edit self, id: Int, side: Side, now: Moment) {
+  edit switch = @switch else fail Refusal { reason: :switch_over }
+  if switch.id != id or now >= switch.deadline { fail Refusal { reason: :switch_over } }
+  if switch.confirmed_by is none or switch.confirmed_by == side {
+    switch.confirmed_by = side
+    return
+  }
+
+  @switch = none
+  @stages_done += 1
+  @status = if @stages_done == @stages.size { :completed } else { :approved }
+}
+
+// Puts the earlier routing back. The new carrier may then try the stage again.
+pub fn Transfer.roll_back(
+  edit self,
+  edit company: Company,
+  id: Int,
+  cause: RollbackCause,
+  now: Moment,
+) {
+  switch = @switch else fail Refusal { reason: :switch_over }
+  if switch.id != id { fail Refusal { reason: :switch_over } }
+
+  company.set_network(switch.earlier)
+  if edit @approval is some(approval) { approval.revision = company.revision }
+  @switch = none
+  @status = :approved
+  @last_rollback = Rollback { stage: @stages_done + 1, cause, at: now }
+}
