@@ -32,12 +32,14 @@ pub data TransferIndexes {
   held: store.Index<Text>,
   list: store.Index<ListKey>,
   switching: store.Index<Text>,
+  deadline: store.Due,
 }
 
 pub TransferIndexes is store.Indexes<Text, Transfer> {
   fn add_keys(edit self, _id: Text, row: Transfer) {
     for number in row.held_numbers() { @held.add_unique(number) }
     if row.switch is not none { @switching.add_unique(row.company) }
+    @deadline.add(row.switch?.deadline)
 
     Handover { old_carrier, new_carrier, .. } = row.handover
     for party in [

@@ -1,5 +1,6 @@
 // Switches, as the carriers and the customer see them.
-import server/scenarios
+import tasks
+import server/scenarios { becomes_true, kill, move_clock, power_loss, start }
 import ./sample { extension, lift_line, main_line, mobile, moving, support }
 import ./scene {
   approve_with, bakery_org, bakery_path, carrier_of, filed_by, filing, rerouting, set_up,
@@ -117,5 +118,80 @@ test "a group that has grown since the filing isn't split" {
     expect cast.north.patch(bakery_path, chain).status() == 204
     expect cast.begin(path, 1).status() == 409
     expect cast.bakery.get("{path}/consequences").text_at("error") == "splits_group"
+  })
+}
+
+test "a switch that one carrier hasn't confirmed within the hour is rolled back" {
+  with_server(() => {
+    cast = set_up()
+    earlier = cast.bakery.get(bakery_path).body
+    path = cast.approved([moving([main_line], [(extension, :forwards(main_line))])])
+    expect cast.begin(path, 1).status() == 201
+    move_clock(59m)
+    expect cast.south.post("{path}/switches/1/confirm", "").text_at("status") == "switching"
+
+    move_clock(1m)
+    expect cast.north.post("{path}/switches/1/confirm", "").text_at("error") == "switch_over"
+    expect becomes_true(5s, () => cast.bakery.get(bakery_path).body == earlier)
+    expect cast.bakery.get(path).text_at("last_rollback.cause") == "timed_out"
+    expect cast.switch(path, 1).text_at("status") == "completed"
+  })
+}
+
+test "a rollback undoes only its own stage, even if the server was down at the deadline" {
+  with_server(() => {
+    cast = set_up()
+    path = cast.approved([moving([support]), moving([main_line])])
+    expect cast.switch(path, 1).status() == 200
+    after_first = cast.bakery.get(bakery_path).body
+    expect cast.begin(path, 2).status() == 201
+
+    power_loss()
+    move_clock(3h)
+    start([])
+    expect becomes_true(5s, () => cast.bakery.get(bakery_path).body == after_first)
+    expect carrier_of(cast.bakery, support) == "south"
+  })
+}
+
+test "when the last confirmation races an abort, the group goes the way of the one that wins" {
+  with_server(() => {
+    cast = set_up()
+    path = cast.approved([moving([main_line])])
+    expect cast.begin(path, 1).status() == 201
+    expect cast.south.post("{path}/switches/1/confirm", "").status() == 200
+    racers = [(cast.north, "confirm"), (cast.bakery, "abort")]
+    statuses = simulate(only: [], () => tasks.map_index(2, index => {
+      (party, action) = racers[index]
+      party.post("{path}/switches/1/{action}", "").status()
+    }))
+
+    expect statuses.sorted() == [200, 409]
+    winner = if statuses[0] == 200 { "south" } else { "north" }
+    expect [main_line, extension].all(number => carrier_of(cast.bakery, number) == winner)
+  })
+}
+
+test "whatever fails during a switch, the group ends up whole, and moved only if both confirmed" {
+  with_server(() => {
+    cast = set_up()
+    path = cast.approved([moving([main_line])])
+    confirm = "{path}/switches/1/confirm"
+    replies = simulate(() => [
+      cast.begin(path, 1),
+      cast.north.post(confirm, ""),
+      cast.south.post(confirm, ""),
+    ])
+
+    kill()
+    move_clock(2h)
+    start([])
+    expect becomes_true(5s, () => cast.bakery.get(path).text_at("status") != "switching")
+    is_completed = cast.bakery.get(path).text_at("status") == "completed"
+    if replies[1..].all(reply => reply.end is :status(200)) { expect is_completed }
+    if replies[1..].any(reply => reply.end is :status(409)) { expect not is_completed }
+
+    carrier = if is_completed { "south" } else { "north" }
+    expect [main_line, extension].all(number => carrier_of(cast.bakery, number) == carrier)
   })
 }

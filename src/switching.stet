@@ -45,16 +45,8 @@ pub fn Transfer.confirm_switch(edit self, id: Int, side: Side, now: Moment) {
 }
 
 // Puts the earlier routing back. The new carrier may then try the stage again.
-pub fn Transfer.roll_back(
-  edit self,
-  edit company: Company,
-  id: Int,
-  cause: RollbackCause,
-  now: Moment,
-) {
-  switch = @switch else fail Refusal { reason: :switch_over }
-  if switch.id != id { fail Refusal { reason: :switch_over } }
-
+pub fn Transfer.roll_back(edit self, edit company: Company, cause: RollbackCause, now: Moment) {
+  switch = @switch else panic("only a switch that's under way is rolled back")
   company.set_network(switch.earlier)
   if edit @approval is some(approval) { approval.revision = company.revision }
   @switch = none

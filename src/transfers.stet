@@ -1,6 +1,8 @@
 // The routes that take a transfer from its filing to its last switch.
 import json { Json }
 import server/http { Request, Response, SignedIn }
+import server/jobs
+import server/saved_state { Tx }
 import server/verbs { Verbs }
 import ./access { Action }
 import ./forecast { Outcome }
@@ -9,8 +11,8 @@ import ./party { CarrierId, OrgNumber }
 import ./refusal { Refusal }
 import ./replies { read_for, write_for }
 import ./stage { Handover, Stage }
-import ./state { list_key }
-import ./transfer { Approval, Filing, Objection, Rollback, Side, Status, Transfer }
+import ./state { State, database, list_key }
+import ./transfer { Approval, Filing, Objection, Rollback, RollbackCause, Side, Status, Transfer }
 
 pub fn add_routes(edit router: http.Router<Text>) {
   router.write("POST /transfers", file)
@@ -24,6 +26,9 @@ pub fn add_routes(edit router: http.Router<Text>) {
   router.write("POST /transfers/:id/switches", begin_switch)
   router.write("POST /transfers/:id/switches/:switch/confirm", confirm_switch)
   router.write("POST /transfers/:id/switches/:switch/abort", abort_switch)
+  router.background(
+    () => jobs.when_due(database, s => s.transfers.times(it => it.deadline), time_out)
+  )
 }
 
 data SwitchView { id: Int, stage: Int, deadline: Moment, confirmed_by: Side? }
@@ -175,13 +180,23 @@ fn confirm_switch(caller: SignedIn<Text>, request: Request, id: Str, switch: Int
 fn abort_switch(caller: SignedIn<Text>, request: Request, id: Str, switch: Int) -> Response {
   write_for(caller, request, (state, tx, party) => {
     var found = access.transfer(state, party, id, :abort_switch)
-    var company = state.company_of(found)
-    tx.allow_when_full()
-    found.roll_back(edit company, switch, :aborted, tx.now)
-    state.companies.put(found.company, company)
-    state.transfers.put(id, found)
+    if found.switch?.id != switch { fail Refusal { reason: :switch_over } }
+    roll_back(edit state, edit tx, id, edit found, :aborted)
     http.json_of(200, view_of(id, found))
   })
+}
+
+fn time_out(edit state: State, edit tx: Tx, id: Str) {
+  var found = state.transfers.get(id) else panic("a transfer that's due is there")
+  roll_back(edit state, edit tx, id, edit found, :timed_out)
+}
+
+fn roll_back(edit state: State, edit tx: Tx, id: Str, edit found: Transfer, cause: RollbackCause) {
+  tx.allow_when_full()
+  var company = state.company_of(found)
+  found.roll_back(edit company, cause, tx.now)
+  state.companies.put(found.company, company)
+  state.transfers.put(id, found)
 }
 
 // Takes a step that changes only the transfer.
