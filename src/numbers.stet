@@ -91,7 +91,8 @@ fn rewire(
     var company = access.company(state, party, org_number)
     access.permit_rewiring(party, company.network, change)
     state.check_not_switching(org_number)
-    company.set_network(change.applied_to(company.network))
+    neighbors = state.neighbors_of(org_number, change.routes.values())
+    company.set_network(change.applied_to(company.network, neighbors))
     state.companies.put(org_number, company)
     http.empty(204)
   })

@@ -1,6 +1,7 @@
 // An everyday change to a company's routes and services, in which no number changes carrier.
 import json { Json }
 import ./cut_off
+import ./neighbors { Neighbors }
 import ./network { Kind, Network, Service }
 import ./refusal { Refusal }
 import ./tracing { Number, Route, ServiceName }
@@ -17,7 +18,7 @@ pub data Rewiring {
 
 pub Rewiring is Json
 
-pub fn Rewiring.applied_to(self, before: Network) -> Network {
+pub fn Rewiring.applied_to(self, before: Network, neighbors: Neighbors) -> Network {
   var lines = copy before.lines, services = copy before.services
   for number, route in @routes {
     edit line = lines.get(number) else fail Refusal { reason: :unknown_number, number }
@@ -33,6 +34,7 @@ pub fn Rewiring.applied_to(self, before: Network) -> Network {
   }
 
   after = Network(lines, services)
+  neighbors.check_no_loop(after)
   cut_off.check_acknowledged(cut_off.between(before, after), @acknowledged)
   after
 }

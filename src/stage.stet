@@ -13,6 +13,8 @@ pub data Handover { old_carrier: CarrierId, new_carrier: CarrierId, supports: Se
 pub data Stage { numbers: Set<Number>, routes: Map<Number, Route> = Map() }
 pub Stage is Json
 
+pub fn routes_in(stages: [Stage]) -> List<Route> { stages.flat_map(stage => stage.routes.values()) }
+
 // Widens each stage to the whole groups of the numbers that it names.
 pub fn with_whole_groups(stages: [Stage], network: Network) -> List<Stage> {
   var stage_of = Map<Number, Size>()

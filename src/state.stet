@@ -2,9 +2,11 @@
 import server/saved_state { Tx }
 import server/store
 import ./company { Company }
+import ./neighbors { Neighbors }
 import ./party { Carrier, CarrierId, OrgNumber, Party }
 import ./refusal { Refusal }
 import ./stage { Handover }
+import ./tracing { Number, Route }
 import ./transfer { Status, Transfer }
 
 pub data CompanyIndexes { number: store.Index<Text> }
@@ -78,6 +80,29 @@ pub fn State.check_not_switching(self, org_number: Str) {
   if @transfers.count_by(it => it.switching, org_number) > 0 {
     fail Refusal { reason: :switch_under_way }
   }
+}
+
+// What a company's calls may meet at other companies, by the routes that it has or those `planned`.
+pub fn State.neighbors_of(self, org_number: OrgNumber, planned: [Route]) -> Neighbors {
+  current =
+    @companies.read(org_number, company => company.network.lines.map((_, line) => line.route))
+  neighbors.reached_by((current else panic("the caller has found it")) + planned, number => {
+    owner = @owner_of(number) else return []
+    if owner == org_number { [] } else { @possible_routes(owner, number) }
+  })
+}
+
+// A number's route, and the one that a rollback would give it.
+fn State.possible_routes(self, owner: OrgNumber, number: Number) -> List<Route> {
+  route = @companies.read(owner, company => company.network.lines[number].route)
+  var routes: List<Route> = [route else panic("it owns the number")]
+  for id in @transfers.all_with_key(it => it.switching, owner).keys() {
+    _ = @transfers.read(id, row => {
+      if row.switch is some(switch) { routes.push(switch.earlier.lines[number].route) }
+    })
+  }
+
+  routes
 }
 
 pub fn State.is_held(self, number: Str) -> Bool { @transfers.count_by(it => it.held, number) > 0 }

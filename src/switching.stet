@@ -14,7 +14,13 @@ pub type RollbackCause = aborted | timed_out
 pub data Rollback { stage: Int, cause: RollbackCause, at: Moment }
 pub Rollback is Json
 
-pub fn Transfer.begin_switch(edit self, edit company: Company, stage: Int, now: Moment) {
+pub fn Transfer.begin_switch(
+  edit self,
+  edit company: Company,
+  neighbors: Neighbors,
+  stage: Int,
+  now: Moment,
+) {
   @check_status([:approved])
   if stage != @stages_done + 1 { fail Refusal { reason: :not_next_stage } }
   approval = @approval else panic("an approved transfer has an approval")
@@ -22,6 +28,7 @@ pub fn Transfer.begin_switch(edit self, edit company: Company, stage: Int, now: 
 
   earlier = copy company.network
   after = @stages[@stages_done].applied_to(earlier, @handover)
+  neighbors.check_no_loop(after)
   cut_off.check_acknowledged(cut_off.between(earlier, after), approval.services_at(stage))
 
   company.set_network(after)

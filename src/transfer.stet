@@ -6,6 +6,7 @@ import server/store
 import ./company { Company }
 import ./cut_off
 import ./forecast { Outcome }
+import ./neighbors { Neighbors }
 import ./network { Kind, Network }
 import ./party { CarrierId, OrgNumber }
 import ./refusal { Refusal }
@@ -77,14 +78,20 @@ pub type Transfer {
 pub Transfer is store.Row, Equal
 
 // Validates a filing against the company's network.
-pub fn file(filing: Filing, new_carrier: CarrierId, network: Network, now: Moment) -> Transfer {
+pub fn file(
+  filing: Filing,
+  new_carrier: CarrierId,
+  network: Network,
+  neighbors: Neighbors,
+  now: Moment,
+) -> Transfer {
   stages = stage.with_whole_groups(filing.stages, network)
   number = stages[0].numbers.key_at(0)
   old_carrier = network.lines[number].carrier
   if old_carrier == new_carrier { fail Refusal { reason: :already_served, number } }
 
   handover = Handover { old_carrier, new_carrier, supports: filing.supports }
-  _ = forecast.outcomes(network, handover, stages, 0)
+  _ = forecast.outcomes(network, neighbors, handover, stages, 0)
   Transfer { company: filing.company, handover, stages, filed_at: now }
 }
 
@@ -107,14 +114,14 @@ pub fn Transfer.object(edit self, objection: Objection) {
 }
 
 // What the stages that aren't done would do to the company's network.
-pub fn Transfer.consequences(self, company: Company) -> List<Outcome> {
+pub fn Transfer.consequences(self, company: Company, neighbors: Neighbors) -> List<Outcome> {
   if not @status.is_open { fail Refusal { reason: :wrong_status } }
   start = @switch?.earlier else company.network
-  forecast.outcomes(start, @handover, @stages, @stages_done)
+  forecast.outcomes(start, neighbors, @handover, @stages, @stages_done)
 }
 
 // The customer approves the consequences. If the network changes, they have to do so again.
-pub fn Transfer.approve(edit self, approval: Approval, company: Company) {
+pub fn Transfer.approve(edit self, approval: Approval, company: Company, neighbors: Neighbors) {
   @check_status([:confirmed, :approved])
   if approval.revision != company.revision { fail Refusal { reason: :network_changed } }
 
@@ -124,7 +131,7 @@ pub fn Transfer.approve(edit self, approval: Approval, company: Company) {
     }
   }
 
-  for outcome in @consequences(company) {
+  for outcome in @consequences(company, neighbors) {
     cut_off.check_acknowledged(outcome.cut_offs, approval.services_at(outcome.stage)) catch e {
       fail Refusal { ..e, stage: outcome.stage }
     }

@@ -10,7 +10,7 @@ import ./network { Kind }
 import ./party { CarrierId, OrgNumber }
 import ./refusal { Refusal }
 import ./replies { read_for, write_for }
-import ./stage { Handover, Stage }
+import ./stage { Handover, Stage, routes_in }
 import ./state { State, database, list_key }
 import ./transfer { Approval, Filing, Objection, Rollback, RollbackCause, Side, Status, Transfer }
 
@@ -76,7 +76,8 @@ fn file(caller: SignedIn<Text>, request: Request, filing: Filing) -> Response {
   write_for(caller, request, (state, tx, party) => {
     new_carrier = access.filing_carrier(party)
     company = state.companies.get(filing.company) else fail Refusal { reason: :unknown_company }
-    filed = transfer.file(filing, new_carrier, company.network, tx.now)
+    neighbors = state.neighbors_of(filing.company, routes_in(filing.stages))
+    filed = transfer.file(filing, new_carrier, company.network, neighbors, tx.now)
     for number in filed.held_numbers() {
       if state.is_held(number) { fail Refusal { reason: :number_in_transfer, number } }
     }
@@ -134,17 +135,17 @@ fn show_consequences(caller: SignedIn<Text>, request: Request, id: Str) -> Respo
     found = access.transfer(state, party, id, :see)
     access.permit_consequences(party, found)
     company = state.company_of(found)
-    http.json_of(200, Consequences {
-      revision: company.revision,
-      stages: found.consequences(company),
-    })
+    neighbors = state.neighbors_of(found.company, routes_in(found.stages))
+    stages = found.consequences(company, neighbors)
+    http.json_of(200, Consequences { revision: company.revision, stages })
   })
 }
 
 fn approve(caller: SignedIn<Text>, request: Request, id: Str, approval: Approval) -> Response {
   write_for(caller, request, (state, _, party) => {
     var found = access.transfer(state, party, id, :approve)
-    found.approve(approval, state.company_of(found))
+    neighbors = state.neighbors_of(found.company, routes_in(found.stages))
+    found.approve(approval, state.company_of(found), neighbors)
     state.transfers.put(id, found)
     http.json_of(200, view_of(id, found))
   })
@@ -161,7 +162,8 @@ fn begin_switch(caller: SignedIn<Text>, request: Request, id: Str, new: NewSwitc
     var found = access.transfer(state, party, id, :begin_switch)
     var company = state.company_of(found)
     state.check_not_switching(found.company)
-    found.begin_switch(edit company, new.stage, tx.now)
+    neighbors = state.neighbors_of(found.company, routes_in(found.stages))
+    found.begin_switch(edit company, neighbors, new.stage, tx.now)
     state.companies.put(found.company, company)
     state.transfers.put(id, found)
     http.json_of(201, view_of(id, found))
