@@ -1,10 +1,11 @@
-// The stored data, and the rules that every change to it follows.
+// The stored data. rules.stet says how it may change.
 import server/saved_state { Tx }
 import server/store
 import ./company { Company }
 import ./neighbors { Neighbors }
 import ./party { Carrier, CarrierId, OrgNumber, Party }
 import ./refusal { Refusal }
+import ./rules
 import ./stage { Handover }
 import ./tracing { Number, Route }
 import ./transfer { Status, Transfer }
@@ -110,31 +111,5 @@ pub fn State.is_held(self, number: Str) -> Bool { @transfers.count_by(it => it.h
 pub State is saved_state.Stored {
   keeps_members = true
 
-  // This runs after every change, whichever route or job made it. If a rule is broken, nothing is
-  // saved.
-  fn rules(before: State, after: State, edit tx: Tx) {
-    // A new table won't compile until it's listed here. Give it a rule, or write `name: _`.
-    State { accounts: _, carriers, companies, transfers } = after
-
-    carriers_stay = carriers.all_changes(before.carriers, (_, _, now) => now is not none)
-    tx.guard_rule("a carrier is never removed", carriers_stay)
-
-    numbers_stay = companies.all_changes(before.companies, (_, was, now) => {
-      earlier = was else return true
-      later = now else return false
-      earlier.network.lines.all((number, _) => later.network.lines.has(number))
-    })
-
-    tx.guard_rule("a number is never left without a carrier", numbers_stay)
-
-    terms_stay = transfers.all_changes(before.transfers, (_, was, now) => {
-      earlier = was else return true
-      later = now else return false
-      later.company == earlier.company
-        and later.handover == earlier.handover
-        and later.stages == earlier.stages
-    })
-
-    tx.guard_rule("a transfer keeps the terms that it was filed with", terms_stay)
-  }
+  fn rules(before: State, after: State, edit tx: Tx) { rules.guard(before, after, edit tx) }
 }

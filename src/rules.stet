@@ -1,0 +1,104 @@
+// What every change to the stored data has to obey, whichever route or job makes it. The routes
+// refuse such changes themselves, so these are for the day that one has a bug. That's why they
+// share no helpers with the routes.
+import server/saved_state { Tx }
+import ./company { Company }
+import ./party { Party }
+import ./state { State }
+import ./transfer { Switch, Transfer }
+
+pub fn guard(before: State, after: State, edit tx: Tx) {
+  // A new table won't compile until it's listed here. Give it a rule, or write `name: _`.
+  State { accounts: _, carriers, companies, transfers } = after
+  actor = before.accounts.get(tx.user_id)
+
+  carriers_stay = carriers.all_changes(before.carriers, (_, _, now) => now is not none)
+  tx.guard_rule("a carrier is never removed", carriers_stay)
+
+  numbers_stay = companies.all_changes(before.companies, (_, was, now) => keeps_numbers(was, now))
+  tx.guard_rule("a number is never left without a carrier", numbers_stay)
+
+  moves_by_switch = companies.all_changes(before.companies, (org_number, was, now) => {
+    (earlier, later) = (was else return true, now else return true)
+    match (switch_at(before, org_number), switch_at(after, org_number)) {
+      (none, none) => keeps_carriers(earlier, later)
+      (none, some(begun)) => begun.earlier == earlier.network
+      (some(ended), none) => later.network == ended.earlier
+      (some(_), some(_)) => false
+    }
+  })
+
+  tx.guard_rule("only a switch changes a number's carrier, and nothing interferes", moves_by_switch)
+
+  terms_stay = transfers.all_changes(before.transfers, (_, was, now) => keeps_terms(was, now))
+  tx.guard_rule("a transfer keeps the terms that it was filed with", terms_stay)
+
+  has_consents = transfers.all_changes(before.transfers, (_, was, now) => {
+    has_consent(was, now else return true, actor)
+  })
+
+  tx.guard_rule("each step of a transfer is taken in turn, by its own party", has_consents)
+
+  ends_well = transfers.all_changes(before.transfers, (_, was, now) => {
+    (earlier, later) = (was else return true, now else return true)
+    switch = earlier.switch else return later.stages_done == earlier.stages_done
+    if later.stages_done != earlier.stages_done {
+      return tx.now < switch.deadline and is_second_confirmation(earlier, switch, actor)
+    }
+
+    later.switch is not none or companies.get(later.company)?.network == switch.earlier
+  })
+
+  tx.guard_rule("both carriers confirm a switch in time, or it's undone", ends_well)
+}
+
+fn switch_at(state: State, org_number: Str) -> Switch? {
+  (_, switching) = try state.transfers.find(it => it.switching, org_number)
+  switching.switch
+}
+
+fn keeps_numbers(was: Company?, now: Company?) -> Bool {
+  (earlier, later) = (was else return true, now else return false)
+  earlier.network.lines.all((number, _) => later.network.lines.has(number))
+}
+
+fn keeps_carriers(earlier: Company, later: Company) -> Bool {
+  earlier.network.lines.all(
+    (number, line) => later.network.lines.get(number)?.carrier == line.carrier
+  )
+}
+
+fn keeps_terms(was: Transfer?, now: Transfer?) -> Bool {
+  (earlier, later) = (was else return true, now else return false)
+  later.company == earlier.company
+    and later.handover == earlier.handover
+    and later.stages == earlier.stages
+}
+
+fn has_consent(was: Transfer?, later: Transfer, actor: Party?) -> Bool {
+  is_old = actor == :carrier(later.handover.old_carrier)
+  is_new = actor == :carrier(later.handover.new_carrier)
+  is_customer = actor == :company(later.company)
+  earlier = was else return later.status is :filed and is_new
+  match (earlier.status, later.status) {
+    (:filed, :confirmed | :objected) => is_old
+    (:confirmed | :approved, :approved) => is_customer
+    (:filed | :confirmed | :approved, :canceled) => is_new or is_customer
+    (:approved, :switching) => is_new and later.switch?.confirmed_by is none
+    (:switching, :switching) => match later.switch?.confirmed_by {
+      some(:old_carrier) => is_old
+      some(:new_carrier) => is_new
+      none => false
+    }
+    (:switching, :approved | :completed) => true  // The next rule says how a switch may end.
+    else => false
+  }
+}
+
+fn is_second_confirmation(switching: Transfer, switch: Switch, actor: Party?) -> Bool {
+  match switch.confirmed_by {
+    some(:old_carrier) => actor == :carrier(switching.handover.new_carrier)
+    some(:new_carrier) => actor == :carrier(switching.handover.old_carrier)
+    none => false
+  }
+}
