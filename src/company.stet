@@ -15,7 +15,9 @@ pub Company is store.Row, Equal
 pub fn Company.new(name: Name) -> Company { Company { name } }
 
 pub fn Company.set_network(edit self, take changed: Network) {
-  if changed == @network { return }
+  claim identical(@network, old changed)
+  claim @revision == old @revision + (if old changed == old @network { 0 } else { 1 })
+
+  if changed != @network { @revision += 1 }
   @network = changed
-  @revision += 1
 }

@@ -16,32 +16,73 @@ pub CutOff is Json
 
 pub type CutOffs = Map<ServiceName, CutOff>
 
+// What it means for a service to be cut off.
+pub spec fn is_stranded(before: Network, after: Network, name: ServiceName) -> Bool {
+  service = before.services.get(name) else return false
+  remaining = after.services.get(name) else return true
+  remaining.kind != service.kind
+    or misses_calls(before, after, name)
+    or (service.dials is some(dialed)
+      and before.ending(dialed) is not :nowhere
+      and not (remaining.dials is some(now) and after.ending(now) == before.ending(dialed)))
+}
+
+spec fn misses_calls(before: Network, after: Network, name: ServiceName) -> Bool {
+  any number, _ in before.lines {
+    before.ending(number) is :service(reached)
+      and reached == name
+      and after.ending(number) != before.ending(number)
+  }
+}
+
 pub fn between(before: Network, after: Network) -> CutOffs {
+  claim every name, _ in before.services { result.has(name) == is_stranded(before, after, name) }
+
+  lost = lost_numbers(before, after)
   var found = CutOffs()
   for name, service in before.services {
+    invariant every each, _ in before.services {
+      found.has(each) == (not _rest.has(each) and is_stranded(before, after, each))
+    }
+
     remaining = after.services.get(name)
     is_disconnected = remaining?.kind != service.kind
-    lost_dial = if loses_dial(before, service, after, remaining?.dials) {
-      service.dials
-    } else {
-      none
+    has_lost_dial = loses_dial(before, service, after, remaining?.dials)
+    if is_disconnected or has_lost_dial or lost.has(name) {
+      found[name] = CutOff {
+        kind: service.kind,
+        is_disconnected,
+        lost_numbers: lost.get(name) else [],
+        lost_dial: if has_lost_dial { service.dials } else { none },
+      }
     }
-
-    if is_disconnected or lost_dial is not none {
-      found[name] = CutOff { kind: service.kind, is_disconnected, lost_numbers: [], lost_dial }
-    }
-  }
-
-  for number, _ in before.lines {
-    ending = before.ending(number)
-    :service(name) = ending else continue
-    if after.ending(number) == ending { continue }
-    kind = before.services[name].kind
-    otherwise_whole = CutOff { kind, is_disconnected: false, lost_numbers: [], lost_dial: none }
-    found.get_or_insert(name, otherwise_whole).lost_numbers.push(number)
   }
 
   found
+}
+
+// For each service that loses any, the numbers whose calls no longer reach it.
+fn lost_numbers(before: Network, after: Network) -> Map<ServiceName, List<Number>> {
+  claim every name, _ in before.services { result.has(name) == misses_calls(before, after, name) }
+
+  var lost = Map<ServiceName, List<Number>>()
+  for number, _ in before.lines {
+    invariant every name, _ in lost { misses_calls(before, after, name) }
+    invariant every done, _ in before.lines {
+      if not _rest.has(done)
+          and before.ending(done) is :service(name)
+          and after.ending(done) != before.ending(done) {
+        lost.has(name)
+      }
+    }
+
+    ending = before.ending(number)
+    if ending is :service(name) and after.ending(number) != ending {
+      lost.get_or_insert(name, []).push(number)
+    }
+  }
+
+  lost
 }
 
 fn loses_dial(before: Network, service: Service, after: Network, dials_after: Number?) -> Bool {
@@ -53,6 +94,10 @@ fn loses_dial(before: Network, service: Service, after: Network, dials_after: Nu
 // The customer has to name each service that's cut off, and no other. So a list of all their
 // services doesn't pass for having read the consequences.
 pub fn check_acknowledged(cut_offs: CutOffs, acknowledged: Set<ServiceName>) {
+  claim succeeds
+    == (cut_offs.all((name, _) => acknowledged.has(name))
+      and acknowledged.all(name => cut_offs.has(name)))
+
   if cut_offs.any((name, _) => not acknowledged.has(name)) {
     fail Refusal { reason: :unacknowledged, cut_offs }
   }

@@ -19,6 +19,16 @@ pub data Rewiring {
 pub Rewiring is Json
 
 pub fn Rewiring.applied_to(self, before: Network, neighbors: Neighbors) -> Network {
+  claim if succeeds {
+    every number, line in before.lines { result.serves(line.carrier, number) }
+  }
+
+  claim if succeeds {
+    every name, _ in before.services {
+      if cut_off.is_stranded(before, result, name) { @acknowledged.has(name) }
+    }
+  }
+
   var lines = copy before.lines, services = copy before.services
   for number, route in @routes {
     edit line = lines.get(number) else fail Refusal { reason: :unknown_number, number }

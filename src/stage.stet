@@ -42,12 +42,48 @@ pub fn with_whole_groups(stages: [Stage], network: Network) -> List<Stage> {
 
 // The network as it is after this stage.
 pub fn Stage.applied_to(self, before: Network, handover: Handover) -> Network {
+  // No number appears or disappears. The stage's numbers change hands, and no other is touched.
+  claim if succeeds {
+    every number, _ in result.lines { before.lines.has(number) }
+  }
+
+  claim if succeeds {
+    every number, line in before.lines {
+      if @numbers.has(number) {
+        line.carrier == handover.old_carrier and result.serves(handover.new_carrier, number)
+      } else {
+        result.lines.get(number) == line
+      }
+    }
+  }
+
+  // Numbers that were tied together are still with one carrier, even if their service is gone.
+  claim if succeeds { keeps_groups_whole(before, result) }
+
   @check_fits(before, handover)
   services = @moved_services(before.services, handover)
   Network(@moved_lines(before.lines, services, handover.new_carrier), services)
 }
 
+pub spec fn keeps_groups_whole(before: Network, after: Network) -> Bool {
+  every _, service in before.services {
+    every one in service.numbers {
+      every other in service.numbers {
+        after.lines.get(one) is some(line) and after.lines.get(other)?.carrier == line.carrier
+      }
+    }
+  }
+}
+
 fn Stage.check_fits(self, before: Network, handover: Handover) {
+  claim if succeeds {
+    every number in @numbers { before.serves(handover.old_carrier, number) }
+  }
+
+  claim if succeeds {
+    every _, service in before.services { not @splits(service) }
+  }
+
   for number in @numbers {
     if not before.serves(handover.old_carrier, number) {
       fail Refusal { reason: :not_at_old_carrier, number }
@@ -92,8 +128,27 @@ fn Stage.moved_lines(
   services: Map<ServiceName, Service>,
   carrier: CarrierId,
 ) -> Map<Number, Line> {
+  proved require every number in @numbers { before.has(number) }
+  claim every number, _ in result { before.has(number) }
+  claim every number, line in before {
+    if @numbers.has(number) {
+      result.get(number)?.carrier == carrier
+    } else {
+      result.get(number) == line
+    }
+  }
+
   var lines = copy before
   for number in @numbers {
+    invariant every each, _ in lines { before.has(each) }
+    invariant every each, line in before {
+      if @numbers.has(each) {
+        _rest.has(each) or lines.get(each)?.carrier == carrier
+      } else {
+        lines.get(each) == line
+      }
+    }
+
     route = @routes.get(number) else kept_route(before[number].route, services)
     lines[number] = Line { carrier, route }
   }

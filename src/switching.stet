@@ -21,6 +21,32 @@ pub fn Transfer.begin_switch(
   stage: Int,
   now: Moment,
 ) {
+  // The customer has approved the network as it stands, and acknowledged all that this cuts off.
+  claim if succeeds {
+    old @status is :approved and (old @approval)?.revision == old company.revision
+  }
+
+  claim if succeeds {
+    every service, _ in old company.network.services {
+      if cut_off.is_stranded(old company.network, company.network, service) {
+        old @approval is some(approval)
+          and approval.acknowledged.has(Acknowledgment { stage, service })
+      }
+    }
+  }
+
+  claim if succeeds { keeps_groups_whole(old company.network, company.network) }
+  claim if succeeds {
+    @switch is some(switch)
+      and switch.confirmed_by is none
+      and switch.deadline == now + 1h
+      and identical(switch.earlier, old company.network)
+  }
+
+  claim if fails {
+    identical(company, old company) and identical(self, old self)
+  }
+
   @check_status([:approved])
   if stage != @stages_done + 1 { fail Refusal { reason: :not_next_stage } }
   approval = @approval else panic("an approved transfer has an approval")
@@ -39,6 +65,17 @@ pub fn Transfer.begin_switch(
 }
 
 pub fn Transfer.confirm_switch(edit self, id: Int, side: Side, now: Moment) {
+  // The stage is done just when the second carrier confirms this very switch in time.
+  claim (@stages_done != old @stages_done)
+    == (old @switch is some(was)
+      and was.id == id
+      and now < was.deadline
+      and was.confirmed_by is some(first)
+      and first != side)
+
+  // Until then, the way back is kept.
+  claim if @stages_done == old @stages_done { identical(@switch?.earlier, (old @switch)?.earlier) }
+
   edit switch = @switch else fail Refusal { reason: :switch_over }
   if switch.id != id or now >= switch.deadline { fail Refusal { reason: :switch_over } }
   if switch.confirmed_by is none or switch.confirmed_by == side {
@@ -53,6 +90,9 @@ pub fn Transfer.confirm_switch(edit self, id: Int, side: Side, now: Moment) {
 
 // Puts the earlier routing back. The new carrier may then try the stage again.
 pub fn Transfer.roll_back(edit self, edit company: Company, cause: RollbackCause, now: Moment) {
+  claim old @switch is some(was) and identical(company.network, was.earlier)
+  claim @switch is none and @stages_done == old @stages_done
+
   switch = @switch else panic("only a switch that's under way is rolled back")
   company.set_network(switch.earlier)
   if edit @approval is some(approval) { approval.revision = company.revision }

@@ -10,7 +10,7 @@ import ./neighbors { Neighbors }
 import ./network { Kind, Network }
 import ./party { CarrierId, OrgNumber }
 import ./refusal { Refusal }
-import ./stage { Handover, Stage }
+import ./stage { Handover, Stage, keeps_groups_whole }
 import ./tracing { Number, ServiceName }
 
 pub type Stages = List<Stage>
@@ -52,6 +52,8 @@ pub data Approval { revision: Int, acknowledged: Set<Acknowledgment> = Set() }
 pub Approval is Json
 
 fn Approval.services_at(self, stage: Int) -> Set<ServiceName> {
+  claim every service in result { @acknowledged.has(Acknowledgment { stage, service }) }
+
   var services = Set<ServiceName>()
   for each in @acknowledged {
     if each.stage == stage { services.add(each.service) }
@@ -74,6 +76,10 @@ pub type Transfer {
   switches_begun: Int = 0,
 }
   claim (@switch is not none) == (@status is :switching)
+  claim if @status is :approved | :switching {
+    @approval is not none and @stages_done < @stages.size
+  }
+  claim if @status is :filed | :confirmed { @stages_done < @stages.size }
 
 pub Transfer is store.Row, Equal
 
@@ -122,6 +128,10 @@ pub fn Transfer.consequences(self, company: Company, neighbors: Neighbors) -> Li
 
 // The customer approves the consequences. If the network changes, they have to do so again.
 pub fn Transfer.approve(edit self, approval: Approval, company: Company, neighbors: Neighbors) {
+  claim if succeeds {
+    old @status is :confirmed | :approved and approval.revision == company.revision
+  }
+
   @check_status([:confirmed, :approved])
   if approval.revision != company.revision { fail Refusal { reason: :network_changed } }
 
