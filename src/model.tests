@@ -1,0 +1,143 @@
+// Compares the rules with a slow model, written from the spec's words, on small companies. The
+// claims say that nothing bad is accepted, and this also says that nothing good is refused.
+import ./forecast
+import ./neighbors
+import ./network { Kind, Network, Service }
+import ./sample { at_north, moving, to_south }
+import ./stage
+import ./tracing { Ending, Number, Route, ServiceName }
+
+// The company has the first four numbers. The other two are a neighbor's.
+type Own = Int where 0 <= it < 4
+type Anywhere = Int where 0 <= it < 6
+
+type Device = switchboard | fax | alarm
+type Wire = dead | to(Anywhere) | rings(Device)
+
+data Install { device: Device, first: Own, second: Own, dials: Anywhere? }
+type Installs = List<Install> where it.size <= 3
+
+fn numbered(index: Int) -> Number { "+468000000{index}" }
+fn Device.kind(self) -> Kind { Kind.from_name(@name) else panic("each is named as a kind") }
+
+data Model { wires: List<Wire>, installs: Map<Device, Install> }
+
+// A number can only ring a device that uses it.
+fn Model.tidy(edit self) {
+  for at in 0..@wires.size {
+    :rings(device) = @wires[at] else continue
+    if not (@installs.get(device) is some(it) and (it.first == at or it.second == at)) {
+      @wires[at] = :dead
+    }
+  }
+}
+
+fn Model.route(self, at: Int) -> Route {
+  match @wires[at] {
+    :dead => :nowhere
+    :to(target) => :forwards(numbered(target))
+    :rings(device) => :rings(device.name)
+  }
+}
+
+fn Model.has_loop(self) -> Bool {
+  for start in 0..4 {
+    var at = start
+    for _ in 0..6 {
+      :to(next) = @wires[at] else break
+      if next == start { return true }
+      at = next
+    }
+  }
+
+  false
+}
+
+fn Model.ending(self, at: Int) -> Ending {
+  if at >= 4 { return :outside(numbered(at)) }
+  match @wires[at] {
+    :dead => :nowhere
+    :to(next) => @ending(next)
+    :rings(device) => :service(device.name)
+  }
+}
+
+fn Model.group_of(self, number: Int) -> Set<Int> {
+  var group = Set.of([number])
+  for _ in 0..3 {
+    for _, install in @installs {
+      if group.has(install.first) or group.has(install.second) {
+        group.extend([install.first, install.second])
+      }
+    }
+  }
+
+  group
+}
+
+fn Model.is_stranded(self, after: Model, device: Device) -> Bool {
+  if not after.installs.has(device) { return true }
+  for at in 0..4 {
+    if @ending(at) == :service(device.name) and after.ending(at) != @ending(at) { return true }
+  }
+
+  @installs[device].dials is some(at)
+    and @ending(at) is not :nowhere
+    and after.ending(at) != @ending(at)
+}
+
+fn Model.network(self) -> Network {
+  var services = Map<ServiceName, Service>()
+  for device, install in @installs {
+    numbers = [numbered(install.first), numbered(install.second)]
+    services[device.name] =
+      sample.service(device.kind(), numbers, install.dials.map(at => numbered(at)))
+  }
+
+  Network(at_north(List.filled_by(4, at => (numbered(at), @route(at)))), services)
+}
+
+test "a stage does what the model says" (
+  wires: [Wire; 6],
+  installs: Installs,
+  named: Own,
+  new_wires: [Wire?; 4],
+  unsupported: Device?,
+) {
+  var before = Model { wires: copy wires[..], installs: Map.of(installs, it => (it.device, it)) }
+  before.tidy()
+  if before.has_loop() { return }
+
+  group = before.group_of(named)
+  var after = copy before
+  after.installs.retain((device, install) => device != unsupported or not group.has(install.first))
+  for at in group { after.wires[at] = new_wires[at] else before.wires[at] }
+  after.tidy()
+
+  rerouted = group.filter(at => new_wires[at] is not none)
+  wanted = moving([numbered(named)], rerouted.map(at => (numbered(at), after.route(at))))
+  stages = stage.with_whole_groups([wanted], before.network())
+  expect stages[0].numbers == Set.of(group.map(at => numbered(at)))
+
+  routes = List.filled_by(4, at => before.route(at)) + stage.routes_in(stages)
+  around = neighbors.reached_by(routes, number => {
+    [4, 5].filter(at => numbered(at) == number).map(at => before.route(at))
+  })
+
+  handover =
+    to_south(Device.all.filter(device => device != unsupported).map(device => device.kind()))
+  outcomes = forecast.outcomes(before.network(), around, handover, stages, 0) catch e {
+    expect e.reason is :forwarding_loop and after.has_loop()
+    return
+  }
+
+  expect not after.has_loop()
+  for at in 0..4 {
+    call = forecast.Call { before: before.ending(at), after: after.ending(at) }
+    is_affected = group.has(at) or call.before != call.after
+    expect outcomes[0].calls.get(numbered(at)) == if is_affected { some(call) } else { none }
+  }
+
+  stranded = before.installs.keys().filter(device => before.is_stranded(after, device))
+  expect outcomes[0].cut_offs.keys() == stranded.map(device => copy device.name)
+}
