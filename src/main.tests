@@ -1,0 +1,95 @@
+// Tests that find every route by themselves, including any that's added later.
+import json
+import server/access_test { Customer }
+import server/request_search
+import server/scenarios
+import ./network { Kind }
+import ./rewiring { NewService, Rewiring }
+import ./sample { moving }
+import ./scene {
+  approve_with, new_account, new_carrier, new_company, register, signed_in, with_server,
+}
+import ./tracing { Number }
+
+with scenarios
+
+// Here a customer is a company with two carriers of its own. Its transfers pass through each
+// status.
+fn set_up_customer(name: Str) -> Customer {
+  index = access_test.names.find(name) else panic("it's one of the test's names")
+  org_number = ["556036-0793", "556016-0680", "202100-5489"][index]
+  numbers = List.filled_by<Number>(6, at => "+468{index}00000{at}")
+
+  operator = signed_in("operator")
+  company = new_company(operator, name, org_number)
+  (leaving, gaining) = (new_carrier(operator, "{name}-old"), new_carrier(operator, "{name}-new"))
+  spare = new_account(operator, "{name}-spare", json.object().put("company", org_number).finish())
+  expect register(operator, org_number, "{name}-old", numbers).status() == 204
+  expect company.get("/numbers/{numbers[0]}").status() == 200
+
+  // Every kind of service and route is sent once.
+  path = "/companies/{org_number}"
+  var wiring = Rewiring {}
+  for kind in Kind.all {
+    service = NewService { kind, numbers: [numbers[4], numbers[5]], dials: numbers[5] }
+    wiring.services["{name}-{Int(kind)}"] = service
+  }
+
+  wiring.services["{name}-lift"] = NewService { kind: :elevator_phone, numbers: [numbers[0]] }
+  wiring.routes[numbers[0]] = :rings("{name}-lift")
+  wiring.routes[numbers[1]] = :forwards(numbers[0])
+  wiring.routes[numbers[2]] = :nowhere
+  expect company.patch(path, json.encode(wiring)).status() == 204
+
+  var removal = Rewiring {}
+  for service in ["{name}-0", "{name}-1"] {
+    removal.services[service] = none
+    removal.acknowledged.add(service)
+  }
+
+  expect company.patch(path, json.encode(removal)).status() == 204
+  expect company.patch(path, scene.rerouting(numbers[2], :nowhere)).status() == 204
+
+  paths = numbers[..5].map(number => {
+    filing = scene.filing([moving([number])], supports: [:fax, :phone])
+      .replace(scene.bakery_org, org_number)
+    "/transfers/{gaining.post("/transfers", filing).text_at("id")}"
+  })
+
+  objection =
+    json.object().put("ground", "wrong_customer").put("explanation", "Not {name}").finish()
+  expect leaving.post("{paths[2]}/object", objection).status() == 200
+  expect company.post("{paths[3]}/cancel", "").status() == 200
+  expect leaving.post("{paths[0]}/confirm", "").status() == 200
+  expect approve_with(company, paths[0], [(1, "{name}-lift")]).status() == 200
+  expect gaining.post("{paths[0]}/switches", `{"stage":1}`).status() == 201
+  expect company.post("{paths[0]}/switches/1/abort", "").status() == 200
+  expect gaining.post("{paths[0]}/switches", `{"stage":1}`).status() == 201
+  for carrier in [leaving, gaining] {
+    expect carrier.post("{paths[0]}/switches/2/confirm", "").status() == 200
+  }
+
+  Customer {
+    people: [company, leaving, gaining],
+    staff: [operator],
+    staff_only: [
+      "/accounts", "/accounts/*", "/carriers", "/companies", "/companies/:org_number/numbers",
+    ],
+    leavers: [(spare, operator.new_request("DELETE", "/accounts/{name}-spare", ""))],
+  }
+}
+
+test "each route keeps companies and their carriers apart" {
+  set_time_limit(5m)
+  access_test.run(with_server, set_up_customer, [
+    :shared("GET /numbers/:number"),  // Any carrier may look up any number.
+    :shared_input("POST /transfers", "company"),  // Any carrier may file for any company.
+    :grants_access("POST /transfers"),  // That company and its carrier then have a part in it.
+  ])
+}
+
+// This fails if a request breaks a rule in rules.stet, panics or gets a 500.
+test "no sequence of requests breaks a rule" (seed: request_search.Seed) {
+  set_time_limit(5m)
+  request_search.run(with_server, seed, set_up_customer)
+}

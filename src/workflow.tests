@@ -1,0 +1,133 @@
+// Takes the real server through generated steps of a two-stage transfer, beside a plain model.
+import server/scenarios { kill, move_clock, start, wait }
+import ./sample { extension, lift_line, main_line, moving, support }
+import ./scene { Cast, bakery_path, carrier_of, filed_by, rerouting, set_up, with_server }
+
+// `proceed` is whichever step comes next on a good day, so that the later states are reached often.
+type Step = proceed(Count) | out_of_turn(Action) | hour_passes | crash
+type Count = Int where 1 <= it <= 4
+
+type Action =
+  | confirm
+  | object
+  | approve
+  | begin
+  | old_confirms
+  | new_confirms
+  | abort
+  | cancel
+  | reroute
+
+type Steps = List<Step> where it.size <= 10
+
+data Model {
+  status: Text = "filed",
+  stages_done: Int = 0,
+  switches: Int = 0,
+  has_old_confirmed: Bool = false,
+  has_new_confirmed: Bool = false,
+  is_approval_current: Bool = false,
+  is_rerouted: Bool = false,
+}
+
+fn Model.next_action(self) -> Action {
+  match @status {
+    "filed" => :confirm
+    "switching" => if @has_old_confirmed { :new_confirms } else { :old_confirms }
+    else => if @is_approval_current { :begin } else { :approve }
+  }
+}
+
+// Returns whether the action is allowed.
+fn Model.act(edit self, action: Action) -> Bool {
+  match (action, @status[..]) {
+    (:confirm, "filed") => @status = "confirmed"
+    (:object, "filed") => @status = "objected"
+    (:cancel, "filed" | "confirmed" | "approved") => @status = "canceled"
+    (:approve, "confirmed" | "approved") => {
+      @status = "approved"
+      @is_approval_current = true
+    }
+    (:begin, "approved") if @is_approval_current => {
+      @status = "switching"
+      @switches += 1
+      @has_old_confirmed = false
+      @has_new_confirmed = false
+    }
+    (:old_confirms, "switching") => @has_old_confirmed = true
+    (:new_confirms, "switching") => @has_new_confirmed = true
+    (:abort, "switching") => @status = "approved"
+    (:reroute, status) if status != "switching" => {
+      @is_rerouted = not @is_rerouted
+      @is_approval_current = false
+    }
+    else => return false
+  }
+
+  if @status == "switching" and @has_old_confirmed and @has_new_confirmed {
+    @stages_done += 1
+    @status = if @stages_done == 2 { "completed" } else { "approved" }
+  }
+
+  true
+}
+
+fn send(cast: Cast, path: Str, model: Model, action: Action) -> scenarios.Reply {
+  switch = "{path}/switches/{model.switches}"
+  match action {
+    :confirm => cast.north.post("{path}/confirm", "")
+    :object => cast.north.post("{path}/object", `{"ground":"suspected_fraud","explanation":"Odd"}`)
+    :cancel => cast.bakery.post("{path}/cancel", "")
+    :approve => {
+      shown = cast.bakery.get("{path}/consequences")
+      if shown.status() == 200 { scene.approve_with(cast.bakery, path) } else { shown }
+    }
+    :begin => cast.begin(path, model.stages_done + 1)
+    :old_confirms => cast.north.post("{switch}/confirm", "")
+    :new_confirms => cast.south.post("{switch}/confirm", "")
+    :abort => cast.bakery.post("{switch}/abort", "")
+    :reroute => {
+      target = if model.is_rerouted { main_line } else { extension }
+      cast.bakery.patch(bakery_path, rerouting(support, :forwards(target)))
+    }
+  }
+}
+
+fn take_action(cast: Cast, path: Str, edit model: Model, action: Action) {
+  status = send(cast, path, model, action).status()
+  expect if model.act(action) { 200 <= status < 300 } else { status == 409 }
+}
+
+test "a transfer and its numbers follow the model, whatever is tried when" (steps: Steps)
+    with scenarios {
+  set_time_limit(120s)
+  with_server(() => {
+    cast = set_up()
+    path = filed_by(cast.south, [moving([main_line]), moving([lift_line])])
+    var model = Model {}
+    for step in steps {
+      match step {
+        :proceed(count) => for _ in 0..count {
+          take_action(cast, path, edit model, model.next_action())
+        }
+        :out_of_turn(action) => take_action(cast, path, edit model, action)
+        :hour_passes => {
+          move_clock(1h)
+          wait(3s)
+          _ = model.act(:abort)
+        }
+        :crash => {
+          kill()
+          start([])
+        }
+      }
+
+      expect cast.bakery.get(path).text_at("status") == model.status
+      stages_moved = model.stages_done + (if model.status == "switching" { 1 } else { 0 })
+      for (number, stage) in [(main_line, 1), (extension, 1), (lift_line, 2), (support, 3)] {
+        expect carrier_of(cast.bakery, number)
+          == if stage <= stages_moved { "south" } else { "north" }
+      }
+    }
+  })
+}
