@@ -19,8 +19,13 @@ import ./transfers
 fn add_routes(edit router: http.Router<Text>) {
   accounts.add_routes(edit router)
   directory.add_routes(edit router)
-  numbers.add_routes(edit router)
-  transfers.add_routes(edit router)
+
+  // These fit a company that's at its quota, with a transfer of all its numbers in 20 stages.
+  router.with(http.Options { max_body: 8 << 20, cpu: 5s }, group => {
+    numbers.add_routes(edit group)
+    transfers.add_routes(edit group)
+  })
+
   router.health("/healthz", () => true)
 }
 

@@ -9,6 +9,7 @@ import ./tracing { Ending, Line, Number, ServiceName, Trace, is_traced }
 
 // A company's quota. A number counts as one tie for each service that uses it.
 pub const max_numbers = 10_000
+pub const max_services = 2_000
 pub const max_ties = 20_000
 
 pub type Kind =
@@ -55,7 +56,7 @@ pub fn Network.new(
     identical(result.lines, old lines) and identical(result.services, old services)
   }
 
-  if lines.size > max_numbers or count_ties(services) > max_ties {
+  if lines.size > max_numbers or services.size > max_services or count_ties(services) > max_ties {
     fail Refusal { reason: :too_large }
   }
 

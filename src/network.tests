@@ -41,7 +41,7 @@ test "a forwarding loop is refused" {
   expect Network(lines, Map()) fails Refusal { reason: :forwarding_loop, .. }
 }
 
-test "a company's quota is 10,000 numbers and 20,000 ties" {
+test "a company's quota is 10,000 numbers, 2,000 services and 20,000 ties" {
   numbers = List.filled_by<Number>(10_000, index => "+469{index.zero_pad(7)}")
   var lines = at_north(numbers.map(number => (number, :nowhere)))
   var services = Map<ServiceName, Service>()
@@ -50,6 +50,16 @@ test "a company's quota is 10,000 numbers and 20,000 ties" {
 
   services["three"] = sample.service(:fax, numbers[..1])
   expect Network(lines, services) fails Refusal { reason: :too_large, .. }
+
+  services.clear()
+  for index in 0..2_000 {
+    services["fax-{index}"] = sample.service(:fax, [numbers[index]])
+  }
+
+  expect Network(lines, services).services.size == 2_000
+  services["fax"] = sample.service(:fax, numbers[..1])
+  expect Network(lines, services) fails Refusal { reason: :too_large, .. }
+
   lines[support] = Line { carrier: "north", route: :nowhere }
   expect Network(lines, Map()) fails Refusal { reason: :too_large, .. }
 }

@@ -1,0 +1,168 @@
+// Takes the largest company that the quotas allow through every route of the built server, with a
+// plan that changes as many calls and cuts off as many services as it can. It kills the server in
+// the middle of a switch.
+import exec
+import json
+import settings
+import web
+
+const number_count = 10_000
+const service_count = 2_000
+const stage_count = 20
+const per_stage = number_count / stage_count
+const per_service = number_count / service_count * 2
+const org_number = "556036-0793"
+
+fn numbered(index: Int) -> Text { "+468{index.zero_pad(12)}" }
+
+fn numbers_from(first: Int, count: Int) -> List<Text> {
+  List.filled_by(count, at => numbered(first + at))
+}
+
+fn service_name(index: Int) -> Text { index.zero_pad(40) }
+
+// Starts the server, and waits until it says that it's ready.
+fn start() -> exec.Child {
+  program = settings.program("PROGRAM") else panic("PROGRAM isn't set")
+  options = exec.Start {
+    output: :pipe,
+    settings: [
+      exec.EnvVar { name: "OPERATOR_NAME", value: "operator" },
+      exec.EnvVar { name: "OPERATOR_PASSWORD", value: "operator password" },
+    ],
+    overrides: exec.any_environment(),
+  }
+
+  :started(server) = exec.start(program, options) else panic("the server didn't start")
+  if Exec.stream(server, :output)?.next() is none { panic("the server didn't start") }
+  server
+}
+
+// Fails unless the reply is a 2xx.
+fn send(client: web.Client, method: Str, path: Url, body: Str = "") -> Text {
+  request = web.Request {
+    method,
+    body: if body == "" { :empty } else { :json(body) },
+    max_body: 1 << 27,
+  }
+
+  copy client.request(path, request).text()
+}
+
+fn log_in(name: Str) -> web.Client {
+  url = settings.url("URL") else panic("URL isn't set")
+  var client = web.Client { site: web.site(url) }
+  login = json.object().put("name", name).put("password", "{name} password").finish()
+  token = json.parse(send(client, "POST", "/login", login)).at("token").text()
+  client.auth = web.bearer_from_secret(copy token, url)
+  client
+}
+
+fn open_account(operator: web.Client, name: Str, kind: Str, id: Str) -> web.Client {
+  account = json.object()
+    .put("name", name)
+    .put("password", "{name} password")
+    .object("party", json.object().put(kind, id))
+  _ = send(operator, "POST", "/accounts", account.finish())
+  log_in(name)
+}
+
+fn add_carrier(operator: web.Client, id: Str) -> web.Client {
+  _ = send(operator, "POST", "/carriers", json.object().put("id", id).put("name", id).finish())
+  open_account(operator, id, "carrier", id)
+}
+
+// All the numbers are one chain of forwards, and every service dials its start.
+fn wiring() -> Text {
+  var routes = json.object(), services = json.object()
+  for index in 0..number_count {
+    routes = routes.object(numbered(index), json.object().put("forwards", numbered(index + 1)))
+  }
+
+  for index in 0..service_count {
+    numbers = numbers_from(index / 2 * per_service, per_service)
+    service =
+      json.object().put("kind", "elevator_phone").put("numbers", numbers).put("dials", numbered(0))
+    services = services.object(service_name(index), service)
+  }
+
+  json.object().object("routes", routes).object("services", services).finish()
+}
+
+data Forward is json.Json { forwards: Text }
+data Stage is json.Json { numbers: List<Text>, routes: Map<Text, Forward> }
+
+// The stages work back from the end of the chain, and each sends it to another outside number.
+fn filing() -> Text {
+  stages = List.filled_by(stage_count, stage => {
+    first = number_count - (stage + 1) * per_stage
+    numbers = numbers_from(first, per_stage)
+    forward = Forward { forwards: numbered(number_count + 1 + stage) }
+    Stage { numbers, routes: Map.of(numbers, number => (number, forward)) }
+  })
+
+  json.object()
+    .put("company", org_number)
+    .put("supports", ["elevator_phone"])
+    .put("stages", stages)
+    .finish()
+}
+
+data Acknowledgment is json.Json { stage: Int, service: Text }
+
+fn approval(revision: Int) -> Text {
+  acknowledged = List.filled_by(stage_count * service_count, index => Acknowledgment {
+    stage: index / service_count + 1,
+    service: service_name(index % service_count),
+  })
+
+  json.object().put("revision", revision).put("acknowledged", acknowledged).finish()
+}
+
+fn main() {
+  var server = start()
+  operator = log_in("operator")
+  (north, south) = (add_carrier(operator, "north"), add_carrier(operator, "south"))
+  _ = send(
+    operator,
+    "POST",
+    "/companies",
+    json.object().put("org_number", org_number).put("name", "Big AB").finish(),
+  )
+  customer = open_account(operator, "big", "company", org_number)
+
+  numbers = json.object().put("carrier", "north").put("numbers", numbers_from(0, number_count))
+  _ = send(operator, "POST", "/companies/{org_number}/numbers", numbers.finish())
+  _ = send(north, "PATCH", "/companies/{org_number}", wiring())
+  earlier = send(customer, "GET", "/companies/{org_number}")
+
+  id = copy json.parse(send(south, "POST", "/transfers", filing())).at("id").text()
+  _ = send(north, "POST", "/transfers/{id}/confirm")
+  revision = json.parse(send(customer, "GET", "/transfers/{id}/consequences")).at("revision").int()
+  _ = send(customer, "POST", "/transfers/{id}/approve", approval(revision))
+
+  _ = send(south, "POST", "/transfers/{id}/switches", `{"stage":1}`)
+  _ = exec.stop(server, :kill, 0s)
+  server = start()
+  _ = send(customer, "POST", "/transfers/{id}/switches/1/abort")
+  if send(customer, "GET", "/companies/{org_number}") != earlier {
+    panic("the routing wasn't restored")
+  }
+
+  for stage in 1..=stage_count {
+    _ = send(south, "POST", "/transfers/{id}/switches", json.object().put("stage", stage).finish())
+    _ = send(north, "POST", "/transfers/{id}/switches/{stage + 1}/confirm")
+    _ = send(south, "POST", "/transfers/{id}/switches/{stage + 1}/confirm")
+  }
+
+  if not send(customer, "GET", "/transfers").contains("completed") { panic("it isn't completed") }
+  if send(customer, "GET", "/companies/{org_number}").contains("north") {
+    panic("a number was left behind")
+  }
+
+  if not send(north, "GET", "/numbers/{numbered(0)}").contains("south") {
+    panic("the look-up is wrong")
+  }
+
+  if exec.stop(server, :term, 10s) is not :exited(0) { panic("the server didn't stop cleanly") }
+}
