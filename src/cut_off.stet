@@ -41,10 +41,6 @@ pub fn between(before: Network, after: Network) -> CutOffs {
   lost = lost_numbers(before, after)
   var found = CutOffs()
   for name, service in before.services {
-    invariant every each, _ in before.services {
-      found.has(each) == (not _rest.has(each) and is_stranded(before, after, each))
-    }
-
     remaining = after.services.get(name)
     is_disconnected = remaining?.kind != service.kind
     has_lost_dial = loses_dial(before, service, after, remaining?.dials)

@@ -117,10 +117,7 @@ pub fn Network.ending(self, number: Number) -> Ending {
   // This also says that the call isn't forwarded for ever.
   claim any hops: Int { tracing.ending_within(@lines, number, hops) == result }
 
-  if not @lines.has(number) {
-    prove tracing.ending_within(@lines, number, 0) == :outside(number)
-    return :outside(number)
-  }
+  if not @lines.has(number) { return :outside(number) }
 
   proof tracing.call_ends_as_traced(@lines, @traces, number, @traces[number].hops)
   @traces[number].ending

@@ -140,7 +140,6 @@ fn Stage.moved_lines(
 
   var lines = copy before
   for number in @numbers {
-    invariant every each, _ in lines { before.has(each) }
     invariant every each, line in before {
       if @numbers.has(each) {
         _rest.has(each) or lines.get(each)?.carrier == carrier

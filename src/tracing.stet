@@ -57,7 +57,6 @@ pub fn trace_all(lines: Map<Number, Line>) -> Map<Number, Trace> {
 
   var traces = Map<Number, Trace>()
   for number, _ in lines {
-    invariant every done, _ in traces { is_traced(lines, traces, done) }
     invariant every done, _ in lines { _rest.has(done) or traces.has(done) }
 
     trace_from(lines, number, edit traces)
