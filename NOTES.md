@@ -20,3 +20,36 @@
    the consequences as they now stand.
 6. Unless both carriers confirm a switch in time, my numbers go back to their earlier routing.
 7. Nobody sees or changes a request that they have no part in.
+
+## Other rules
+- The operator is trusted. They open every account and register every number.
+- Only Swedish numbers are registered, though a forward may go anywhere. A registered number can't be
+  removed, or given to another company.
+- A newly registered number leads nowhere until its route is recorded. Registering it needs no
+  acknowledgment, even if a service dials it, since no real routing changes.
+- A company has at most 10,000 numbers, 2,000 services, and 20,000 ties between the two. A transfer
+  has at most 20 stages.
+- A transfer has one old carrier, and a number is in at most one open transfer. Its numbers are free
+  again once their stage is done.
+- A transfer's groups are fixed when it's filed. If one grows later, its stage is refused, and the
+  transfer has to be canceled and filed again.
+- The new carrier sees the groups as soon as it has filed, and the consequences once the old carrier
+  has confirmed. The consequences, and a refusal, may name the company's numbers and services at other
+  carriers if those are affected.
+- An objection ends the transfer, and can't be raised after a confirmation.
+- A number that a stage doesn't reroute keeps its route. If that rang a service which the new carrier
+  can't connect, it leads nowhere, and the service is removed.
+- Acknowledging a service that isn't cut off is refused. Giving a service another kind counts as
+  disconnecting it.
+- A carrier can't make a change that cuts a service off. The customer has to make it.
+- Any change to the company's network, apart from the transfer's own switches, means that the
+  customer has to approve the remaining stages again.
+- The new carrier serves a stage's numbers from the moment that its switch begins. A company has one
+  switch at a time, and its network can't be changed during it.
+- A stage that was rolled back may be tried again. A rollback or a cancellation leaves the stages that
+  are done as they are.
+- A trace stops at the first number that isn't the company's, so one company isn't asked to
+  acknowledge another's change.
+- Loops are followed through other registered companies. While one of those is switching, both its
+  new and its earlier forwards count.
+- Nobody is notified of anything. Parties poll their list of transfers.

@@ -1,4 +1,102 @@
 # Moving business phone numbers
 
-An HTTP service that moves a company's phone numbers from one carrier to another. SPEC.md has the
-brief.
+An HTTP service that moves a company's phone numbers from one carrier to another. The new carrier
+files a transfer in stages, and the old one confirms ownership or objects. The customer sees where
+calls would end after each stage, and acknowledges each service that would be cut off. Then each
+stage is switched: both carriers confirm it within an hour, or the earlier routing comes back.
+
+## Running it
+
+    stet build
+    OPERATOR_NAME=operator OPERATOR_PASSWORD='a long password' tmp/main
+
+It listens on 127.0.0.1:8080 and keeps its data in data/. `HOST`, `PORT` and `DATA` change those.
+
+This moves an elevator phone's number to a carrier that can't connect elevator phones:
+
+```sh
+field() { sed -E "s/.*\"$1\":\"?([^\",}]*).*/\1/"; }
+log_in() { curl -s 127.0.0.1:8080/login --json "{\"name\":\"$1\",\"password\":\"a long password\"}" | field token; }
+call() { curl -s -w '\n' -H "Authorization: Bearer $1" -X "$2" "127.0.0.1:8080$3" ${4:+--json} ${4:+"$4"}; }
+
+# The operator records who takes part, and who serves the number.
+op=$(log_in operator)
+call $op POST /carriers '{"id":"north","name":"North Tel"}'
+call $op POST /carriers '{"id":"south","name":"South Tel"}'
+call $op POST /companies '{"org_number":"556036-0793","name":"Bageriet AB"}'
+call $op POST /companies/556036-0793/numbers '{"carrier":"north","numbers":["+4680000001"]}'
+call $op POST /accounts '{"name":"nils","password":"a long password","party":{"carrier":"north"}}'
+call $op POST /accounts '{"name":"sara","password":"a long password","party":{"carrier":"south"}}'
+call $op POST /accounts '{"name":"britt","password":"a long password","party":{"company":"556036-0793"}}'
+north=$(log_in nils) south=$(log_in sara) bakery=$(log_in britt)
+
+# The old carrier records what's on the line.
+call $north PATCH /companies/556036-0793 '{
+  "services": {"lift": {"kind": "elevator_phone", "numbers": ["+4680000001"], "dials": "+46701740605"}},
+  "routes": {"+4680000001": {"rings": "lift"}}}'
+
+id=$(call $south POST /transfers '{"company":"556036-0793","supports":["phone"],"stages":[{"numbers":["+4680000001"]}]}' | field id)
+call $north POST /transfers/$id/confirm
+call $bakery GET /transfers/$id/consequences   # "lift" is cut off in stage 1, at revision 2
+call $bakery POST /transfers/$id/approve '{"revision":2,"acknowledged":[{"stage":1,"service":"lift"}]}'
+call $south POST /transfers/$id/switches '{"stage":1}'
+call $south POST /transfers/$id/switches/1/confirm
+call $north POST /transfers/$id/switches/1/confirm
+call $north GET /numbers/+4680000001           # "carrier":"south"
+```
+
+## Routes
+
+| Route | Who | What it does |
+|-|-|-|
+| `POST /login`, `/logout`, `/password`, `GET /me` | any account | `/password` takes `old_password` and `new_password` |
+| `POST /carriers`, `/companies`, `/accounts`, `DELETE /accounts/:name` | operator | Records parties, and opens and closes their accounts |
+| `POST /companies/:org_number/numbers` | operator | Registers numbers at a carrier |
+| `GET /numbers/:number` | any carrier, its owner, operator | The serving carrier |
+| `GET /companies/:org_number` | customer, its carriers, operator | Numbers, routes, services and groups. A carrier sees its own part, without where calls end |
+| `PATCH /companies/:org_number` | customer, its carriers | Changes `routes` and `services` (null removes one). The customer lists any cut-offs in `acknowledged` |
+| `POST /transfers` | new carrier | Files a transfer. A stage has `numbers`, and may give them new `routes` |
+| `GET /transfers`, `/transfers/:id` | its parties, operator | The list takes `status`, `limit`, and `from` with the last page's `next` |
+| `POST /transfers/:id/confirm` | old carrier | Confirms that the numbers are the customer's |
+| `POST /transfers/:id/object` | old carrier | Takes an `explanation`, and a `ground`: `wrong_customer`, `no_authorization`, `number_not_in_use` or `suspected_fraud` |
+| `GET /transfers/:id/consequences` | its parties, operator | For each stage left, where the affected calls end before and after, and what's cut off |
+| `POST /transfers/:id/approve` | customer | Takes the `revision` that was shown, and every cut-off |
+| `POST /transfers/:id/cancel` | customer, new carrier | Ends it, unless a switch is under way |
+| `POST /transfers/:id/switches` | new carrier | Begins the next `stage`, and returns `switch.id` |
+| `POST /transfers/:id/switches/:switch/confirm` | each carrier | The second confirmation finishes the stage |
+| `POST /transfers/:id/switches/:switch/abort` | either carrier, customer | Restores the earlier routing |
+
+A transfer is `filed`, `confirmed`, `approved`, `switching` and at last `completed`, unless it's
+`objected` or `canceled`. It's `approved` again between stages and after a rollback. A write may carry
+an `idempotency-key` header. A refusal has an `error` code and a `message`, and src/refusal.stet lists
+those of the rules.
+
+A route is `{"rings":"service"}`, `{"forwards":"+46…"}` or `"nowhere"`. A service's kind is
+`switchboard`, `forwarding_chain`, `elevator_phone`, `alarm`, `payment_terminal`, `fax` or `phone`.
+Its numbers are tied together, and naming one of a group in a stage moves them all.
+
+A service is **cut off** if it's disconnected, as when the new carrier's `supports` lacks its kind,
+if a number whose calls reached it no longer does, or if the number that it `dials` no longer reaches
+whoever answered it.
+
+## What's proved, and what isn't
+
+Proved:
+- A stage gives its numbers to the new carrier, and leaves every other number as it was. No number
+  appears or disappears, and numbers that shared a service still share a carrier. A change of routes
+  or services changes no number's carrier.
+- No company's stored routing has a loop among its own numbers, since each change is checked for
+  one. The ending that's worked out for a call is where following its forwards leads.
+- The search for cut-offs finds exactly the services that are cut off. A switch doesn't begin, and
+  routes and services don't change, unless each of those was acknowledged.
+- A switch begins only on an approved transfer whose approval has the network's current revision.
+- A stage is done exactly when the second carrier confirms that switch before its deadline. A
+  rollback restores the network as it was when the switch began.
+
+Checked on every change to the store: a number belongs to one company and never loses its carrier,
+only a switch changes that carrier, nothing else changes the network during one, each step of a
+transfer is taken in turn by its own party, and a switch that isn't confirmed is undone as it ends.
+
+Only tested: that valid requests are accepted, working out the groups, loops through other companies,
+the details in the consequences, who may see what, that the rollback starts when the hour is up, and
+crashes and races. test/largest.stet takes the largest company through the built server.

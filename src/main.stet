@@ -1,5 +1,13 @@
 // A service that moves a company's phone numbers between carriers. NOTES.md lists what must always
-// hold.
+// hold, and this is what enforces each rule:
+// 1. One carrier for each number: a Line has one, state.stet's index gives a number one Line, and
+//    rules.stet lets none go.
+// 2. Groups move whole: the claims on Network and on `Stage.applied_to`.
+// 3. No loops: the claim on Network within a company, and neighbors.stet between companies.
+// 4. Cut-offs are acknowledged: the claims on `Transfer.begin_switch` and `Rewiring.applied_to`.
+// 5. Consent comes first: rules.stet, and the claims on `Transfer.begin_switch`.
+// 6. Both carriers confirm, or it's undone: rules.stet, and the claims in switching.stet.
+// 7. Only its parties see a transfer: access.stet.
 
 import cores
 import settings
