@@ -37,6 +37,7 @@ spec fn misses_calls(before: Network, after: Network, name: ServiceName) -> Bool
 
 pub fn between(before: Network, after: Network) -> CutOffs {
   claim every name, _ in before.services { result.has(name) == is_stranded(before, after, name) }
+  claim every name, _ in result { before.services.has(name) }
 
   lost = lost_numbers(before, after)
   var found = CutOffs()

@@ -46,7 +46,11 @@ pub fn guard(before: State, after: State, edit tx: Tx) {
       return tx.now < switch.deadline and is_second_confirmation(earlier, switch, actor)
     }
 
-    later.switch is not none or companies.get(later.company)?.network == switch.earlier
+    if later.switch is some(still) {
+      return still.earlier == switch.earlier and still.deadline == switch.deadline
+    }
+
+    companies.get(later.company)?.network == switch.earlier
   })
 
   tx.guard_rule("both carriers confirm a switch in time, or it's undone", ends_well)

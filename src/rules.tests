@@ -113,3 +113,16 @@ test "a switch ends with a second confirmation in time, or with the earlier rout
     _ = unsaved
   })).contains("undone")
 }
+
+test "a switch that's under way keeps its deadline" {
+  broken = broken_rule(3, "north", state => {
+    state.change_transfer((edit found, edit company) => {
+      var unsaved = copy company
+      found.roll_back(edit unsaved, :aborted, Moment.epoch())
+      found.begin_switch(edit unsaved, Neighbors {}, 1, Moment.epoch() + 1m)
+      found.confirm_switch(2, :old_carrier, Moment.epoch())
+    })
+  })
+
+  expect broken.contains("in time")
+}
