@@ -1,0 +1,149 @@
+// A forwarding chain's cut-offs, as the carriers and the customer see them.
+import server/scenarios { Reply }
+import ./network { Kind }
+import ./sample { mobile, moving }
+import ./scene {
+  Cast, approve_with, bakery_org, bakery_path, filed_by, new_carrier, new_company, rerouting,
+  signed_in, with_server,
+}
+import ./stage { Stage }
+import ./tracing { Number, Route }
+
+with scenarios
+
+const on_call: Number = "+4680000001"
+const relay: Number = "+4680000002"
+const plain_forward: Number = "+4680000003"
+const pbx_line: Number = "+4680000004"
+const other_mobile: Number = "+46701740606"
+
+const wiring: Str = """
+  \{
+    "services": \{
+      "oncall": \{"kind": "forwarding_chain", "numbers": ["+4680000001", "+4680000002"]},
+      "pbx": \{"kind": "switchboard", "numbers": ["+4680000004"]}
+    },
+    "routes": \{
+      "+4680000001": \{"forwards": "+4680000002"},
+      "+4680000002": \{"forwards": "+46701740605"},
+      "+4680000003": \{"forwards": "+46701740606"},
+      "+4680000004": \{"rings": "pbx"}
+    }
+  }
+  """
+
+const whole_chain_lost: Str = `{"oncall":{"kind":"forwarding_chain","is_disconnected":false,"lost_numbers":["+4680000001","+4680000002"]}}`
+
+fn set_up_chain() -> Cast {
+  operator = signed_in("operator")
+  (north, south) = (new_carrier(operator, "north"), new_carrier(operator, "south"))
+  bakery = new_company(operator, "bakery", bakery_org)
+  numbers: List<Text> = [on_call, relay, plain_forward, pbx_line]
+  expect scene.register(operator, bakery_org, "north", numbers).status() == 204
+  expect north.patch(bakery_path, wiring).status() == 204
+  Cast { operator, north, south, bakery }
+}
+
+// South files a transfer of one stage, and north confirms it. Returns its path.
+fn confirmed(cast: Cast, stage: Stage, supports: Kind) -> Text {
+  path = filed_by(cast.south, [stage], [supports])
+  expect cast.north.post("{path}/confirm", "").status() == 200
+  path
+}
+
+fn cut_offs_of(cast: Cast, path: Str) -> Text {
+  cast.bakery.get("{path}/consequences").json_at("stages.0.cut_offs")
+}
+
+fn is_refused(reply: Reply, code: Str) -> Bool {
+  reply.status() == 409 and reply.text_at("error") == code
+}
+
+test "a stage that drops a chain's last forward needs the chain acknowledged" {
+  with_server(() => {
+    cast = set_up_chain()
+    path = confirmed(cast, moving([on_call], [(relay, :nowhere)]), :forwarding_chain)
+    expect cut_offs_of(cast, path) == whole_chain_lost
+    expect is_refused(approve_with(cast.bakery, path), "unacknowledged")
+    expect approve_with(cast.bakery, path, [(1, "oncall")]).status() == 200
+    expect cast.begin(path, 1).status() == 201
+  })
+}
+
+test "a chain that takes another way to the same ending isn't cut off" {
+  with_server(() => {
+    cast = set_up_chain()
+    path = confirmed(cast, moving([on_call], [(on_call, :forwards(mobile))]), :forwarding_chain)
+    expect cut_offs_of(cast, path) == `{}`
+    expect is_refused(approve_with(cast.bakery, path, [(1, "oncall")]), "not_cut_off")
+  })
+}
+
+test "a chain loses only the numbers whose calls are lost" {
+  with_server(() => {
+    cast = set_up_chain()
+    path = confirmed(cast, moving([on_call], [(on_call, :nowhere)]), :forwarding_chain)
+    expect cut_offs_of(cast, path)
+      == `{"oncall":{"kind":"forwarding_chain","is_disconnected":false,"lost_numbers":["+4680000001"]}}`
+  })
+}
+
+test "only the customer can send a chain's calls somewhere else" {
+  with_server(() => {
+    Cast { north, bakery, .. } = set_up_chain()
+    earlier = bakery.get(bakery_path).body
+    refused = north.patch(bakery_path, rerouting(relay, :forwards(other_mobile)))
+    expect is_refused(refused, "unacknowledged") and refused.json_at("cut_offs") == whole_chain_lost
+    expect bakery.get(bakery_path).body == earlier
+
+    acknowledged = rerouting(relay, :forwards(other_mobile), ["oncall"])
+    expect bakery.patch(bakery_path, acknowledged).status() == 204
+  })
+}
+
+test "a chain's own numbers are those that it had before the change" {
+  with_server(() => {
+    change = """
+      \{
+        "services": \{"oncall": \{"kind": "forwarding_chain", "numbers": ["+4680000001"]}},
+        "routes": \{"+4680000002": "nowhere"}
+      }
+      """
+    refused = set_up_chain().north.patch(bakery_path, change)
+    expect is_refused(refused, "unacknowledged") and refused.json_at("cut_offs") == whole_chain_lost
+  })
+}
+
+test "a chain that's already dead is mended without an acknowledgment" {
+  with_server(() => {
+    Cast { north, bakery, .. } = set_up_chain()
+    expect bakery.patch(bakery_path, rerouting(relay, :nowhere, ["oncall"])).status() == 204
+    expect north.patch(bakery_path, rerouting(relay, :forwards(mobile))).status() == 204
+  })
+}
+
+test "a chain that doesn't move is cut off with the service that it ends at" {
+  with_server(() => {
+    cast = set_up_chain()
+    to_pbx = rerouting(relay, :forwards(pbx_line), ["oncall"])
+    expect cast.bakery.patch(bakery_path, to_pbx).status() == 204
+
+    path = confirmed(cast, moving([pbx_line]), :phone)
+    shown = cast.bakery.get("{path}/consequences")
+    expect shown.json_at("stages.0.cut_offs.pbx")
+      == `{"kind":"switchboard","is_disconnected":true,"lost_numbers":["+4680000001","+4680000002","+4680000004"]}`
+    expect shown.json_at("stages.0.cut_offs.oncall")
+      == `{"kind":"forwarding_chain","is_disconnected":false,"lost_numbers":["+4680000001","+4680000002"]}`
+    expect approve_with(cast.bakery, path, [(1, "pbx"), (1, "oncall")]).status() == 200
+  })
+}
+
+test "a forward that no service depends on shows in the calls, and cuts nothing off" {
+  with_server(() => {
+    cast = set_up_chain()
+    path = confirmed(cast, moving([plain_forward], [(plain_forward, :nowhere)]), :phone)
+    expect cast.bakery.get("{path}/consequences").json_at("stages.0.calls.{plain_forward}")
+      == `{"before":{"outside":"+46701740606"},"after":"nowhere"}`
+    expect cut_offs_of(cast, path) == `{}`
+  })
+}
