@@ -22,6 +22,8 @@ pub spec fn is_stranded(before: Network, after: Network, name: ServiceName) -> B
   remaining = after.services.get(name) else return true
   remaining.kind != service.kind
     or misses_calls(before, after, name)
+    or (service.kind is :forwarding_chain
+      and any number in service.numbers { is_diverted(before, after, number) })
     or (service.dials is some(dialed)
       and before.ending(dialed) is not :nowhere
       and not (remaining.dials is some(now) and after.ending(now) == before.ending(dialed)))
@@ -32,6 +34,18 @@ spec fn misses_calls(before: Network, after: Network, name: ServiceName) -> Bool
     before.ending(number) is :service(reached)
       and reached == name
       and after.ending(number) != before.ending(number)
+  }
+}
+
+spec fn is_diverted(before: Network, after: Network, number: Number) -> Bool {
+  before.ending(number) is not :nowhere and after.ending(number) != before.ending(number)
+}
+
+// What a customer relies on, however "cut off" is defined: each call to this service's numbers that
+// got through still ends in the same place.
+pub spec fn keeps_endings(before: Network, after: Network, service: Service) -> Bool {
+  every number in service.numbers {
+    before.ending(number) is :nowhere or after.ending(number) == before.ending(number)
   }
 }
 

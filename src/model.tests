@@ -1,8 +1,10 @@
 // Compares the rules with a slow model, written from the spec's words, on small companies. The
 // claims say that nothing bad is accepted, and this also says that nothing good is refused.
+import ./cut_off { CutOffs }
 import ./forecast
-import ./neighbors
+import ./neighbors { Neighbors }
 import ./network { Kind, Network, Service }
+import ./rewiring { NewService, Rewiring }
 import ./sample { at_north, moving, to_south }
 import ./stage
 import ./tracing { Ending, Number, Route, ServiceName }
@@ -11,14 +13,19 @@ import ./tracing { Ending, Number, Route, ServiceName }
 type Own = Int where 0 <= it < 4
 type Anywhere = Int where 0 <= it < 6
 
-type Device = switchboard | fax | alarm
+table Device  | kind: Kind {
+  switchboard | :switchboard
+  fax         | :fax
+  alarm       | :alarm
+  chain       | :forwarding_chain
+}
+
 type Wire = dead | to(Anywhere) | rings(Device)
 
 data Install { device: Device, first: Own, second: Own, dials: Anywhere? }
 type Installs = List<Install> where it.size <= 3
 
 fn numbered(index: Int) -> Number { "+468000000{index}" }
-fn Device.kind(self) -> Kind { Kind.from_name(@name) else panic("each is named as a kind") }
 
 data Model { wires: List<Wire>, installs: Map<Device, Install> }
 
@@ -75,15 +82,38 @@ fn Model.group_of(self, number: Int) -> Set<Int> {
   group
 }
 
-fn Model.is_stranded(self, after: Model, device: Device) -> Bool {
-  if not after.installs.has(device) { return true }
+fn Model.lost_numbers(self, after: Model, device: Device) -> List<Number> {
+  Install { first, second, .. } = @installs[device]
+  var lost = List<Number>()
   for at in 0..4 {
-    if @ending(at) == :service(device.name) and after.ending(at) != @ending(at) { return true }
+    if after.ending(at) == @ending(at) { continue }
+    is_link = device is :chain and (at == first or at == second)
+    if @ending(at) == :service(device.name)
+        or (is_link and @ending(at) is :service(_) | :outside(_)) {
+      lost.push(numbered(at))
+    }
   }
+
+  lost
+}
+
+fn Model.is_stranded(self, after: Model, device: Device) -> Bool {
+  remaining = after.installs.get(device) else return true
+  if not @lost_numbers(after, device).is_empty() { return true }
 
   @installs[device].dials is some(at)
     and @ending(at) is not :nowhere
-    and after.ending(at) != @ending(at)
+    and remaining.dials.map(now => after.ending(now)) != @ending(at)
+}
+
+// The services that are cut off, each with its lost numbers.
+fn Model.losses(self, after: Model) -> List<(Text, List<Number>)> {
+  stranded = @installs.keys().filter(device => @is_stranded(after, device))
+  stranded.map(device => (copy device.name, @lost_numbers(after, device)))
+}
+
+fn losses_in(cut_offs: CutOffs) -> List<(Text, List<Number>)> {
+  cut_offs.map((name, found) => (copy name, found.lost_numbers))
 }
 
 fn Model.network(self) -> Network {
@@ -91,7 +121,7 @@ fn Model.network(self) -> Network {
   for device, install in @installs {
     numbers = [numbered(install.first), numbered(install.second)]
     services[device.name] =
-      sample.service(device.kind(), numbers, install.dials.map(at => numbered(at)))
+      sample.service(device.kind, numbers, install.dials.map(at => numbered(at)))
   }
 
   Network(at_north(List.filled_by(4, at => (numbered(at), @route(at)))), services)
@@ -124,8 +154,7 @@ test "a stage does what the model says" (
     [4, 5].filter(at => numbered(at) == number).map(at => before.route(at))
   })
 
-  handover =
-    to_south(Device.all.filter(device => device != unsupported).map(device => device.kind()))
+  handover = to_south(Device.all.filter(device => device != unsupported).map(device => device.kind))
   outcomes = forecast.outcomes(before.network(), around, handover, stages, 0) catch e {
     expect e.reason is :forwarding_loop and after.has_loop()
     return
@@ -138,6 +167,54 @@ test "a stage does what the model says" (
     expect outcomes[0].calls.get(numbered(at)) == if is_affected { some(call) } else { none }
   }
 
-  stranded = before.installs.keys().filter(device => before.is_stranded(after, device))
-  expect outcomes[0].cut_offs.keys() == stranded.map(device => copy device.name)
+  expect losses_in(outcomes[0].cut_offs) == before.losses(after)
+}
+
+test "an everyday change needs just the acknowledgments that the model says" (
+  wires: [Wire; 4],
+  installs: Installs,
+  new_wires: [Wire?; 4],
+  new_install: Install?,
+  removed: Device?,
+) {
+  var before = Model {
+    wires: wires[..] + [:dead, :dead],
+    installs: Map.of(installs, it => (it.device, it)),
+  }
+
+  before.tidy()
+
+  var after = copy before, change = Rewiring {}
+  if new_install is some(install) {
+    Install { device, first, second, dials } = install
+    after.installs[device] = install
+    change.services[device.name] = NewService {
+      kind: device.kind,
+      numbers: [numbered(first), numbered(second)],
+      dials: dials.map(at => numbered(at)),
+    }
+  }
+
+  if removed is some(device) {
+    _ = after.installs.swap_remove(device)
+    change.services[device.name] = none
+  }
+
+  for at in 0..4 { after.wires[at] = new_wires[at] else before.wires[at] }
+  after.tidy()
+  if before.has_loop() or after.has_loop() { return }
+  for at in 0..4 {
+    if after.wires[at] != before.wires[at] { change.routes[numbered(at)] = after.route(at) }
+  }
+
+  losses = before.losses(after)
+  var asked = CutOffs()
+  _ = change.applied_to(before.network(), Neighbors {}) catch e {
+    expect e.reason is :unacknowledged
+    asked = e.cut_offs else panic("this refusal lists them")
+  }
+
+  expect losses_in(asked) == losses
+  change.acknowledged = Set.of(asked.keys())
+  expect change.applied_to(before.network(), Neighbors {}) == after.network()
 }

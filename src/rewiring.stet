@@ -29,6 +29,14 @@ pub fn Rewiring.applied_to(self, before: Network, neighbors: Neighbors) -> Netwo
     }
   }
 
+  claim if succeeds {
+    every name, service in before.services {
+      if service.kind is :forwarding_chain and not @acknowledged.has(name) {
+        cut_off.keeps_endings(before, result, service)
+      }
+    }
+  }
+
   var lines = copy before.lines, services = copy before.services
   for number, route in @routes {
     edit line = lines.get(number) else fail Refusal { reason: :unknown_number, number }

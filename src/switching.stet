@@ -35,6 +35,15 @@ pub fn Transfer.begin_switch(
     }
   }
 
+  claim if succeeds {
+    every name, service in old company.network.services {
+      service.kind is not :forwarding_chain
+        or cut_off.keeps_endings(old company.network, company.network, service)
+        or (old @approval is some(approval)
+          and approval.acknowledged.has(Acknowledgment { stage, service: name }))
+    }
+  }
+
   claim if succeeds { keeps_groups_whole(old company.network, company.network) }
   claim if succeeds {
     @switch is some(switch)
