@@ -8,7 +8,11 @@ import ./tracing { Number, ServiceName }
 pub data CutOff {
   kind: Kind,
   is_disconnected: Bool,
-  lost_numbers: List<Number>,  // Calls to these reached it, and now wouldn't.
+
+  // Calls to these reached it and now wouldn't, or it's a forwarding chain whose own numbers these
+  // are, and their calls would no longer end where they did. They're in the order of registration.
+  lost_numbers: List<Number>,
+
   lost_dial: Number?,  // Its calls to this number would no longer reach whoever answered them.
 }
 
@@ -22,8 +26,7 @@ pub spec fn is_stranded(before: Network, after: Network, name: ServiceName) -> B
   remaining = after.services.get(name) else return true
   remaining.kind != service.kind
     or misses_calls(before, after, name)
-    or (service.kind is :forwarding_chain
-      and any number in service.numbers { is_diverted(before, after, number) })
+    or diverts_chain(before, service, after)
     or (service.dials is some(dialed)
       and before.ending(dialed) is not :nowhere
       and not (remaining.dials is some(now) and after.ending(now) == before.ending(dialed)))
@@ -37,8 +40,10 @@ spec fn misses_calls(before: Network, after: Network, name: ServiceName) -> Bool
   }
 }
 
-spec fn is_diverted(before: Network, after: Network, number: Number) -> Bool {
-  before.ending(number) is not :nowhere and after.ending(number) != before.ending(number)
+spec fn diverts_chain(before: Network, service: Service, after: Network) -> Bool {
+  service.kind is :forwarding_chain and any number in service.numbers {
+    before.ending(number) is not :nowhere and after.ending(number) != before.ending(number)
+  }
 }
 
 // What a customer relies on, however "cut off" is defined: each call to this service's numbers that
@@ -59,11 +64,12 @@ pub fn between(before: Network, after: Network) -> CutOffs {
     remaining = after.services.get(name)
     is_disconnected = remaining?.kind != service.kind
     has_lost_dial = loses_dial(before, service, after, remaining?.dials)
-    if is_disconnected or has_lost_dial or lost.has(name) {
+    diverted = diverted_numbers(before, service, after)
+    if is_disconnected or has_lost_dial or lost.has(name) or not diverted.is_empty() {
       found[name] = CutOff {
         kind: service.kind,
         is_disconnected,
-        lost_numbers: lost.get(name) else [],
+        lost_numbers: before.in_order((lost.get(name) else []) + diverted),
         lost_dial: if has_lost_dial { service.dials } else { none },
       }
     }
@@ -94,6 +100,17 @@ fn lost_numbers(before: Network, after: Network) -> Map<ServiceName, List<Number
   }
 
   lost
+}
+
+// A forwarding chain passes its calls on, so it depends on wherever they end.
+fn diverted_numbers(before: Network, service: Service, after: Network) -> List<Number> {
+  claim result.is_empty() != diverts_chain(before, service, after)
+
+  if service.kind is not :forwarding_chain { return [] }
+  service.numbers.keys().filter(number => {
+    ending = before.ending(number)
+    ending is not :nowhere and after.ending(number) != ending
+  })
 }
 
 fn loses_dial(before: Network, service: Service, after: Network, dials_after: Number?) -> Bool {

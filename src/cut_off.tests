@@ -47,3 +47,38 @@ test "an acknowledgment names exactly the services that are cut off" {
     ..,
   }
 }
+
+test "a chain's lost numbers are listed once each, in the order that they were registered" {
+  // The extension is lost both ways, since it's the chain's own and it rings the chain.
+  lines = sample.at_north([
+    (support, :forwards(mobile)),
+    (main_line, :forwards(extension)),
+    (lift_line, :forwards(support)),
+    (extension, :rings("chain")),
+  ])
+
+  var services = Map<ServiceName, Service>()
+  services["chain"] = sample.service(:forwarding_chain, [extension, lift_line, support])
+  before = Network(lines, services)
+  after = rerouted(rerouted(before, support, :nowhere), extension, :nowhere)
+  expect between(before, after)["chain"].lost_numbers == [support, main_line, lift_line, extension]
+}
+
+test "a forward that's dropped cuts off each chain that leads through it, and no other kind" {
+  lines = sample.at_north([
+    (main_line, :forwards(support)),
+    (extension, :forwards(main_line)),
+    (support, :forwards(mobile)),
+  ])
+
+  var services = Map<ServiceName, Service>()
+  for kind in Kind.all {
+    services["kind-{Int(kind)}"] = sample.service(kind, [main_line])
+  }
+
+  services["night"] = sample.service(:forwarding_chain, [extension, main_line])
+  before = Network(lines, services)
+  found = between(before, rerouted(before, support, :nowhere))
+  expect found.map((_, lost) => (lost.kind, lost.lost_numbers))
+    == [(:forwarding_chain, [main_line]), (:forwarding_chain, [main_line, extension])]
+}

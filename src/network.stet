@@ -112,6 +112,14 @@ pub fn Network.serves(self, carrier: Str, number: Str) -> Bool {
   @lines.get(number) is some(line) and line.carrier == carrier
 }
 
+// Lists some of the company's numbers once each, in the order that they were registered.
+pub fn Network.in_order(self, numbers: [Number]) -> List<Number> {
+  var positions = numbers.map(number => @lines.position(number) else panic("it has a line"))
+  positions.sort()
+  positions.dedup()
+  positions.map(position => @lines.key_at(position))
+}
+
 // Where a call to any number ends up, whether or not it's the company's.
 pub fn Network.ending(self, number: Number) -> Ending {
   // This also says that the call isn't forwarded for ever.
