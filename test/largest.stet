@@ -72,7 +72,8 @@ fn add_carrier(operator: web.Client, id: Str) -> web.Client {
   open_account(operator, id, "carrier", id)
 }
 
-// All the numbers are one chain of forwards, and every service dials its start.
+// All the numbers are one chain of forwards, and every service dials its start. The services are
+// forwarding chains, since that kind can also lose the calls to each of its own numbers.
 fn wiring() -> Text {
   var routes = json.object(), services = json.object()
   for index in 0..number_count {
@@ -81,8 +82,10 @@ fn wiring() -> Text {
 
   for index in 0..service_count {
     numbers = numbers_from(index / 2 * per_service, per_service)
-    service =
-      json.object().put("kind", "elevator_phone").put("numbers", numbers).put("dials", numbered(0))
+    service = json.object()
+      .put("kind", "forwarding_chain")
+      .put("numbers", numbers)
+      .put("dials", numbered(0))
     services = services.object(service_name(index), service)
   }
 
@@ -103,7 +106,7 @@ fn filing() -> Text {
 
   json.object()
     .put("company", org_number)
-    .put("supports", ["elevator_phone"])
+    .put("supports", ["forwarding_chain"])
     .put("stages", stages)
     .finish()
 }
