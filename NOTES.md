@@ -1,15 +1,12 @@
 # Notes
 
 ## Open questions about the spec
-- **Does every forward tie two numbers together?** Here it doesn't, since a forward works between
-  carriers. Numbers are tied by the services that use them. A chain that only works inside one
-  carrier is recorded as a service of the kind `forwarding_chain`, and then moves as one group.
-- **Which objections are permitted?** The spec names none. Here they are `wrong_customer`,
-  `no_authorization`, `number_not_in_use` and `suspected_fraud`. An unpaid bill or a running contract
-  isn't one.
-- **How long may a switch take?** Here, one hour.
-- **What if the old carrier never answers?** Here the request waits until the new carrier or the
-  customer cancels it. Silence is never taken for a confirmation.
+- **Should taking a number out of a chain need an acknowledgment?** Here it doesn't, since no call
+  changes. But the chain then stops protecting that number, so a carrier can take it out in one
+  change and drop its forward in the next.
+- **Should registering the outside number that a chain ends at need one?** Here it doesn't, like any
+  registration. But the chain's calls then count as ending nowhere, so they aren't protected until
+  that number's route is recorded.
 
 ## Rules that must always hold
 1. Each of my numbers has exactly one carrier at every moment.
@@ -20,13 +17,16 @@
    the consequences as they now stand.
 6. Unless both carriers confirm a switch in time, my numbers go back to their earlier routing.
 7. Nobody sees or changes a request that they have no part in.
+8. Calls to my forwarding chain keep ending where they did, unless I've acknowledged that very chain.
+9. I'm never asked to acknowledge a service that isn't cut off.
 
 ## Other rules
 - The operator is trusted. They open every account and register every number.
 - Only Swedish numbers are registered, though a forward may go anywhere. A registered number can't be
   removed, or given to another company.
 - A newly registered number leads nowhere until its route is recorded. Registering it needs no
-  acknowledgment, even if a service dials it, since no real routing changes.
+  acknowledgment, even if a service dials it or a chain ends at it, since no real routing changes.
+- Only services tie numbers together. A plain forward doesn't, since it works between carriers.
 - A company has at most 10,000 numbers, 2,000 services, and 20,000 ties between the two. A transfer
   has at most 20 stages.
 - A transfer has one old carrier, and a number is in at most one open transfer. Its numbers are free
@@ -36,14 +36,23 @@
 - The new carrier sees the groups as soon as it has filed, and the consequences once the old carrier
   has confirmed. The consequences, and a refusal, may name the company's numbers and services at other
   carriers if those are affected.
+- The only objections are `wrong_customer`, `no_authorization`, `number_not_in_use` and
+  `suspected_fraud`. An unpaid bill or a running contract isn't one.
 - An objection ends the transfer, and can't be raised after a confirmation.
+- Silence never confirms. If the old carrier doesn't answer, the transfer waits until the new carrier
+  or the customer cancels it.
 - A number that a stage doesn't reroute keeps its route. If that rang a service which the new carrier
   can't connect, it leads nowhere, and the service is removed.
 - Acknowledging a service that isn't cut off is refused. Giving a service another kind counts as
   disconnecting it.
 - A carrier can't make a change that cuts a service off. The customer has to make it.
 - Any change to the company's network, apart from the transfer's own switches, means that the
-  customer has to approve the remaining stages again.
+  customer has to approve the remaining stages again. Until then, a switch is refused as
+  `network_changed`, even if the change was to record a chain.
+- An approval doesn't cover a chain that it didn't name, even if it was accepted and the network is
+  unchanged. A switch that would cut that chain off is refused as `unacknowledged` until the customer
+  approves again. That's checked as a switch begins.
+- A switch has one hour. Its rollback needs no acknowledgment.
 - The new carrier serves a stage's numbers from the moment that its switch begins. A company has one
   switch at a time, and its network can't be changed during it.
 - A stage that was rolled back may be tried again. A rollback or a cancellation leaves the stages that

@@ -79,6 +79,17 @@ A service is **cut off** if it's disconnected, as when the new carrier's `suppor
 if a number whose calls reached it no longer does, or if the number that it `dials` no longer reaches
 whoever answered it.
 
+A **forwarding chain** is also cut off if a call to one of its own numbers ended at a service or an
+outside number, and would now end nowhere or somewhere else. That holds for stages and everyday
+changes, wherever on the call's way the change is made. Its own numbers are those that it had before
+the change, and those whose calls are lost join its `lost_numbers`, once each and in the order that
+they were registered. A call that takes another way to the same ending isn't lost, and nor is one
+that already ended nowhere.
+
+**A chain has to be recorded to be protected,** as a service of the kind `forwarding_chain`. A
+forward that no recorded service depends on shows in the consequences' `calls`, and needs no
+acknowledgment.
+
 ## What's proved, and what isn't
 
 Proved:
@@ -89,6 +100,8 @@ Proved:
   one. The ending that's worked out for a call is where following its forwards leads.
 - The search for cut-offs finds exactly the services that are cut off. A switch doesn't begin, and
   routes and services don't change, unless each of those was acknowledged.
+- When a switch begins, or routes and services change, a call to a forwarding chain that ended
+  somewhere still ends there, unless that chain was acknowledged.
 - A switch begins only on an approved transfer whose approval has the network's current revision.
 - A stage is done exactly when the second carrier confirms that switch before its deadline. A
   rollback restores the network as it was when the switch began.
@@ -98,5 +111,6 @@ only a switch changes that carrier, nothing else changes the network during one,
 transfer is taken in turn by its own party, and a switch that isn't confirmed is undone as it ends.
 
 Only tested: that valid requests are accepted, working out the groups, loops through other companies,
-the details in the consequences, who may see what, that the rollback starts when the hour is up, and
+the details in the consequences, such as `lost_numbers`, that the customer is asked to acknowledge
+only what the search found, who may see what, that the rollback starts when the hour is up, and
 crashes and races. test/largest.stet takes the largest company through the built server.

@@ -8,6 +8,8 @@
 // 5. Consent comes first: rules.stet, and the claims on `Transfer.begin_switch`.
 // 6. Both carriers confirm, or it's undone: rules.stet, and the claims in switching.stet.
 // 7. Only its parties see a transfer: access.stet.
+// 8. A chain's calls keep their endings: the claims that use `cut_off.keeps_endings`.
+// 9. Only real cut-offs are asked about: the claims on `cut_off.between` and `check_acknowledged`.
 
 import cores
 import settings
