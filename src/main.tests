@@ -15,7 +15,7 @@ with scenarios
 
 // Here a customer is a company with two carriers of its own. Its transfers pass through each
 // status.
-fn set_up_customer(name: Str) -> Customer {
+fn set_up_customer(name: Str, is_left_switching: Bool = false) -> Customer {
   index = access_test.names.find(name) else panic("it's one of the test's names")
   org_number = ["556036-0793", "556016-0680", "202100-5489"][index]
   numbers = List.filled_by<Number>(6, at => "+468{index}00000{at}")
@@ -60,13 +60,23 @@ fn set_up_customer(name: Str) -> Customer {
     json.object().put("ground", "wrong_customer").put("explanation", "Not {name}").finish()
   expect leaving.post("{paths[2]}/object", objection).status() == 200
   expect company.post("{paths[3]}/cancel", "").status() == 200
-  expect leaving.post("{paths[0]}/confirm", "").status() == 200
+  for at in 0..2 {
+    expect leaving.post("{paths[at]}/confirm", "").status() == 200
+  }
+
   expect approve_with(company, paths[0], [(1, "{name}-lift")]).status() == 200
   expect gaining.post("{paths[0]}/switches", `{"stage":1}`).status() == 201
   expect company.post("{paths[0]}/switches/1/abort", "").status() == 200
   expect gaining.post("{paths[0]}/switches", `{"stage":1}`).status() == 201
   for carrier in [leaving, gaining] {
     expect carrier.post("{paths[0]}/switches/2/confirm", "").status() == 200
+  }
+
+  // The search can't get this far by itself, since an approval has to name the current revision.
+  expect approve_with(company, paths[1]).status() == 200
+  if is_left_switching {
+    expect gaining.post("{paths[1]}/switches", `{"stage":1}`).status() == 201
+    expect leaving.post("{paths[1]}/switches/1/confirm", "").status() == 200
   }
 
   Customer {
@@ -81,15 +91,26 @@ fn set_up_customer(name: Str) -> Customer {
 
 test "each route keeps companies and their carriers apart" {
   set_time_limit(5m)
-  access_test.run(with_server, set_up_customer, [
+  access_test.run(with_server, name => set_up_customer(name), [
     :shared("GET /numbers/:number"),  // Any carrier may look up any number.
     :shared_input("POST /transfers", "company"),  // Any carrier may file for any company.
     :grants_access("POST /transfers"),  // That company and its carrier then have a part in it.
   ])
 }
 
-// This fails if a request breaks a rule in rules.stet, panics or gets a 500.
-test "no sequence of requests breaks a rule" (seed: request_search.Seed) {
-  set_time_limit(5m)
-  request_search.run(with_server, seed, set_up_customer)
+// A search spends some 20 s finding its examples, whatever its length, so a few long ones are much
+// cheaper than one for each `request_search.Seed`.
+type FewSeeds = u8 where it < 8
+
+// This fails if a request breaks a rule in rules.stet, panics or gets a 500. One customer starts in
+// the middle of a switch, and the other is ready to begin one.
+test "no sequence of requests breaks a rule" (seed: FewSeeds) {
+  set_time_limit(10m)
+  switching = access_test.names[seed % 2]
+  request_search.run(
+    with_server,
+    seed,
+    name => set_up_customer(name, name == switching),
+    requests: 12_000,
+  )
 }
