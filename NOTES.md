@@ -36,6 +36,12 @@
 - The new carrier sees the groups as soon as it has filed, and the consequences once the old carrier
   has confirmed. The consequences, and a refusal, may name the company's numbers and services at other
   carriers if those are affected.
+- A filing is checked only against who serves each number and the groups, so that it tells a stranger
+  nothing of the routing. A loop among its own forwards is refused at once. One that goes through a
+  forward that's already there, or a route to a service that doesn't use the number, is refused when
+  the consequences are read or approved. The transfer then has to be canceled, or the routing changed.
+- A refusal can show a carrier that another transfer exists, though nothing else of it:
+  `number_in_transfer` when it files, and `switch_under_way`.
 - The only objections are `wrong_customer`, `no_authorization`, `number_not_in_use` and
   `suspected_fraud`. An unpaid bill or a running contract isn't one.
 - An objection ends the transfer, and can't be raised after a confirmation.

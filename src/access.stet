@@ -116,7 +116,7 @@ pub fn transfer(state: State, party: Party, id: Str, action: Action) -> Transfer
 }
 
 // Anyone can be named in a filing, so the new carrier learns nothing of their routing until the old
-// one has confirmed it.
+// one has confirmed it. outline.stet keeps the filing itself from telling.
 pub fn permit_consequences(party: Party, transfer: Transfer) {
   if transfer.status is :filed and role_in(transfer, party) is some(:new_carrier) {
     fail error.forbidden("the old carrier hasn't confirmed this transfer yet")

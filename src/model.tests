@@ -146,7 +146,7 @@ test "a stage does what the model says" (
 
   rerouted = group.filter(at => new_wires[at] is not none)
   wanted = moving([numbered(named)], rerouted.map(at => (numbered(at), after.route(at))))
-  stages = stage.with_whole_groups([wanted], before.network())
+  stages = stage.with_whole_groups([wanted], before.network().groups())
   expect stages[0].numbers == Set.of(group.map(at => numbered(at)))
 
   routes = List.filled_by(4, at => before.route(at)) + stage.routes_in(stages)

@@ -28,7 +28,7 @@ test "a call may go through another company and back, but not round and round" {
   })
 }
 
-test "a stage that loops through another company is refused, when it's filed or when it begins" {
+test "a stage that loops through another company is refused, before it's approved or when it begins" {
   with_server(() => {
     cast = set_up()
     mill = add_mill(cast)
@@ -40,7 +40,11 @@ test "a stage that loops through another company is refused, when it's filed or 
     expect mill.patch(mill_path, rerouting(mill_desk, :forwards(spare))).status() == 204
     expect cast.begin(path, 1).text_at("error") == "forwarding_loop"
     expect cast.bakery.post("{path}/cancel", "").status() == 200
-    expect cast.south.post("/transfers", filing(stages)).text_at("error") == "forwarding_loop"
+    again = scene.filed_by(cast.south, stages)
+    expect cast.north.post("{again}/confirm", "").status() == 200
+    expect cast.south.get("{again}/consequences").text_at("error") == "forwarding_loop"
+    expect cast.bakery.post("{again}/approve", `{"revision":3}`).text_at("error")
+      == "forwarding_loop"
   })
 }
 

@@ -2,6 +2,7 @@
 // were weakened.
 import ./neighbors { Neighbors }
 import ./network { Kind, Network }
+import ./outline
 import ./party { Carrier, OrgNumber }
 import ./sample { extension, moving, office, support, to_south }
 import ./transfer { Approval, Filing, Status }
@@ -22,7 +23,7 @@ fn State.put_network(edit self, network: Network) {
 
 fn filed(number: Str) -> Transfer {
   filing = Filing { company: bakery, supports: Set.of(Kind.all), stages: [moving([number])] }
-  transfer.file(filing, "south", office(), Neighbors {}, Moment.epoch())
+  transfer.file(filing, "south", outline.of(office()), Moment.epoch())
 }
 
 // Takes the transfer's next step on its way to being completed.

@@ -16,18 +16,19 @@ pub Stage is Json
 pub fn routes_in(stages: [Stage]) -> List<Route> { stages.flat_map(stage => stage.routes.values()) }
 
 // Widens each stage to the whole groups of the numbers that it names.
-pub fn with_whole_groups(stages: [Stage], network: Network) -> List<Stage> {
+pub fn with_whole_groups(stages: [Stage], groups: [List<Number>]) -> List<Stage> {
+  known = Set.of(groups.flat_map(group => group))
   var stage_of = Map<Number, Size>()
   for index, stage in stages {
     for number in stage.numbers {
-      if not network.lines.has(number) { fail Refusal { reason: :unknown_number, number } }
+      if not known.has(number) { fail Refusal { reason: :unknown_number, number } }
       if stage_of.has(number) { fail Refusal { reason: :group_in_two_stages, number } }
       stage_of[number] = index
     }
   }
 
   var widened = copy stages
-  for group in network.groups() {
+  for group in groups {
     named = group.filter(number => stage_of.has(number))
     index = stage_of[named.first() else continue]
     if named.first_where(number => stage_of[number] != index) is some(number) {

@@ -1,17 +1,20 @@
 import ./sample { extension, lift_line, main_line, mobile, moving, office, support, to_south }
 
 test "naming one number of a group moves the whole group" {
-  widened = with_whole_groups([moving([extension]), moving([support])], office())
+  widened = with_whole_groups([moving([extension]), moving([support])], office().groups())
   expect widened == [moving([main_line, extension]), moving([support])]
 }
 
 test "a group can't be in two stages" {
   stages = [moving([main_line]), moving([each(main_line, extension)])]
-  expect with_whole_groups(stages, office()) fails Refusal { reason: :group_in_two_stages, .. }
+  expect with_whole_groups(stages, office().groups()) fails Refusal {
+    reason: :group_in_two_stages,
+    ..,
+  }
 }
 
 test "a stage can only name the company's numbers" {
-  expect with_whole_groups([moving([mobile])], office()) fails Refusal {
+  expect with_whole_groups([moving([mobile])], office().groups()) fails Refusal {
     reason: :unknown_number,
     ..,
   }

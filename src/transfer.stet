@@ -8,6 +8,7 @@ import ./cut_off
 import ./forecast { Outcome }
 import ./neighbors { Neighbors }
 import ./network { Kind, Network }
+import ./outline { Outline }
 import ./party { CarrierId, OrgNumber }
 import ./refusal { Refusal }
 import ./stage { Handover, Stage, keeps_groups_whole }
@@ -83,21 +84,16 @@ pub type Transfer {
 
 pub Transfer is store.Row, Equal
 
-// Validates a filing against the company's network.
-pub fn file(
-  filing: Filing,
-  new_carrier: CarrierId,
-  network: Network,
-  neighbors: Neighbors,
-  now: Moment,
-) -> Transfer {
-  stages = stage.with_whole_groups(filing.stages, network)
+// Validates a filing, as far as the company's outline allows.
+pub fn file(filing: Filing, new_carrier: CarrierId, known: Outline, now: Moment) -> Transfer {
+  stages = stage.with_whole_groups(filing.stages, known.groups)
+  unwired = known.unwired()
   number = stages[0].numbers.key_at(0)
-  old_carrier = network.lines[number].carrier
+  old_carrier = unwired.lines[number].carrier
   if old_carrier == new_carrier { fail Refusal { reason: :already_served, number } }
 
   handover = Handover { old_carrier, new_carrier, supports: filing.supports }
-  _ = forecast.outcomes(network, neighbors, handover, stages, 0)
+  outline.check_stages(unwired, handover, stages)
   Transfer { company: filing.company, handover, stages, filed_at: now }
 }
 

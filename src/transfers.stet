@@ -7,6 +7,7 @@ import server/verbs { Verbs }
 import ./access { Action }
 import ./forecast { Outcome }
 import ./network { Kind }
+import ./outline
 import ./party { CarrierId, OrgNumber }
 import ./refusal { Refusal }
 import ./replies { read_for, write_for }
@@ -76,8 +77,7 @@ fn file(caller: SignedIn<Text>, request: Request, filing: Filing) -> Response {
   write_for(caller, request, (state, tx, party) => {
     new_carrier = access.filing_carrier(party)
     company = state.companies.get(filing.company) else fail Refusal { reason: :unknown_company }
-    neighbors = state.neighbors_of(filing.company, routes_in(filing.stages))
-    filed = transfer.file(filing, new_carrier, company.network, neighbors, tx.now)
+    filed = transfer.file(filing, new_carrier, outline.of(company.network), tx.now)
     for number in filed.held_numbers() {
       if state.is_held(number) { fail Refusal { reason: :number_in_transfer, number } }
     }

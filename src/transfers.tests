@@ -5,6 +5,7 @@ import ./scene {
   Cast, approve_with, bakery_org, bakery_path, filed_by, filing, new_carrier, new_company,
   rerouting, set_up, with_server,
 }
+import ./tracing { Route }
 
 with scenarios
 
@@ -44,12 +45,37 @@ test "a filing is validated" {
   })
 }
 
-test "a filing whose stage leaves a loop is refused" {
+test "a filing whose own forwards make a loop is refused" {
   with_server(() => {
-    stages = [moving([lift_line]), moving([main_line], [(main_line, :forwards(support))])]
+    stages = [
+      moving([support], [(support, :forwards(main_line))]),
+      moving([main_line], [(main_line, :forwards(support))]),
+    ]
     refused = set_up().south.post("/transfers", filing(stages))
     expect refused.status() == 409 and refused.text_at("error") == "forwarding_loop"
     expect refused.int_at("stage") == 2
+  })
+}
+
+test "a stage that doesn't fit the company's routing is filed, but can't be approved or switched" {
+  with_server(() => {
+    cast = set_up()
+    (route, status, code) = each(
+      (Route.forwards(support), 409, "forwarding_loop"),
+      (Route.rings("lift"), 422, "unknown_service"),
+    )
+    path = filed_by(cast.south, [moving([lift_line]), moving([main_line], [(main_line, route)])])
+    expect cast.south.get("{path}/consequences").status() == 403
+    expect cast.north.post("{path}/confirm", "").status() == 200
+
+    // The set-up has changed the network twice.
+    approval = cast.bakery.post("{path}/approve", `{"revision":2}`)
+    for refused in [cast.south.get("{path}/consequences"), approval] {
+      expect refused.status() == status and refused.text_at("error") == code
+      expect refused.int_at("stage") == 2
+    }
+
+    expect cast.begin(path, 1).text_at("error") == "wrong_status"
   })
 }
 

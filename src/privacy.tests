@@ -1,0 +1,58 @@
+// Plays a scene twice, with different secrets, and compares all that an outsider is sent.
+import server/scenarios { TestClient }
+import server/two_worlds
+import ./sample { main_line, moving, support }
+import ./scene {
+  Cast, bakery_path, filed_by, filing, new_carrier, new_company, set_up, with_server,
+}
+
+with scenarios
+
+// Tries each step of a transfer that might tell this client something.
+fn try_steps(client: TestClient, path: Str) {
+  _ = client.get("{path}/consequences")
+  _ = client.post("{path}/approve", `{"revision":2}`)
+  _ = client.post("{path}/switches", `{"stage":1}`)
+  for step in ["switches/1/confirm", "switches/1/abort", "cancel"] {
+    _ = client.post("{path}/{step}", "")
+  }
+
+  _ = client.get("{path}/consequences")
+}
+
+test "a filing doesn't tell a carrier where a number forwards, or what its services are" {
+  set_time_limit(5m)
+  two_worlds.run(with_server, worlds => {
+    cast = set_up()
+    as_fax = `{"services":{"fax":{"kind":"fax","numbers":["+4680000004"]}},"routes":{"+4680000004":{"forwards":"+4680000002"}}}`
+    _ = worlds.secretly(
+      owner: cast.bakery,
+      outsiders: [cast.south],
+      () => cast.bakery.patch(bakery_path, as_fax),
+    )
+
+    for guess in [
+      moving([main_line], [(main_line, :forwards(support))]),
+      moving([support], [(support, :rings("fax"))]),
+    ] {
+      try_steps(cast.south, filed_by(cast.south, [guess]))
+    }
+  })
+}
+
+test "a carrier or a company with no part in a transfer can't tell that it was filed" {
+  set_time_limit(5m)
+
+  // A number is in at most one open transfer, so a rival's filing is meant to tell.
+  two_worlds.run(with_server, hide_a_filing, except: ["POST /transfers"])
+}
+
+fn hide_a_filing(edit worlds: two_worlds.Worlds) {
+  Cast { operator, south, .. } = set_up()
+  outsiders = [new_carrier(operator, "west"), new_company(operator, "mill", "556016-0680")]
+  filed = worlds.secretly(owner: south, outsiders, () => south.post("/transfers", filing([
+    moving([support]),
+  ])))
+
+  for outsider in outsiders { try_steps(outsider, "/transfers/{filed.text_at("id")}") }
+}
