@@ -1,6 +1,7 @@
 // A move goes in stages. Each takes whole groups of numbers to the new carrier, with the routes
 // that they'll have there.
 import json { Json }
+import ./effect
 import ./network { Kind, Network, Service }
 import ./party { CarrierId }
 import ./refusal { Refusal }
@@ -58,6 +59,9 @@ pub fn Stage.applied_to(self, before: Network, handover: Handover) -> Network {
     }
   }
 
+  // They get the routes that were filed, and their services go with them.
+  claim if succeeds { effect.is_carried_out(self, handover, before, result) }
+
   // Numbers that were tied together are still with one carrier, even if their service is gone.
   claim if succeeds { keeps_groups_whole(before, result) }
 
@@ -79,6 +83,10 @@ pub spec fn keeps_groups_whole(before: Network, after: Network) -> Bool {
 fn Stage.check_fits(self, before: Network, handover: Handover) {
   claim if succeeds {
     every number in @numbers { before.serves(handover.old_carrier, number) }
+  }
+
+  claim if succeeds {
+    every number, _ in @routes { @numbers.has(number) }
   }
 
   claim if succeeds {
@@ -111,6 +119,17 @@ fn Stage.moved_services(
   before: Map<ServiceName, Service>,
   handover: Handover,
 ) -> Map<ServiceName, Service> {
+  claim every name, _ in result { before.has(name) }
+  claim every name, service in before {
+    if not service.numbers.any(number => @numbers.has(number)) {
+      identical(result.get(name), service)
+    } else if handover.supports.has(service.kind) {
+      identical(result.get(name), Service { ..service, carrier: handover.new_carrier })
+    } else {
+      not result.has(name)
+    }
+  }
+
   var services = Map<ServiceName, Service>()
   for name, service in before {
     if not service.numbers.any(number => @numbers.has(number)) {
@@ -133,7 +152,8 @@ fn Stage.moved_lines(
   claim every number, _ in result { before.has(number) }
   claim every number, line in before {
     if @numbers.has(number) {
-      result.get(number)?.carrier == carrier
+      result.get(number)
+        == Line { carrier, route: @routes.get(number) else kept_route(line.route, services) }
     } else {
       result.get(number) == line
     }
@@ -143,7 +163,9 @@ fn Stage.moved_lines(
   for number in @numbers {
     invariant every each, line in before {
       if @numbers.has(each) {
-        _rest.has(each) or lines.get(each)?.carrier == carrier
+        _rest.has(each)
+          or lines.get(each)
+            == Line { carrier, route: @routes.get(each) else kept_route(line.route, services) }
       } else {
         lines.get(each) == line
       }

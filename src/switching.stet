@@ -44,6 +44,17 @@ pub fn Transfer.begin_switch(
     }
   }
 
+  // It carries out the next stage as that was filed, and does nothing else to the network.
+  claim if succeeds {
+    stage == old @stages_done + 1
+      and effect.is_carried_out(
+        (old @stages)[stage - 1],
+        old @handover,
+        old company.network,
+        company.network,
+      )
+  }
+
   claim if succeeds { keeps_groups_whole(old company.network, company.network) }
   claim if succeeds {
     @switch is some(switch)

@@ -5,6 +5,7 @@ import json { Json }
 import server/store
 import ./company { Company }
 import ./cut_off
+import ./effect
 import ./forecast { Outcome }
 import ./neighbors { Neighbors }
 import ./network { Kind, Network }
