@@ -54,9 +54,14 @@ pub spec fn keeps_endings(before: Network, after: Network, service: Service) -> 
   }
 }
 
+// Whether these are all the services that are cut off, and no others.
+pub spec fn is_exact(found: CutOffs, before: Network, after: Network) -> Bool {
+  (every name, _ in before.services { found.has(name) == is_stranded(before, after, name) })
+    and every name, _ in found { before.services.has(name) }
+}
+
 pub fn between(before: Network, after: Network) -> CutOffs {
-  claim every name, _ in before.services { result.has(name) == is_stranded(before, after, name) }
-  claim every name, _ in result { before.services.has(name) }
+  claim is_exact(result, before, after)
 
   lost = lost_numbers(before, after)
   var found = CutOffs()

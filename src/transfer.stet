@@ -1,5 +1,5 @@
 // A request to move some of a company's numbers from one carrier to another, and its progress.
-part switching
+part switching, foresight
 
 import json { Json }
 import server/store
