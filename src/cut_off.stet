@@ -130,6 +130,9 @@ pub fn check_acknowledged(cut_offs: CutOffs, acknowledged: Set<ServiceName>) {
   claim succeeds
     == (cut_offs.all((name, _) => acknowledged.has(name))
       and acknowledged.all(name => cut_offs.has(name)))
+  claim if fails refusal {
+    refusal.cut_offs is none or identical(refusal.cut_offs, cut_offs)
+  }
 
   if cut_offs.any((name, _) => not acknowledged.has(name)) {
     fail Refusal { reason: :unacknowledged, cut_offs }

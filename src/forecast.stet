@@ -78,6 +78,7 @@ pub fn outcomes(
   stages: [Stage],
   done: Size,
 ) -> List<Outcome> {
+  claim if fails refusal { refusal.cut_offs is none }
   claim if succeeds and done <= stages.size { result.size == stages.size - done }
   claim if succeeds {
     every at, outcome in result { foretells(outcome, start, handover, stages, done, done + at) }

@@ -56,6 +56,8 @@ pub fn Network.new(
     identical(result.lines, old lines) and identical(result.services, old services)
   }
 
+  claim if fails refusal { refusal.cut_offs is none }
+
   if lines.size > max_numbers or services.size > max_services or count_ties(services) > max_ties {
     fail Refusal { reason: :too_large }
   }

@@ -4,7 +4,7 @@ import ./cut_off
 import ./neighbors { Neighbors }
 import ./network { Kind, Network, Service }
 import ./refusal { Refusal }
-import ./tracing { Number, Route, ServiceName }
+import ./tracing { Line, Number, Route, ServiceName }
 
 pub type Numbers = List<Number> where not it.is_empty(), "needs at least one number"
 
@@ -37,8 +37,48 @@ pub fn Rewiring.applied_to(self, before: Network, neighbors: Neighbors) -> Netwo
     }
   }
 
+  // The customer is asked about just what the change cuts off, and can acknowledge nothing else.
+  claim if succeeds {
+    every name in @acknowledged { cut_off.is_stranded(before, result, name) }
+  }
+
+  claim if fails refusal {
+    if refusal.cut_offs is some(asked) {
+      @rewired(before) succeeds and cut_off.is_exact(asked, before, @rewired(before))
+    }
+  }
+
+  after = @rewired(before)
+  neighbors.check_no_loop(after)
+  cut_off.check_acknowledged(cut_off.between(before, after), @acknowledged)
+  after
+}
+
+// The network that's asked for, whatever it cuts off.
+fn Rewiring.rewired(self, before: Network) -> Network {
+  claim if fails refusal { refusal.cut_offs is none }
+  claim if succeeds {
+    every number, _ in result.lines { before.lines.has(number) }
+  }
+
+  claim if succeeds {
+    every number, line in before.lines {
+      result.lines.get(number)
+        == Line { carrier: line.carrier, route: @routes.get(number) else line.route }
+    }
+  }
+
   var lines = copy before.lines, services = copy before.services
   for number, route in @routes {
+    invariant every each, line in before.lines {
+      lines.get(each)
+        == if _rest.has(each) {
+          line
+        } else {
+          Line { ..line, route: @routes.get(each) else line.route }
+        }
+    }
+
     edit line = lines.get(number) else fail Refusal { reason: :unknown_number, number }
     line.route = route
   }
@@ -51,10 +91,7 @@ pub fn Rewiring.applied_to(self, before: Network, neighbors: Neighbors) -> Netwo
     }
   }
 
-  after = Network(lines, services)
-  neighbors.check_no_loop(after)
-  cut_off.check_acknowledged(cut_off.between(before, after), @acknowledged)
-  after
+  Network(lines, services)
 }
 
 fn connected(new: NewService, before: Network) -> Service {

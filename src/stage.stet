@@ -65,6 +65,8 @@ pub fn Stage.applied_to(self, before: Network, handover: Handover) -> Network {
   // Numbers that were tied together are still with one carrier, even if their service is gone.
   claim if succeeds { keeps_groups_whole(before, result) }
 
+  claim if fails refusal { refusal.cut_offs is none }
+
   @check_fits(before, handover)
   services = @moved_services(before.services, handover)
   Network(@moved_lines(before.lines, services, handover.new_carrier), services)

@@ -63,6 +63,13 @@ pub fn Transfer.begin_switch(
       and identical(switch.earlier, old company.network)
   }
 
+  // A refusal asks only about services that the stage cuts off.
+  claim if fails refusal {
+    if refusal.cut_offs is some(asked) {
+      every service, _ in asked { (old self).cuts_off(old company.network, stage, service) }
+    }
+  }
+
   claim if fails {
     identical(company, old company) and identical(self, old self)
   }

@@ -55,6 +55,7 @@ pub Approval is Json
 
 fn Approval.services_at(self, stage: Int) -> Set<ServiceName> {
   claim every service in result { @acknowledged.has(Acknowledgment { stage, service }) }
+  claim every each in @acknowledged { each.stage != stage or result.has(each.service) }
 
   var services = Set<ServiceName>()
   for each in @acknowledged {
@@ -62,6 +63,29 @@ fn Approval.services_at(self, stage: Int) -> Set<ServiceName> {
   }
 
   services
+}
+
+fn Approval.check_covers(self, outcomes: [Outcome]) {
+  claim if succeeds {
+    every outcome in outcomes {
+      every service: ServiceName {
+        outcome.cut_offs.has(service)
+          == @acknowledged.has(Acknowledgment { stage: outcome.stage, service })
+      }
+    }
+  }
+
+  claim if fails refusal {
+    refusal.cut_offs is none or any outcome in outcomes {
+      refusal.stage == outcome.stage and identical(refusal.cut_offs, outcome.cut_offs)
+    }
+  }
+
+  for outcome in outcomes {
+    cut_off.check_acknowledged(outcome.cut_offs, @services_at(outcome.stage)) catch e {
+      fail Refusal { ..e, stage: outcome.stage }
+    }
+  }
 }
 
 pub type Transfer {
@@ -129,6 +153,30 @@ pub fn Transfer.approve(edit self, approval: Approval, company: Company, neighbo
     old @status is :confirmed | :approved and approval.revision == company.revision
   }
 
+  // They acknowledge just what each stage that's left cuts off, and are asked about nothing else.
+  claim if succeeds {
+    every each in approval.acknowledged {
+      (old self).cuts_off(company.network, each.stage, each.service)
+    }
+  }
+
+  claim if succeeds {
+    every stage in old @stages_done + 1..=old @stages.size {
+      every service: ServiceName {
+        if (old self).cuts_off(company.network, stage, service) {
+          approval.acknowledged.has(Acknowledgment { stage, service })
+        }
+      }
+    }
+  }
+
+  claim if fails refusal {
+    if refusal.cut_offs is some(asked) {
+      refusal.stage is some(stage)
+        and every service, _ in asked { (old self).cuts_off(company.network, stage, service) }
+    }
+  }
+
   @check_status([:confirmed, :approved])
   if approval.revision != company.revision { fail Refusal { reason: :network_changed } }
 
@@ -138,11 +186,15 @@ pub fn Transfer.approve(edit self, approval: Approval, company: Company, neighbo
     }
   }
 
-  for outcome in @consequences(company, neighbors) {
-    cut_off.check_acknowledged(outcome.cut_offs, approval.services_at(outcome.stage)) catch e {
-      fail Refusal { ..e, stage: outcome.stage }
+  outcomes = @consequences(company, neighbors)
+  prove every stage in @stages_done + 1..=@stages.size {
+    outcomes[stage - 1 - @stages_done].stage == stage and every service: ServiceName {
+      outcomes[stage - 1 - @stages_done].cut_offs.has(service)
+        == @cuts_off(company.network, stage, service)
     }
   }
+
+  approval.check_covers(outcomes)
 
   // What was acknowledged for the stages that are done stays on record.
   var acknowledged = copy approval.acknowledged
@@ -152,6 +204,14 @@ pub fn Transfer.approve(edit self, approval: Approval, company: Company, neighbo
 
   @status = :approved
   @approval = Approval { revision: approval.revision, acknowledged }
+}
+
+// Whether one of the stages that are left cuts this service off, when they're switched in turn.
+spec fn Transfer.cuts_off(self, start: Network, stage: Int, service: ServiceName) -> Bool {
+  @stages_done < stage
+    and forecast.played(start, @handover, @stages, @stages_done, stage - 1) is some(before)
+    and forecast.played(start, @handover, @stages, @stages_done, stage) is some(after)
+    and cut_off.is_stranded(before, after, service)
 }
 
 pub fn Transfer.cancel(edit self) {
