@@ -1,5 +1,7 @@
 // A company's numbers, and the services that use them. A Network can't be made if it has a loop, or
 // a service that's split between carriers, so no change can save one.
+part grouping
+
 import graph
 import json { Json }
 import server/store
@@ -116,10 +118,19 @@ pub fn Network.serves(self, carrier: Str, number: Str) -> Bool {
 
 // Lists some of the company's numbers once each, in the order that they were registered.
 pub fn Network.in_order(self, numbers: [Number]) -> List<Number> {
+  claim every number in result { @lines.has(number) and numbers.has(number) }
+  claim every number in numbers { result.has(number) }
+
   var positions = numbers.map(number => @lines.position(number) else panic("it has a line"))
+  spec unsorted = positions
+  prove every at, number in numbers { @lines.position(number) == unsorted[at] }
   positions.sort()
   positions.dedup()
-  positions.map(position => @lines.key_at(position))
+  prove every position in unsorted { positions.has(position) }
+  prove every position in positions { unsorted.has(position) }
+  ordered = positions.map(position => copy @lines.key_at(position))
+  prove every at, position in positions { @lines.position(ordered[at]) == position }
+  ordered
 }
 
 // Where a call to any number ends up, whether or not it's the company's.
@@ -131,22 +142,4 @@ pub fn Network.ending(self, number: Number) -> Ending {
 
   proof tracing.call_ends_as_traced(@lines, @traces, number, @traces[number].hops)
   @traces[number].ending
-}
-
-// The sets of numbers that have to move together. Two services that share a number are in one
-// group, and a number that no service uses is a group by itself.
-pub fn Network.groups(self) -> List<List<Number>> {
-  numbers = Set.of(@lines.keys())
-  var tied = graph.UnionFind()
-  for _, service in @services {
-    positions = service.numbers.map(number => numbers.position(number) else panic("it has a line"))
-    for position in positions { _ = tied.union(positions[0], position) }
-  }
-
-  var groups = Map<Size, List<Number>>()
-  for position, label in tied.labels(numbers.size) {
-    groups.get_or_insert(label, []).push(numbers.key_at(position))
-  }
-
-  groups.values()
 }

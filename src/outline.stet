@@ -3,13 +3,16 @@
 import ./network { Network }
 import ./party { CarrierId }
 import ./refusal { Refusal }
-import ./stage { Handover, Stage }
+import ./stage { Handover, Stage, is_widened, names_any }
 import ./tracing { Line, Number }
+import ./transfer { Filing }
 
 // Who serves each of a company's numbers, and which of them move together.
 pub data Outline { carriers: List<(Number, CarrierId)>, groups: List<List<Number>> }
 
 pub fn of(network: Network) -> Outline {
+  claim identical(result.groups, network.groups())
+
   Outline {
     carriers: network.lines.map((number, line) => (number, line.carrier)),
     groups: network.groups(),
@@ -36,4 +39,54 @@ pub fn check_stages(take unwired: Network, handover: Handover, stages: [Stage]) 
 
     played = blind.applied_to(played, handover) catch e { fail Refusal { ..e, stage: index + 1 } }
   }
+}
+
+// A filed stage has the numbers that it names, all that are tied to those, and no others.
+pub proof fn filing_takes_just_whole_groups(
+  filing: Filing,
+  new_carrier: CarrierId,
+  network: Network,
+  now: Moment,
+  at: Size,
+) {
+  require at < filing.stages.size
+  claim if of(network) returns known {
+    if transfer.file(filing, new_carrier, known, now) returns filed {
+      is_closure(filed.stages[at].numbers, filing.stages[at].numbers, network)
+    }
+  }
+}
+
+// Whether `moved` is the smallest set that has the `named` numbers and splits no service.
+spec fn is_closure(moved: Set<Number>, named: Set<Number>, network: Network) -> Bool {
+  opaque
+  (every number in named { moved.has(number) })
+    and network.is_closed(moved)
+    and every set: Set<Number> {
+      if network.is_closed(set) and (every number in named { set.has(number) }) {
+        every number in moved { set.has(number) }
+      }
+    }
+}
+
+proof fn widening_closes(wide: Stage, stage: Stage, groups: [List<Number>], network: Network) {
+  about is_widened(wide, stage, groups), is_closure(wide.numbers, stage.numbers, network)
+
+  require is_widened(wide, stage, groups)
+  require every group in groups { network.is_group(group) }
+  require every number, _ in network.lines { groups.any(group => group.has(number)) }
+
+  claim is_closure(wide.numbers, stage.numbers, network)
+
+  prove every _, service in network.services {
+    every number in service.numbers { network.lines.has(number) }
+  }
+
+  prove every number in wide.numbers {
+    if network.lines.has(number) {
+      any group in groups { group.has(number) and names_any(stage, group) }
+    }
+  }
+
+  prove network.is_closed(wide.numbers)
 }

@@ -18,6 +18,54 @@ pub fn routes_in(stages: [Stage]) -> List<Route> { stages.flat_map(stage => stag
 
 // Widens each stage to the whole groups of the numbers that it names.
 pub fn with_whole_groups(stages: [Stage], groups: [List<Number>]) -> List<Stage> {
+  claim if succeeds {
+    result.size == stages.size
+      and every at, stage in stages { is_widened(result[at], stage, groups) }
+  }
+
+  stage_of = stages_by_number(stages, groups)
+  var widened = copy stages
+  for at, group in groups {
+    invariant widened.size == stages.size
+      and every index, stage in stages { is_widened(widened[index], stage, groups[..at]) }
+
+    index = stage_naming(group, stage_of) else continue
+    widened[index].numbers.extend(group)
+  }
+
+  widened
+}
+
+// Whether `wide` is this stage, along with each of these groups that it names a number of.
+pub spec fn is_widened(wide: Stage, stage: Stage, groups: [List<Number>]) -> Bool {
+  identical(wide.routes, stage.routes)
+    and (every number in stage.numbers { wide.numbers.has(number) })
+    and (every group in groups {
+      if names_any(stage, group) {
+        every number in group { wide.numbers.has(number) }
+      }
+    })
+    and every number in wide.numbers {
+      stage.numbers.has(number)
+        or any group in groups { group.has(number) and names_any(stage, group) }
+    }
+}
+
+pub spec fn names_any(stage: Stage, group: [Number]) -> Bool {
+  any number in group { stage.numbers.has(number) }
+}
+
+fn stages_by_number(stages: [Stage], groups: [List<Number>]) -> Map<Number, Size> {
+  claim if succeeds {
+    every number, index in result { index < stages.size and stages[index].numbers.has(number) }
+  }
+
+  claim if succeeds {
+    every index, stage in stages {
+      every number in stage.numbers { result.get(number) == index }
+    }
+  }
+
   known = Set.of(groups.flat_map(group => group))
   var stage_of = Map<Number, Size>()
   for index, stage in stages {
@@ -28,18 +76,26 @@ pub fn with_whole_groups(stages: [Stage], groups: [List<Number>]) -> List<Stage>
     }
   }
 
-  var widened = copy stages
-  for group in groups {
-    named = group.filter(number => stage_of.has(number))
-    index = stage_of[named.first() else continue]
-    if named.first_where(number => stage_of[number] != index) is some(number) {
-      fail Refusal { reason: :group_in_two_stages, number }
-    }
+  stage_of
+}
 
-    widened[index].numbers.extend(group)
+// The one stage that names any of this group's numbers.
+fn stage_naming(group: [Number], stage_of: Map<Number, Size>) -> Size? {
+  claim if succeeds {
+    every number in group { not stage_of.has(number) or stage_of.get(number) == result }
   }
 
-  widened
+  claim if succeeds and result is not none {
+    any number in group { stage_of.get(number) == result }
+  }
+
+  named = group.filter(number => stage_of.has(number))
+  index = stage_of[try named.first()]
+  if named.first_where(number => stage_of[number] != index) is some(number) {
+    fail Refusal { reason: :group_in_two_stages, number }
+  }
+
+  index
 }
 
 // The network as it is after this stage.

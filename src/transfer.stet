@@ -111,6 +111,12 @@ pub Transfer is store.Row, Equal
 
 // Validates a filing, as far as the company's outline allows.
 pub fn file(filing: Filing, new_carrier: CarrierId, known: Outline, now: Moment) -> Transfer {
+  claim if succeeds {
+    result.stages.size == filing.stages.size and every at, named in filing.stages {
+      stage.is_widened(result.stages[at], named, known.groups)
+    }
+  }
+
   stages = stage.with_whole_groups(filing.stages, known.groups)
   unwired = known.unwired()
   number = stages[0].numbers.key_at(0)
