@@ -104,8 +104,25 @@ table may(role: Role, action: Action) -> Bool {
   _                                         | _             => false
 }
 
+// For the claims. It doesn't call `role_in`, or a mistake there would change them too.
+pub spec fn has_part(party: Party, transfer: Transfer) -> Bool {
+  match party {
+    :operator => true
+    :company(own) => own == transfer.company
+    :carrier(id) => id == transfer.handover.old_carrier or id == transfer.handover.new_carrier
+  }
+}
+
 // Those who have no part in a transfer get 404, as if it didn't exist.
 pub fn transfer(state: State, party: Party, id: Str, action: Action) -> Transfer {
+  claim if succeeds {
+    identical(state.transfers.row(id), result) and has_part(party, result)
+  }
+
+  claim if action is :see and state.transfers.row(id) is some(row) and has_part(party, row) {
+    succeeds
+  }
+
   found = error.found(state.transfers.get(id))
   role = error.found(role_in(found, party))
   if not may(role, action) {

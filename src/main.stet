@@ -23,6 +23,7 @@ import ./access { operator_role }
 import ./accounts
 import ./directory
 import ./numbers
+import ./privacy
 import ./state { database }
 import ./transfers
 

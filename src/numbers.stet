@@ -4,12 +4,12 @@ import json { Json }
 import server/http { Request, Response, SignedIn, Staff }
 import server/verbs { Verbs }
 import ./access
-import ./network { Service }
 import ./party { CarrierId, OrgNumber }
 import ./refusal { Refusal }
 import ./replies { read_for, write_for }
 import ./rewiring { Rewiring }
-import ./tracing { Ending, Line, Number, Route, ServiceName }
+import ./tracing { Number }
+import ./views
 
 pub fn add_routes(edit router: http.Router<Text>) {
   router.read("GET /numbers/:number", look_up)
@@ -29,32 +29,12 @@ fn look_up(caller: SignedIn<Text>, request: Request, number: Number) -> Response
   })
 }
 
-data LineView is Json { carrier: CarrierId, route: Route, ends: Ending? }
-
-data CompanyView is Json {
-  org_number: OrgNumber,
-  name: Text,
-  numbers: Map<Number, LineView>,
-  services: Map<ServiceName, Service>,
-  groups: List<List<Number>>,
-}
-
 fn show_company(caller: SignedIn<Text>, request: Request, org_number: OrgNumber) -> Response {
-  read_for(caller, request, (state, party) => {
-    company = access.company(state, party, org_number)
-    network = company.network
-
-    var numbers = Map<Number, LineView>()
-    for number, line in network.lines {
-      if not access.may_see(party, line.carrier) { continue }
-      ends = if access.may_see_endings(party) { some(network.ending(number)) } else { none }
-      numbers[number] = LineView { carrier: line.carrier, route: line.route, ends }
-    }
-
-    services = network.services.filter((_, service) => access.may_see(party, service.carrier))
-    groups = network.groups().filter(group => numbers.has(group[0]))
-    http.json_of(200, CompanyView { org_number, name: company.name, numbers, services, groups })
-  })
+  read_for(
+    caller,
+    request,
+    (state, party) => http.json_of(200, views.company(state, party, org_number)),
+  )
 }
 
 data NewNumbers is Json { carrier: CarrierId, numbers: List<Number> }

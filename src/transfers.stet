@@ -5,15 +5,13 @@ import server/jobs
 import server/saved_state { Tx }
 import server/verbs { Verbs }
 import ./access { Action }
-import ./forecast { Outcome }
-import ./network { Kind }
 import ./outline
-import ./party { CarrierId, OrgNumber }
 import ./refusal { Refusal }
 import ./replies { read_for, write_for }
-import ./stage { Handover, Stage, routes_in }
-import ./state { State, database, list_key }
-import ./transfer { Approval, Filing, Objection, Rollback, RollbackCause, Side, Status, Transfer }
+import ./stage { routes_in }
+import ./state { State, database }
+import ./transfer { Approval, Filing, Objection, RollbackCause, Status, Transfer }
+import ./views { view_of }
 
 pub fn add_routes(edit router: http.Router<Text>) {
   router.write("POST /transfers", file)
@@ -30,47 +28,6 @@ pub fn add_routes(edit router: http.Router<Text>) {
   router.background(
     () => jobs.when_due(database, s => s.transfers.times(it => it.deadline), time_out)
   )
-}
-
-data SwitchView { id: Int, stage: Int, deadline: Moment, confirmed_by: Side? }
-
-data TransferView is Json {
-  id: Text,
-  company: OrgNumber,
-  old_carrier: CarrierId,
-  new_carrier: CarrierId,
-  filed_at: Moment,
-  status: Status,
-  objection: Objection?,
-  approval: Approval?,
-  supports: Set<Kind>,
-  stages: List<Stage>,
-  stages_done: Int,
-  switch: SwitchView?,
-  last_rollback: Rollback?,
-}
-
-fn view_of(id: Str, shown: Transfer) -> TransferView {
-  TransferView {
-    id,
-    company: shown.company,
-    old_carrier: shown.handover.old_carrier,
-    new_carrier: shown.handover.new_carrier,
-    filed_at: shown.filed_at,
-    status: shown.status,
-    objection: shown.objection,
-    approval: shown.approval,
-    supports: shown.handover.supports,
-    stages: shown.stages,
-    stages_done: shown.stages_done,
-    switch: shown.switch.map(switch => SwitchView {
-      id: switch.id,
-      stage: shown.stages_done + 1,
-      deadline: switch.deadline,
-      confirmed_by: switch.confirmed_by,
-    }),
-    last_rollback: shown.last_rollback,
-  }
 }
 
 fn file(caller: SignedIn<Text>, request: Request, filing: Filing) -> Response {
@@ -91,33 +48,14 @@ fn file(caller: SignedIn<Text>, request: Request, filing: Filing) -> Response {
 type PageSize = Int where 1 <= it <= 200
 data Wanted is http.Query { status: Status? = none, from: Text = "", limit: PageSize = 50 }
 
-data Summary {
-  id: Text,
-  company: OrgNumber,
-  old_carrier: CarrierId,
-  new_carrier: CarrierId,
-  status: Status,
-}
-
-data Listing is Json { transfers: List<Summary>, next: Text? }
-
 fn list(caller: SignedIn<Text>, request: Request, wanted: Wanted) -> Response {
   read_for(caller, request, (state, party) => {
-    rows = state.transfers.all_with_key(it => it.list, list_key(party, wanted.status))
-    page = rows.reversed().page(wanted.from, wanted.limit, (id, row) => {
-      _ = try access.role_in(row, party)
-      Handover { old_carrier, new_carrier, .. } = row.handover
-      Summary { id, company: row.company, old_carrier, new_carrier, status: row.status }
-    })
-
-    http.json_of(200, Listing { transfers: page.items, next: page.next })
+    http.json_of(200, views.list(state, party, wanted.status, wanted.from, wanted.limit))
   })
 }
 
 fn show(caller: SignedIn<Text>, request: Request, id: Str) -> Response {
-  read_for(caller, request, (state, party) => {
-    http.json_of(200, view_of(id, access.transfer(state, party, id, :see)))
-  })
+  read_for(caller, request, (state, party) => http.json_of(200, views.transfer(state, party, id)))
 }
 
 fn confirm_ownership(caller: SignedIn<Text>, request: Request, id: Str) -> Response {
@@ -128,17 +66,12 @@ fn object(caller: SignedIn<Text>, request: Request, id: Str, objection: Objectio
   advance(caller, request, id, :answer, (edit found) => found.object(objection))
 }
 
-data Consequences is Json { revision: Int, stages: List<Outcome> }
-
 fn show_consequences(caller: SignedIn<Text>, request: Request, id: Str) -> Response {
-  read_for(caller, request, (state, party) => {
-    found = access.transfer(state, party, id, :see)
-    access.permit_consequences(party, found)
-    company = state.company_of(found)
-    neighbors = state.neighbors_of(found.company, routes_in(found.stages))
-    stages = found.consequences(company, neighbors)
-    http.json_of(200, Consequences { revision: company.revision, stages })
-  })
+  read_for(
+    caller,
+    request,
+    (state, party) => http.json_of(200, views.consequences(state, party, id)),
+  )
 }
 
 fn approve(caller: SignedIn<Text>, request: Request, id: Str, approval: Approval) -> Response {
