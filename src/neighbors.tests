@@ -1,6 +1,9 @@
-import server/scenarios { TestClient }
+import server/scenarios { Reply, TestClient }
 import ./sample { extension, main_line, moving, support }
-import ./scene { Cast, bakery_path, filing, new_company, register, rerouting, set_up, with_server }
+import ./scene {
+  Cast, bakery_path, filing, new_carrier, new_company, register, rerouting, set_up, signed_in,
+  with_server,
+}
 
 with scenarios
 
@@ -65,4 +68,117 @@ test "a forward is refused while another company's rollback would make it loop" 
 
     expect mill.patch(mill_path, back).status() == 204
   })
+}
+
+// The model has three companies, with two numbers each.
+const org_numbers: List<Text> = ["556036-0793", "556016-0680", "202100-5489"]
+
+type Index = Int where 0 <= it < 6
+
+// While its company is in a switch, a step ends that in place of changing the number's forward.
+data Step { number: Index, target: Index, is_by_switch: Bool, is_confirmed: Bool }
+type Steps = List<Step> where it.size <= 16
+
+fn numbered(index: Int) -> Number { "+468000000{index}" }
+
+// `earlier` is what a rollback would give each number.
+data Model { forwards: List<Int?>, earlier: List<Int?> }
+
+fn Model.can_loop(self, start: Int) -> Bool {
+  var reached = Set<Int>()
+  for _ in 0..6 {
+    for at in 0..6 {
+      if at == start or reached.has(at) {
+        reached.extend([@forwards[at], @earlier[at]].filter_map(next => next))
+      }
+    }
+  }
+
+  reached.has(start)
+}
+
+data Underway { path: Text, number: Int }
+
+test "a forward is refused just when it could loop, whichever way the switches end" (steps: Steps) {
+  set_time_limit(120s)
+  with_server(() => {
+    operator = signed_in("operator")
+    carriers = [new_carrier(operator, "north"), new_carrier(operator, "south")]
+    companies = List.filled_by(3, at => new_company(operator, "firm{at}", org_numbers[at]))
+    for at in 0..6 {
+      expect register(operator, org_numbers[at / 2], "north", [numbered(at)]).status() == 204
+    }
+
+    var model = Model { forwards: List.filled<Int?>(6, none), earlier: List.filled<Int?>(6, none) }
+    var serving = List.filled(6, 0), switches = Map<Int, Underway>()
+    for Step { number, target, is_by_switch, is_confirmed } in steps {
+      owner = number / 2
+      if switches.swap_remove(owner) is some(ended) {
+        at = ended.number
+        if is_confirmed {
+          for carrier in carriers {
+            expect carrier.post("{ended.path}/switches/1/confirm", "").status() == 200
+          }
+
+          model.earlier[at] = model.forwards[at]
+          serving[at] = 1 - serving[at]
+        } else {
+          for step in ["switches/1/abort", "cancel"] {
+            expect companies[owner].post("{ended.path}/{step}", "").status() == 200
+          }
+
+          model.forwards[at] = model.earlier[at]
+        }
+      } else {
+        var wanted = copy model
+        wanted.forwards[number] = target
+        wanted.earlier[number] = target
+        route = Route.forwards(numbered(target))
+        reply = if is_by_switch {
+          stage = moving([numbered(number)], [(numbered(number), route)])
+          try_switch(
+            companies[owner],
+            carriers[serving[number]],
+            carriers[1 - serving[number]],
+            filing([stage]).replace(scene.bakery_org, org_numbers[owner]),
+          )
+        } else {
+          companies[owner].patch(
+            "/companies/{org_numbers[owner]}",
+            rerouting(numbered(number), route),
+          )
+        }
+
+        if wanted.can_loop(owner * 2) or wanted.can_loop(owner * 2 + 1) {
+          expect reply.text_at("error") == "forwarding_loop"
+        } else if is_by_switch {
+          switches[owner] = Underway { path: "/transfers/{reply.text_at("id")}", number }
+          model.forwards[number] = target
+        } else {
+          expect reply.status() == 204
+          model = wanted
+        }
+      }
+
+      // No call loops as things stand.
+      now = Model { forwards: model.forwards, earlier: model.forwards }
+      for at in 0..6 { expect not now.can_loop(at) }
+    }
+  })
+}
+
+// Takes a transfer as far as its switch, and returns that reply or else the first refusal.
+fn try_switch(customer: TestClient, leaving: TestClient, gaining: TestClient, body: Str) -> Reply {
+  filed = gaining.post("/transfers", body)
+  if filed.status() != 201 { return filed }
+  path = "/transfers/{filed.text_at("id")}"
+  expect leaving.post("{path}/confirm", "").status() == 200
+  shown = customer.get("{path}/consequences")
+  if shown.status() != 200 {
+    expect customer.post("{path}/cancel", "").status() == 200
+    return shown
+  }
+
+  expect scene.approve_with(customer, path).status() == 200
+  gaining.post("{path}/switches", `{"stage":1}`)
 }
