@@ -1,11 +1,13 @@
 // What every change to the stored data has to obey, whichever route or job makes it. The routes
 // refuse such changes themselves, so these are for the day that one has a bug. That's why they
-// share no helpers with the routes.
+// share no helpers with the routes, except `cut_off.between`, which is proved exact.
 import server/saved_state { Tx }
 import ./company { Company }
+import ./cut_off
+import ./effect
 import ./party { Party }
 import ./state { State }
-import ./transfer { Switch, Transfer }
+import ./transfer { Acknowledgment, Switch, Transfer }
 
 pub fn guard(before: State, after: State, edit tx: Tx) {
   // A new table won't compile until it's listed here. Give it a rule, or write `name: _`.
@@ -54,6 +56,47 @@ pub fn guard(before: State, after: State, edit tx: Tx) {
   })
 
   tx.guard_rule("both carriers confirm a switch in time, or it's undone", ends_well)
+
+  begins_well = transfers.all_changes(before.transfers, (_, was, now) => {
+    (earlier, later) = (was else return true, now else return true)
+    if earlier.switch is not none { return true }
+    switch = later.switch else return true
+    start = before.companies.get(later.company) else return false
+    end = companies.get(later.company) else return false
+    switch.earlier == start.network
+      and switch.deadline <= tx.now + 1h
+      and is_approved_stage(earlier, start, end)
+  })
+
+  tx.guard_rule("a switch carries out the stage that was approved, and nothing else", begins_well)
+
+  approvals_stay = transfers.all_changes(before.transfers, (_, was, now) => {
+    later = now else return true
+    approval = later.approval else return true
+    (was?.approval?.acknowledged == approval.acknowledged or actor == :company(later.company))
+      and (was?.approval?.revision == approval.revision
+        or companies.get(later.company)?.revision == approval.revision)
+  })
+
+  tx.guard_rule("an approval is the customer's own, and of the current network", approvals_stay)
+
+  revisions_rise = companies.all_changes(before.companies, (_, was, now) => {
+    (earlier, later) = (was else return true, now else return true)
+    later.revision > earlier.revision
+      or (later.revision == earlier.revision and later.network == earlier.network)
+  })
+
+  tx.guard_rule("a network that changes gets a new revision", revisions_rise)
+}
+
+fn is_approved_stage(approved: Transfer, start: Company, end: Company) -> Bool {
+  approval = approved.approval else return false
+  next = approved.stages.get(approved.stages_done) else return false
+  approval.revision == start.revision
+    and effect.is_carried_out(next, approved.handover, start.network, end.network)
+    and cut_off.between(start.network, end.network).all((service, _) => {
+      approval.acknowledged.has(Acknowledgment { stage: approved.stages_done + 1, service })
+    })
 }
 
 fn switch_at(state: State, org_number: Str) -> Switch? {

@@ -5,6 +5,8 @@ import ./network { Kind, Network }
 import ./outline
 import ./party { Carrier, OrgNumber }
 import ./sample { extension, moving, office, support, to_south }
+import ./stage { Handover }
+import ./tracing { Number, Route }
 import ./transfer { Approval, Filing, Status }
 
 const bakery: OrgNumber = "556036-0793"
@@ -17,12 +19,36 @@ fn State.change_transfer<E>(edit self, step: fn(edit Transfer, edit Company) fai
   @companies.put(bakery, company)
 }
 
+// Begins the switch, but saves this network in place of the one that it made.
+fn State.begin_with(edit self, network: Network) {
+  @advance()
+  @put_network(network)
+}
+
 fn State.put_network(edit self, network: Network) {
   _ = @companies.update(bakery, company => company.set_network(network))
 }
 
-fn filed(number: Str) -> Transfer {
-  filing = Filing { company: bakery, supports: Set.of(Kind.all), stages: [moving([number])] }
+fn with_fax(network: Network) -> Network {
+  var services = copy network.services
+  services["fax"] = sample.service(:fax, [extension])
+  Network(network.lines, services)
+}
+
+// The company as a faulty route might take it to be. Its revision is that of the office.
+fn mistaken_for(network: Network) -> Company {
+  var company = Company("Bakery")
+  company.set_network(network)
+  company
+}
+
+fn filed(number: Number, routes: [(Number, Route)] = []) -> Transfer {
+  filing = Filing {
+    company: bakery,
+    supports: Set.of(Kind.all),
+    stages: [moving([number], routes)],
+  }
+
   transfer.file(filing, "south", outline.of(office()), Moment.epoch())
 }
 
@@ -44,29 +70,43 @@ fn State.advance(edit self) {
   })
 }
 
-// The rule that this account's edit breaks, once a transfer has taken this many steps.
+// The store once a transfer of the support number has taken this many steps.
+fn state_after(steps: Int) -> State {
+  var state = State {}
+  state.accounts.put("bakery", :company(bakery))
+  for id in ["north", "south"] {
+    state.carriers.put(id, Carrier { name: id })
+    state.accounts.put(id, :carrier(id))
+  }
+
+  state.companies.put(bakery, Company("Bakery"))
+  state.put_network(office())
+  state.transfers.put("t", filed(support))
+  for _ in 0..steps { state.advance() }
+  state
+}
+
+// The first rule that this account's edit breaks, or "".
+fn State.broken_rule<E>(
+  self,
+  user_id: Str,
+  make_edit: fn(edit State) fails E,
+  after_time: Duration = 0s,
+) -> Text {
+  role = if user_id == "operator" { 1 } else { 0 }
+  var after = copy self, tx = saved_state.fake_tx(user_id, Moment.epoch() + after_time, role)
+  make_edit(edit after)
+  saved_state.run_rules(self, after, edit tx)
+  tx.broken_rule.map(broken => "{broken}") else ""
+}
+
 fn broken_rule<E>(
   steps: Int,
   user_id: Str,
   make_edit: fn(edit State) fails E,
   after_time: Duration = 0s,
 ) -> Text {
-  var before = State {}
-  before.accounts.put("bakery", :company(bakery))
-  for id in ["north", "south"] {
-    before.carriers.put(id, Carrier { name: id })
-    before.accounts.put(id, :carrier(id))
-  }
-
-  before.companies.put(bakery, Company("Bakery"))
-  before.put_network(office())
-  before.transfers.put("t", filed(support))
-  for _ in 0..steps { before.advance() }
-
-  var after = copy before, tx = saved_state.fake_tx(user_id, Moment.epoch() + after_time)
-  make_edit(edit after)
-  saved_state.run_rules(before, after, edit tx)
-  tx.broken_rule.map(broken => "{broken}") else ""
+  state_after(steps).broken_rule(user_id, make_edit, after_time)
 }
 
 test "no carrier, company, number or transfer is removed" {
@@ -126,4 +166,72 @@ test "a switch that's under way keeps its deadline" {
   })
 
   expect broken.contains("in time")
+}
+
+test "a switch moves its stage's numbers, with their filed routes, and nothing else" {
+  fair = moving([support]).applied_to(office(), to_south())
+  expect broken_rule(2, "south", state => state.advance()) == ""
+
+  unfair = each(
+    office(),
+    moving([support, sample.lift_line]).applied_to(office(), to_south()),
+    moving([support], [(support, :forwards(extension))]).applied_to(office(), to_south()),
+    moving([support]).applied_to(office(), Handover { ..to_south(), new_carrier: "west" }),
+    fair.with_numbers([sample.mobile], "south"),
+    with_fax(fair),
+  )
+
+  expect broken_rule(2, "south", state => state.begin_with(unfair)).contains("nothing else")
+}
+
+test "a switch doesn't cut off a service that its approval leaves out" {
+  var found = filed(support, [(support, :nowhere)])
+  found.confirm_ownership()
+  start = mistaken_for(office())
+  end = mistaken_for(found.stages[0].applied_to(office(), found.handover))
+
+  // This approval is worked out as if the company had no services.
+  found.approve(
+    Approval { revision: 1 },
+    mistaken_for(outline.of(office()).unwired()),
+    Neighbors {},
+  )
+  expect not is_approved_stage(found, start, end)
+
+  both = ["board", "lift"].map(service => Acknowledgment { stage: 1, service })
+  found.approve(Approval { revision: 1, acknowledged: Set.of(both) }, start, Neighbors {})
+  expect is_approved_stage(found, start, end)
+}
+
+test "a switch doesn't begin on an approval that's out of date, or get more than its hour" {
+  var stale = state_after(2)
+  stale.put_network(with_fax(office()))
+  stale.put_network(office())
+  expect stale
+    .broken_rule("south", state => state.change_transfer((edit found, edit company) => {
+      var mistaken = mistaken_for(office())
+      found.begin_switch(edit mistaken, Neighbors {}, 1, Moment.epoch())
+      company.set_network(mistaken.network)
+    }))
+    .contains("nothing else")
+
+  expect broken_rule(2, "south", state => state.change_transfer((edit found, edit company) => {
+    found.begin_switch(edit company, Neighbors {}, 1, Moment.epoch() + 1ms)
+  })).contains("nothing else")
+}
+
+test "an approval isn't of an earlier network, and a revision isn't used twice" {
+  var changed = state_after(1)
+  changed.put_network(with_fax(office()))
+  expect changed
+    .broken_rule("bakery", state => state.change_transfer((edit found, edit _) => {
+      found.approve(Approval { revision: 1 }, mistaken_for(office()), Neighbors {})
+    }))
+    .contains("current network")
+
+  expect broken_rule(
+    2,
+    "north",
+    state => state.companies.put(bakery, mistaken_for(with_fax(office()))),
+  ).contains("new revision")
 }
