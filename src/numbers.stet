@@ -72,7 +72,7 @@ fn rewire(
     access.permit_rewiring(party, company.network, change)
     state.check_not_switching(org_number)
     neighbors = state.neighbors_of(org_number, change.routes.values())
-    company.set_network(change.applied_to(company.network, neighbors))
+    company.set_network(change.applied_to(company.network, neighbors), change.acknowledged)
     state.companies.put(org_number, company)
     http.empty(204)
   })

@@ -2,10 +2,12 @@
 // refuse such changes themselves, so these are for the day that one has a bug. That's why they
 // share no helpers with the routes, except `cut_off.between`, which is proved exact.
 import server/saved_state { Tx }
+import ./access { operator_role }
 import ./company { Company }
 import ./cut_off
 import ./effect
-import ./party { Party }
+import ./network { Network }
+import ./party { CarrierId, OrgNumber, Party }
 import ./state { State }
 import ./transfer { Acknowledgment, Switch, Transfer }
 
@@ -31,6 +33,23 @@ pub fn guard(before: State, after: State, edit tx: Tx) {
   })
 
   tx.guard_rule("only a switch changes a number's carrier, and nothing interferes", moves_by_switch)
+
+  // The rules above and below say what a switch and its rollback may do.
+  is_authorized = companies.all_changes(before.companies, (org_number, was, now) => {
+    later = now else return true
+    earlier = was else return later.network.lines.is_empty()
+    if switch_at(before, org_number) is not none or switch_at(after, org_number) is not none {
+      return true
+    }
+
+    if tx.role >= operator_role { return only_adds_numbers(earlier.network, later.network) }
+    may_rewire(actor, org_number, earlier, later)
+  })
+
+  tx.guard_rule(
+    "only the customer cuts a service off, by naming it, and a carrier changes only its own part",
+    is_authorized,
+  )
 
   terms_stay = transfers.all_changes(before.transfers, (_, was, now) => keeps_terms(was, now))
   tx.guard_rule("a transfer keeps the terms that it was filed with", terms_stay)
@@ -113,6 +132,35 @@ fn keeps_carriers(earlier: Company, later: Company) -> Bool {
   earlier.network.lines.all(
     (number, line) => later.network.lines.get(number)?.carrier == line.carrier
   )
+}
+
+// No real routing changes when numbers are registered, so that needs no acknowledgment.
+fn only_adds_numbers(earlier: Network, later: Network) -> Bool {
+  later.services == earlier.services
+    and later.lines.all(
+      (number, line) => line.route == (earlier.lines.get(number)?.route else :nowhere)
+    )
+}
+
+fn may_rewire(actor: Party?, org_number: OrgNumber, earlier: Company, later: Company) -> Bool {
+  if not later.network.lines.all((number, _) => earlier.network.lines.has(number)) { return false }
+  cut_offs = cut_off.between(earlier.network, later.network)
+  match actor {
+    some(:company(own)) =>
+      own == org_number and cut_offs.all((service, _) => later.acknowledged.has(service))
+    some(:carrier(id)) => cut_offs.is_empty()
+      and leaves_others(id, earlier.network, later.network)
+      and leaves_others(id, later.network, earlier.network)
+    else => false
+  }
+}
+
+// Whether all that `one` has at other carriers is the same in `other`.
+fn leaves_others(carrier: CarrierId, one: Network, other: Network) -> Bool {
+  one.lines.all((number, line) => line.carrier == carrier or other.lines.get(number) == line)
+    and one.services.all(
+      (name, service) => service.carrier == carrier or other.services.get(name) == service
+    )
 }
 
 fn keeps_terms(was: Transfer?, now: Transfer?) -> Bool {

@@ -6,7 +6,7 @@ import ./outline
 import ./party { Carrier, OrgNumber }
 import ./sample { extension, moving, office, support, to_south }
 import ./stage { Handover }
-import ./tracing { Number, Route }
+import ./tracing { Number, Route, ServiceName }
 import ./transfer { Approval, Filing, Status }
 
 const bakery: OrgNumber = "556036-0793"
@@ -25,8 +25,14 @@ fn State.begin_with(edit self, network: Network) {
   @put_network(network)
 }
 
-fn State.put_network(edit self, network: Network) {
-  _ = @companies.update(bakery, company => company.set_network(network))
+fn State.put_network(edit self, network: Network, acknowledged: [ServiceName] = []) {
+  _ = @companies.update(bakery, company => company.set_network(network, Set.of(acknowledged)))
+}
+
+fn rerouted(network: Network, number: Number, route: Route) -> Network {
+  var lines = copy network.lines
+  lines[number].route = route
+  Network(lines, network.services)
 }
 
 fn with_fax(network: Network) -> Network {
@@ -74,6 +80,7 @@ fn State.advance(edit self) {
 fn state_after(steps: Int) -> State {
   var state = State {}
   state.accounts.put("bakery", :company(bakery))
+  state.accounts.put("mill", :company("556016-0680"))
   for id in ["north", "south"] {
     state.carriers.put(id, Carrier { name: id })
     state.accounts.put(id, :carrier(id))
@@ -234,4 +241,38 @@ test "an approval isn't of an earlier network, and a revision isn't used twice" 
     "north",
     state => state.companies.put(bakery, mistaken_for(with_fax(office()))),
   ).contains("new revision")
+}
+
+test "a service is cut off only by its customer, in a change that names it" {
+  dead = rerouted(office(), support, :nowhere)
+  user_id = each("bakery", "mill", "north", "operator", "")
+  named: List<ServiceName> = each([], ["board"], ["board", "lift"])
+  broken = broken_rule(0, user_id, state => state.put_network(dead, named))
+  expect if user_id == "bakery" and named.size == 2 {
+    broken == ""
+  } else {
+    broken.contains("by naming it")
+  }
+}
+
+test "an acknowledgment doesn't carry over to the next change" {
+  var before = state_after(0)
+  before.put_network(rerouted(office(), sample.main_line, :forwards(extension)), ["board", "lift"])
+  expect before
+    .broken_rule("bakery", state => state.put_network(rerouted(office(), support, :nowhere)))
+    .contains("by naming it")
+}
+
+test "only the customer and the serving carrier rewire, and only the operator adds numbers" {
+  user_id = each("bakery", "mill", "north", "south", "operator", "")
+  rewired = each(rerouted(office(), support, :forwards(extension)), with_fax(office()))
+  expect (broken_rule(0, user_id, state => state.put_network(rewired)) == "")
+    == (user_id is "bakery" | "north")
+
+  larger = office().with_numbers([sample.mobile], "north")
+  expect (broken_rule(0, user_id, state => state.put_network(larger)) == "")
+    == (user_id == "operator")
+
+  routed = rerouted(larger, sample.mobile, :forwards(support))
+  expect broken_rule(0, user_id, state => state.put_network(routed)) != ""
 }
