@@ -9,12 +9,23 @@ import ./effect
 import ./network { Network }
 import ./party { CarrierId, OrgNumber, Party }
 import ./state { State }
+import ./tracing { Number }
 import ./transfer { Acknowledgment, Switch, Transfer }
 
 pub fn guard(before: State, after: State, edit tx: Tx) {
   // A new table won't compile until it's listed here. Give it a rule, or write `name: _`.
-  State { accounts: _, carriers, companies, transfers } = after
+  State { accounts, carriers, companies, transfers } = after
   actor = before.accounts.get(tx.user_id)
+
+  // The other rules rely on whom an account acts for.
+  accounts_stay = accounts.all_changes(
+    before.accounts,
+    (_, was, now) => tx.role >= operator_role and (was is none or now is none or now == was),
+  )
+  tx.guard_rule(
+    "only the operator opens or closes an account, and it keeps its party",
+    accounts_stay,
+  )
 
   carriers_stay = carriers.all_changes(before.carriers, (_, _, now) => now is not none)
   tx.guard_rule("a carrier is never removed", carriers_stay)
@@ -51,6 +62,15 @@ pub fn guard(before: State, after: State, edit tx: Tx) {
     is_authorized,
   )
 
+  // A rollback can't be refused, so neighbors.stet has allowed for it beforehand.
+  calls_end = companies.all_changes(before.companies, (org_number, was, now) => {
+    (earlier, later) = (was else return true, now else return true)
+    switch_at(before, org_number) is not none
+      or new_calls_end(after, earlier.network, later.network)
+  })
+
+  tx.guard_rule("no call is forwarded in a loop through other companies", calls_end)
+
   terms_stay = transfers.all_changes(before.transfers, (_, was, now) => keeps_terms(was, now))
   tx.guard_rule("a transfer keeps the terms that it was filed with", terms_stay)
 
@@ -64,14 +84,20 @@ pub fn guard(before: State, after: State, edit tx: Tx) {
     (earlier, later) = (was else return true, now else return true)
     switch = earlier.switch else return later.stages_done == earlier.stages_done
     if later.stages_done != earlier.stages_done {
-      return tx.now < switch.deadline and is_second_confirmation(earlier, switch, actor)
+      return tx.now < switch.deadline
+        and is_second_confirmation(earlier, switch, actor)
+        and later.stages_done == earlier.stages_done + 1
+        and later.status
+          == if later.stages_done == later.stages.size { :completed } else { :approved }
     }
 
     if later.switch is some(still) {
       return still.earlier == switch.earlier and still.deadline == switch.deadline
     }
 
-    companies.get(later.company)?.network == switch.earlier
+    later.status is :approved
+      and (tx.now >= switch.deadline or is_party(earlier, actor))
+      and companies.get(later.company)?.network == switch.earlier
   })
 
   tx.guard_rule("both carriers confirm a switch in time, or it's undone", ends_well)
@@ -163,6 +189,34 @@ fn leaves_others(carrier: CarrierId, one: Network, other: Network) -> Bool {
     )
 }
 
+// A new loop would have a new route in it, so this follows a call from each of those, from company
+// to company.
+fn new_calls_end(state: State, earlier: Network, later: Network) -> Bool {
+  var ending = Set<Number>()
+  for number, line in later.lines {
+    if earlier.lines.get(number)?.route == line.route { continue }
+    :outside(exit) = later.ending(number) else continue
+
+    var path = Set<Number>(), at = exit
+    while not ending.has(at) {
+      if not path.add(at) { return false }
+      at = passed_on_to(state, at) else break
+    }
+
+    ending.add_all(path)
+  }
+
+  true
+}
+
+// Where a call to this number leaves the company that has it, if it does.
+fn passed_on_to(state: State, number: Number) -> Number? {
+  owner = try state.companies.all_with_key(it => it.number, number).keys().first()
+  :outside(next) =
+    try state.companies.read(owner, company => company.network.ending(number)) else return none
+  next
+}
+
 fn keeps_terms(was: Transfer?, now: Transfer?) -> Bool {
   (earlier, later) = (was else return true, now else return false)
   later.company == earlier.company
@@ -188,6 +242,12 @@ fn has_consent(was: Transfer?, later: Transfer, actor: Party?) -> Bool {
     (:switching, :approved | :completed) => true  // The next rule says how a switch may end.
     else => false
   }
+}
+
+fn is_party(transfer: Transfer, actor: Party?) -> Bool {
+  actor == :company(transfer.company)
+    or actor == :carrier(transfer.handover.old_carrier)
+    or actor == :carrier(transfer.handover.new_carrier)
 }
 
 fn is_second_confirmation(switching: Transfer, switch: Switch, actor: Party?) -> Bool {

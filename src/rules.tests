@@ -19,6 +19,12 @@ fn State.change_transfer<E>(edit self, step: fn(edit Transfer, edit Company) fai
   @companies.put(bakery, company)
 }
 
+fn State.roll_back(edit self) {
+  @change_transfer(
+    (edit found, edit company) => found.roll_back(edit company, :timed_out, Moment.epoch())
+  )
+}
+
 // Begins the switch, but saves this network in place of the one that it made.
 fn State.begin_with(edit self, network: Network) {
   @advance()
@@ -151,11 +157,9 @@ test "no step can be skipped" {
 
 test "a switch ends with a second confirmation in time, or with the earlier routing" {
   expect broken_rule(4, "south", state => state.advance(), after_time: 1h).contains("in time")
-  expect broken_rule(3, "", state => state.change_transfer((edit found, edit company) => {
-    found.roll_back(edit company, :timed_out, Moment.epoch())
-  })) == ""
+  expect broken_rule(3, "", state => state.roll_back(), after_time: 1h) == ""
 
-  expect broken_rule(3, "", state => state.change_transfer((edit found, edit company) => {
+  expect broken_rule(3, "bakery", state => state.change_transfer((edit found, edit company) => {
     var unsaved = copy company
     found.roll_back(edit unsaved, :timed_out, Moment.epoch())
     _ = unsaved
@@ -275,4 +279,33 @@ test "only the customer and the serving carrier rewire, and only the operator ad
 
   routed = rerouted(larger, sample.mobile, :forwards(support))
   expect broken_rule(0, user_id, state => state.put_network(routed)) != ""
+}
+
+test "until its deadline, only its parties can undo a switch" {
+  user_id = each("bakery", "north", "south", "mill", "operator", "")
+  broken = broken_rule(3, user_id, state => state.roll_back(), after_time: 59m)
+  expect (broken == "") == (user_id is "bakery" | "north" | "south")
+}
+
+test "only the operator opens or closes an account, and nobody gives it to another party" {
+  user_id = each("operator", "bakery", "")
+  opened = broken_rule(0, user_id, state => state.accounts.put("new", :company(bakery)))
+  closed = broken_rule(0, user_id, state => state.accounts.remove("mill"))
+  expect [opened, closed].all(broken => (broken == "") == (user_id == "operator"))
+  expect broken_rule(0, user_id, state => state.accounts.put("mill", :company(bakery)))
+    .contains("keeps its party")
+}
+
+test "a forward may come back through another company, but not to itself" {
+  mill_line: Number = "+4690000001"
+  back_to: Number = each(support, extension)
+  var before = state_after(0)
+  before.companies.put(
+    "556016-0680",
+    mistaken_for(Network(sample.at_north([(mill_line, :forwards(back_to))]), Map())),
+  )
+
+  out = rerouted(office(), support, :forwards(mill_line))
+  broken = before.broken_rule("bakery", state => state.put_network(out, ["board", "lift"]))
+  expect if back_to == support { broken.contains("loop") } else { broken == "" }
 }
