@@ -1,6 +1,5 @@
 // Who may do what. Handlers don't test the caller themselves.
 import error
-import server/http { SignedIn }
 import ./company { Company }
 import ./network { Network }
 import ./party { CarrierId, OrgNumber, Party }
@@ -10,9 +9,11 @@ import ./transfer { Side, Transfer }
 
 pub const operator_role = 1
 
-pub fn party_of(state: State, caller: SignedIn<Text>) -> Party {
-  if caller.role >= operator_role { return :operator }
-  state.accounts.get(caller.id) else fail error.forbidden("this account has been closed")
+pub fn party_of(state: State, user_id: Str, role: Int) -> Party {
+  if role >= operator_role { return :operator }
+  party = state.accounts.get(user_id) else fail error.forbidden("this account has been closed")
+  if party is :operator { panic("an operator comes only from the server's settings") }
+  party
 }
 
 pub fn permit_operator(party: Party) {

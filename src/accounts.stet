@@ -26,7 +26,7 @@ pub fn add_routes(edit router: http.Router<Text>) {
 data AccountView is Json { id: Text, party: Party }
 
 fn show_me(caller: SignedIn<Text>) -> AccountView {
-  AccountView { id: caller.id, party: access.party_of(database.state(), caller) }
+  AccountView { id: caller.id, party: access.party_of(database.state(), caller.id, caller.role) }
 }
 
 data NewAccount is Json { name: Text, password: Text, party: Party }

@@ -102,6 +102,10 @@ fn check_routes(lines: Map<Number, Line>, services: Map<ServiceName, Service>) {
 
 // Adds numbers that lead nowhere yet.
 pub fn Network.with_numbers(self, numbers: [Number], carrier: CarrierId) -> Network {
+  claim if succeeds {
+    every number, line in @lines { result.lines.get(number) == line }
+  }
+
   var lines = copy @lines
   for number in numbers {
     if not number.starts_with("+46") { fail Refusal { reason: :not_swedish, number } }

@@ -15,7 +15,9 @@ pub fn read_for(
   answer: pure fn(State, Party) -> Response fails error.Error | Refusal,
 ) -> Response {
   database.read(request, state => {
-    answer(state, access.party_of(state, caller)) catch Refusal(e) { respond_with(e) }
+    answer(state, access.party_of(state, caller.id, caller.role)) catch Refusal(e) {
+      respond_with(e)
+    }
   })
 }
 
@@ -26,7 +28,8 @@ pub fn write_for(
   change: fn(edit State, edit Tx, Party) -> Response fails error.Error | Refusal,
 ) -> Response {
   database.write(request, caller, (state, tx) => {
-    change(edit state, edit tx, access.party_of(state, caller)) catch Refusal(e) { respond_with(e) }
+    party = access.party_of(state, tx.user_id, tx.role)
+    change(edit state, edit tx, party) catch Refusal(e) { respond_with(e) }
   })
 }
 

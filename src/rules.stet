@@ -10,77 +10,94 @@ import ./network { Network }
 import ./party { CarrierId, OrgNumber, Party }
 import ./state { State }
 import ./tracing { Number }
-import ./transfer { Acknowledgment, Switch, Transfer }
+import ./transfer { Acknowledgment, Approval, Switch, Transfer }
 
-pub fn guard(before: State, after: State, edit tx: Tx) {
-  // A new table won't compile until it's listed here. Give it a rule, or write `name: _`.
-  State { accounts, carriers, companies, transfers } = after
-  actor = before.accounts.get(tx.user_id)
-
-  // The other rules rely on whom an account acts for.
-  accounts_stay = accounts.all_changes(
+// The other rules rely on whom an account acts for.
+pub fn accounts_stay(before: State, after: State, tx: Tx) -> Bool {
+  after.accounts.all_changes(
     before.accounts,
-    (_, was, now) => tx.role >= operator_role and (was is none or now is none or now == was),
+    (_, was, now) => tx.role >= operator_role
+      and now is not some(:operator)
+      and (was is none or now is none or now == was),
   )
-  tx.guard_rule(
-    "only the operator opens or closes an account, and it keeps its party",
-    accounts_stay,
-  )
+}
 
-  carriers_stay = carriers.all_changes(before.carriers, (_, _, now) => now is not none)
-  tx.guard_rule("a carrier is never removed", carriers_stay)
+pub fn carriers_stay(before: State, after: State) -> Bool {
+  after.carriers.all_changes(before.carriers, (_, _, now) => now is not none)
+}
 
-  numbers_stay = companies.all_changes(before.companies, (_, was, now) => keeps_numbers(was, now))
-  tx.guard_rule("a number is never left without a carrier", numbers_stay)
+pub fn numbers_stay(before: State, after: State) -> Bool {
+  after.companies.all_changes(before.companies, (_, was, now) => keeps_numbers(was, now))
+}
 
-  moves_by_switch = companies.all_changes(before.companies, (org_number, was, now) => {
+pub fn moves_by_switch(before: State, after: State) -> Bool {
+  after.companies.all_changes(before.companies, (org_number, was, now) => {
+    (earlier, later) = (was else return true, now else return true)
+    is_switching(before, org_number)
+      or is_switching(after, org_number)
+      or keeps_carriers(earlier, later)
+  })
+}
+
+// The other rules about a company's network leave a switch to this one.
+pub fn switch_is_alone(before: State, after: State) -> Bool {
+  after.companies.all_changes(before.companies, (org_number, was, now) => {
     (earlier, later) = (was else return true, now else return true)
     match (switch_at(before, org_number), switch_at(after, org_number)) {
-      (none, none) => keeps_carriers(earlier, later)
+      (none, none) => true
       (none, some(begun)) => begun.earlier == earlier.network
       (some(ended), none) => later.network == ended.earlier
       (some(_), some(_)) => false
     }
   })
+}
 
-  tx.guard_rule("only a switch changes a number's carrier, and nothing interferes", moves_by_switch)
+// `begins_well` has the same rule for a switch. A rollback needs no acknowledgment, and nor does
+// the operator, whom `is_authorized` only lets add numbers.
+pub fn cut_offs_named(before: State, after: State, tx: Tx) -> Bool {
+  actor = before.accounts.get(tx.user_id)
+  after.companies.all_changes(before.companies, (org_number, was, now) => {
+    (earlier, later) = (was else return true, now else return true)
+    is_switching(before, org_number)
+      or is_switching(after, org_number)
+      or tx.role >= operator_role
+      or cuts_off_only_named(earlier, later, actor == :company(org_number))
+  })
+}
 
-  // The rules above and below say what a switch and its rollback may do.
-  is_authorized = companies.all_changes(before.companies, (org_number, was, now) => {
+pub fn is_authorized(before: State, after: State, tx: Tx) -> Bool {
+  actor = before.accounts.get(tx.user_id)
+  after.companies.all_changes(before.companies, (org_number, was, now) => {
     later = now else return true
     earlier = was else return later.network.lines.is_empty()
-    if switch_at(before, org_number) is not none or switch_at(after, org_number) is not none {
-      return true
-    }
-
+    if is_switching(before, org_number) or is_switching(after, org_number) { return true }
     if tx.role >= operator_role { return only_adds_numbers(earlier.network, later.network) }
-    may_rewire(actor, org_number, earlier, later)
+    may_rewire(actor, org_number, earlier.network, later.network)
   })
+}
 
-  tx.guard_rule(
-    "only the customer cuts a service off, by naming it, and a carrier changes only its own part",
-    is_authorized,
-  )
-
-  // A rollback can't be refused, so neighbors.stet has allowed for it beforehand.
-  calls_end = companies.all_changes(before.companies, (org_number, was, now) => {
+// A rollback can't be refused, so neighbors.stet has allowed for it beforehand.
+pub fn calls_end(before: State, after: State) -> Bool {
+  after.companies.all_changes(before.companies, (org_number, was, now) => {
     (earlier, later) = (was else return true, now else return true)
-    switch_at(before, org_number) is not none
-      or new_calls_end(after, earlier.network, later.network)
+    is_switching(before, org_number) or new_calls_end(after, earlier.network, later.network)
   })
+}
 
-  tx.guard_rule("no call is forwarded in a loop through other companies", calls_end)
+pub fn terms_stay(before: State, after: State) -> Bool {
+  after.transfers.all_changes(before.transfers, (_, was, now) => keeps_terms(was, now))
+}
 
-  terms_stay = transfers.all_changes(before.transfers, (_, was, now) => keeps_terms(was, now))
-  tx.guard_rule("a transfer keeps the terms that it was filed with", terms_stay)
-
-  has_consents = transfers.all_changes(before.transfers, (_, was, now) => {
+pub fn has_consents(before: State, after: State, tx: Tx) -> Bool {
+  actor = before.accounts.get(tx.user_id)
+  after.transfers.all_changes(before.transfers, (_, was, now) => {
     has_consent(was, now else return true, actor)
   })
+}
 
-  tx.guard_rule("each step of a transfer is taken in turn, by its own party", has_consents)
-
-  ends_well = transfers.all_changes(before.transfers, (_, was, now) => {
+pub fn ends_well(before: State, after: State, tx: Tx) -> Bool {
+  actor = before.accounts.get(tx.user_id)
+  after.transfers.all_changes(before.transfers, (_, was, now) => {
     (earlier, later) = (was else return true, now else return true)
     switch = earlier.switch else return later.stages_done == earlier.stages_done
     if later.stages_done != earlier.stages_done {
@@ -97,41 +114,40 @@ pub fn guard(before: State, after: State, edit tx: Tx) {
 
     later.status is :approved
       and (tx.now >= switch.deadline or is_party(earlier, actor))
-      and companies.get(later.company)?.network == switch.earlier
+      and after.companies.get(later.company)?.network == switch.earlier
   })
+}
 
-  tx.guard_rule("both carriers confirm a switch in time, or it's undone", ends_well)
-
-  begins_well = transfers.all_changes(before.transfers, (_, was, now) => {
+pub fn begins_well(before: State, after: State, tx: Tx) -> Bool {
+  after.transfers.all_changes(before.transfers, (_, was, now) => {
     (earlier, later) = (was else return true, now else return true)
     if earlier.switch is not none { return true }
     switch = later.switch else return true
     start = before.companies.get(later.company) else return false
-    end = companies.get(later.company) else return false
+    end = after.companies.get(later.company) else return false
     switch.earlier == start.network
       and switch.deadline <= tx.now + 1h
       and is_approved_stage(earlier, start, end)
   })
+}
 
-  tx.guard_rule("a switch carries out the stage that was approved, and nothing else", begins_well)
-
-  approvals_stay = transfers.all_changes(before.transfers, (_, was, now) => {
+pub fn approvals_stay(before: State, after: State, tx: Tx) -> Bool {
+  actor = before.accounts.get(tx.user_id)
+  after.transfers.all_changes(before.transfers, (_, was, now) => {
     later = now else return true
     approval = later.approval else return true
     (was?.approval?.acknowledged == approval.acknowledged or actor == :company(later.company))
       and (was?.approval?.revision == approval.revision
-        or companies.get(later.company)?.revision == approval.revision)
+        or after.companies.get(later.company)?.revision == approval.revision)
   })
+}
 
-  tx.guard_rule("an approval is the customer's own, and of the current network", approvals_stay)
-
-  revisions_rise = companies.all_changes(before.companies, (_, was, now) => {
+pub fn revisions_rise(before: State, after: State) -> Bool {
+  after.companies.all_changes(before.companies, (_, was, now) => {
     (earlier, later) = (was else return true, now else return true)
     later.revision > earlier.revision
       or (later.revision == earlier.revision and later.network == earlier.network)
   })
-
-  tx.guard_rule("a network that changes gets a new revision", revisions_rise)
 }
 
 fn is_approved_stage(approved: Transfer, start: Company, end: Company) -> Bool {
@@ -139,9 +155,22 @@ fn is_approved_stage(approved: Transfer, start: Company, end: Company) -> Bool {
   next = approved.stages.get(approved.stages_done) else return false
   approval.revision == start.revision
     and effect.is_carried_out(next, approved.handover, start.network, end.network)
-    and cut_off.between(start.network, end.network).all((service, _) => {
-      approval.acknowledged.has(Acknowledgment { stage: approved.stages_done + 1, service })
-    })
+    and covers(approval, approved.stages_done + 1, start.network, end.network)
+}
+
+fn covers(approval: Approval, stage: Int, start: Network, end: Network) -> Bool {
+  claim result == every service, _ in start.services {
+    if cut_off.is_stranded(start, end, service) {
+      approval.acknowledged.has(Acknowledgment { stage, service })
+    }
+  }
+
+  cut_off.between(start, end)
+    .all((service, _) => approval.acknowledged.has(Acknowledgment { stage, service }))
+}
+
+fn is_switching(state: State, org_number: Str) -> Bool {
+  state.transfers.count_by(it => it.switching, org_number) > 0
 }
 
 fn switch_at(state: State, org_number: Str) -> Switch? {
@@ -168,15 +197,21 @@ fn only_adds_numbers(earlier: Network, later: Network) -> Bool {
     )
 }
 
-fn may_rewire(actor: Party?, org_number: OrgNumber, earlier: Company, later: Company) -> Bool {
-  if not later.network.lines.all((number, _) => earlier.network.lines.has(number)) { return false }
-  cut_offs = cut_off.between(earlier.network, later.network)
-  match actor {
-    some(:company(own)) =>
-      own == org_number and cut_offs.all((service, _) => later.acknowledged.has(service))
-    some(:carrier(id)) => cut_offs.is_empty()
-      and leaves_others(id, earlier.network, later.network)
-      and leaves_others(id, later.network, earlier.network)
+fn cuts_off_only_named(earlier: Company, later: Company, is_by_customer: Bool) -> Bool {
+  claim result == every service, _ in earlier.network.services {
+    if cut_off.is_stranded(earlier.network, later.network, service) {
+      is_by_customer and later.acknowledged.has(service)
+    }
+  }
+
+  cut_off.between(earlier.network, later.network)
+    .all((service, _) => is_by_customer and later.acknowledged.has(service))
+}
+
+fn may_rewire(actor: Party?, org_number: OrgNumber, earlier: Network, later: Network) -> Bool {
+  later.lines.all((number, _) => earlier.lines.has(number)) and match actor {
+    some(:company(own)) => own == org_number
+    some(:carrier(id)) => leaves_others(id, earlier, later) and leaves_others(id, later, earlier)
     else => false
   }
 }

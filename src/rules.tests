@@ -255,7 +255,7 @@ test "a service is cut off only by its customer, in a change that names it" {
   expect if user_id == "bakery" and named.size == 2 {
     broken == ""
   } else {
-    broken.contains("by naming it")
+    broken.contains(if user_id == "operator" { "its own part" } else { "by naming it" })
   }
 }
 
@@ -294,6 +294,7 @@ test "only the operator opens or closes an account, and nobody gives it to anoth
   expect [opened, closed].all(broken => (broken == "") == (user_id == "operator"))
   expect broken_rule(0, user_id, state => state.accounts.put("mill", :company(bakery)))
     .contains("keeps its party")
+  expect broken_rule(0, user_id, state => state.accounts.put("new", :operator)) != ""
 }
 
 test "a forward may come back through another company, but not to itself" {

@@ -40,6 +40,12 @@ pub data TransferIndexes {
 
 pub TransferIndexes is store.Indexes<Text, Transfer> {
   fn add_keys(edit self, _id: Text, row: Transfer) {
+    claim every org_number: Text {
+      @switching.has(org_number)
+        == ((old @switching).has(org_number)
+          or (row.switch is not none and org_number == row.company))
+    }
+
     for number in row.held_numbers() { @held.add_unique(number) }
     if row.switch is not none { @switching.add_unique(row.company) }
     @deadline.add(row.switch?.deadline)
@@ -111,5 +117,77 @@ pub fn State.is_held(self, number: Str) -> Bool { @transfers.count_by(it => it.h
 pub State is saved_state.Stored {
   keeps_members = true
 
-  fn rules(before: State, after: State, edit tx: Tx) { rules.guard(before, after, edit tx) }
+  // rules.stet has each rule. All are checked at each change, and those that use `keeps_rule` are
+  // also proved for every route and job.
+  fn rules(before: State, after: State, edit tx: Tx) {
+    // A new table won't compile until it's listed here. Give it a rule.
+    State { accounts: _, carriers: _, companies: _, transfers: _ } = after
+
+    accounts_stay = rules.accounts_stay(before, after, tx)
+    kept_accounts_stay = tx.keeps_rule(
+      "only the operator opens or closes an account, and it keeps its party",
+      accounts_stay,
+    )
+    proved require kept_accounts_stay
+
+    carriers_stay = rules.carriers_stay(before, after)
+    kept_carriers_stay = tx.keeps_rule("a carrier is never removed", carriers_stay)
+    proved require kept_carriers_stay
+
+    numbers_stay = rules.numbers_stay(before, after)
+    tx.guard_rule("a number is never left without a carrier", numbers_stay)
+
+    moves_by_switch = rules.moves_by_switch(before, after)
+    kept_moves_by_switch =
+      tx.keeps_rule("only a switch changes a number's carrier", moves_by_switch)
+    proved require kept_moves_by_switch
+
+    switch_is_alone = rules.switch_is_alone(before, after)
+    tx.guard_rule(
+      "only a switch's start and its rollback change the network during it",
+      switch_is_alone,
+    )
+
+    cut_offs_named = rules.cut_offs_named(before, after, tx)
+    kept_cut_offs_named =
+      tx.keeps_rule("only the customer cuts a service off, by naming it", cut_offs_named)
+    proved require kept_cut_offs_named
+
+    is_authorized = rules.is_authorized(before, after, tx)
+    tx.guard_rule("each party changes only its own part of a network", is_authorized)
+
+    calls_end = rules.calls_end(before, after)
+    tx.guard_rule("no call is forwarded in a loop through other companies", calls_end)
+
+    terms_stay = rules.terms_stay(before, after)
+    kept_terms_stay = tx.keeps_rule("a transfer keeps the terms that it was filed with", terms_stay)
+    proved require kept_terms_stay
+
+    has_consents = rules.has_consents(before, after, tx)
+    kept_has_consents =
+      tx.keeps_rule("each step of a transfer is taken in turn, by its own party", has_consents)
+    proved require kept_has_consents
+
+    ends_well = rules.ends_well(before, after, tx)
+    kept_ends_well =
+      tx.keeps_rule("both carriers confirm a switch in time, or it's undone", ends_well)
+    proved require kept_ends_well
+
+    begins_well = rules.begins_well(before, after, tx)
+    kept_begins_well = tx.keeps_rule(
+      "a switch carries out the stage that was approved, and nothing else",
+      begins_well,
+    )
+    proved require kept_begins_well
+
+    approvals_stay = rules.approvals_stay(before, after, tx)
+    kept_approvals_stay =
+      tx.keeps_rule("an approval is the customer's own, and of the current network", approvals_stay)
+    proved require kept_approvals_stay
+
+    revisions_rise = rules.revisions_rise(before, after)
+    kept_revisions_rise =
+      tx.keeps_rule("a network that changes gets a new revision", revisions_rise)
+    proved require kept_revisions_rise
+  }
 }

@@ -4,7 +4,7 @@ import server/http { Request, Response, SignedIn }
 import server/jobs
 import server/saved_state { Tx }
 import server/verbs { Verbs }
-import ./access { Action }
+import ./access
 import ./outline
 import ./refusal { Refusal }
 import ./replies { read_for, write_for }
@@ -59,11 +59,21 @@ fn show(caller: SignedIn<Text>, request: Request, id: Str) -> Response {
 }
 
 fn confirm_ownership(caller: SignedIn<Text>, request: Request, id: Str) -> Response {
-  advance(caller, request, id, :answer, (edit found) => found.confirm_ownership())
+  write_for(caller, request, (state, _, party) => {
+    var found = access.transfer(state, party, id, :answer)
+    found.confirm_ownership()
+    state.transfers.put(id, found)
+    http.json_of(200, view_of(id, found))
+  })
 }
 
 fn object(caller: SignedIn<Text>, request: Request, id: Str, objection: Objection) -> Response {
-  advance(caller, request, id, :answer, (edit found) => found.object(objection))
+  write_for(caller, request, (state, _, party) => {
+    var found = access.transfer(state, party, id, :answer)
+    found.object(objection)
+    state.transfers.put(id, found)
+    http.json_of(200, view_of(id, found))
+  })
 }
 
 fn show_consequences(caller: SignedIn<Text>, request: Request, id: Str) -> Response {
@@ -85,7 +95,12 @@ fn approve(caller: SignedIn<Text>, request: Request, id: Str, approval: Approval
 }
 
 fn cancel(caller: SignedIn<Text>, request: Request, id: Str) -> Response {
-  advance(caller, request, id, :cancel, (edit found) => found.cancel())
+  write_for(caller, request, (state, _, party) => {
+    var found = access.transfer(state, party, id, :cancel)
+    found.cancel()
+    state.transfers.put(id, found)
+    http.json_of(200, view_of(id, found))
+  })
 }
 
 data NewSwitch is Json { stage: Int }
@@ -123,6 +138,7 @@ fn abort_switch(caller: SignedIn<Text>, request: Request, id: Str, switch: Int) 
 
 fn time_out(edit state: State, edit tx: Tx, id: Str) {
   var found = state.transfers.get(id) else panic("a transfer that's due is there")
+  if found.switch is some(switch) and tx.now < switch.deadline { panic("it isn't due yet") }
   roll_back(edit state, edit tx, id, edit found, :timed_out)
 }
 
@@ -132,20 +148,4 @@ fn roll_back(edit state: State, edit tx: Tx, id: Str, edit found: Transfer, caus
   found.roll_back(edit company, cause, tx.now)
   state.companies.put(found.company, company)
   state.transfers.put(id, found)
-}
-
-// Takes a step that changes only the transfer.
-fn advance(
-  caller: SignedIn<Text>,
-  request: Request,
-  id: Str,
-  action: Action,
-  step: fn(edit Transfer) fails Refusal,
-) -> Response {
-  write_for(caller, request, (state, _, party) => {
-    var found = access.transfer(state, party, id, action)
-    step(edit found)
-    state.transfers.put(id, found)
-    http.json_of(200, view_of(id, found))
-  })
 }
