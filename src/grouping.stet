@@ -36,8 +36,6 @@ pub fn Network.groups(self) -> List<List<Number>> {
   ties = @ties()
   var groups = List<List<Number>>(), grouped = Set<Number>()
   for number, _ in @lines {
-    invariant every group in groups { @is_group(group) }
-    invariant every done, _ in @lines { _rest.has(done) or grouped.has(done) }
     invariant every done in grouped { groups.any(group => group.has(done)) }
 
     if grouped.has(number) { continue }
@@ -54,16 +52,7 @@ fn Network.group_of(self, number: Number, ties: Ties) -> List<Number> {
   claim result.has(number) and @is_group(result)
 
   reached = graph.reachable<Number>([number], each => tied_to(ties, each))
-  prove every one in reached {
-    every other: Number {
-      if is_tied(ties, one, other) { reached.has(other) }
-    }
-  }
-
   proof ties_hold_services(self, ties, reached)
-  prove every at, each in reached.keys() {
-    each == number or any earlier in 0..at { is_tied(ties, reached.keys()[earlier], each) }
-  }
 
   prove every set: Set<Number> {
     if @is_closed(set) {
@@ -167,10 +156,6 @@ proof fn ties_hold_services(network: Network, ties: Ties, set: Set<Number>) {
   }
 
   claim network.is_closed(set)
-
-  prove every _, service in network.services {
-    every number in service.numbers { set.has(number) == set.has(service.numbers.key_at(0)) }
-  }
 }
 
 // A search along the ties never crosses the edge of a set that splits no service.

@@ -98,10 +98,7 @@ proof fn never_returns(
   require every forward in neighbors.forwards { descends(forward, levels, network) }
   claim not neighbors.is_loop(path, network)
 
-  if neighbors.is_loop(path, network) {
-    prove every forward in path { descends(forward, levels, network) }
-    stays_below(path, levels, network, path.size - 1)
-  }
+  if neighbors.is_loop(path, network) { stays_below(path, levels, network, path.size - 1) }
 }
 
 proof fn stays_below(path: [Forward], levels: Map<Number, Size>, network: Network, at: Int) {

@@ -127,14 +127,11 @@ pub fn Network.in_order(self, numbers: [Number]) -> List<Number> {
 
   var positions = numbers.map(number => @lines.position(number) else panic("it has a line"))
   spec unsorted = positions
-  prove every at, number in numbers { @lines.position(number) == unsorted[at] }
   positions.sort()
   positions.dedup()
   prove every position in unsorted { positions.has(position) }
   prove every position in positions { unsorted.has(position) }
-  ordered = positions.map(position => copy @lines.key_at(position))
-  prove every at, position in positions { @lines.position(ordered[at]) == position }
-  ordered
+  positions.map(position => copy @lines.key_at(position))
 }
 
 // Where a call to any number ends up, whether or not it's the company's.
