@@ -70,14 +70,14 @@ test "a forward is refused while another company's rollback would make it loop" 
   })
 }
 
-// The model has three companies, with two numbers each.
+// The model has three companies, and just four numbers, so that their forwards often meet.
 const org_numbers: List<Text> = ["556036-0793", "556016-0680", "202100-5489"]
+const owners: List<Int> = [0, 0, 1, 2]
 
-type Index = Int where 0 <= it < 6
+type Index = Int where 0 <= it < 4
 
 // While its company is in a switch, a step ends that in place of changing the number's forward.
 data Step { number: Index, target: Index, is_by_switch: Bool, is_confirmed: Bool }
-type Steps = List<Step> where it.size <= 16
 
 fn numbered(index: Int) -> Number { "+468000000{index}" }
 
@@ -86,8 +86,8 @@ data Model { forwards: List<Int?>, earlier: List<Int?> }
 
 fn Model.can_loop(self, start: Int) -> Bool {
   var reached = Set<Int>()
-  for _ in 0..6 {
-    for at in 0..6 {
+  for _ in 0..4 {
+    for at in 0..4 {
       if at == start or reached.has(at) {
         reached.extend([@forwards[at], @earlier[at]].filter_map(next => next))
       }
@@ -99,20 +99,22 @@ fn Model.can_loop(self, start: Int) -> Bool {
 
 data Underway { path: Text, number: Int }
 
-test "a forward is refused just when it could loop, whichever way the switches end" (steps: Steps) {
+test "a forward is refused just when it could loop, whichever way the switches end" (
+  steps: [Step; 24],
+) {
   set_time_limit(120s)
   with_server(() => {
     operator = signed_in("operator")
     carriers = [new_carrier(operator, "north"), new_carrier(operator, "south")]
     companies = List.filled_by(3, at => new_company(operator, "firm{at}", org_numbers[at]))
-    for at in 0..6 {
-      expect register(operator, org_numbers[at / 2], "north", [numbered(at)]).status() == 204
+    for at in 0..4 {
+      expect register(operator, org_numbers[owners[at]], "north", [numbered(at)]).status() == 204
     }
 
-    var model = Model { forwards: List.filled<Int?>(6, none), earlier: List.filled<Int?>(6, none) }
-    var serving = List.filled(6, 0), switches = Map<Int, Underway>()
+    var model = Model { forwards: List.filled<Int?>(4, none), earlier: List.filled<Int?>(4, none) }
+    var serving = List.filled(4, 0), switches = Map<Int, Underway>()
     for Step { number, target, is_by_switch, is_confirmed } in steps {
-      owner = number / 2
+      owner = owners[number]
       if switches.swap_remove(owner) is some(ended) {
         at = ended.number
         if is_confirmed {
@@ -149,7 +151,7 @@ test "a forward is refused just when it could loop, whichever way the switches e
           )
         }
 
-        if wanted.can_loop(owner * 2) or wanted.can_loop(owner * 2 + 1) {
+        if [0, 1, 2, 3].any(at => owners[at] == owner and wanted.can_loop(at)) {
           expect reply.text_at("error") == "forwarding_loop"
         } else if is_by_switch {
           switches[owner] = Underway { path: "/transfers/{reply.text_at("id")}", number }
@@ -162,7 +164,7 @@ test "a forward is refused just when it could loop, whichever way the switches e
 
       // No call loops as things stand.
       now = Model { forwards: model.forwards, earlier: model.forwards }
-      for at in 0..6 { expect not now.can_loop(at) }
+      for at in 0..4 { expect not now.can_loop(at) }
     }
   })
 }
