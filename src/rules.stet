@@ -103,6 +103,7 @@ pub fn ends_well(before: State, after: State, tx: Tx) -> Bool {
     if later.stages_done != earlier.stages_done {
       return tx.now < switch.deadline
         and is_second_confirmation(earlier, switch, actor)
+        and revision_of(after, later.company) == revision_of(before, later.company)
         and later.stages_done == earlier.stages_done + 1
         and later.status
           == if later.stages_done == later.stages.size { :completed } else { :approved }
@@ -135,7 +136,7 @@ pub fn approvals_stay(before: State, after: State, tx: Tx) -> Bool {
   actor = before.accounts.get(tx.user_id)
   after.transfers.all_changes(before.transfers, (_, was, now) => {
     later = now else return true
-    approval = later.approval else return true
+    approval = later.approval else return was?.approval is none
     (was?.approval?.acknowledged == approval.acknowledged or actor == :company(later.company))
       and (was?.approval?.revision == approval.revision
         or after.companies.get(later.company)?.revision == approval.revision)
@@ -167,6 +168,10 @@ fn covers(approval: Approval, stage: Int, start: Network, end: Network) -> Bool 
 
   cut_off.between(start, end)
     .all((service, _) => approval.acknowledged.has(Acknowledgment { stage, service }))
+}
+
+fn revision_of(state: State, org_number: OrgNumber) -> Int? {
+  state.companies.read(org_number, company => company.revision)
 }
 
 fn is_switching(state: State, org_number: Str) -> Bool {

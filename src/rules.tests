@@ -310,3 +310,12 @@ test "a forward may come back through another company, but not to itself" {
   broken = before.broken_rule("bakery", state => state.put_network(out, ["board", "lift"]))
   expect if back_to == support { broken.contains("loop") } else { broken == "" }
 }
+
+test "a stage doesn't count as done while its numbers go back" {
+  broken = broken_rule(4, "south", state => {
+    state.advance()
+    state.put_network(office())
+  })
+
+  expect broken.contains("in time")
+}
