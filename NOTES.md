@@ -7,6 +7,12 @@
 - **Should registering the outside number that a chain ends at need one?** Here it doesn't, like any
   registration. But the chain's calls then count as ending nowhere, so they aren't protected until
   that number's route is recorded.
+- **When should a stage that loops be refused?** Here a filing is refused only for a loop among its own
+  forwards. Any other is refused from the consequences on, since refusing the filing would let any
+  carrier test a guess at a company's forwards.
+- **May a refused loop tell a company about another's forwards?** Here it does. A company, or its
+  carrier, that forwards to another's number and gets `forwarding_loop` learns that the number leads
+  back to it. Rule 3 can't be kept without that.
 
 ## Rules that must always hold
 1. Each of my numbers has exactly one carrier at every moment.
@@ -19,6 +25,9 @@
 7. Nobody sees or changes a request that they have no part in.
 8. Calls to my forwarding chain keep ending where they did, unless I've acknowledged that very chain.
 9. I'm never asked to acknowledge a service that isn't cut off.
+10. Each switch does just what I was shown, and gives its numbers the routes that were filed.
+11. Until the old carrier has confirmed, filing tells a carrier which of my numbers move together, and
+    nothing else of my routes or services.
 
 ## Other rules
 - The operator is trusted. They open every account and register every number.
@@ -36,10 +45,8 @@
 - The new carrier sees the groups as soon as it has filed, and the consequences once the old carrier
   has confirmed. The consequences, and a refusal, may name the company's numbers and services at other
   carriers if those are affected.
-- A filing is checked only against who serves each number and the groups, so that it tells a stranger
-  nothing of the routing. A loop among its own forwards is refused at once. One that goes through a
-  forward that's already there, or a route to a service that doesn't use the number, is refused when
-  the consequences are read or approved. The transfer then has to be canceled, or the routing changed.
+- A transfer whose stage doesn't fit the company's routing can still be filed and confirmed. It holds
+  its numbers until it's canceled, or the routing is changed so that it can be approved.
 - A refusal can show a carrier that another transfer exists, though nothing else of it:
   `number_in_transfer` when it files, and `switch_under_way`.
 - The only objections are `wrong_customer`, `no_authorization`, `number_not_in_use` and

@@ -71,6 +71,10 @@ A transfer is `filed`, `confirmed`, `approved`, `switching` and at last `complet
 an `idempotency-key` header. A refusal has an `error` code and a `message`, and src/refusal.stet lists
 those of the rules.
 
+A filing is refused if its own forwards make a loop. Anyone may file, so it isn't compared with the
+company's routes and services until the consequences are read or approved. A stage that loops through
+those, or rings a service that doesn't use the number, is refused there, and can't be switched.
+
 A route is `{"rings":"service"}`, `{"forwards":"+46…"}` or `"nowhere"`. A service's kind is
 `switchboard`, `forwarding_chain`, `elevator_phone`, `alarm`, `payment_terminal`, `fax` or `phone`.
 Its numbers are tied together, and naming one of a group in a stage moves them all.
@@ -92,25 +96,55 @@ acknowledgment.
 
 ## What's proved, and what isn't
 
-Proved:
-- A stage gives its numbers to the new carrier, and leaves every other number as it was. No number
-  appears or disappears, and numbers that shared a service still share a carrier. A change of routes
-  or services changes no number's carrier.
-- No company's stored routing has a loop among its own numbers, since each change is checked for
-  one. The ending that's worked out for a call is where following its forwards leads.
-- The search for cut-offs finds exactly the services that are cut off. A switch doesn't begin, and
-  routes and services don't change, unless each of those was acknowledged.
-- When a switch begins, or routes and services change, a call to a forwarding chain that ended
-  somewhere still ends there, unless that chain was acknowledged.
-- A switch begins only on an approved transfer whose approval has the network's current revision.
-- A stage is done exactly when the second carrier confirms that switch before its deadline. A
-  rollback restores the network as it was when the switch began.
+**Proved of every route and job,** including any that's added later, and also checked at each change:
+- A switch begins only on an approval of the network's current revision, and a network that changes
+  gets a new revision. The switch does just what its stage says. The stage's numbers go to the new
+  carrier with the routes that were filed, and their services go with them, unless that carrier can't
+  connect them. Nothing else changes, and each service that's cut off was acknowledged for that stage.
+- Outside a switch, no number changes carrier, and a service is cut off only by its customer, in a
+  change that names it. That leaves out the operator's changes, which are checked below.
+- Each step of a transfer is taken in turn by its own party, its terms never change, and only the
+  customer changes what's acknowledged.
+- A stage is done only when the second carrier confirms it before the deadline. A switch that ends in
+  any other way restores the network, and before the deadline only its parties can end it.
+- Only the operator opens or closes an account, an account keeps its party, and no carrier is removed.
 
-Checked on every change to the store: a number belongs to one company and never loses its carrier,
-only a switch changes that carrier, nothing else changes the network during one, each step of a
-transfer is taken in turn by its own party, and a switch that isn't confirmed is undone as it ends.
+**Proved of the functions that the routes call.** That each route passes them the right rows and the
+real caller, and sends what they return, is only tested.
+- Groups. A filed stage has the numbers that it names, all that are tied to those, and no others.
+  After a stage, numbers that shared a service still share a carrier.
+- Loops. No company's stored routing has a loop among its own numbers, since each change is checked
+  for one. The ending that's worked out for a call is where following its forwards leads.
+- Consequences. A stage's switch changes just the calls that were shown for it, as they were shown,
+  and cuts off just the services that were. That's for consequences read outside the transfer's own
+  switches, and a network that only its earlier stages have changed since.
+- Cut-offs. The search finds exactly the services that are cut off. An approval or an everyday change
+  is accepted only if it names exactly those, and a refusal's `cut_offs` has no others.
+- Chains. When a switch begins, or routes and services change, a call to a forwarding chain that
+  ended somewhere still ends there, unless that chain was acknowledged.
+- Switches. A second carrier's confirmation in time always finishes the stage.
+- Who sees what. Asking for a transfer that you have no part in, or a company that you neither are nor
+  serve, gets the same refusal as if it didn't exist. Your list has only transfers that you have a
+  part in. A carrier's view of a company has only the numbers, services and groups that it serves.
+  Until the old carrier confirms, what the new one gets by asking for the consequences doesn't depend
+  on the company's network. These say nothing about how long a reply takes.
 
-Only tested: that valid requests are accepted, working out the groups, loops through other companies,
-the details in the consequences, such as `lost_numbers`, that the customer is asked to acknowledge
-only what the search found, who may see what, that the rollback starts when the hour is up, and
-crashes and races. test/largest.stet takes the largest company through the built server.
+**Checked on every change to the store,** and not proved:
+- A number belongs to one company, and never loses its carrier.
+- During a switch, only its rollback changes the network. The proofs about routes rely on this.
+- The operator only adds numbers, and a carrier changes only what it serves.
+- No new route makes a loop through other companies.
+
+The search for a loop through other companies also checks its own answer on every call, and given that,
+it's proved to miss none among the forwards that it's handed.
+
+**Only tested:**
+- That valid requests are accepted.
+- Gathering other companies' forwards, and so that a rollback never makes a loop through them.
+- That a filing tells a stranger nothing of the routing. Its checks are handed only each number's
+  carrier and the groups.
+- Who may look a number up, and what a refusal of an everyday change shows a carrier.
+- The details of a cut-off, such as `lost_numbers`, and the order of groups.
+- That the rollback starts when the hour is up, and crashes and races.
+
+test/largest.stet takes the largest company through the built server.

@@ -2,14 +2,19 @@
 // hold, and this is what enforces each rule:
 // 1. One carrier for each number: a Line has one, state.stet's index gives a number one Line, and
 //    rules.stet lets none go.
-// 2. Groups move whole: the claims on Network and on `Stage.applied_to`.
-// 3. No loops: the claim on Network within a company, and neighbors.stet between companies.
-// 4. Cut-offs are acknowledged: the claims on `Transfer.begin_switch` and `Rewiring.applied_to`.
+// 2. Groups move whole: the claims on Network, on `Stage.applied_to` and in outline.stet.
+// 3. No loops: the claim on Network within a company, and neighbors.stet and rules.stet between
+//    them.
+// 4. Cut-offs are acknowledged: rules.stet, and the claims on `Transfer.begin_switch` and
+//    `Rewiring.applied_to`.
 // 5. Consent comes first: rules.stet, and the claims on `Transfer.begin_switch`.
 // 6. Both carriers confirm, or it's undone: rules.stet, and the claims in switching.stet.
-// 7. Only its parties see a transfer: access.stet.
+// 7. Only its parties see a transfer: access.stet, and the claims in views.stet and privacy.stet.
 // 8. A chain's calls keep their endings: the claims that use `cut_off.keeps_endings`.
-// 9. Only real cut-offs are asked about: the claims on `cut_off.between` and `check_acknowledged`.
+// 9. Only real cut-offs are asked about: the claims on `Transfer.approve`, `Transfer.begin_switch`
+//    and `Rewiring.applied_to`.
+// 10. A switch does what was shown: foresight.stet, and rules.stet by way of effect.stet.
+// 11. A filing tells nothing of the routing: outline.stet and privacy.stet.
 
 import cores
 import settings
@@ -23,7 +28,7 @@ import ./access { operator_role }
 import ./accounts
 import ./directory
 import ./numbers
-import ./privacy
+import ./privacy  // Nothing calls it, but its claims are proved only if it's imported.
 import ./state { database }
 import ./transfers
 

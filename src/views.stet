@@ -1,4 +1,4 @@
-// What each party is shown of companies and transfers. The GET routes only send what these
+// What each party is shown of companies and transfers. Their GET routes only send what these
 // functions return, so that their claims and those in privacy.stet cover the replies.
 import json { Json }
 import ./access { has_part }
