@@ -9,7 +9,7 @@ import ./sample { moving }
 import ./scene {
   approve_with, new_account, new_carrier, new_company, register, signed_in, with_server,
 }
-import ./tracing { Number }
+import ./tracing { Number, Route }
 
 with scenarios
 
@@ -21,7 +21,13 @@ fn set_up_customer(name: Str, is_left_switching: Bool = false) -> Customer {
   numbers = List.filled_by<Number>(6, at => "+468{index}00000{at}")
 
   operator = signed_in("operator")
-  company = new_company(operator, name, org_number)
+
+  // A new password ends the session, so the company logs in again.
+  password = "{name} password"
+  same_password = json.object().put("old_password", password).put("new_password", password).finish()
+  expect new_company(operator, name, org_number).post("/password", same_password).status() == 200
+  company = signed_in(name)
+
   (leaving, gaining) = (new_carrier(operator, "{name}-old"), new_carrier(operator, "{name}-new"))
   spare = new_account(operator, "{name}-spare", json.object().put("company", org_number).finish())
   expect register(operator, org_number, "{name}-old", numbers).status() == 204
@@ -51,7 +57,14 @@ fn set_up_customer(name: Str, is_left_switching: Bool = false) -> Customer {
   expect company.patch(path, scene.rerouting(numbers[2], :nowhere)).status() == 204
 
   paths = numbers[..5].map(number => {
-    filing = scene.filing([moving([number])], supports: [:fax, :phone])
+    // The last two numbers are one group, and their filing gives each a route.
+    routes: List<(Number, Route)> = if number == numbers[4] {
+      [(number, :forwards(numbers[5])), (numbers[5], :nowhere)]
+    } else {
+      []
+    }
+
+    filing = scene.filing([moving([number], routes)], supports: [:fax, :phone])
       .replace(scene.bakery_org, org_number)
     "/transfers/{gaining.post("/transfers", filing).text_at("id")}"
   })
@@ -59,7 +72,7 @@ fn set_up_customer(name: Str, is_left_switching: Bool = false) -> Customer {
   objection =
     json.object().put("ground", "wrong_customer").put("explanation", "Not {name}").finish()
   expect leaving.post("{paths[2]}/object", objection).status() == 200
-  expect company.post("{paths[3]}/cancel", "").status() == 200
+  expect company.post("{paths[4]}/cancel", "").status() == 200
   for at in 0..2 {
     expect leaving.post("{paths[at]}/confirm", "").status() == 200
   }
