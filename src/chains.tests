@@ -147,3 +147,19 @@ test "a forward that no service depends on shows in the calls, and cuts nothing 
     expect cut_offs_of(cast, path) == `{}`
   })
 }
+
+test "a carrier can't take a number out of a chain, and then drop its forward" {
+  with_server(() => {
+    Cast { north, bakery, .. } = set_up_chain()
+    without_on_call =
+      `{"services":{"oncall":{"kind":"forwarding_chain","numbers":["+4680000002"]}}}`
+    expect north.patch(bakery_path, without_on_call).status() == 403
+    expect is_refused(north.patch(bakery_path, rerouting(on_call, :nowhere)), "unacknowledged")
+
+    // No call changes, so the customer has nothing to acknowledge.
+    expect bakery.patch(bakery_path, without_on_call).status() == 204
+
+    with_three = `{"services":{"oncall":{"kind":"forwarding_chain","numbers":["+4680000003","+4680000002","+4680000001"]}}}`
+    expect north.patch(bakery_path, with_three).status() == 204
+  })
+}
