@@ -1,6 +1,8 @@
 // A forwarding chain's cut-offs, as the carriers and the customer see them.
+import json
 import server/scenarios { Reply }
 import ./network { Kind }
+import ./rewiring { NewService, Rewiring }
 import ./sample { mobile, moving }
 import ./scene {
   Cast, approve_with, bakery_org, bakery_path, filed_by, new_carrier, new_company, rerouting,
@@ -161,5 +163,48 @@ test "a carrier can't take a number out of a chain, and then drop its forward" {
 
     with_three = `{"services":{"oncall":{"kind":"forwarding_chain","numbers":["+4680000003","+4680000002","+4680000001"]}}}`
     expect north.patch(bakery_path, with_three).status() == 204
+  })
+}
+
+const own_numbers: List<Number> = [on_call, relay, plain_forward, pbx_line]
+type Own = Int where 0 <= it < 4
+
+type Tampering =
+  | drop(Own)
+  | forward(Own, Own)
+  | forward_out(Own, to_other_mobile: Bool)
+  | redefine(Own, Own, is_chain: Bool)
+  | remove
+
+fn Tampering.body(self) -> Text {
+  var change = Rewiring {}
+  match self {
+    :drop(at) => change.routes[own_numbers[at]] = :nowhere
+    :forward(at, target) => change.routes[own_numbers[at]] = :forwards(own_numbers[target])
+    :forward_out(at, to_other_mobile) => {
+      change.routes[own_numbers[at]] =
+        :forwards(if to_other_mobile { other_mobile } else { mobile })
+    }
+    :redefine(first, second, is_chain) => change.services["oncall"] = NewService {
+      kind: if is_chain { :forwarding_chain } else { :phone },
+      numbers: [own_numbers[first], own_numbers[second]],
+    }
+    :remove => change.services["oncall"] = none
+  }
+
+  json.encode(change)
+}
+
+test "no run of changes by a carrier sends a chain's calls anywhere else" (steps: [Tampering; 12]) {
+  set_time_limit(120s)
+  with_server(() => {
+    Cast { north, bakery, .. } = set_up_chain()
+    for step in steps {
+      expect north.patch(bakery_path, step.body()).status() is 204 | 403 | 409
+      shown = bakery.get(bakery_path)
+      for number in [on_call, relay] {
+        expect shown.json_at("numbers.{number}.ends") == json.encode(tracing.Ending.outside(mobile))
+      }
+    }
   })
 }

@@ -65,6 +65,19 @@ pub fn cut_offs_named(before: State, after: State, tx: Tx) -> Bool {
   })
 }
 
+// A chain protects only its own numbers, so whoever could take one out could then drop its forward.
+// A switch moves a service whole, or cuts it off.
+pub fn chains_stay(before: State, after: State, tx: Tx) -> Bool {
+  actor = before.accounts.get(tx.user_id)
+  after.companies.all_changes(before.companies, (org_number, was, now) => {
+    (earlier, later) = (was else return true, now else return true)
+    is_switching(before, org_number)
+      or is_switching(after, org_number)
+      or actor == :company(org_number)
+      or keeps_chains(earlier.network, later.network)
+  })
+}
+
 pub fn is_authorized(before: State, after: State, tx: Tx) -> Bool {
   actor = before.accounts.get(tx.user_id)
   after.companies.all_changes(before.companies, (org_number, was, now) => {
@@ -211,6 +224,15 @@ fn cuts_off_only_named(earlier: Company, later: Company, is_by_customer: Bool) -
 
   cut_off.between(earlier.network, later.network)
     .all((service, _) => is_by_customer and later.acknowledged.has(service))
+}
+
+fn keeps_chains(earlier: Network, later: Network) -> Bool {
+  earlier.services.all((name, was) => {
+    if was.kind is not :forwarding_chain { return true }
+    later.services.get(name) is some(now)
+      and now.kind is :forwarding_chain
+      and was.numbers.all(number => now.numbers.has(number))
+  })
 }
 
 fn may_rewire(actor: Party?, org_number: OrgNumber, earlier: Network, later: Network) -> Bool {

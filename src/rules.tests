@@ -267,6 +267,23 @@ test "an acknowledgment doesn't carry over to the next change" {
     .contains("by naming it")
 }
 
+fn with_chain(numbers: [Number]) -> Network {
+  var services = copy office().services
+  services["chain"] = sample.service(:forwarding_chain, numbers)
+  Network(office().lines, services)
+}
+
+test "a carrier may add a number to a chain, but only the customer takes one out" {
+  var before = state_after(0)
+  before.put_network(with_chain([support]))
+  longer = with_chain([extension, support])
+  expect before.broken_rule("north", state => state.put_network(longer)) == ""
+
+  other = with_chain([extension])
+  expect before.broken_rule("north", state => state.put_network(other)).contains("out of a")
+  expect before.broken_rule("bakery", state => state.put_network(other)) == ""
+}
+
 test "only the customer and the serving carrier rewire, and only the operator adds numbers" {
   user_id = each("bakery", "mill", "north", "south", "operator", "")
   rewired = each(rerouted(office(), support, :forwards(extension)), with_fax(office()))

@@ -153,6 +153,11 @@ pub State is saved_state.Stored {
       tx.keeps_rule("only the customer cuts a service off, by naming it", cut_offs_named)
     proved require kept_cut_offs_named
 
+    chains_stay = rules.chains_stay(before, after, tx)
+    kept_chains_stay =
+      tx.keeps_rule("only the customer takes a number out of a forwarding chain", chains_stay)
+    proved require kept_chains_stay
+
     is_authorized = rules.is_authorized(before, after, tx)
     tx.guard_rule("each party changes only its own part of a network", is_authorized)
 
