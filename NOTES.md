@@ -1,9 +1,6 @@
 # Notes
 
 ## Open questions about the spec
-- **Should taking a number out of a chain need an acknowledgment?** Here it doesn't, since no call
-  changes. But the chain then stops protecting that number, so a carrier can take it out in one
-  change and drop its forward in the next.
 - **Should registering the outside number that a chain ends at need one?** Here it doesn't, like any
   registration. But the chain's calls then count as ending nowhere, so they aren't protected until
   that number's route is recorded.

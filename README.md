@@ -92,7 +92,8 @@ that already ended nowhere.
 
 **A chain has to be recorded to be protected,** as a service of the kind `forwarding_chain`. A
 forward that no recorded service depends on shows in the consequences' `calls`, and needs no
-acknowledgment.
+acknowledgment. So only the customer may take a number out of a chain, and a carrier that tries gets
+403. That changes no call, so there's nothing to acknowledge.
 
 ## What's proved, and what isn't
 
@@ -103,6 +104,7 @@ acknowledgment.
   connect them. Nothing else changes, and each service that's cut off was acknowledged for that stage.
 - Outside a switch, no number changes carrier, and a service is cut off only by its customer, in a
   change that names it. That leaves out the operator's changes, which are checked below.
+- Outside a switch, only the customer takes a number out of a forwarding chain.
 - Each step of a transfer is taken in turn by its own party, its terms never change, and only the
   customer changes what's acknowledged.
 - A stage is done only when the second carrier confirms it before the deadline. A switch that ends in

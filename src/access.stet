@@ -75,6 +75,30 @@ fn stays_with(carrier: Str, network: Network, change: Rewiring) -> Bool {
   change.routes.all((number, _) => network.serves(carrier, number))
 }
 
+// A chain protects only its own numbers, so a carrier mustn't take one out. Check the cut-offs
+// first, since that refusal says which calls would be lost.
+pub fn permit_chain_changes(party: Party, before: Network, after: Network) {
+  claim succeeds
+    == (party is :company(_) or every name, was in before.services {
+      if was.kind is :forwarding_chain {
+        after.services.get(name) is some(now)
+          and now.kind is :forwarding_chain
+          and every number in was.numbers { now.numbers.has(number) }
+      }
+    })
+
+  if party is :company(_) { return }
+  for name, was in before.services {
+    if was.kind is not :forwarding_chain { continue }
+    is_kept = after.services.get(name) is some(now)
+      and now.kind is :forwarding_chain
+      and was.numbers.all(number => now.numbers.has(number))
+    if not is_kept {
+      fail error.forbidden("only the customer may take a number out of a forwarding chain")
+    }
+  }
+}
+
 pub fn filing_carrier(party: Party) -> CarrierId {
   :carrier(id) = party else fail error.forbidden("only the new carrier may file a transfer")
   id

@@ -10,7 +10,8 @@
 // 5. Consent comes first: rules.stet, and the claims on `Transfer.begin_switch`.
 // 6. Both carriers confirm, or it's undone: rules.stet, and the claims in switching.stet.
 // 7. Only its parties see a transfer: access.stet, and the claims in views.stet and privacy.stet.
-// 8. A chain's calls keep their endings: the claims that use `cut_off.keeps_endings`.
+// 8. A chain's calls keep their endings: the claims that use `cut_off.keeps_endings`, and
+//    rules.stet lets only the customer take a number out of one.
 // 9. Only real cut-offs are asked about: the claims on `Transfer.approve`, `Transfer.begin_switch`
 //    and `Rewiring.applied_to`.
 // 10. A switch does what was shown: foresight.stet, and rules.stet by way of effect.stet.

@@ -72,7 +72,9 @@ fn rewire(
     access.permit_rewiring(party, company.network, change)
     state.check_not_switching(org_number)
     neighbors = state.neighbors_of(org_number, change.routes.values())
-    company.set_network(change.applied_to(company.network, neighbors), change.acknowledged)
+    rewired = change.applied_to(company.network, neighbors)
+    access.permit_chain_changes(party, company.network, rewired)
+    company.set_network(rewired, change.acknowledged)
     state.companies.put(org_number, company)
     http.empty(204)
   })
