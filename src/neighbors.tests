@@ -184,3 +184,21 @@ fn try_switch(customer: TestClient, leaving: TestClient, gaining: TestClient, bo
   expect scene.approve_with(customer, path).status() == 200
   gaining.post("{path}/switches", `{"stage":1}`)
 }
+
+test "another company's switch doesn't stop a change that has nothing to do with it" {
+  with_server(() => {
+    cast = set_up()
+    mill = add_mill(cast)
+    out = rerouting(support, :forwards(mill_line), ["board", "lift"])
+    expect cast.bakery.patch(bakery_path, out).status() == 204
+
+    // Only the mill's earlier forward and its new one together would lead back to the bakery.
+    stage = moving([mill_line, mill_desk], [(mill_line, :nowhere), (mill_desk, :forwards(support))])
+    body = filing([stage]).replace(scene.bakery_org, "556016-0680")
+    expect try_switch(mill, cast.north, cast.south, body).status() == 201
+
+    expect cast.bakery.patch(bakery_path, rerouting(extension, :forwards(main_line))).status()
+      == 204
+    expect cast.switch(cast.approved([moving([support])]), 1).text_at("status") == "completed"
+  })
+}
