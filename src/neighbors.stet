@@ -49,6 +49,10 @@ pub fn Neighbors.check_no_loop(self, network: Network) {
   }
 }
 
+pub spec fn diverts_a_call(before: Network, after: Network) -> Bool {
+  any number, _ in after.lines { after.ending(number) != before.ending(number) }
+}
+
 // Whether a call would take each of these forwards in turn, for ever, and pass through the company.
 spec fn Neighbors.is_loop(self, path: [Forward], network: Network) -> Bool {
   path.size > 0

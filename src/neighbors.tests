@@ -1,5 +1,6 @@
 import server/scenarios { Reply, TestClient }
-import ./sample { extension, main_line, moving, support }
+import ./rewiring { Rewiring }
+import ./sample { at_north, extension, main_line, moving, support }
 import ./scene {
   Cast, bakery_path, filing, new_carrier, new_company, register, rerouting, set_up, signed_in,
   with_server,
@@ -201,4 +202,46 @@ test "another company's switch doesn't stop a change that has nothing to do with
       == 204
     expect cast.switch(cast.approved([moving([support])]), 1).text_at("status") == "completed"
   })
+}
+
+// Here the company has the first two numbers, and a neighbor that's in a switch has the other two.
+// A forward to 4 leaves them both.
+type Target = Int where 0 <= it <= 4
+type Pair = [Target; 2]
+
+fn loops(own: Pair, neighbor: Pair) -> Bool {
+  forwards = [own[0], own[1], neighbor[0], neighbor[1], 4]
+  [0, 1, 2, 3].any(start => {
+    var at = start
+    for _ in 0..4 { at = forwards[at] }
+    at != 4
+  })
+}
+
+fn forwarding(own: Pair) -> List<(Number, Route)> {
+  List.filled_by(2, at => (numbered(at), Route.forwards(numbered(own[at]))))
+}
+
+fn all_pairs() -> List<Pair> { List.filled_by<Pair>(25, at => [at / 5, at % 5]) }
+
+test "beside a switch of several forwards, a new loop is refused and an idle change isn't" {
+  for earlier in all_pairs() {
+    for later in all_pairs() {
+      var around = Neighbors {}
+      for at in 0..2 {
+        for target in [earlier[at], later[at]] {
+          around.forwards.push((numbered(2 + at), numbered(target)))
+        }
+      }
+
+      for own in all_pairs().filter(own => not loops(own, earlier) and not loops(own, later)) {
+        before = Network(at_north(forwarding(own)), Map())
+        expect Rewiring {}.applied_to(before, around) == before
+        for wanted in all_pairs().filter(it => loops(it, earlier) or loops(it, later)) {
+          change = Rewiring { routes: Map.of_pairs(forwarding(wanted)) }
+          expect change.applied_to(before, around) fails Refusal { reason: :forwarding_loop, .. }
+        }
+      }
+    }
+  }
 }

@@ -1,7 +1,7 @@
 // An everyday change to a company's routes and services, in which no number changes carrier.
 import json { Json }
 import ./cut_off
-import ./neighbors { Neighbors }
+import ./neighbors { Neighbors, diverts_a_call }
 import ./network { Kind, Network, Service }
 import ./refusal { Refusal }
 import ./tracing { Line, Number, Route, ServiceName }
@@ -45,6 +45,13 @@ pub fn Rewiring.applied_to(self, before: Network, neighbors: Neighbors) -> Netwo
   claim if fails refusal {
     if refusal.cut_offs is some(asked) {
       @rewired(before) succeeds and cut_off.is_exact(asked, before, @rewired(before))
+    }
+  }
+
+  // It's refused for a loop through other companies only if it sends some call to a new place.
+  claim if fails refusal {
+    if refusal.reason is :forwarding_loop and @rewired(before) succeeds {
+      diverts_a_call(before, @rewired(before))
     }
   }
 

@@ -70,6 +70,15 @@ pub fn Transfer.begin_switch(
     }
   }
 
+  // It's refused for a loop through other companies only if it sends some call to a new place.
+  claim if fails refusal {
+    if refusal.reason is :forwarding_loop
+        and (old @stages).get(stage - 1) is some(next)
+        and forecast.tried(next, old company.network, old @handover) is some(after) {
+      diverts_a_call(old company.network, after)
+    }
+  }
+
   claim if fails {
     identical(company, old company) and identical(self, old self)
   }

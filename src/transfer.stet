@@ -7,7 +7,7 @@ import ./company { Company }
 import ./cut_off
 import ./effect
 import ./forecast { Outcome }
-import ./neighbors { Neighbors }
+import ./neighbors { Neighbors, diverts_a_call }
 import ./network { Kind, Network }
 import ./outline { Outline }
 import ./party { CarrierId, OrgNumber }
