@@ -70,5 +70,6 @@
 - A trace stops at the first number that isn't the company's, so one company isn't asked to
   acknowledge another's change.
 - Loops are followed through other registered companies. While one of those is switching, both its
-  new and its earlier forwards count.
+  new and its earlier forwards count. So until that switch ends, a change that sends calls its way
+  can be refused for a loop that needs some of each. Other changes aren't held up.
 - Nobody is notified of anything. Parties poll their list of transfers.

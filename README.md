@@ -138,7 +138,8 @@ real caller, and sends what they return, is only tested.
 - No new route makes a loop through other companies.
 
 The search for a loop through other companies also checks its own answer on every call, and given that,
-it's proved to miss none among the forwards that it's handed.
+it's proved to miss no new loop among the forwards that it's handed. It's also proved never to refuse
+an everyday change or a switch that leaves every call ending where it did.
 
 **Only tested:**
 - That valid requests are accepted.

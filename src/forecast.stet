@@ -96,7 +96,7 @@ pub fn outcomes(
       fail Refusal { ..e, stage: index + 1 }
     }
 
-    neighbors.check_no_loop(after) catch e { fail Refusal { ..e, stage: index + 1 } }
+    neighbors.check_no_loop(before, after) catch e { fail Refusal { ..e, stage: index + 1 } }
     calls = affected_calls(before, after, stages[index])
     found.push(Outcome { stage: index + 1, calls, cut_offs: cut_off.between(before, after) })
     before = after

@@ -28,29 +28,43 @@ fn targets_of(routes: [Route]) -> List<Number> {
   routes.filter_map(route => if route is :forwards(target) { some(target) } else { none })
 }
 
-pub fn Neighbors.check_no_loop(self, network: Network) {
+// Refuses a change that makes a loop. `forwards` mixes the two routings of a company that's in a
+// switch, so it can have a loop that no call could take. That mustn't stop other changes, so a loop
+// counts only if it comes to a number whose calls the change sends somewhere new.
+pub fn Neighbors.check_no_loop(self, before: Network, after: Network) {
   claim if succeeds {
-    every path: List<Forward> { not @is_loop(path, network) }
+    every path: List<Forward> { not @is_new_loop(path, before, after) }
   }
 
-  if @forwards.all(forward => not network.lines.has(forward.1)) { return }
-  levels = @levels(network)
+  claim if fails refusal { refusal.cut_offs is none and diverts_a_call(before, after) }
+
+  if @forwards.all(forward => not is_diverted(forward.1, before, after)) { return }
+  levels = @levels(after)
   for (source, target) in @forwards {
-    :outside(next) = network.ending(target) else continue
+    :outside(next) = after.ending(target) else continue
     if levels[source] < levels[next] { panic("no forward leads to a higher level") }
-    if levels[source] == levels[next] and network.lines.has(target) {
+    if levels[source] == levels[next] and is_diverted(target, before, after) {
       fail Refusal { reason: :forwarding_loop, number: target }
     }
   }
 
-  prove every forward in @forwards { descends(forward, levels, network) }
-  prove every path: List<Forward> { not @is_loop(path, network) } by {
-    never_returns(self, path, levels, network)
+  prove every forward in @forwards { descends(forward, levels, before, after) }
+  prove every path: List<Forward> { not @is_new_loop(path, before, after) } by {
+    never_returns(self, path, levels, before, after)
   }
+}
+
+fn is_diverted(number: Number, before: Network, after: Network) -> Bool {
+  after.lines.has(number) and after.ending(number) != before.ending(number)
 }
 
 pub spec fn diverts_a_call(before: Network, after: Network) -> Bool {
   any number, _ in after.lines { after.ending(number) != before.ending(number) }
+}
+
+// A loop that wasn't there before has such a number on it, and `path` may start anywhere.
+spec fn Neighbors.is_new_loop(self, path: [Forward], before: Network, after: Network) -> Bool {
+  @is_loop(path, after) and after.ending(path[0].1) != before.ending(path[0].1)
 }
 
 // Whether a call would take each of these forwards in turn, for ever, and pass through the company.
@@ -86,34 +100,48 @@ fn Neighbors.levels(self, network: Network) -> Map<Number, Size> {
 
 spec fn level_of(levels: Map<Number, Size>, number: Number) -> Int { levels.get(number) else 0 }
 
-// A forward never leads to a higher level, and one into the company leads to a lower one.
-spec fn descends(forward: Forward, levels: Map<Number, Size>, network: Network) -> Bool {
-  :outside(next) = network.ending(forward.1) else return true
+// A forward never leads to a higher level, and one to a diverted number leads to a lower one.
+spec fn descends(
+  forward: Forward,
+  levels: Map<Number, Size>,
+  before: Network,
+  after: Network,
+) -> Bool {
+  :outside(next) = after.ending(forward.1) else return true
   level_of(levels, forward.0)
-    >= level_of(levels, next) + (if network.lines.has(forward.1) { 1 } else { 0 })
+    >= level_of(levels, next) + (if is_diverted(forward.1, before, after) { 1 } else { 0 })
 }
 
 proof fn never_returns(
   neighbors: Neighbors,
   path: [Forward],
   levels: Map<Number, Size>,
-  network: Network,
+  before: Network,
+  after: Network,
 ) {
-  require every forward in neighbors.forwards { descends(forward, levels, network) }
-  claim not neighbors.is_loop(path, network)
+  require every forward in neighbors.forwards { descends(forward, levels, before, after) }
+  claim not neighbors.is_new_loop(path, before, after)
 
-  if neighbors.is_loop(path, network) { stays_below(path, levels, network, path.size - 1) }
+  if neighbors.is_new_loop(path, before, after) {
+    stays_below(path, levels, before, after, path.size - 1)
+  }
 }
 
-proof fn stays_below(path: [Forward], levels: Map<Number, Size>, network: Network, at: Int) {
-  require 0 <= at < path.size and network.lines.has(path[0].1)
-  require every forward in path { descends(forward, levels, network) }
-  require every each in 1..path.size { leads_to(path[each - 1], path[each], network) }
-  claim if network.ending(path[at].1) is :outside(next) {
+proof fn stays_below(
+  path: [Forward],
+  levels: Map<Number, Size>,
+  before: Network,
+  after: Network,
+  at: Int,
+) {
+  require 0 <= at < path.size and is_diverted(path[0].1, before, after)
+  require every forward in path { descends(forward, levels, before, after) }
+  require every each in 1..path.size { leads_to(path[each - 1], path[each], after) }
+  claim if after.ending(path[at].1) is :outside(next) {
     level_of(levels, next) < level_of(levels, path[0].0)
   }
 
   decreases at
 
-  if at > 0 { stays_below(path, levels, network, at - 1) }
+  if at > 0 { stays_below(path, levels, before, after, at - 1) }
 }

@@ -56,7 +56,7 @@ pub fn Rewiring.applied_to(self, before: Network, neighbors: Neighbors) -> Netwo
   }
 
   after = @rewired(before)
-  neighbors.check_no_loop(after)
+  neighbors.check_no_loop(before, after)
   cut_off.check_acknowledged(cut_off.between(before, after), @acknowledged)
   after
 }

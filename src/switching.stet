@@ -90,7 +90,7 @@ pub fn Transfer.begin_switch(
 
   earlier = copy company.network
   after = @stages[@stages_done].applied_to(earlier, @handover)
-  neighbors.check_no_loop(after)
+  neighbors.check_no_loop(earlier, after)
   cut_off.check_acknowledged(cut_off.between(earlier, after), approval.services_at(stage))
 
   company.set_network(after)
