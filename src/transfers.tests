@@ -1,11 +1,12 @@
 import tasks
-import server/scenarios
+import server/scenarios { kill, move_clock, start }
+import ./rewiring { NewService, Rewiring }
 import ./sample { extension, lift_line, main_line, mobile, moving, support }
 import ./scene {
   Cast, approve_with, bakery_org, bakery_path, filed_by, filing, new_carrier, new_company,
-  rerouting, set_up, with_server,
+  rerouting, set_up, signed_in, with_server,
 }
-import ./tracing { Route }
+import ./tracing { Number, Route }
 
 with scenarios
 
@@ -206,5 +207,56 @@ test "consequences that have changed since they were read can't be approved" {
       json.object().put("revision", bakery.get("{path}/consequences").int_at("revision")).finish()
     expect north.patch(bakery_path, rerouting(support, :forwards(extension))).status() == 204
     expect bakery.post("{path}/approve", seen).text_at("error") == "network_changed"
+  })
+}
+
+// Gives the bakery one switchboard with 10,000 numbers, the most that a company may have.
+fn grow_board(cast: Cast) {
+  added = List.filled_by<Number>(9_996, at => "+4681{at.zero_pad(6)}")
+  expect scene.register(cast.operator, bakery_org, "north", added).status() == 204
+  var change = Rewiring {}
+  numbers = [main_line, extension, lift_line, support] + added
+  change.services["board"] = NewService { kind: :switchboard, numbers }
+  expect cast.north.patch(bakery_path, json.encode(change)).status() == 204
+}
+
+test "a carrier can't fill the store by filing and dropping transfers" {
+  set_time_limit(120s)
+  with_server(() => {
+    cast = set_up()
+    grow_board(cast)
+    whole_board = [moving([main_line])]
+    for _ in 0..5 {
+      expect cast.south.post("{filed_by(cast.south, whole_board)}/cancel", "").status() == 200
+      objection = `{"ground":"no_authorization","explanation":"Nobody has signed"}`
+      expect cast.north.post("{filed_by(cast.south, whole_board)}/object", objection).status()
+        == 200
+    }
+
+    kill()
+    move_clock(23h)
+    start([])
+    refused = signed_in("south").post("/transfers", filing(whole_board))
+    expect refused.status() == 429 and refused.text_at("error") == "too_many_dropped"
+
+    // Other carriers aren't held up, and the next day nor is this one.
+    west = new_carrier(signed_in("operator"), "west")
+    expect west.post("{filed_by(west, whole_board)}/cancel", "").status() == 200
+    move_clock(1h)
+    expect signed_in("south").post("/transfers", filing(whole_board)).status() == 201
+  })
+}
+
+test "a carrier may take over any amount of numbers in a day" {
+  set_time_limit(120s)
+  with_server(() => {
+    cast = set_up()
+    grow_board(cast)
+    back = Cast { ..cast, north: cast.south, south: cast.north }
+    for _ in 0..11 {
+      for way in [cast, back] {
+        expect way.switch(way.approved([moving([main_line])]), 1).text_at("status") == "completed"
+      }
+    }
   })
 }
