@@ -1,8 +1,10 @@
 // What every change to the stored data has to obey, whichever route or job makes it. The routes
 // refuse such changes themselves, so these are for the day that one has a bug. That's why they
-// share no helpers with the routes, except `cut_off.between`, which is proved exact.
+// share no helpers with the routes, except `cut_off.between`, which is proved exact, and
+// `allowance.is_used_up`.
 import server/saved_state { Tx }
 import ./access { operator_role }
+import ./allowance
 import ./company { Company }
 import ./cut_off
 import ./effect
@@ -99,6 +101,14 @@ pub fn calls_end(before: State, after: State) -> Bool {
 
 pub fn terms_stay(before: State, after: State) -> Bool {
   after.transfers.all_changes(before.transfers, (_, was, now) => keeps_terms(was, now))
+}
+
+pub fn files_in_allowance(before: State, after: State, tx: Tx) -> Bool {
+  after.transfers.all_changes(before.transfers, (_, was, now) => {
+    if was is not none { return true }
+    filed = now else return true
+    filed.filed_at == tx.now and not allowance.is_used_up(before, filed.handover, tx.now)
+  })
 }
 
 pub fn has_consents(before: State, after: State, tx: Tx) -> Bool {
@@ -284,6 +294,7 @@ fn keeps_terms(was: Transfer?, now: Transfer?) -> Bool {
   later.company == earlier.company
     and later.handover == earlier.handover
     and later.stages == earlier.stages
+    and later.filed_at == earlier.filed_at
 }
 
 fn has_consent(was: Transfer?, later: Transfer, actor: Party?) -> Bool {

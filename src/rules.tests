@@ -336,3 +336,28 @@ test "a stage doesn't count as done while its numbers go back" {
 
   expect broken.contains("in time")
 }
+
+// South's filing at north of the support number, which is then canceled, this many times over.
+fn with_dropped(count: Int) -> State {
+  var state = state_after(0), dropped = filed(support)
+  dropped.cancel()
+  for at in 0..count { state.transfers.put("dropped-{at}", dropped) }
+  state
+}
+
+fn State.may_file(self, old_carrier: Str, new_carrier: Str, after_time: Duration = 0s) -> Bool {
+  var known = outline.of(office())
+  for edit entry in known.carriers { entry.1 = old_carrier }
+  filing = Filing { company: bakery, supports: Set(), stages: [moving([sample.lift_line])] }
+  new = transfer.file(filing, new_carrier, known, Moment.epoch() + after_time)
+  @broken_rule(new_carrier, state => state.transfers.put("new", new), after_time) == ""
+}
+
+test "5,000 small filings that were dropped stop more between those two carriers, for a day" {
+  expect with_dropped(4_999).may_file("north", "south")
+
+  full = with_dropped(5_000)
+  expect not full.may_file("north", "south", after_time: 24h - 1ms)
+  expect full.may_file("north", "south", after_time: 24h)
+  expect full.may_file("west", "south") and full.may_file("south", "north")
+}

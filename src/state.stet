@@ -36,6 +36,9 @@ pub data TransferIndexes {
   list: store.Index<ListKey>,
   switching: store.Index<Text>,
   deadline: store.Due,
+
+  // Those that ended with no stage done, by new carrier, old carrier and time of filing.
+  dropped: store.Index<(Text, Text, Moment)>,
 }
 
 pub TransferIndexes is store.Indexes<Text, Transfer> {
@@ -51,6 +54,10 @@ pub TransferIndexes is store.Indexes<Text, Transfer> {
     @deadline.add(row.switch?.deadline)
 
     Handover { old_carrier, new_carrier, .. } = row.handover
+    if not row.status.is_open and row.stages_done == 0 {
+      @dropped.add((new_carrier, old_carrier, row.filed_at))
+    }
+
     for party in [
       Party.operator,
       :company(row.company),
@@ -167,6 +174,11 @@ pub State is saved_state.Stored {
     terms_stay = rules.terms_stay(before, after)
     kept_terms_stay = tx.keeps_rule("a transfer keeps the terms that it was filed with", terms_stay)
     proved require kept_terms_stay
+
+    files_in_allowance = rules.files_in_allowance(before, after, tx)
+    kept_files_in_allowance =
+      tx.keeps_rule("a carrier that has dropped too many filings makes no more", files_in_allowance)
+    proved require kept_files_in_allowance
 
     has_consents = rules.has_consents(before, after, tx)
     kept_has_consents =
