@@ -25,6 +25,7 @@
 10. Each switch does just what I was shown, and gives its numbers the routes that were filed.
 11. Until the old carrier has confirmed, filing tells a carrier which of my numbers move together, and
     nothing else of my routes or services.
+12. A carrier can't keep adding to the store with filings that come to nothing.
 
 ## Other rules
 - The operator is trusted. They open every account and register every number.
@@ -35,6 +36,10 @@
 - Only services tie numbers together. A plain forward doesn't, since it works between carriers.
 - A company has at most 10,000 numbers, 2,000 services, and 20,000 ties between the two. A transfer
   has at most 20 stages.
+- A filing is dropped if it's canceled or objected to with no stage done. Once those that a carrier
+  filed in the last 24 hours at one old carrier have 100,000 numbers, its filings there get 429
+  `too_many_dropped`. Each counts as at least 20 numbers. Open transfers don't count, so a carrier can
+  pass the limit by what it has open at once. No transfer is ever removed.
 - A transfer has one old carrier, and a number is in at most one open transfer. Its numbers are free
   again once their stage is done.
 - A transfer's groups are fixed when it's filed. If one grows later, its stage is refused, and the

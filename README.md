@@ -109,6 +109,8 @@ acknowledgment. So only the customer may take a number out of a chain, and a car
   customer changes what's acknowledged.
 - A stage is done only when the second carrier confirms it before the deadline. A switch that ends in
   any other way restores the network, and before the deadline only its parties can end it.
+- No transfer is filed by a carrier that's over its allowance of dropped filings. Counting those is
+  only tested.
 - Only the operator opens or closes an account, an account keeps its party, and no carrier is removed.
 
 **Proved of the functions that the routes call.** That each route passes them the right rows and the

@@ -13,11 +13,13 @@ const period = 24h
 // any other.
 pub fn is_used_up(state: State, handover: Handover, now: Moment) -> Bool {
   Handover { new_carrier, old_carrier, .. } = handover
-  dropped = state.transfers
-    .all_by(it => it.dropped)
-    .under((new_carrier, old_carrier))
-    .after((new_carrier, old_carrier, now - period))
-  dropped.map(row => numbers_counted(row.value())).sum() >= max_dropped_numbers
+  dropped = state.transfers.all_by(it => it.dropped).under((new_carrier, old_carrier))
+  var total = 0
+  for row in dropped.after((new_carrier, old_carrier, now - period)) {
+    total += row.read(transfer => numbers_counted(transfer))
+  }
+
+  total >= max_dropped_numbers
 }
 
 fn numbers_counted(dropped: Transfer) -> Int {

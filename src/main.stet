@@ -16,6 +16,7 @@
 //    and `Rewiring.applied_to`.
 // 10. A switch does what was shown: foresight.stet, and rules.stet by way of effect.stet.
 // 11. A filing tells nothing of the routing: outline.stet and privacy.stet.
+// 12. Dropped filings can't fill the store: rules.stet, by way of allowance.stet.
 
 import cores
 import settings

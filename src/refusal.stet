@@ -7,6 +7,7 @@ pub table Reason      | status: u16 | message: Str {
   unknown_company     | 422         | "no such company is registered"
   already_served      | 409         | "that number is already with the new carrier"
   number_in_transfer  | 409         | "that number is in another transfer that's still open"
+  too_many_dropped    | 429         | "too many of the last day's filings with that carrier were canceled or objected to"
   wrong_status        | 409         | "the transfer's status doesn't allow that"
   network_changed     | 409         | "the network has changed, so the customer has to approve the consequences anew"
   not_next_stage      | 409         | "that isn't the next stage"

@@ -117,6 +117,8 @@ pub fn file(filing: Filing, new_carrier: CarrierId, known: Outline, now: Moment)
     }
   }
 
+  claim if succeeds { result.filed_at == now }
+
   stages = stage.with_whole_groups(filing.stages, known.groups)
   unwired = known.unwired()
   number = stages[0].numbers.key_at(0)

@@ -5,6 +5,7 @@ import server/jobs
 import server/saved_state { Tx }
 import server/verbs { Verbs }
 import ./access
+import ./allowance
 import ./outline
 import ./refusal { Refusal }
 import ./replies { read_for, write_for }
@@ -35,6 +36,10 @@ fn file(caller: SignedIn<Text>, request: Request, filing: Filing) -> Response {
     new_carrier = access.filing_carrier(party)
     company = state.companies.get(filing.company) else fail Refusal { reason: :unknown_company }
     filed = transfer.file(filing, new_carrier, outline.of(company.network), tx.now)
+    if allowance.is_used_up(state, filed.handover, tx.now) {
+      fail Refusal { reason: :too_many_dropped }
+    }
+
     for number in filed.held_numbers() {
       if state.is_held(number) { fail Refusal { reason: :number_in_transfer, number } }
     }
