@@ -6,18 +6,32 @@ import server/scenarios
 import ./network { Kind }
 import ./rewiring { NewService, Rewiring }
 import ./sample { moving }
-import ./scene {
-  approve_with, new_account, new_carrier, new_company, register, signed_in, with_server,
-}
+import ./scene { approve_with, new_account, new_carrier, register, signed_in, with_server }
 import ./tracing { Number, Route }
 
 with scenarios
+
+const org_numbers: List<Text> = ["556036-0793", "556016-0680"]
+
+// The customers' own companies are registered first. In a set-up, the access test would take that
+// request as its example, before there was anyone to try it as.
+fn with_companies(scene: fn()) {
+  with_server(() => {
+    operator = signed_in("operator")
+    for at, org_number in org_numbers {
+      entry = json.object().put("org_number", org_number).put("name", "{access_test.names[at]} AB")
+      expect operator.post("/companies", entry.finish()).status() == 201
+    }
+
+    scene()
+  })
+}
 
 // Here a customer is a company with two carriers of its own. Its transfers pass through each
 // status.
 fn set_up_customer(name: Str, is_left_switching: Bool = false) -> Customer {
   index = access_test.names.find(name) else panic("it's one of the test's names")
-  org_number = ["556036-0793", "556016-0680", "202100-5489"][index]
+  org_number = org_numbers[index]
   numbers = List.filled_by<Number>(6, at => "+468{index}00000{at}")
 
   operator = signed_in("operator")
@@ -25,11 +39,12 @@ fn set_up_customer(name: Str, is_left_switching: Bool = false) -> Customer {
   // A new password ends the session, so the company logs in again.
   password = "{name} password"
   same_password = json.object().put("old_password", password).put("new_password", password).finish()
-  expect new_company(operator, name, org_number).post("/password", same_password).status() == 200
+  party = json.object().put("company", org_number).finish()
+  expect new_account(operator, name, party).post("/password", same_password).status() == 200
   company = signed_in(name)
 
   (leaving, gaining) = (new_carrier(operator, "{name}-old"), new_carrier(operator, "{name}-new"))
-  spare = new_account(operator, "{name}-spare", json.object().put("company", org_number).finish())
+  spare = new_account(operator, "{name}-spare", party)
   expect register(operator, org_number, "{name}-old", numbers).status() == 204
   expect company.get("/numbers/{numbers[0]}").status() == 200
 
@@ -92,6 +107,12 @@ fn set_up_customer(name: Str, is_left_switching: Bool = false) -> Customer {
     expect leaving.post("{paths[1]}/switches/1/confirm", "").status() == 200
   }
 
+  // A company is registered only once, so the access test has everyone else try this one first.
+  subsidiary = json.object()
+    .put("org_number", ["556000-0019", "556000-0027"][index])
+    .put("name", "{name} Holding AB")
+  expect operator.post("/companies", subsidiary.finish()).status() == 201
+
   Customer {
     people: [company, leaving, gaining],
     staff: [operator],
@@ -104,7 +125,7 @@ fn set_up_customer(name: Str, is_left_switching: Bool = false) -> Customer {
 
 test "each route keeps companies and their carriers apart" {
   set_time_limit(5m)
-  access_test.run(with_server, name => set_up_customer(name), [
+  access_test.run(with_companies, name => set_up_customer(name), [
     :shared("GET /numbers/:number"),  // Any carrier may look up any number.
     :shared_input("POST /transfers", "company"),  // Any carrier may file for any company.
     :grants_access("POST /transfers"),  // That company and its carrier then have a part in it.
@@ -121,7 +142,7 @@ test "no sequence of requests breaks a rule" (seed: FewSeeds) {
   set_time_limit(10m)
   switching = access_test.names[seed % 2]
   request_search.run(
-    with_server,
+    with_companies,
     seed,
     name => set_up_customer(name, name == switching),
     requests: 12_000,

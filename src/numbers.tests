@@ -1,9 +1,13 @@
+import json
 import tasks
 import server/scenarios
+import ./network { Kind }
+import ./rewiring { NewService, Rewiring }
 import ./sample { extension, lift_line, main_line, mobile, support }
 import ./scene {
   Cast, bakery_org, bakery_path, carrier_of, new_company, rerouting, set_up, with_server,
 }
+import ./tracing { Route }
 
 with scenarios
 
@@ -107,5 +111,26 @@ test "a carrier can't change what another serves" {
     ] {
       expect south.patch(bakery_path, body).status() == 403
     }
+  })
+}
+
+test "a stranger's change gets 404, whatever it asks for" {
+  with_server(() => {
+    Cast { operator, south, bakery, .. } = set_up()
+    routes: List<Route> = [:nowhere, :forwards(extension), :rings("board")]
+    var bodies = routes.map(route => rerouting(support, route))
+    bodies.push(`{"services":{"lift":null},"acknowledged":["lift"]}`)
+    for kind in Kind.all {
+      var change = Rewiring {}
+      change.services["new"] = NewService { kind, numbers: [support], dials: mobile }
+      bodies.push(json.encode(change))
+    }
+
+    earlier = bakery.get(bakery_path).body
+    for stranger in [south, new_company(operator, "mill", "556016-0680")] {
+      for body in bodies { expect stranger.patch(bakery_path, body).status() == 404 }
+    }
+
+    expect bakery.get(bakery_path).body == earlier
   })
 }
