@@ -1,15 +1,30 @@
 # Notes
 
 ## Open questions about the spec
-- **Should registering the outside number that a chain ends at need one?** Here it doesn't, like any
-  registration. But the chain's calls then count as ending nowhere, so they aren't protected until
-  that number's route is recorded.
+- **May the customer cancel during a switch?** Here they have to abort and then cancel, and the
+  approval outlasts the abort. A new carrier that begins again at once gets in between. It can keep
+  the numbers, and the network locked, with no confirmation from the old one, until the operator closes
+  its accounts. Instead, the customer's cancel could roll back too, or their abort could withdraw the
+  approval.
+- **Should a call be traced through another company and back?** Here it ends at that company's number.
+  Say that an elevator phone dials an answering service, which forwards to the customer's own
+  reception. A stage or a carrier can drop the reception's forward, and the elevator phone isn't listed
+  as cut off. Tracing on would protect it, but would show where another company's number leads.
+- **Should a newly registered number count as ending where it did?** Here it ends nowhere until its
+  route is recorded. If a chain ends at it or a service dials it, they lose their protection until
+  then, and a carrier can drop the chain's forward or the dialed number unacknowledged. That's a gap in
+  rules 4 and 8. Instead, it could stay an outside number until it has a route, but the customer would
+  then have to acknowledge the recording of that route.
 - **When should a stage that loops be refused?** Here a filing is refused only for a loop among its own
   forwards. Any other is refused from the consequences on, since refusing the filing would let any
   carrier test a guess at a company's forwards.
 - **May a refused loop tell a company about another's forwards?** Here it does. A company, or its
   carrier, that forwards to another's number and gets `forwarding_loop` learns that the number leads
   back to it. Rule 3 can't be kept without that.
+- **May one of a company's carriers learn what it has at another?** Here it can. It may forward its own
+  number to any other, try to undo that, and read the service and its numbers in the refusal's
+  `cut_offs`. A 403 also tells it that a service's name is in use. Instead, `cut_offs` could be left
+  out where it's about another carrier's services.
 
 ## Rules that must always hold
 1. Each of my numbers has exactly one carrier at every moment.
@@ -28,7 +43,8 @@
 12. A carrier can't keep adding to the store with filings that come to nothing.
 
 ## Other rules
-- The operator is trusted. They open every account and register every number.
+- The operator is trusted. They open every account and register every number. An operator's own
+  account can't be closed.
 - Only Swedish numbers are registered, though a forward may go anywhere. A registered number can't be
   removed, or given to another company.
 - A newly registered number leads nowhere until its route is recorded. Registering it needs no

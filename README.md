@@ -148,8 +148,14 @@ an everyday change or a switch that leaves every call ending where it did.
 - Gathering other companies' forwards, and so that a rollback never makes a loop through them.
 - That a filing tells a stranger nothing of the routing. Its checks are handed only each number's
   carrier and the groups.
-- Who may look a number up, and what a refusal of an everyday change shows a carrier.
+- Who may look a number up.
 - The details of a cut-off, such as `lost_numbers`, and the order of groups.
 - That the rollback starts when the hour is up, and crashes and races.
+
+**Not promised,** and asked about in NOTES.md:
+- A call is traced only as far as the first number that isn't the company's, and a number with no
+  recorded route ends nowhere. "Cut off" above misses what lies beyond either.
+- A refusal can tell one of a company's carriers about its numbers and services at another.
+- A customer's cancellation can lose the race with a new carrier that begins its switch again.
 
 test/largest.stet takes the largest company through the built server.
