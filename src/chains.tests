@@ -1,12 +1,12 @@
 // A forwarding chain's cut-offs, as the carriers and the customer see them.
 import json
-import server/scenarios { Reply }
+import server/scenarios
 import ./network { Kind }
 import ./rewiring { NewService, Rewiring }
 import ./sample { mobile, moving }
 import ./scene {
-  Cast, approve_with, bakery_org, bakery_path, filed_by, new_carrier, new_company, rerouting,
-  signed_in, with_server,
+  Cast, approve_with, bakery_org, bakery_path, filed_by, is_refused, new_carrier, new_company,
+  rerouting, signed_in, with_server,
 }
 import ./stage { Stage }
 import ./tracing { Number, Route }
@@ -55,10 +55,6 @@ fn confirmed(cast: Cast, stage: Stage, supports: Kind) -> Text {
 
 fn cut_offs_of(cast: Cast, path: Str) -> Text {
   cast.bakery.get("{path}/consequences").json_at("stages.0.cut_offs")
-}
-
-fn is_refused(reply: Reply, code: Str) -> Bool {
-  reply.status() == 409 and reply.text_at("error") == code
 }
 
 test "a stage that drops a chain's last forward needs the chain acknowledged" {

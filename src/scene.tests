@@ -82,6 +82,10 @@ pub fn carrier_of(client: TestClient, number: Str) -> Text {
   client.get("/numbers/{number}").text_at("carrier")
 }
 
+pub fn is_refused(reply: Reply, code: Str) -> Bool {
+  reply.status() == 409 and reply.text_at("error") == code
+}
+
 // The body of a PATCH that changes one route.
 pub fn rerouting(number: Number, route: Route, acknowledged: [ServiceName] = []) -> Text {
   json.encode(Rewiring {

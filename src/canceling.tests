@@ -1,0 +1,44 @@
+// The customer's way out of a transfer.
+import server/scenarios
+import ./answering { Answered, pbx_line, reception, set_up_answered }
+import ./sample { moving }
+import ./scene { bakery_path, carrier_of, filing, is_refused, with_server }
+
+with scenarios
+
+test "the customer's cancel rolls a switch back, even if one carrier has confirmed it" {
+  with_server(() => {
+    Answered { cast, west, .. } = set_up_answered()
+    path = cast.approved([moving([pbx_line])])
+    expect cast.begin(path, 1).int_at("switch.id") == 1
+    expect cast.south.post("{path}/switches/1/confirm", "").status() == 200
+    expect is_refused(cast.south.post("{path}/cancel", ""), "wrong_status")
+
+    canceled = cast.bakery.post("{path}/cancel", "")
+    expect canceled.status() == 200 and canceled.text_at("status") == "canceled"
+    expect not canceled.body.contains(`"switch":`)
+    expect canceled.int_at("last_rollback.stage") == 1
+    expect canceled.text_at("last_rollback.cause") == "aborted"
+    expect carrier_of(cast.bakery, pbx_line) == "north"
+    expect cast.bakery.get(bakery_path).text_at("numbers.{pbx_line}.route.rings") == "pbx"
+
+    expect is_refused(cast.north.post("{path}/switches/1/confirm", ""), "switch_over")
+    expect is_refused(cast.begin(path, 1), "wrong_status")
+    expect west.post("/transfers", filing([moving([pbx_line])])).status() == 201
+  })
+}
+
+test "a cancel during a switch leaves the stages that are done" {
+  with_server(() => {
+    cast = set_up_answered().cast
+    path = cast.approved([moving([pbx_line]), moving([reception])])
+    expect cast.switch(path, 1).int_at("stages_done") == 1
+    expect cast.begin(path, 2).status() == 201
+
+    canceled = cast.bakery.post("{path}/cancel", "")
+    expect canceled.status() == 200 and canceled.int_at("stages_done") == 1
+    expect canceled.int_at("last_rollback.stage") == 2
+    expect carrier_of(cast.bakery, pbx_line) == "south"
+    expect carrier_of(cast.bakery, reception) == "north"
+  })
+}
