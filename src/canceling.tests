@@ -1,4 +1,5 @@
 // The customer's way out of a transfer.
+import tasks
 import server/scenarios
 import ./answering { Answered, pbx_line, reception, set_up_answered }
 import ./sample { moving }
@@ -40,5 +41,29 @@ test "a cancel during a switch leaves the stages that are done" {
     expect canceled.int_at("last_rollback.stage") == 2
     expect carrier_of(cast.bakery, pbx_line) == "south"
     expect carrier_of(cast.bakery, reception) == "north"
+  })
+}
+
+test "when a cancel races the carriers, it loses only to a transfer that has ended" {
+  with_server(() => {
+    cast = set_up_answered().cast
+    earlier = cast.bakery.get(bakery_path).body
+    path = cast.approved([moving([pbx_line])])
+    expect cast.begin(path, 1).status() == 201
+    expect cast.south.post("{path}/switches/1/confirm", "").status() == 200
+    statuses = simulate(only: [], () => tasks.map_index(3, racer => match racer {
+      0 => cast.bakery.post("{path}/cancel", "").status()
+      1 => cast.north.post("{path}/switches/1/confirm", "").status()
+      else => {
+        _ = cast.south.post("{path}/switches/1/abort", "")
+        cast.begin(path, 1).status()
+      }
+    }))
+
+    expect statuses[..2].sorted() == [200, 409]
+    is_canceled = statuses[0] == 200
+    expect cast.bakery.get(path).text_at("status")
+      == if is_canceled { "canceled" } else { "completed" }
+    expect (cast.bakery.get(bakery_path).body == earlier) == is_canceled
   })
 }

@@ -7,6 +7,7 @@ import server/verbs { Verbs }
 import ./access
 import ./allowance
 import ./outline
+import ./party { Party }
 import ./refusal { Refusal }
 import ./replies { read_for, write_for }
 import ./stage { routes_in }
@@ -100,12 +101,34 @@ fn approve(caller: SignedIn<Text>, request: Request, id: Str, approval: Approval
 }
 
 fn cancel(caller: SignedIn<Text>, request: Request, id: Str) -> Response {
-  write_for(caller, request, (state, _, party) => {
-    var found = access.transfer(state, party, id, :cancel)
-    found.cancel()
-    state.transfers.put(id, found)
-    http.json_of(200, view_of(id, found))
+  write_for(caller, request, (state, tx, party) => {
+    http.json_of(200, view_of(id, cancel_for(edit state, edit tx, party, id)))
   })
+}
+
+fn cancel_for(edit state: State, edit _tx: Tx, party: Party, id: Str) -> Transfer {
+  // Until it has ended, the customer can always cancel. The stages that are done stay done, and a
+  // switch that's under way is undone.
+  claim if (old state).transfers.row(id) is some(was)
+      and was.status.is_open
+      and party == :company(was.company) {
+    succeeds
+      and state.transfers.row(id) is some(now)
+      and now.status is :canceled
+      and now.stages_done == was.stages_done
+      and (old state).companies.row(was.company) is some(owner)
+      and identical(
+        state.companies.row(was.company)?.network,
+        was.switch?.earlier else owner.network,
+      )
+  }
+
+  claim if succeeds and party is :company(_) { Tx.allow_when_full called }
+
+  var found = access.transfer(state, party, id, :cancel)
+  found.cancel()
+  state.transfers.put(id, found)
+  found
 }
 
 data NewSwitch is Json { stage: Int }

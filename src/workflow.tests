@@ -16,6 +16,7 @@ type Action =
   | new_confirms
   | abort
   | cancel
+  | new_cancels
   | reroute
 
 type Steps = List<Step> where it.size <= 10
@@ -43,7 +44,8 @@ fn Model.act(edit self, action: Action) -> Bool {
   match (action, @status[..]) {
     (:confirm, "filed") => @status = "confirmed"
     (:object, "filed") => @status = "objected"
-    (:cancel, "filed" | "confirmed" | "approved") => @status = "canceled"
+    (:cancel, "filed" | "confirmed" | "approved" | "switching") => @status = "canceled"
+    (:new_cancels, "filed" | "confirmed" | "approved") => @status = "canceled"
     (:approve, "confirmed" | "approved") => {
       @status = "approved"
       @is_approval_current = true
@@ -78,6 +80,7 @@ fn send(cast: Cast, path: Str, model: Model, action: Action) -> scenarios.Reply 
     :confirm => cast.north.post("{path}/confirm", "")
     :object => cast.north.post("{path}/object", `{"ground":"suspected_fraud","explanation":"Odd"}`)
     :cancel => cast.bakery.post("{path}/cancel", "")
+    :new_cancels => cast.south.post("{path}/cancel", "")
     :approve => {
       shown = cast.bakery.get("{path}/consequences")
       if shown.status() == 200 { scene.approve_with(cast.bakery, path) } else { shown }
@@ -103,9 +106,12 @@ test "a transfer and its numbers follow the model, whatever is tried when" (step
   set_time_limit(120s)
   with_server(() => {
     cast = set_up()
-    path = filed_by(cast.south, [moving([main_line]), moving([lift_line])])
+    board = moving([main_line], [(extension, :forwards(main_line))])
+    path = filed_by(cast.south, [board, moving([lift_line])])
     var model = Model {}
-    for step in steps {
+
+    // Wherever the steps have led, the customer then tries to get out.
+    for step in steps + [Step.out_of_turn(:cancel)] {
       match step {
         :proceed(count) => for _ in 0..count {
           take_action(cast, path, edit model, model.next_action())
@@ -128,6 +134,9 @@ test "a transfer and its numbers follow the model, whatever is tried when" (step
         expect carrier_of(cast.bakery, number)
           == if stage <= stages_moved { "south" } else { "north" }
       }
+
+      expect cast.bakery.get(bakery_path).json_at("numbers.{extension}.route")
+        == if stages_moved > 0 { `{"forwards":"+4680000001"}` } else { `{"rings":"board"}` }
     }
   })
 }
