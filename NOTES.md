@@ -1,11 +1,6 @@
 # Notes
 
 ## Open questions about the spec
-- **May the customer cancel during a switch?** Here they have to abort and then cancel, and the
-  approval outlasts the abort. A new carrier that begins again at once gets in between. It can keep
-  the numbers, and the network locked, with no confirmation from the old one, until the operator closes
-  its accounts. Instead, the customer's cancel could roll back too, or their abort could withdraw the
-  approval.
 - **Should a call be traced through another company and back?** Here it ends at that company's number.
   Say that an elevator phone dials an answering service, which forwards to the customer's own
   reception. A stage or a carrier can drop the reception's forward, and the elevator phone isn't listed
@@ -41,6 +36,8 @@
 11. Until the old carrier has confirmed, filing tells a carrier which of my numbers move together, and
     nothing else of my routes or services.
 12. A carrier can't keep adding to the store with filings that come to nothing.
+13. Until my transfer has ended, I can always cancel it, and every number whose stage isn't done is
+    then at the old carrier with its earlier routing.
 
 ## Other rules
 - The operator is trusted. They open every account and register every number. An operator's own

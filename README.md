@@ -61,7 +61,7 @@ call $north GET /numbers/+4680000001           # "carrier":"south"
 | `POST /transfers/:id/object` | old carrier | Takes an `explanation`, and a `ground`: `wrong_customer`, `no_authorization`, `number_not_in_use` or `suspected_fraud` |
 | `GET /transfers/:id/consequences` | its parties, operator | For each stage left, where the affected calls end before and after, and what's cut off |
 | `POST /transfers/:id/approve` | customer | Takes the `revision` that was shown, and every cut-off |
-| `POST /transfers/:id/cancel` | customer, new carrier | Ends it, unless a switch is under way |
+| `POST /transfers/:id/cancel` | customer, new carrier | Ends it. During a switch only the customer may, and that rolls the switch back as `aborted`, even if one carrier has confirmed |
 | `POST /transfers/:id/switches` | new carrier | Begins the next `stage`, and returns `switch.id` |
 | `POST /transfers/:id/switches/:switch/confirm` | each carrier | The second confirmation finishes the stage |
 | `POST /transfers/:id/switches/:switch/abort` | either carrier, customer | Restores the earlier routing |
@@ -127,6 +127,9 @@ real caller, and sends what they return, is only tested.
 - Chains. When a switch begins, or routes and services change, a call to a forwarding chain that
   ended somewhere still ends there, unless that chain was acknowledged.
 - Switches. A second carrier's confirmation in time always finishes the stage.
+- Canceling. The customer's cancel of an open transfer is never refused. It leaves the stages that are
+  done, and puts back the network from before any switch that's under way. It asks to be saved even
+  if the store is full, from a reserve that can still run out.
 - Who sees what. Asking for a transfer that you have no part in, or a company that you neither are nor
   serve, gets the same refusal as if it didn't exist. Your list has only transfers that you have a
   part in. A carrier's view of a company has only the numbers, services and groups that it serves.
@@ -156,6 +159,5 @@ an everyday change or a switch that leaves every call ending where it did.
 - A call is traced only as far as the first number that isn't the company's, and a number with no
   recorded route ends nowhere. "Cut off" above misses what lies beyond either.
 - A refusal can tell one of a company's carriers about its numbers and services at another.
-- A customer's cancellation can lose the race with a new carrier that begins its switch again.
 
 test/largest.stet takes the largest company through the built server.

@@ -129,6 +129,9 @@ table may(role: Role, action: Action) -> Bool {
   _                                         | _             => false
 }
 
+// The new carrier can't cancel during a switch, but nothing may keep the customer in a transfer.
+pub fn may_always_cancel(party: Party) -> Bool { party is :company(_) }
+
 // For the claims. It doesn't call `role_in`, or a mistake there would change them too.
 pub spec fn has_part(party: Party, transfer: Transfer) -> Bool {
   match party {

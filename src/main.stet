@@ -17,6 +17,7 @@
 // 10. A switch does what was shown: foresight.stet, and rules.stet by way of effect.stet.
 // 11. A filing tells nothing of the routing: outline.stet and privacy.stet.
 // 12. Dropped filings can't fill the store: rules.stet, by way of allowance.stet.
+// 13. The customer can always cancel: the claims on `transfers.cancel_for`.
 
 import cores
 import settings

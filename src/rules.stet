@@ -136,7 +136,7 @@ pub fn ends_well(before: State, after: State, tx: Tx) -> Bool {
       return still.earlier == switch.earlier and still.deadline == switch.deadline
     }
 
-    later.status is :approved
+    later.status is :approved | :canceled
       and (tx.now >= switch.deadline or is_party(earlier, actor))
       and after.companies.get(later.company)?.network == switch.earlier
   })
@@ -312,6 +312,7 @@ fn has_consent(was: Transfer?, later: Transfer, actor: Party?) -> Bool {
       some(:new_carrier) => is_new
       none => false
     }
+    (:switching, :canceled) => is_customer
     (:switching, :approved | :completed) => true  // The next rule says how a switch may end.
     else => false
   }

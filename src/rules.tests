@@ -304,6 +304,21 @@ test "until its deadline, only its parties can undo a switch" {
   expect (broken == "") == (user_id is "bakery" | "north" | "south")
 }
 
+test "only the customer cancels during a switch, and only with the earlier routing back" {
+  user_id = each("bakery", "north", "south", "mill", "operator", "")
+  is_restored = each(true, false)
+  broken = broken_rule(each(3, 4), user_id, after_time: each(0s, 1h), state => {
+    state.change_transfer((edit found, edit company) => {
+      var restored = copy company
+      found.roll_back(edit restored, :aborted, Moment.epoch())
+      found.cancel()
+      if is_restored { company = restored }
+    })
+  })
+
+  expect (broken == "") == (user_id == "bakery" and is_restored)
+}
+
 test "only the operator opens or closes an account, and nobody gives it to another party" {
   user_id = each("operator", "bakery", "")
   opened = broken_rule(0, user_id, state => state.accounts.put("new", :company(bakery)))

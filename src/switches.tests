@@ -88,7 +88,7 @@ test "nothing else changes the network during a switch" {
       expect reply.text_at("error") == "switch_under_way"
     }
 
-    expect cast.bakery.post("{path}/cancel", "").text_at("error") == "wrong_status"
+    expect cast.south.post("{path}/cancel", "").text_at("error") == "wrong_status"
   })
 }
 

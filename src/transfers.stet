@@ -106,17 +106,17 @@ fn cancel(caller: SignedIn<Text>, request: Request, id: Str) -> Response {
   })
 }
 
-fn cancel_for(edit state: State, edit _tx: Tx, party: Party, id: Str) -> Transfer {
+fn cancel_for(edit state: State, edit tx: Tx, party: Party, id: Str) -> Transfer {
   // Until it has ended, the customer can always cancel. The stages that are done stay done, and a
   // switch that's under way is undone.
   claim if (old state).transfers.row(id) is some(was)
+      and (old state).companies.row(was.company) is some(owner)
       and was.status.is_open
       and party == :company(was.company) {
     succeeds
       and state.transfers.row(id) is some(now)
       and now.status is :canceled
       and now.stages_done == was.stages_done
-      and (old state).companies.row(was.company) is some(owner)
       and identical(
         state.companies.row(was.company)?.network,
         was.switch?.earlier else owner.network,
@@ -126,6 +126,11 @@ fn cancel_for(edit state: State, edit _tx: Tx, party: Party, id: Str) -> Transfe
   claim if succeeds and party is :company(_) { Tx.allow_when_full called }
 
   var found = access.transfer(state, party, id, :cancel)
+  if access.may_always_cancel(party) {
+    tx.allow_when_full()
+    if found.switch is not none { roll_back(edit state, edit tx, id, edit found, :aborted) }
+  }
+
   found.cancel()
   state.transfers.put(id, found)
   found
