@@ -1,17 +1,23 @@
 // Compares the rules with a slow model, written from the spec's words, on small companies. The
 // claims say that nothing bad is accepted, and this also says that nothing good is refused.
+import ./company { Company }
 import ./cut_off { CutOffs }
 import ./forecast
 import ./neighbors { Neighbors }
 import ./network { Kind, Network, Service }
+import ./party { OrgNumber }
 import ./rewiring { NewService, Rewiring }
 import ./sample { at_north, moving, to_south }
 import ./stage
+import ./state { State }
 import ./tracing { Ending, Number, Route, ServiceName }
 
-// The company has the first four numbers. The other two are a neighbor's.
+// The company has the first four numbers. The next two are its neighbors', and the last is
+// nobody's.
 type Own = Int where 0 <= it < 4
-type Anywhere = Int where 0 <= it < 6
+type Anywhere = Int where 0 <= it < 7
+
+const org_numbers: List<OrgNumber> = ["556036-0793", "556016-0680", "202100-5489"]
 
 table Device  | kind: Kind {
   switchboard | :switchboard
@@ -48,10 +54,10 @@ fn Model.route(self, at: Int) -> Route {
 }
 
 fn Model.has_loop(self) -> Bool {
-  for start in 0..4 {
+  for start in 0..6 {
     var at = start
     for _ in 0..6 {
-      :to(next) = @wires[at] else break
+      some(:to(next)) = @wires.get(at) else break
       if next == start { return true }
       at = next
     }
@@ -60,11 +66,21 @@ fn Model.has_loop(self) -> Bool {
   false
 }
 
-fn Model.ending(self, at: Int) -> Ending {
-  if at >= 4 { return :outside(numbered(at)) }
+// The company's number that the neighbors' forwards lead this one to.
+fn Model.comes_back_to(self, at: Int) -> Int? {
+  some(:to(next)) = @wires.get(at) else return none
+  if next < 4 { next } else { @comes_back_to(next) }
+}
+
+fn Model.ending(self, at: Int, is_followed: Bool = false) -> Ending {
+  if at >= 4 {
+    if is_followed and @comes_back_to(at) is some(own) { return @ending(own, is_followed) }
+    return :outside(numbered(at))
+  }
+
   match @wires[at] {
     :dead => :nowhere
-    :to(next) => @ending(next)
+    :to(next) => @ending(next, is_followed)
     :rings(device) => :service(device.name)
   }
 }
@@ -82,38 +98,41 @@ fn Model.group_of(self, number: Int) -> Set<Int> {
   group
 }
 
-fn Model.lost_numbers(self, after: Model, device: Device) -> List<Number> {
+fn Model.loses_number(self, after: Model, device: Device, at: Int, is_followed: Bool) -> Bool {
   Install { first, second, .. } = @installs[device]
-  var lost = List<Number>()
-  for at in 0..4 {
-    if after.ending(at) == @ending(at) { continue }
-    is_link = device is :chain and (at == first or at == second)
-    if @ending(at) == :service(device.name)
-        or (is_link and @ending(at) is :service(_) | :outside(_)) {
-      lost.push(numbered(at))
+  is_link = device is :chain and (at == first or at == second)
+  was = @ending(at, is_followed)
+  after.ending(at, is_followed) != was
+    and (was == :service(device.name) or (is_link and was is :service(_) | :outside(_)))
+}
+
+fn Model.loses_dial(self, after: Model, device: Device, is_followed: Bool) -> Bool {
+  was = @ending(@installs[device].dials else return false, is_followed)
+  was is not :nowhere
+    and after.installs.get(device)?.dials.map(now => after.ending(now, is_followed)) != was
+}
+
+// A service that's cut off, its lost numbers and its lost dial.
+type Loss = (Text, List<Number>, Number?)
+
+// A change is judged twice, and whatever either judgment finds is lost.
+fn Model.losses(self, after: Model) -> List<Loss> {
+  judgments = [false, true]
+  var losses = List<Loss>()
+  for device, install in @installs {
+    lost = [0, 1, 2, 3].filter(at => judgments.any(it => @loses_number(after, device, at, it)))
+    has_lost_dial = judgments.any(it => @loses_dial(after, device, it))
+    if has_lost_dial or not lost.is_empty() or not after.installs.has(device) {
+      dial = if has_lost_dial { install.dials.map(at => numbered(at)) } else { none }
+      losses.push((device.name, lost.map(at => numbered(at)), dial))
     }
   }
 
-  lost
+  losses
 }
 
-fn Model.is_stranded(self, after: Model, device: Device) -> Bool {
-  remaining = after.installs.get(device) else return true
-  if not @lost_numbers(after, device).is_empty() { return true }
-
-  @installs[device].dials is some(at)
-    and @ending(at) is not :nowhere
-    and remaining.dials.map(now => after.ending(now)) != @ending(at)
-}
-
-// The services that are cut off, each with its lost numbers.
-fn Model.losses(self, after: Model) -> List<(Text, List<Number>)> {
-  stranded = @installs.keys().filter(device => @is_stranded(after, device))
-  stranded.map(device => (copy device.name, @lost_numbers(after, device)))
-}
-
-fn losses_in(cut_offs: CutOffs) -> List<(Text, List<Number>)> {
-  cut_offs.map((name, found) => (copy name, found.lost_numbers))
+fn losses_in(cut_offs: CutOffs) -> List<Loss> {
+  cut_offs.map((name, found) => (copy name, found.lost_numbers, found.lost_dial))
 }
 
 fn Model.network(self) -> Network {
@@ -127,17 +146,61 @@ fn Model.network(self) -> Network {
   Network(at_north(List.filled_by(4, at => (numbered(at), @route(at)))), services)
 }
 
+// What the store finds around the company. The other two numbers have one owner, or one each.
+fn Model.neighbors(self, planned: [Route], has_one_neighbor: Bool) -> Neighbors {
+  theirs = [4, 5].map(at => (numbered(at), @route(at)))
+  parts = theirs.chunks(if has_one_neighbor { 2 } else { 1 })
+  var state = State {}
+  for at, network in [@network()] + parts.map(routes => Network(at_north(routes), Map())) {
+    var company = Company("Firm")
+    company.set_network(network)
+    state.companies.put(org_numbers[at], company)
+  }
+
+  state.neighbors_of(org_numbers[0], planned)
+}
+
+// The company beside every wiring of its neighbors that makes no loop. Too few calls would come
+// back if those were drawn too.
+fn surrounded(wires: [Wire], installs: Installs) -> List<Model> {
+  choices = [Wire.dead] + List.filled_by(7, at => Wire.to(at))
+  var models = List<Model>()
+  for first in choices {
+    for second in choices {
+      var model = Model {
+        wires: wires + [first, second],
+        installs: Map.of(installs, it => (it.device, it)),
+      }
+
+      model.tidy()
+      if not model.has_loop() { models.push(model) }
+    }
+  }
+
+  models
+}
+
 test "a stage does what the model says" (
-  wires: [Wire; 6],
+  wires: [Wire; 4],
+  has_one_neighbor: Bool,
   installs: Installs,
   named: Own,
   new_wires: [Wire?; 4],
   unsupported: Device?,
 ) {
-  var before = Model { wires: copy wires[..], installs: Map.of(installs, it => (it.device, it)) }
-  before.tidy()
-  if before.has_loop() { return }
+  set_time_limit(120s)
+  for before in surrounded(wires, installs) {
+    check_stage(before, has_one_neighbor, named, new_wires, unsupported)
+  }
+}
 
+fn check_stage(
+  before: Model,
+  has_one_neighbor: Bool,
+  named: Own,
+  new_wires: [Wire?],
+  unsupported: Device?,
+) {
   group = before.group_of(named)
   var after = copy before
   after.installs.retain((device, install) => device != unsupported or not group.has(install.first))
@@ -149,11 +212,7 @@ test "a stage does what the model says" (
   stages = stage.with_whole_groups([wanted], before.network().groups())
   expect stages[0].numbers == Set.of(group.map(at => numbered(at)))
 
-  routes = List.filled_by(4, at => before.route(at)) + stage.routes_in(stages)
-  around = neighbors.reached_by(routes, number => {
-    [4, 5].filter(at => numbered(at) == number).map(at => before.route(at))
-  })
-
+  around = before.neighbors(stage.routes_in(stages), has_one_neighbor)
   handover = to_south(Device.all.filter(device => device != unsupported).map(device => device.kind))
   outcomes = forecast.outcomes(before.network(), around, handover, stages, 0) catch e {
     expect e.reason is :forwarding_loop and after.has_loop()
@@ -172,18 +231,25 @@ test "a stage does what the model says" (
 
 test "an everyday change needs just the acknowledgments that the model says" (
   wires: [Wire; 4],
+  has_one_neighbor: Bool,
   installs: Installs,
   new_wires: [Wire?; 4],
   new_install: Install?,
   removed: Device?,
 ) {
-  var before = Model {
-    wires: wires[..] + [:dead, :dead],
-    installs: Map.of(installs, it => (it.device, it)),
+  set_time_limit(120s)
+  for before in surrounded(wires, installs) {
+    check_change(before, has_one_neighbor, new_wires, new_install, removed)
   }
+}
 
-  before.tidy()
-
+fn check_change(
+  before: Model,
+  has_one_neighbor: Bool,
+  new_wires: [Wire?],
+  new_install: Install?,
+  removed: Device?,
+) {
   var after = copy before, change = Rewiring {}
   if new_install is some(install) {
     Install { device, first, second, dials } = install
@@ -202,19 +268,20 @@ test "an everyday change needs just the acknowledgments that the model says" (
 
   for at in 0..4 { after.wires[at] = new_wires[at] else before.wires[at] }
   after.tidy()
-  if before.has_loop() or after.has_loop() { return }
+  if after.has_loop() { return }
   for at in 0..4 {
     if after.wires[at] != before.wires[at] { change.routes[numbered(at)] = after.route(at) }
   }
 
   losses = before.losses(after)
+  around = before.neighbors(change.routes.values(), has_one_neighbor)
   var asked = CutOffs()
-  _ = change.applied_to(before.network(), Neighbors {}) catch e {
+  _ = change.applied_to(before.network(), around) catch e {
     expect e.reason is :unacknowledged
     asked = e.cut_offs else panic("this refusal lists them")
   }
 
   expect losses_in(asked) == losses
   change.acknowledged = Set.of(asked.keys())
-  expect change.applied_to(before.network(), Neighbors {}) == after.network()
+  expect change.applied_to(before.network(), around) == after.network()
 }

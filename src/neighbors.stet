@@ -2,7 +2,7 @@
 import graph
 import ./network { Network }
 import ./refusal { Refusal }
-import ./tracing { Number, Route }
+import ./tracing { Number, Route, targets_of }
 
 // A number, and the one that it forwards to.
 pub type Forward = (Number, Number)
@@ -22,10 +22,6 @@ pub fn reached_by(routes: [Route], routes_of: fn(Number) -> List<Route>) -> Neig
   })
 
   Neighbors { forwards }
-}
-
-fn targets_of(routes: [Route]) -> List<Number> {
-  routes.filter_map(route => if route is :forwards(target) { some(target) } else { none })
 }
 
 // Refuses a change that makes a loop. `forwards` mixes the two routings of a company that's in a

@@ -1,13 +1,13 @@
 // A company's numbers, and the services that use them. A Network can't be made if it has a loop, or
 // a service that's split between carriers, so no change can save one.
-part grouping
+part grouping, following
 
 import graph
 import json { Json }
 import server/store
 import ./party { CarrierId }
 import ./refusal { Refusal }
-import ./tracing { Ending, Line, Number, ServiceName, Trace, is_traced }
+import ./tracing { Ending, Line, Number, Route, ServiceName, Trace, is_traced }
 
 // A company's quota. A number counts as one tie for each service that uses it.
 pub const max_numbers = 10_000

@@ -1,7 +1,7 @@
 // What every change to the stored data has to obey, whichever route or job makes it. The routes
 // refuse such changes themselves, so these are for the day that one has a bug. That's why they
-// share no helpers with the routes, except `cut_off.between`, which is proved exact, and
-// `allowance.is_used_up`.
+// share no helpers with the routes, except `cut_off.between`, which is proved exact,
+// `allowance.is_used_up`, and those that follow the calls that come back.
 import server/saved_state { Tx }
 import ./access { operator_role }
 import ./allowance
@@ -96,6 +96,27 @@ pub fn calls_end(before: State, after: State) -> Bool {
   after.companies.all_changes(before.companies, (org_number, was, now) => {
     (earlier, later) = (was else return true, now else return true)
     is_switching(before, org_number) or new_calls_end(after, earlier.network, later.network)
+  })
+}
+
+// `cut_offs_named` and `begins_well` judge a change as far as the company's edge. This judges it
+// again, with the calls that come back followed on.
+pub fn returning_calls_kept(before: State, after: State, tx: Tx) -> Bool {
+  actor = before.accounts.get(tx.user_id)
+  after.companies.all_changes(before.companies, (org_number, was, now) => {
+    (earlier, later) = (was else return true, now else return true)
+    if is_switching(before, org_number) or tx.role >= operator_role { return true }
+    ways_back = before.ways_back_to(org_number, earlier.network.exits() + later.network.exits())
+    if ways_back.is_empty() { return true }
+
+    (start, end) = (earlier.network.followed(ways_back), later.network.followed(ways_back))
+    if after.transfers.find(it => it.switching, org_number) is some((_, begun)) {
+      return begun.approval is some(approval)
+        and covers(approval, begun.stages_done + 1, start, end)
+    }
+
+    cut_off.between(start, end)
+      .all((service, _) => actor == :company(org_number) and later.acknowledged.has(service))
   })
 }
 

@@ -343,6 +343,41 @@ test "a forward may come back through another company, but not to itself" {
   expect if back_to == support { broken.contains("loop") } else { broken == "" }
 }
 
+// The lift dials the mill's number, which forwards to the support number, and that leads to a
+// mobile.
+fn with_answered_lift() -> State {
+  mill_line: Number = "+4690000001"
+  var state = state_after(0), services = copy office().services
+  mill = Network(sample.at_north([(mill_line, :forwards(support))]), Map())
+  state.companies.put("556016-0680", mistaken_for(mill))
+  services["lift"].dials = mill_line
+  state.put_network(Network(rerouted(office(), support, :forwards(sample.mobile)).lines, services))
+  state
+}
+
+test "a service whose calls come back is cut off only by its customer, in a change that names it" {
+  before = with_answered_lift()
+  company = before.companies.get(bakery) else panic("it's registered")
+  dead = rerouted(company.network, support, :nowhere)
+  user_id = each("bakery", "north")
+  named: List<ServiceName> = each([], ["lift"])
+  broken = before.broken_rule(user_id, state => state.put_network(dead, named))
+  expect if user_id == "bakery" and named.size == 1 {
+    broken == ""
+  } else {
+    broken.contains("come back")
+  }
+}
+
+test "a switch doesn't cut off a service whose calls come back, if its approval leaves it out" {
+  var before = with_answered_lift()
+  before.transfers.put("t", filed(support, [(support, :nowhere)]))
+
+  // These steps are taken as if there were no other companies.
+  for _ in 0..2 { before.advance() }
+  expect before.broken_rule("south", state => state.advance()).contains("come back")
+}
+
 test "a stage doesn't count as done while its numbers go back" {
   broken = broken_rule(4, "south", state => {
     state.advance()

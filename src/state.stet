@@ -3,6 +3,7 @@ import server/saved_state { Tx }
 import server/store
 import ./company { Company }
 import ./neighbors { Neighbors }
+import ./network { WaysBack }
 import ./party { Carrier, CarrierId, OrgNumber, Party }
 import ./refusal { Refusal }
 import ./rules
@@ -106,6 +107,35 @@ pub fn State.neighbors_of(self, org_number: OrgNumber, planned: [Route]) -> Neig
   })
 }
 
+// Which of these numbers lead back to the company, by other companies' forwards as they now stand.
+pub fn State.ways_back_to(self, org_number: Str, exits: [Number]) -> WaysBack {
+  // Where each number that has been passed leads back to, so that none is followed twice.
+  var passed = Map<Number, Number?>(), ways_back = WaysBack()
+  for exit in exits {
+    var path = List<Number>(), at = copy exit, back: Number? = none
+    while not passed.has(at) {
+      owner = @owner_of(at) else break
+      if owner == org_number {
+        back = at
+        break
+      }
+
+      passed[at] = none
+      path.push(at)
+      ending = @companies.read(owner, company => company.network.ending(at))
+      :outside(next) = (ending else panic("it owns the number")) else break
+      at = next
+    }
+
+    if passed.get(at) is some(known) { back = known }
+    own = back else continue
+    for number in path { passed[number] = own }
+    if own != exit { ways_back[exit] = own }
+  }
+
+  ways_back
+}
+
 // A number's route, and the one that a rollback would give it.
 fn State.possible_routes(self, owner: OrgNumber, number: Number) -> List<Route> {
   route = @companies.read(owner, company => company.network.lines[number].route)
@@ -170,6 +200,13 @@ pub State is saved_state.Stored {
 
     calls_end = rules.calls_end(before, after)
     tx.guard_rule("no call is forwarded in a loop through other companies", calls_end)
+
+    // A call can only be followed if it ends.
+    returning_calls_kept = not calls_end or rules.returning_calls_kept(before, after, tx)
+    tx.guard_rule(
+      "a service whose calls come back is cut off only if it's acknowledged",
+      returning_calls_kept,
+    )
 
     terms_stay = rules.terms_stay(before, after)
     kept_terms_stay = tx.keeps_rule("a transfer keeps the terms that it was filed with", terms_stay)

@@ -21,6 +21,10 @@ pub type ServiceName = Slug
 pub type Route = rings(ServiceName) | forwards(Number) | nowhere
 pub Route is Json
 
+pub fn targets_of(routes: [Route]) -> List<Number> {
+  routes.filter_map(route => if route is :forwards(target) { some(target) } else { none })
+}
+
 pub data Line { carrier: CarrierId, route: Route }
 
 // Where a call ends up. `outside` is the first number on its way that isn't the company's.
