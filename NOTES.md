@@ -1,10 +1,6 @@
 # Notes
 
 ## Open questions about the spec
-- **Should a call be traced through another company and back?** Here it ends at that company's number.
-  Say that an elevator phone dials an answering service, which forwards to the customer's own
-  reception. A stage or a carrier can drop the reception's forward, and the elevator phone isn't listed
-  as cut off. Tracing on would protect it, but would show where another company's number leads.
 - **Should a newly registered number count as ending where it did?** Here it ends nowhere until its
   route is recorded. If a chain ends at it or a service dials it, they lose their protection until
   then, and a carrier can drop the chain's forward or the dialed number unacknowledged. That's a gap in
@@ -25,7 +21,8 @@
 1. Each of my numbers has exactly one carrier at every moment.
 2. Numbers that are tied together move together, or stay where they are.
 3. No call to one of my numbers is forwarded round in a loop.
-4. None of my services is cut off unless I've acknowledged that very service.
+4. None of my services is cut off unless I've acknowledged that very service, even if its calls leave
+   my company and come back.
 5. My numbers don't move until the old carrier has confirmed that they're mine, and I've approved
    the consequences as they now stand.
 6. Unless both carriers confirm a switch in time, my numbers go back to their earlier routing.
@@ -80,13 +77,12 @@
 - An approval doesn't cover a chain that it didn't name, even if it was accepted and the network is
   unchanged. A switch that would cut that chain off is refused as `unacknowledged` until the customer
   approves again. That's checked as a switch begins.
+- Cut-offs aren't judged again once a switch has begun, whatever other companies change during it.
 - A switch has one hour. Its rollback needs no acknowledgment.
 - The new carrier serves a stage's numbers from the moment that its switch begins. A company has one
   switch at a time, and its network can't be changed during it.
 - A stage that was rolled back may be tried again. A rollback or a cancellation leaves the stages that
   are done as they are.
-- A trace stops at the first number that isn't the company's, so one company isn't asked to
-  acknowledge another's change.
 - Loops are followed through other registered companies. While one of those is switching, both its
   new and its earlier forwards count. So until that switch ends, a change that sends calls its way
   can be refused for a loop that needs some of each. Other changes aren't held up.

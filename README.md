@@ -90,6 +90,19 @@ the change, and those whose calls are lost join its `lost_numbers`, once each an
 they were registered. A call that takes another way to the same ending isn't lost, and nor is one
 that already ended nowhere.
 
+A call **comes back** if it leaves the company, and the forwards of other registered companies lead it
+to one of the company's numbers. Every stage and everyday change is judged twice: once with each call
+ending at the first number that isn't the company's, and once with each call that comes back followed
+on, as often as it does. There, a call that leaves for good ends at the number by which it last left.
+A service is cut off if either judgment says so, and its `lost_numbers` and `lost_dial` have what both
+find. `ends` and `calls` stop at the company's edge, and no reply shows the numbers that a call passes
+beyond the one that the company dials or forwards to.
+
+Other companies' forwards count as they stand at that moment, even during their own switch. **Their
+changes need no acknowledgment of yours,** and don't change your revision. If one alters what an
+approved stage cuts off, its switch is refused as `unacknowledged` or `not_cut_off` until the customer
+approves again.
+
 **A chain has to be recorded to be protected,** as a service of the kind `forwarding_chain`. A
 forward that no recorded service depends on shows in the consequences' `calls`, and needs no
 acknowledgment. So only the customer may take a number out of a chain, and a carrier that tries gets
@@ -97,7 +110,8 @@ acknowledgment. So only the customer may take a number out of a chain, and a car
 
 ## What's proved, and what isn't
 
-**Proved of every route and job,** including any that's added later, and also checked at each change:
+**Proved of every route and job,** including any that's added later, and also checked at each change.
+Here, "cut off" is by the first judgment alone:
 - A switch begins only on an approval of the network's current revision, and a network that changes
   gets a new revision. The switch does just what its stage says. The stage's numbers go to the new
   carrier with the routes that were filed, and their services go with them, unless that carrier can't
@@ -114,18 +128,21 @@ acknowledgment. So only the customer may take a number out of a chain, and a car
 - Only the operator opens or closes an account, an account keeps its party, and no carrier is removed.
 
 **Proved of the functions that the routes call.** That each route passes them the right rows and the
-real caller, and sends what they return, is only tested.
+real caller, and sends what they return, is only tested. Here, "cut off" is by both judgments, given
+which numbers lead back. Finding those is only tested.
 - Groups. A filed stage has the numbers that it names, all that are tied to those, and no others.
   After a stage, numbers that shared a service still share a carrier.
 - Loops. No company's stored routing has a loop among its own numbers, since each change is checked
   for one. The ending that's worked out for a call is where following its forwards leads.
 - Consequences. A stage's switch changes just the calls that were shown for it, as they were shown,
   and cuts off just the services that were. That's for consequences read outside the transfer's own
-  switches, and a network that only its earlier stages have changed since.
-- Cut-offs. The search finds exactly the services that are cut off. An approval or an everyday change
-  is accepted only if it names exactly those, and a refusal's `cut_offs` has no others.
+  switches, a network that only its earlier stages have changed since, and other companies' forwards
+  as they were then.
+- Cut-offs. The search finds exactly the services that are cut off. An approval, an everyday change
+  or the start of a switch is accepted only if exactly those are acknowledged, and a refusal's
+  `cut_offs` has no others.
 - Chains. When a switch begins, or routes and services change, a call to a forwarding chain that
-  ended somewhere still ends there, unless that chain was acknowledged.
+  ended somewhere still ends there, even if it leaves and comes back, unless that chain was acknowledged.
 - Switches. A second carrier's confirmation in time always finishes the stage.
 - Canceling. The customer's cancel of an open transfer is never refused. It leaves the stages that are
   done, and puts back the network from before any switch that's under way. It asks to be saved even
@@ -141,6 +158,8 @@ real caller, and sends what they return, is only tested.
 - During a switch, only its rollback changes the network. The proofs about routes rely on this.
 - The operator only adds numbers, and a carrier changes only what it serves.
 - No new route makes a loop through other companies.
+- A service that the second judgment finds cut off was acknowledged by its customer, unless the change
+  is a rollback or the operator's.
 
 The search for a loop through other companies also checks its own answer on every call, and given that,
 it's proved to miss no new loop among the forwards that it's handed. It's also proved never to refuse
@@ -156,8 +175,7 @@ an everyday change or a switch that leaves every call ending where it did.
 - That the rollback starts when the hour is up, and crashes and races.
 
 **Not promised,** and asked about in NOTES.md:
-- A call is traced only as far as the first number that isn't the company's, and a number with no
-  recorded route ends nowhere. "Cut off" above misses what lies beyond either.
+- A number with no recorded route ends nowhere, and "cut off" above misses what lies beyond it.
 - A refusal can tell one of a company's carriers about its numbers and services at another.
 
 test/largest.stet takes the largest company through the built server.

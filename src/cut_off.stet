@@ -1,6 +1,6 @@
 // Finds the services that a change to a network would strand.
 import json { Json }
-import ./network { Kind, Network, Service }
+import ./network { Kind, Network, Service, WaysBack }
 import ./refusal { Refusal }
 import ./tracing { Number, ServiceName }
 
@@ -20,7 +20,21 @@ pub CutOff is Json
 
 pub type CutOffs = Map<ServiceName, CutOff>
 
-// What it means for a service to be cut off.
+// What it means for a service to be cut off. A change is judged twice: as far as the company's
+// edge, and with the calls that come back followed on.
+pub spec fn is_cut_off(
+  before: Network,
+  after: Network,
+  ways_back: WaysBack,
+  name: ServiceName,
+) -> Bool {
+  is_stranded(before, after, name)
+    or (before.followed(ways_back) is some(start)
+      and after.followed(ways_back) is some(end)
+      and is_stranded(start, end, name))
+}
+
+// One of those judgments.
 pub spec fn is_stranded(before: Network, after: Network, name: ServiceName) -> Bool {
   service = before.services.get(name) else return false
   remaining = after.services.get(name) else return true
@@ -47,21 +61,76 @@ spec fn diverts_chain(before: Network, service: Service, after: Network) -> Bool
 }
 
 // What a customer relies on, however "cut off" is defined: each call to this service's numbers that
-// got through still ends in the same place.
-pub spec fn keeps_endings(before: Network, after: Network, service: Service) -> Bool {
+// got through still ends in the same place, even if it leaves the company and comes back.
+pub spec fn keeps_endings(
+  before: Network,
+  after: Network,
+  ways_back: WaysBack,
+  service: Service,
+) -> Bool {
+  ends_alike(before, after, service)
+    and if before.followed(ways_back) is some(start) and after.followed(ways_back) is some(end) {
+      ends_alike(start, end, service)
+    }
+}
+
+spec fn ends_alike(before: Network, after: Network, service: Service) -> Bool {
   every number in service.numbers {
     before.ending(number) is :nowhere or after.ending(number) == before.ending(number)
   }
 }
 
 // Whether these are all the services that are cut off, and no others.
-pub spec fn is_exact(found: CutOffs, before: Network, after: Network) -> Bool {
-  (every name, _ in before.services { found.has(name) == is_stranded(before, after, name) })
-    and every name, _ in found { before.services.has(name) }
+pub spec fn is_exact(found: CutOffs, before: Network, after: Network, ways_back: WaysBack) -> Bool {
+  (every name, _ in before.services {
+    found.has(name) == is_cut_off(before, after, ways_back, name)
+  }) and every name, _ in found { before.services.has(name) }
 }
 
+// All that either judgment finds. The caller has to have ruled out a loop through other companies.
+pub fn judge(before: Network, after: Network, ways_back: WaysBack) -> CutOffs {
+  claim is_exact(result, before, after, ways_back)
+  claim every name, service in before.services {
+    service.kind is not :forwarding_chain
+      or result.has(name)
+      or keeps_endings(before, after, ways_back, service)
+  }
+
+  to_edge = between(before, after)
+  if ways_back.is_empty() { return to_edge }
+
+  start = before.followed(ways_back) else panic("no call loops through other companies")
+  end = after.followed(ways_back) else panic("the caller has refused a new loop")
+  merged(before, to_edge, between(start, end))
+}
+
+fn merged(before: Network, to_edge: CutOffs, followed: CutOffs) -> CutOffs {
+  claim every name, _ in before.services {
+    result.has(name) == (to_edge.has(name) or followed.has(name))
+  }
+
+  claim every name, _ in result { before.services.has(name) }
+
+  var found = CutOffs()
+  for name, service in before.services {
+    var lost = copy (to_edge.get(name) else followed.get(name) else continue)
+    if followed.get(name) is some(more) {
+      lost.lost_numbers = before.in_order(lost.lost_numbers + more.lost_numbers)
+
+      // `more` has the number that the call comes back to, and not the one that's dialed.
+      if more.lost_dial is not none { lost.lost_dial = service.dials }
+    }
+
+    found[name] = lost
+  }
+
+  found
+}
+
+// What one judgment finds.
 pub fn between(before: Network, after: Network) -> CutOffs {
-  claim is_exact(result, before, after)
+  claim every name, _ in before.services { result.has(name) == is_stranded(before, after, name) }
+  claim every name, _ in result { before.services.has(name) }
 
   lost = lost_numbers(before, after)
   var found = CutOffs()

@@ -14,23 +14,33 @@ pub fn Network.exits(self) -> List<Number> {
 
 // The network as its calls find it: whatever forwards to or dials a number that leads back goes
 // straight to where it leads. So a call that leaves for good ends at the number by which it last
-// left. The caller has to have ruled out a loop through other companies.
-pub fn Network.followed(self, ways_back: WaysBack) -> Network {
-  claim every number, line in @lines {
-    result.lines.get(number) == Line { ..line, route: followed_route(line.route, ways_back) }
+// left. It's none if a call would loop through other companies.
+pub fn Network.followed(self, ways_back: WaysBack) -> Network? {
+  claim if result is some(found) {
+    every number, line in @lines {
+      found.lines.get(number) == Line { ..line, route: followed_route(line.route, ways_back) }
+    }
   }
 
-  claim every name, service in @services {
-    result.services.get(name)
-      == Service { ..service, dials: followed_dial(service.dials, ways_back) }
+  claim if result is some(found) {
+    every name, service in @services {
+      found.services.get(name)
+        == Service { ..service, dials: followed_dial(service.dials, ways_back) }
+    }
   }
 
-  claim result.lines.size == @lines.size and result.services.size == @services.size
+  claim if result is some(found) {
+    (every number, _ in found.lines { @lines.has(number) })
+      and every name, _ in found.services { @services.has(name) }
+  }
 
+  claim if ways_back.is_empty() { identical(result, self) }
+
+  if ways_back.is_empty() { return self }
   var lines = copy @lines, services = copy @services
   for _, edit line in lines { line.route = followed_route(line.route, ways_back) }
   for _, edit service in services { service.dials = followed_dial(service.dials, ways_back) }
-  Network(lines, services) catch _ { panic("no call loops through other companies") }
+  Network(lines, services) catch _ { return none }
 }
 
 fn followed_route(route: Route, ways_back: WaysBack) -> Route {

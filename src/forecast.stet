@@ -2,7 +2,7 @@
 import json { Json }
 import ./cut_off { CutOffs }
 import ./neighbors { Neighbors }
-import ./network { Network }
+import ./network { Network, WaysBack }
 import ./refusal { Refusal }
 import ./stage { Handover, Stage }
 import ./tracing { Ending, Number }
@@ -14,9 +14,15 @@ pub data Outcome { stage: Int, calls: Map<Number, Call>, cut_offs: CutOffs }
 pub Outcome is Json
 
 // Whether the outcome is all that happens to the calls and the services between these two networks.
-pub spec fn describes(outcome: Outcome, stage: Stage, before: Network, after: Network) -> Bool {
+pub spec fn describes(
+  outcome: Outcome,
+  stage: Stage,
+  before: Network,
+  after: Network,
+  ways_back: WaysBack,
+) -> Bool {
   lists_calls(outcome.calls, stage, before, after)
-    and cut_off.is_exact(outcome.cut_offs, before, after)
+    and cut_off.is_exact(outcome.cut_offs, before, after, ways_back)
 }
 
 spec fn lists_calls(
@@ -58,6 +64,7 @@ pub fn tried(stage: Stage, before: Network, handover: Handover) -> Network? {
 pub spec fn foretells(
   outcome: Outcome,
   start: Network,
+  ways_back: WaysBack,
   handover: Handover,
   stages: [Stage],
   done: Int,
@@ -67,7 +74,7 @@ pub spec fn foretells(
     and stages.get(index) is some(stage)
     and played(start, handover, stages, done, index) is some(before)
     and played(start, handover, stages, done, index + 1) is some(after)
-    and describes(outcome, stage, before, after)
+    and describes(outcome, stage, before, after, ways_back)
 }
 
 // Plays the stages that follow the first `done`. Callers count stages from 1.
@@ -81,7 +88,9 @@ pub fn outcomes(
   claim if fails refusal { refusal.cut_offs is none }
   claim if succeeds and done <= stages.size { result.size == stages.size - done }
   claim if succeeds {
-    every at, outcome in result { foretells(outcome, start, handover, stages, done, done + at) }
+    every at, outcome in result {
+      foretells(outcome, start, neighbors.ways_back, handover, stages, done, done + at)
+    }
   }
 
   var found = List<Outcome>(), before = copy start
@@ -89,7 +98,7 @@ pub fn outcomes(
     invariant done > stages.size or found.size == index - done
     invariant identical(played(start, handover, stages, done, index), before)
     invariant every at, outcome in found {
-      foretells(outcome, start, handover, stages, done, done + at)
+      foretells(outcome, start, neighbors.ways_back, handover, stages, done, done + at)
     }
 
     after = stages[index].applied_to(before, handover) catch e {
@@ -98,7 +107,8 @@ pub fn outcomes(
 
     neighbors.check_no_loop(before, after) catch e { fail Refusal { ..e, stage: index + 1 } }
     calls = affected_calls(before, after, stages[index])
-    found.push(Outcome { stage: index + 1, calls, cut_offs: cut_off.between(before, after) })
+    cut_offs = cut_off.judge(before, after, neighbors.ways_back)
+    found.push(Outcome { stage: index + 1, calls, cut_offs })
     before = after
   }
 

@@ -5,7 +5,7 @@ part of transfer
 // The customer reads the consequences of `shown`. Later, it's the turn of any stage that was among
 // them. If only the stages in between have changed the network, its switch does just what was
 // shown, and leaves the network as the next stage's outcome supposes. Other companies may have
-// changed.
+// changed, and if that alters what's cut off, `begin_switch` refuses.
 pub fn switch_does_what_was_shown(
   shown: Transfer,
   shown_company: Company,
@@ -31,7 +31,13 @@ pub fn switch_does_what_was_shown(
     if shown.consequences(shown_company, shown_neighbors) returns outcomes {
       outcomes.get(index - done) is some(outcome)
         and outcome.stage == stage
-        and forecast.describes(outcome, stages[index], old company.network, company.network)
+        and forecast.describes(
+          outcome,
+          stages[index],
+          old company.network,
+          company.network,
+          shown_neighbors.ways_back,
+        )
     }
   }
 

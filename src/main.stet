@@ -6,7 +6,7 @@
 // 3. No loops: the claim on Network within a company, and neighbors.stet and rules.stet between
 //    them.
 // 4. Cut-offs are acknowledged: rules.stet, and the claims on `Transfer.begin_switch` and
-//    `Rewiring.applied_to`.
+//    `Rewiring.applied_to`. following.stet follows the calls that come back.
 // 5. Consent comes first: rules.stet, and the claims on `Transfer.begin_switch`.
 // 6. Both carriers confirm, or it's undone: rules.stet, and the claims in switching.stet.
 // 7. Only its parties see a transfer: access.stet, and the claims in views.stet and privacy.stet.

@@ -1,19 +1,23 @@
 // Finds loops that pass through other companies' numbers, which a Network can't see by itself.
 import graph
-import ./network { Network }
+import ./network { Network, WaysBack }
 import ./refusal { Refusal }
 import ./tracing { Number, Route, targets_of }
 
 // A number, and the one that it forwards to.
 pub type Forward = (Number, Number)
 
-// The forwards at other companies that one company's calls may come to. A number that's in a switch
-// has its earlier forward too, since a rollback can't be refused.
-pub data Neighbors { forwards: List<Forward> = [] }
+// What one company's calls may meet at other companies.
+pub data Neighbors {
+  // A number that's in a switch has its earlier forward too, since a rollback can't be refused.
+  forwards: List<Forward> = [],
+
+  ways_back: WaysBack = Map(),  // These go by the forwards as they now stand.
+}
 
 // Follows these routes through other companies. `routes_of` returns the routes that a number has or
 // may go back to, and none if it isn't another company's.
-pub fn reached_by(routes: [Route], routes_of: fn(Number) -> List<Route>) -> Neighbors {
+pub fn reached_by(routes: [Route], routes_of: fn(Number) -> List<Route>) -> List<Forward> {
   var forwards = List<Forward>()
   _ = graph.reachable(targets_of(routes), number => {
     targets = targets_of(routes_of(number))
@@ -21,7 +25,7 @@ pub fn reached_by(routes: [Route], routes_of: fn(Number) -> List<Route>) -> Neig
     targets
   })
 
-  Neighbors { forwards }
+  forwards
 }
 
 // Refuses a change that makes a loop. `forwards` mixes the two routings of a company that's in a

@@ -25,26 +25,29 @@ pub fn Rewiring.applied_to(self, before: Network, neighbors: Neighbors) -> Netwo
 
   claim if succeeds {
     every name, _ in before.services {
-      if cut_off.is_stranded(before, result, name) { @acknowledged.has(name) }
+      if cut_off.is_cut_off(before, result, neighbors.ways_back, name) { @acknowledged.has(name) }
     }
   }
 
   claim if succeeds {
     every name, service in before.services {
       if service.kind is :forwarding_chain and not @acknowledged.has(name) {
-        cut_off.keeps_endings(before, result, service)
+        cut_off.keeps_endings(before, result, neighbors.ways_back, service)
       }
     }
   }
 
   // The customer is asked about just what the change cuts off, and can acknowledge nothing else.
   claim if succeeds {
-    every name in @acknowledged { cut_off.is_stranded(before, result, name) }
+    every name in @acknowledged {
+      cut_off.is_cut_off(before, result, neighbors.ways_back, name)
+    }
   }
 
   claim if fails refusal {
     if refusal.cut_offs is some(asked) {
-      @rewired(before) succeeds and cut_off.is_exact(asked, before, @rewired(before))
+      @rewired(before) succeeds
+        and cut_off.is_exact(asked, before, @rewired(before), neighbors.ways_back)
     }
   }
 
@@ -57,7 +60,7 @@ pub fn Rewiring.applied_to(self, before: Network, neighbors: Neighbors) -> Netwo
 
   after = @rewired(before)
   neighbors.check_no_loop(before, after)
-  cut_off.check_acknowledged(cut_off.between(before, after), @acknowledged)
+  cut_off.check_acknowledged(cut_off.judge(before, after, neighbors.ways_back), @acknowledged)
   after
 }
 

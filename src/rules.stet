@@ -109,7 +109,8 @@ pub fn returning_calls_kept(before: State, after: State, tx: Tx) -> Bool {
     ways_back = before.ways_back_to(org_number, earlier.network.exits() + later.network.exits())
     if ways_back.is_empty() { return true }
 
-    (start, end) = (earlier.network.followed(ways_back), later.network.followed(ways_back))
+    start = earlier.network.followed(ways_back) else return false
+    end = later.network.followed(ways_back) else return false
     if after.transfers.find(it => it.switching, org_number) is some((_, begun)) {
       return begun.approval is some(approval)
         and covers(approval, begun.stages_done + 1, start, end)

@@ -8,7 +8,7 @@ import ./party { Carrier, CarrierId, OrgNumber, Party }
 import ./refusal { Refusal }
 import ./rules
 import ./stage { Handover }
-import ./tracing { Number, Route }
+import ./tracing { Number, Route, targets_of }
 import ./transfer { Status, Transfer }
 
 pub data CompanyIndexes { number: store.Index<Text> }
@@ -99,12 +99,26 @@ pub fn State.check_not_switching(self, org_number: Str) {
 
 // What a company's calls may meet at other companies, by the routes that it has or those `planned`.
 pub fn State.neighbors_of(self, org_number: OrgNumber, planned: [Route]) -> Neighbors {
-  current =
-    @companies.read(org_number, company => company.network.lines.map((_, line) => line.route))
-  neighbors.reached_by((current else panic("the caller has found it")) + planned, number => {
+  (current, current_exits) = @companies.read(org_number, company => {
+    (company.network.lines.map((_, line) => line.route), company.network.exits())
+  }) else panic("the caller has found it")
+
+  forwards = neighbors.reached_by(current + planned, number => {
     owner = @owner_of(number) else return []
     if owner == org_number { [] } else { @possible_routes(owner, number) }
   })
+
+  // During a switch, its stage's consequences are still judged from the earlier network. A number
+  // that a service is newly to dial doesn't matter, since the first judgment finds that dial lost
+  // unless it leaves the company where the old one did.
+  var exits = current_exits + targets_of(planned)
+  for id in @transfers.all_with_key(it => it.switching, org_number).keys() {
+    _ = @transfers.read(id, row => {
+      if row.switch is some(switch) { exits += switch.earlier.exits() }
+    })
+  }
+
+  Neighbors { forwards, ways_back: @ways_back_to(org_number, exits) }
 }
 
 // Which of these numbers lead back to the company, by other companies' forwards as they now stand.
@@ -201,8 +215,7 @@ pub State is saved_state.Stored {
     calls_end = rules.calls_end(before, after)
     tx.guard_rule("no call is forwarded in a loop through other companies", calls_end)
 
-    // A call can only be followed if it ends.
-    returning_calls_kept = not calls_end or rules.returning_calls_kept(before, after, tx)
+    returning_calls_kept = rules.returning_calls_kept(before, after, tx)
     tx.guard_rule(
       "a service whose calls come back is cut off only if it's acknowledged",
       returning_calls_kept,

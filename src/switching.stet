@@ -28,17 +28,30 @@ pub fn Transfer.begin_switch(
 
   claim if succeeds {
     every service, _ in old company.network.services {
-      if cut_off.is_stranded(old company.network, company.network, service) {
+      if cut_off.is_cut_off(old company.network, company.network, neighbors.ways_back, service) {
         old @approval is some(approval)
           and approval.acknowledged.has(Acknowledgment { stage, service })
       }
     }
   }
 
+  // Nor have they acknowledged more, as they might have before another company's forwards changed.
+  claim if succeeds and old @approval is some(approval) {
+    every each in approval.acknowledged {
+      each.stage != stage
+        or cut_off.is_cut_off(
+          old company.network,
+          company.network,
+          neighbors.ways_back,
+          each.service,
+        )
+    }
+  }
+
   claim if succeeds {
     every name, service in old company.network.services {
       service.kind is not :forwarding_chain
-        or cut_off.keeps_endings(old company.network, company.network, service)
+        or cut_off.keeps_endings(old company.network, company.network, neighbors.ways_back, service)
         or (old @approval is some(approval)
           and approval.acknowledged.has(Acknowledgment { stage, service: name }))
     }
@@ -66,7 +79,9 @@ pub fn Transfer.begin_switch(
   // A refusal asks only about services that the stage cuts off.
   claim if fails refusal {
     if refusal.cut_offs is some(asked) {
-      every service, _ in asked { (old self).cuts_off(old company.network, stage, service) }
+      every service, _ in asked {
+        (old self).cuts_off(old company.network, neighbors, stage, service)
+      }
     }
   }
 
@@ -91,7 +106,8 @@ pub fn Transfer.begin_switch(
   earlier = copy company.network
   after = @stages[@stages_done].applied_to(earlier, @handover)
   neighbors.check_no_loop(earlier, after)
-  cut_off.check_acknowledged(cut_off.between(earlier, after), approval.services_at(stage))
+  cut_offs = cut_off.judge(earlier, after, neighbors.ways_back)
+  cut_off.check_acknowledged(cut_offs, approval.services_at(stage))
 
   company.set_network(after)
   @approval = Approval { ..approval, revision: company.revision }

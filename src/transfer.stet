@@ -164,14 +164,14 @@ pub fn Transfer.approve(edit self, approval: Approval, company: Company, neighbo
   // They acknowledge just what each stage that's left cuts off, and are asked about nothing else.
   claim if succeeds {
     every each in approval.acknowledged {
-      (old self).cuts_off(company.network, each.stage, each.service)
+      (old self).cuts_off(company.network, neighbors, each.stage, each.service)
     }
   }
 
   claim if succeeds {
     every stage in old @stages_done + 1..=old @stages.size {
       every service: ServiceName {
-        if (old self).cuts_off(company.network, stage, service) {
+        if (old self).cuts_off(company.network, neighbors, stage, service) {
           approval.acknowledged.has(Acknowledgment { stage, service })
         }
       }
@@ -180,8 +180,9 @@ pub fn Transfer.approve(edit self, approval: Approval, company: Company, neighbo
 
   claim if fails refusal {
     if refusal.cut_offs is some(asked) {
-      refusal.stage is some(stage)
-        and every service, _ in asked { (old self).cuts_off(company.network, stage, service) }
+      refusal.stage is some(stage) and every service, _ in asked {
+        (old self).cuts_off(company.network, neighbors, stage, service)
+      }
     }
   }
 
@@ -198,7 +199,7 @@ pub fn Transfer.approve(edit self, approval: Approval, company: Company, neighbo
   prove every stage in @stages_done + 1..=@stages.size {
     outcomes[stage - 1 - @stages_done].stage == stage and every service: ServiceName {
       outcomes[stage - 1 - @stages_done].cut_offs.has(service)
-        == @cuts_off(company.network, stage, service)
+        == @cuts_off(company.network, neighbors, stage, service)
     }
   }
 
@@ -215,11 +216,17 @@ pub fn Transfer.approve(edit self, approval: Approval, company: Company, neighbo
 }
 
 // Whether one of the stages that are left cuts this service off, when they're switched in turn.
-spec fn Transfer.cuts_off(self, start: Network, stage: Int, service: ServiceName) -> Bool {
+spec fn Transfer.cuts_off(
+  self,
+  start: Network,
+  neighbors: Neighbors,
+  stage: Int,
+  service: ServiceName,
+) -> Bool {
   @stages_done < stage
     and forecast.played(start, @handover, @stages, @stages_done, stage - 1) is some(before)
     and forecast.played(start, @handover, @stages, @stages_done, stage) is some(after)
-    and cut_off.is_stranded(before, after, service)
+    and cut_off.is_cut_off(before, after, neighbors.ways_back, service)
 }
 
 pub fn Transfer.cancel(edit self) {
