@@ -4,10 +4,11 @@ import json { Json }
 import server/http { Request, Response, SignedIn, Staff }
 import server/verbs { Verbs }
 import ./access
-import ./party { CarrierId, OrgNumber }
+import ./party { CarrierId, OrgNumber, Party }
 import ./refusal { Refusal }
 import ./replies { read_for, write_for }
 import ./rewiring { Rewiring }
+import ./state { State }
 import ./tracing { Number }
 import ./views
 
@@ -68,14 +69,23 @@ fn rewire(
   change: Rewiring,
 ) -> Response {
   write_for(caller, request, (state, _, party) => {
-    var company = access.company(state, party, org_number)
-    access.permit_rewiring(party, company.network, change)
-    state.check_not_switching(org_number)
-    neighbors = state.neighbors_of(org_number, change.routes.values())
-    rewired = change.applied_to(company.network, neighbors)
-    access.permit_chain_changes(party, company.network, rewired)
-    company.set_network(rewired, change.acknowledged)
-    state.companies.put(org_number, company)
+    rewire_for(edit state, party, org_number, change)
     http.empty(204)
   })
+}
+
+fn rewire_for(edit state: State, party: Party, org_number: OrgNumber, change: Rewiring) {
+  claim if fails Refusal(refusal) and party is :carrier(id) {
+    (old state).companies.row(org_number) is some(found)
+      and views.tells_only(refusal, id, found.network)
+  }
+
+  var company = access.company(state, party, org_number)
+  access.permit_rewiring(party, company.network, change)
+  state.check_not_switching(org_number)
+  neighbors = state.neighbors_of(org_number, change.routes.values())
+  rewired = change.applied_to(company.network, neighbors)
+  access.permit_chain_changes(party, company.network, rewired)
+  company.set_network(rewired, change.acknowledged)
+  state.companies.put(org_number, company)
 }

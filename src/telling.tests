@@ -1,8 +1,15 @@
 // What a refused everyday change tells one of the company's carriers.
+import json
 import server/scenarios
-import ./answering { Answered, answering_path, day_desk, pbx_line, set_up_answered, west_line }
+import ./answering {
+  Answered, answering_path, day_desk, lift_line, night_desk, on_call, pbx_line, reception,
+  set_up_answered, west_line,
+}
+import ./cut_off { CutOffs }
+import ./rewiring { Rewiring }
 import ./sample { moving }
 import ./scene { approve_with, filed_by, bakery_path, is_refused, rerouting, with_server }
+import ./tracing { Number, ServiceName }
 
 with scenarios
 
@@ -46,6 +53,62 @@ test "a transfer's consequences and refusals still show both carriers what's at 
     expect cast.begin(path, 1).json_at("cut_offs") == pbx_lost
     for carrier in [west, cast.south] {
       expect carrier.get("{path}/consequences").json_at("stages.0.cut_offs") == pbx_lost
+    }
+  })
+}
+
+// The company has the first five of these. West serves the fifth, and the last service.
+const numbers: List<Number> = [
+  lift_line,
+  reception,
+  on_call,
+  pbx_line,
+  west_line,
+  night_desk,
+  day_desk,
+]
+
+const services: List<ServiceName> = ["lift", "oncall", "pbx", "telefax"]
+
+type Own = Int where 0 <= it < 5
+type Anywhere = Int where 0 <= it < 7
+type Named = Int where 0 <= it < 4
+type Probe = drop(Own) | forward(Own, Anywhere) | ring(Own, Named) | remove(Named)
+
+fn Probe.body(self) -> Text {
+  var change = Rewiring {}
+  match self {
+    :drop(at) => change.routes[numbers[at]] = :nowhere
+    :forward(at, target) => change.routes[numbers[at]] = :forwards(numbers[target])
+    :ring(at, service) => change.routes[numbers[at]] = :rings(services[service])
+    :remove(service) => change.services[services[service]] = none
+  }
+
+  json.encode(change)
+}
+
+test "whatever a carrier tries, it's refused with just its own part of what the customer sees" (
+  probes: [Probe; 100],
+) {
+  set_time_limit(120s)
+  with_server(() => {
+    Answered { cast, west, .. } = set_up_answered()
+    telefax =
+      `{"services":{"telefax":{"kind":"fax","numbers":["+4680000005"],"dials":"+4680000002"}}}`
+    expect west.patch(bakery_path, telefax).status() == 204
+    for probe in probes {
+      for (carrier, is_west) in [(cast.north, false), (west, true)] {
+        reply = carrier.patch(bakery_path, probe.body())
+        for name in services {
+          if (name == "telefax") != is_west { expect not reply.body.contains("\"{name}\"") }
+        }
+
+        if not is_refused(reply, "unacknowledged") { continue }
+        whole = cast.bakery.patch(bakery_path, probe.body()).json_at("cut_offs")
+        var own = json.decode<CutOffs>(whole).filter((name, _) => (name == "telefax") == is_west)
+        for _, edit lost in own { lost.lost_numbers.retain(it => (it == west_line) == is_west) }
+        expect reply.json_at("cut_offs") == json.encode(own)
+      }
     }
   })
 }

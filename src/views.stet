@@ -5,6 +5,7 @@ import ./access { has_part }
 import ./forecast { Outcome }
 import ./network { Kind, Network, Service }
 import ./party { CarrierId, OrgNumber, Party }
+import ./refusal { Refusal }
 import ./stage { Handover, Stage, routes_in }
 import ./state { State, list_key }
 import ./tracing { Ending, Number, Route, ServiceName }
@@ -69,6 +70,18 @@ fn visible_groups(party: Party, network: Network) -> List<List<Number>> {
 
   network.groups()
     .filter(group => group.all(number => access.may_see(party, network.lines[number].carrier)))
+}
+
+// Whether the refusal names no service at another carrier, and no lost number there.
+pub spec fn tells_only(refusal: Refusal, carrier: CarrierId, network: Network) -> Bool {
+  (if refusal.service is some(name) and network.services.get(name) is some(service) {
+    service.carrier == carrier
+  }) and if refusal.cut_offs is some(listed) {
+    every name, lost in listed {
+      network.services.get(name)?.carrier == carrier
+        and every number in lost.lost_numbers { network.serves(carrier, number) }
+    }
+  }
 }
 
 pub data SwitchView { id: Int, stage: Int, deadline: Moment, confirmed_by: Side? }
