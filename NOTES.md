@@ -12,10 +12,10 @@
 - **May a refused loop tell a company about another's forwards?** Here it does. A company, or its
   carrier, that forwards to another's number and gets `forwarding_loop` learns that the number leads
   back to it. Rule 3 can't be kept without that.
-- **May one of a company's carriers learn what it has at another?** Here it can. It may forward its own
-  number to any other, try to undo that, and read the service and its numbers in the refusal's
-  `cut_offs`. A 403 also tells it that a service's name is in use. Instead, `cut_offs` could be left
-  out where it's about another carrier's services.
+- **May a refused loop tell a carrier of a number at another?** Here it does. The `number` of a
+  `forwarding_loop` is one of the company's whose calls would loop, whoever serves it. So a carrier can
+  learn which number depends on its own, though no service is named. Instead, `number` could be left
+  out unless the carrier serves it.
 
 ## Rules that must always hold
 1. Each of my numbers has exactly one carrier at every moment.
@@ -35,6 +35,7 @@
 12. A carrier can't keep adding to the store with filings that come to nothing.
 13. Until my transfer has ended, I can always cancel it, and every number whose stage isn't done is
     then at the old carrier with its earlier routing.
+14. A carrier's refused everyday change never names my services at another carrier.
 
 ## Other rules
 - The operator is trusted. They open every account and register every number. An operator's own
@@ -55,8 +56,10 @@
 - A transfer's groups are fixed when it's filed. If one grows later, its stage is refused, and the
   transfer has to be canceled and filed again.
 - The new carrier sees the groups as soon as it has filed, and the consequences once the old carrier
-  has confirmed. The consequences, and a refusal, may name the company's numbers and services at other
-  carriers if those are affected.
+  has confirmed. A transfer's consequences and refusals may name the company's numbers and services at
+  other carriers if those are affected.
+- If a carrier routes a number to ring a service at another carrier, its `unknown_service` refusal
+  leaves out `service`, though it sent that name itself (rule 14).
 - A transfer whose stage doesn't fit the company's routing can still be filed and confirmed. It holds
   its numbers until it's canceled, or the routing is changed so that it can be approved.
 - A refusal can show a carrier that another transfer exists, though nothing else of it:

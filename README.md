@@ -71,6 +71,10 @@ A transfer is `filed`, `confirmed`, `approved`, `switching` and at last `complet
 an `idempotency-key` header. A refusal has an `error` code and a `message`, and src/refusal.stet lists
 those of the rules.
 
+When a carrier's everyday change is refused, `cut_offs` has only the services that it serves, and their
+`lost_numbers` only the numbers that it serves. It's `unacknowledged` even if that leaves `{}`. The
+customer sees everything.
+
 A filing is refused if its own forwards make a loop. Anyone may file, so it isn't compared with the
 company's routes and services until the consequences are read or approved. A stage that loops through
 those, or rings a service that doesn't use the number, is refused there, and can't be switched.
@@ -151,7 +155,8 @@ which numbers lead back. Finding those is only tested.
   serve, gets the same refusal as if it didn't exist. Your list has only transfers that you have a
   part in. A carrier's view of a company has only the numbers, services and groups that it serves.
   Until the old carrier confirms, what the new one gets by asking for the consequences doesn't depend
-  on the company's network. These say nothing about how long a reply takes.
+  on the company's network. A carrier's refused everyday change names no service at another carrier,
+  and lists no lost number there. These say nothing about how long a reply takes.
 
 **Checked on every change to the store,** and not proved:
 - A number belongs to one company, and never loses its carrier.
@@ -170,12 +175,13 @@ an everyday change or a switch that leaves every call ending where it did.
 - Gathering other companies' forwards, and so that a rollback never makes a loop through them.
 - That a filing tells a stranger nothing of the routing. Its checks are handed only each number's
   carrier and the groups.
+- That a carrier's `cut_offs` has all of its own part, and the customer's has everything.
 - Who may look a number up.
 - The details of a cut-off, such as `lost_numbers`, and the order of groups.
 - That the rollback starts when the hour is up, and crashes and races.
 
 **Not promised,** and asked about in NOTES.md:
 - A number with no recorded route ends nowhere, and "cut off" above misses what lies beyond it.
-- A refusal can tell one of a company's carriers about its numbers and services at another.
+- A refused loop can tell one of a company's carriers of a number at another.
 
 test/largest.stet takes the largest company through the built server.

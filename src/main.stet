@@ -18,6 +18,7 @@
 // 11. A filing tells nothing of the routing: outline.stet and privacy.stet.
 // 12. Dropped filings can't fill the store: rules.stet, by way of allowance.stet.
 // 13. The customer can always cancel: the claims on `transfers.cancel_for`.
+// 14. A carrier's refusal names nothing at another: the claim on `numbers.rewire_for`.
 
 import cores
 import settings

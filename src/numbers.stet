@@ -84,7 +84,10 @@ fn rewire_for(edit state: State, party: Party, org_number: OrgNumber, change: Re
   access.permit_rewiring(party, company.network, change)
   state.check_not_switching(org_number)
   neighbors = state.neighbors_of(org_number, change.routes.values())
-  rewired = change.applied_to(company.network, neighbors)
+  rewired = change.applied_to(company.network, neighbors) catch e {
+    fail views.refusal_of_change(party, company.network, e)
+  }
+
   access.permit_chain_changes(party, company.network, rewired)
   company.set_network(rewired, change.acknowledged)
   state.companies.put(org_number, company)

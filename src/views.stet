@@ -2,6 +2,7 @@
 // functions return, so that their claims and those in privacy.stet cover the replies.
 import json { Json }
 import ./access { has_part }
+import ./cut_off { CutOff, CutOffs }
 import ./forecast { Outcome }
 import ./network { Kind, Network, Service }
 import ./party { CarrierId, OrgNumber, Party }
@@ -72,15 +73,47 @@ fn visible_groups(party: Party, network: Network) -> List<List<Number>> {
     .filter(group => group.all(number => access.may_see(party, network.lines[number].carrier)))
 }
 
+// An everyday change is refused for what it does anywhere in the network, but a carrier is told
+// only of its own part.
+pub fn refusal_of_change(party: Party, network: Network, whole: Refusal) -> Refusal {
+  claim if party is :carrier(id) { tells_only(result, id, network) }
+
+  is_hidden = whole.service is some(name)
+    and network.services.get(name) is some(service)
+    and not access.may_see(party, service.carrier)
+
+  Refusal {
+    ..whole,
+    service: if is_hidden { none } else { whole.service },
+    cut_offs: whole.cut_offs.map(all => visible_cut_offs(party, network, all)),
+  }
+}
+
+fn visible_cut_offs(party: Party, network: Network, all: CutOffs) -> CutOffs {
+  claim if party is :carrier(id) { lists_only(result, id, network) }
+
+  var visible = CutOffs()
+  for name, lost in all {
+    if not access.may_see(party, network.services[name].carrier) { continue }
+    lost_numbers =
+      lost.lost_numbers.filter(number => access.may_see(party, network.lines[number].carrier))
+    visible[name] = CutOff { ..lost, lost_numbers }
+  }
+
+  visible
+}
+
 // Whether the refusal names no service at another carrier, and no lost number there.
 pub spec fn tells_only(refusal: Refusal, carrier: CarrierId, network: Network) -> Bool {
   (if refusal.service is some(name) and network.services.get(name) is some(service) {
     service.carrier == carrier
-  }) and if refusal.cut_offs is some(listed) {
-    every name, lost in listed {
-      network.services.get(name)?.carrier == carrier
-        and every number in lost.lost_numbers { network.serves(carrier, number) }
-    }
+  }) and if refusal.cut_offs is some(listed) { lists_only(listed, carrier, network) }
+}
+
+spec fn lists_only(cut_offs: CutOffs, carrier: CarrierId, network: Network) -> Bool {
+  every name, lost in cut_offs {
+    network.services.get(name)?.carrier == carrier
+      and every number in lost.lost_numbers { network.serves(carrier, number) }
   }
 }
 
