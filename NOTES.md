@@ -1,17 +1,6 @@
 # Notes
 
 ## Open questions about the spec
-- **Should a newly registered number count as ending where it did?** Here it ends nowhere until its
-  route is recorded. If a chain ends at it or a service dials it, they lose their protection until
-  then, and a carrier can drop the chain's forward or the dialed number unacknowledged. That's a gap in
-  rules 4 and 8. Instead, it could stay an outside number until it has a route, but the customer would
-  then have to acknowledge the recording of that route.
-- **When should a stage that loops be refused?** Here a filing is refused only for a loop among its own
-  forwards. Any other is refused from the consequences on, since refusing the filing would let any
-  carrier test a guess at a company's forwards.
-- **May a refused loop tell a company about another's forwards?** Here it does. A company, or its
-  carrier, that forwards to another's number and gets `forwarding_loop` learns that the number leads
-  back to it. Rule 3 can't be kept without that.
 - **May a refused loop tell a carrier of a number at another?** Here it does. The `number` of a
   `forwarding_loop` is one of the company's whose calls would loop, whoever serves it. So a carrier can
   learn which number depends on its own, though no service is named. Instead, `number` could be left
@@ -42,8 +31,9 @@
   account can't be closed.
 - Only Swedish numbers are registered, though a forward may go anywhere. A registered number can't be
   removed, or given to another company.
-- A newly registered number leads nowhere until its route is recorded. Registering it needs no
-  acknowledgment, even if a service dials it or a chain ends at it, since no real routing changes.
+- A newly registered number ends nowhere until its route is recorded, so rules 4 and 8 don't protect
+  calls to it until then. Registering it needs no acknowledgment, even if a service dials it or a chain
+  ends at it, since no real routing changes.
 - Only services tie numbers together. A plain forward doesn't, since it works between carriers.
 - A company has at most 10,000 numbers, 2,000 services, and 20,000 ties between the two. A transfer
   has at most 20 stages.
@@ -60,8 +50,12 @@
   other carriers if those are affected.
 - If a carrier routes a number to ring a service at another carrier, its `unknown_service` refusal
   leaves out `service`, though it sent that name itself (rule 14).
+- A stage that loops through an existing forward is refused from the consequences on, and not when
+  it's filed.
 - A transfer whose stage doesn't fit the company's routing can still be filed and confirmed. It holds
   its numbers until it's canceled, or the routing is changed so that it can be approved.
+- A refusal or a cut-off may tell a company that another's number leads back to it. A carrier may
+  learn that a service's name is in use, and that something depends on its own number.
 - A refusal can show a carrier that another transfer exists, though nothing else of it:
   `number_in_transfer` when it files, and `switch_under_way`.
 - The only objections are `wrong_customer`, `no_authorization`, `number_not_in_use` and
@@ -73,7 +67,8 @@
   can't connect, it leads nowhere, and the service is removed.
 - Acknowledging a service that isn't cut off is refused. Giving a service another kind counts as
   disconnecting it.
-- A carrier can't make a change that cuts a service off. The customer has to make it.
+- A carrier can't make a change that cuts a service off. The customer has to make it. Only the
+  customer takes a number out of a forwarding chain.
 - Any change to the company's network, apart from the transfer's own switches, means that the
   customer has to approve the remaining stages again. Until then, a switch is refused as
   `network_changed`, even if the change was to record a chain.

@@ -112,6 +112,10 @@ forward that no recorded service depends on shows in the consequences' `calls`, 
 acknowledgment. So only the customer may take a number out of a chain, and a carrier that tries gets
 403. That changes no call, so there's nothing to acknowledge.
 
+**Calls to a newly registered number are unprotected until its route is recorded.** It ends nowhere
+until then, so a chain that ends at it, or a service that dials it, can lose those calls with no
+acknowledgment. Record its route as soon as it's registered.
+
 ## What's proved, and what isn't
 
 **Proved of every route and job,** including any that's added later, and also checked at each change.
@@ -180,8 +184,8 @@ an everyday change or a switch that leaves every call ending where it did.
 - The details of a cut-off, such as `lost_numbers`, and the order of groups.
 - That the rollback starts when the hour is up, and crashes and races.
 
-**Not promised,** and asked about in NOTES.md:
+**Not promised:**
 - A number with no recorded route ends nowhere, and "cut off" above misses what lies beyond it.
-- A refused loop can tell one of a company's carriers of a number at another.
+- A refused loop can tell one of a company's carriers of a number at another. NOTES.md asks about it.
 
 test/largest.stet takes the largest company through the built server.
