@@ -1,6 +1,6 @@
 // Takes the largest company that the quotas allow through every route of the built server, with a
-// plan that changes as many calls and cuts off as many services as it can. It kills the server in
-// the middle of a switch.
+// plan that changes as many calls and cuts off as many services as it can, some of them by calls
+// that come back through another company. It kills the server in the middle of a switch.
 import exec
 import json
 import settings
@@ -12,8 +12,11 @@ const stage_count = 20
 const per_stage = number_count / stage_count
 const per_service = number_count / service_count * 2
 const org_number = "556036-0793"
+const neighbor_org = "556000-0019"
 
 fn numbered(index: Int) -> Text { "+468{index.zero_pad(12)}" }
+
+fn neighbor_number(index: Int) -> Text { "+469{index.zero_pad(12)}" }
 
 fn numbers_from(first: Int, count: Int) -> List<Text> {
   List.filled_by(count, at => numbered(first + at))
@@ -72,8 +75,27 @@ fn add_carrier(operator: web.Client, id: Str) -> web.Client {
   open_account(operator, id, "carrier", id)
 }
 
-// All the numbers are one chain of forwards, and every service dials its start. The services are
-// forwarding chains, since that kind can also lose the calls to each of its own numbers.
+fn add_company(operator: web.Client, org: Str, numbers: [Text]) {
+  entry = json.object().put("org_number", org).put("name", "Big AB")
+  _ = send(operator, "POST", "/companies", entry.finish())
+  registration = json.object().put("carrier", "north").put("numbers", numbers)
+  _ = send(operator, "POST", "/companies/{org}/numbers", registration.finish())
+}
+
+// The neighbor's numbers are one chain of forwards, which leads to the start of the company's.
+fn neighbor_wiring() -> Text {
+  var routes = json.object()
+  for index in 0..number_count {
+    next = if index + 1 < number_count { neighbor_number(index + 1) } else { numbered(0) }
+    routes = routes.object(neighbor_number(index), json.object().put("forwards", next))
+  }
+
+  json.object().object("routes", routes).finish()
+}
+
+// All the numbers are one chain of forwards, and every service dials its start, half of them by way
+// of the neighbor. The services are forwarding chains, since that kind can also lose the calls to
+// each of its own numbers.
 fn wiring() -> Text {
   var routes = json.object(), services = json.object()
   for index in 0..number_count {
@@ -85,7 +107,7 @@ fn wiring() -> Text {
     service = json.object()
       .put("kind", "forwarding_chain")
       .put("numbers", numbers)
-      .put("dials", numbered(0))
+      .put("dials", if index % 2 == 0 { numbered(0) } else { neighbor_number(index) })
     services = services.object(service_name(index), service)
   }
 
@@ -122,29 +144,33 @@ fn approval(revision: Int) -> Text {
   json.object().put("revision", revision).put("acknowledged", acknowledged).finish()
 }
 
-fn main() {
-  var server = start()
-  operator = log_in("operator")
-  (north, south) = (add_carrier(operator, "north"), add_carrier(operator, "south"))
-  _ = send(
-    operator,
-    "POST",
-    "/companies",
-    json.object().put("org_number", org_number).put("name", "Big AB").finish(),
-  )
-  customer = open_account(operator, "big", "company", org_number)
-
-  numbers = json.object().put("carrier", "north").put("numbers", numbers_from(0, number_count))
-  _ = send(operator, "POST", "/companies/{org_number}/numbers", numbers.finish())
-  _ = send(north, "PATCH", "/companies/{org_number}", wiring())
-  earlier = send(customer, "GET", "/companies/{org_number}")
-
+// Takes a transfer into its first switch, and returns its id.
+fn switching(north: web.Client, south: web.Client, customer: web.Client) -> Text {
   id = copy json.parse(send(south, "POST", "/transfers", filing())).at("id").text()
   _ = send(north, "POST", "/transfers/{id}/confirm")
   revision = json.parse(send(customer, "GET", "/transfers/{id}/consequences")).at("revision").int()
   _ = send(customer, "POST", "/transfers/{id}/approve", approval(revision))
-
   _ = send(south, "POST", "/transfers/{id}/switches", `{"stage":1}`)
+  id
+}
+
+fn main() {
+  var server = start()
+  operator = log_in("operator")
+  (north, south) = (add_carrier(operator, "north"), add_carrier(operator, "south"))
+  add_company(operator, org_number, numbers_from(0, number_count))
+  add_company(operator, neighbor_org, List.filled_by(number_count, at => neighbor_number(at)))
+  customer = open_account(operator, "big", "company", org_number)
+
+  _ = send(north, "PATCH", "/companies/{neighbor_org}", neighbor_wiring())
+  _ = send(north, "PATCH", "/companies/{org_number}", wiring())
+  earlier = send(customer, "GET", "/companies/{org_number}")
+
+  // The first transfer is canceled during its switch.
+  canceled = switching(north, south, customer)
+  _ = send(customer, "POST", "/transfers/{canceled}/cancel")
+
+  id = switching(north, south, customer)
   _ = exec.stop(server, :kill, 0s)
   server = start()
   _ = send(customer, "POST", "/transfers/{id}/switches/1/abort")
