@@ -150,11 +150,12 @@ which numbers lead back. Finding those is only tested.
   or the start of a switch is accepted only if exactly those are acknowledged, and a refusal's
   `cut_offs` has no others.
 - Chains. When a switch begins, or routes and services change, a call to a forwarding chain that
-  ended somewhere still ends there, even if it leaves and comes back, unless that chain was acknowledged.
+  ended somewhere still ends there, even if it leaves and comes back, unless that chain was
+  acknowledged.
 - Switches. A second carrier's confirmation in time always finishes the stage.
-- Canceling. The customer's cancel of an open transfer is never refused. It leaves the stages that are
-  done, and puts back the network from before any switch that's under way. It asks to be saved even
-  if the store is full, from a reserve that can still run out.
+- Canceling. The customer's cancel of an open transfer is never refused by the rules. It leaves the
+  stages that are done, and puts back the network from before any switch that's under way. It asks to
+  be saved even if the store is full.
 - Who sees what. Asking for a transfer that you have no part in, or a company that you neither are nor
   serve, gets the same refusal as if it didn't exist. Your list has only transfers that you have a
   part in. A carrier's view of a company has only the numbers, services and groups that it serves.
@@ -187,5 +188,6 @@ an everyday change or a switch that leaves every call ending where it did.
 **Not promised:**
 - A number with no recorded route ends nowhere, and "cut off" above misses what lies beyond it.
 - A refused loop can tell one of a company's carriers of a number at another. NOTES.md asks about it.
+- A server that's at its memory limit can stop any request with 507, even a cancel. Send it again.
 
 test/largest.stet takes the largest company through the built server.

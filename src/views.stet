@@ -1,5 +1,6 @@
 // What each party is shown of companies and transfers. Their GET routes only send what these
-// functions return, so that their claims and those in privacy.stet cover the replies.
+// functions return, so that their claims and those in privacy.stet cover the replies. A refused
+// everyday change is cut down here too.
 import json { Json }
 import ./access { has_part }
 import ./cut_off { CutOff, CutOffs }
@@ -91,6 +92,7 @@ pub fn refusal_of_change(party: Party, network: Network, whole: Refusal) -> Refu
 
 fn visible_cut_offs(party: Party, network: Network, all: CutOffs) -> CutOffs {
   claim if party is :carrier(id) { lists_only(result, id, network) }
+  claim every name, _ in result { all.has(name) }
 
   var visible = CutOffs()
   for name, lost in all {
