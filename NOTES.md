@@ -1,10 +1,10 @@
 # Notes
 
 ## Open questions about the spec
-- **May a refused loop tell a carrier of a number at another?** Here it does. The `number` of a
-  `forwarding_loop` is one of the company's whose calls would loop, whoever serves it. So a carrier can
-  learn which number depends on its own, though no service is named. Instead, `number` could be left
-  out unless the carrier serves it.
+- **Should a silent old carrier still be able to stop a switch?** Here it can. With 48 hours' notice a
+  window is agreed without it, and the switch can begin. But rule 6 still needs its confirmation, so if
+  it stays silent, the switch is rolled back at its deadline. Instead, such a switch could succeed on
+  the new carrier's confirmation alone, which would change rule 6.
 
 ## Rules that must always hold
 1. Each of my numbers has exactly one carrier at every moment.
@@ -24,7 +24,12 @@
 12. A carrier can't keep adding to the store with filings that come to nothing.
 13. Until my transfer has ended, I can always cancel it, and every number whose stage isn't done is
     then at the old carrier with its earlier routing.
-14. A carrier's refused everyday change never names my services at another carrier.
+14. A carrier's refused everyday change never names my services at another carrier, and names a loop's
+    number only if that carrier serves it.
+15. No switch of mine begins or succeeds outside an agreed window that I've accepted for that stage. A
+    switch that was under way before there were bookings ends as it would have.
+16. The live windows that I've accepted in different transfers never overlap.
+17. Nobody sees or changes a booking in a transfer that they have no part in.
 
 ## Other rules
 - The operator is trusted. They open every account and register every number. An operator's own
@@ -76,12 +81,24 @@
   unchanged. A switch that would cut that chain off is refused as `unacknowledged` until the customer
   approves again. That's checked as a switch begins.
 - Cut-offs aren't judged again once a switch has begun, whatever other companies change during it.
-- A switch has one hour. Its rollback needs no acknowledgment.
+- A stage has at most one booking, of up to 12 hours. A new proposal replaces it, even if it's agreed,
+  and has to be accepted afresh. Its window may have opened already, and be any time ahead.
+- A booking is agreed once the customer and both carriers have accepted it, or the customer and the new
+  carrier both did at least 48 hours before it opens. A party's first acceptance is the one that counts.
+- The old carrier can't propose, decline or withdraw a booking, or take its acceptance back.
+- A window that the customer has accepted keeps their other transfers out while it's live, even if it
+  isn't agreed. One may open just as another closes.
+- Stages may be booked in any order, and before the customer has approved. A booking doesn't change the
+  revision or the approval, and changes to those don't change a booking.
+- A switch has one hour, or until its window closes if that's sooner, however little that leaves. Its
+  rollback needs no acknowledgment.
+- Withdrawing the booking of a stage that's switching rolls it back just as an abort does, so the
+  revision rises and the approval keeps up with it.
 - The new carrier serves a stage's numbers from the moment that its switch begins. A company has one
   switch at a time, and its network can't be changed during it.
-- A stage that was rolled back may be tried again. A rollback or a cancellation leaves the stages that
-  are done as they are.
+- A stage that was rolled back may be tried again, in the same window if that's still open. A rollback
+  or a cancellation leaves the stages that are done as they are.
 - Loops are followed through other registered companies. While one of those is switching, both its
   new and its earlier forwards count. So until that switch ends, a change that sends calls its way
   can be refused for a loop that needs some of each. Other changes aren't held up.
-- Nobody is notified of anything. Parties poll their list of transfers.
+- Nobody is notified of anything. Parties poll their list of transfers and their calendar.
