@@ -72,8 +72,8 @@ an `idempotency-key` header. A refusal has an `error` code and a `message`, and 
 those of the rules.
 
 When a carrier's everyday change is refused, `cut_offs` has only the services that it serves, and their
-`lost_numbers` only the numbers that it serves. It's `unacknowledged` even if that leaves `{}`. The
-customer sees everything.
+`lost_numbers` only the numbers that it serves. It's `unacknowledged` even if that leaves `{}`. A
+`forwarding_loop` has its `number` only if the carrier serves it. The customer sees everything.
 
 A filing is refused if its own forwards make a loop. Anyone may file, so it isn't compared with the
 company's routes and services until the consequences are read or approved. A stage that loops through
@@ -161,7 +161,7 @@ which numbers lead back. Finding those is only tested.
   part in. A carrier's view of a company has only the numbers, services and groups that it serves.
   Until the old carrier confirms, what the new one gets by asking for the consequences doesn't depend
   on the company's network. A carrier's refused everyday change names no service at another carrier,
-  and lists no lost number there. These say nothing about how long a reply takes.
+  and no lost or looping number there. These say nothing about how long a reply takes.
 
 **Checked on every change to the store,** and not proved:
 - A number belongs to one company, and never loses its carrier.
@@ -187,7 +187,6 @@ an everyday change or a switch that leaves every call ending where it did.
 
 **Not promised:**
 - A number with no recorded route ends nowhere, and "cut off" above misses what lies beyond it.
-- A refused loop can tell one of a company's carriers of a number at another. NOTES.md asks about it.
 - A server that's at its memory limit can stop any request with 507, even a cancel. Send it again.
 
 test/largest.stet takes the largest company through the built server.

@@ -41,6 +41,10 @@ pub fn company(state: State, party: Party, org_number: OrgNumber) -> Company {
 // Whether a party that knows the company may see what it has with this carrier.
 pub fn may_see(party: Party, carrier: Str) -> Bool { party is not :carrier(id) or id == carrier }
 
+pub fn may_see_number(party: Party, network: Network, number: Str) -> Bool {
+  party is not :carrier(id) or network.serves(id, number)
+}
+
 // Where a call ends depends on routes at the company's other carriers.
 pub fn may_see_endings(party: Party) -> Bool { party is not :carrier(_) }
 

@@ -36,6 +36,28 @@ test "a carrier's refusal has only the services and the lost numbers that it ser
   })
 }
 
+test "a refused loop names its number to the customer, and to a carrier only if it serves it" {
+  with_server(() => {
+    Answered { cast, west, .. } = set_up_answered()
+    out = rerouting(reception, :forwards(west_line), ["lift", "oncall"])
+    expect cast.bakery.patch(bakery_path, out).status() == 204
+
+    back = rerouting(west_line, :forwards(reception))
+    refused = west.patch(bakery_path, back)
+    expect is_refused(refused, "forwarding_loop") and not refused.body.contains(`"number":`)
+    expect cast.bakery.patch(bakery_path, back).text_at("number") == reception
+
+    // This loop passes through the answering service.
+    around = rerouting(west_line, :forwards(night_desk))
+    refused_again = west.patch(bakery_path, around)
+    expect is_refused(refused_again, "forwarding_loop") and not refused_again.contains(reception)
+    expect cast.bakery.patch(bakery_path, around).text_at("number") == reception
+
+    own = rerouting(pbx_line, :forwards(pbx_line))
+    expect cast.north.patch(bakery_path, own).text_at("number") == pbx_line
+  })
+}
+
 test "a transfer's consequences and refusals still show both carriers what's at a third" {
   with_server(() => {
     Answered { cast, west, answerer } = set_up_answered()
@@ -101,6 +123,11 @@ test "whatever a carrier tries, it's refused with just its own part of what the 
         reply = carrier.patch(bakery_path, probe.body())
         for name in services {
           if (name == "telefax") != is_west { expect not reply.body.contains("\"{name}\"") }
+        }
+
+        if is_refused(reply, "forwarding_loop") {
+          looping = cast.bakery.patch(bakery_path, probe.body()).text_at("number")
+          expect reply.body.contains(looping) == ((looping == west_line) == is_west)
         }
 
         if not is_refused(reply, "unacknowledged") { continue }

@@ -79,13 +79,18 @@ fn visible_groups(party: Party, network: Network) -> List<List<Number>> {
 pub fn refusal_of_change(party: Party, network: Network, whole: Refusal) -> Refusal {
   claim if party is :carrier(id) { tells_only(result, id, network) }
 
-  is_hidden = whole.service is some(name)
+  is_service_hidden = whole.service is some(name)
     and network.services.get(name) is some(service)
     and not access.may_see(party, service.carrier)
 
+  is_number_hidden = whole.reason is :forwarding_loop
+    and whole.number is some(number)
+    and not access.may_see_number(party, network, number)
+
   Refusal {
     ..whole,
-    service: if is_hidden { none } else { whole.service },
+    number: if is_number_hidden { none } else { whole.number },
+    service: if is_service_hidden { none } else { whole.service },
     cut_offs: whole.cut_offs.map(all => visible_cut_offs(party, network, all)),
   }
 }
@@ -105,11 +110,15 @@ fn visible_cut_offs(party: Party, network: Network, all: CutOffs) -> CutOffs {
   visible
 }
 
-// Whether the refusal names no service at another carrier, and no lost number there.
+// Whether the refusal names no service at another carrier, and no lost or looping number there.
 pub spec fn tells_only(refusal: Refusal, carrier: CarrierId, network: Network) -> Bool {
   (if refusal.service is some(name) and network.services.get(name) is some(service) {
     service.carrier == carrier
-  }) and if refusal.cut_offs is some(listed) { lists_only(listed, carrier, network) }
+  })
+    and (if refusal.reason is :forwarding_loop and refusal.number is some(number) {
+      network.serves(carrier, number)
+    })
+    and if refusal.cut_offs is some(listed) { lists_only(listed, carrier, network) }
 }
 
 spec fn lists_only(cut_offs: CutOffs, carrier: CarrierId, network: Network) -> Bool {
