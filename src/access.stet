@@ -1,5 +1,6 @@
 // Who may do what. Handlers don't test the caller themselves.
 import error
+import ./booking { Participant }
 import ./company { Company }
 import ./network { Network }
 import ./party { CarrierId, OrgNumber, Party }
@@ -121,7 +122,7 @@ pub fn role_in(transfer: Transfer, party: Party) -> Role? {
   }
 }
 
-pub type Action = see | answer | approve | cancel | begin_switch | abort_switch
+pub type Action = see | answer | approve | cancel | book | begin_switch | abort_switch
 
 table may(role: Role, action: Action) -> Bool {
   _                                         | :see          => true
@@ -130,6 +131,7 @@ table may(role: Role, action: Action) -> Bool {
   :new_carrier                              | :begin_switch => true
   :old_carrier or :new_carrier or :customer | :abort_switch => true
   :new_carrier or :customer                 | :cancel       => true
+  :new_carrier or :customer                 | :book         => true
   _                                         | _             => false
 }
 
@@ -178,5 +180,16 @@ pub fn confirming_side(party: Party, transfer: Transfer) -> Side {
     some(:old_carrier) => :old_carrier
     some(:new_carrier) => :new_carrier
     else => fail error.forbidden("only the two carriers confirm a switch")
+  }
+}
+
+// Whose acceptance of a booking this party gives.
+pub fn participant(party: Party, transfer: Transfer) -> Participant {
+  match role_in(transfer, party) {
+    some(:customer) => :customer
+    some(:new_carrier) => :new_carrier
+    some(:old_carrier) => :old_carrier
+    some(:operator) | none =>
+      fail error.forbidden("only the customer and the two carriers accept a booking")
   }
 }

@@ -93,6 +93,11 @@ fn set_up_customer(name: Str, is_left_switching: Bool = false) -> Customer {
   }
 
   expect approve_with(company, paths[0], [(1, "{name}-lift")]).status() == 200
+  window = scene.proposal(1, scene.now(), scene.now() + 12h)
+  for at in 0..2 {
+    expect gaining.post("{paths[at]}/bookings", window).status() == 201
+  }
+
   expect gaining.post("{paths[0]}/switches", `{"stage":1}`).status() == 201
   expect company.post("{paths[0]}/switches/1/abort", "").status() == 200
   expect gaining.post("{paths[0]}/switches", `{"stage":1}`).status() == 201

@@ -8,10 +8,13 @@ import ./scene {
 
 with scenarios
 
+const tomorrow = Moment.from_seconds(1_803_978_000)  // A scene starts on 2027-03-01.
+
 // Tries each step of a transfer that might tell this client something.
 fn try_steps(client: TestClient, path: Str) {
   _ = client.get("{path}/consequences")
   _ = client.post("{path}/approve", `{"revision":2}`)
+  _ = client.post("{path}/bookings", scene.proposal(1, tomorrow, tomorrow + 1h))
   _ = client.post("{path}/switches", `{"stage":1}`)
   for step in ["switches/1/confirm", "switches/1/abort", "cancel"] {
     _ = client.post("{path}/{step}", "")

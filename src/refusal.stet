@@ -13,6 +13,9 @@ pub table Reason      | status: u16 | message: Str {
   not_next_stage      | 409         | "that isn't the next stage"
   switch_under_way    | 409         | "the company's network can't change while a switch is under way"
   switch_over         | 409         | "that switch isn't under way"
+  unknown_stage       | 422         | "that stage is done, or doesn't exist"
+  bad_window          | 422         | "a window has to close in the future, and within 12 hours after it opens"
+  out_of_order        | 409         | "a later stage's window would close by the time that an earlier stage's opens"
   not_swedish         | 422         | "only a Swedish number can be registered"
   number_taken        | 409         | "that number is already registered"
   unknown_number      | 422         | "that number isn't one of the company's"

@@ -5,6 +5,7 @@
 import server/saved_state { Tx }
 import ./access { operator_role }
 import ./allowance
+import ./booking { Booking, Participant }
 import ./company { Company }
 import ./cut_off
 import ./effect
@@ -136,7 +137,31 @@ pub fn files_in_allowance(before: State, after: State, tx: Tx) -> Bool {
 pub fn has_consents(before: State, after: State, tx: Tx) -> Bool {
   actor = before.accounts.get(tx.user_id)
   after.transfers.all_changes(before.transfers, (_, was, now) => {
-    has_consent(was, now else return true, actor)
+    later = now else return true
+    has_consent(was, later, actor)
+      or (was is some(earlier)
+        and is_party(earlier, actor)
+        and earlier.differs_only_in_bookings(later))
+  })
+}
+
+pub fn books_by_consent(before: State, after: State, tx: Tx) -> Bool {
+  actor = before.accounts.get(tx.user_id)
+  after.transfers.all_changes(before.transfers, (_, was, now) => {
+    later = now else return true
+    earlier = was else return later.bookings.is_empty()
+    may_book = acts_as(:customer, earlier, actor) or acts_as(:new_carrier, earlier, actor)
+    later.bookings_made >= earlier.bookings_made
+      and earlier.bookings.all((stage, _) => later.bookings.has(stage))
+      and later.bookings.all((stage, booking) => {
+        if earlier.bookings.get(stage) is some(last) and last.id == booking.id {
+          return booking == last
+        }
+
+        may_book
+          and earlier.bookings_made < booking.id <= later.bookings_made
+          and adds_own_acceptance(Map(), booking, earlier, actor, tx.now)
+      })
   })
 }
 
@@ -337,6 +362,30 @@ fn has_consent(was: Transfer?, later: Transfer, actor: Party?) -> Bool {
     (:switching, :canceled) => is_customer
     (:switching, :approved | :completed) => true  // The next rule says how a switch may end.
     else => false
+  }
+}
+
+// Whether the booking has the acceptances that it had, and any other is the actor's, given just
+// now.
+fn adds_own_acceptance(
+  had: Map<Participant, Moment>,
+  booking: Booking,
+  transfer: Transfer,
+  actor: Party?,
+  now: Moment,
+) -> Bool {
+  had.all((participant, at) => booking.accepted_at.get(participant) == at)
+    and booking.accepted_at.all(
+      (participant, at) => had.has(participant)
+        or (at == now and acts_as(participant, transfer, actor))
+    )
+}
+
+fn acts_as(participant: Participant, transfer: Transfer, actor: Party?) -> Bool {
+  match participant {
+    :customer => actor == :company(transfer.company)
+    :new_carrier => actor == :carrier(transfer.handover.new_carrier)
+    :old_carrier => actor == :carrier(transfer.handover.old_carrier)
   }
 }
 

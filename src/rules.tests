@@ -1,5 +1,6 @@
 // These tests break each rule on purpose. The routes never do, so nothing else would notice if one
 // were weakened.
+import ./booking { Participant, Proposal }
 import ./neighbors { Neighbors }
 import ./network { Kind, Network }
 import ./outline
@@ -410,4 +411,27 @@ test "5,000 small filings that were dropped stop more between those two carriers
   expect not full.may_file("north", "south", after_time: 24h - 1ms)
   expect full.may_file("north", "south", after_time: 24h)
   expect full.may_file("west", "south") and full.may_file("south", "north")
+}
+
+fn State.propose(edit self, proposer: Participant, now: Moment = Moment.epoch()) {
+  proposal = Proposal { stage: 1, opens: Moment.epoch(), closes: Moment.epoch() + 2h }
+  _ = @transfers.update("t", found => found.propose(proposal, proposer, now))
+}
+
+const everyone: List<Text> = ["bakery", "south", "north", "mill", "operator", ""]
+
+test "only the customer or the new carrier proposes, for itself and at the time of the change" {
+  (user_id, proposer, after_time) = (each(everyone), each(Participant.all), each(0s, 1ms))
+  broken = broken_rule(each(1, 2), user_id, state => state.propose(proposer), after_time)
+  is_own = (user_id[..], proposer) is ("bakery", :customer) | ("south", :new_carrier)
+  expect (broken == "") == (is_own and after_time == 0s)
+}
+
+test "a booking is no cover for another party's step" {
+  broken = broken_rule(1, "south", state => {
+    state.propose(:new_carrier)
+    state.advance()
+  })
+
+  expect broken.contains("its own party")
 }

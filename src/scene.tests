@@ -1,7 +1,8 @@
 // What the tests of the routes share. They run the real server on a simulated network, disk and
 // clock.
 import json
-import server/scenarios { Reply, TestClient, anonymous, as_user }
+import server/scenarios { Reply, TestClient, anonymous, as_user, checkpoint }
+import ./booking { Proposal }
 import ./main
 import ./rewiring { Rewiring }
 import ./tracing { Number, Route, ServiceName }
@@ -124,6 +125,13 @@ pub fn Cast.approved(self, stages: [Stage]) -> Text {
   expect @north.post("{path}/confirm", "").status() == 200
   expect approve_with(@bakery, path).status() == 200
   path
+}
+
+// The server's date.
+pub fn now() -> Moment { Moment.from_ms(checkpoint().at) }
+
+pub fn proposal(stage: Int, opens: Moment, closes: Moment) -> Text {
+  json.encode(Proposal { stage, opens, closes })
 }
 
 pub fn Cast.begin(self, path: Str, stage: Int) -> Reply {

@@ -235,6 +235,13 @@ pub State is saved_state.Stored {
       tx.keeps_rule("each step of a transfer is taken in turn, by its own party", has_consents)
     proved require kept_has_consents
 
+    books_by_consent = rules.books_by_consent(before, after, tx)
+    kept_books_by_consent = tx.keeps_rule(
+      "the customer or the new carrier books a window, and each party accepts it for itself",
+      books_by_consent,
+    )
+    proved require kept_books_by_consent
+
     ends_well = rules.ends_well(before, after, tx)
     kept_ends_well =
       tx.keeps_rule("both carriers confirm a switch in time, or it's undone", ends_well)

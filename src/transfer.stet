@@ -1,8 +1,9 @@
 // A request to move some of a company's numbers from one carrier to another, and its progress.
-part switching, foresight
+part scheduling, switching, foresight
 
 import json { Json }
 import server/store
+import ./booking { Booking, Participant, Proposal, Window, longest_window }
 import ./company { Company }
 import ./cut_off
 import ./effect
@@ -100,6 +101,8 @@ pub type Transfer {
   pub readonly switch: Switch? = none,
   pub readonly last_rollback: Rollback? = none,
   switches_begun: Int = 0,
+  pub readonly bookings: Map<Int, Booking> = Map(),  // by stage
+  pub readonly bookings_made: Int = 0,
 }
   claim (@switch is not none) == (@status is :switching)
   claim if @status is :approved | :switching {

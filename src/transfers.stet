@@ -6,6 +6,7 @@ import server/saved_state { Tx }
 import server/verbs { Verbs }
 import ./access
 import ./allowance
+import ./booking { Proposal }
 import ./outline
 import ./party { Party }
 import ./refusal { Refusal }
@@ -24,6 +25,7 @@ pub fn add_routes(edit router: http.Router<Text>) {
   router.read("GET /transfers/:id/consequences", show_consequences)
   router.write("POST /transfers/:id/approve", approve)
   router.write("POST /transfers/:id/cancel", cancel)
+  router.write("POST /transfers/:id/bookings", propose_booking)
   router.write("POST /transfers/:id/switches", begin_switch)
   router.write("POST /transfers/:id/switches/:switch/confirm", confirm_switch)
   router.write("POST /transfers/:id/switches/:switch/abort", abort_switch)
@@ -134,6 +136,20 @@ fn cancel_for(edit state: State, edit tx: Tx, party: Party, id: Str) -> Transfer
   found.cancel()
   state.transfers.put(id, found)
   found
+}
+
+fn propose_booking(
+  caller: SignedIn<Text>,
+  request: Request,
+  id: Str,
+  proposal: Proposal,
+) -> Response {
+  write_for(caller, request, (state, tx, party) => {
+    var found = access.transfer(state, party, id, :book)
+    found.propose(proposal, access.participant(party, found), tx.now)
+    state.transfers.put(id, found)
+    http.json_of(201, view_of(id, found))
+  })
 }
 
 data NewSwitch is Json { stage: Int }

@@ -3,6 +3,7 @@
 // everyday change is cut down here too.
 import json { Json }
 import ./access { has_part }
+import ./booking { Booking, Participant }
 import ./cut_off { CutOff, CutOffs }
 import ./forecast { Outcome }
 import ./network { Kind, Network, Service }
@@ -130,6 +131,24 @@ spec fn lists_only(cut_offs: CutOffs, carrier: CarrierId, network: Network) -> B
 
 pub data SwitchView { id: Int, stage: Int, deadline: Moment, confirmed_by: Side? }
 
+pub data BookingView {
+  id: Int,
+  stage: Int,
+  opens: Moment,
+  closes: Moment,
+  accepted_by: List<Participant>,
+}
+
+fn booking_view(stage: Int, shown: Booking) -> BookingView {
+  BookingView {
+    id: shown.id,
+    stage,
+    opens: shown.window.opens,
+    closes: shown.window.closes,
+    accepted_by: Participant.all.filter(participant => shown.accepted_at.has(participant)),
+  }
+}
+
 pub data TransferView {
   id: Text,
   company: OrgNumber,
@@ -142,6 +161,7 @@ pub data TransferView {
   supports: Set<Kind>,
   stages: List<Stage>,
   stages_done: Int,
+  bookings: List<BookingView>,
   switch: SwitchView?,
   last_rollback: Rollback?,
 }
@@ -161,6 +181,9 @@ pub fn view_of(id: Str, shown: Transfer) -> TransferView {
     supports: shown.handover.supports,
     stages: shown.stages,
     stages_done: shown.stages_done,
+    bookings: shown.bookings
+      .map((stage, each) => booking_view(stage, each))
+      .sorted_by(it => it.stage),
     switch: shown.switch.map(switch => SwitchView {
       id: switch.id,
       stage: shown.stages_done + 1,

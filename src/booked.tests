@@ -1,0 +1,58 @@
+// What the tests of bookings share. Their times count from the start of the case.
+import server/scenarios { Reply, TestClient, checkpoint, move_clock }
+import ./sample { moving }
+import ./scene {
+  Cast, bakery_org, bakery_path, filed_by, new_carrier, new_company, proposal, register, signed_in,
+}
+import ./tracing { Number }
+
+pub const line_a: Number = "+4680000001"
+pub const line_b: Number = "+4680000002"
+pub const line_c: Number = "+4680000003"
+pub const line_w: Number = "+4680000005"
+
+const wiring: Str = """
+  \{
+    "services": \{"pbx": \{"kind": "switchboard", "numbers": ["+4680000001"]}},
+    "routes": \{"+4680000001": \{"rings": "pbx"}}
+  }
+  """
+
+// `path` is south's transfer, which is approved. It has A in stage 1, and B in stage 2.
+pub data Case { cast: Cast, west: TestClient, path: Text, start: Moment }
+
+pub fn set_up_case() -> Case {
+  operator = signed_in("operator")
+  (north, south) = (new_carrier(operator, "north"), new_carrier(operator, "south"))
+  west = new_carrier(operator, "west")
+  bakery = new_company(operator, "bakery", bakery_org)
+  expect register(operator, bakery_org, "north", [line_a, line_b, line_c]).status() == 204
+  expect register(operator, bakery_org, "west", [line_w]).status() == 204
+  expect north.patch(bakery_path, wiring).status() == 204
+
+  cast = Cast { operator, north, south, bakery }
+  path = cast.approved([moving([line_a]), moving([line_b])])
+  Case { cast, west, path, start: scene.now() }
+}
+
+// Proposes a window in south's transfer.
+pub fn Case.propose(
+  self,
+  party: TestClient,
+  stage: Int,
+  opens: Duration,
+  closes: Duration,
+) -> Reply {
+  party.post("{@path}/bookings", proposal(stage, @start + opens, @start + closes))
+}
+
+pub fn Case.move_to(self, time: Duration) { move_clock(@start + time - scene.now()) }
+
+// The ids of a transfer's bookings or a calendar's, in the order that they're shown.
+pub fn booking_ids(reply: Reply) -> List<Int> {
+  List.filled_by(reply.int_at("bookings.size"), at => reply.int_at("bookings.{at}.id"))
+}
+
+pub fn is_invalid(reply: Reply, code: Str) -> Bool {
+  reply.status() == 422 and reply.text_at("error") == code
+}

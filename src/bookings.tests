@@ -1,0 +1,107 @@
+// Bookings, as the carriers and the customer see them.
+import json
+import server/scenarios { kill, start }
+import ./booked { Case, booking_ids, is_invalid, line_c, set_up_case }
+import ./sample { moving }
+import ./scene { Cast, filed_by, is_refused, new_company, proposal, with_server }
+
+with scenarios
+
+test "a proposal is shown in stage order, accepted by its proposer alone, and outlasts a kill" {
+  with_server(() => {
+    case = set_up_case()
+    Cast { south, bakery, .. } = case.cast
+    approval = bakery.get(case.path).json_at("approval")
+    expect bakery.get(case.path).json_at("bookings") == "[]"
+    expect case.propose(bakery, 2, 2h, 4h).status() == 201
+
+    proposed = case.propose(south, 1, 1h, 3h)
+    expect proposed.status() == 201 and booking_ids(proposed) == [2, 1]
+    expect proposed.json_at("bookings.0.accepted_by") == `["new_carrier"]`
+    expect proposed.json_at("bookings.1.accepted_by") == `["customer"]`
+    expect proposed.text_at("bookings.0.opens") == "{case.start + 1h}"
+    expect proposed.text_at("status") == "approved" and proposed.json_at("approval") == approval
+
+    kill()
+    start([])
+    expect bakery.get(case.path).body == proposed.body
+  })
+}
+
+test "only the customer and the new carrier propose, from the confirmation until the end" {
+  with_server(() => {
+    case = set_up_case()
+    Cast { operator, north, south, bakery } = case.cast
+    for party in [operator, north] { expect case.propose(party, 1, 1h, 3h).status() == 403 }
+    for stranger in [case.west, new_company(operator, "mill", "556016-0680")] {
+      expect case.propose(stranger, 1, 1h, 3h).status() == 404
+    }
+
+    // A wrong status comes before a wrong stage, and that before a wrong window.
+    other = Case { ..case, path: filed_by(south, [moving([line_c])]) }
+    expect is_refused(other.propose(south, 2, 3h, 1h), "wrong_status")
+    expect north.post("{other.path}/confirm", "").status() == 200
+    for stage in [-1, 0, 2] {
+      expect is_invalid(other.propose(south, stage, 3h, 1h), "unknown_stage")
+    }
+
+    expect other.propose(south, 1, 1h, 3h).text_at("status") == "confirmed"
+    expect booking_ids(bakery.post("{other.path}/cancel", "")) == [1]
+    expect is_refused(other.propose(south, 1, 1h, 3h), "wrong_status")
+  })
+}
+
+test "a stage that's switching or done can't be booked, though the next one can" {
+  with_server(() => {
+    case = set_up_case()
+    Cast { north, south, .. } = case.cast
+    expect case.cast.begin(case.path, 1).status() == 201
+    expect is_refused(case.propose(south, 1, 3h, 1h), "switch_under_way")
+    expect case.propose(south, 2, 1h, 3h).text_at("status") == "switching"
+
+    for carrier in [north, south] {
+      expect carrier.post("{case.path}/switches/1/confirm", "").status() == 200
+    }
+
+    expect is_invalid(case.propose(south, 1, 1h, 3h), "unknown_stage")
+  })
+}
+
+test "a window has to be short, not over, and in order with the other stages' live ones" {
+  with_server(() => {
+    case = set_up_case()
+    south = case.cast.south
+    expect case.propose(south, 1, 10h, 12h).status() == 201
+    expect is_refused(case.propose(south, 2, 8h, 10h), "out_of_order")
+    expect case.propose(south, 2, 9h, 11h).status() == 201
+    expect is_refused(case.propose(south, 1, 11h, 13h), "out_of_order")
+    for (opens, closes) in [(5h, 5h), (5h, 17h + 1s), (-1h, 0h), (13h, 12h)] {
+      expect is_invalid(case.propose(south, 1, opens, closes), "bad_window")
+    }
+
+    expect is_invalid(case.propose(south, 3, 5h, 7h), "unknown_stage")
+    expect booking_ids(case.propose(south, 1, 5h, 17h)) == [3, 2]
+
+    // Stage 2's window has closed, so it's still shown, but it's no longer in the way.
+    case.move_to(11h)
+    expect booking_ids(case.propose(south, 1, 11h, 13h)) == [4, 2]
+  })
+}
+
+test "a window's times may be far off or in another zone, but have to be times" {
+  with_server(() => {
+    case = set_up_case()
+    for (opens, closes, status) in [
+      ("9999-12-31T23:00:00Z", "9999-12-31T23:59:59.999999Z", 201),
+      ("0000-01-01T00:00:00Z", "9999-12-31T23:59:59Z", 422),
+      ("9999-12-31T22:00:00-12:00", "9999-12-31T23:00:00-12:00", 201),
+      ("2028-01-01", "tonight", 400),
+      ("2028-01-01T00:30:00+01:00", "2028-01-01T00:00:00Z", 201),
+    ] {
+      body = json.object().put("stage", 1).put("opens", opens).put("closes", closes).finish()
+      expect case.cast.south.post("{case.path}/bookings", body).status() == status
+    }
+
+    expect case.cast.north.get(case.path).text_at("bookings.0.opens") == "2027-12-31T23:30:00.000Z"
+  })
+}

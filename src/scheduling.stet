@@ -1,0 +1,45 @@
+// Booking a window for each stage's switch.
+part of transfer
+
+pub fn Transfer.is_live(self, stage: Int, booking: Booking, now: Moment) -> Bool {
+  @status.is_open and stage > @stages_done and now < booking.window.closes
+}
+
+pub fn Transfer.is_switching(self, stage: Int) -> Bool {
+  @switch is not none and stage == @stages_done + 1
+}
+
+// Replaces the stage's booking, even an agreed one, with one that only its proposer has accepted.
+pub fn Transfer.propose(edit self, proposal: Proposal, proposer: Participant, now: Moment) {
+  Proposal { stage, opens, closes } = proposal
+  @check_status([:confirmed, :approved, :switching])
+  if not (@stages_done < stage <= @stages.size) { fail Refusal { reason: :unknown_stage } }
+  if @is_switching(stage) { fail Refusal { reason: :switch_under_way } }
+  if closes <= now or closes <= opens or closes - opens > longest_window {
+    fail Refusal { reason: :bad_window }
+  }
+
+  window = Window { opens, closes }
+  @check_in_order(stage, window, now)
+
+  @bookings_made += 1
+  var proposed = Booking { id: @bookings_made, window }
+  proposed.accepted_at[proposer] = now
+  @bookings[stage] = proposed
+}
+
+// No stage's window may close by the time that an earlier stage's opens.
+fn Transfer.check_in_order(self, stage: Int, window: Window, now: Moment) {
+  for other, booking in @bookings {
+    if not @is_live(other, booking, now) { continue }
+    if (other < stage and window.closes <= booking.window.opens)
+        or (other > stage and booking.window.closes <= window.opens) {
+      fail Refusal { reason: :out_of_order }
+    }
+  }
+}
+
+// For the store's rules, which can't see every field.
+pub fn Transfer.differs_only_in_bookings(self, other: Transfer) -> Bool {
+  Transfer { ..self, bookings: other.bookings, bookings_made: other.bookings_made } == other
+}
