@@ -46,6 +46,16 @@ pub fn Case.propose(
   party.post("{@path}/bookings", proposal(stage, @start + opens, @start + closes))
 }
 
+pub fn Case.accept(self, party: TestClient, id: Int) -> Reply {
+  party.post("{@path}/bookings/{id}/accept", "")
+}
+
+// South proposes a window, and the other two accept it.
+pub fn Case.agree(self, stage: Int, opens: Duration, closes: Duration) {
+  id = booking_ids(@propose(@cast.south, stage, opens, closes)).max() else panic("it has one")
+  for party in [@cast.bakery, @cast.north] { expect @accept(party, id).status() == 200 }
+}
+
 pub fn Case.move_to(self, time: Duration) { move_clock(@start + time - scene.now()) }
 
 // The ids of a transfer's bookings or a calendar's, in the order that they're shown.

@@ -2,6 +2,7 @@
 import json { Json }
 
 pub const longest_window = 12h
+const old_carrier_notice = 48h
 
 // It includes `opens`, but not `closes`.
 pub data Window { opens: Moment, closes: Moment }
@@ -15,3 +16,11 @@ pub Proposal is Json
 
 // Each proposal has a new `id`, so that an acceptance that comes late can't count for the next.
 pub data Booking { id: Int, window: Window, accepted_at: Map<Participant, Moment> = Map() }
+
+// The old carrier isn't needed once it has had its notice, so it can't block a window by silence.
+pub fn Booking.is_agreed(self) -> Bool {
+  by_customer = @accepted_at.get(:customer) else return false
+  by_new_carrier = @accepted_at.get(:new_carrier) else return false
+  @accepted_at.has(:old_carrier)
+    or @window.opens - max(by_customer, by_new_carrier) >= old_carrier_notice
+}

@@ -71,7 +71,7 @@ test "a window has to be short, not over, and in order with the other stages' li
   with_server(() => {
     case = set_up_case()
     south = case.cast.south
-    expect case.propose(south, 1, 10h, 12h).status() == 201
+    case.agree(1, 10h, 12h)
     expect is_refused(case.propose(south, 2, 8h, 10h), "out_of_order")
     expect case.propose(south, 2, 9h, 11h).status() == 201
     expect is_refused(case.propose(south, 1, 11h, 13h), "out_of_order")
@@ -80,7 +80,12 @@ test "a window has to be short, not over, and in order with the other stages' li
     }
 
     expect is_invalid(case.propose(south, 3, 5h, 7h), "unknown_stage")
-    expect booking_ids(case.propose(south, 1, 5h, 17h)) == [3, 2]
+    expect south.get(case.path).json_at("bookings.0.is_agreed") == "true"
+
+    replaced = case.propose(south, 1, 5h, 17h)
+    expect replaced.status() == 201 and booking_ids(replaced) == [3, 2]
+    expect replaced.json_at("bookings.0.accepted_by") == `["new_carrier"]`
+    expect is_refused(case.accept(case.cast.bakery, 1), "booking_over")
 
     // Stage 2's window has closed, so it's still shown, but it's no longer in the way.
     case.move_to(11h)
@@ -103,5 +108,52 @@ test "a window's times may be far off or in another zone, but have to be times" 
     }
 
     expect case.cast.north.get(case.path).text_at("bookings.0.opens") == "2027-12-31T23:30:00.000Z"
+  })
+}
+
+test "a booking is agreed once all three have accepted it, and nobody else can" {
+  with_server(() => {
+    case = set_up_case()
+    Cast { operator, north, south, bakery } = case.cast
+    expect case.propose(south, 1, 1h, 3h).status() == 201
+    expect case.accept(operator, 1).status() == 403 and case.accept(case.west, 1).status() == 404
+
+    first = case.accept(north, 1)
+    expect first.status() == 200 and first.json_at("bookings.0.is_agreed") == "false"
+    for party in [north, south] { expect case.accept(party, 1).body == first.body }
+
+    agreed = case.accept(bakery, 1)
+    expect agreed.json_at("bookings.0.is_agreed") == "true"
+    expect agreed.json_at("bookings.0.accepted_by") == `["customer","new_carrier","old_carrier"]`
+  })
+}
+
+test "only a live booking can be accepted" {
+  with_server(() => {
+    case = set_up_case()
+    Cast { north, south, bakery, .. } = case.cast
+    expect case.propose(south, 1, 0h, 1h).status() == 201
+    expect case.propose(south, 2, 0h, 2h).status() == 201
+    for id in [0, 3] { expect is_refused(case.accept(north, id), "booking_over") }
+
+    case.move_to(1h)
+    for party in [north, south] { expect is_refused(case.accept(party, 1), "booking_over") }
+    expect case.accept(north, 2).status() == 200
+    expect bakery.post("{case.path}/cancel", "").status() == 200
+    expect is_refused(case.accept(bakery, 2), "booking_over")
+  })
+}
+
+test "the old carrier isn't needed if the other two first accepted 48 hours ahead" {
+  with_server(() => {
+    // Each call takes a moment, so the case starts once the first three have been made.
+    case = Case { ..set_up_case(), start: scene.now() + 500ms }
+    Cast { south, bakery, .. } = case.cast
+    for stage in [1, 2] { expect case.propose(bakery, stage, 48h, 50h).status() == 201 }
+    expect case.accept(south, 1).json_at("bookings.0.is_agreed") == "true"
+
+    case.move_to(1s)
+    expect case.accept(south, 1).json_at("bookings.0.is_agreed") == "true"
+    expect case.accept(south, 2).json_at("bookings.1.is_agreed") == "false"
   })
 }

@@ -96,6 +96,7 @@ fn set_up_customer(name: Str, is_left_switching: Bool = false) -> Customer {
   window = scene.proposal(1, scene.now(), scene.now() + 12h)
   for at in 0..2 {
     expect gaining.post("{paths[at]}/bookings", window).status() == 201
+    expect leaving.post("{paths[at]}/bookings/1/accept", "").status() == 200
   }
 
   expect gaining.post("{paths[0]}/switches", `{"stage":1}`).status() == 201

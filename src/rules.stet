@@ -155,7 +155,8 @@ pub fn books_by_consent(before: State, after: State, tx: Tx) -> Bool {
       and earlier.bookings.all((stage, _) => later.bookings.has(stage))
       and later.bookings.all((stage, booking) => {
         if earlier.bookings.get(stage) is some(last) and last.id == booking.id {
-          return booking == last
+          return booking.window == last.window
+            and adds_own_acceptance(last.accepted_at, booking, earlier, actor, tx.now)
         }
 
         may_book

@@ -413,9 +413,16 @@ test "5,000 small filings that were dropped stop more between those two carriers
   expect full.may_file("west", "south") and full.may_file("south", "north")
 }
 
-fn State.propose(edit self, proposer: Participant, now: Moment = Moment.epoch()) {
-  proposal = Proposal { stage: 1, opens: Moment.epoch(), closes: Moment.epoch() + 2h }
-  _ = @transfers.update("t", found => found.propose(proposal, proposer, now))
+fn State.propose(edit self, proposer: Participant, closes: Moment = Moment.epoch() + 2h) {
+  proposal = Proposal { stage: 1, opens: Moment.epoch(), closes }
+  _ = @transfers.update("t", found => found.propose(proposal, proposer, Moment.epoch()))
+}
+
+fn State.accept(edit self, participant: Participant) {
+  _ = @transfers.update(
+    "t",
+    found => found.accept(found.bookings_made, participant, Moment.epoch()),
+  )
 }
 
 const everyone: List<Text> = ["bakery", "south", "north", "mill", "operator", ""]
@@ -425,6 +432,31 @@ test "only the customer or the new carrier proposes, for itself and at the time 
   broken = broken_rule(each(1, 2), user_id, state => state.propose(proposer), after_time)
   is_own = (user_id[..], proposer) is ("bakery", :customer) | ("south", :new_carrier)
   expect (broken == "") == (is_own and after_time == 0s)
+}
+
+test "each party accepts only for itself, and at the time of the change" {
+  var before = state_after(each(1, 2))
+  before.propose(:new_carrier)
+  (user_id, participant) = (each(everyone), each(Participant.customer, :old_carrier))
+  after_time = each(0s, 1ms)
+  broken = before.broken_rule(user_id, state => state.accept(participant), after_time)
+  is_own = (user_id[..], participant) is ("bakery", :customer) | ("north", :old_carrier)
+  expect (broken == "") == (is_own and after_time == 0s)
+}
+
+test "a booking that has been accepted isn't moved, or stripped of an acceptance" {
+  var before = state_after(2), swapped = state_after(2)
+  before.propose(:new_carrier)
+  before.accept(:customer)
+  if each(true, false) {
+    swapped.propose(:new_carrier, closes: Moment.epoch() + 3h)
+    swapped.accept(:customer)
+  } else {
+    swapped.propose(:new_carrier)
+  }
+
+  row = swapped.transfers.get("t") else panic("it's filed")
+  expect before.broken_rule("south", state => state.transfers.put("t", row)).contains("for itself")
 }
 
 test "a booking is no cover for another party's step" {

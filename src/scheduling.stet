@@ -28,6 +28,21 @@ pub fn Transfer.propose(edit self, proposal: Proposal, proposer: Participant, no
   @bookings[stage] = proposed
 }
 
+pub fn Transfer.accept(edit self, id: Int, participant: Participant, now: Moment) {
+  stage = @stage_of_live(id, now)
+  edit booking = @bookings[stage]
+  if booking.accepted_at.has(participant) { return }
+  booking.accepted_at[participant] = now
+}
+
+fn Transfer.stage_of_live(self, id: Int, now: Moment) -> Int {
+  for stage, booking in @bookings {
+    if booking.id == id and @is_live(stage, booking, now) { return stage }
+  }
+
+  fail Refusal { reason: :booking_over }
+}
+
 // No stage's window may close by the time that an earlier stage's opens.
 fn Transfer.check_in_order(self, stage: Int, window: Window, now: Moment) {
   for other, booking in @bookings {

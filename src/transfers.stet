@@ -26,6 +26,7 @@ pub fn add_routes(edit router: http.Router<Text>) {
   router.write("POST /transfers/:id/approve", approve)
   router.write("POST /transfers/:id/cancel", cancel)
   router.write("POST /transfers/:id/bookings", propose_booking)
+  router.write("POST /transfers/:id/bookings/:booking/accept", accept_booking)
   router.write("POST /transfers/:id/switches", begin_switch)
   router.write("POST /transfers/:id/switches/:switch/confirm", confirm_switch)
   router.write("POST /transfers/:id/switches/:switch/abort", abort_switch)
@@ -149,6 +150,15 @@ fn propose_booking(
     found.propose(proposal, access.participant(party, found), tx.now)
     state.transfers.put(id, found)
     http.json_of(201, view_of(id, found))
+  })
+}
+
+fn accept_booking(caller: SignedIn<Text>, request: Request, id: Str, booking: Int) -> Response {
+  write_for(caller, request, (state, tx, party) => {
+    var found = access.transfer(state, party, id, :see)
+    found.accept(booking, access.participant(party, found), tx.now)
+    state.transfers.put(id, found)
+    http.json_of(200, view_of(id, found))
   })
 }
 

@@ -137,6 +137,7 @@ pub data BookingView {
   opens: Moment,
   closes: Moment,
   accepted_by: List<Participant>,
+  is_agreed: Bool,
 }
 
 fn booking_view(stage: Int, shown: Booking) -> BookingView {
@@ -146,6 +147,7 @@ fn booking_view(stage: Int, shown: Booking) -> BookingView {
     opens: shown.window.opens,
     closes: shown.window.closes,
     accepted_by: Participant.all.filter(participant => shown.accepted_at.has(participant)),
+    is_agreed: shown.is_agreed(),
   }
 }
 
