@@ -35,7 +35,11 @@ pub fn set_up_case() -> Case {
   Case { cast, west, path, start: scene.now() }
 }
 
-// Proposes a window in south's transfer.
+// The same case, but about a transfer that west now files for C.
+pub fn Case.filed_by_west(self) -> Case {
+  Case { ..self, path: filed_by(@west, [moving([line_c])]) }
+}
+
 pub fn Case.propose(
   self,
   party: TestClient,

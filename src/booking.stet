@@ -7,6 +7,10 @@ const old_carrier_notice = 48h
 // It includes `opens`, but not `closes`.
 pub data Window { opens: Moment, closes: Moment }
 
+pub fn Window.overlaps(self, other: Window) -> Bool {
+  @opens < other.closes and other.opens < @closes
+}
+
 // Those whose acceptance counts, in the order that they're shown.
 pub type Participant = customer | new_carrier | old_carrier
 pub Participant is Json

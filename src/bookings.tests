@@ -1,5 +1,6 @@
 // Bookings, as the carriers and the customer see them.
 import json
+import tasks
 import server/scenarios { kill, start }
 import ./booked { Case, booking_ids, is_invalid, line_c, set_up_case }
 import ./sample { moving }
@@ -155,5 +156,66 @@ test "the old carrier isn't needed if the other two first accepted 48 hours ahea
     case.move_to(1s)
     expect case.accept(south, 1).json_at("bookings.0.is_agreed") == "true"
     expect case.accept(south, 2).json_at("bookings.1.is_agreed") == "false"
+  })
+}
+
+test "the customer can't accept overlapping windows in two transfers, but a carrier can" {
+  with_server(() => {
+    case = set_up_case()
+    Case { cast, west, .. } = case
+    expect case.propose(cast.bakery, 1, 1h, 3h).status() == 201
+    other = case.filed_by_west()
+    expect is_refused(other.propose(west, 1, 2h, 4h), "wrong_status")
+    expect cast.north.post("{other.path}/confirm", "").status() == 200
+    expect other.propose(west, 1, 2h, 4h).status() == 201
+    expect is_refused(other.accept(cast.bakery, 1), "window_taken")
+    expect other.accept(cast.north, 1).status() == 200
+
+    expect other.propose(west, 1, 3h, 4h).status() == 201
+    expect other.accept(cast.bakery, 2).status() == 200
+    expect case.accept(west, 1).status() == 404
+    expect is_refused(other.propose(cast.bakery, 1, 2h, 4h), "window_taken")
+    expect cast.bakery.post("{case.path}/cancel", "").status() == 200
+    expect other.propose(cast.bakery, 1, 2h, 4h).status() == 201
+  })
+}
+
+test "a window isn't taken by one that has closed, or by another company's" {
+  with_server(() => {
+    case = set_up_case()
+    Cast { operator, north, south, bakery } = case.cast
+    other = case.filed_by_west()
+    expect north.post("{other.path}/confirm", "").status() == 200
+    expect other.propose(bakery, 1, 0h, 2h).status() == 201
+
+    // A window that's out of order is refused for that first.
+    expect case.propose(bakery, 1, 2h, 3h).status() == 201
+    expect is_refused(case.propose(bakery, 2, 1h, 2h), "out_of_order")
+    expect is_refused(case.propose(bakery, 2, 1h, 3h), "window_taken")
+
+    (mill, mill_line) = (new_company(operator, "mill", "556016-0680"), "+4690000001")
+    expect scene.register(operator, "556016-0680", "north", [mill_line]).status() == 204
+    body = scene.filing([moving([mill_line])]).replace(scene.bakery_org, "556016-0680")
+    mills = Case { ..case, path: "/transfers/{south.post("/transfers", body).text_at("id")}" }
+    expect north.post("{mills.path}/confirm", "").status() == 200
+    expect mills.propose(mill, 1, 1h, 3h).status() == 201
+
+    case.move_to(2h)
+    expect case.propose(bakery, 2, 1h, 3h).status() == 201
+  })
+}
+
+test "when the customer accepts two overlapping windows at once, just one is taken" {
+  with_server(() => {
+    case = set_up_case()
+    other = case.filed_by_west()
+    expect case.cast.north.post("{other.path}/confirm", "").status() == 200
+    expect case.propose(case.cast.south, 1, 1h, 3h).status() == 201
+    expect other.propose(case.west, 1, 2h, 4h).status() == 201
+    statuses = simulate(only: [], () => tasks.map_index(2, at => {
+      [case, other][at].accept(case.cast.bakery, 1).status()
+    }))
+
+    expect statuses.sorted() == [200, 409]
   })
 }

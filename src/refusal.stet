@@ -16,6 +16,7 @@ pub table Reason      | status: u16 | message: Str {
   unknown_stage       | 422         | "that stage is done, or doesn't exist"
   bad_window          | 422         | "a window has to close in the future, and within 12 hours after it opens"
   out_of_order        | 409         | "a later stage's window would close by the time that an earlier stage's opens"
+  window_taken        | 409         | "that overlaps a window that you've accepted in another transfer"
   booking_over        | 409         | "that booking isn't live"
   not_swedish         | 422         | "only a Swedish number can be registered"
   number_taken        | 409         | "that number is already registered"

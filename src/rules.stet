@@ -1,7 +1,8 @@
 // What every change to the stored data has to obey, whichever route or job makes it. The routes
 // refuse such changes themselves, so these are for the day that one has a bug. That's why they
 // share no helpers with the routes, except `cut_off.between`, which is proved exact,
-// `allowance.is_used_up`, and those that follow the calls that come back.
+// `allowance.is_used_up`, those that list the windows that are taken, and those that follow the
+// calls that come back.
 import server/saved_state { Tx }
 import ./access { operator_role }
 import ./allowance
@@ -163,6 +164,19 @@ pub fn books_by_consent(before: State, after: State, tx: Tx) -> Bool {
           and earlier.bookings_made < booking.id <= later.bookings_made
           and adds_own_acceptance(Map(), booking, earlier, actor, tx.now)
       })
+  })
+}
+
+// This looks only at windows that are newly taken. If the clock is set back, two that had closed
+// can overlap, and that mustn't stop a rollback.
+pub fn windows_apart(before: State, after: State, tx: Tx) -> Bool {
+  after.transfers.all_changes(before.transfers, (id, was, now) => {
+    later = now else return true
+    later.taken_windows(tx.now).all(window => {
+      (was is some(earlier) and earlier.taken_windows(tx.now).has(window))
+        or after.windows_taken(later.company, id, tx.now)
+          .all(other => other.closes <= window.opens or window.closes <= other.opens)
+    })
   })
 }
 

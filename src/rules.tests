@@ -415,13 +415,13 @@ test "5,000 small filings that were dropped stop more between those two carriers
 
 fn State.propose(edit self, proposer: Participant, closes: Moment = Moment.epoch() + 2h) {
   proposal = Proposal { stage: 1, opens: Moment.epoch(), closes }
-  _ = @transfers.update("t", found => found.propose(proposal, proposer, Moment.epoch()))
+  _ = @transfers.update("t", found => found.propose(proposal, proposer, [], Moment.epoch()))
 }
 
 fn State.accept(edit self, participant: Participant) {
   _ = @transfers.update(
     "t",
-    found => found.accept(found.bookings_made, participant, Moment.epoch()),
+    found => found.accept(found.bookings_made, participant, [], Moment.epoch()),
   )
 }
 
@@ -457,6 +457,22 @@ test "a booking that has been accepted isn't moved, or stripped of an acceptance
 
   row = swapped.transfers.get("t") else panic("it's filed")
   expect before.broken_rule("south", state => state.transfers.put("t", row)).contains("for itself")
+}
+
+test "the customer doesn't accept a window that overlaps one of theirs in another transfer" {
+  var before = state_after(2), other = filed(extension)
+  (opens, proposer) = (each(2h - 1ms, 2h), each(Participant.customer, :new_carrier))
+  other.confirm_ownership()
+  proposal = Proposal { stage: 1, opens: Moment.epoch() + opens, closes: Moment.epoch() + 3h }
+  other.propose(proposal, proposer, [], Moment.epoch())
+  before.transfers.put("other", other)
+
+  broken = before.broken_rule("bakery", state => state.propose(:customer))
+  expect if opens < 2h and proposer is :customer {
+    broken.contains("overlap")
+  } else {
+    broken == ""
+  }
 }
 
 test "a booking is no cover for another party's step" {

@@ -9,8 +9,27 @@ pub fn Transfer.is_switching(self, stage: Int) -> Bool {
   @switch is not none and stage == @stages_done + 1
 }
 
+// The live windows that the customer has accepted, whether or not they're agreed.
+pub fn Transfer.taken_windows(self, now: Moment) -> List<Window> {
+  var taken = List<Window>()
+  for stage, booking in @bookings {
+    if @is_live(stage, booking, now) and booking.accepted_at.has(:customer) {
+      taken.push(booking.window)
+    }
+  }
+
+  taken
+}
+
 // Replaces the stage's booking, even an agreed one, with one that only its proposer has accepted.
-pub fn Transfer.propose(edit self, proposal: Proposal, proposer: Participant, now: Moment) {
+// `taken` is the windows that the customer has taken in their other transfers.
+pub fn Transfer.propose(
+  edit self,
+  proposal: Proposal,
+  proposer: Participant,
+  taken: [Window],
+  now: Moment,
+) {
   Proposal { stage, opens, closes } = proposal
   @check_status([:confirmed, :approved, :switching])
   if not (@stages_done < stage <= @stages.size) { fail Refusal { reason: :unknown_stage } }
@@ -21,6 +40,7 @@ pub fn Transfer.propose(edit self, proposal: Proposal, proposer: Participant, no
 
   window = Window { opens, closes }
   @check_in_order(stage, window, now)
+  check_free(window, proposer, taken)
 
   @bookings_made += 1
   var proposed = Booking { id: @bookings_made, window }
@@ -28,11 +48,19 @@ pub fn Transfer.propose(edit self, proposal: Proposal, proposer: Participant, no
   @bookings[stage] = proposed
 }
 
-pub fn Transfer.accept(edit self, id: Int, participant: Participant, now: Moment) {
+pub fn Transfer.accept(edit self, id: Int, participant: Participant, taken: [Window], now: Moment) {
   stage = @stage_of_live(id, now)
   edit booking = @bookings[stage]
   if booking.accepted_at.has(participant) { return }
+  check_free(booking.window, participant, taken)
   booking.accepted_at[participant] = now
+}
+
+// A carrier is never refused, since that would tell it of a transfer that it may have no part in.
+fn check_free(window: Window, participant: Participant, taken: [Window]) {
+  if participant is :customer and taken.any(other => window.overlaps(other)) {
+    fail Refusal { reason: :window_taken }
+  }
 }
 
 fn Transfer.stage_of_live(self, id: Int, now: Moment) -> Int {

@@ -1,6 +1,7 @@
 // The stored data. rules.stet says how it may change.
 import server/saved_state { Tx }
 import server/store
+import ./booking { Window }
 import ./company { Company }
 import ./neighbors { Neighbors }
 import ./network { WaysBack }
@@ -37,6 +38,7 @@ pub data TransferIndexes {
   list: store.Index<ListKey>,
   switching: store.Index<Text>,
   deadline: store.Due,
+  booked: store.Index<Text>,  // Those that are open and have bookings, by company.
 
   // Those that ended with no stage done, by new carrier, old carrier and time of filing.
   dropped: store.Index<(Text, Text, Moment)>,
@@ -53,6 +55,7 @@ pub TransferIndexes is store.Indexes<Text, Transfer> {
     for number in row.held_numbers() { @held.add_unique(number) }
     if row.switch is not none { @switching.add_unique(row.company) }
     @deadline.add(row.switch?.deadline)
+    if row.status.is_open and not row.bookings.is_empty() { @booked.add(row.company) }
 
     Handover { old_carrier, new_carrier, .. } = row.handover
     if not row.status.is_open and row.stages_done == 0 {
@@ -95,6 +98,21 @@ pub fn State.check_not_switching(self, org_number: Str) {
   if @transfers.count_by(it => it.switching, org_number) > 0 {
     fail Refusal { reason: :switch_under_way }
   }
+}
+
+// The live windows that a company has accepted in its transfers, apart from this one.
+pub fn State.windows_taken(
+  self,
+  org_number: OrgNumber,
+  except_id: Str,
+  now: Moment,
+) -> List<Window> {
+  var taken = List<Window>()
+  for row in @transfers.all_with_key(it => it.booked, org_number) {
+    if row.key() != except_id { taken += row.read(other => other.taken_windows(now)) }
+  }
+
+  taken
 }
 
 // What a company's calls may meet at other companies, by the routes that it has or those `planned`.
@@ -241,6 +259,12 @@ pub State is saved_state.Stored {
       books_by_consent,
     )
     proved require kept_books_by_consent
+
+    windows_apart = rules.windows_apart(before, after, tx)
+    tx.guard_rule(
+      "the windows that a customer accepts in different transfers don't overlap",
+      windows_apart,
+    )
 
     ends_well = rules.ends_well(before, after, tx)
     kept_ends_well =

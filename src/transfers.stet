@@ -147,7 +147,8 @@ fn propose_booking(
 ) -> Response {
   write_for(caller, request, (state, tx, party) => {
     var found = access.transfer(state, party, id, :book)
-    found.propose(proposal, access.participant(party, found), tx.now)
+    taken = state.windows_taken(found.company, id, tx.now)
+    found.propose(proposal, access.participant(party, found), taken, tx.now)
     state.transfers.put(id, found)
     http.json_of(201, view_of(id, found))
   })
@@ -156,7 +157,8 @@ fn propose_booking(
 fn accept_booking(caller: SignedIn<Text>, request: Request, id: Str, booking: Int) -> Response {
   write_for(caller, request, (state, tx, party) => {
     var found = access.transfer(state, party, id, :see)
-    found.accept(booking, access.participant(party, found), tx.now)
+    taken = state.windows_taken(found.company, id, tx.now)
+    found.accept(booking, access.participant(party, found), taken, tx.now)
     state.transfers.put(id, found)
     http.json_of(200, view_of(id, found))
   })
