@@ -64,6 +64,7 @@ call $north GET /numbers/+4680000001           # "carrier":"south"
 | `POST /transfers/:id/cancel` | customer, new carrier | Ends it. During a switch only the customer may, and that rolls the switch back as `aborted`, even if one carrier has confirmed |
 | `POST /transfers/:id/bookings` | customer, new carrier | Proposes a window for a `stage`, from `opens` until `closes`, in place of its last booking |
 | `POST /transfers/:id/bookings/:booking/accept` | customer, either carrier | Accepts a live booking |
+| `POST /transfers/:id/bookings/:booking/withdraw` | customer, new carrier | Removes a live booking. If its stage is switching, that's rolled back as `aborted` |
 | `POST /transfers/:id/switches` | new carrier | Begins the next `stage`, and returns `switch.id` |
 | `POST /transfers/:id/switches/:switch/confirm` | each carrier | The second confirmation finishes the stage |
 | `POST /transfers/:id/switches/:switch/abort` | either carrier, customer | Restores the earlier routing |

@@ -54,6 +54,10 @@ pub fn Case.accept(self, party: TestClient, id: Int) -> Reply {
   party.post("{@path}/bookings/{id}/accept", "")
 }
 
+pub fn Case.withdraw(self, party: TestClient, id: Int) -> Reply {
+  party.post("{@path}/bookings/{id}/withdraw", "")
+}
+
 // South proposes a window, and the other two accept it.
 pub fn Case.agree(self, stage: Int, opens: Duration, closes: Duration) {
   id = booking_ids(@propose(@cast.south, stage, opens, closes)).max() else panic("it has one")

@@ -2,9 +2,9 @@
 import json
 import tasks
 import server/scenarios { kill, start }
-import ./booked { Case, booking_ids, is_invalid, line_c, set_up_case }
+import ./booked { Case, booking_ids, is_invalid, line_a, line_c, set_up_case }
 import ./sample { moving }
-import ./scene { Cast, filed_by, is_refused, new_company, proposal, with_server }
+import ./scene { Cast, carrier_of, filed_by, is_refused, new_company, proposal, with_server }
 
 with scenarios
 
@@ -217,5 +217,56 @@ test "when the customer accepts two overlapping windows at once, just one is tak
     }))
 
     expect statuses.sorted() == [200, 409]
+  })
+}
+
+test "withdrawing a stage's booking rolls its switch back, and the id isn't used again" {
+  with_server(() => {
+    case = set_up_case()
+    Case { cast, path, .. } = case
+    case.agree(1, 0h, 4h)
+    expect cast.begin(path, 1).status() == 201
+    expect cast.north.post("{path}/switches/1/abort", "").status() == 200
+    expect cast.begin(path, 1).status() == 201
+    expect is_refused(case.propose(cast.south, 1, 0h, 4h), "switch_under_way")
+    expect case.propose(cast.south, 2, 0h, 4h).status() == 201
+    for party in [cast.north, cast.operator] { expect case.withdraw(party, 1).status() == 403 }
+    expect case.withdraw(case.west, 1).status() == 404
+
+    withdrawn = case.withdraw(cast.bakery, 1)
+    expect withdrawn.status() == 200 and withdrawn.text_at("status") == "approved"
+    expect withdrawn.text_at("last_rollback.cause") == "aborted" and booking_ids(withdrawn) == [2]
+    expect carrier_of(cast.bakery, line_a) == "north"
+    expect is_refused(case.withdraw(cast.bakery, 1), "booking_over")
+    expect booking_ids(case.propose(cast.south, 1, 0h, 4h)) == [3, 2]
+  })
+}
+
+test "withdrawing another stage's booking leaves a switch alone" {
+  with_server(() => {
+    case = set_up_case()
+    for stage in [1, 2] { case.agree(stage, 0h, 4h) }
+    expect case.cast.begin(case.path, 1).status() == 201
+    withdrawn = case.withdraw(case.cast.south, 2)
+    expect withdrawn.text_at("status") == "switching" and booking_ids(withdrawn) == [1]
+  })
+}
+
+test "when a withdrawal races the last confirmation, the number goes the way of the winner" {
+  with_server(() => {
+    case = set_up_case()
+    Case { cast, path, .. } = case
+    case.agree(1, 0h, 4h)
+    expect cast.begin(path, 1).status() == 201
+    expect cast.south.post("{path}/switches/1/confirm", "").status() == 200
+    statuses = simulate(only: [], () => tasks.map_index(2, racer => match racer {
+      0 => cast.north.post("{path}/switches/1/confirm", "").status()
+      else => case.withdraw(cast.bakery, 1).status()
+    }))
+
+    expect statuses.sorted() == [200, 409]
+    is_done = statuses[0] == 200
+    expect carrier_of(cast.bakery, line_a) == if is_done { "south" } else { "north" }
+    expect booking_ids(cast.bakery.get(path)).has(1) == is_done
   })
 }

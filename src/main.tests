@@ -99,6 +99,8 @@ fn set_up_customer(name: Str, is_left_switching: Bool = false) -> Customer {
     expect leaving.post("{paths[at]}/bookings/1/accept", "").status() == 200
   }
 
+  expect company.post("{paths[1]}/bookings/1/withdraw", "").status() == 200
+  expect gaining.post("{paths[1]}/bookings", window).status() == 201
   expect gaining.post("{paths[0]}/switches", `{"stage":1}`).status() == 201
   expect company.post("{paths[0]}/switches/1/abort", "").status() == 200
   expect gaining.post("{paths[0]}/switches", `{"stage":1}`).status() == 201

@@ -16,7 +16,9 @@ fn try_steps(client: TestClient, path: Str) {
   _ = client.post("{path}/approve", `{"revision":2}`)
   _ = client.post("{path}/bookings", scene.proposal(1, tomorrow, tomorrow + 1h))
   _ = client.post("{path}/switches", `{"stage":1}`)
-  for step in ["bookings/1/accept", "switches/1/confirm", "switches/1/abort", "cancel"] {
+  for step in [
+    "bookings/1/accept", "bookings/1/withdraw", "switches/1/confirm", "switches/1/abort", "cancel",
+  ] {
     _ = client.post("{path}/{step}", "")
   }
 

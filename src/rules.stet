@@ -153,7 +153,7 @@ pub fn books_by_consent(before: State, after: State, tx: Tx) -> Bool {
     earlier = was else return later.bookings.is_empty()
     may_book = acts_as(:customer, earlier, actor) or acts_as(:new_carrier, earlier, actor)
     later.bookings_made >= earlier.bookings_made
-      and earlier.bookings.all((stage, _) => later.bookings.has(stage))
+      and (may_book or earlier.bookings.all((stage, _) => later.bookings.has(stage)))
       and later.bookings.all((stage, booking) => {
         if earlier.bookings.get(stage) is some(last) and last.id == booking.id {
           return booking.window == last.window

@@ -444,6 +444,17 @@ test "each party accepts only for itself, and at the time of the change" {
   expect (broken == "") == (is_own and after_time == 0s)
 }
 
+test "only the customer or the new carrier withdraws a booking" {
+  var before = state_after(each(1, 2))
+  before.propose(:new_carrier)
+  user_id = each(everyone)
+  broken = before.broken_rule(user_id, state => state.change_transfer((edit found, edit _) => {
+    found.remove_booking(1)
+  }))
+
+  expect (broken == "") == (user_id is "bakery" | "south")
+}
+
 test "a booking that has been accepted isn't moved, or stripped of an acceptance" {
   var before = state_after(2), swapped = state_after(2)
   before.propose(:new_carrier)

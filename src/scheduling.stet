@@ -63,7 +63,13 @@ fn check_free(window: Window, participant: Participant, taken: [Window]) {
   }
 }
 
-fn Transfer.stage_of_live(self, id: Int, now: Moment) -> Int {
+pub fn Transfer.remove_booking(edit self, stage: Int) {
+  require not @is_switching(stage)
+
+  _ = @bookings.swap_remove(stage)
+}
+
+pub fn Transfer.stage_of_live(self, id: Int, now: Moment) -> Int {
   for stage, booking in @bookings {
     if booking.id == id and @is_live(stage, booking, now) { return stage }
   }

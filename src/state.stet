@@ -255,7 +255,7 @@ pub State is saved_state.Stored {
 
     books_by_consent = rules.books_by_consent(before, after, tx)
     kept_books_by_consent = tx.keeps_rule(
-      "the customer or the new carrier books a window, and each party accepts it for itself",
+      "the customer or the new carrier books and withdraws, and each party accepts for itself",
       books_by_consent,
     )
     proved require kept_books_by_consent

@@ -27,6 +27,7 @@ pub fn add_routes(edit router: http.Router<Text>) {
   router.write("POST /transfers/:id/cancel", cancel)
   router.write("POST /transfers/:id/bookings", propose_booking)
   router.write("POST /transfers/:id/bookings/:booking/accept", accept_booking)
+  router.write("POST /transfers/:id/bookings/:booking/withdraw", withdraw_booking)
   router.write("POST /transfers/:id/switches", begin_switch)
   router.write("POST /transfers/:id/switches/:switch/confirm", confirm_switch)
   router.write("POST /transfers/:id/switches/:switch/abort", abort_switch)
@@ -159,6 +160,17 @@ fn accept_booking(caller: SignedIn<Text>, request: Request, id: Str, booking: In
     var found = access.transfer(state, party, id, :see)
     taken = state.windows_taken(found.company, id, tx.now)
     found.accept(booking, access.participant(party, found), taken, tx.now)
+    state.transfers.put(id, found)
+    http.json_of(200, view_of(id, found))
+  })
+}
+
+fn withdraw_booking(caller: SignedIn<Text>, request: Request, id: Str, booking: Int) -> Response {
+  write_for(caller, request, (state, tx, party) => {
+    var found = access.transfer(state, party, id, :book)
+    stage = found.stage_of_live(booking, tx.now)
+    if found.is_switching(stage) { roll_back(edit state, edit tx, id, edit found, :aborted) }
+    found.remove_booking(stage)
     state.transfers.put(id, found)
     http.json_of(200, view_of(id, found))
   })
