@@ -2,7 +2,8 @@
 import server/scenarios { Reply, TestClient, checkpoint, move_clock }
 import ./sample { moving }
 import ./scene {
-  Cast, bakery_org, bakery_path, filed_by, new_carrier, new_company, proposal, register, signed_in,
+  Cast, bakery_org, bakery_path, booking_ids, filed_by, new_carrier, new_company, proposal,
+  register, signed_in,
 }
 import ./tracing { Number }
 
@@ -65,11 +66,6 @@ pub fn Case.agree(self, stage: Int, opens: Duration, closes: Duration) {
 }
 
 pub fn Case.move_to(self, time: Duration) { move_clock(@start + time - scene.now()) }
-
-// The ids of a transfer's bookings or a calendar's, in the order that they're shown.
-pub fn booking_ids(reply: Reply) -> List<Int> {
-  List.filled_by(reply.int_at("bookings.size"), at => reply.int_at("bookings.{at}.id"))
-}
 
 pub fn is_invalid(reply: Reply, code: Str) -> Bool {
   reply.status() == 422 and reply.text_at("error") == code

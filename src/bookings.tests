@@ -2,9 +2,11 @@
 import json
 import tasks
 import server/scenarios { kill, start }
-import ./booked { Case, booking_ids, is_invalid, line_a, line_c, set_up_case }
+import ./booked { Case, is_invalid, line_a, line_c, set_up_case }
 import ./sample { moving }
-import ./scene { Cast, carrier_of, filed_by, is_refused, new_company, proposal, with_server }
+import ./scene {
+  Cast, booking_ids, carrier_of, filed_by, is_refused, new_company, proposal, with_server,
+}
 
 with scenarios
 
@@ -56,6 +58,7 @@ test "a stage that's switching or done can't be booked, though the next one can"
   with_server(() => {
     case = set_up_case()
     Cast { north, south, .. } = case.cast
+    case.agree(1, 0h, 4h)
     expect case.cast.begin(case.path, 1).status() == 201
     expect is_refused(case.propose(south, 1, 3h, 1h), "switch_under_way")
     expect case.propose(south, 2, 1h, 3h).text_at("status") == "switching"

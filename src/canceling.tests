@@ -10,7 +10,7 @@ with scenarios
 test "the customer's cancel rolls a switch back, even if one carrier has confirmed it" {
   with_server(() => {
     Answered { cast, west, .. } = set_up_answered()
-    path = cast.approved([moving([pbx_line])])
+    path = cast.booked([moving([pbx_line])])
     expect cast.begin(path, 1).int_at("switch.id") == 1
     expect cast.south.post("{path}/switches/1/confirm", "").status() == 200
     expect is_refused(cast.south.post("{path}/cancel", ""), "wrong_status")
@@ -32,7 +32,7 @@ test "the customer's cancel rolls a switch back, even if one carrier has confirm
 test "a cancel during a switch leaves the stages that are done" {
   with_server(() => {
     cast = set_up_answered().cast
-    path = cast.approved([moving([pbx_line]), moving([reception])])
+    path = cast.booked([moving([pbx_line]), moving([reception])])
     expect cast.switch(path, 1).int_at("stages_done") == 1
     expect cast.begin(path, 2).status() == 201
 
@@ -48,7 +48,7 @@ test "when a cancel races the carriers, it loses only to a transfer that has end
   with_server(() => {
     cast = set_up_answered().cast
     earlier = cast.bakery.get(bakery_path).body
-    path = cast.approved([moving([pbx_line])])
+    path = cast.booked([moving([pbx_line])])
     expect cast.begin(path, 1).status() == 201
     expect cast.south.post("{path}/switches/1/confirm", "").status() == 200
     statuses = simulate(only: [], () => tasks.map_index(3, racer => match racer {

@@ -64,6 +64,7 @@ test "a stage that drops a chain's last forward needs the chain acknowledged" {
     expect cut_offs_of(cast, path) == whole_chain_lost
     expect is_refused(approve_with(cast.bakery, path), "unacknowledged")
     expect approve_with(cast.bakery, path, [(1, "oncall")]).status() == 200
+    cast.book(path, 1)
     expect cast.begin(path, 1).status() == 201
   })
 }

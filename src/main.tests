@@ -100,7 +100,7 @@ fn set_up_customer(name: Str, is_left_switching: Bool = false) -> Customer {
   }
 
   expect company.post("{paths[1]}/bookings/1/withdraw", "").status() == 200
-  expect gaining.post("{paths[1]}/bookings", window).status() == 201
+  expect company.post("{paths[0]}/bookings/1/accept", "").status() == 200
   expect gaining.post("{paths[0]}/switches", `{"stage":1}`).status() == 201
   expect company.post("{paths[0]}/switches/1/abort", "").status() == 200
   expect gaining.post("{paths[0]}/switches", `{"stage":1}`).status() == 201
@@ -110,6 +110,7 @@ fn set_up_customer(name: Str, is_left_switching: Bool = false) -> Customer {
 
   // The search can't get this far by itself, since an approval has to name the current revision.
   expect approve_with(company, paths[1]).status() == 200
+  scene.book(paths[1], 1, gaining, [company, leaving])
   if is_left_switching {
     expect gaining.post("{paths[1]}/switches", `{"stage":1}`).status() == 201
     expect leaving.post("{paths[1]}/switches/1/confirm", "").status() == 200

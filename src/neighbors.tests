@@ -58,7 +58,7 @@ test "a forward is refused while another company's rollback would make it loop" 
     mill = add_mill(cast)
     out = rerouting(extension, :forwards(mill_line), ["board"])
     expect cast.bakery.patch(bakery_path, out).status() == 204
-    path = cast.approved([moving([extension], [(extension, :forwards(mill_desk))])])
+    path = cast.booked([moving([extension], [(extension, :forwards(mill_desk))])])
     expect cast.begin(path, 1).status() == 201
 
     back = rerouting(mill_line, :forwards(extension))
@@ -183,6 +183,7 @@ fn try_switch(customer: TestClient, leaving: TestClient, gaining: TestClient, bo
   }
 
   expect scene.approve_with(customer, path).status() == 200
+  scene.book(path, 1, gaining, [customer, leaving])
   gaining.post("{path}/switches", `{"stage":1}`)
 }
 
@@ -200,7 +201,7 @@ test "another company's switch doesn't stop a change that has nothing to do with
 
     expect cast.bakery.patch(bakery_path, rerouting(extension, :forwards(main_line))).status()
       == 204
-    expect cast.switch(cast.approved([moving([support])]), 1).text_at("status") == "completed"
+    expect cast.switch(cast.booked([moving([support])]), 1).text_at("status") == "completed"
   })
 }
 

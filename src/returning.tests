@@ -39,6 +39,7 @@ test "a stage that drops the number which calls come back to needs their service
     expect cut_offs_of(cast, path) == lift_and_chain_lost
     expect is_refused(approve_with(cast.bakery, path), "unacknowledged")
     expect approve_with(cast.bakery, path, [(1, "lift"), (1, "oncall")]).status() == 200
+    cast.book(path, 1)
     expect cast.begin(path, 1).status() == 201
   })
 }
@@ -74,6 +75,7 @@ test "a switch is refused once another company has changed what it cuts off" {
     expect answerer.patch(answering_path, away).status() == 204
     expect is_refused(cast.begin(path, 1), "not_cut_off")
     expect answerer.patch(answering_path, back).status() == 204
+    cast.book(path, 1)
     expect cast.begin(path, 1).status() == 201
   })
 }
@@ -135,6 +137,7 @@ test "during another company's switch, its new forwards count and its earlier on
     theirs = "/transfers/{filed.text_at("id")}"
     expect cast.north.post("{theirs}/confirm", "").status() == 200
     expect approve_with(answerer, theirs).status() == 200
+    scene.book(theirs, 1, cast.south, [answerer, cast.north])
 
     expect cast.begin(theirs, 1).status() == 201
     expect cut_offs_of(cast, path) == `{}`
@@ -154,6 +157,7 @@ test "a stage's consequences are the same during its switch, which has replaced 
     path = confirmed(cast, drops_reception())
     shown = cut_offs_of(cast, path)
     expect approve_with(cast.bakery, path, [(1, "lift"), (1, "oncall"), (1, "pbx")]).status() == 200
+    cast.book(path, 1)
     expect cast.begin(path, 1).status() == 201
     expect cut_offs_of(cast, path) == shown
   })

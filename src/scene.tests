@@ -134,6 +134,30 @@ pub fn proposal(stage: Int, opens: Moment, closes: Moment) -> Text {
   json.encode(Proposal { stage, opens, closes })
 }
 
+// All three agree on a window for this stage, from now and for as long as may be.
+pub fn book(path: Str, stage: Int, proposer: TestClient, others: [TestClient]) {
+  opens = now()
+  proposed = proposer.post("{path}/bookings", proposal(stage, opens, opens + 12h))
+  id = booking_ids(proposed).max() else panic("it has one")
+  for party in others {
+    expect party.post("{path}/bookings/{id}/accept", "").status() == 200
+  }
+}
+
+pub fn Cast.book(self, path: Str, stage: Int) { book(path, stage, @south, [@bakery, @north]) }
+
+// The ids of a transfer's bookings or a calendar's, in the order that they're shown.
+pub fn booking_ids(reply: Reply) -> List<Int> {
+  List.filled_by(reply.int_at("bookings.size"), at => reply.int_at("bookings.{at}.id"))
+}
+
+// Like `approved`, but each stage's window is also open.
+pub fn Cast.booked(self, stages: [Stage]) -> Text {
+  path = @approved(stages)
+  for stage in 1..=stages.size { @book(path, stage) }
+  path
+}
+
 pub fn Cast.begin(self, path: Str, stage: Int) -> Reply {
   @south.post("{path}/switches", json.object().put("stage", stage).finish())
 }

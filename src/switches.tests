@@ -12,7 +12,7 @@ with scenarios
 test "stages move their groups in order, once both carriers have confirmed each" {
   with_server(() => {
     cast = set_up()
-    path = cast.approved([moving([extension]), moving([support])])
+    path = cast.booked([moving([extension]), moving([support])])
     expect cast.begin(path, 2).text_at("error") == "not_next_stage"
     expect cast.switch(path, 1).text_at("status") == "approved"
     carriers = [main_line, extension, support].map(number => carrier_of(cast.bakery, number))
@@ -43,7 +43,7 @@ test "only the new carrier begins a switch, and not before the customer has appr
 test "one carrier can't confirm for both, and nobody else can confirm" {
   with_server(() => {
     cast = set_up()
-    path = cast.approved([moving([support])])
+    path = cast.booked([moving([support])])
     expect cast.begin(path, 1).status() == 201
     confirm = "{path}/switches/1/confirm"
     for _ in 0..2 {
@@ -58,7 +58,7 @@ test "an abort by any party restores the routing, and the next try needs new con
   with_server(() => {
     cast = set_up()
     earlier = cast.bakery.get(bakery_path).body
-    path = cast.approved([moving([support], [(support, :forwards(extension))])])
+    path = cast.booked([moving([support], [(support, :forwards(extension))])])
     for index, party in [cast.north, cast.south, cast.bakery] {
       expect cast.begin(path, 1).int_at("switch.id") == index + 1
       expect cast.south.post("{path}/switches/{index}/confirm", "").text_at("error")
@@ -78,7 +78,7 @@ test "an abort by any party restores the routing, and the next try needs new con
 test "nothing else changes the network during a switch" {
   with_server(() => {
     cast = set_up()
-    (path, other) = (cast.approved([moving([support])]), cast.approved([moving([lift_line])]))
+    (path, other) = (cast.booked([moving([support])]), cast.approved([moving([lift_line])]))
     expect cast.begin(path, 1).status() == 201
     for reply in [
       cast.begin(other, 1),
@@ -98,6 +98,7 @@ test "a service that's added after the approval isn't cut off without a new one"
     path = filed_by(cast.south, [moving([lift_line]), moving([support])], supports: [])
     expect cast.north.post("{path}/confirm", "").status() == 200
     expect approve_with(cast.bakery, path, [(1, "lift")]).status() == 200
+    for stage in [1, 2] { cast.book(path, stage) }
     expect cast.switch(path, 1).int_at("stages_done") == 1
 
     alarm = `{"services":{"alarm":{"kind":"alarm","numbers":["+4680000004"]}}}`
@@ -112,7 +113,7 @@ test "a service that's added after the approval isn't cut off without a new one"
 test "a group that has grown since the filing isn't split" {
   with_server(() => {
     cast = set_up()
-    path = cast.approved([moving([support])])
+    path = cast.booked([moving([support])])
     chain =
       `{"services":{"chain":{"kind":"forwarding_chain","numbers":["+4680000004","+4680000001"]}}}`
     expect cast.north.patch(bakery_path, chain).status() == 204
@@ -125,7 +126,7 @@ test "a switch that one carrier hasn't confirmed within the hour is rolled back"
   with_server(() => {
     cast = set_up()
     earlier = cast.bakery.get(bakery_path).body
-    path = cast.approved([moving([main_line], [(extension, :forwards(main_line))])])
+    path = cast.booked([moving([main_line], [(extension, :forwards(main_line))])])
     expect cast.begin(path, 1).status() == 201
     move_clock(59m)
     expect cast.south.post("{path}/switches/1/confirm", "").text_at("status") == "switching"
@@ -141,7 +142,7 @@ test "a switch that one carrier hasn't confirmed within the hour is rolled back"
 test "a rollback undoes only its own stage, even if the server was down at the deadline" {
   with_server(() => {
     cast = set_up()
-    path = cast.approved([moving([support]), moving([main_line])])
+    path = cast.booked([moving([support]), moving([main_line])])
     expect cast.switch(path, 1).status() == 200
     after_first = cast.bakery.get(bakery_path).body
     expect cast.begin(path, 2).status() == 201
@@ -157,7 +158,7 @@ test "a rollback undoes only its own stage, even if the server was down at the d
 test "when the last confirmation races an abort, the group goes the way of the one that wins" {
   with_server(() => {
     cast = set_up()
-    path = cast.approved([moving([main_line])])
+    path = cast.booked([moving([main_line])])
     expect cast.begin(path, 1).status() == 201
     expect cast.south.post("{path}/switches/1/confirm", "").status() == 200
     racers = [(cast.north, "confirm"), (cast.bakery, "abort")]
@@ -175,7 +176,7 @@ test "when the last confirmation races an abort, the group goes the way of the o
 test "whatever fails during a switch, the group ends up whole, and moved only if both confirmed" {
   with_server(() => {
     cast = set_up()
-    path = cast.approved([moving([main_line])])
+    path = cast.booked([moving([main_line])])
     confirm = "{path}/switches/1/confirm"
     replies = simulate(() => [
       cast.begin(path, 1),

@@ -255,7 +255,7 @@ test "a carrier may take over any amount of numbers in a day" {
     back = Cast { ..cast, north: cast.south, south: cast.north }
     for _ in 0..11 {
       for way in [cast, back] {
-        expect way.switch(way.approved([moving([main_line])]), 1).text_at("status") == "completed"
+        expect way.switch(way.booked([moving([main_line])]), 1).text_at("status") == "completed"
       }
     }
   })

@@ -144,12 +144,25 @@ fn approval(revision: Int) -> Text {
   json.object().put("revision", revision).put("acknowledged", acknowledged).finish()
 }
 
+// All three agree on the same window for every stage, so each proposal is checked against the rest.
+fn book(id: Str, north: web.Client, south: web.Client, customer: web.Client) {
+  opens = Clock.now()
+  for stage in 1..=stage_count {
+    window = json.object().put("stage", stage).put("opens", opens).put("closes", opens + 12h)
+    _ = send(customer, "POST", "/transfers/{id}/bookings", window.finish())
+    for carrier in [north, south] {
+      _ = send(carrier, "POST", "/transfers/{id}/bookings/{stage}/accept")
+    }
+  }
+}
+
 // Takes a transfer into its first switch, and returns its id.
 fn switching(north: web.Client, south: web.Client, customer: web.Client) -> Text {
   id = copy json.parse(send(south, "POST", "/transfers", filing())).at("id").text()
   _ = send(north, "POST", "/transfers/{id}/confirm")
   revision = json.parse(send(customer, "GET", "/transfers/{id}/consequences")).at("revision").int()
   _ = send(customer, "POST", "/transfers/{id}/approve", approval(revision))
+  book(id, north, south, customer)
   _ = send(south, "POST", "/transfers/{id}/switches", `{"stage":1}`)
   id
 }
