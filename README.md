@@ -3,7 +3,8 @@
 An HTTP service that moves a company's phone numbers from one carrier to another. The new carrier
 files a transfer in stages, and the old one confirms ownership or objects. The customer sees where
 calls would end after each stage, and acknowledges each service that would be cut off. Then each
-stage is switched: both carriers confirm it within an hour, or the earlier routing comes back.
+stage is switched in a window that they've booked: both carriers confirm it within an hour and before
+the window closes, or the earlier routing comes back.
 
 ## Running it
 
@@ -39,6 +40,13 @@ id=$(call $south POST /transfers '{"company":"556036-0793","supports":["phone"],
 call $north POST /transfers/$id/confirm
 call $bakery GET /transfers/$id/consequences   # "lift" is cut off in stage 1, at revision 2
 call $bakery POST /transfers/$id/approve '{"revision":2,"acknowledged":[{"stage":1,"service":"lift"}]}'
+
+# All three agree on the next two hours.
+at() { date -u -d "$1" +%FT%TZ; }
+call $south POST /transfers/$id/bookings "{\"stage\":1,\"opens\":\"$(at now)\",\"closes\":\"$(at '2 hours')\"}"
+call $bakery POST /transfers/$id/bookings/1/accept
+call $north POST /transfers/$id/bookings/1/accept
+
 call $south POST /transfers/$id/switches '{"stage":1}'
 call $south POST /transfers/$id/switches/1/confirm
 call $north POST /transfers/$id/switches/1/confirm
@@ -65,7 +73,7 @@ call $north GET /numbers/+4680000001           # "carrier":"south"
 | `POST /transfers/:id/bookings` | customer, new carrier | Proposes a window for a `stage`, from `opens` until `closes`, in place of its last booking |
 | `POST /transfers/:id/bookings/:booking/accept` | customer, either carrier | Accepts a live booking |
 | `POST /transfers/:id/bookings/:booking/withdraw` | customer, new carrier | Removes a live booking. If its stage is switching, that's rolled back as `aborted` |
-| `POST /transfers/:id/switches` | new carrier | Begins the next `stage`, and returns `switch.id` |
+| `POST /transfers/:id/switches` | new carrier | Begins the next `stage` in its agreed window, and returns `switch.id` |
 | `POST /transfers/:id/switches/:switch/confirm` | each carrier | The second confirmation finishes the stage |
 | `POST /transfers/:id/switches/:switch/abort` | either carrier, customer | Restores the earlier routing |
 

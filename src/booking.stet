@@ -7,6 +7,8 @@ const old_carrier_notice = 48h
 // It includes `opens`, but not `closes`.
 pub data Window { opens: Moment, closes: Moment }
 
+pub fn Window.includes(self, time: Moment) -> Bool { @opens <= time < @closes }
+
 pub fn Window.overlaps(self, other: Window) -> Bool {
   @opens < other.closes and other.opens < @closes
 }

@@ -1,7 +1,7 @@
 // Bookings, as the carriers and the customer see them.
 import json
 import tasks
-import server/scenarios { kill, start }
+import server/scenarios { becomes_true, kill, start }
 import ./booked { Case, is_invalid, line_a, line_c, set_up_case }
 import ./sample { moving }
 import ./scene {
@@ -159,6 +159,11 @@ test "the old carrier isn't needed if the other two first accepted 48 hours ahea
     case.move_to(1s)
     expect case.accept(south, 1).json_at("bookings.0.is_agreed") == "true"
     expect case.accept(south, 2).json_at("bookings.1.is_agreed") == "false"
+
+    case.move_to(48h - 1s)
+    expect is_refused(case.cast.begin(case.path, 1), "not_booked")
+    case.move_to(48h)
+    expect case.cast.begin(case.path, 1).status() == 201
   })
 }
 
@@ -240,6 +245,7 @@ test "withdrawing a stage's booking rolls its switch back, and the id isn't used
     expect withdrawn.status() == 200 and withdrawn.text_at("status") == "approved"
     expect withdrawn.text_at("last_rollback.cause") == "aborted" and booking_ids(withdrawn) == [2]
     expect carrier_of(cast.bakery, line_a) == "north"
+    expect is_refused(cast.begin(path, 1), "not_booked")
     expect is_refused(case.withdraw(cast.bakery, 1), "booking_over")
     expect booking_ids(case.propose(cast.south, 1, 0h, 4h)) == [3, 2]
   })
@@ -271,5 +277,66 @@ test "when a withdrawal races the last confirmation, the number goes the way of 
     is_done = statuses[0] == 200
     expect carrier_of(cast.bakery, line_a) == if is_done { "south" } else { "north" }
     expect booking_ids(cast.bakery.get(path)).has(1) == is_done
+  })
+}
+
+// Whether the switch has an hour from then. Each call takes a moment, so it's not exact.
+fn has_hour_from(begun: scenarios.Reply, time: Moment) -> Bool {
+  0s <= json.decode<Moment>(begun.json_at("switch.deadline")) - (time + 1h) < 1s
+}
+
+test "a stage is switched only in its own window, once that's agreed" {
+  with_server(() => {
+    case = set_up_case()
+    Case { cast, path, start: zero, .. } = case
+    expect is_refused(cast.begin(path, 1), "not_booked")
+    proposed = case.propose(cast.south, 1, 1h, 3h)
+    times = "\"opens\":\"{zero + 1h}\",\"closes\":\"{zero + 3h}\""
+    expect proposed.status() == 201
+      and proposed.json_at("bookings")
+        == `[{"id":1,"stage":1,TIMES,"accepted_by":["new_carrier"],"is_agreed":false}]`.replace(
+          "TIMES",
+          times,
+        )
+    expect case.accept(cast.bakery, 1).json_at("bookings.0.is_agreed") == "false"
+
+    case.move_to(1h)
+    expect is_refused(cast.begin(path, 1), "not_booked")
+    agreed = case.accept(cast.north, 1)
+    expect agreed.json_at("bookings.0.is_agreed") == "true"
+    expect agreed.json_at("bookings.0.accepted_by") == `["customer","new_carrier","old_carrier"]`
+    expect has_hour_from(cast.begin(path, 1), zero + 1h)
+    for carrier in [cast.north, cast.south] {
+      expect carrier.post("{path}/switches/1/confirm", "").status() == 200
+    }
+
+    expect booking_ids(cast.bakery.get(path)) == [1]
+    expect is_refused(case.withdraw(cast.bakery, 1), "booking_over")
+    expect is_refused(cast.begin(path, 2), "not_booked")
+  })
+}
+
+test "a switch is rolled back when its window closes, even within its hour" {
+  with_server(() => {
+    case = set_up_case()
+    Case { cast, path, .. } = case
+
+    // A window's times may be finer than the store's clock.
+    closes = 2h + each(0s, 500us)
+    case.agree(1, 0h, closes)
+    case.move_to(1h + 40m)
+    expect cast.begin(path, 1).text_at("switch.deadline") == "{case.start + closes}"
+    expect cast.south.post("{path}/switches/1/confirm", "").status() == 200
+
+    since = scenarios.checkpoint()
+    case.move_to(2h - 5s)
+    expect becomes_true(6s, () => cast.bakery.get(path).text_at("status") == "approved")
+    expect cast.bakery.get(path).text_at("last_rollback.cause") == "timed_out"
+    expect not since.was_logged("due yet")
+    expect carrier_of(cast.bakery, line_a) == "north"
+    expect cast.bakery.get(scene.bakery_path).text_at("numbers.{line_a}.route.rings") == "pbx"
+    expect is_refused(cast.north.post("{path}/switches/1/confirm", ""), "switch_over")
+    expect is_refused(cast.begin(path, 1), "not_booked")
+    expect is_refused(case.withdraw(cast.bakery, 1), "booking_over")
   })
 }

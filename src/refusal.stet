@@ -18,6 +18,7 @@ pub table Reason      | status: u16 | message: Str {
   out_of_order        | 409         | "a later stage's window would close by the time that an earlier stage's opens"
   window_taken        | 409         | "that overlaps a window that you've accepted in another transfer"
   booking_over        | 409         | "that booking isn't live"
+  not_booked          | 409         | "that stage has no agreed window that's open"
   not_swedish         | 422         | "only a Swedish number can be registered"
   number_taken        | 409         | "that number is already registered"
   unknown_number      | 422         | "that number isn't one of the company's"

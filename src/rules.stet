@@ -142,7 +142,7 @@ pub fn has_consents(before: State, after: State, tx: Tx) -> Bool {
     has_consent(was, later, actor)
       or (was is some(earlier)
         and is_party(earlier, actor)
-        and earlier.differs_only_in_bookings(later))
+        and earlier.with_bookings_of(later) == later)
   })
 }
 
@@ -214,6 +214,24 @@ pub fn begins_well(before: State, after: State, tx: Tx) -> Bool {
     switch.earlier == start.network
       and switch.deadline <= tx.now + 1h
       and is_approved_stage(earlier, start, end)
+  })
+}
+
+// `ends_well` keeps a switch to its deadline, and `books_by_consent` keeps a booking to its window.
+// A switch that began before there were bookings has none, and may still end either way.
+pub fn switches_in_window(before: State, after: State, tx: Tx) -> Bool {
+  after.transfers.all_changes(before.transfers, (_, was, now) => {
+    (earlier, later) = (was else return true, now else return true)
+    switch = later.switch else return true
+    stage = earlier.stages_done + 1
+    if earlier.switch is not none {
+      return later.bookings.get(stage)?.id == earlier.bookings.get(stage)?.id
+    }
+
+    later.bookings.get(stage) is some(booking)
+      and has_agreement(booking)
+      and booking.window.opens <= tx.now < booking.window.closes
+      and switch.deadline <= booking.window.closes
   })
 }
 
@@ -394,6 +412,13 @@ fn adds_own_acceptance(
       (participant, at) => had.has(participant)
         or (at == now and acts_as(participant, transfer, actor))
     )
+}
+
+fn has_agreement(booking: Booking) -> Bool {
+  [Participant.customer, :new_carrier].all(participant => {
+    booking.accepted_at.get(participant) is some(at)
+      and (booking.accepted_at.has(:old_carrier) or booking.window.opens - at >= 48h)
+  })
 }
 
 fn acts_as(participant: Participant, transfer: Transfer, actor: Party?) -> Bool {

@@ -83,8 +83,14 @@ fn State.advance(edit self) {
   })
 }
 
+// All three agree on the first two hours.
+fn State.book(edit self) {
+  @propose(:new_carrier)
+  for participant in [Participant.customer, :old_carrier] { @accept(participant) }
+}
+
 // The store once a transfer of the support number has taken this many steps.
-fn state_after(steps: Int) -> State {
+fn state_after(steps: Int, is_booked: Bool = true) -> State {
   var state = State {}
   state.accounts.put("bakery", :company(bakery))
   state.accounts.put("mill", :company("556016-0680"))
@@ -96,7 +102,11 @@ fn state_after(steps: Int) -> State {
   state.companies.put(bakery, Company("Bakery"))
   state.put_network(office())
   state.transfers.put("t", filed(support))
-  for _ in 0..steps { state.advance() }
+  for step in 0..steps {
+    state.advance()
+    if step == 0 and is_booked { state.book() }
+  }
+
   state
 }
 
@@ -376,6 +386,7 @@ test "a switch doesn't cut off a service whose calls come back, if its approval 
 
   // These steps are taken as if there were no other companies.
   for _ in 0..2 { before.advance() }
+  before.book()
   expect before.broken_rule("south", state => state.advance()).contains("come back")
 }
 
@@ -471,7 +482,7 @@ test "a booking that has been accepted isn't moved, or stripped of an acceptance
 }
 
 test "the customer doesn't accept a window that overlaps one of theirs in another transfer" {
-  var before = state_after(2), other = filed(extension)
+  var before = state_after(2, is_booked: false), other = filed(extension)
   (opens, proposer) = (each(2h - 1ms, 2h), each(Participant.customer, :new_carrier))
   other.confirm_ownership()
   proposal = Proposal { stage: 1, opens: Moment.epoch() + opens, closes: Moment.epoch() + 3h }
@@ -493,4 +504,56 @@ test "a booking is no cover for another party's step" {
   })
 
   expect broken.contains("its own party")
+}
+
+// Begins the switch at this time, as a route would if it didn't check the booking.
+fn State.begin_regardless(edit self, now: Moment) {
+  @change_transfer((edit found, edit company) => {
+    var booked = state_after(2).transfers.get("t") else panic("it's filed")
+    booked.begin_switch(edit company, Neighbors {}, 1, now)
+    found = booked.with_bookings_of(found)
+  })
+}
+
+test "a switch begins only in an agreed window, and its deadline is in it too" {
+  var before = state_after(2, is_booked: false)
+  (acceptances, closes) = (each(0..=3), each(1h - 1ms, 1h))
+  after_time = each(-1ms, 0s)
+  if acceptances > 0 {
+    before.propose(:new_carrier, closes: Moment.epoch() + closes)
+  }
+
+  for participant in [Participant.old_carrier, :customer][..max(acceptances - 1, 0)] {
+    before.accept(participant)
+  }
+
+  var after = copy before
+  after.begin_regardless(Moment.epoch())
+  tx = saved_state.fake_tx("south", Moment.epoch() + after_time, 0)
+  expect switches_in_window(before, after, tx)
+    == (acceptances == 3 and closes == 1h and after_time == 0s)
+}
+
+test "a switch that's under way keeps its booking" {
+  var other = state_after(2)
+  if each(true, false) {
+    other.propose(:new_carrier)
+  } else {
+    other.change_transfer((edit found, edit _) => found.remove_booking(1))
+  }
+
+  rebooked = other.transfers.get("t") else panic("it's filed")
+  broken = broken_rule(3, "south", state => state.change_transfer((edit found, edit _) => {
+    found = found.with_bookings_of(rebooked)
+  }))
+
+  expect broken.contains("agreed window")
+}
+
+test "a switch that began before there were bookings can still be confirmed or rolled back" {
+  var before = state_after(each(3, 4))
+  before.change_transfer((edit found, edit _) => found = found.with_bookings_of(filed(support)))
+  next = if before.transfers.get("t")?.switch?.confirmed_by is none { "north" } else { "south" }
+  expect before.broken_rule(next, state => state.advance(), after_time: 59m) == ""
+  expect before.broken_rule("", state => state.roll_back(), after_time: 1h) == ""
 }

@@ -88,7 +88,7 @@ fn Transfer.check_in_order(self, stage: Int, window: Window, now: Moment) {
   }
 }
 
-// For the store's rules, which can't see every field.
-pub fn Transfer.differs_only_in_bookings(self, other: Transfer) -> Bool {
-  Transfer { ..self, bookings: other.bookings, bookings_made: other.bookings_made } == other
+// The store's rules can't see every field, so they use this to tell that only bookings changed.
+pub fn Transfer.with_bookings_of(self, other: Transfer) -> Transfer {
+  Transfer { ..self, bookings: other.bookings, bookings_made: other.bookings_made }
 }

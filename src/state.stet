@@ -278,6 +278,11 @@ pub State is saved_state.Stored {
     )
     proved require kept_begins_well
 
+    switches_in_window = rules.switches_in_window(before, after, tx)
+    kept_switches_in_window =
+      tx.keeps_rule("a switch keeps to its stage's agreed window", switches_in_window)
+    proved require kept_switches_in_window
+
     approvals_stay = rules.approvals_stay(before, after, tx)
     kept_approvals_stay =
       tx.keeps_rule("an approval is the customer's own, and of the current network", approvals_stay)

@@ -72,8 +72,15 @@ pub fn Transfer.begin_switch(
   claim if succeeds {
     @switch is some(switch)
       and switch.confirmed_by is none
-      and switch.deadline == now + 1h
       and identical(switch.earlier, old company.network)
+  }
+
+  // Its window is agreed and open, and it has to be confirmed before that closes.
+  claim if succeeds {
+    @bookings.get(stage) is some(booked)
+      and booked.is_agreed()
+      and booked.window.opens <= now < booked.window.closes
+      and @switch?.deadline == min(now + 1h, booked.window.closes)
   }
 
   // A refusal asks only about services that the stage cuts off.
@@ -108,12 +115,18 @@ pub fn Transfer.begin_switch(
   neighbors.check_no_loop(earlier, after)
   cut_offs = cut_off.judge(earlier, after, neighbors.ways_back)
   cut_off.check_acknowledged(cut_offs, approval.services_at(stage))
+  booking = @bookings.get(stage) else fail Refusal { reason: :not_booked }
+  if not (booking.is_agreed() and booking.window.includes(now)) {
+    fail Refusal { reason: :not_booked }
+  }
+
+  deadline = min(now + time_to_confirm, booking.window.closes)
 
   company.set_network(after)
   @approval = Approval { ..approval, revision: company.revision }
   @switches_begun += 1
   @status = :switching
-  @switch = Switch { id: @switches_begun, deadline: now + time_to_confirm, earlier }
+  @switch = Switch { id: @switches_begun, deadline, earlier }
 }
 
 pub fn Transfer.confirm_switch(edit self, id: Int, side: Side, now: Moment) {

@@ -28,6 +28,12 @@ test "an approval that doesn't name a chain doesn't cover it, until the customer
 
   approval.acknowledged.add(Acknowledgment { stage: 1, service: "oncall" })
   stored.approve(approval, company, Neighbors {})
+  proposal = Proposal { stage: 1, opens: Clock.now(), closes: Clock.now() + 1h }
+  stored.propose(proposal, :customer, [], Clock.now())
+  for carrier in [Participant.new_carrier, :old_carrier] {
+    stored.accept(1, carrier, [], Clock.now())
+  }
+
   stored.begin_switch(edit company, Neighbors {}, 1, Clock.now())
   expect stored.status is :switching
 }

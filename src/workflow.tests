@@ -5,12 +5,14 @@ import ./scene { Cast, bakery_path, carrier_of, filed_by, rerouting, set_up, wit
 
 // `proceed` is whichever step comes next on a good day, so that the later states are reached often.
 type Step = proceed(Count) | out_of_turn(Action) | hour_passes | crash
-type Count = Int where 1 <= it <= 4
+type Count = Int where 1 <= it <= 5
 
 type Action =
   | confirm
   | object
   | approve
+  | book
+  | withdraw
   | begin
   | old_confirms
   | new_confirms
@@ -29,13 +31,21 @@ data Model {
   has_new_confirmed: Bool = false,
   is_approval_current: Bool = false,
   is_rerouted: Bool = false,
+  bookings: Int = 0,
+  hours_booked: Int = 0,  // This is what's left of the next stage's window.
 }
 
 fn Model.next_action(self) -> Action {
   match @status {
     "filed" => :confirm
     "switching" => if @has_old_confirmed { :new_confirms } else { :old_confirms }
-    else => if @is_approval_current { :begin } else { :approve }
+    else => if not @is_approval_current {
+      :approve
+    } else if @hours_booked == 0 {
+      :book
+    } else {
+      :begin
+    }
   }
 }
 
@@ -50,7 +60,15 @@ fn Model.act(edit self, action: Action) -> Bool {
       @status = "approved"
       @is_approval_current = true
     }
-    (:begin, "approved") if @is_approval_current => {
+    (:book, "confirmed" | "approved") => {
+      @bookings += 1
+      @hours_booked = 2
+    }
+    (:withdraw, "confirmed" | "approved" | "switching") if @hours_booked > 0 => {
+      if @status == "switching" { @status = "approved" }
+      @hours_booked = 0
+    }
+    (:begin, "approved") if @is_approval_current and @hours_booked > 0 => {
       @status = "switching"
       @switches += 1
       @has_old_confirmed = false
@@ -68,6 +86,7 @@ fn Model.act(edit self, action: Action) -> Bool {
 
   if @status == "switching" and @has_old_confirmed and @has_new_confirmed {
     @stages_done += 1
+    @hours_booked = 0
     @status = if @stages_done == 2 { "completed" } else { "approved" }
   }
 
@@ -85,6 +104,17 @@ fn send(cast: Cast, path: Str, model: Model, action: Action) -> scenarios.Reply 
       shown = cast.bakery.get("{path}/consequences")
       if shown.status() == 200 { scene.approve_with(cast.bakery, path) } else { shown }
     }
+    :book => {
+      window = scene.proposal(model.stages_done + 1, scene.now(), scene.now() + 2h)
+      proposed = cast.south.post("{path}/bookings", window)
+      for party in [cast.bakery, cast.north] {
+        accepted = party.post("{path}/bookings/{model.bookings + 1}/accept", "")
+        expect accepted.status() == if proposed.status() == 201 { 200 } else { 409 }
+      }
+
+      proposed
+    }
+    :withdraw => cast.bakery.post("{path}/bookings/{model.bookings}/withdraw", "")
     :begin => cast.begin(path, model.stages_done + 1)
     :old_confirms => cast.north.post("{switch}/confirm", "")
     :new_confirms => cast.south.post("{switch}/confirm", "")
@@ -121,6 +151,7 @@ test "a transfer and its numbers follow the model, whatever is tried when" (step
           move_clock(1h)
           wait(3s)
           _ = model.act(:abort)
+          if model.hours_booked > 0 { model.hours_booked -= 1 }
         }
         :crash => {
           kill()
