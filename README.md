@@ -76,6 +76,7 @@ call $north GET /numbers/+4680000001           # "carrier":"south"
 | `POST /transfers/:id/switches` | new carrier | Begins the next `stage` in its agreed window, and returns `switch.id` |
 | `POST /transfers/:id/switches/:switch/confirm` | each carrier | The second confirmation finishes the stage |
 | `POST /transfers/:id/switches/:switch/abort` | either carrier, customer | Restores the earlier routing |
+| `GET /bookings` | any account | The caller's calendar: the live bookings in their transfers, or in all for the operator. It takes `limit` and `from` too |
 
 A transfer is `filed`, `confirmed`, `approved`, `switching` and at last `completed`, unless it's
 `objected` or `canceled`. It's `approved` again between stages and after a rollback. A write may carry

@@ -311,6 +311,7 @@ test "a stage is switched only in its own window, once that's agreed" {
     }
 
     expect booking_ids(cast.bakery.get(path)) == [1]
+    expect booking_ids(cast.bakery.get("/bookings")).is_empty()
     expect is_refused(case.withdraw(cast.bakery, 1), "booking_over")
     expect is_refused(cast.begin(path, 2), "not_booked")
   })

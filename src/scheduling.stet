@@ -1,8 +1,10 @@
 // Booking a window for each stage's switch.
 part of transfer
 
+pub fn Transfer.is_pending(self, stage: Int) -> Bool { @status.is_open and stage > @stages_done }
+
 pub fn Transfer.is_live(self, stage: Int, booking: Booking, now: Moment) -> Bool {
-  @status.is_open and stage > @stages_done and now < booking.window.closes
+  @is_pending(stage) and now < booking.window.closes
 }
 
 pub fn Transfer.is_switching(self, stage: Int) -> Bool {

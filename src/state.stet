@@ -25,11 +25,15 @@ pub CompanyIndexes is store.Indexes<OrgNumber, Company> {
 pub type ListKey = (Text, Text, Text)
 
 pub fn list_key(party: Party, status: Status?) -> ListKey {
-  status_name = status?.name else ""
+  (kind, name) = party_key(party)
+  (kind, name, status?.name else "")
+}
+
+pub fn party_key(party: Party) -> (Text, Text) {
   match party {
-    :operator => ("operator", "", status_name)
-    :carrier(id) => ("carrier", id, status_name)
-    :company(org_number) => ("company", org_number, status_name)
+    :operator => ("operator", "")
+    :carrier(id) => ("carrier", id)
+    :company(org_number) => ("company", org_number)
   }
 }
 
@@ -40,12 +44,15 @@ pub data TransferIndexes {
   deadline: store.Due,
   booked: store.Index<Text>,  // Those that are open and have bookings, by company.
 
+  // The bookings that are live until they close, by party, opening, transfer and stage.
+  calendar: store.Index<(Text, Text, Moment, Text, Int)>,
+
   // Those that ended with no stage done, by new carrier, old carrier and time of filing.
   dropped: store.Index<(Text, Text, Moment)>,
 }
 
 pub TransferIndexes is store.Indexes<Text, Transfer> {
-  fn add_keys(edit self, _id: Text, row: Transfer) {
+  fn add_keys(edit self, id: Text, row: Transfer) {
     claim every org_number: Text {
       @switching.has(org_number)
         == ((old @switching).has(org_number)
@@ -70,6 +77,11 @@ pub TransferIndexes is store.Indexes<Text, Transfer> {
     ] {
       @list.add(list_key(party, none))
       @list.add(list_key(party, row.status))
+
+      (kind, name) = party_key(party)
+      for stage, booking in row.bookings {
+        if row.is_pending(stage) { @calendar.add((kind, name, booking.window.opens, id, stage)) }
+      }
     }
   }
 }

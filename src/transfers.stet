@@ -7,6 +7,7 @@ import server/verbs { Verbs }
 import ./access
 import ./allowance
 import ./booking { Proposal }
+import ./calendar
 import ./outline
 import ./party { Party }
 import ./refusal { Refusal }
@@ -31,6 +32,7 @@ pub fn add_routes(edit router: http.Router<Text>) {
   router.write("POST /transfers/:id/switches", begin_switch)
   router.write("POST /transfers/:id/switches/:switch/confirm", confirm_switch)
   router.write("POST /transfers/:id/switches/:switch/abort", abort_switch)
+  router.read("GET /bookings", show_calendar)
   router.background(
     () => jobs.when_due(database, s => s.transfers.times(it => it.deadline), time_out)
   )
@@ -173,6 +175,15 @@ fn withdraw_booking(caller: SignedIn<Text>, request: Request, id: Str, booking: 
     found.remove_booking(stage)
     state.transfers.put(id, found)
     http.json_of(200, view_of(id, found))
+  })
+}
+
+data WantedPage is http.Query { from: Text = "", limit: PageSize = 50 }
+
+fn show_calendar(caller: SignedIn<Text>, request: Request, wanted: WantedPage) -> Response {
+  now = Clock.now()
+  read_for(caller, request, (state, party) => {
+    http.json_of(200, calendar.page(state, party, wanted.from, wanted.limit, now))
   })
 }
 

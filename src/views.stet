@@ -140,7 +140,7 @@ pub data BookingView {
   is_agreed: Bool,
 }
 
-fn booking_view(stage: Int, shown: Booking) -> BookingView {
+pub fn booking_view(stage: Int, shown: Booking) -> BookingView {
   BookingView {
     id: shown.id,
     stage,

@@ -144,16 +144,20 @@ fn approval(revision: Int) -> Text {
   json.object().put("revision", revision).put("acknowledged", acknowledged).finish()
 }
 
-// All three agree on the same window for every stage, so each proposal is checked against the rest.
-fn book(id: Str, north: web.Client, south: web.Client, customer: web.Client) {
+// All three agree on the next 12 hours. `booking` is the id that the proposal will get.
+fn book(
+  id: Str,
+  stage: Int,
+  booking: Int,
+  north: web.Client,
+  south: web.Client,
+  customer: web.Client,
+) {
   opens = Clock.now()
-  for stage in 1..=stage_count {
-    window = json.object().put("stage", stage).put("opens", opens).put("closes", opens + 12h)
-    _ = send(customer, "POST", "/transfers/{id}/bookings", window.finish())
-    for carrier in [north, south] {
-      _ = send(carrier, "POST", "/transfers/{id}/bookings/{stage}/accept")
-    }
-  }
+  window = json.object().put("stage", stage).put("opens", opens).put("closes", opens + 12h)
+  _ = send(customer, "POST", "/transfers/{id}/bookings", window.finish())
+  _ = send(north, "POST", "/transfers/{id}/bookings/{booking}/accept")
+  _ = send(south, "POST", "/transfers/{id}/bookings/{booking}/accept")
 }
 
 // Takes a transfer into its first switch, and returns its id.
@@ -162,7 +166,7 @@ fn switching(north: web.Client, south: web.Client, customer: web.Client) -> Text
   _ = send(north, "POST", "/transfers/{id}/confirm")
   revision = json.parse(send(customer, "GET", "/transfers/{id}/consequences")).at("revision").int()
   _ = send(customer, "POST", "/transfers/{id}/approve", approval(revision))
-  book(id, north, south, customer)
+  for stage in 1..=stage_count { book(id, stage, stage, north, south, customer) }
   _ = send(south, "POST", "/transfers/{id}/switches", `{"stage":1}`)
   id
 }
@@ -179,8 +183,15 @@ fn main() {
   _ = send(north, "PATCH", "/companies/{org_number}", wiring())
   earlier = send(customer, "GET", "/companies/{org_number}")
 
-  // The first transfer is canceled during its switch.
+  // The first transfer's booking is withdrawn during one switch, and it's canceled during the next.
   canceled = switching(north, south, customer)
+  if json.parse(send(north, "GET", "/bookings")).at("bookings").items().count() != stage_count {
+    panic("the calendar is wrong")
+  }
+
+  _ = send(customer, "POST", "/transfers/{canceled}/bookings/1/withdraw")
+  book(canceled, 1, stage_count + 1, north, south, customer)
+  _ = send(south, "POST", "/transfers/{canceled}/switches", `{"stage":1}`)
   _ = send(customer, "POST", "/transfers/{canceled}/cancel")
 
   id = switching(north, south, customer)

@@ -1,0 +1,76 @@
+// Each party's calendar, which has the live bookings in their transfers. Like the functions in
+// views.stet, it returns all that its route sends.
+import format
+import json { Json }
+import ./access { has_part }
+import ./booking { longest_window }
+import ./party { OrgNumber, Party }
+import ./state { State, party_key }
+import ./transfer { Transfer }
+import ./views { BookingView, booking_view }
+
+pub data Entry {
+  booking: format.Flat<BookingView>,
+  transfer: Text,
+  company: OrgNumber,
+  needs_approval: Bool,
+}
+
+pub data Calendar { bookings: List<Entry>, next: Text? }
+pub Calendar is Json
+
+pub fn page(state: State, party: Party, from: Str, limit: Int, now: Moment) -> Calendar {
+  (kind, name) = party_key(party)
+  rows = state.transfers
+    .all_by(it => it.calendar)
+    .under((kind, name))
+    .after((kind, name, now - longest_window))
+    .after(place_of(from).map(((opens, id, stage)) => (kind, name, opens, id, stage)))
+
+  var bookings = List<Entry>()
+  for row in rows {
+    (_, _, _, id, stage) = row.walk_key()
+    found = row.read(transfer => entry(state, party, id, transfer, stage, now)) else continue
+    if bookings.size >= limit {
+      return Calendar { bookings, next: bookings.last().map(it => it.cursor()) }
+    }
+
+    bookings.push(found)
+  }
+
+  Calendar { bookings, next: none }
+}
+
+fn entry(
+  state: State,
+  party: Party,
+  id: Str,
+  transfer: Transfer,
+  stage: Int,
+  now: Moment,
+) -> Entry? {
+  _ = try access.role_in(transfer, party)
+  booking = transfer.bookings.get(stage) else panic("the index has only stages that are booked")
+  if not transfer.is_live(stage, booking, now) { return none }
+
+  revision = state.companies.read(transfer.company, company => company.revision)
+    else panic("a transfer's company is never removed")
+  Entry {
+    booking: format.Flat(booking_view(stage, booking)),
+    transfer: id,
+    company: transfer.company,
+    needs_approval: transfer.approval?.revision != revision,
+  }
+}
+
+// The store's own pages have one item for each row, and a transfer has a booking for each stage. So
+// this makes its own cursors.
+fn Entry.cursor(self) -> Text {
+  "{@booking.value.opens.micros()}.{@transfer}.{@booking.value.stage}"
+}
+
+// As in the list of transfers, anything that isn't a cursor gets the first page.
+fn place_of(cursor: Str) -> (Moment, Text, Int)? {
+  [opens, id, stage] = cursor.split('.').list() else return none
+  (try Moment.checked_from_micros(try opens.to_int()), id, try stage.to_int())
+}

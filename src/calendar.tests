@@ -1,0 +1,103 @@
+import server/scenarios { Reply, TestClient, kill, start }
+import ./booked { Case, line_c, set_up_case }
+import ./sample { mobile }
+import ./scene { Cast, approve_with, bakery_path, booking_ids, new_company, rerouting, with_server }
+
+with scenarios
+
+// Each entry's transfer, stage and `needs_approval`.
+fn entries(calendar: Reply) -> List<(Text, Int, Bool)> {
+  List.filled_by(
+    calendar.int_at("bookings.size"),
+    at => (
+      "/transfers/{calendar.text_at("bookings.{at}.transfer")}",
+      calendar.int_at("bookings.{at}.stage"),
+      calendar.json_at("bookings.{at}.needs_approval") == "true",
+    ),
+  )
+}
+
+fn calendar_of(party: TestClient) -> List<(Text, Int, Bool)> { entries(party.get("/bookings")) }
+
+test "a calendar has the party's live bookings in order, and says which need approval" {
+  with_server(() => {
+    case = set_up_case()
+    Cast { operator, north, south, bakery } = case.cast
+    expect case.propose(south, 1, 5h, 7h).status() == 201
+    expect case.propose(south, 2, 4h, 6h).status() == 201
+    other = case.filed_by_west()
+    expect north.post("{other.path}/confirm", "").status() == 200
+    expect other.propose(case.west, 1, 1h, 2h).status() == 201
+
+    kill()
+    start([])
+    all: List<(Text, Int, Bool)> = [
+      (other.path, 1, true),
+      (case.path, 2, false),
+      (case.path, 1, false),
+    ]
+    for party in [north, bakery, operator] { expect calendar_of(party) == all }
+    expect calendar_of(south) == all[1..] and calendar_of(case.west) == all[..1]
+    expect new_company(operator, "mill", "556016-0680").get("/bookings").body == `{"bookings":[]}`
+
+    expect bakery.patch(bakery_path, rerouting(line_c, :forwards(mobile))).status() == 204
+    expect calendar_of(north).map(it => it.2) == [true, true, true]
+    case.move_to(2h)
+    expect calendar_of(north) == [(case.path, 2, true), (case.path, 1, true)]
+    expect approve_with(bakery, case.path).status() == 200
+    expect calendar_of(north) == all[1..]
+  })
+}
+
+test "a booking is in the calendar through its switch, and until its stage or its transfer ends" {
+  with_server(() => {
+    case = set_up_case()
+    Case { cast, path, .. } = case
+    for stage in [1, 2] { case.agree(stage, 0h, 12h) }
+    shown = cast.north.get(path)
+    extra = ",\"transfer\":\"{shown.text_at("id")}\",\"company\":\"556036-0793\",\"needs_approval\":false}"
+    expect cast.north.get("/bookings").json_at("bookings.0")
+      == shown.json_at("bookings.0").replace("}", extra)
+
+    case.move_to(12h - 5s)
+    expect cast.begin(path, 1).status() == 201
+    expect calendar_of(cast.north) == [(path, 1, false), (path, 2, false)]
+    for carrier in [cast.north, cast.south] {
+      expect carrier.post("{path}/switches/1/confirm", "").status() == 200
+    }
+
+    expect calendar_of(cast.north) == [(path, 2, false)]
+    expect booking_ids(cast.bakery.post("{path}/cancel", "")) == [1, 2]
+    expect calendar_of(cast.north).is_empty()
+  })
+}
+
+test "a calendar is paged through windows that open together, by transfer and then by stage" {
+  with_server(() => {
+    case = set_up_case()
+    Cast { north, south, .. } = case.cast
+    other = case.filed_by_west()
+    expect north.post("{other.path}/confirm", "").status() == 200
+    expect other.propose(case.west, 1, 1h, 2h).status() == 201
+    for stage in [2, 1] { expect case.propose(south, stage, 1h, 3h).status() == 201 }
+    all = calendar_of(north)
+    expect all.size == 3 and all.is_sorted()
+
+    first = north.get("/bookings?limit=1")
+    second = north.get("/bookings?limit=1&from={first.text_at("next")}")
+    third = north.get("/bookings?limit=1&from={second.text_at("next")}")
+    expect [first, second, third].flat_map(reply => entries(reply)) == all
+    expect not third.body.contains("next")
+      and not north.get("/bookings?limit=3").body.contains("next")
+
+    // A cursor outlasts its booking, and shows another party only their own.
+    expect case.withdraw(south, 2).status() == 200
+    expect entries(north.get("/bookings?from={first.text_at("next")}")) == all[1..]
+    expect entries(south.get("/bookings?from={first.text_at("next")}")) == [(case.path, 2, false)]
+
+    for limit in [0, 201] { expect north.get("/bookings?limit={limit}").status() == 400 }
+    for junk in ["x", "..", "1.%00.1", "9223372036854775807.a.1", "1.{"a".repeat(32_000)}.1"] {
+      expect entries(north.get("/bookings?from={junk}")) == all[1..]
+    }
+  })
+}
