@@ -20,6 +20,8 @@ pub data Calendar { bookings: List<Entry>, next: Text? }
 pub Calendar is Json
 
 pub fn page(state: State, party: Party, from: Str, limit: Int, now: Moment) -> Calendar {
+  claim every listed in result.bookings { is_shown_rightly(listed, state, party, now) }
+
   (kind, name) = party_key(party)
   rows = state.transfers
     .all_by(it => it.calendar)
@@ -29,8 +31,11 @@ pub fn page(state: State, party: Party, from: Str, limit: Int, now: Moment) -> C
 
   var bookings = List<Entry>()
   for row in rows {
+    invariant every listed in bookings { is_shown_rightly(listed, state, party, now) }
+
     (_, _, _, id, stage) = row.walk_key()
-    found = row.read(transfer => entry(state, party, id, transfer, stage, now)) else continue
+    shown = state.transfers.read(id, transfer => entry(state, party, id, transfer, stage, now))
+    found = (shown else panic("the index has only transfers that are there")) else continue
     if bookings.size >= limit {
       return Calendar { bookings, next: bookings.last().map(it => it.cursor()) }
     }
@@ -39,6 +44,22 @@ pub fn page(state: State, party: Party, from: Str, limit: Int, now: Moment) -> C
   }
 
   Calendar { bookings, next: none }
+}
+
+// Whether it's a live booking in a transfer that the party has a part in, and says that it needs
+// approval unless that transfer's is of the current revision.
+spec fn is_shown_rightly(listed: Entry, state: State, party: Party, now: Moment) -> Bool {
+  shown = listed.booking.value
+  state.transfers.row(listed.transfer) is some(row)
+    and has_part(party, row)
+    and row.status.is_open
+    and shown.stage > row.stages_done
+    and row.bookings.get(shown.stage) is some(booking)
+    and shown.id == booking.id
+    and shown.opens == booking.window.opens
+    and now < shown.closes == booking.window.closes
+    and state.companies.row(row.company) is some(company)
+    and listed.needs_approval == (row.approval?.revision != company.revision)
 }
 
 fn entry(

@@ -180,6 +180,50 @@ pub fn windows_apart(before: State, after: State, tx: Tx) -> Bool {
   })
 }
 
+// What `windows_apart` is for: no customer is expected at two transfers' switches at the same
+// moment.
+pub spec fn has_no_clash(state: State, now: Moment) -> Bool {
+  every id: Text {
+    every other_id: Text {
+      if id != other_id
+          and state.transfers.row(id) is some(one)
+          and state.transfers.row(other_id) is some(other)
+          and one.company == other.company {
+        are_apart(one, other, now)
+      }
+    }
+  }
+}
+
+spec fn are_apart(one: Transfer, other: Transfer, now: Moment) -> Bool {
+  every stage, first in one.bookings {
+    every other_stage, second in other.bookings {
+      if is_taken(one, stage, first, now) and is_taken(other, other_stage, second, now) {
+        first.window.closes <= second.window.opens or second.window.closes <= first.window.opens
+      }
+    }
+  }
+}
+
+pub spec fn is_taken(transfer: Transfer, stage: Int, booking: Booking, now: Moment) -> Bool {
+  transfer.status.is_open
+    and stage > transfer.stages_done
+    and now < booking.window.closes
+    and booking.accepted_at.has(:customer)
+}
+
+// Every change keeps `has_no_clash` true. This says that it starts out true, and that time can't
+// undo it.
+pub proof fn clashes_come_only_from_changes(state: State, now: Moment, later: Moment) {
+  claim if (every id: Text {
+    state.transfers.row(id) is not some(row) or row.bookings.is_empty()
+  }) {
+    has_no_clash(state, now)
+  }
+
+  claim if now <= later and has_no_clash(state, now) { has_no_clash(state, later) }
+}
+
 pub fn ends_well(before: State, after: State, tx: Tx) -> Bool {
   actor = before.accounts.get(tx.user_id)
   after.transfers.all_changes(before.transfers, (_, was, now) => {

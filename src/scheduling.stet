@@ -13,6 +13,12 @@ pub fn Transfer.is_switching(self, stage: Int) -> Bool {
 
 // The live windows that the customer has accepted, whether or not they're agreed.
 pub fn Transfer.taken_windows(self, now: Moment) -> List<Window> {
+  claim every stage, booking in @bookings {
+    if @is_live(stage, booking, now) and booking.accepted_at.has(:customer) {
+      result.has(booking.window)
+    }
+  }
+
   var taken = List<Window>()
   for stage, booking in @bookings {
     if @is_live(stage, booking, now) and booking.accepted_at.has(:customer) {
@@ -32,6 +38,8 @@ pub fn Transfer.propose(
   taken: [Window],
   now: Moment,
 ) {
+  claim if fails refusal { refusal.reason is not :window_taken or proposer is :customer }
+
   Proposal { stage, opens, closes } = proposal
   @check_status([:confirmed, :approved, :switching])
   if not (@stages_done < stage <= @stages.size) { fail Refusal { reason: :unknown_stage } }
@@ -51,6 +59,10 @@ pub fn Transfer.propose(
 }
 
 pub fn Transfer.accept(edit self, id: Int, participant: Participant, taken: [Window], now: Moment) {
+  claim if fails refusal {
+    refusal.reason is not :window_taken or participant is :customer
+  }
+
   stage = @stage_of_live(id, now)
   edit booking = @bookings[stage]
   if booking.accepted_at.has(participant) { return }

@@ -59,6 +59,12 @@ pub TransferIndexes is store.Indexes<Text, Transfer> {
           or (row.switch is not none and org_number == row.company))
     }
 
+    claim every org_number: Text {
+      @booked.has(org_number)
+        == ((old @booked).has(org_number)
+          or (row.status.is_open and not row.bookings.is_empty() and org_number == row.company))
+    }
+
     for number in row.held_numbers() { @held.add_unique(number) }
     if row.switch is not none { @switching.add_unique(row.company) }
     @deadline.add(row.switch?.deadline)
@@ -119,9 +125,27 @@ pub fn State.windows_taken(
   except_id: Str,
   now: Moment,
 ) -> List<Window> {
+  claim every id: Text {
+    if id != except_id and @transfers.row(id) is some(other) and other.company == org_number {
+      every stage, booking in other.bookings {
+        if rules.is_taken(other, stage, booking, now) { result.has(booking.window) }
+      }
+    }
+  }
+
+  ids = @transfers.all_with_key(it => it.booked, org_number).keys()
   var taken = List<Window>()
-  for row in @transfers.all_with_key(it => it.booked, org_number) {
-    if row.key() != except_id { taken += row.read(other => other.taken_windows(now)) }
+  for done, id in ids {
+    invariant every at in 0..done {
+      if ids[at] != except_id and @transfers.row(ids[at]) is some(other) {
+        every stage, booking in other.bookings {
+          if rules.is_taken(other, stage, booking, now) { taken.has(booking.window) }
+        }
+      }
+    }
+
+    if id == except_id { continue }
+    taken += @transfers.read(id, other => other.taken_windows(now)) else panic("it's in the index")
   }
 
   taken
@@ -277,6 +301,10 @@ pub State is saved_state.Stored {
       "the windows that a customer accepts in different transfers don't overlap",
       windows_apart,
     )
+
+    if not tx.skips_proof {
+      proved require if rules.has_no_clash(before, tx.now) { rules.has_no_clash(after, tx.now) }
+    }
 
     ends_well = rules.ends_well(before, after, tx)
     kept_ends_well =

@@ -109,6 +109,7 @@ pub type Transfer {
     @approval is not none and @stages_done < @stages.size
   }
   claim if @status is :filed | :confirmed { @stages_done < @stages.size }
+  claim every _, each in @bookings { each.id <= @bookings_made }
 
 pub Transfer is store.Row, Equal
 
