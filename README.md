@@ -83,6 +83,18 @@ A transfer is `filed`, `confirmed`, `approved`, `switching` and at last `complet
 an `idempotency-key` header. A refusal has an `error` code and a `message`, and src/refusal.stet lists
 those of the rules.
 
+A **booking** gives a stage a window of up to 12 hours, which includes `opens` but not `closes`. Its
+proposer has accepted it, and it's **agreed** once the customer and both carriers have. The old carrier
+isn't needed if the other two both accepted at least 48 hours before it opens, though it still has to
+confirm the switch. A switch is refused as `not_booked` unless its stage's window is agreed and open,
+and its `deadline` is an hour later, or `closes` if that's sooner.
+
+A booking is **live** while its transfer is open, its stage isn't done and its window hasn't closed.
+A later stage's live window can't close by the time that an earlier one's opens (`out_of_order`), and
+the customer can't accept live windows that overlap in different transfers (`window_taken`). A transfer
+shows each stage's booking, live or not. The calendar is ordered by `opens`, transfer and stage, and its
+`needs_approval` is true unless the customer has approved that transfer at the current revision.
+
 When a carrier's everyday change is refused, `cut_offs` has only the services that it serves, and their
 `lost_numbers` only the numbers that it serves. It's `unacknowledged` even if that leaves `{}`. A
 `forwarding_loop` has its `number` only if the carrier serves it. The customer sees everything.
@@ -143,6 +155,12 @@ Here, "cut off" is by the first judgment alone:
   customer changes what's acknowledged.
 - A stage is done only when the second carrier confirms it before the deadline. A switch that ends in
   any other way restores the network, and before the deadline only its parties can end it.
+- A switch begins only in its stage's window, once that's agreed and so accepted by the customer. Its
+  deadline is no later than the window's close, and its booking stays until it ends. A switch that
+  began before there were bookings has no window.
+- Only the customer or the new carrier proposes or withdraws a booking, and a booking's window never
+  changes. Each party accepts only for itself, and an acceptance keeps the time that it was given.
+- The live windows that a customer has accepted in different transfers never overlap.
 - No transfer is filed by a carrier that's over its allowance of dropped filings. Counting those is
   only tested.
 - Only the operator opens or closes an account, an account keeps its party, and no carrier is removed.
@@ -165,6 +183,8 @@ which numbers lead back. Finding those is only tested.
   ended somewhere still ends there, even if it leaves and comes back, unless that chain was
   acknowledged.
 - Switches. A second carrier's confirmation in time always finishes the stage.
+- Bookings. A carrier never gets `window_taken`. Your calendar has only live bookings in transfers that
+  you have a part in, each with its own window and the right `needs_approval`.
 - Canceling. The customer's cancel of an open transfer is never refused by the rules. It leaves the
   stages that are done, and puts back the network from before any switch that's under way. It asks to
   be saved even if the store is full.
@@ -194,11 +214,18 @@ an everyday change or a switch that leaves every call ending where it did.
   carrier and the groups.
 - That a carrier's `cut_offs` has all of its own part, and the customer's has everything.
 - Who may look a number up.
+- A proposal's other refusals and their order, and how a transfer shows its bookings.
+- That a calendar has all of your live bookings, its order and its pages.
+- That a refused loop keeps its `number` for the customer and the carrier that serves it.
 - The details of a cut-off, such as `lost_numbers`, and the order of groups.
-- That the rollback starts when the hour is up, and crashes and races.
+- That the rollback starts when the deadline comes, and crashes and races.
 
 **Not promised:**
 - A number with no recorded route ends nowhere, and "cut off" above misses what lies beyond it.
+- Windows go by the server's clock. If that's set back, one that had closed is live again, and may
+  overlap one that was accepted since. A switch may then also be confirmed before its window opens.
+- `needs_approval` goes by the company's own revision. Another company's change can still have a
+  switch refused as `unacknowledged` or `not_cut_off`.
 - A server that's at its memory limit can stop any request with 507, even a cancel. Send it again.
 
 test/largest.stet takes the largest company through the built server.

@@ -19,6 +19,9 @@
 // 12. Dropped filings can't fill the store: rules.stet, by way of allowance.stet.
 // 13. The customer can always cancel: the claims on `transfers.cancel_for`.
 // 14. A carrier's refusal names nothing at another: the claim on `numbers.rewire_for`.
+// 15. A switch keeps to its agreed window: rules.stet, and the claims on `Transfer.begin_switch`.
+// 16. Accepted windows don't overlap: rules.stet, where `has_no_clash` is proved of every change.
+// 17. Only its parties see or change a booking: as for 7, and rules.stet and calendar.stet's claim.
 
 import cores
 import settings
