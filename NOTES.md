@@ -1,10 +1,11 @@
 # Notes
 
 ## Open questions about the spec
-- **Should a silent old carrier still be able to stop a switch?** Here it can. With 48 hours' notice a
-  window is agreed without it, and the switch can begin. But rule 6 still needs its confirmation, so if
-  it stays silent, the switch is rolled back at its deadline. Instead, such a switch could succeed on
-  the new carrier's confirmation alone, which would change rule 6.
+- **Should correcting one stage hold up the others?** Here it does. An approval is of all the stages
+  that are left, so by rules 5 and 10 a correction that changes any route needs a new one before the next
+  switch, even of an earlier stage. A booked window can pass in the meantime. Instead, the stages before
+  the corrected one could keep their approval, but the customer would then be partway through a move
+  whose ending they hadn't seen.
 
 ## Rules that must always hold
 1. Each of my numbers has exactly one carrier at every moment.
@@ -18,9 +19,10 @@
 7. Nobody sees or changes a request that they have no part in.
 8. Calls to my forwarding chain keep ending where they did, unless I've acknowledged that very chain.
 9. I'm never asked to acknowledge a service that isn't cut off.
-10. Each switch does just what I was shown, and gives its numbers the routes that were filed.
-11. Until the old carrier has confirmed, filing tells a carrier which of my numbers move together, and
-    nothing else of my routes or services.
+10. Each switch does just what I was shown, and gives its numbers the routes that were filed, as
+    they were last corrected.
+11. Until the old carrier has confirmed, filing and correcting tell a carrier which of my numbers move
+    together, and nothing else of my routes or services.
 12. A carrier can't keep adding to the store with filings that come to nothing.
 13. Until my transfer has ended, I can always cancel it, and every number whose stage isn't done is
     then at the old carrier with its earlier routing.
@@ -30,6 +32,10 @@
     switch that was under way before there were bookings ends as it would have.
 16. The live windows that I've accepted in different transfers never overlap.
 17. Nobody sees or changes a booking in a transfer that they have no part in.
+18. A correction never changes which numbers move, or a route that it doesn't name.
+19. Only the new carrier corrects a stage, and never one that's done or switching.
+20. A refused correction changes nothing.
+21. A correction changes no call until its stage is switched, and doesn't disturb my other transfers.
 
 ## Other rules
 - The operator is trusted. They open every account and register every number. An operator's own
@@ -56,9 +62,9 @@
 - If a carrier routes a number to ring a service at another carrier, its `unknown_service` refusal
   leaves out `service`, though it sent that name itself (rule 14).
 - A stage that loops through an existing forward is refused from the consequences on, and not when
-  it's filed.
+  it's filed or corrected. A done stage's forwards are existing ones, and a switching stage's aren't yet.
 - A transfer whose stage doesn't fit the company's routing can still be filed and confirmed. It holds
-  its numbers until it's canceled, or the routing is changed so that it can be approved.
+  its numbers until it's canceled, or the routing or the stage is changed so that it can be approved.
 - A refusal or a cut-off may tell a company that another's number leads back to it. A carrier may
   learn that a service's name is in use, and that something depends on its own number.
 - A refusal can show a carrier that another transfer exists, though nothing else of it:
@@ -77,6 +83,10 @@
 - Any change to the company's network, apart from the transfer's own switches, means that the
   customer has to approve the remaining stages again. Until then, a switch is refused as
   `network_changed`, even if the change was to record a chain.
+- So does a correction that changes a stage's routes, even if a later one changes them back. It raises
+  that transfer's revision alone, and leaves its status. One that changes nothing keeps the approval.
+- A later stage may be corrected during a switch, which carries on. However that switch ends, the next
+  needs a new approval.
 - An approval doesn't cover a chain that it didn't name, even if it was accepted and the network is
   unchanged. A switch that would cut that chain off is refused as `unacknowledged` until the customer
   approves again. That's checked as a switch begins.
@@ -85,6 +95,8 @@
   and has to be accepted afresh. Its window may have opened already, and be any time ahead.
 - A booking is agreed once the customer and both carriers have accepted it, or the customer and the new
   carrier both did at least 48 hours before it opens. A party's first acceptance is the one that counts.
+- Both carriers have to confirm a switch, even if its window was agreed without the old one. So a silent
+  old carrier can still make it time out.
 - The old carrier can't propose, decline or withdraw a booking, or take its acceptance back.
 - A window that the customer has accepted keeps their other transfers out while it's live, even if it
   isn't agreed. One may open just as another closes.
@@ -93,7 +105,7 @@
 - A switch has one hour, or until its window closes if that's sooner, however little that leaves. Its
   rollback needs no acknowledgment.
 - Withdrawing the booking of a stage that's switching rolls it back just as an abort does, so the
-  revision rises and the approval keeps up with it.
+  revision rises and an approval that was current keeps up with it.
 - The new carrier serves a stage's numbers from the moment that its switch begins. A company has one
   switch at a time, and its network can't be changed during it.
 - A stage that was rolled back may be tried again, in the same window if that's still open. A rollback
