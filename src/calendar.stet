@@ -59,7 +59,7 @@ spec fn is_shown_rightly(listed: Entry, state: State, party: Party, now: Moment)
     and shown.opens == booking.window.opens
     and now < shown.closes == booking.window.closes
     and state.companies.row(row.company) is some(company)
-    and listed.needs_approval == (row.approval?.revision != company.revision)
+    and listed.needs_approval == (row.approval?.revision != company.revision + row.corrections)
 }
 
 fn entry(
@@ -74,13 +74,13 @@ fn entry(
   booking = transfer.bookings.get(stage) else panic("the index has only stages that are booked")
   if not transfer.is_live(stage, booking, now) { return none }
 
-  revision = state.companies.read(transfer.company, company => company.revision)
+  is_approved = state.companies.read(transfer.company, it => transfer.has_current_approval(it))
     else panic("a transfer's company is never removed")
   Entry {
     booking: format.Flat(booking_view(stage, booking)),
     transfer: id,
     company: transfer.company,
-    needs_approval: transfer.approval?.revision != revision,
+    needs_approval: not is_approved,
   }
 }
 

@@ -1,5 +1,5 @@
-// All that a filing may depend on. Any carrier can file for any company, so a refusal that depended
-// on its routes or services would let a stranger test guesses at them.
+// All that a filing or its correction may depend on. Any carrier can file for any company, so a
+// refusal that depended on its routes or services would let a stranger test guesses at them.
 import ./network { Network }
 import ./party { CarrierId }
 import ./refusal { Refusal }
@@ -29,10 +29,11 @@ pub fn Outline.unwired(self) -> Network {
 
 // Refuses the stages that would be wrong however the company's numbers were wired, such as one
 // whose own forwards make a loop. The consequences, the approval and the switch refuse the rest.
-pub fn check_stages(take unwired: Network, handover: Handover, stages: [Stage]) {
+// It leaves out the first `done`.
+pub fn check_stages(take unwired: Network, handover: Handover, stages: [Stage], done: Size) {
   var played = unwired
-  for index, stage in stages {
-    var blind = copy stage
+  for index in done..stages.size {
+    var blind = copy stages[index]
     for _, edit route in blind.routes {
       if route is :rings(_) { route = :nowhere }
     }

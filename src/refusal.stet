@@ -9,7 +9,7 @@ pub table Reason      | status: u16 | message: Str {
   number_in_transfer  | 409         | "that number is in another transfer that's still open"
   too_many_dropped    | 429         | "too many of the last day's filings with that carrier were canceled or objected to"
   wrong_status        | 409         | "the transfer's status doesn't allow that"
-  network_changed     | 409         | "the network has changed, so the customer has to approve the consequences anew"
+  network_changed     | 409         | "the network or a stage's routes have changed, so the customer has to approve anew"
   not_next_stage      | 409         | "that isn't the next stage"
   switch_under_way    | 409         | "the company's network can't change while a switch is under way"
   switch_over         | 409         | "that switch isn't under way"

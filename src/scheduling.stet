@@ -41,9 +41,7 @@ pub fn Transfer.propose(
   claim if fails refusal { refusal.reason is not :window_taken or proposer is :customer }
 
   Proposal { stage, opens, closes } = proposal
-  @check_status([:confirmed, :approved, :switching])
-  if not (@stages_done < stage <= @stages.size) { fail Refusal { reason: :unknown_stage } }
-  if @is_switching(stage) { fail Refusal { reason: :switch_under_way } }
+  @check_changeable(stage, [:confirmed, :approved, :switching])
   if closes <= now or closes <= opens or closes - opens > longest_window {
     fail Refusal { reason: :bad_window }
   }

@@ -21,9 +21,11 @@ pub fn Transfer.begin_switch(
   stage: Int,
   now: Moment,
 ) {
-  // The customer has approved the network as it stands, and acknowledged all that this cuts off.
+  // The customer has approved the network and the routes as they stand, and acknowledged all that
+  // this cuts off.
   claim if succeeds {
-    old @status is :approved and (old @approval)?.revision == old company.revision
+    old @status is :approved
+      and (old @approval)?.revision == old company.revision + old @corrections
   }
 
   claim if succeeds {
@@ -108,7 +110,7 @@ pub fn Transfer.begin_switch(
   @check_status([:approved])
   if stage != @stages_done + 1 { fail Refusal { reason: :not_next_stage } }
   approval = @approval else panic("an approved transfer has an approval")
-  if approval.revision != company.revision { fail Refusal { reason: :network_changed } }
+  if not @has_current_approval(company) { fail Refusal { reason: :network_changed } }
 
   earlier = copy company.network
   after = @stages[@stages_done].applied_to(earlier, @handover)
@@ -123,7 +125,7 @@ pub fn Transfer.begin_switch(
   deadline = min(now + time_to_confirm, booking.window.closes)
 
   company.set_network(after)
-  @approval = Approval { ..approval, revision: company.revision }
+  @approval = Approval { ..approval, revision: @revision(company) }
   @switches_begun += 1
   @status = :switching
   @switch = Switch { id: @switches_begun, deadline, earlier }
@@ -159,8 +161,12 @@ pub fn Transfer.roll_back(edit self, edit company: Company, cause: RollbackCause
   claim @switch is none and @stages_done == old @stages_done
 
   switch = @switch else panic("only a switch that's under way is rolled back")
+
+  // If a later stage was corrected during the switch, the approval has to stay out of date.
+  was_current = @has_current_approval(company)
   company.set_network(switch.earlier)
-  if edit @approval is some(approval) { approval.revision = company.revision }
+  revision = @revision(company)
+  if was_current and edit @approval is some(approval) { approval.revision = revision }
   @switch = none
   @status = :approved
   @last_rollback = Rollback { stage: @stages_done + 1, cause, at: now }

@@ -1,5 +1,5 @@
 // A request to move some of a company's numbers from one carrier to another, and its progress.
-part scheduling, switching, foresight
+part correcting, scheduling, switching, foresight
 
 import json { Json }
 import server/store
@@ -14,7 +14,7 @@ import ./outline { Outline }
 import ./party { CarrierId, OrgNumber }
 import ./refusal { Refusal }
 import ./stage { Handover, Stage, keeps_groups_whole }
-import ./tracing { Number, ServiceName }
+import ./tracing { Number, Route, ServiceName }
 
 pub type Stages = List<Stage>
   where 1 <= it.size <= 20 and it.all(stage => not stage.numbers.is_empty()),
@@ -49,8 +49,8 @@ pub Objection is Json
 // The customer accepts that this stage cuts this service off.
 pub data Acknowledgment { stage: Int, service: ServiceName }
 
-// `revision` is that of the network whose consequences the customer was shown. A transfer's own
-// switches keep it up to date, since they're what was approved.
+// `revision` is that of the consequences that the customer was shown. While it's current, a
+// transfer's own switches keep it so, since they're what was approved.
 pub data Approval { revision: Int, acknowledged: Set<Acknowledgment> = Set() }
 pub Approval is Json
 
@@ -103,6 +103,7 @@ pub type Transfer {
   switches_begun: Int = 0,
   pub readonly bookings: Map<Int, Booking> = Map(),  // by stage
   pub readonly bookings_made: Int = 0,
+  pub readonly corrections: Int = 0,  // those that changed a route
 }
   claim (@switch is not none) == (@status is :switching)
   claim if @status is :approved | :switching {
@@ -130,7 +131,7 @@ pub fn file(filing: Filing, new_carrier: CarrierId, known: Outline, now: Moment)
   if old_carrier == new_carrier { fail Refusal { reason: :already_served, number } }
 
   handover = Handover { old_carrier, new_carrier, supports: filing.supports }
-  outline.check_stages(unwired, handover, stages)
+  outline.check_stages(unwired, handover, stages, 0)
   Transfer { company: filing.company, handover, stages, filed_at: now }
 }
 
@@ -152,17 +153,30 @@ pub fn Transfer.object(edit self, objection: Objection) {
   @objection = objection
 }
 
+// The network that the stages which aren't done start from.
+pub fn Transfer.starting_network(self, company: Company) -> read Network {
+  @switch?.earlier else company.network
+}
+
+// The revision of its consequences. It rises when the company's network changes, and when a route
+// is corrected, which is no concern of the company's other transfers.
+pub fn Transfer.revision(self, company: Company) -> Int { company.revision + @corrections }
+
+pub fn Transfer.has_current_approval(self, company: Company) -> Bool {
+  @approval?.revision == @revision(company)
+}
+
 // What the stages that aren't done would do to the company's network.
 pub fn Transfer.consequences(self, company: Company, neighbors: Neighbors) -> List<Outcome> {
   if not @status.is_open { fail Refusal { reason: :wrong_status } }
-  start = @switch?.earlier else company.network
-  forecast.outcomes(start, neighbors, @handover, @stages, @stages_done)
+  forecast.outcomes(@starting_network(company), neighbors, @handover, @stages, @stages_done)
 }
 
-// The customer approves the consequences. If the network changes, they have to do so again.
+// The customer approves the consequences. If the revision changes, they have to do so again.
 pub fn Transfer.approve(edit self, approval: Approval, company: Company, neighbors: Neighbors) {
   claim if succeeds {
-    old @status is :confirmed | :approved and approval.revision == company.revision
+    old @status is :confirmed | :approved
+      and approval.revision == company.revision + old @corrections
   }
 
   // They acknowledge just what each stage that's left cuts off, and are asked about nothing else.
@@ -191,7 +205,7 @@ pub fn Transfer.approve(edit self, approval: Approval, company: Company, neighbo
   }
 
   @check_status([:confirmed, :approved])
-  if approval.revision != company.revision { fail Refusal { reason: :network_changed } }
+  if approval.revision != @revision(company) { fail Refusal { reason: :network_changed } }
 
   for Acknowledgment { stage, service } in approval.acknowledged {
     if not (@stages_done < stage <= @stages.size) {
@@ -236,6 +250,13 @@ spec fn Transfer.cuts_off(
 pub fn Transfer.cancel(edit self) {
   @check_status([:filed, :confirmed, :approved])
   @status = :canceled
+}
+
+// Only a stage that's still to be switched can be booked or corrected.
+fn Transfer.check_changeable(self, stage: Int, allowed: [Status]) {
+  @check_status(allowed)
+  if not (@stages_done < stage <= @stages.size) { fail Refusal { reason: :unknown_stage } }
+  if @is_switching(stage) { fail Refusal { reason: :switch_under_way } }
 }
 
 fn Transfer.check_status(self, allowed: [Status]) {

@@ -236,5 +236,5 @@ pub fn consequences(state: State, party: Party, id: Str) -> Consequences {
   access.permit_consequences(party, found)
   owner = state.company_of(found)
   neighbors = state.neighbors_of(found.company, routes_in(found.stages))
-  Consequences { revision: owner.revision, stages: found.consequences(owner, neighbors) }
+  Consequences { revision: found.revision(owner), stages: found.consequences(owner, neighbors) }
 }
