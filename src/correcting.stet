@@ -31,3 +31,8 @@ fn Correction.applied_to(self, filed: Map<Number, Route>) -> Map<Number, Route> 
 
   routes
 }
+
+// The store's rules can't see every field, so they use this to tell that only routes changed.
+pub fn Transfer.with_routes_of(self, other: Transfer) -> Transfer {
+  Transfer { ..self, stages: other.stages, corrections: other.corrections }
+}

@@ -127,6 +127,21 @@ pub fn terms_stay(before: State, after: State) -> Bool {
   after.transfers.all_changes(before.transfers, (_, was, now) => keeps_terms(was, now))
 }
 
+// An approval is out of date once `corrections` has risen, so no route may change without that.
+pub fn corrects_by_consent(before: State, after: State, tx: Tx) -> Bool {
+  actor = before.accounts.get(tx.user_id)
+  after.transfers.all_changes(before.transfers, (_, was, now) => {
+    (earlier, later) = (was else return true, now else return true)
+    if later.stages == earlier.stages { return later.corrections == earlier.corrections }
+    stages_begun = earlier.stages_done + (if earlier.switch is none { 0 } else { 1 })
+    acts_as(:new_carrier, earlier, actor)
+      and earlier.status.is_open
+      and later.corrections > earlier.corrections
+      and earlier.with_routes_of(later) == later
+      and every at, stage in earlier.stages { at >= stages_begun or later.stages.get(at) == stage }
+  })
+}
+
 pub fn files_in_allowance(before: State, after: State, tx: Tx) -> Bool {
   after.transfers.all_changes(before.transfers, (_, was, now) => {
     if was is not none { return true }
@@ -142,7 +157,7 @@ pub fn has_consents(before: State, after: State, tx: Tx) -> Bool {
     has_consent(was, later, actor)
       or (was is some(earlier)
         and is_party(earlier, actor)
-        and earlier.with_bookings_of(later) == later)
+        and (earlier.with_bookings_of(later) == later or earlier.with_routes_of(later) == later))
   })
 }
 
@@ -279,14 +294,18 @@ pub fn switches_in_window(before: State, after: State, tx: Tx) -> Bool {
   })
 }
 
+// The customer gives an approval between switches. Otherwise it only keeps up with the transfer's
+// own switches, and can't become current again once it's out of date.
 pub fn approvals_stay(before: State, after: State, tx: Tx) -> Bool {
   actor = before.accounts.get(tx.user_id)
   after.transfers.all_changes(before.transfers, (_, was, now) => {
     later = now else return true
     approval = later.approval else return was?.approval is none
-    (was?.approval?.acknowledged == approval.acknowledged or actor == :company(later.company))
-      and (was?.approval?.revision == approval.revision
-        or after.companies.get(later.company)?.revision == approval.revision)
+    earlier = was else return false
+    is_given = actor == :company(later.company) and earlier.switch is none
+    (earlier.approval?.acknowledged == approval.acknowledged or is_given)
+      and (earlier.approval?.revision == approval.revision
+        or (is_current(after, later) and (is_given or is_current(before, earlier))))
   })
 }
 
@@ -301,7 +320,7 @@ pub fn revisions_rise(before: State, after: State) -> Bool {
 fn is_approved_stage(approved: Transfer, start: Company, end: Company) -> Bool {
   approval = approved.approval else return false
   next = approved.stages.get(approved.stages_done) else return false
-  approval.revision == start.revision
+  approval.revision == start.revision + approved.corrections
     and effect.is_carried_out(next, approved.handover, start.network, end.network)
     and covers(approval, approved.stages_done + 1, start.network, end.network)
 }
@@ -315,6 +334,11 @@ fn covers(approval: Approval, stage: Int, start: Network, end: Network) -> Bool 
 
   cut_off.between(start, end)
     .all((service, _) => approval.acknowledged.has(Acknowledgment { stage, service }))
+}
+
+fn is_current(state: State, transfer: Transfer) -> Bool {
+  revision = revision_of(state, transfer.company) else return false
+  transfer.approval?.revision == revision + transfer.corrections
 }
 
 fn revision_of(state: State, org_number: OrgNumber) -> Int? {
@@ -417,8 +441,9 @@ fn keeps_terms(was: Transfer?, now: Transfer?) -> Bool {
   (earlier, later) = (was else return true, now else return false)
   later.company == earlier.company
     and later.handover == earlier.handover
-    and later.stages == earlier.stages
     and later.filed_at == earlier.filed_at
+    and later.stages.size == earlier.stages.size
+    and every at, stage in earlier.stages { later.stages[at].numbers == stage.numbers }
 }
 
 fn has_consent(was: Transfer?, later: Transfer, actor: Party?) -> Bool {

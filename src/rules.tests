@@ -8,7 +8,7 @@ import ./party { Carrier, OrgNumber }
 import ./sample { extension, moving, office, support, to_south }
 import ./stage { Handover }
 import ./tracing { Number, Route, ServiceName }
-import ./transfer { Approval, Filing, Status }
+import ./transfer { Approval, Correction, Filing, Status }
 
 const bakery: OrgNumber = "556036-0793"
 
@@ -556,4 +556,98 @@ test "a switch that began before there were bookings can still be confirmed or r
   next = if before.transfers.get("t")?.switch?.confirmed_by is none { "north" } else { "south" }
   expect before.broken_rule(next, state => state.advance(), after_time: 59m) == ""
   expect before.broken_rule("", state => state.roll_back(), after_time: 1h) == ""
+}
+
+// Forwards one of this stage's numbers to the extension.
+fn Transfer.correct_to_extension(edit self, stage: Int) {
+  number = @stages[stage - 1].numbers.key_at(0)
+  correction = Correction { routes: Map.of_pairs([(number, some(Route.forwards(extension)))]) }
+  @correct(stage, correction, outline.of(office()))
+}
+
+fn State.correct(edit self, stage: Int) {
+  _ = @transfers.update("t", found => found.correct_to_extension(stage))
+}
+
+// Like `state_after`, but the lift's number follows in a second stage.
+fn two_stages_after(steps: Int) -> State {
+  var state = state_after(0)
+  stages: transfer.Stages = [moving([support]), moving([sample.lift_line])]
+  filing = Filing { company: bakery, supports: Set.of(Kind.all), stages }
+  state.transfers.put("t", transfer.file(filing, "south", outline.of(office()), Moment.epoch()))
+  for step in 0..steps {
+    state.advance()
+    if step == 0 { state.book() }
+  }
+
+  state
+}
+
+test "only the new carrier corrects a stage, and not one that's switching or done" {
+  (steps, stage, user_id) = (each(0..=5), each(1, 2), each(everyone))
+  var corrected = two_stages_after(0).transfers.get("t") else panic("it's filed")
+  corrected.correct_to_extension(stage)
+  broken = two_stages_after(steps).broken_rule(user_id, state => {
+    state.change_transfer((edit found, edit _) => found = found.with_routes_of(corrected))
+  })
+
+  expect (broken == "") == (user_id == "south" and (stage == 2 or steps < 3))
+}
+
+test "a correction is counted, and isn't made once the transfer has ended" {
+  uncounted = filed(support, [(support, :forwards(extension))])
+  expect broken_rule(2, "south", state => {
+    state.change_transfer((edit found, edit _) => found = found.with_routes_of(uncounted))
+  }).contains("corrects routes")
+
+  var canceled = state_after(0), corrected = filed(support)
+  canceled.change_transfer((edit found, edit _) => found.cancel())
+  corrected.correct_to_extension(1)
+  expect canceled
+    .broken_rule("south", state => {
+      state.change_transfer((edit found, edit _) => found = found.with_routes_of(corrected))
+    })
+    .contains("corrects routes")
+}
+
+test "a correction doesn't change which numbers move, and is no cover for another step" {
+  var other = filed(sample.lift_line)
+  other.correct_to_extension(1)
+  expect broken_rule(0, "south", state => state.transfers.put("t", other)).contains("terms")
+
+  expect two_stages_after(2)
+    .broken_rule("south", state => {
+      state.advance()
+      state.correct(2)
+    })
+    .contains("corrects routes")
+}
+
+test "a switch doesn't begin on an approval from before a correction" {
+  var corrected = state_after(2).transfers.get("t") else panic("it's filed")
+  corrected.correct_to_extension(1)
+  start = mistaken_for(office())
+  end = mistaken_for(corrected.stages[0].applied_to(office(), corrected.handover))
+  expect not is_approved_stage(corrected, start, end)
+
+  corrected.approve(Approval { revision: corrected.revision(start) }, start, Neighbors {})
+  expect is_approved_stage(corrected, start, end)
+}
+
+test "a rollback doesn't renew an approval that's out of date, even if it's the customer's" {
+  var before = two_stages_after(3)
+  before.correct(2)
+  user_id = each("bakery", "north", "south")
+  expect before.broken_rule(user_id, state => state.roll_back()) == ""
+
+  broken = before.broken_rule(user_id, state => {
+    state.roll_back()
+    state.change_transfer((edit found, edit company) => {
+      lift = Set.of([Acknowledgment { stage: 2, service: "lift" }])
+      approval = Approval { revision: found.revision(company), acknowledged: lift }
+      found.approve(approval, company, Neighbors {})
+    })
+  })
+
+  expect broken.contains("customer's own")
 }

@@ -279,6 +279,13 @@ pub State is saved_state.Stored {
     kept_terms_stay = tx.keeps_rule("a transfer keeps the terms that it was filed with", terms_stay)
     proved require kept_terms_stay
 
+    corrects_by_consent = rules.corrects_by_consent(before, after, tx)
+    kept_corrects_by_consent = tx.keeps_rule(
+      "only the new carrier corrects routes, in a stage that's still to be switched",
+      corrects_by_consent,
+    )
+    proved require kept_corrects_by_consent
+
     files_in_allowance = rules.files_in_allowance(before, after, tx)
     kept_files_in_allowance =
       tx.keeps_rule("a carrier that has dropped too many filings makes no more", files_in_allowance)
@@ -324,8 +331,10 @@ pub State is saved_state.Stored {
     proved require kept_switches_in_window
 
     approvals_stay = rules.approvals_stay(before, after, tx)
-    kept_approvals_stay =
-      tx.keeps_rule("an approval is the customer's own, and of the current network", approvals_stay)
+    kept_approvals_stay = tx.keeps_rule(
+      "an approval is the customer's own, and of the current network and routes",
+      approvals_stay,
+    )
     proved require kept_approvals_stay
 
     revisions_rise = rules.revisions_rise(before, after)
