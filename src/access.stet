@@ -122,10 +122,11 @@ pub fn role_in(transfer: Transfer, party: Party) -> Role? {
   }
 }
 
-pub type Action = see | answer | approve | cancel | book | begin_switch | abort_switch
+pub type Action = see | correct | answer | approve | cancel | book | begin_switch | abort_switch
 
 table may(role: Role, action: Action) -> Bool {
   _                                         | :see          => true
+  :new_carrier                              | :correct      => true
   :old_carrier                              | :answer       => true
   :customer                                 | :approve      => true
   :new_carrier                              | :begin_switch => true

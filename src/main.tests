@@ -84,6 +84,11 @@ fn set_up_customer(name: Str, is_left_switching: Bool = false) -> Customer {
     "/transfers/{gaining.post("/transfers", filing).text_at("id")}"
   })
 
+  // A correction gives each kind of route, and takes one out.
+  for route in [some(Route.rings("{name}-2")), some(:forwards(numbers[0])), some(:nowhere), none] {
+    expect scene.correct(gaining, paths[4], 1, [(numbers[4], route)]).status() == 200
+  }
+
   objection =
     json.object().put("ground", "wrong_customer").put("explanation", "Not {name}").finish()
   expect leaving.post("{paths[2]}/object", objection).status() == 200

@@ -8,7 +8,7 @@ import ./rewiring { Rewiring }
 import ./tracing { Number, Route, ServiceName }
 import ./network { Kind }
 import ./stage { Stage }
-import ./transfer { Acknowledgment, Approval }
+import ./transfer { Acknowledgment, Approval, Correction }
 import ./sample { extension, lift_line, main_line, support }
 
 pub fn with_server(scene: fn()) {
@@ -103,6 +103,10 @@ pub fn filing(stages: [Stage], supports: [Kind] = Kind.all) -> Text {
 // Files a transfer, and returns its path.
 pub fn filed_by(carrier: TestClient, stages: [Stage], supports: [Kind] = Kind.all) -> Text {
   "/transfers/{carrier.post("/transfers", filing(stages, supports)).text_at("id")}"
+}
+
+pub fn correct(client: TestClient, path: Str, stage: Int, routes: [(Number, Route?)]) -> Reply {
+  client.patch("{path}/stages/{stage}", json.encode(Correction { routes: Map.of_pairs(routes) }))
 }
 
 // The customer reads a transfer's consequences, and approves with these stages and services.

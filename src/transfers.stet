@@ -14,13 +14,14 @@ import ./refusal { Refusal }
 import ./replies { read_for, write_for }
 import ./stage { routes_in }
 import ./state { State, database }
-import ./transfer { Approval, Filing, Objection, RollbackCause, Status, Transfer }
+import ./transfer { Approval, Correction, Filing, Objection, RollbackCause, Status, Transfer }
 import ./views { view_of }
 
 pub fn add_routes(edit router: http.Router<Text>) {
   router.write("POST /transfers", file)
   router.read("GET /transfers", list)
   router.read("GET /transfers/:id", show)
+  router.write("PATCH /transfers/:id/stages/:stage", correct)
   router.write("POST /transfers/:id/confirm", confirm_ownership)
   router.write("POST /transfers/:id/object", object)
   router.read("GET /transfers/:id/consequences", show_consequences)
@@ -68,6 +69,22 @@ fn list(caller: SignedIn<Text>, request: Request, wanted: Wanted) -> Response {
 
 fn show(caller: SignedIn<Text>, request: Request, id: Str) -> Response {
   read_for(caller, request, (state, party) => http.json_of(200, views.transfer(state, party, id)))
+}
+
+fn correct(
+  caller: SignedIn<Text>,
+  request: Request,
+  id: Str,
+  stage: Int,
+  correction: Correction,
+) -> Response {
+  write_for(caller, request, (state, _, party) => {
+    var found = access.transfer(state, party, id, :correct)
+    known = outline.of(found.starting_network(state.company_of(found)))
+    found.correct(stage, correction, known)
+    state.transfers.put(id, found)
+    http.json_of(200, view_of(id, found))
+  })
 }
 
 fn confirm_ownership(caller: SignedIn<Text>, request: Request, id: Str) -> Response {

@@ -1,0 +1,183 @@
+// Correcting a stage's routes, as the carriers and the customer see it.
+import json
+import server/scenarios { Reply, kill, start }
+import ./booked { is_invalid, line_a, line_b, line_c }
+import ./sample { mobile, moving }
+import ./scene {
+  Cast, approve_with, bakery_org, bakery_path, carrier_of, correct, filed_by, is_refused,
+  new_carrier, new_company, register, signed_in, with_server,
+}
+import ./stage { Stage }
+import ./tracing { Number, Route }
+
+with scenarios
+
+const other_mobile: Number = "+46701740606"
+
+const wiring: Str = """
+  \{
+    "services": \{"pbx": \{"kind": "switchboard", "numbers": ["+4680000001"]}},
+    "routes": \{"+4680000001": \{"rings": "pbx"}, "+4680000002": \{"forwards": "+46701740605"}}
+  }
+  """
+
+const as_filed: List<Stage> = [
+  moving([line_a], [(line_a, :forwards(other_mobile))]),
+  moving([line_b, line_c], [(line_b, :nowhere), (line_c, :forwards(mobile))]),
+]
+
+// The bakery has A, B and C at north, and south has filed for them. It returns that path too.
+fn set_up_filing(is_confirmed: Bool = true) -> (Cast, Text) {
+  operator = signed_in("operator")
+  (north, south) = (new_carrier(operator, "north"), new_carrier(operator, "south"))
+  bakery = new_company(operator, "bakery", bakery_org)
+  expect register(operator, bakery_org, "north", [line_a, line_b, line_c]).status() == 204
+  expect north.patch(bakery_path, wiring).status() == 204
+  path = filed_by(south, as_filed)
+  if is_confirmed { expect north.post("{path}/confirm", "").status() == 200 }
+  (Cast { operator, north, south, bakery }, path)
+}
+
+fn stages_in(shown: Reply) -> List<Stage> { json.decode<List<Stage>>(shown.json_at("stages")) }
+
+fn Cast.route_of(self, number: Number) -> Route {
+  json.decode<Route>(@bakery.get(bakery_path).json_at("numbers.{number}.route"))
+}
+
+test "a correction changes the routes that it names, and no call yet" {
+  with_server(() => {
+    (cast, path) = set_up_filing()
+    (filed, network) = (cast.south.get(path), cast.bakery.get(bakery_path).body)
+    corrected =
+      cast.south.patch("{path}/stages/2", `{"routes":{"+4680000003":{"forwards":"+46701740606"}}}`)
+    expect corrected.status() == 200 and corrected.text_at("status") == "confirmed"
+    for field in ["id", "filed_at"] { expect corrected.text_at(field) == filed.text_at(field) }
+    expect stages_in(corrected) == [
+      as_filed[0],
+      moving([line_b, line_c], [(line_b, :nowhere), (line_c, :forwards(other_mobile))]),
+    ]
+    expect cast.bakery.get(bakery_path).body == network
+    expect carrier_of(cast.bakery, line_c) == "north" and cast.route_of(line_c) is :nowhere
+
+    kill()
+    start([])
+    shown = cast.bakery.get("{path}/consequences")
+    expect shown.text_at("stages.1.calls.{line_c}.after.outside") == other_mobile
+  })
+}
+
+test "a route that's taken out is as though it hadn't been filed" {
+  with_server(() => {
+    (cast, path) = set_up_filing()
+    expect cast.bakery.get("{path}/consequences").text_at("stages.0.cut_offs.pbx.kind")
+      == "switchboard"
+    corrected = cast.south.patch("{path}/stages/1", `{"routes":{"+4680000001":null}}`)
+    expect corrected.status() == 200 and corrected.json_at("stages.0.routes") == `{}`
+
+    shown = cast.bakery.get("{path}/consequences")
+    for at in 0..2 { expect shown.json_at("stages.{at}.cut_offs") == `{}` }
+    expect approve_with(cast.bakery, path).status() == 200
+    cast.book(path, 1)
+    expect cast.switch(path, 1).int_at("stages_done") == 1
+    expect carrier_of(cast.bakery, line_a) == "south" and cast.route_of(line_a) == :rings("pbx")
+  })
+}
+
+test "a corrected stage keeps its agreed booking" {
+  with_server(() => {
+    (cast, path) = set_up_filing()
+    cast.book(path, 1)
+    bookings = cast.south.get(path).json_at("bookings")
+    corrected = correct(cast.south, path, 1, [(line_a, :forwards(mobile))])
+    expect corrected.status() == 200 and corrected.json_at("bookings") == bookings
+    expect corrected.json_at("bookings.0.is_agreed") == "true"
+  })
+}
+
+test "only the new carrier corrects a stage, and it needn't wait for the old one" {
+  with_server(() => {
+    (cast, path) = set_up_filing(is_confirmed: false)
+    routes: List<(Number, Route?)> = [(line_a, :forwards(mobile))]
+    corrected = correct(cast.south, path, 1, routes)
+    expect corrected.status() == 200 and corrected.text_at("status") == "filed"
+
+    // These come before any other refusal.
+    strangers = [
+      new_carrier(cast.operator, "west"),
+      new_company(cast.operator, "mill", "556016-0680"),
+    ]
+    for stage in [1, 3] {
+      for party in [cast.bakery, cast.north, cast.operator] {
+        expect correct(party, path, stage, routes).status() == 403
+      }
+
+      for stranger in strangers {
+        expect correct(stranger, path, stage, routes).status() == 404
+      }
+    }
+  })
+}
+
+test "a correction names a stage that exists, and only numbers that it moves" {
+  with_server(() => {
+    (cast, path) = set_up_filing()
+    both = correct(cast.south, path, 1, [(line_a, :nowhere), (line_b, :nowhere)])
+    for refused in [both, correct(cast.south, path, 1, [(line_b, none)])] {
+      expect is_invalid(refused, "route_outside_stage")
+      expect refused.int_at("stage") == 1 and refused.text_at("number") == line_b
+    }
+
+    for stage in [0, 3, -1, Int.min_value(), Int.max_value()] {
+      expect is_invalid(correct(cast.south, path, stage, [(line_a, none)]), "unknown_stage")
+    }
+
+    for body in [`{}`, `{"routes":{},"numbers":[]}`, `{"routes":{"+4680000001":"elsewhere"}}`] {
+      expect cast.south.patch("{path}/stages/1", body).status() == 400
+    }
+
+    expect stages_in(cast.south.get(path)) == as_filed
+    unchanged = cast.south.patch("{path}/stages/1", `{"routes":{}}`)
+    expect unchanged.status() == 200 and stages_in(unchanged) == as_filed
+  })
+}
+
+test "a correction is refused if the stages' own forwards would make a loop" {
+  with_server(() => {
+    (cast, path) = set_up_filing()
+    expect correct(cast.south, path, 1, [(line_a, :forwards(line_b))]).status() == 200
+    back: List<(Number, Route?)> = [(line_b, :forwards(line_a))]
+    refused = correct(cast.south, path, 2, back)
+    expect is_refused(refused, "forwarding_loop") and refused.int_at("stage") == 2
+    expect is_invalid(correct(cast.south, path, 2, back + [(line_a, none)]), "route_outside_stage")
+    expect stages_in(cast.south.get(path))[1] == as_filed[1]
+
+    expect correct(cast.south, path, 1, [(line_a, none)]).status() == 200
+    expect correct(cast.south, path, 2, back).status() == 200
+    expect is_refused(
+      correct(cast.south, path, 1, [(line_a, :forwards(line_b))]),
+      "forwarding_loop",
+    )
+  })
+}
+
+test "a stage isn't corrected while it's switching, once it's done, or after the transfer ends" {
+  with_server(() => {
+    (cast, path) = set_up_filing()
+    expect approve_with(cast.bakery, path, [(1, "pbx")]).status() == 200
+    cast.book(path, 1)
+    expect cast.begin(path, 1).status() == 201
+
+    // Each of these refusals comes before the one for a number outside the stage.
+    routes: List<(Number, Route?)> = [(each(line_a, line_b), none)]
+    expect is_refused(correct(cast.south, path, 1, routes), "switch_under_way")
+    for carrier in [cast.north, cast.south] {
+      expect carrier.post("{path}/switches/1/confirm", "").status() == 200
+    }
+
+    expect is_invalid(correct(cast.south, path, 1, routes), "unknown_stage")
+    expect cast.bakery.post("{path}/cancel", "").status() == 200
+    expect is_refused(correct(cast.south, path, 1, routes), "wrong_status")
+    expect carrier_of(cast.bakery, line_a) == "south"
+    expect cast.route_of(line_a) == :forwards(other_mobile)
+  })
+}
