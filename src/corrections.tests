@@ -1,6 +1,7 @@
 // Correcting a stage's routes, as the carriers and the customer see it.
 import json
-import server/scenarios { Reply, kill, start }
+import tasks
+import server/scenarios { Reply, kill, move_clock, start, wait }
 import ./booked { is_invalid, line_a, line_b, line_c }
 import ./sample { mobile, moving }
 import ./scene {
@@ -179,5 +180,147 @@ test "a stage isn't corrected while it's switching, once it's done, or after the
     expect is_refused(correct(cast.south, path, 1, routes), "wrong_status")
     expect carrier_of(cast.bakery, line_a) == "south"
     expect cast.route_of(line_a) == :forwards(other_mobile)
+  })
+}
+
+// Both stages are approved as they were filed, and booked.
+fn set_up_booked() -> (Cast, Text) {
+  (cast, path) = set_up_filing()
+  expect approve_with(cast.bakery, path, [(1, "pbx")]).status() == 200
+  for stage in [1, 2] { cast.book(path, stage) }
+  (cast, path)
+}
+
+fn Cast.needs_approval(self) -> Bool {
+  @south.get("/bookings").json_at("bookings.0.needs_approval") == "true"
+}
+
+test "after a correction of any stage, nothing moves until the customer approves again" {
+  with_server(() => {
+    (cast, path) = set_up_booked()
+    (stage, number) = each((1, line_a), (2, line_c))
+    expect correct(cast.south, path, stage, [(number, :nowhere)]).status() == 200
+    expect cast.needs_approval() and is_refused(cast.begin(path, 1), "network_changed")
+
+    expect approve_with(cast.bakery, path, [(1, "pbx")]).status() == 200
+    expect not cast.needs_approval()
+    for next in [1, 2] { expect cast.switch(path, next).int_at("stages_done") == next }
+    expect cast.route_of(number) is :nowhere
+  })
+}
+
+test "consequences that were read before a correction can't be approved" {
+  with_server(() => {
+    (cast, path) = set_up_filing()
+    revision = cast.bakery.get("{path}/consequences").int_at("revision")
+    seen = "\{\"revision\":{revision},\"acknowledged\":[\{\"stage\":1,\"service\":\"pbx\"}]}"
+
+    // This cuts off just what the filing did, but sends the calls to someone else.
+    expect correct(cast.south, path, 1, [(line_a, :forwards(mobile))]).status() == 200
+    expect is_refused(cast.bakery.post("{path}/approve", seen), "network_changed")
+  })
+}
+
+test "a correction that's refused or changes nothing keeps the approval" {
+  with_server(() => {
+    (cast, path) = set_up_booked()
+    before = cast.south.get(path).body
+    expect correct(cast.south, path, 1, []).body == before
+    expect correct(cast.south, path, 2, [(line_b, :nowhere)]).body == before
+    expect correct(cast.south, path, 1, [(line_a, :forwards(line_a))]).status() == 409
+    expect not cast.needs_approval() and cast.begin(path, 1).status() == 201
+  })
+}
+
+test "a later stage is corrected during a switch, and needs approval however that ends" {
+  with_server(() => {
+    (cast, path) = set_up_booked()
+    expect cast.begin(path, 1).status() == 201
+    expect correct(cast.south, path, 2, [(line_b, none)]).text_at("status") == "switching"
+    expect cast.bakery.get("{path}/consequences").text_at("stages.1.calls.{line_b}.after.outside")
+      == mobile
+
+    ending = each("confirmed", "aborted", "withdrawn", "timed out")
+    match ending {
+      "confirmed" => for carrier in [cast.north, cast.south] {
+        expect carrier.post("{path}/switches/1/confirm", "").status() == 200
+      }
+      "aborted" => expect cast.bakery.post("{path}/switches/1/abort", "").status() == 200
+      "withdrawn" => {
+        expect cast.south.post("{path}/bookings/1/withdraw", "").status() == 200
+        cast.book(path, 1)
+      }
+      else => {
+        move_clock(1h)
+        wait(3s)
+      }
+    }
+
+    next = if ending == "confirmed" { 2 } else { 1 }
+    expect cast.needs_approval() and is_refused(cast.begin(path, next), "network_changed")
+    expect approve_with(cast.bakery, path, if next == 1 { [(1, "pbx")] } else { [] }).status()
+      == 200
+    for stage in next..=2 {
+      expect cast.switch(path, stage).int_at("stages_done") == stage
+    }
+
+    expect cast.route_of(line_b) == :forwards(mobile)
+  })
+}
+
+test "a loop through a switching stage is refused at once, and one through a done stage later" {
+  with_server(() => {
+    (cast, path) = set_up_booked()
+    expect correct(cast.south, path, 1, [(line_a, :forwards(line_b))]).status() == 200
+    expect approve_with(cast.bakery, path, [(1, "pbx")]).status() == 200
+    expect cast.begin(path, 1).status() == 201
+    back: List<(Number, Route?)> = [(line_b, :forwards(line_a))]
+    expect is_refused(correct(cast.south, path, 2, back), "forwarding_loop")
+    for carrier in [cast.north, cast.south] {
+      expect carrier.post("{path}/switches/1/confirm", "").status() == 200
+    }
+
+    own = correct(cast.south, path, 2, [(line_b, :forwards(line_b))])
+    expect is_refused(own, "forwarding_loop") and own.int_at("stage") == 2
+    expect correct(cast.south, path, 2, back).status() == 200
+    expect is_refused(cast.bakery.get("{path}/consequences"), "forwarding_loop")
+    expect is_refused(cast.begin(path, 2), "network_changed")
+  })
+}
+
+test "a correction doesn't disturb another transfer, before its switch or during it" {
+  with_server(() => {
+    cast = scene.set_up()
+    path = cast.approved([moving([sample.support])])
+    other = cast.booked([moving([sample.lift_line])])
+    shown = [other, "{other}/consequences", "/bookings"].map(it => cast.bakery.get(it).body)
+    expect correct(cast.south, path, 1, [(sample.support, :nowhere)]).status() == 200
+    expect [other, "{other}/consequences", "/bookings"].map(it => cast.bakery.get(it).body) == shown
+
+    expect cast.begin(other, 1).status() == 201
+    expect correct(cast.south, path, 1, [(sample.support, none)]).status() == 200
+    expect cast.bakery.post("{other}/switches/1/abort", "").status() == 200
+    expect cast.switch(other, 1).text_at("status") == "completed"
+  })
+}
+
+test "when a correction races the start of its switch, just one of them happens" {
+  with_server(() => {
+    (cast, path) = set_up_booked()
+    replies = simulate(only: [], () => tasks.map_index(2, index => {
+      if index == 0 {
+        cast.begin(path, 1)
+      } else {
+        correct(cast.south, path, 1, [(line_a, :nowhere)])
+      }
+    }))
+
+    if replies[0].status() == 201 {
+      expect is_refused(replies[1], "switch_under_way")
+      expect cast.route_of(line_a) == :forwards(other_mobile)
+    } else {
+      expect is_refused(replies[0], "network_changed") and replies[1].status() == 200
+      expect cast.route_of(line_a) == :rings("pbx")
+    }
   })
 }
