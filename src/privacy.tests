@@ -1,9 +1,9 @@
 // Plays a scene twice, with different secrets, and compares all that an outsider is sent.
 import server/scenarios { TestClient }
 import server/two_worlds
-import ./sample { main_line, moving, support }
+import ./sample { extension, main_line, moving, support }
 import ./scene {
-  Cast, bakery_path, filed_by, filing, new_carrier, new_company, set_up, with_server,
+  Cast, bakery_path, correct, filed_by, filing, new_carrier, new_company, set_up, with_server,
 }
 
 with scenarios
@@ -12,6 +12,9 @@ const tomorrow = Moment.from_seconds(1_803_978_000)  // A scene starts on 2027-0
 
 // Tries each step of a transfer that might tell this client something.
 fn try_steps(client: TestClient, path: Str) {
+  _ = correct(client, path, 1, [(main_line, :forwards(support))])
+  _ = correct(client, path, 1, [(support, :rings("fax"))])
+  _ = correct(client, path, 1, [(extension, :forwards(support))])
   _ = client.get("{path}/consequences")
   _ = client.post("{path}/approve", `{"revision":2}`)
   _ = client.post("{path}/bookings", scene.proposal(1, tomorrow, tomorrow + 1h))
@@ -25,7 +28,7 @@ fn try_steps(client: TestClient, path: Str) {
   _ = client.get("{path}/consequences")
 }
 
-test "a filing doesn't tell a carrier where a number forwards, or what its services are" {
+test "filing and correcting don't tell a carrier where a number forwards, or what its services are" {
   set_time_limit(5m)
   two_worlds.run(with_server, worlds => {
     cast = set_up()

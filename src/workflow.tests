@@ -2,6 +2,7 @@
 import server/scenarios { kill, move_clock, start, wait }
 import ./sample { extension, lift_line, main_line, moving, support }
 import ./scene { Cast, bakery_path, carrier_of, filed_by, rerouting, set_up, with_server }
+import ./tracing { Route }
 
 // `proceed` is whichever step comes next on a good day, so that the later states are reached often.
 type Step = proceed(Count) | out_of_turn(Action) | hour_passes | crash
@@ -20,6 +21,8 @@ type Action =
   | cancel
   | new_cancels
   | reroute
+  | correct_first
+  | correct_second
 
 type Steps = List<Step> where it.size <= 10
 
@@ -31,6 +34,7 @@ data Model {
   has_new_confirmed: Bool = false,
   is_approval_current: Bool = false,
   is_rerouted: Bool = false,
+  has_route: [Bool; 2] = [true, false],  // by stage
   bookings: Int = 0,
   hours_booked: Int = 0,  // This is what's left of the next stage's window.
 }
@@ -81,6 +85,12 @@ fn Model.act(edit self, action: Action) -> Bool {
       @is_rerouted = not @is_rerouted
       @is_approval_current = false
     }
+    (:correct_first | :correct_second, "filed" | "confirmed" | "approved" | "switching") => {
+      at = if action is :correct_first { 0 } else { 1 }
+      if at < @stages_done or (at == @stages_done and @status == "switching") { return false }
+      @has_route[at] = not @has_route[at]
+      @is_approval_current = false
+    }
     else => return false
   }
 
@@ -123,12 +133,23 @@ fn send(cast: Cast, path: Str, model: Model, action: Action) -> scenarios.Reply 
       target = if model.is_rerouted { main_line } else { extension }
       cast.bakery.patch(bakery_path, rerouting(support, :forwards(target)))
     }
+    :correct_first => {
+      route = if model.has_route[0] { none } else { some(Route.forwards(main_line)) }
+      scene.correct(cast.south, path, 1, [(extension, route)])
+    }
+    :correct_second => {
+      route = if model.has_route[1] { none } else { some(Route.rings("lift")) }
+      scene.correct(cast.south, path, 2, [(lift_line, route)])
+    }
   }
 }
 
 fn take_action(cast: Cast, path: Str, edit model: Model, action: Action) {
   status = send(cast, path, model, action).status()
-  expect if model.act(action) { 200 <= status < 300 } else { status == 409 }
+  is_unknown_stage =
+    action is :correct_first and model.stages_done == 1 and model.status != "canceled"
+  refusal = if is_unknown_stage { 422 } else { 409 }
+  expect if model.act(action) { 200 <= status < 300 } else { status == refusal }
 }
 
 test "a transfer and its numbers follow the model, whatever is tried when" (steps: Steps)
@@ -159,7 +180,12 @@ test "a transfer and its numbers follow the model, whatever is tried when" (step
         }
       }
 
-      expect cast.bakery.get(path).text_at("status") == model.status
+      shown = cast.bakery.get(path)
+      expect shown.text_at("status") == model.status
+      for at, has_route in model.has_route {
+        expect (shown.json_at("stages.{at}.routes") != `{}`) == has_route
+      }
+
       stages_moved = model.stages_done + (if model.status == "switching" { 1 } else { 0 })
       for (number, stage) in [(main_line, 1), (extension, 1), (lift_line, 2), (support, 3)] {
         expect carrier_of(cast.bakery, number)
@@ -167,7 +193,11 @@ test "a transfer and its numbers follow the model, whatever is tried when" (step
       }
 
       expect cast.bakery.get(bakery_path).json_at("numbers.{extension}.route")
-        == if stages_moved > 0 { `{"forwards":"+4680000001"}` } else { `{"rings":"board"}` }
+        == if stages_moved > 0 and model.has_route[0] {
+          `{"forwards":"+4680000001"}`
+        } else {
+          `{"rings":"board"}`
+        }
     }
   })
 }

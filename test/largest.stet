@@ -118,14 +118,16 @@ data Forward is json.Json { forwards: Text }
 data Stage is json.Json { numbers: List<Text>, routes: Map<Text, Forward> }
 
 // The stages work back from the end of the chain, and each sends it to another outside number.
-fn filing() -> Text {
-  stages = List.filled_by(stage_count, stage => {
+fn plan() -> List<Stage> {
+  List.filled_by(stage_count, stage => {
     first = number_count - (stage + 1) * per_stage
     numbers = numbers_from(first, per_stage)
     forward = Forward { forwards: numbered(number_count + 1 + stage) }
     Stage { numbers, routes: Map.of(numbers, number => (number, forward)) }
   })
+}
 
+fn filing(stages: [Stage]) -> Text {
   json.object()
     .put("company", org_number)
     .put("supports", ["forwarding_chain"])
@@ -160,9 +162,17 @@ fn book(
   _ = send(south, "POST", "/transfers/{id}/bookings/{booking}/accept")
 }
 
+// Takes every route of this stage out, and then puts them all back.
+fn correct(id: Str, number: Int, stage: Stage, south: web.Client) {
+  removals = Map.of_pairs<Text, Forward?>(stage.numbers.map(it => (it, none)))
+  for routes in [json.encode(removals), json.encode(stage.routes)] {
+    _ = send(south, "PATCH", "/transfers/{id}/stages/{number}", "\{\"routes\":{routes}}")
+  }
+}
+
 // Takes a transfer into its first switch, and returns its id.
 fn switching(north: web.Client, south: web.Client, customer: web.Client) -> Text {
-  id = copy json.parse(send(south, "POST", "/transfers", filing())).at("id").text()
+  id = copy json.parse(send(south, "POST", "/transfers", filing(plan()))).at("id").text()
   _ = send(north, "POST", "/transfers/{id}/confirm")
   revision = json.parse(send(customer, "GET", "/transfers/{id}/consequences")).at("revision").int()
   _ = send(customer, "POST", "/transfers/{id}/approve", approval(revision))
@@ -183,7 +193,19 @@ fn main() {
   _ = send(north, "PATCH", "/companies/{org_number}", wiring())
   earlier = send(customer, "GET", "/companies/{org_number}")
 
-  // The first transfer's booking is withdrawn during one switch, and it's canceled during the next.
+  // The largest correction is of one stage that has all the numbers.
+  all = numbers_from(0, number_count)
+  whole = Stage {
+    numbers: all,
+    routes: Map.of(all, it => (it, Forward { forwards: neighbor_number(0) })),
+  }
+
+  single = copy json.parse(send(south, "POST", "/transfers", filing([whole]))).at("id").text()
+  correct(single, 1, whole, south)
+  _ = send(south, "POST", "/transfers/{single}/cancel")
+
+  // The next transfer's booking is withdrawn during one switch. It's corrected during another, and
+  // then canceled.
   canceled = switching(north, south, customer)
   if json.parse(send(north, "GET", "/bookings")).at("bookings").items().count() != stage_count {
     panic("the calendar is wrong")
@@ -192,6 +214,7 @@ fn main() {
   _ = send(customer, "POST", "/transfers/{canceled}/bookings/1/withdraw")
   book(canceled, 1, stage_count + 1, north, south, customer)
   _ = send(south, "POST", "/transfers/{canceled}/switches", `{"stage":1}`)
+  correct(canceled, stage_count, plan()[stage_count - 1], south)
   _ = send(customer, "POST", "/transfers/{canceled}/cancel")
 
   id = switching(north, south, customer)
