@@ -47,3 +47,39 @@ pub fn switch_does_what_was_shown(
 
   later.begin_switch(edit company, neighbors, stage, now)
 }
+
+// A correction mustn't slip past the customer. Once it has changed a route, consequences that were
+// read before it can't be approved, and an approval from before it begins no switch. That's so even
+// if the network changes too, or a switch that was under way is rolled back.
+pub fn correction_needs_approval(
+  edit found: Transfer,
+  edit company: Company,
+  stage: Int,
+  correction: Correction,
+  known: Outline,
+  network: Network,
+  earlier: Approval,
+  neighbors: Neighbors,
+  now: Moment,
+) -> ProofOnly<Bool> fails nothing {
+  claim result
+
+  shown = found.revision(company)
+  if earlier.revision > shown or (found.approval is some(given) and given.revision > shown) {
+    return proof_only(true)
+  }
+
+  filed = copy found.stages
+  found.correct(stage, correction, known) catch _ { return proof_only(true) }
+  if found.stages == filed { return proof_only(true) }
+  if found.switch is not none { found.roll_back(edit company, :aborted, now) }
+  company.set_network(network)
+
+  found.approve(earlier, company, neighbors) catch _ {
+    found.begin_switch(edit company, neighbors, found.stages_done + 1, now) catch _ {
+      return proof_only(true)
+    }
+  }
+
+  proof_only(false)
+}

@@ -7,7 +7,8 @@
 //    them.
 // 4. Cut-offs are acknowledged: rules.stet, and the claims on `Transfer.begin_switch` and
 //    `Rewiring.applied_to`. following.stet follows the calls that come back.
-// 5. Consent comes first: rules.stet, and the claims on `Transfer.begin_switch`.
+// 5. Consent comes first: rules.stet, and the claims on `Transfer.begin_switch` and
+//    `correction_needs_approval`.
 // 6. Both carriers confirm, or it's undone: rules.stet, and the claims in switching.stet.
 // 7. Only its parties see a transfer: access.stet, and the claims in views.stet and privacy.stet.
 // 8. A chain's calls keep their endings: the claims that use `cut_off.keeps_endings`, and
@@ -22,6 +23,11 @@
 // 15. A switch keeps to its agreed window: rules.stet, and the claims on `Transfer.begin_switch`.
 // 16. Accepted windows don't overlap: rules.stet, where `has_no_clash` is proved of every change.
 // 17. Only its parties see or change a booking: as for 7, and rules.stet and calendar.stet's claim.
+// 18. A correction changes only the routes that it names: the claims on `Transfer.correct`.
+// 19. Only the new carrier corrects, and only a stage that's still to be switched: rules.stet.
+// 20. A refused correction changes nothing: a claim on `Transfer.correct`, and replies.stet.
+// 21. A correction disturbs no call or other transfer: it edits only its own transfer, whose
+//     `revision` counts it.
 
 import cores
 import settings

@@ -133,12 +133,7 @@ pub fn corrects_by_consent(before: State, after: State, tx: Tx) -> Bool {
   after.transfers.all_changes(before.transfers, (_, was, now) => {
     (earlier, later) = (was else return true, now else return true)
     if later.stages == earlier.stages { return later.corrections == earlier.corrections }
-    stages_begun = earlier.stages_done + (if earlier.switch is none { 0 } else { 1 })
-    acts_as(:new_carrier, earlier, actor)
-      and earlier.status.is_open
-      and later.corrections > earlier.corrections
-      and earlier.with_routes_of(later) == later
-      and every at, stage in earlier.stages { at >= stages_begun or later.stages.get(at) == stage }
+    acts_as(:new_carrier, earlier, actor) and is_correction(earlier, later)
   })
 }
 
@@ -157,7 +152,7 @@ pub fn has_consents(before: State, after: State, tx: Tx) -> Bool {
     has_consent(was, later, actor)
       or (was is some(earlier)
         and is_party(earlier, actor)
-        and (earlier.with_bookings_of(later) == later or earlier.with_routes_of(later) == later))
+        and (earlier.with_bookings_of(later) == later or only_routes_differ(earlier, later)))
   })
 }
 
@@ -444,6 +439,18 @@ fn keeps_terms(was: Transfer?, now: Transfer?) -> Bool {
     and later.filed_at == earlier.filed_at
     and later.stages.size == earlier.stages.size
     and every at, stage in earlier.stages { later.stages[at].numbers == stage.numbers }
+}
+
+fn is_correction(earlier: Transfer, later: Transfer) -> Bool {
+  stages_begun = earlier.stages_done + (if earlier.switch is none { 0 } else { 1 })
+  earlier.status.is_open
+    and later.corrections > earlier.corrections
+    and only_routes_differ(earlier, later)
+    and every at, stage in earlier.stages { at >= stages_begun or later.stages[at] == stage }
+}
+
+fn only_routes_differ(earlier: Transfer, later: Transfer) -> Bool {
+  later.stages.size == earlier.stages.size and earlier.with_routes_of(later) == later
 }
 
 fn has_consent(was: Transfer?, later: Transfer, actor: Party?) -> Bool {
