@@ -65,6 +65,7 @@ call $north GET /numbers/+4680000001           # "carrier":"south"
 | `PATCH /companies/:org_number` | customer, its carriers | Changes `routes` and `services` (null removes one). The customer lists any cut-offs in `acknowledged` |
 | `POST /transfers` | new carrier | Files a transfer. A stage has `numbers`, and may give them new `routes` |
 | `GET /transfers`, `/transfers/:id` | its parties, operator | The list takes `status`, `limit`, and `from` with the last page's `next` |
+| `PATCH /transfers/:id/stages/:stage` | new carrier | Corrects the `routes` of a stage that's still to be switched (null takes one out) |
 | `POST /transfers/:id/confirm` | old carrier | Confirms that the numbers are the customer's |
 | `POST /transfers/:id/object` | old carrier | Takes an `explanation`, and a `ground`: `wrong_customer`, `no_authorization`, `number_not_in_use` or `suspected_fraud` |
 | `GET /transfers/:id/consequences` | its parties, operator | For each stage left, where the affected calls end before and after, and what's cut off |
@@ -102,6 +103,19 @@ When a carrier's everyday change is refused, `cut_offs` has only the services th
 A filing is refused if its own forwards make a loop. Anyone may file, so it isn't compared with the
 company's routes and services until the consequences are read or approved. A stage that loops through
 those, or rings a service that doesn't use the number, is refused there, and can't be switched.
+
+A **correction** gives each number that it names a new route in that stage, and null leaves the number
+as though none had been filed. The corrected routes then count as the filed ones. The transfer keeps its
+status, the old carrier's confirmation and its bookings, and no call changes until the stage is switched.
+It's refused as `wrong_status` if the transfer has ended, `unknown_stage` if the stage is done or doesn't
+exist, `switch_under_way` if that very stage is switching, `route_outside_stage` if it names a number
+that the stage doesn't move, and `forwarding_loop` if the stages that are left would loop by their own
+forwards, in that order. Like a filing, it isn't compared with the company's routes and services yet.
+
+**The customer has to approve again after a correction** that changes a route. A transfer's `revision`
+rises when the company's network changes, and when that transfer is corrected. An approval of an earlier
+one is refused as `network_changed`, and so is the next switch, whichever stage was corrected. A switch
+that's already under way carries on, and the company's other transfers keep their approvals.
 
 A route is `{"rings":"service"}`, `{"forwards":"+46…"}` or `"nowhere"`. A service's kind is
 `switchboard`, `forwarding_chain`, `elevator_phone`, `alarm`, `payment_terminal`, `fax` or `phone`.
@@ -144,15 +158,20 @@ acknowledgment. Record its route as soon as it's registered.
 
 **Proved of every route and job,** including any that's added later, and also checked at each change.
 Here, "cut off" is by the first judgment alone:
-- A switch begins only on an approval of the network's current revision, and a network that changes
-  gets a new revision. The switch does just what its stage says. The stage's numbers go to the new
-  carrier with the routes that were filed, and their services go with them, unless that carrier can't
-  connect them. Nothing else changes, and each service that's cut off was acknowledged for that stage.
+- A switch begins only on an approval of the transfer's current revision, which rises whenever the
+  network or the transfer's routes change. The switch does just what its stage says. The stage's numbers
+  go to the new carrier with the routes that were filed or corrected, and their services go with them,
+  unless that carrier can't connect them. Nothing else changes, and each service that's cut off was
+  acknowledged for that stage.
 - Outside a switch, no number changes carrier, and a service is cut off only by its customer, in a
   change that names it. That leaves out the operator's changes, which are checked below.
 - Outside a switch, only the customer takes a number out of a forwarding chain.
-- Each step of a transfer is taken in turn by its own party, its terms never change, and only the
-  customer changes what's acknowledged.
+- Each step of a transfer is taken in turn by its own party, and only the customer changes what's
+  acknowledged. An approval that's out of date gets a new revision only from the customer, between
+  switches.
+- A transfer's terms never change, apart from its routes. Only the new carrier corrects those, in an open
+  transfer, and never in a stage that's done or switching. That changes nothing else of the transfer but
+  its revision.
 - A stage is done only when the second carrier confirms it before the deadline. A switch that ends in
   any other way restores the network, and before the deadline only its parties can end it.
 - A switch begins only in its stage's window, once that's agreed and so accepted by the customer. Its
@@ -174,8 +193,11 @@ which numbers lead back. Finding those is only tested.
   for one. The ending that's worked out for a call is where following its forwards leads.
 - Consequences. A stage's switch changes just the calls that were shown for it, as they were shown,
   and cuts off just the services that were. That's for consequences read outside the transfer's own
-  switches, a network that only its earlier stages have changed since, and other companies' forwards
-  as they were then.
+  switches, no correction since, a network that only its earlier stages have changed since, and other
+  companies' forwards as they were then.
+- Corrections. Each number that one names gets that route or none, and every other route stays. One
+  that's refused or changes no route leaves the transfer as it was. After any other, an earlier revision
+  can't be approved, and an approval of one begins no switch, even after a rollback.
 - Cut-offs. The search finds exactly the services that are cut off. An approval, an everyday change
   or the start of a switch is accepted only if exactly those are acknowledged, and a refusal's
   `cut_offs` has no others.
@@ -210,8 +232,10 @@ an everyday change or a switch that leaves every call ending where it did.
 **Only tested:**
 - That valid requests are accepted.
 - Gathering other companies' forwards, and so that a rollback never makes a loop through them.
-- That a filing tells a stranger nothing of the routing. Its checks are handed only each number's
-  carrier and the groups.
+- That a filing or a correction tells a stranger nothing of the routing. Their checks are handed only
+  each number's carrier and the groups.
+- A correction's refusals and their order, and that it leaves the company's calls and other transfers
+  alone.
 - That a carrier's `cut_offs` has all of its own part, and the customer's has everything.
 - Who may look a number up.
 - A proposal's other refusals and their order, and how a transfer shows its bookings.
