@@ -18,7 +18,7 @@
 - README.md's example. A changed clock and a damaged data file weren't tried.
 
 ### For the owner to decide
-Each of these was seen, and each is allowed by README.md or NOTES.md as they stand. The first four
+Each of these was seen, and none is plainly ruled out by SPEC.md, README.md or NOTES.md. The first four
 matter most. A to D are a company's numbers at north, and M is an outside number.
 
 1. **Corrections let the new carrier read the routing at other carriers.** The company also has W1 at
