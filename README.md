@@ -157,18 +157,18 @@ acknowledgment. Record its route as soon as it's registered.
 ## What's proved, and what isn't
 
 **Proved of every route and job,** including any that's added later, and also checked at each change.
-Here, "cut off" is by the first judgment alone:
-- A switch begins only on an approval of the transfer's current revision, which rises whenever the
-  network or the transfer's routes change. The switch does just what its stage says. The stage's numbers
-  go to the new carrier with the routes that were filed or corrected, and their services go with them,
-  unless that carrier can't connect them. Nothing else changes, and each service that's cut off was
-  acknowledged for that stage.
-- Outside a switch, no number changes carrier, and a service is cut off only by its customer, in a
-  change that names it. That leaves out the operator's changes, which are checked below.
+Here, "cut off" follows a call only until it leaves the company:
+- A switch begins only once the old carrier has confirmed, and the customer has approved the transfer's
+  current revision. That rises whenever the network or the transfer's routes change.
+- A switch does just what its stage says. The stage's numbers go to the new carrier with the routes that
+  were filed or corrected, and their services go with them, unless that carrier can't connect them.
+  Nothing else changes, and each service that's cut off was acknowledged for that stage.
+- Outside a switch, no number changes carrier, and only the customer cuts off one of their services, by
+  acknowledging it. That leaves out the operator's changes, which are checked below.
 - Outside a switch, only the customer takes a number out of a forwarding chain.
-- Each step of a transfer is taken in turn by its own party, and only the customer changes what's
-  acknowledged. An approval that's out of date gets a new revision only from the customer, between
-  switches.
+- A transfer's steps come in order, and each is taken by the party whose step it is. Only the customer
+  changes what's acknowledged, or renews an approval that's out of date, and not during that transfer's
+  switch.
 - A transfer's terms never change, apart from its routes. Only the new carrier corrects those, in an open
   transfer, and never in a stage that's done or switching. That changes nothing else of the transfer but
   its revision.
@@ -180,36 +180,39 @@ Here, "cut off" is by the first judgment alone:
 - Only the customer or the new carrier proposes or withdraws a booking, and a booking's window never
   changes. Each party accepts only for itself, and an acceptance keeps the time that it was given.
 - The live windows that a customer has accepted in different transfers never overlap.
-- No transfer is filed by a carrier that's over its allowance of dropped filings. Counting those is
-  only tested.
+- A carrier can't file while it's over its allowance of canceled or objected filings, which NOTES.md
+  gives. Counting those is only tested.
 - Only the operator opens or closes an account, an account keeps its party, and no carrier is removed.
 
-**Proved of the functions that the routes call.** That each route passes them the right rows and the
-real caller, and sends what they return, is only tested. Here, "cut off" is by both judgments, given
-which numbers lead back. Finding those is only tested.
+**Proved of the functions that the routes call.** Here, "cut off" also covers calls that leave the
+company and come back. Three things that these proofs rest on are only tested: that each route passes
+on the real caller and request, and saves and sends the result; that the store's own checks, listed
+below, let that result through; and that the calls which come back are found and followed rightly.
 - Groups. A filed stage has the numbers that it names, all that are tied to those, and no others.
   After a stage, numbers that shared a service still share a carrier.
 - Loops. No company's stored routing has a loop among its own numbers, since each change is checked
-  for one. The ending that's worked out for a call is where following its forwards leads.
-- Consequences. A stage's switch changes just the calls that were shown for it, as they were shown,
-  and cuts off just the services that were. That's for consequences read outside the transfer's own
-  switches, no correction since, a network that only its earlier stages have changed since, and other
-  companies' forwards as they were then.
-- Corrections. Each number that one names gets that route or none, and every other route stays. One
-  that's refused or changes no route leaves the transfer as it was. After any other, an earlier revision
-  can't be approved, and an approval of one begins no switch, even after a rollback.
-- Cut-offs. The search finds exactly the services that are cut off. An approval, an everyday change
-  or the start of a switch is accepted only if exactly those are acknowledged, and a refusal's
-  `cut_offs` has no others.
+  for one. The ending that's worked out for a call is where its forwards lead, as far as the first
+  number outside the company.
+- Consequences. A stage's switch cuts off just the services that were shown. Up to where they leave the
+  company, it changes just the calls that were shown, in the way that was shown. That holds if the
+  consequences weren't read during one of the transfer's switches, and nothing has changed since but its
+  earlier stages being switched: not its routes, the network or other companies' forwards.
+- Corrections. Each number that a correction names gets the route that was sent, or has its route in the
+  stage taken out by null. Every other route stays. One that's refused or changes no route leaves the
+  transfer as it was. Once a route has changed, consequences that were read earlier can't be approved,
+  and an earlier approval begins no switch, even after a rollback.
+- Cut-offs. An approval, an everyday change or the start of a switch is accepted only if every service
+  that it cuts off is acknowledged, and no other. A refusal's `cut_offs` has only services that would be
+  cut off.
 - Chains. When a switch begins, or routes and services change, a call to a forwarding chain that
   ended somewhere still ends there, even if it leaves and comes back, unless that chain was
   acknowledged.
-- Switches. A second carrier's confirmation in time always finishes the stage.
+- Switches. The second carrier's confirmation finishes the stage, if it comes in time.
 - Bookings. A carrier never gets `window_taken`. Your calendar has only live bookings in transfers that
   you have a part in, each with its own window and the right `needs_approval`.
-- Canceling. The customer's cancel of an open transfer is never refused by the rules. It leaves the
-  stages that are done, and puts back the network from before any switch that's under way. It asks to
-  be saved even if the store is full.
+- Canceling. The customer can cancel any open transfer. That leaves the stages that are done, and puts
+  back the network from before any switch that's under way. It's marked as a change that the store
+  should accept even when it's full.
 - Who sees what. Asking for a transfer that you have no part in, or a company that you neither are nor
   serve, gets the same refusal as if it didn't exist. Your list has only transfers that you have a
   part in. A carrier's view of a company has only the numbers, services and groups that it serves.
@@ -221,13 +224,14 @@ which numbers lead back. Finding those is only tested.
 - A number belongs to one company, and never loses its carrier.
 - During a switch, only its rollback changes the network. The proofs about routes rely on this.
 - The operator only adds numbers, and a carrier changes only what it serves.
-- No new route makes a loop through other companies.
-- A service that the second judgment finds cut off was acknowledged by its customer, unless the change
-  is a rollback or the operator's.
+- No new route makes a loop through other companies. A rollback isn't checked.
+- If a change to your company cuts off a service by way of calls that leave and come back, you've
+  acknowledged it. That leaves out rollbacks and the operator's changes.
 
-The search for a loop through other companies also checks its own answer on every call, and given that,
-it's proved to miss no new loop among the forwards that it's handed. It's also proved never to refuse
-an everyday change or a switch that leaves every call ending where it did.
+A loop through other companies is refused as `forwarding_loop`. The search for one checks its own answer
+on every call, and with that check it's proved to miss no new loop among the forwards that it's given.
+It's also proved not to report one for an everyday change or a switch that leaves every call ending
+where it did.
 
 **Only tested:**
 - That valid requests are accepted.
@@ -246,6 +250,11 @@ an everyday change or a switch that leaves every call ending where it did.
 
 **Not promised:**
 - A number with no recorded route ends nowhere, and "cut off" above misses what lies beyond it.
+- `calls` leaves out a call that's changed only after it has left the company and come back.
+- Another company's change can cut off your service with no acknowledgment. It can also make a service
+  that you've acknowledged lose more in the switch than you were shown, with no new approval.
+- Once the old carrier has confirmed, the new one can learn where calls to any of the company's numbers
+  end, even at other carriers. It corrects a route to forward there, and reads the consequences.
 - Windows go by the server's clock. If that's set back, one that had closed is live again, and may
   overlap one that was accepted since. A switch may then also be confirmed before its window opens.
 - `needs_approval` goes by the company's own revision. Another company's change can still have a
