@@ -1,5 +1,68 @@
 # Reviews
 
+## 2027-01-09, at c0a6ba0
+**One bug found.** This review looked where the one below didn't. Its eight cases are still open.
+
+### Bug: one of a company's carriers can read where a number at another forwards
+**Input.** A company has A (+4680000001) at north, forwarding to M (+46701740605), and W (+4680000005)
+at west. There's no transfer. West sends these two to `PATCH /companies/:org_number`:
+
+    {"services":{"m":{"kind":"phone","numbers":["+4680000005"],"dials":"+4680000001"},
+                 "n":{"kind":"phone","numbers":["+4680000005"],"dials":"+4680000001"}}}
+
+    {"services":{"m":{"kind":"phone","numbers":["+4680000005"],"dials":"+46701740605"},
+                 "n":{"kind":"phone","numbers":["+4680000005"],"dials":"+46701740606"}}}
+
+**The right answer** doesn't tell west which number A forwards to. README.md shows a carrier only its own
+part, without where calls end, and the owner has had "One of my carriers can read what I have at another"
+mended as a fault (75e3e09). NOTES.md lets a carrier learn that a name is in use and that something
+depends on its own number, but not this. Rule 14's words are kept, since the refusal names nothing at north.
+
+**What it did.** The first gets 204. The second gets 409 `unacknowledged`, and `cut_offs` has `n` but not
+`m`, which tells west that A forwards to M. If A forwards to +46701740606, it has `m` but not `n`. The
+refusal changes nothing, so west can go on guessing. With 2,000 services it found M in 5 seconds, and
+tried all ten million +4670 numbers in 31. Nobody else has to do anything, though the customer can see the
+services. One service is enough, at a guess for each request: the right guess gets 204, and the others 409.
+
+### For the owner to decide
+Each of these was seen, and an owner could have wanted it.
+
+1. **An elevator phone isn't listed when what it calls becomes a fax.** The lift dials a number that rings
+   `desk`, a `phone`. The customer makes `desk` a `fax`, which counts as disconnecting it. Only `desk` is
+   cut off, and acknowledging the lift too gets `not_cut_off`. Removing `desk` lists the lift, and a chain
+   that ends there. Should a new kind list them too?
+2. **A switch isn't rolled back while the disk takes no writes.** On a simulated full disk, the look-up
+   still gave the new carrier four hours after the deadline, with no warning, and the customer's cancel got
+   507. It rolled back within a second once there was room. README.md warns only of the memory limit.
+3. **An operator's account can't be shut out.** A restart with a new `OPERATOR_PASSWORD` keeps the old
+   password. A new `OPERATOR_NAME` adds a second operator, who gets 403 for closing the first. So whoever
+   steals that password and changes it can go on opening accounts for any party.
+4. **Setting the clock back lengthens a switch.** With it set back a day, the numbers were still at the new
+   carrier three hours after the switch began. README.md warns of this for windows, but not for the hour.
+5. **An old carrier can use up a rival's allowance with ten objections.** North ties a company's 10,000
+   numbers together, and objects ten times to south's filing for one of them. South then gets
+   `too_many_dropped` for another of north's customers, which has one number.
+6. **Any of a company's carriers can fill its quota of services.** West does so on its one number. North
+   and the customer then get `too_large` for an elevator phone, until the customer removes one of west's.
+
+Also, README.md's "`routes` and `services` (null removes one)" is true only of services. A null route gets 400.
+
+### Tried, with nothing else wrong
+On the built server, apart from the clock and the full disk, which were simulated:
+- Upgrades from four earlier builds, singly and in turn, after a kill and after a clean stop, with transfers
+  from filed to completed, and in mid-switch. Nothing changed, and the open ones could be finished or canceled.
+- Data files that were removed, cut short, zeroed or had a bit flipped, and a second server on the same
+  folder or a link to it. It refused to start or lost nothing, except that a journal which was cut short or
+  zeroed after a kill lost its end, with a warning in the log.
+- 60 kills and stops under 21,000 requests from eight companies at once, retried by idempotency key. None
+  was lost or done twice, and no group was split.
+- 300 switches with one deadline, 20 of them of 10,000 numbers, with the server up and down. All were back
+  within half a second.
+- Calls through 40 companies and 400,000 forwards, two full companies that forward back and forth while one
+  is switching, and 10,000 booked transfers at one company. No request that was timed took a second.
+- The clock set back a day and forward ten years, odd account names, a name that's used again, one key from
+  several accounts, new passwords, and windows in the year 0, past 9999 and over a leap second.
+
 ## 2027-01-09, at 7cacb5b
 **No bug found.** All of this was tried on the built server:
 - About 66,000 random steps in 189 sets of three companies that forward to each other, against a
