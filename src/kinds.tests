@@ -1,0 +1,34 @@
+// Giving a service another kind, as the customer sees it.
+import server/scenarios
+import ./scene { is_refused, with_server }
+import ./two_carriers { north_a, north_b, north_c, on, rewire, set_up_two_carriers }
+
+with scenarios
+
+test "making a phone a fax cuts off the lift that dials it and the chain that ends at it" {
+  with_server(() => {
+    bakery = set_up_two_carriers().cast.bakery
+    wired = rewire(
+      bakery,
+      services: [
+        ("lift", on(north_a, :elevator_phone, dials: north_b)),
+        ("desk", on(north_b, :phone)),
+        ("oncall", on(north_c, :forwarding_chain)),
+      ],
+      routes: [(north_b, :rings("desk")), (north_c, :forwards(north_b))],
+    )
+    expect wired.status() == 204
+
+    fax = on(north_b, :fax)
+    for refused in [
+      rewire(bakery, [("desk", fax)]),
+      rewire(bakery, [("desk", fax)], acknowledged: ["desk"]),
+    ] {
+      expect is_refused(refused, "unacknowledged")
+      expect refused.json_at("cut_offs")
+        == `{"lift":{"kind":"elevator_phone","is_disconnected":false,"lost_numbers":[],"lost_dial":"+4680000002"},"desk":{"kind":"phone","is_disconnected":true,"lost_numbers":["+4680000002","+4680000003"]},"oncall":{"kind":"forwarding_chain","is_disconnected":false,"lost_numbers":["+4680000003"]}}`
+    }
+
+    expect rewire(bakery, [("desk", fax)], acknowledged: ["desk", "lift", "oncall"]).status() == 204
+  })
+}
