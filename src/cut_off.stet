@@ -43,20 +43,29 @@ pub spec fn is_stranded(before: Network, after: Network, name: ServiceName) -> B
     or diverts_chain(before, service, after)
     or (service.dials is some(dialed)
       and before.ending(dialed) is not :nowhere
-      and not (remaining.dials is some(now) and after.ending(now) == before.ending(dialed)))
+      and not (remaining.dials is some(now) and is_answered_alike(before, dialed, after, now)))
+}
+
+// Whether a call to `now` ends where one to `was` did. A service of another kind is somewhere else,
+// even if it has the same name.
+spec fn is_answered_alike(before: Network, was: Number, after: Network, now: Number) -> Bool {
+  after.ending(now) == before.ending(was)
+    and if before.ending(was) is :service(name) {
+      after.services.get(name)?.kind == before.services.get(name)?.kind
+    }
 }
 
 spec fn misses_calls(before: Network, after: Network, name: ServiceName) -> Bool {
   any number, _ in before.lines {
     before.ending(number) is :service(reached)
       and reached == name
-      and after.ending(number) != before.ending(number)
+      and not is_answered_alike(before, number, after, number)
   }
 }
 
 spec fn diverts_chain(before: Network, service: Service, after: Network) -> Bool {
   service.kind is :forwarding_chain and any number in service.numbers {
-    before.ending(number) is not :nowhere and after.ending(number) != before.ending(number)
+    before.ending(number) is not :nowhere and not is_answered_alike(before, number, after, number)
   }
 }
 
@@ -76,7 +85,7 @@ pub spec fn keeps_endings(
 
 spec fn ends_alike(before: Network, after: Network, service: Service) -> Bool {
   every number in service.numbers {
-    before.ending(number) is :nowhere or after.ending(number) == before.ending(number)
+    before.ending(number) is :nowhere or is_answered_alike(before, number, after, number)
   }
 }
 

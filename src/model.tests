@@ -33,7 +33,12 @@ type Installs = List<Install> where it.size <= 3
 
 fn numbered(index: Int) -> Number { "+468000000{index}" }
 
-data Model { wires: List<Wire>, installs: Map<Device, Install> }
+// `as_phone` has been replaced by a phone of the same name.
+data Model { wires: List<Wire>, installs: Map<Device, Install>, as_phone: Device? = none }
+
+fn Model.kind(self, device: Device) -> Kind {
+  if device == @as_phone { :phone } else { device.kind }
+}
 
 // A number can only ring a device that uses it.
 fn Model.tidy(edit self) {
@@ -85,6 +90,13 @@ fn Model.ending(self, at: Int, is_followed: Bool = false) -> Ending {
   }
 }
 
+// Where a call ends, and what kind of service answers it there.
+fn Model.answer(self, at: Int, is_followed: Bool) -> (Ending, Kind?) {
+  ending = @ending(at, is_followed)
+  device = Device.all.first_where(it => ending == :service(it.name))
+  (ending, device.map(it => @kind(it)))
+}
+
 fn Model.group_of(self, number: Int) -> Set<Int> {
   var group = Set.of([number])
   for _ in 0..3 {
@@ -102,14 +114,14 @@ fn Model.loses_number(self, after: Model, device: Device, at: Int, is_followed: 
   Install { first, second, .. } = @installs[device]
   is_link = device is :chain and (at == first or at == second)
   was = @ending(at, is_followed)
-  after.ending(at, is_followed) != was
+  after.answer(at, is_followed) != @answer(at, is_followed)
     and (was == :service(device.name) or (is_link and was is :service(_) | :outside(_)))
 }
 
 fn Model.loses_dial(self, after: Model, device: Device, is_followed: Bool) -> Bool {
-  was = @ending(@installs[device].dials else return false, is_followed)
-  was is not :nowhere
-    and after.installs.get(device)?.dials.map(now => after.ending(now, is_followed)) != was
+  was = @answer(@installs[device].dials else return false, is_followed)
+  was.0 is not :nowhere
+    and after.installs.get(device)?.dials.map(now => after.answer(now, is_followed)) != was
 }
 
 // A service that's cut off, its lost numbers and its lost dial.
@@ -122,7 +134,8 @@ fn Model.losses(self, after: Model) -> List<Loss> {
   for device, install in @installs {
     lost = [0, 1, 2, 3].filter(at => judgments.any(it => @loses_number(after, device, at, it)))
     has_lost_dial = judgments.any(it => @loses_dial(after, device, it))
-    if has_lost_dial or not lost.is_empty() or not after.installs.has(device) {
+    is_disconnected = not after.installs.has(device) or after.kind(device) != @kind(device)
+    if has_lost_dial or not lost.is_empty() or is_disconnected {
       dial = if has_lost_dial { install.dials.map(at => numbered(at)) } else { none }
       losses.push((device.name, lost.map(at => numbered(at)), dial))
     }
@@ -140,7 +153,7 @@ fn Model.network(self) -> Network {
   for device, install in @installs {
     numbers = [numbered(install.first), numbered(install.second)]
     services[device.name] =
-      sample.service(device.kind, numbers, install.dials.map(at => numbered(at)))
+      sample.service(@kind(device), numbers, install.dials.map(at => numbered(at)))
   }
 
   Network(at_north(List.filled_by(4, at => (numbered(at), @route(at)))), services)
@@ -162,7 +175,7 @@ fn Model.neighbors(self, planned: [Route], has_one_neighbor: Bool) -> Neighbors 
 
 // The company beside every wiring of its neighbors that makes no loop. Too few calls would come
 // back if those were drawn too.
-fn surrounded(wires: [Wire], installs: Installs) -> List<Model> {
+fn surrounded(wires: [Wire], installs: [Install]) -> List<Model> {
   choices = [Wire.dead] + List.filled_by(7, at => Wire.to(at))
   var models = List<Model>()
   for first in choices {
@@ -236,10 +249,26 @@ test "an everyday change needs just the acknowledgments that the model says" (
   new_wires: [Wire?; 4],
   new_install: Install?,
   removed: Device?,
+  as_phone: Device?,
 ) {
   set_time_limit(120s)
   for before in surrounded(wires, installs) {
-    check_change(before, has_one_neighbor, new_wires, new_install, removed)
+    check_change(before, has_one_neighbor, new_wires, new_install, removed, as_phone)
+  }
+}
+
+// The test above too seldom draws a call to the device that's replaced.
+test "giving a service another kind cuts off just what the model says" (
+  wires: [Wire; 4],
+  has_one_neighbor: Bool,
+  others: Installs,
+  replaced: Install,
+) {
+  set_time_limit(120s)
+  var ringing = copy wires
+  ringing[replaced.first] = :rings(replaced.device)
+  for before in surrounded(ringing, others + [replaced]) {
+    check_change(before, has_one_neighbor, [none, none, none, none], none, none, replaced.device)
   }
 }
 
@@ -249,13 +278,15 @@ fn check_change(
   new_wires: [Wire?],
   new_install: Install?,
   removed: Device?,
+  as_phone: Device?,
 ) {
-  var after = copy before, change = Rewiring {}
-  if new_install is some(install) {
-    Install { device, first, second, dials } = install
-    after.installs[device] = install
+  var after = Model { ..before, as_phone }, change = Rewiring {}
+  if new_install is some(install) { after.installs[install.device] = install }
+  for device, install in after.installs {
+    if device != new_install?.device and device != as_phone { continue }
+    Install { first, second, dials, .. } = install
     change.services[device.name] = NewService {
-      kind: device.kind,
+      kind: after.kind(device),
       numbers: [numbered(first), numbered(second)],
       dials: dials.map(at => numbered(at)),
     }
