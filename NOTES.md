@@ -76,8 +76,7 @@
   or the customer cancels it.
 - A number that a stage doesn't reroute keeps its route. If that rang a service which the new carrier
   can't connect, it leads nowhere, and the service is removed.
-- Acknowledging a service that isn't cut off is refused. Giving a service another kind counts as
-  disconnecting it.
+- Acknowledging a service that isn't cut off is refused.
 - A carrier can't make a change that cuts a service off. The customer has to make it. Only the
   customer takes a number out of a forwarding chain.
 - Any change to the company's network, apart from the transfer's own switches, means that the

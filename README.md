@@ -123,7 +123,8 @@ Its numbers are tied together, and naming one of a group in a stage moves them a
 
 A service is **cut off** if it's disconnected, as when the new carrier's `supports` lacks its kind,
 if a number whose calls reached it no longer does, or if the number that it `dials` no longer reaches
-whoever answered it.
+whoever answered it. Giving a service another kind disconnects it, and each call that ended at it then
+counts as ending somewhere else, whether a service dials it or a chain passes it on.
 
 A **forwarding chain** is also cut off if a call to one of its own numbers ended at a service or an
 outside number, and would now end nowhere or somewhere else. That holds for stages and everyday

@@ -146,7 +146,8 @@ pub fn between(before: Network, after: Network) -> CutOffs {
   for name, service in before.services {
     remaining = after.services.get(name)
     is_disconnected = remaining?.kind != service.kind
-    has_lost_dial = loses_dial(before, service, after, remaining?.dials)
+    has_lost_dial =
+      service.dials is some(dialed) and is_lost(before, dialed, after, remaining?.dials)
     diverted = diverted_numbers(before, service, after)
     if is_disconnected or has_lost_dial or lost.has(name) or not diverted.is_empty() {
       found[name] = CutOff {
@@ -171,13 +172,12 @@ fn lost_numbers(before: Network, after: Network) -> Map<ServiceName, List<Number
     invariant every done, _ in before.lines {
       if not _rest.has(done)
           and before.ending(done) is :service(name)
-          and after.ending(done) != before.ending(done) {
+          and not is_answered_alike(before, done, after, done) {
         lost.has(name)
       }
     }
 
-    ending = before.ending(number)
-    if ending is :service(name) and after.ending(number) != ending {
+    if before.ending(number) is :service(name) and is_lost(before, number, after, number) {
       lost.get_or_insert(name, []).push(number)
     }
   }
@@ -190,16 +190,15 @@ fn diverted_numbers(before: Network, service: Service, after: Network) -> List<N
   claim result.is_empty() != diverts_chain(before, service, after)
 
   if service.kind is not :forwarding_chain { return [] }
-  service.numbers.keys().filter(number => {
-    ending = before.ending(number)
-    ending is not :nowhere and after.ending(number) != ending
-  })
+  service.numbers.keys().filter(number => is_lost(before, number, after, number))
 }
 
-fn loses_dial(before: Network, service: Service, after: Network, dials_after: Number?) -> Bool {
-  answered_by = before.ending(service.dials else return false)
-  if answered_by is :nowhere { return false }
-  after.ending(dials_after else return true) != answered_by
+// Whether a call to `was` got through, and one to `now` wouldn't reach whoever answered it.
+fn is_lost(before: Network, was: Number, after: Network, now: Number?) -> Bool {
+  ending = before.ending(was)
+  if ending is :nowhere { return false }
+  if after.ending(now else return true) != ending { return true }
+  ending is :service(name) and after.services.get(name)?.kind != before.services.get(name)?.kind
 }
 
 // The customer has to name each service that's cut off, and no other. So a list of all their
