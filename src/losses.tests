@@ -1,10 +1,15 @@
 // Another company changes what an approved stage takes from a service that was acknowledged.
+import json
 import server/scenarios { kill, start }
+import ./cut_off { CutOffs }
+import ./rewiring { NewService }
 import ./sample { moving }
 import ./scene { Cast, approve_with, carrier_of, filed_by, is_refused, rerouting, with_server }
-import ./tracing { Number }
+import ./stage { Stage }
+import ./tracing { Number, ServiceName }
 import ./two_carriers {
-  TwoCarriers, mill_path, mill_x, mobile_m, north_a, north_b, on, rewire, set_up_two_carriers,
+  TwoCarriers, mill_path, mill_x, mobile_m, north_a, north_b, north_c, on, rewire,
+  set_up_two_carriers, west_v, west_w,
 }
 
 with scenarios
@@ -66,4 +71,76 @@ test "a switch that would now take less from the alarm needs nothing new" {
     parties.forward_mill(mobile_m)
     expect parties.cast.begin(path, 1).status() == 201
   })
+}
+
+const mill_targets: List<Number> = [mobile_m, north_a, north_b, north_c, west_w]
+
+// Each service that's cut off, alone and with each thing that it loses.
+fn losses_in(cut_offs: Str) -> Set<Text> {
+  var losses = Set<Text>()
+  for name, lost in json.decode<CutOffs>(cut_offs) {
+    losses.add(name)
+    for number in lost.lost_numbers { losses.add("{name} loses calls to {number}") }
+    if lost.lost_dial is some(number) { losses.add("{name} can't dial {number}") }
+  }
+
+  losses
+}
+
+// The last stage cuts off the same two services wherever the mill forwards, but they lose a dial, a
+// chain's number or a number that rang them, by turns.
+test "a switch begins just if it takes nothing that wasn't shown at the latest approval" {
+  set_time_limit(120s)
+  has_earlier_stage = each(false, true)
+  with_server(() => {
+    parties = set_up_two_carriers()
+    cast = parties.cast
+    chain = NewService { kind: :forwarding_chain, numbers: [west_w, west_v] }
+    wired = rewire(
+      cast.bakery,
+      services: [("alarm", on(north_a, :alarm, dials: mill_x)), ("oncall", chain)],
+      routes: [
+        (north_a, :rings("alarm")),
+        (north_b, :forwards(mobile_m)),
+        (north_c, :forwards(mobile_m)),
+        (west_w, :forwards(north_b)),
+        (west_v, :forwards(mill_x)),
+      ],
+    )
+    expect wired.status() == 204
+
+    last = moving([north_a, north_b], [(north_a, :nowhere), (north_b, :nowhere)])
+    stages: List<Stage> = if has_earlier_stage { [moving([north_c]), last] } else { [last] }
+    stage = stages.size
+    acknowledged: List<(Int, ServiceName)> = [(stage, "alarm"), (stage, "oncall")]
+    path = filed_by(cast.south, stages)
+    expect cast.north.post("{path}/confirm", "").status() == 200
+    for each_stage in 1..=stage { cast.book(path, each_stage) }
+
+    for at_approval in mill_targets {
+      parties.forward_mill(at_approval)
+      approved = losses_in(last_cut_offs(cast, path))
+      expect approve_with(cast.bakery, path, acknowledged).status() == 200
+      if cast.bakery.get(path).int_at("stages_done") < stage - 1 {
+        expect cast.switch(path, 1).status() == 200
+      }
+
+      for at_switch in mill_targets {
+        parties.forward_mill(at_switch)
+        cut_offs = last_cut_offs(cast, path)
+        begun = cast.begin(path, stage)
+        if approved.has_all(losses_in(cut_offs)) {
+          abort = "{path}/switches/{begun.int_at("switch.id")}/abort"
+          expect cast.bakery.post(abort, "").status() == 200
+        } else {
+          expect is_refused(begun, "unacknowledged") and begun.json_at("cut_offs") == cut_offs
+        }
+      }
+    }
+  })
+}
+
+fn last_cut_offs(cast: Cast, path: Str) -> Text {
+  shown = cast.bakery.get("{path}/consequences")
+  shown.json_at("stages.{shown.int_at("stages.size") - 1}.cut_offs")
 }
