@@ -36,6 +36,8 @@
 19. Only the new carrier corrects a stage, and never one that's done or switching.
 20. A refused correction changes nothing.
 21. A correction changes no call until its stage is switched, and doesn't disturb my other transfers.
+22. No switch begins that takes more from a service than when I approved. An approval from before this
+    rule works as it did.
 
 ## Other rules
 - The operator is trusted. They open every account and register every number. An operator's own

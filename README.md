@@ -144,7 +144,9 @@ beyond the one that the company dials or forwards to.
 Other companies' forwards count as they stand at that moment, even during their own switch. **Their
 changes need no acknowledgment of yours,** and don't change your revision. If one alters what an
 approved stage cuts off, its switch is refused as `unacknowledged` or `not_cut_off` until the customer
-approves again.
+approves again. That includes an acknowledged service that would now have a lost number or a `lost_dial`
+that it didn't have in that stage at the approval. One that loses less needs nothing new, if it's still
+cut off. An approval that was given before the server compared these covers whatever its services lose.
 
 **A chain has to be recorded to be protected,** as a service of the kind `forwarding_chain`. A
 forward that no recorded service depends on shows in the consequences' `calls`, and needs no
@@ -252,8 +254,10 @@ where it did.
 **Not promised:**
 - A number with no recorded route ends nowhere, and "cut off" above misses what lies beyond it.
 - `calls` leaves out a call that's changed only after it has left the company and come back.
-- Another company's change can cut off your service with no acknowledgment. It can also make a service
-  that you've acknowledged lose more in the switch than you were shown, with no new approval.
+- Another company's change can cut off your service with no acknowledgment.
+- An approval covers what its services would lose at the moment that it's given. If another company's
+  change adds to that between your reading the consequences and your approving, it goes unnoticed.
+  Reading them again after you've approved shows it.
 - Once the old carrier has confirmed, the new one can learn where calls to any of the company's numbers
   end, even at other carriers. It corrects a route to forward there, and reads the consequences.
 - Windows go by the server's clock. If that's set back, one that had closed is live again, and may

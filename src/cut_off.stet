@@ -219,3 +219,15 @@ pub fn check_acknowledged(cut_offs: CutOffs, acknowledged: Set<ServiceName>) {
     if not cut_offs.has(name) { fail Refusal { reason: :not_cut_off, service: name } }
   }
 }
+
+// An acknowledgment covers only what its service was to lose when it was given.
+pub fn check_no_worse(cut_offs: CutOffs, approved: CutOffs) {
+  claim if fails refusal { identical(refusal.cut_offs, cut_offs) }
+
+  for name, lost in cut_offs {
+    is_covered = approved.get(name) is some(shown)
+      and (lost.lost_dial is none or lost.lost_dial == shown.lost_dial)
+      and Set.of(shown.lost_numbers).has_all(Set.of(lost.lost_numbers))
+    if not is_covered { fail Refusal { reason: :unacknowledged, cut_offs } }
+  }
+}

@@ -299,6 +299,7 @@ pub fn approvals_stay(before: State, after: State, tx: Tx) -> Bool {
     earlier = was else return false
     is_given = actor == :company(later.company) and earlier.switch is none
     (earlier.approval?.acknowledged == approval.acknowledged or is_given)
+      and (earlier.approved_ways_back == later.approved_ways_back or is_given)
       and (earlier.approval?.revision == approval.revision
         or (is_current(after, later) and (is_given or is_current(before, earlier))))
   })

@@ -390,6 +390,18 @@ test "a switch doesn't cut off a service whose calls come back, if its approval 
   expect before.broken_rule("south", state => state.advance()).contains("come back")
 }
 
+test "only the customer's approval changes what an acknowledgment covers" {
+  user_id = each("bakery", "north", "south")
+  var after = state_after(2)
+  neighbors = Neighbors { ways_back: Map.of_pairs<Number, Number>([("+4690000001", support)]) }
+  after.change_transfer((edit found, edit company) => {
+    found.approve(Approval { revision: company.revision }, company, neighbors)
+  })
+
+  tx = saved_state.fake_tx(user_id, Moment.epoch(), 0)
+  expect approvals_stay(state_after(2), after, tx) == (user_id == "bakery")
+}
+
 test "a stage doesn't count as done while its numbers go back" {
   broken = broken_rule(4, "south", state => {
     state.advance()

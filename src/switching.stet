@@ -116,6 +116,10 @@ pub fn Transfer.begin_switch(
   after = @stages[@stages_done].applied_to(earlier, @handover)
   neighbors.check_no_loop(earlier, after)
   cut_offs = cut_off.judge(earlier, after, neighbors.ways_back)
+  if @approved_ways_back is some(ways_back) {
+    cut_off.check_no_worse(cut_offs, cut_off.judge(earlier, after, ways_back))
+  }
+
   cut_off.check_acknowledged(cut_offs, approval.services_at(stage))
   booking = @bookings.get(stage) else fail Refusal { reason: :not_booked }
   if not (booking.is_agreed() and booking.window.includes(now)) {

@@ -9,7 +9,7 @@ import ./cut_off
 import ./effect
 import ./forecast { Outcome }
 import ./neighbors { Neighbors, diverts_a_call }
-import ./network { Kind, Network }
+import ./network { Kind, Network, WaysBack }
 import ./outline { Outline }
 import ./party { CarrierId, OrgNumber }
 import ./refusal { Refusal }
@@ -104,6 +104,10 @@ pub type Transfer {
   pub readonly bookings: Map<Int, Booking> = Map(),  // by stage
   pub readonly bookings_made: Int = 0,
   pub readonly corrections: Int = 0,  // those that changed a route
+
+  // How calls came back when the customer last approved. The revision fixes all else that a cut-off
+  // depends on, so this says what each service was to lose. An earlier release's approval has none.
+  pub readonly approved_ways_back: WaysBack? = none,
 }
   claim (@switch is not none) == (@status is :switching)
   claim if @status is :approved | :switching {
@@ -231,6 +235,7 @@ pub fn Transfer.approve(edit self, approval: Approval, company: Company, neighbo
 
   @status = :approved
   @approval = Approval { revision: approval.revision, acknowledged }
+  @approved_ways_back = neighbors.ways_back
 }
 
 // Whether one of the stages that are left cuts this service off, when they're switched in turn.

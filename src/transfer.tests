@@ -38,6 +38,29 @@ test "an approval that doesn't name a chain doesn't cover it, until the customer
   expect stored.status is :switching
 }
 
+test "an earlier release's approval covers whatever its services lose, until the next approval" {
+  mill_line: Number = "+4690000001"
+  var services = copy sample.office().services, company = Company("Bageriet AB")
+  services["lift"].dials = mill_line
+  company.set_network(Network(sample.office().lines, services))
+
+  stages: Stages = [moving([lift_line, support], [(lift_line, :nowhere), (support, :nowhere)])]
+  acknowledged = Set.of(["board", "lift"].map(service => Acknowledgment { stage: 1, service }))
+  approval = Approval { revision: company.revision, acknowledged }
+  var stored = Transfer { ..ready_for(company), stages, approval, approved_ways_back: none }
+  neighbors = Neighbors { ways_back: Map.of_pairs([(mill_line, support)]) }
+  if each(true, false) {
+    stored.begin_switch(edit company, neighbors, 1, Clock.now())
+    expect stored.status is :switching
+  } else {
+    stored.approve(approval, company, Neighbors {})
+    expect stored.begin_switch(edit company, neighbors, 1, Clock.now()) fails Refusal {
+      reason: :unacknowledged,
+      ..,
+    }
+  }
+}
+
 // The office's transfer of the support number and then the lift's, which is approved and booked.
 fn ready_for(company: Company) -> Transfer {
   stages: Stages = [moving([support]), moving([lift_line], [(lift_line, :rings("lift"))])]
