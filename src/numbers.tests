@@ -1,13 +1,17 @@
 import json
 import tasks
 import server/scenarios
-import ./network { Kind }
+import ./company { Company }
+import ./network { Kind, Network, Service }
 import ./rewiring { NewService, Rewiring }
 import ./sample { extension, lift_line, main_line, mobile, support }
 import ./scene {
   Cast, bakery_org, bakery_path, carrier_of, new_company, rerouting, set_up, with_server,
 }
-import ./tracing { Route }
+import ./tracing { Line, Route, ServiceName }
+import ./two_carriers {
+  mill_org, mill_x, mobile_m, mobile_n, north_a, north_b, north_c, on, west_v, west_w,
+}
 
 with scenarios
 
@@ -133,4 +137,88 @@ test "a stranger's change gets 404, whatever it asks for" {
 
     expect bakery.get(bakery_path).body == earlier
   })
+}
+
+// The routes of the first three are kept from west, and lead only among the first five.
+const places: List<Number> = [north_a, north_b, mill_x, mobile_m, mobile_n, west_w, west_v]
+
+type Place = Int where 0 <= it < 7
+
+// West has a chain on one number, and a phone on the other. North has a lift and a desk phone.
+data WestPart { w: Place?, v: Place?, dials: Place }
+
+fn route_to(place: Place?) -> Route { :forwards(places[place else return :nowhere]) }
+
+fn every_secret() -> List<List<Route>> {
+  open = [Route.nowhere] + places[..5].map(number => Route.forwards(number))
+  own = open + [Route.rings("desk")]
+  own.flat_map(a => own.flat_map(b => open.map(x => List.filled_by(3, at => [a, b, x][at]))))
+}
+
+// What README.md lets west learn of a call: whether it ends nowhere, at a service or outside, both
+// at the company's edge and when it's followed on. It's none if the call loops.
+fn sort_of_ending(secret: [Route], start: Int) -> Text? {
+  var at = start, has_left = false
+  for _ in 0..4 {
+    if places[at] == mill_x { has_left = true }
+    match secret.get(at) else return "outside" {
+      :forwards(next) => at = places.find(next) else panic("it's one of the places")
+      :rings(_) => return "service, {has_left}"
+      :nowhere => return if places[at] == mill_x { "outside" } else { "nowhere, {has_left}" }
+    }
+  }
+
+  none
+}
+
+// It's none if west's own routes loop.
+fn state_with(secret: [Route], west: WestPart, lift_dials: Place) -> State? {
+  var lines = sample.at_north([(north_a, secret[0]), (north_b, secret[1]), (north_c, :nowhere)])
+  lines[west_w] = Line { carrier: "west", route: route_to(west.w) }
+  lines[west_v] = Line { carrier: "west", route: route_to(west.v) }
+
+  var services = Map<ServiceName, Service>()
+  services["desk"] = sample.service(:phone, [north_a, north_b])
+  services["lift"] = sample.service(:elevator_phone, [north_c], places[lift_dials])
+  services["chain"] = Service { ..sample.service(:forwarding_chain, [west_v]), carrier: "west" }
+  services["probe"] = Service {
+    ..sample.service(:phone, [west_w], places[west.dials]),
+    carrier: "west",
+  }
+
+  var state = State {}, bakery = Company("Bakery"), mill = Company("Mill")
+  bakery.set_network(Network(lines, services) catch _ { return none })
+  mill.set_network(Network(sample.at_north([(mill_x, secret[2])]), Map()))
+  state.companies.put(bakery_org, bakery)
+  state.companies.put(mill_org, mill)
+  state
+}
+
+fn refusal_for_west(take before: State, change: Rewiring) -> Refusal? {
+  var state = before
+  rewire_for(edit state, :carrier("west"), bakery_org, change) catch Refusal(e) { return e }
+  none
+}
+
+test "what a carrier's change gets doesn't depend on which numbers the others forward to" (
+  west: WestPart,
+  lift_dials: Place,
+  routes: [Place??; 2],
+  dials: Place?,
+) {
+  set_time_limit(120s)
+  var change = Rewiring {}
+  for at, number in [west_w, west_v] {
+    if routes[at] is some(place) { change.routes[number] = route_to(place) }
+  }
+
+  if dials is some(place) { change.services["probe"] = on(west_w, :phone, places[place]) }
+
+  var replies = Map<List<Text>, Refusal?>()
+  for secret in every_secret() {
+    known = [0, 1, 2].filter_map(start => sort_of_ending(secret, start))
+    if known.size < 3 { continue }
+    reply = refusal_for_west(state_with(secret, west, lift_dials) else return, change)
+    expect replies.get_or_insert(known, reply) == reply
+  }
 }
