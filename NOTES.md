@@ -38,6 +38,8 @@
 21. A correction changes no call until its stage is switched, and doesn't disturb my other transfers.
 22. No switch begins that takes more from a service than when I approved. An approval from before this
     rule works as it did.
+23. A carrier's everyday changes never tell it which number another carrier forwards my calls to, unless
+    they reach one that it serves.
 
 ## Other rules
 - The operator is trusted. They open every account and register every number. An operator's own
@@ -67,8 +69,7 @@
   it's filed or corrected. A done stage's forwards are existing ones, and a switching stage's aren't yet.
 - A transfer whose stage doesn't fit the company's routing can still be filed and confirmed. It holds
   its numbers until it's canceled, or the routing or the stage is changed so that it can be approved.
-- A refusal or a cut-off may tell a company that another's number leads back to it. A carrier may
-  learn that a service's name is in use, and that something depends on its own number.
+- A refusal or a cut-off may tell a company that another's number leads back to it.
 - A refusal can show a carrier that another transfer exists, though nothing else of it:
   `number_in_transfer` when it files, and `switch_under_way`.
 - The only objections are `wrong_customer`, `no_authorization`, `number_not_in_use` and

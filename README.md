@@ -100,6 +100,19 @@ When a carrier's everyday change is refused, `cut_offs` has only the services th
 `lost_numbers` only the numbers that it serves. It's `unacknowledged` even if that leaves `{}`. A
 `forwarding_loop` has its `number` only if the carrier serves it. The customer sees everything.
 
+So that a carrier can't test guesses at another's forwards, **its everyday changes are judged more
+strictly.** A call also counts as ending somewhere else unless it passes the same numbers as before, in
+order, leaving aside the company's numbers that this carrier serves. That includes calls that come back,
+and those that services at other carriers depend on. The carrier gets the usual `unacknowledged`, though
+nothing might really be cut off. The customer can then make the change, acknowledging only what is.
+Stages are judged without this.
+
+**A carrier can still learn** from its everyday changes:
+- whether calls to a number end nowhere, at a service or outside the company, and whether they leave the
+  company and come back first
+- whether they reach a number that it serves, and which, and something of their way there
+- that some service depends on one of its own numbers, and that a service's name is in use.
+
 A filing is refused if its own forwards make a loop. Anyone may file, so it isn't compared with the
 company's routes and services until the consequences are read or approved. A stage that loops through
 those, or rings a service that doesn't use the number, is refused there, and can't be switched.
@@ -130,8 +143,8 @@ A **forwarding chain** is also cut off if a call to one of its own numbers ended
 outside number, and would now end nowhere or somewhere else. That holds for stages and everyday
 changes, wherever on the call's way the change is made. Its own numbers are those that it had before
 the change, and those whose calls are lost join its `lost_numbers`, once each and in the order that
-they were registered. A call that takes another way to the same ending isn't lost, and nor is one
-that already ended nowhere.
+they were registered. A call that takes another way to the same ending isn't lost, unless a
+carrier's change is judged as above, and nor is one that already ended nowhere.
 
 A call **comes back** if it leaves the company, and the forwards of other registered companies lead it
 to one of the company's numbers. Every stage and everyday change is judged twice: once with each call
@@ -206,7 +219,7 @@ below, let that result through; and that the calls which come back are found and
   and an earlier approval begins no switch, even after a rollback.
 - Cut-offs. An approval, an everyday change or the start of a switch is accepted only if every service
   that it cuts off is acknowledged, and no other. A refusal's `cut_offs` has only services that would be
-  cut off.
+  cut off, unless it's of a carrier's everyday change.
 - Chains. When a switch begins, or routes and services change, a call to a forwarding chain that
   ended somewhere still ends there, even if it leaves and comes back, unless that chain was
   acknowledged.
@@ -244,6 +257,8 @@ where it did.
 - A correction's refusals and their order, and that it leaves the company's calls and other transfers
   alone.
 - That a carrier's `cut_offs` has all of its own part, and the customer's has everything.
+- The stricter judgment of a carrier's everyday change, and that its reply doesn't tell which numbers
+  other carriers forward to.
 - Who may look a number up.
 - A proposal's other refusals and their order, and how a transfer shows its bookings.
 - That a calendar has all of your live bookings, its order and its pages.

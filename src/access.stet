@@ -49,6 +49,12 @@ pub fn may_see_number(party: Party, network: Network, number: Str) -> Bool {
 // Where a call ends depends on routes at the company's other carriers.
 pub fn may_see_endings(party: Party) -> Bool { party is not :carrier(_) }
 
+// For the same reason, a carrier's everyday change is judged more strictly than the customer's.
+pub fn carrier_of(party: Party) -> CarrierId? {
+  :carrier(id) = party else return none
+  id
+}
+
 // The customer may change anything of their own. A carrier may change what it serves, but can't
 // acknowledge a cut-off for them.
 pub fn permit_rewiring(party: Party, network: Network, change: Rewiring) {

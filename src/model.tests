@@ -5,12 +5,12 @@ import ./cut_off { CutOffs }
 import ./forecast
 import ./neighbors { Neighbors }
 import ./network { Kind, Network, Service }
-import ./party { OrgNumber }
+import ./party { CarrierId, OrgNumber }
 import ./rewiring { NewService, Rewiring }
 import ./sample { at_north, moving, to_south }
 import ./stage
 import ./state { State }
-import ./tracing { Ending, Number, Route, ServiceName }
+import ./tracing { Ending, Line, Number, Route, ServiceName }
 
 // The company has the first four numbers. The next two are its neighbors', and the last is
 // nobody's.
@@ -33,8 +33,17 @@ type Installs = List<Install> where it.size <= 3
 
 fn numbered(index: Int) -> Number { "+468000000{index}" }
 
-// `as_phone` has been replaced by a phone of the same name.
-data Model { wires: List<Wire>, installs: Map<Device, Install>, as_phone: Device? = none }
+data Model {
+  wires: List<Wire>,
+  installs: Map<Device, Install>,
+  as_phone: Device? = none,   // This one has been replaced by a phone of the same name.
+  at_west: Set<Int> = Set(),  // The company's other numbers are at north.
+  is_changed_by_north: Bool = false,
+}
+
+fn Model.carrier(self, at: Int) -> Text {
+  if @at_west.has(at) { "west" } else { "north" }
+}
 
 fn Model.kind(self, device: Device) -> Kind {
   if device == @as_phone { :phone } else { device.kind }
@@ -90,11 +99,20 @@ fn Model.ending(self, at: Int, is_followed: Bool = false) -> Ending {
   }
 }
 
-// Where a call ends, and what kind of service answers it there.
-fn Model.answer(self, at: Int, is_followed: Bool) -> (Ending, Kind?) {
+// The numbers that a call passes, in order, leaving aside those that the company has at north.
+fn Model.way(self, at: Int, is_followed: Bool) -> List<Int> {
+  here: List<Int> = if at >= 4 or @at_west.has(at) { [at] } else { [] }
+  if at >= 4 and not (is_followed and @comes_back_to(at) is not none) { return here }
+  :to(next) = @wires[at] else return here
+  here + @way(next, is_followed)
+}
+
+// Where a call ends, what kind of service answers it there, and its way if that counts.
+fn Model.answer(self, at: Int, is_followed: Bool) -> (Ending, Kind?, List<Int>) {
   ending = @ending(at, is_followed)
   device = Device.all.first_where(it => ending == :service(it.name))
-  (ending, device.map(it => @kind(it)))
+  way = if @is_changed_by_north { @way(at, is_followed) } else { [] }
+  (ending, device.map(it => @kind(it)), way)
 }
 
 fn Model.group_of(self, number: Int) -> Set<Int> {
@@ -152,11 +170,12 @@ fn Model.network(self) -> Network {
   var services = Map<ServiceName, Service>()
   for device, install in @installs {
     numbers = [numbered(install.first), numbered(install.second)]
-    services[device.name] =
-      sample.service(@kind(device), numbers, install.dials.map(at => numbered(at)))
+    service = sample.service(@kind(device), numbers, install.dials.map(at => numbered(at)))
+    services[device.name] = Service { ..service, carrier: @carrier(install.first) }
   }
 
-  Network(at_north(List.filled_by(4, at => (numbered(at), @route(at)))), services)
+  lines = List.filled_by(4, at => (numbered(at), Line { carrier: @carrier(at), route: @route(at) }))
+  Network(Map.of_pairs(lines), services)
 }
 
 // What the store finds around the company. The other two numbers have one owner, or one each.
@@ -272,6 +291,48 @@ test "giving a service another kind cuts off just what the model says" (
   }
 }
 
+// Few wirings that were drawn would have two ways to one ending. So here the company's numbers and
+// its neighbors' make one line of forwards, in a drawn order, and each new route or dial is tried.
+test "a carrier's change is refused for just the lost calls and the detours that the model says" (
+  ranks: [u8; 6],
+  has_one_neighbor: Bool,
+  ends_at_alarm: Bool,
+  in_chain: Own,
+  dials: Anywhere,
+  is_at_west: [Bool; 4],
+  also_rerouted: (Own, Anywhere)?,
+) {
+  set_time_limit(120s)
+  line = [0, 1, 2, 3, 4, 5].sorted_by(at => ranks[at])
+  var wires = List.filled(6, Wire.to(6))
+  for step in 1..6 { wires[line[step - 1]] = :to(line[step]) }
+
+  at_alarm = line.last_where(at => at < 4) else panic("the company has numbers")
+  if ends_at_alarm { wires[at_alarm] = :rings(:alarm) }
+  alarm = Install { device: :alarm, first: at_alarm, second: at_alarm, dials }
+  chain = Install { device: :chain, first: in_chain, second: in_chain, dials: none }
+  before = Model {
+    wires,
+    installs: Map.of([alarm, chain], it => (it.device, it)),
+    at_west: Set.of([0, 1, 2, 3].filter(at => is_at_west[at])),
+    is_changed_by_north: true,
+  }
+
+  for target in 0..7 {
+    for rerouted in 0..4 {
+      var new_wires = List.filled<Wire?>(4, none)
+      if also_rerouted is some((at, to)) { new_wires[at] = :to(to) }
+      new_wires[rerouted] = :to(target)
+      for at in before.at_west { new_wires[at] = none }
+      check_change(before, has_one_neighbor, new_wires, none, none, none)
+    }
+
+    if is_at_west[at_alarm] { continue }
+    redialed = Install { ..alarm, dials: target }
+    check_change(before, has_one_neighbor, [none, none, none, none], redialed, none, none)
+  }
+}
+
 fn check_change(
   before: Model,
   has_one_neighbor: Bool,
@@ -306,13 +367,14 @@ fn check_change(
 
   losses = before.losses(after)
   around = before.neighbors(change.routes.values(), has_one_neighbor)
+  carrier: CarrierId? = if before.is_changed_by_north { "north" } else { none }
   var asked = CutOffs()
-  _ = change.applied_to(before.network(), around) catch e {
+  _ = change.applied_to(before.network(), around, carrier) catch e {
     expect e.reason is :unacknowledged
     asked = e.cut_offs else panic("this refusal lists them")
   }
 
   expect losses_in(asked) == losses
   change.acknowledged = Set.of(asked.keys())
-  expect change.applied_to(before.network(), around) == after.network()
+  expect change.applied_to(before.network(), around, carrier) == after.network()
 }

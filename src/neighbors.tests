@@ -237,10 +237,13 @@ test "beside a switch of several forwards, a new loop is refused and an idle cha
 
       for own in all_pairs().filter(own => not loops(own, earlier) and not loops(own, later)) {
         before = Network(at_north(forwarding(own)), Map())
-        expect Rewiring {}.applied_to(before, around) == before
+        expect Rewiring {}.applied_to(before, around, none) == before
         for wanted in all_pairs().filter(it => loops(it, earlier) or loops(it, later)) {
           change = Rewiring { routes: Map.of_pairs(forwarding(wanted)) }
-          expect change.applied_to(before, around) fails Refusal { reason: :forwarding_loop, .. }
+          expect change.applied_to(before, around, none) fails Refusal {
+            reason: :forwarding_loop,
+            ..,
+          }
         }
       }
     }

@@ -3,6 +3,7 @@ import json { Json }
 import ./cut_off
 import ./neighbors { Neighbors, diverts_a_call }
 import ./network { Kind, Network, Service }
+import ./party { CarrierId }
 import ./refusal { Refusal }
 import ./tracing { Line, Number, Route, ServiceName }
 
@@ -18,7 +19,13 @@ pub data Rewiring {
 
 pub Rewiring is Json
 
-pub fn Rewiring.applied_to(self, before: Network, neighbors: Neighbors) -> Network {
+// `carrier` is the one that makes the change, and none for the customer.
+pub fn Rewiring.applied_to(
+  self,
+  before: Network,
+  neighbors: Neighbors,
+  carrier: CarrierId?,
+) -> Network {
   claim if succeeds {
     every number, line in before.lines { result.serves(line.carrier, number) }
   }
@@ -38,14 +45,14 @@ pub fn Rewiring.applied_to(self, before: Network, neighbors: Neighbors) -> Netwo
   }
 
   // The customer is asked about just what the change cuts off, and can acknowledge nothing else.
-  claim if succeeds {
+  claim if succeeds and carrier is none {
     every name in @acknowledged {
       cut_off.is_cut_off(before, result, neighbors.ways_back, name)
     }
   }
 
   claim if fails refusal {
-    if refusal.cut_offs is some(asked) {
+    if carrier is none and refusal.cut_offs is some(asked) {
       @rewired(before) succeeds
         and cut_off.is_exact(asked, before, @rewired(before), neighbors.ways_back)
     }
@@ -60,7 +67,8 @@ pub fn Rewiring.applied_to(self, before: Network, neighbors: Neighbors) -> Netwo
 
   after = @rewired(before)
   neighbors.check_no_loop(before, after)
-  cut_off.check_acknowledged(cut_off.judge(before, after, neighbors.ways_back), @acknowledged)
+  cut_offs = cut_off.judge(before, after, neighbors.ways_back, carrier)
+  cut_off.check_acknowledged(cut_offs, @acknowledged)
   after
 }
 

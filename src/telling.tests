@@ -1,6 +1,6 @@
 // What a refused everyday change tells one of the company's carriers.
 import json
-import server/scenarios
+import server/scenarios { Reply }
 import ./answering {
   Answered, answering_path, day_desk, lift_line, night_desk, on_call, pbx_line, reception,
   set_up_answered, west_line,
@@ -109,6 +109,22 @@ fn Probe.body(self) -> Text {
   json.encode(change)
 }
 
+// Where a call ends, once it has come back from the answering service as often as it does.
+fn last_ending(company: Reply, number: Number) -> Text {
+  if number == night_desk { return last_ending(company, reception) }
+  if number == day_desk { return last_ending(company, pbx_line) }
+  ends = company.json_at("numbers.{number}.ends")
+  desk = numbers[5..].first_where(it => ends.contains(it)) else return ends
+  last_ending(company, desk)
+}
+
+// A call that takes another way to the same ending may count as lost for a carrier, though it never
+// does for the customer. model.tests says when.
+fn Probe.keeps_ending(self, company: Reply) -> Bool {
+  self is :forward(at, target)
+    and last_ending(company, numbers[at]) == last_ending(company, numbers[target])
+}
+
 test "whatever a carrier tries, it's refused with just its own part of what the customer sees" (
   probes: [Probe; 100],
 ) {
@@ -131,6 +147,7 @@ test "whatever a carrier tries, it's refused with just its own part of what the 
         }
 
         if not is_refused(reply, "unacknowledged") { continue }
+        if probe.keeps_ending(cast.bakery.get(bakery_path)) { continue }
         whole = cast.bakery.patch(bakery_path, probe.body()).json_at("cut_offs")
         var own = json.decode<CutOffs>(whole).filter((name, _) => (name == "telefax") == is_west)
         for _, edit lost in own { lost.lost_numbers.retain(it => (it == west_line) == is_west) }
