@@ -1,4 +1,5 @@
-import server/scenarios { anonymous }
+import json
+import server/scenarios { anonymous, start }
 import ./scene { new_carrier, new_company, signed_in, with_server }
 
 with scenarios
@@ -46,5 +47,33 @@ test "a new password replaces the one that the operator chose" {
       == 401
     expect anonymous().post("/login", `{"name":"north","password":"only north knows"}`).status()
       == 200
+  })
+}
+
+fn restart_with_operator(name: Str) {
+  start(["OPERATOR_NAME={name}", "OPERATOR_PASSWORD={name} password"])
+}
+
+fn login_status(name: Str) -> Int {
+  login = json.object().put("name", name).put("password", "{name} password").finish()
+  anonymous().post("/login", login).status()
+}
+
+test "a new operator shuts an earlier one out for good, and the accounts that it opened stay" {
+  with_server(() => {
+    first = signed_in("operator")
+    bakery = new_company(first, "bakery", "556036-0793")
+    restart_with_operator("second")
+    second = signed_in("second")
+    expect first.delete("/accounts/second").status() == 403
+    expect first.delete("/accounts/operator").status() == 403
+    expect second.delete("/accounts/second").status() == 403
+    expect second.delete("/accounts/operator").status() == 204
+
+    for _ in 0..2 {
+      expect first.get("/me").status() == 401 and login_status("operator") == 401
+      expect bakery.get("/me").status() == 200 and second.get("/me").status() == 200
+      restart_with_operator("operator")
+    }
   })
 }
