@@ -1,5 +1,6 @@
 import json
-import server/scenarios { anonymous, start }
+import tasks
+import server/scenarios { anonymous, kill, move_clock, start }
 import ./scene { new_carrier, new_company, signed_in, with_server }
 
 with scenarios
@@ -75,5 +76,58 @@ test "a new operator shuts an earlier one out for good, and the accounts that it
       expect bakery.get("/me").status() == 200 and second.get("/me").status() == 200
       restart_with_operator("operator")
     }
+  })
+}
+
+// They're added in this order, which isn't that of their names.
+const operators: List<Text> = ["operator", "zelda", "adam", "mona"]
+
+type Seniority = Int where 0 <= it < 4
+
+test "operators close just those who came before them, whatever the clock said then" (
+  is_clock_set_back: [Bool; 3],
+  closings: [(Seniority, Seniority); 8],
+) {
+  set_time_limit(120s)
+  with_server(() => {
+    for at, name in operators[1..] {
+      kill()
+      if is_clock_set_back[at] { move_clock(-24h) }
+      restart_with_operator(name)
+    }
+
+    clients = operators.map(name => signed_in(name))
+    var is_open = [true; 4]
+    for (closer, closed) in closings {
+      status = clients[closer].delete("/accounts/{operators[closed]}").status()
+      expect status == match (is_open[closer], is_open[closed]) {
+        (false, _) => 401
+        (true, false) => 404
+        (true, true) => if closed < closer { 204 } else { 403 }
+      }
+
+      if status == 204 { is_open[closed] = false }
+      for at, client in clients { expect (client.get("/me").status() == 200) == is_open[at] }
+    }
+  })
+}
+
+test "a thief who races the closing can't close the new operator, or open an account after it" {
+  with_server(() => {
+    thief = signed_in("operator")
+    _ = new_company(thief, "bakery", "556036-0793")
+    restart_with_operator("second")
+    second = signed_in("second")
+    account = `{"name":"eve","password":"eve password","party":{"company":"556036-0793"}}`
+    statuses = simulate(only: [], () => tasks.map_index(3, index => match index {
+      0 => second.delete("/accounts/operator").status()
+      1 => thief.delete("/accounts/second").status()
+      else => thief.post("/accounts", account).status()
+    }))
+
+    expect statuses[0] == 204 and statuses[1] is 401 | 403
+    expect (login_status("eve") == 200) == (statuses[2] == 201)
+    expect thief.post("/accounts", account.replace("eve", "ivy")).status() == 401
+    expect second.get("/me").status() == 200
   })
 }
