@@ -42,8 +42,7 @@
     they reach one that it serves.
 
 ## Other rules
-- The operator is trusted. They open every account and register every number. An operator's own
-  account can't be closed.
+- The operator is trusted. They open every account and register every number.
 - Only Swedish numbers are registered, though a forward may go anywhere. A registered number can't be
   removed, or given to another company.
 - A newly registered number ends nowhere until its route is recorded, so rules 4 and 8 don't protect

@@ -53,12 +53,22 @@ call $north POST /transfers/$id/switches/1/confirm
 call $north GET /numbers/+4680000001           # "carrier":"south"
 ```
 
+### If an operator's account is stolen
+
+1. Restart the server with a new `OPERATOR_NAME` and `OPERATOR_PASSWORD`. The name has to be one that no
+   account has and no operator has had, or nobody is added. If you can't log in, pick another.
+2. Log in as the new operator, and send `DELETE /accounts/:name` for the stolen account. That ends its
+   sessions, and a restart with its name doesn't bring it back.
+3. **Accounts that the thief opened stay open,** so close each of them too. No route lists accounts.
+
+An operator can close an operator's account that's older than their own. Their own or a newer one gets 403.
+
 ## Routes
 
 | Route | Who | What it does |
 |-|-|-|
 | `POST /login`, `/logout`, `/password`, `GET /me` | any account | `/password` takes `old_password` and `new_password` |
-| `POST /carriers`, `/companies`, `/accounts`, `DELETE /accounts/:name` | operator | Records parties, and opens and closes their accounts |
+| `POST /carriers`, `/companies`, `/accounts`, `DELETE /accounts/:name` | operator | Records parties, opens and closes their accounts, and closes an older operator's |
 | `POST /companies/:org_number/numbers` | operator | Registers numbers at a carrier |
 | `GET /numbers/:number` | any carrier, its owner, operator | The serving carrier |
 | `GET /companies/:org_number` | customer, its carriers, operator | Numbers, routes, services and groups. A carrier sees its own part, without where calls end |
@@ -198,7 +208,7 @@ Here, "cut off" follows a call only until it leaves the company:
 - The live windows that a customer has accepted in different transfers never overlap.
 - A carrier can't file while it's over its allowance of canceled or objected filings, which NOTES.md
   gives. Counting those is only tested.
-- Only the operator opens or closes an account, an account keeps its party, and no carrier is removed.
+- Only an operator opens or closes a party's account, an account keeps its party, and no carrier is removed.
 
 **Proved of the functions that the routes call.** Here, "cut off" also covers calls that leave the
 company and come back. Three things that these proofs rest on are only tested: that each route passes
@@ -259,7 +269,7 @@ where it did.
 - That a carrier's `cut_offs` has all of its own part, and the customer's has everything.
 - The stricter judgment of a carrier's everyday change, and that its reply doesn't tell which numbers
   other carriers forward to.
-- Who may look a number up.
+- Who may look a number up, and which operator may close another's account.
 - A proposal's other refusals and their order, and how a transfer shows its bookings.
 - That a calendar has all of your live bookings, its order and its pages.
 - That a refused loop keeps its `number` for the customer and the carrier that serves it.

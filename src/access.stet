@@ -1,5 +1,7 @@
 // Who may do what. Handlers don't test the caller themselves.
 import error
+import server/http { Staff }
+import server/members { Member, Members, Permission }
 import ./booking { Participant }
 import ./company { Company }
 import ./network { Network }
@@ -8,7 +10,7 @@ import ./rewiring { Rewiring }
 import ./state { State }
 import ./transfer { Side, Transfer }
 
-pub const operator_role = 1
+pub const operator_role = 1  // That's the first operator's, and later ones have higher roles.
 
 pub fn party_of(state: State, user_id: Str, role: Int) -> Party {
   if role >= operator_role { return :operator }
@@ -19,6 +21,28 @@ pub fn party_of(state: State, user_id: Str, role: Int) -> Party {
 
 pub fn permit_operator(party: Party) {
   if party is not :operator { fail error.forbidden("only the operator may do that") }
+}
+
+// Each operator outranks those who were added before. The members' own order wouldn't do, since it
+// goes by the clock.
+pub fn next_operator_role(all: Members) -> Int {
+  highest = all.list().items.map(member => member.role).max() else return operator_role
+  highest + 1
+}
+
+// Only whoever runs the server can add an operator, so the newest can shut out a stolen account, and
+// that can't strike back. One operator is always left.
+pub fn permit_closing(operator: Staff<Text>, closed: Member, all: Members) -> Permission {
+  if closed.role < operator.role { return members.as_staff(operator) }
+
+  // Earlier releases gave every operator the same role, which `as_staff` doesn't cover.
+  peers = all.list().items.filter(member => member.role == operator.role)
+  own_place = peers.find_where(member => member.id == operator.id) else panic("they're signed in")
+  if not peers[..own_place].any(member => member.id == closed.id) {
+    fail error.forbidden("an operator's account is closed only by a newer operator")
+  }
+
+  members.allowed_by_app()
 }
 
 // Every carrier has to know who serves a number, to put calls through to it.

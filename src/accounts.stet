@@ -53,8 +53,8 @@ fn open_account(operator: Staff<Text>, request: Request, new: NewAccount) -> Res
 fn close_account(operator: Staff<Text>, request: Request, name: Str) -> Response {
   database.write(request, operator, (state, tx) => {
     member = error.found(tx.members.any_by_name(name))
-    if not state.accounts.has(member.id) { fail error.forbidden("that's an operator's account") }
-    members.remove_account(edit tx, member.id, members.as_staff(operator), database)
+    permission = access.permit_closing(operator, member, tx.members)
+    members.remove_account(edit tx, member.id, permission, database)
     state.accounts.remove(member.id)
     http.empty(204)
   })

@@ -1,6 +1,8 @@
 import json
 import tasks
+import server/saved_state
 import server/scenarios { anonymous, kill, move_clock, start }
+import ./main
 import ./scene { new_carrier, new_company, signed_in, with_server }
 
 with scenarios
@@ -129,5 +131,29 @@ test "a thief who races the closing can't close the new operator, or open an acc
     expect (login_status("eve") == 200) == (statuses[2] == 201)
     expect thief.post("/accounts", account.replace("eve", "ivy")).status() == 401
     expect second.get("/me").status() == 200
+  })
+}
+
+// Adds the operator as an earlier release did, and then runs this one.
+fn main_after_earlier_release() -> u8 {
+  add_operator_as_before() catch _ { return 1 }
+  main.main()
+}
+
+fn add_operator_as_before() {
+  with saved_state.Store = database.open() {
+    members.add_admin_from_env("OPERATOR_NAME", "OPERATOR_PASSWORD", database, 1)
+  }
+}
+
+test "of the operators that an earlier release added, the newer closes the older" {
+  settings: List<Text> = ["OPERATOR_NAME=zelda", "OPERATOR_PASSWORD=zelda password"]
+  scenarios.run(main_after_earlier_release, settings: settings, () => {
+    restart_with_operator("adam")
+    (zelda, adam) = (signed_in("zelda"), signed_in("adam"))
+    expect zelda.delete("/accounts/adam").status() == 403
+    expect adam.delete("/accounts/adam").status() == 403
+    expect adam.delete("/accounts/zelda").status() == 204
+    expect zelda.get("/me").status() == 401
   })
 }

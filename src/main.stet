@@ -76,7 +76,8 @@ pub fn main() {
   // Check the settings first, since opening the data may upgrade it, and that can't be undone.
   http_config.validate(host)
   with saved_state.Store = database.open() {
-    members.add_admin_from_env("OPERATOR_NAME", "OPERATOR_PASSWORD", database, operator_role)
+    role = access.next_operator_role(database.members())
+    members.add_admin_from_env("OPERATOR_NAME", "OPERATOR_PASSWORD", database, role)
     cores.each(config.core_count(port), _ => {
       http.serve(
         host,
