@@ -40,6 +40,7 @@
     rule works as it did.
 23. A carrier's everyday changes never tell it which number another carrier forwards my calls to, unless
     they reach one that it serves.
+24. Once an unfinished switch's deadline has passed, a look-up gives the old carrier.
 
 ## Other rules
 - The operator is trusted. They open every account and register every number.

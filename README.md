@@ -94,6 +94,10 @@ A transfer is `filed`, `confirmed`, `approved`, `switching` and at last `complet
 an `idempotency-key` header. A refusal has an `error` code and a `message`, and src/refusal.stet lists
 those of the rules.
 
+From an unfinished switch's deadline on, `GET /numbers/:number` and `GET /companies/:org_number` answer
+as though it had been rolled back, even while that can't be saved, as when the disk is full. **The
+transfer may read `switching` until then,** and the other routes go by what's saved.
+
 A **booking** gives a stage a window of up to 12 hours, which includes `opens` but not `closes`. Its
 proposer has accepted it, and it's **agreed** once the customer and both carriers have. The old carrier
 isn't needed if the other two both accepted at least 48 hours before it opens, though it still has to

@@ -50,9 +50,19 @@ pub fn permit_look_up(party: Party, owner: OrgNumber) {
   if party is :company(own) and own != owner { fail error.not_found() }
 }
 
-// A company is known to itself, the operator and the carriers that serve it. Others get 404.
+// A company as it's stored, for a change.
 pub fn company(state: State, party: Party, org_number: OrgNumber) -> Company {
-  found = error.found(state.companies.get(org_number))
+  known_company(party, org_number, state.companies.get(org_number))
+}
+
+// A company as it's shown, in which a switch that's past its deadline has been rolled back.
+pub fn company_at(state: State, party: Party, org_number: OrgNumber, now: Moment) -> Company {
+  known_company(party, org_number, state.company_at(org_number, now))
+}
+
+// A company is known to itself, the operator and the carriers that serve it. Others get 404.
+fn known_company(party: Party, org_number: OrgNumber, take row: Company?) -> Company {
+  found = error.found(row)
   is_known = match party {
     :operator => true
     :company(own) => own == org_number

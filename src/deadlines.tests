@@ -17,7 +17,7 @@ test "a number is back at the old carrier from the deadline on, though the disk 
     path = cast.booked([moving([north_a], [(north_a, :forwards(mobile_n))])])
     expect cast.begin(path, 1).status() == 201
 
-    set_disk_fault(:full)
+    set_disk_fault(each(:full, :error))
     move_clock(59m)
     expect carrier_of(cast.north, north_a) == "south"
     move_clock(1m)

@@ -22,19 +22,20 @@ pub fn add_routes(edit router: http.Router<Text>) {
 data ServingCarrier is Json { number: Number, carrier: CarrierId }
 
 fn look_up(caller: SignedIn<Text>, request: Request, number: Number) -> Response {
+  now = Clock.now()
   read_for(caller, request, (state, party) => {
     owner = error.found(state.owner_of(number))
     access.permit_look_up(party, owner)
-    carrier = state.companies.read(owner, company => company.network.lines[number].carrier)
-    http.json_of(200, ServingCarrier { number, carrier: carrier else panic("it owns the number") })
+    http.json_of(200, ServingCarrier { number, carrier: state.carrier_at(owner, number, now) })
   })
 }
 
 fn show_company(caller: SignedIn<Text>, request: Request, org_number: OrgNumber) -> Response {
+  now = Clock.now()
   read_for(
     caller,
     request,
-    (state, party) => http.json_of(200, views.company(state, party, org_number)),
+    (state, party) => http.json_of(200, views.company(state, party, org_number, now)),
   )
 }
 

@@ -59,7 +59,8 @@ pub fn hides_consequences(
   proof_only(identical(before, after))
 }
 
-// A company is hidden from other companies, and from carriers that serve none of its numbers.
+// A company is hidden from other companies, and from carriers that serve none of its numbers. The
+// routes that change one begin with this call.
 pub fn hides_company(
   edit state: State,
   party: Party,
@@ -69,15 +70,35 @@ pub fn hides_company(
   claim result
 
   hidden = state.companies.get(org_number) else return proof_only(true)
-  is_stranger = match party {
-    :operator => false
-    :company(own) => own != org_number
-    :carrier(id) => hidden.network.lines.all((_, line) => line.carrier != id)
-  }
-
-  if not is_stranger { return proof_only(true) }
+  if not is_stranger(party, org_number, hidden) { return proof_only(true) }
   before = outcome(() => access.company(state, party, asked))
   state.companies.remove(org_number)
   after = outcome(() => access.company(state, party, asked))
   proof_only(identical(before, after))
+}
+
+// The same goes for reading one. From a switch's deadline on, its new carrier may be a stranger again.
+pub fn hides_company_at(
+  edit state: State,
+  party: Party,
+  asked: OrgNumber,
+  org_number: OrgNumber,
+  now: Moment,
+) -> ProofOnly<Bool> fails nothing {
+  claim result
+
+  hidden = state.company_at(org_number, now) else return proof_only(true)
+  if not is_stranger(party, org_number, hidden) { return proof_only(true) }
+  before = outcome(() => access.company_at(state, party, asked, now))
+  state.companies.remove(org_number)
+  after = outcome(() => access.company_at(state, party, asked, now))
+  proof_only(identical(before, after))
+}
+
+fn is_stranger(party: Party, org_number: OrgNumber, company: Company) -> Bool {
+  match party {
+    :operator => false
+    :company(own) => own != org_number
+    :carrier(id) => company.network.lines.all((_, line) => line.carrier != id)
+  }
 }

@@ -4,7 +4,7 @@ import server/store
 import ./booking { Window }
 import ./company { Company }
 import ./neighbors { Neighbors }
-import ./network { WaysBack }
+import ./network { Network, WaysBack }
 import ./party { Carrier, CarrierId, OrgNumber, Party }
 import ./refusal { Refusal }
 import ./rules
@@ -109,6 +109,34 @@ pub fn State.owner_of(self, number: Str) -> OrgNumber? {
 
 pub fn State.company_of(self, moving: Transfer) -> Company {
   @companies.get(moving.company) else panic("a transfer's company is never removed")
+}
+
+// A switch is over at its deadline, even if its rollback can't be saved yet. If the company has such
+// a switch, this reads the network that the rollback will restore.
+fn State.read_overdue<T: Owned>(self, org_number: Str, now: Moment, f: fn(Network) -> T) -> T? {
+  id = try @transfers.all_with_key(it => it.switching, org_number).keys().first()
+  found = @transfers.read(id, row => {
+    if row.switch is some(switch) and now >= switch.deadline { some(f(switch.earlier)) } else { none }
+  })
+
+  found else panic("it's in the index")
+}
+
+// A company as it's to be shown at this time.
+pub fn State.company_at(self, org_number: OrgNumber, now: Moment) -> Company? {
+  var found = try @companies.get(org_number)
+  if @read_overdue(org_number, now, earlier => copy earlier) is some(earlier) {
+    found.set_network(earlier)
+  }
+
+  found
+}
+
+// Who serves one of the owner's numbers at this time. It doesn't copy the network.
+pub fn State.carrier_at(self, owner: OrgNumber, number: Number, now: Moment) -> CarrierId {
+  @read_overdue(owner, now, earlier => earlier.lines[number].carrier)
+    else @companies.read(owner, company => company.network.lines[number].carrier)
+    else panic("it owns the number")
 }
 
 // A rollback puts back the company's whole network, so nothing else may change it during a switch.

@@ -133,7 +133,8 @@ test "a switch that one carrier hasn't confirmed within the hour is rolled back"
 
     move_clock(1m)
     expect cast.north.post("{path}/switches/1/confirm", "").text_at("error") == "switch_over"
-    expect becomes_true(5s, () => cast.bakery.get(bakery_path).body == earlier)
+    expect becomes_true(5s, () => cast.bakery.get(path).text_at("status") == "approved")
+    expect cast.bakery.get(bakery_path).body == earlier
     expect cast.bakery.get(path).text_at("last_rollback.cause") == "timed_out"
     expect cast.switch(path, 1).text_at("status") == "completed"
   })
@@ -150,7 +151,8 @@ test "a rollback undoes only its own stage, even if the server was down at the d
     power_loss()
     move_clock(3h)
     start([])
-    expect becomes_true(5s, () => cast.bakery.get(bakery_path).body == after_first)
+    expect becomes_true(5s, () => cast.bakery.get(path).text_at("status") == "approved")
+    expect cast.bakery.get(bakery_path).body == after_first
     expect carrier_of(cast.bakery, support) == "south"
   })
 }

@@ -26,13 +26,13 @@ pub data CompanyView {
 
 pub CompanyView is Json
 
-pub fn company(state: State, party: Party, org_number: OrgNumber) -> CompanyView {
+pub fn company(state: State, party: Party, org_number: OrgNumber, now: Moment) -> CompanyView {
   claim if succeeds and party is :company(own) { own == org_number }
   claim if succeeds and party is :carrier(id) {
-    state.companies.row(org_number) is some(found) and shows_only(result, id, found.network)
+    state.company_at(org_number, now) is some(found) and shows_only(result, id, found.network)
   }
 
-  found = access.company(state, party, org_number)
+  found = access.company_at(state, party, org_number, now)
   network = found.network
   numbers = visible_lines(party, network)
   services = network.services.filter((_, service) => access.may_see(party, service.carrier))
