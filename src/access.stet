@@ -30,8 +30,8 @@ pub fn next_operator_role(all: Members) -> Int {
   highest + 1
 }
 
-// Only whoever runs the server can add an operator, so the newest can shut out a stolen account, and
-// that can't strike back. One operator is always left.
+// Only whoever runs the server can add an operator, so the newest can shut out a stolen account,
+// and that can't strike back. One operator is always left.
 pub fn permit_closing(operator: Staff<Text>, closed: Member, all: Members) -> Permission {
   if closed.role < operator.role { return members.as_staff(operator) }
 

@@ -77,7 +77,8 @@ pub fn hides_company(
   proof_only(identical(before, after))
 }
 
-// The same goes for reading one. From a switch's deadline on, its new carrier may be a stranger again.
+// The same goes for reading one. From a switch's deadline on, its new carrier may be a stranger
+// again.
 pub fn hides_company_at(
   edit state: State,
   party: Party,

@@ -111,12 +111,16 @@ pub fn State.company_of(self, moving: Transfer) -> Company {
   @companies.get(moving.company) else panic("a transfer's company is never removed")
 }
 
-// A switch is over at its deadline, even if its rollback can't be saved yet. If the company has such
-// a switch, this reads the network that the rollback will restore.
+// A switch is over at its deadline, even if its rollback can't be saved yet. If the company has
+// such a switch, this reads the network that the rollback will restore.
 fn State.read_overdue<T: Owned>(self, org_number: Str, now: Moment, f: fn(Network) -> T) -> T? {
   id = try @transfers.all_with_key(it => it.switching, org_number).keys().first()
   found = @transfers.read(id, row => {
-    if row.switch is some(switch) and now >= switch.deadline { some(f(switch.earlier)) } else { none }
+    if row.switch is some(switch) and now >= switch.deadline {
+      some(f(switch.earlier))
+    } else {
+      none
+    }
   })
 
   found else panic("it's in the index")

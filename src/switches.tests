@@ -92,6 +92,22 @@ test "nothing else changes the network during a switch" {
   })
 }
 
+test "what's refused during a switch is refused in words that fit any request" {
+  with_server(() => {
+    cast = set_up()
+    path = cast.booked([moving([support])])
+    expect cast.begin(path, 1).status() == 201
+    for reply in [
+      cast.south.post("{path}/bookings", scene.proposal(1, scene.now(), scene.now() + 1h)),
+      scene.correct(cast.south, path, 1, [(support, some(:nowhere))]),
+      cast.bakery.patch(bakery_path, rerouting(support, :forwards(extension))),
+    ] {
+      expect scene.is_refused(reply, "switch_under_way")
+      expect reply.text_at("message") == "that can't be done while a switch is under way"
+    }
+  })
+}
+
 test "a service that's added after the approval isn't cut off without a new one" {
   with_server(() => {
     cast = set_up()
