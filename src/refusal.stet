@@ -11,7 +11,7 @@ pub table Reason      | status: u16 | message: Str {
   wrong_status        | 409         | "the transfer's status doesn't allow that"
   network_changed     | 409         | "the network or a stage's routes have changed, so the customer has to approve anew"
   not_next_stage      | 409         | "that isn't the next stage"
-  switch_under_way    | 409         | "the company's network can't change while a switch is under way"
+  switch_under_way    | 409         | "that can't be done while a switch is under way"
   switch_over         | 409         | "that switch isn't under way"
   unknown_stage       | 422         | "that stage is done, or doesn't exist"
   bad_window          | 422         | "a window has to close in the future, and within 12 hours after it opens"
