@@ -197,8 +197,8 @@ Here, "cut off" follows a call only until it leaves the company:
   acknowledging it. That leaves out the operator's changes, which are checked below.
 - Outside a switch, only the customer takes a number out of a forwarding chain.
 - A transfer's steps come in order, and each is taken by the party whose step it is. Only the customer
-  changes what's acknowledged, or renews an approval that's out of date, and not during that transfer's
-  switch.
+  changes what's acknowledged or which losses that covers, or renews an approval that's out of date, and
+  not during that transfer's switch.
 - A transfer's terms never change, apart from its routes. Only the new carrier corrects those, in an open
   transfer, and never in a stage that's done or switching. That changes nothing else of the transfer but
   its revision.
@@ -234,9 +234,13 @@ below, let that result through; and that the calls which come back are found and
 - Cut-offs. An approval, an everyday change or the start of a switch is accepted only if every service
   that it cuts off is acknowledged, and no other. A refusal's `cut_offs` has only services that would be
   cut off, unless it's of a carrier's everyday change.
+- Losses. A switch takes no `lost_numbers` or `lost_dial` from a service beyond those that the
+  consequences had at the moment of the latest approval, whatever other companies have changed since.
+  That holds if only its earlier stages have changed the network since, and its routes are the same. It
+  leaves out approvals from before this rule. Working out those two fields is only tested.
 - Chains. When a switch begins, or routes and services change, a call to a forwarding chain that
-  ended somewhere still ends there, even if it leaves and comes back, unless that chain was
-  acknowledged.
+  ended somewhere still ends there, at a service of the same kind if it was one, even if it leaves and
+  comes back, unless that chain was acknowledged.
 - Switches. The second carrier's confirmation finishes the stage, if it comes in time.
 - Bookings. A carrier never gets `window_taken`. Your calendar has only live bookings in transfers that
   you have a part in, each with its own window and the right `needs_approval`.

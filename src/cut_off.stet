@@ -262,8 +262,18 @@ pub fn check_acknowledged(cut_offs: CutOffs, acknowledged: Set<ServiceName>) {
   }
 }
 
+// Whether each service loses only what it was shown to lose.
+pub spec fn takes_no_more(cut_offs: CutOffs, shown: CutOffs) -> Bool {
+  every name, lost in cut_offs {
+    shown.get(name) is some(was)
+      and (lost.lost_dial is none or lost.lost_dial == was.lost_dial)
+      and every number in lost.lost_numbers { was.lost_numbers.has(number) }
+  }
+}
+
 // An acknowledgment covers only what its service was to lose when it was given.
 pub fn check_no_worse(cut_offs: CutOffs, approved: CutOffs) {
+  claim succeeds == takes_no_more(cut_offs, approved)
   claim if fails refusal { identical(refusal.cut_offs, cut_offs) }
 
   for name, lost in cut_offs {

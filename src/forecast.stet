@@ -75,6 +75,7 @@ pub spec fn foretells(
     and played(start, handover, stages, done, index) is some(before)
     and played(start, handover, stages, done, index + 1) is some(after)
     and describes(outcome, stage, before, after, ways_back)
+    and identical(outcome.cut_offs, cut_off.judge(before, after, ways_back))
 }
 
 // Plays the stages that follow the first `done`. Callers count stages from 1.

@@ -41,11 +41,37 @@ pub fn switch_does_what_was_shown(
     }
   }
 
+  // If that's when they approved, it takes no more from any service, whatever other companies have
+  // changed since.
+  claim if succeeds
+      and is_on_course
+      and identical(old later.approved_ways_back, some(shown_neighbors.ways_back)) {
+    if shown.consequences(shown_company, shown_neighbors) returns outcomes {
+      outcomes.get(index - done) is some(outcome)
+        and cut_off.takes_no_more(
+          cut_off.judge(old company.network, company.network, neighbors.ways_back),
+          outcome.cut_offs,
+        )
+    }
+  }
+
   claim if succeeds and is_on_course {
     identical(forecast.played(start, handover, stages, done, index + 1), company.network)
   }
 
+  spec before = company.network
   later.begin_switch(edit company, neighbors, stage, now)
+  prove if is_on_course {
+    identical(forecast.played(start, handover, stages, done, index + 1), company.network)
+  }
+
+  prove if is_on_course and shown.consequences(shown_company, shown_neighbors) returns outcomes {
+    outcomes.get(index - done) is some(outcome)
+      and identical(
+        outcome.cut_offs,
+        cut_off.judge(before, company.network, shown_neighbors.ways_back),
+      )
+  }
 }
 
 // A correction mustn't slip past the customer. Once it has changed a route, consequences that were

@@ -28,6 +28,9 @@
 // 20. A refused correction changes nothing: a claim on `Transfer.correct`, and replies.stet.
 // 21. A correction disturbs no call or other transfer: it edits only its own transfer, whose
 //     `revision` counts it.
+// 22. A switch takes no more than was approved: the claims on `Transfer.approve` and
+//     `Transfer.begin_switch`, which foresight.stet joins up.
+// 23. A carrier can't guess another's forwards: detours.stet, and the drawn test in numbers.tests.
 
 import cores
 import settings

@@ -59,6 +59,14 @@ pub fn Transfer.begin_switch(
     }
   }
 
+  // No service loses more than it would have when they approved.
+  claim if succeeds and old @approved_ways_back is some(ways_back) {
+    cut_off.takes_no_more(
+      cut_off.judge(old company.network, company.network, neighbors.ways_back),
+      cut_off.judge(old company.network, company.network, ways_back),
+    )
+  }
+
   // It carries out the next stage as that was filed, and does nothing else to the network.
   claim if succeeds {
     stage == old @stages_done + 1

@@ -183,6 +183,8 @@ pub fn Transfer.approve(edit self, approval: Approval, company: Company, neighbo
       and approval.revision == company.revision + old @corrections
   }
 
+  claim if succeeds { identical(@approved_ways_back, some(neighbors.ways_back)) }
+
   // They acknowledge just what each stage that's left cuts off, and are asked about nothing else.
   claim if succeeds {
     every each in approval.acknowledged {
