@@ -242,6 +242,9 @@ below, let that result through; and that the calls which come back are found and
   ended somewhere still ends there, at a service of the same kind if it was one, even if it leaves and
   comes back, unless that chain was acknowledged.
 - Switches. The second carrier's confirmation finishes the stage, if it comes in time.
+- Deadlines. From an unfinished switch's deadline on, the look-up and the view of a company go by the
+  network from before that switch, and otherwise by the stored one. That the routes pass on the real
+  time is only tested.
 - Bookings. A carrier never gets `window_taken`. Your calendar has only live bookings in transfers that
   you have a part in, each with its own window and the right `needs_approval`.
 - Canceling. The customer can cancel any open transfer. That leaves the stages that are done, and puts

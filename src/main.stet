@@ -31,6 +31,7 @@
 // 22. A switch takes no more than was approved: the claims on `Transfer.approve` and
 //     `Transfer.begin_switch`, which foresight.stet joins up.
 // 23. A carrier can't guess another's forwards: detours.stet, and the drawn test in numbers.tests.
+// 24. A look-up keeps to the deadline: the claims on `State.carrier_at` and `State.company_at`.
 
 import cores
 import settings
