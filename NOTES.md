@@ -1,11 +1,7 @@
 # Notes
 
 ## Open questions about the spec
-- **Should correcting one stage hold up the others?** Here it does. An approval is of all the stages
-  that are left, so by rules 5 and 10 a correction that changes any route needs a new one before the next
-  switch, even of an earlier stage. A booked window can pass in the meantime. Instead, the stages before
-  the corrected one could keep their approval, but the customer would then be partway through a move
-  whose ending they hadn't seen.
+None.
 
 ## Rules that must always hold
 1. Each of my numbers has exactly one carrier at every moment.
@@ -87,6 +83,7 @@
   `network_changed`, even if the change was to record a chain.
 - So does a correction that changes a stage's routes, even if a later one changes them back. It raises
   that transfer's revision alone, and leaves its status. One that changes nothing keeps the approval.
+- An approval is of all the stages that are left, so correcting one holds up the others, even earlier ones.
 - A later stage may be corrected during a switch, which carries on. However that switch ends, the next
   needs a new approval.
 - An approval doesn't cover a chain that it didn't name, even if it was accepted and the network is

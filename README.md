@@ -72,7 +72,7 @@ An operator can close an operator's account that's older than their own. Their o
 | `POST /companies/:org_number/numbers` | operator | Registers numbers at a carrier |
 | `GET /numbers/:number` | any carrier, its owner, operator | The serving carrier |
 | `GET /companies/:org_number` | customer, its carriers, operator | Numbers, routes, services and groups. A carrier sees its own part, without where calls end |
-| `PATCH /companies/:org_number` | customer, its carriers | Changes `routes` and `services` (null removes one). The customer lists any cut-offs in `acknowledged` |
+| `PATCH /companies/:org_number` | customer, its carriers | Changes `routes` and `services` (null removes a service). The customer lists any cut-offs in `acknowledged` |
 | `POST /transfers` | new carrier | Files a transfer. A stage has `numbers`, and may give them new `routes` |
 | `GET /transfers`, `/transfers/:id` | its parties, operator | The list takes `status`, `limit`, and `from` with the last page's `next` |
 | `PATCH /transfers/:id/stages/:stage` | new carrier | Corrects the `routes` of a stage that's still to be switched (null takes one out) |
