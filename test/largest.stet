@@ -114,6 +114,13 @@ fn wiring() -> Text {
   json.object().object("routes", routes).object("services", services).finish()
 }
 
+// Skips one number in the middle of the chain. Every call before it takes another way, but only
+// among the carrier's own numbers, so nothing is cut off.
+fn shortcut() -> Text {
+  route = json.object().put("forwards", numbered(number_count / 2 + 2))
+  json.object().object("routes", json.object().object(numbered(number_count / 2), route)).finish()
+}
+
 data Forward is json.Json { forwards: Text }
 data Stage is json.Json { numbers: List<Text>, routes: Map<Text, Forward> }
 
@@ -191,6 +198,7 @@ fn main() {
 
   _ = send(north, "PATCH", "/companies/{neighbor_org}", neighbor_wiring())
   _ = send(north, "PATCH", "/companies/{org_number}", wiring())
+  _ = send(north, "PATCH", "/companies/{org_number}", shortcut())
   earlier = send(customer, "GET", "/companies/{org_number}")
 
   // The largest correction is of one stage that has all the numbers.
