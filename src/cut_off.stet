@@ -274,7 +274,9 @@ pub spec fn takes_no_more(cut_offs: CutOffs, shown: CutOffs) -> Bool {
 // An acknowledgment covers only what its service was to lose when it was given.
 pub fn check_no_worse(cut_offs: CutOffs, approved: CutOffs) {
   claim succeeds == takes_no_more(cut_offs, approved)
-  claim if fails refusal { identical(refusal.cut_offs, cut_offs) }
+  claim if fails refusal {
+    refusal.reason is :unacknowledged and identical(refusal.cut_offs, cut_offs)
+  }
 
   for name, lost in cut_offs {
     is_covered = approved.get(name) is some(shown)
