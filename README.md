@@ -62,6 +62,8 @@ call $north GET /numbers/+4680000001           # "carrier":"south"
 3. **Accounts that the thief opened stay open,** so close each of them too. No route lists accounts.
 
 An operator can close an operator's account that's older than their own. Their own or a newer one gets 403.
+Between two that an earlier release added, age goes by the server's clock at the time. If that was wrong,
+add a third, which is newer than both whatever the clock says.
 
 ## Routes
 
