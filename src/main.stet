@@ -6,32 +6,28 @@
 // 3. No loops: the claim on Network within a company, and neighbors.stet and rules.stet between
 //    them.
 // 4. Cut-offs are acknowledged: rules.stet, and the claims on `Transfer.begin_switch` and
-//    `Rewiring.applied_to`. following.stet follows the calls that come back.
-// 5. Consent comes first: rules.stet, and the claims on `Transfer.begin_switch` and
-//    `correction_needs_approval`.
-// 6. Both carriers confirm, or it's undone: rules.stet, and the claims in switching.stet.
-// 7. Only its parties see a transfer: access.stet, and the claims in views.stet and privacy.stet.
-// 8. A chain's calls keep their endings: the claims that use `cut_off.keeps_endings`, and
-//    rules.stet lets only the customer take a number out of one.
-// 9. Only real cut-offs are asked about: the claims on `Transfer.approve`, `Transfer.begin_switch`
+//    `Rewiring.applied_to`, which use `cut_off.keeps_endings` for a chain. following.stet follows
+//    the calls that come back, and rules.stet lets only the customer take a number out of a chain.
+// 5. Only real cut-offs are asked about: the claims on `Transfer.approve`, `Transfer.begin_switch`
 //    and `Rewiring.applied_to`.
-// 10. A switch does what was shown: foresight.stet, and rules.stet by way of effect.stet.
-// 11. A filing tells nothing of the routing: outline.stet and privacy.stet.
-// 12. Dropped filings can't fill the store: rules.stet, by way of allowance.stet.
-// 13. The customer can always cancel: the claims on `transfers.cancel_for`.
-// 14. A carrier's refusal names nothing at another: the claim on `numbers.rewire_for`.
-// 15. A switch keeps to its agreed window: rules.stet, and the claims on `Transfer.begin_switch`.
-// 16. Accepted windows don't overlap: rules.stet, where `has_no_clash` is proved of every change.
-// 17. Only its parties see or change a booking: as for 7, and rules.stet and calendar.stet's claim.
-// 18. A correction changes only the routes that it names: the claims on `Transfer.correct`.
-// 19. Only the new carrier corrects, and only a stage that's still to be switched: rules.stet.
-// 20. A refused correction changes nothing: a claim on `Transfer.correct`, and replies.stet.
-// 21. A correction disturbs no call or other transfer: it edits only its own transfer, whose
-//     `revision` counts it.
-// 22. A switch takes no more than was approved: the claims on `Transfer.approve` and
-//     `Transfer.begin_switch`, which foresight.stet joins up.
-// 23. A carrier can't guess another's forwards: detours.stet, and the drawn test in numbers.tests.
-// 24. A look-up keeps to the deadline: the claims on `State.carrier_at` and `State.company_at`.
+// 6. Consent comes first: rules.stet, and the claims on `Transfer.begin_switch` and
+//    `correction_needs_approval`.
+// 7. A switch does what was shown and takes no more: rules.stet by way of effect.stet, and the
+//    claims on `Transfer.approve` and `Transfer.begin_switch`, which foresight.stet joins up.
+// 8. Both carriers confirm, or it's undone: rules.stet, the claims in switching.stet, and those on
+//    `State.carrier_at` and `State.company_at`.
+// 9. A switch keeps to its agreed window: rules.stet, and the claims on `Transfer.begin_switch`.
+// 10. Accepted windows don't overlap: rules.stet, where `has_no_clash` is proved of every change.
+// 11. The customer can always cancel: the claims on `transfers.cancel_for`.
+// 12. A correction changes only the routes that it names: the claims on `Transfer.correct`.
+//     rules.stet says who makes one and when, and replies.stet discards one that's refused. It
+//     edits only its own transfer, whose `revision` counts it.
+// 13. Only its parties see or change a transfer: access.stet, rules.stet, and the claims in
+//     views.stet, calendar.stet and privacy.stet.
+// 14. A filing tells nothing of the routing: outline.stet and privacy.stet.
+// 15. A carrier's change tells it nothing of another's part: the claim on `numbers.rewire_for`,
+//     detours.stet, and the drawn test in numbers.tests.
+// 16. Dropped filings can't fill the store: rules.stet, by way of allowance.stet.
 
 import cores
 import settings
