@@ -1,16 +1,9 @@
 // What the tests of bookings share. Their times count from the start of the case.
 import server/scenarios { Reply, TestClient, checkpoint, move_clock }
-import ./sample { moving }
+import ./sample { bakery_org, bakery_path, line_a, line_b, line_c, moving, west_line }
 import ./scene {
-  Cast, bakery_org, bakery_path, booking_ids, filed_by, new_carrier, new_company, proposal,
-  register, signed_in,
+  Cast, booking_ids, filed_by, new_carrier, new_company, proposal, register, signed_in,
 }
-import ./tracing { Number }
-
-pub const line_a: Number = "+4680000001"
-pub const line_b: Number = "+4680000002"
-pub const line_c: Number = "+4680000003"
-pub const line_w: Number = "+4680000005"
 
 const wiring: Str = """
   \{
@@ -28,7 +21,7 @@ pub fn set_up_case() -> Case {
   west = new_carrier(operator, "west")
   bakery = new_company(operator, "bakery", bakery_org)
   expect register(operator, bakery_org, "north", [line_a, line_b, line_c]).status() == 204
-  expect register(operator, bakery_org, "west", [line_w]).status() == 204
+  expect register(operator, bakery_org, "west", [west_line]).status() == 204
   expect north.patch(bakery_path, wiring).status() == 204
 
   cast = Cast { operator, north, south, bakery }

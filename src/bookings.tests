@@ -2,11 +2,9 @@
 import json
 import tasks
 import server/scenarios { becomes_true, kill, start }
-import ./booked { Case, is_invalid, line_a, line_c, set_up_case }
-import ./sample { moving }
-import ./scene {
-  Cast, booking_ids, carrier_of, filed_by, is_refused, new_company, proposal, with_server,
-}
+import ./booked { Case, is_invalid, set_up_case }
+import ./sample { bakery_org, bakery_path, line_a, line_c, mill_line, mill_org, moving }
+import ./scene { Cast, booking_ids, carrier_of, filed_by, is_refused, new_company, with_server }
 
 with scenarios
 
@@ -36,7 +34,7 @@ test "only the customer and the new carrier propose, from the confirmation until
     case = set_up_case()
     Cast { operator, north, south, bakery } = case.cast
     for party in [operator, north] { expect case.propose(party, 1, 1h, 3h).status() == 403 }
-    for stranger in [case.west, new_company(operator, "mill", "556016-0680")] {
+    for stranger in [case.west, new_company(operator, "mill", mill_org)] {
       expect case.propose(stranger, 1, 1h, 3h).status() == 404
     }
 
@@ -201,9 +199,9 @@ test "a window isn't taken by one that has closed, or by another company's" {
     expect is_refused(case.propose(bakery, 2, 1h, 2h), "out_of_order")
     expect is_refused(case.propose(bakery, 2, 1h, 3h), "window_taken")
 
-    (mill, mill_line) = (new_company(operator, "mill", "556016-0680"), "+4690000001")
-    expect scene.register(operator, "556016-0680", "north", [mill_line]).status() == 204
-    body = scene.filing([moving([mill_line])]).replace(scene.bakery_org, "556016-0680")
+    mill = new_company(operator, "mill", mill_org)
+    expect scene.register(operator, mill_org, "north", [mill_line]).status() == 204
+    body = scene.filing([moving([mill_line])]).replace(bakery_org, mill_org)
     mills = Case { ..case, path: "/transfers/{south.post("/transfers", body).text_at("id")}" }
     expect north.post("{mills.path}/confirm", "").status() == 200
     expect mills.propose(mill, 1, 1h, 3h).status() == 201
@@ -335,7 +333,7 @@ test "a switch is rolled back when its window closes, even within its hour" {
     expect cast.bakery.get(path).text_at("last_rollback.cause") == "timed_out"
     expect not since.was_logged("due yet")
     expect carrier_of(cast.bakery, line_a) == "north"
-    expect cast.bakery.get(scene.bakery_path).text_at("numbers.{line_a}.route.rings") == "pbx"
+    expect cast.bakery.get(bakery_path).text_at("numbers.{line_a}.route.rings") == "pbx"
     expect is_refused(cast.north.post("{path}/switches/1/confirm", ""), "switch_over")
     expect is_refused(cast.begin(path, 1), "not_booked")
     expect is_refused(case.withdraw(cast.bakery, 1), "booking_over")

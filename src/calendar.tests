@@ -1,7 +1,7 @@
 import server/scenarios { Reply, TestClient, kill, start }
-import ./booked { Case, line_c, set_up_case }
-import ./sample { mobile }
-import ./scene { Cast, approve_with, bakery_path, booking_ids, new_company, rerouting, with_server }
+import ./booked { Case, set_up_case }
+import ./sample { bakery_path, line_c, mill_org, mobile }
+import ./scene { Cast, approve_with, booking_ids, new_company, rerouting, with_server }
 
 with scenarios
 
@@ -38,7 +38,7 @@ test "a calendar has the party's live bookings in order, and says which need app
     ]
     for party in [north, bakery, operator] { expect calendar_of(party) == all }
     expect calendar_of(south) == all[1..] and calendar_of(case.west) == all[..1]
-    expect new_company(operator, "mill", "556016-0680").get("/bookings").body == `{"bookings":[]}`
+    expect new_company(operator, "mill", mill_org).get("/bookings").body == `{"bookings":[]}`
 
     expect bakery.patch(bakery_path, rerouting(line_c, :forwards(mobile))).status() == 204
     expect calendar_of(north).map(it => it.2) == [true, true, true]

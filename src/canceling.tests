@@ -1,9 +1,9 @@
 // The customer's way out of a transfer.
 import tasks
 import server/scenarios
-import ./answering { Answered, pbx_line, reception, set_up_answered }
-import ./sample { moving }
-import ./scene { bakery_path, carrier_of, filing, is_refused, with_server }
+import ./answering { Answered, set_up_answered }
+import ./sample { bakery_path, moving, pbx_line, reception }
+import ./scene { carrier_of, filing, is_refused, with_server }
 
 with scenarios
 

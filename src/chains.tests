@@ -3,38 +3,34 @@ import json
 import server/scenarios
 import ./network { Kind }
 import ./rewiring { NewService, Rewiring }
-import ./sample { mobile, moving }
+import ./sample {
+  bakery_org, bakery_path, mobile, moving, on_call, other_mobile, pbx_line, plain_forward, relay,
+}
 import ./scene {
-  Cast, approve_with, bakery_org, bakery_path, filed_by, is_refused, new_carrier, new_company,
-  rerouting, signed_in, with_server,
+  Cast, approve_with, filed_by, is_refused, new_carrier, new_company, rerouting, signed_in,
+  with_server,
 }
 import ./stage { Stage }
 import ./tracing { Number, Route }
 
 with scenarios
 
-const on_call: Number = "+4680000001"
-const relay: Number = "+4680000002"
-const plain_forward: Number = "+4680000003"
-const pbx_line: Number = "+4680000004"
-const other_mobile: Number = "+46701740606"
-
 const wiring: Str = """
   \{
     "services": \{
-      "oncall": \{"kind": "forwarding_chain", "numbers": ["+4680000001", "+4680000002"]},
-      "pbx": \{"kind": "switchboard", "numbers": ["+4680000004"]}
+      "oncall": \{"kind": "forwarding_chain", "numbers": ["+4680000016", "+4680000017"]},
+      "pbx": \{"kind": "switchboard", "numbers": ["+4680000019"]}
     },
     "routes": \{
-      "+4680000001": \{"forwards": "+4680000002"},
-      "+4680000002": \{"forwards": "+46701740605"},
-      "+4680000003": \{"forwards": "+46701740606"},
-      "+4680000004": \{"rings": "pbx"}
+      "+4680000016": \{"forwards": "+4680000017"},
+      "+4680000017": \{"forwards": "+46701740605"},
+      "+4680000018": \{"forwards": "+46701740606"},
+      "+4680000019": \{"rings": "pbx"}
     }
   }
   """
 
-const whole_chain_lost: Str = `{"oncall":{"kind":"forwarding_chain","is_disconnected":false,"lost_numbers":["+4680000001","+4680000002"]}}`
+const whole_chain_lost: Str = `{"oncall":{"kind":"forwarding_chain","is_disconnected":false,"lost_numbers":["+4680000016","+4680000017"]}}`
 
 fn set_up_chain() -> Cast {
   operator = signed_in("operator")
@@ -83,7 +79,7 @@ test "a chain loses only the numbers whose calls are lost" {
     cast = set_up_chain()
     path = confirmed(cast, moving([on_call], [(on_call, :nowhere)]), :forwarding_chain)
     expect cut_offs_of(cast, path)
-      == `{"oncall":{"kind":"forwarding_chain","is_disconnected":false,"lost_numbers":["+4680000001"]}}`
+      == `{"oncall":{"kind":"forwarding_chain","is_disconnected":false,"lost_numbers":["+4680000016"]}}`
   })
 }
 
@@ -104,8 +100,8 @@ test "a chain's own numbers are those that it had before the change" {
   with_server(() => {
     change = """
       \{
-        "services": \{"oncall": \{"kind": "forwarding_chain", "numbers": ["+4680000001"]}},
-        "routes": \{"+4680000002": "nowhere"}
+        "services": \{"oncall": \{"kind": "forwarding_chain", "numbers": ["+4680000016"]}},
+        "routes": \{"+4680000017": "nowhere"}
       }
       """
     refused = set_up_chain().north.patch(bakery_path, change)
@@ -130,9 +126,9 @@ test "a chain that doesn't move is cut off with the service that it ends at" {
     path = confirmed(cast, moving([pbx_line]), :phone)
     shown = cast.bakery.get("{path}/consequences")
     expect shown.json_at("stages.0.cut_offs.pbx")
-      == `{"kind":"switchboard","is_disconnected":true,"lost_numbers":["+4680000001","+4680000002","+4680000004"]}`
+      == `{"kind":"switchboard","is_disconnected":true,"lost_numbers":["+4680000016","+4680000017","+4680000019"]}`
     expect shown.json_at("stages.0.cut_offs.oncall")
-      == `{"kind":"forwarding_chain","is_disconnected":false,"lost_numbers":["+4680000001","+4680000002"]}`
+      == `{"kind":"forwarding_chain","is_disconnected":false,"lost_numbers":["+4680000016","+4680000017"]}`
     expect approve_with(cast.bakery, path, [(1, "pbx"), (1, "oncall")]).status() == 200
   })
 }
@@ -151,14 +147,14 @@ test "a carrier can't take a number out of a chain, and then drop its forward" {
   with_server(() => {
     Cast { north, bakery, .. } = set_up_chain()
     without_on_call =
-      `{"services":{"oncall":{"kind":"forwarding_chain","numbers":["+4680000002"]}}}`
+      `{"services":{"oncall":{"kind":"forwarding_chain","numbers":["+4680000017"]}}}`
     expect north.patch(bakery_path, without_on_call).status() == 403
     expect is_refused(north.patch(bakery_path, rerouting(on_call, :nowhere)), "unacknowledged")
 
     // No call changes, so the customer has nothing to acknowledge.
     expect bakery.patch(bakery_path, without_on_call).status() == 204
 
-    with_three = `{"services":{"oncall":{"kind":"forwarding_chain","numbers":["+4680000003","+4680000002","+4680000001"]}}}`
+    with_three = `{"services":{"oncall":{"kind":"forwarding_chain","numbers":["+4680000018","+4680000017","+4680000016"]}}}`
     expect north.patch(bakery_path, with_three).status() == 204
   })
 }

@@ -2,18 +2,18 @@
 import json
 import tasks
 import server/scenarios { Reply, kill, move_clock, start, wait }
-import ./booked { is_invalid, line_a, line_b, line_c }
-import ./sample { mobile, moving }
+import ./booked { is_invalid }
+import ./sample {
+  bakery_org, bakery_path, line_a, line_b, line_c, mill_org, mobile, moving, other_mobile,
+}
 import ./scene {
-  Cast, approve_with, bakery_org, bakery_path, carrier_of, correct, filed_by, is_refused,
-  new_carrier, new_company, register, signed_in, with_server,
+  Cast, approve_with, carrier_of, correct, filed_by, is_refused, new_carrier, new_company, register,
+  signed_in, with_server,
 }
 import ./stage { Stage }
 import ./tracing { Number, Route }
 
 with scenarios
-
-const other_mobile: Number = "+46701740606"
 
 const wiring: Str = """
   \{
@@ -103,10 +103,7 @@ test "only the new carrier corrects a stage, and it needn't wait for the old one
     expect corrected.status() == 200 and corrected.text_at("status") == "filed"
 
     // These come before any other refusal.
-    strangers = [
-      new_carrier(cast.operator, "west"),
-      new_company(cast.operator, "mill", "556016-0680"),
-    ]
+    strangers = [new_carrier(cast.operator, "west"), new_company(cast.operator, "mill", mill_org)]
     for stage in [1, 3] {
       for party in [cast.bakery, cast.north, cast.operator] {
         expect correct(party, path, stage, routes).status() == 403

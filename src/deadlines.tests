@@ -1,31 +1,31 @@
 // What's shown once a switch's deadline has passed, while its rollback can't be saved.
 import json
 import server/scenarios { becomes_true, kill, move_clock, start, set_disk_fault, wait }
-import ./sample { moving }
-import ./scene { bakery_path, carrier_of, proposal, with_server }
-import ./two_carriers {
-  TwoCarriers, mill_path, mill_x, mobile_m, mobile_n, north_a, north_b, north_c, on, rewire,
-  set_up_two_carriers, west_w,
+import ./sample {
+  bakery_path, line_a, line_b, line_c, mill_line, mill_path, mobile, moving, other_mobile,
+  west_line,
 }
+import ./scene { carrier_of, proposal, with_server }
+import ./two_carriers { TwoCarriers, on, rewire, set_up_two_carriers }
 
 with scenarios
 
 test "a number is back at the old carrier from the deadline on, though the disk takes no writes" {
   with_server(() => {
     cast = set_up_two_carriers().cast
-    expect rewire(cast.bakery, routes: [(north_a, :forwards(mobile_m))]).status() == 204
-    path = cast.booked([moving([north_a], [(north_a, :forwards(mobile_n))])])
+    expect rewire(cast.bakery, routes: [(line_a, :forwards(mobile))]).status() == 204
+    path = cast.booked([moving([line_a], [(line_a, :forwards(other_mobile))])])
     expect cast.begin(path, 1).status() == 201
 
     set_disk_fault(each(:full, :error))
     move_clock(59m)
-    expect carrier_of(cast.north, north_a) == "south"
+    expect carrier_of(cast.north, line_a) == "south"
     move_clock(1m)
     for _ in 0..2 {
-      expect carrier_of(cast.north, north_a) == "north"
+      expect carrier_of(cast.north, line_a) == "north"
       shown = cast.bakery.get(bakery_path)
-      expect shown.text_at("numbers.{north_a}.carrier") == "north"
-      expect shown.text_at("numbers.{north_a}.route.forwards") == mobile_m
+      expect shown.text_at("numbers.{line_a}.carrier") == "north"
+      expect shown.text_at("numbers.{line_a}.route.forwards") == mobile
       wait(5m)
     }
 
@@ -38,7 +38,7 @@ test "a number is back at the old carrier from the deadline on, though the disk 
 
 // All that each party is told of the companies and their numbers, refusals included.
 fn TwoCarriers.all_shown(self) -> List<Text> {
-  numbers = [north_a, north_b, north_c, west_w, mill_x].map(number => "/numbers/{number}")
+  numbers = [line_a, line_b, line_c, west_line, mill_line].map(number => "/numbers/{number}")
   paths = numbers + [bakery_path, mill_path].map(path => copy path)
   clients = [@cast.operator, @cast.north, @cast.south, @cast.bakery, @west, @mill]
   clients.flat_map(client => paths.map(path => copy client.get(path).body))
@@ -51,16 +51,14 @@ test "from a switch's deadline on, everyone is shown just what they were before 
   with_server(() => {
     parties = set_up_two_carriers()
     cast = parties.cast
-    wired = rewire(cast.bakery, services: [("desk", on(north_b, :phone))], routes: [
-      (north_b, :rings("desk")),
-      (west_w, :forwards(north_a)),
+    wired = rewire(cast.bakery, services: [("desk", on(line_b, :phone))], routes: [
+      (line_b, :rings("desk")),
+      (west_line, :forwards(line_a)),
     ])
     expect wired.status() == 204
 
-    path = cast.approved([
-      moving([north_a], [(north_a, :forwards(north_b))]),
-      moving([north_b, north_c]),
-    ])
+    path =
+      cast.approved([moving([line_a], [(line_a, :forwards(line_b))]), moving([line_b, line_c])])
     if stage == 2 {
       cast.book(path, 1)
       expect cast.switch(path, 1).status() == 200

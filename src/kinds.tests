@@ -1,7 +1,8 @@
 // Giving a service another kind, as the customer sees it.
 import server/scenarios
+import ./sample { line_a, line_b, line_c }
 import ./scene { is_refused, with_server }
-import ./two_carriers { north_a, north_b, north_c, on, rewire, set_up_two_carriers }
+import ./two_carriers { on, rewire, set_up_two_carriers }
 
 with scenarios
 
@@ -11,15 +12,15 @@ test "making a phone a fax cuts off the lift that dials it and the chain that en
     wired = rewire(
       bakery,
       services: [
-        ("lift", on(north_a, :elevator_phone, dials: north_b)),
-        ("desk", on(north_b, :phone)),
-        ("oncall", on(north_c, :forwarding_chain)),
+        ("lift", on(line_a, :elevator_phone, dials: line_b)),
+        ("desk", on(line_b, :phone)),
+        ("oncall", on(line_c, :forwarding_chain)),
       ],
-      routes: [(north_b, :rings("desk")), (north_c, :forwards(north_b))],
+      routes: [(line_b, :rings("desk")), (line_c, :forwards(line_b))],
     )
     expect wired.status() == 204
 
-    fax = on(north_b, :fax)
+    fax = on(line_b, :fax)
     for refused in [
       rewire(bakery, [("desk", fax)]),
       rewire(bakery, [("desk", fax)], acknowledged: ["desk"]),

@@ -3,36 +3,35 @@ import json
 import server/scenarios { kill, start }
 import ./cut_off { CutOffs }
 import ./rewiring { NewService }
-import ./sample { moving }
+import ./sample {
+  line_a, line_b, line_c, mill_line, mill_path, mobile, moving, west_line, west_spare,
+}
 import ./scene { Cast, approve_with, carrier_of, filed_by, is_refused, rerouting, with_server }
 import ./stage { Stage }
 import ./tracing { Number, ServiceName }
-import ./two_carriers {
-  TwoCarriers, mill_path, mill_x, mobile_m, north_a, north_b, north_c, on, rewire,
-  set_up_two_carriers, west_v, west_w,
-}
+import ./two_carriers { TwoCarriers, on, rewire, set_up_two_carriers }
 
 with scenarios
 
 const loses_incoming: Str =
   `{"alarm":{"kind":"alarm","is_disconnected":false,"lost_numbers":["+4680000001"]}}`
 
-const loses_both: Str = `{"alarm":{"kind":"alarm","is_disconnected":false,"lost_numbers":["+4680000001"],"lost_dial":"+4680000008"}}`
+const loses_both: Str = `{"alarm":{"kind":"alarm","is_disconnected":false,"lost_numbers":["+4680000001"],"lost_dial":"+4690000001"}}`
 
 fn TwoCarriers.forward_mill(self, target: Number) {
-  expect @mill.patch(mill_path, rerouting(mill_x, :forwards(target))).status() == 204
+  expect @mill.patch(mill_path, rerouting(mill_line, :forwards(target))).status() == 204
 }
 
 // The alarm dials the mill. Returns the path of an approved and booked stage that drops two
 // numbers.
 fn approved_for_alarm(cast: Cast, shown: Str) -> Text {
-  wired = rewire(cast.bakery, services: [("alarm", on(north_a, :alarm, dials: mill_x))], routes: [
-    (north_a, :rings("alarm")),
-    (north_b, :forwards(mobile_m)),
+  wired = rewire(cast.bakery, services: [("alarm", on(line_a, :alarm, dials: mill_line))], routes: [
+    (line_a, :rings("alarm")),
+    (line_b, :forwards(mobile)),
   ])
   expect wired.status() == 204
 
-  stage = moving([north_a, north_b], [(north_a, :nowhere), (north_b, :nowhere)])
+  stage = moving([line_a, line_b], [(line_a, :nowhere), (line_b, :nowhere)])
   path = filed_by(cast.south, [stage])
   expect cast.north.post("{path}/confirm", "").status() == 200
   expect cast.bakery.get("{path}/consequences").json_at("stages.0.cut_offs") == shown
@@ -45,15 +44,15 @@ test "a switch that would now take the alarm's outgoing call too needs a new app
   with_server(() => {
     parties = set_up_two_carriers()
     cast = parties.cast
-    parties.forward_mill(mobile_m)
+    parties.forward_mill(mobile)
     path = approved_for_alarm(cast, loses_incoming)
     approval = cast.bakery.get(path).json_at("approval")
 
-    parties.forward_mill(north_b)
+    parties.forward_mill(line_b)
     for _ in 0..2 {
       refused = cast.begin(path, 1)
       expect is_refused(refused, "unacknowledged") and refused.json_at("cut_offs") == loses_both
-      expect carrier_of(cast.bakery, north_a) == "north"
+      expect carrier_of(cast.bakery, line_a) == "north"
       kill()
       start([])
     }
@@ -66,14 +65,14 @@ test "a switch that would now take the alarm's outgoing call too needs a new app
 test "a switch that would now take less from the alarm needs nothing new" {
   with_server(() => {
     parties = set_up_two_carriers()
-    parties.forward_mill(north_b)
+    parties.forward_mill(line_b)
     path = approved_for_alarm(parties.cast, loses_both)
-    parties.forward_mill(mobile_m)
+    parties.forward_mill(mobile)
     expect parties.cast.begin(path, 1).status() == 201
   })
 }
 
-const mill_targets: List<Number> = [mobile_m, north_a, north_b, north_c, west_w]
+const mill_targets: List<Number> = [mobile, line_a, line_b, line_c, west_line]
 
 // Each service that's cut off, alone and with each thing that it loses.
 fn losses_in(cut_offs: Str) -> Set<Text> {
@@ -95,22 +94,22 @@ test "a switch begins just if it takes nothing that wasn't shown at the latest a
   with_server(() => {
     parties = set_up_two_carriers()
     cast = parties.cast
-    chain = NewService { kind: :forwarding_chain, numbers: [west_w, west_v] }
+    chain = NewService { kind: :forwarding_chain, numbers: [west_line, west_spare] }
     wired = rewire(
       cast.bakery,
-      services: [("alarm", on(north_a, :alarm, dials: mill_x)), ("oncall", chain)],
+      services: [("alarm", on(line_a, :alarm, dials: mill_line)), ("oncall", chain)],
       routes: [
-        (north_a, :rings("alarm")),
-        (north_b, :forwards(mobile_m)),
-        (north_c, :forwards(mobile_m)),
-        (west_w, :forwards(north_b)),
-        (west_v, :forwards(mill_x)),
+        (line_a, :rings("alarm")),
+        (line_b, :forwards(mobile)),
+        (line_c, :forwards(mobile)),
+        (west_line, :forwards(line_b)),
+        (west_spare, :forwards(mill_line)),
       ],
     )
     expect wired.status() == 204
 
-    last = moving([north_a, north_b], [(north_a, :nowhere), (north_b, :nowhere)])
-    stages: List<Stage> = if has_earlier_stage { [moving([north_c]), last] } else { [last] }
+    last = moving([line_a, line_b], [(line_a, :nowhere), (line_b, :nowhere)])
+    stages: List<Stage> = if has_earlier_stage { [moving([line_c]), last] } else { [last] }
     stage = stages.size
     acknowledged: List<(Int, ServiceName)> = [(stage, "alarm"), (stage, "oncall")]
     path = filed_by(cast.south, stages)

@@ -5,20 +5,18 @@ import server/request_search
 import server/scenarios
 import ./network { Kind }
 import ./rewiring { NewService, Rewiring }
-import ./sample { moving }
+import ./sample { bakery_org, moving, org_numbers }
 import ./scene { approve_with, new_account, new_carrier, register, signed_in, with_server }
 import ./tracing { Number, Route }
 
 with scenarios
-
-const org_numbers: List<Text> = ["556036-0793", "556016-0680"]
 
 // The customers' own companies are registered first. In a set-up, the access test would take that
 // request as its example, before there was anyone to try it as.
 fn with_companies(scene: fn()) {
   with_server(() => {
     operator = signed_in("operator")
-    for at, org_number in org_numbers {
+    for at, org_number in org_numbers[..2] {
       entry = json.object().put("org_number", org_number).put("name", "{access_test.names[at]} AB")
       expect operator.post("/companies", entry.finish()).status() == 201
     }
@@ -80,7 +78,7 @@ fn set_up_customer(name: Str, is_left_switching: Bool = false) -> Customer {
     }
 
     filing = scene.filing([moving([number], routes)], supports: [:fax, :phone])
-      .replace(scene.bakery_org, org_number)
+      .replace(bakery_org, org_number)
     "/transfers/{gaining.post("/transfers", filing).text_at("id")}"
   })
 

@@ -7,7 +7,7 @@ import ./neighbors { Neighbors }
 import ./network { Kind, Network, Service }
 import ./party { CarrierId, OrgNumber }
 import ./rewiring { NewService, Rewiring }
-import ./sample { at_north, moving, to_south }
+import ./sample { at_north, moving, numbered, org_numbers, to_south }
 import ./stage
 import ./state { State }
 import ./tracing { Ending, Line, Number, Route, ServiceName }
@@ -16,8 +16,6 @@ import ./tracing { Ending, Line, Number, Route, ServiceName }
 // nobody's.
 type Own = Int where 0 <= it < 4
 type Anywhere = Int where 0 <= it < 7
-
-const org_numbers: List<OrgNumber> = ["556036-0793", "556016-0680", "202100-5489"]
 
 table Device  | kind: Kind {
   switchboard | :switchboard
@@ -30,8 +28,6 @@ type Wire = dead | to(Anywhere) | rings(Device)
 
 data Install { device: Device, first: Own, second: Own, dials: Anywhere? }
 type Installs = List<Install> where it.size <= 3
-
-fn numbered(index: Int) -> Number { "+468000000{index}" }
 
 data Model {
   wires: List<Wire>,

@@ -1,20 +1,18 @@
 import server/scenarios { Reply, TestClient }
 import ./rewiring { Rewiring }
-import ./sample { at_north, extension, main_line, moving, support }
+import ./sample {
+  at_north, bakery_org, bakery_path, extension, line_a, main_line, mill_desk, mill_line, mill_org,
+  mill_path, moving, numbered, org_numbers, support,
+}
 import ./scene {
-  Cast, bakery_path, filing, new_carrier, new_company, register, rerouting, set_up, signed_in,
-  with_server,
+  Cast, filing, new_carrier, new_company, register, rerouting, set_up, signed_in, with_server,
 }
 
 with scenarios
 
-const mill_path: Str = "/companies/556016-0680"
-const mill_line: Number = "+4690000001"
-const mill_desk: Number = "+4690000002"
-
 fn add_mill(cast: Cast) -> TestClient {
-  mill = new_company(cast.operator, "mill", "556016-0680")
-  expect register(cast.operator, "556016-0680", "north", [mill_line, mill_desk]).status() == 204
+  mill = new_company(cast.operator, "mill", mill_org)
+  expect register(cast.operator, mill_org, "north", [mill_line, mill_desk]).status() == 204
   expect mill.patch(mill_path, rerouting(mill_line, :forwards(mill_desk))).status() == 204
   mill
 }
@@ -36,12 +34,11 @@ test "a stage that loops through another company is refused, before it's approve
   with_server(() => {
     cast = set_up()
     mill = add_mill(cast)
-    spare: Number = "+4680000005"
-    expect register(cast.operator, scene.bakery_org, "north", [spare]).status() == 204
-    stages = [moving([spare], [(spare, :forwards(mill_line))])]
+    expect register(cast.operator, bakery_org, "north", [line_a]).status() == 204
+    stages = [moving([line_a], [(line_a, :forwards(mill_line))])]
     path = cast.approved(stages)
 
-    expect mill.patch(mill_path, rerouting(mill_desk, :forwards(spare))).status() == 204
+    expect mill.patch(mill_path, rerouting(mill_desk, :forwards(line_a))).status() == 204
     expect cast.begin(path, 1).text_at("error") == "forwarding_loop"
     expect cast.bakery.post("{path}/cancel", "").status() == 200
     again = scene.filed_by(cast.south, stages)
@@ -72,15 +69,12 @@ test "a forward is refused while another company's rollback would make it loop" 
 }
 
 // The model has three companies, and just four numbers, so that their forwards often meet.
-const org_numbers: List<Text> = ["556036-0793", "556016-0680", "202100-5489"]
 const owners: List<Int> = [0, 0, 1, 2]
 
 type Index = Int where 0 <= it < 4
 
 // While its company is in a switch, a step ends that in place of changing the number's forward.
 data Step { number: Index, target: Index, is_by_switch: Bool, is_confirmed: Bool }
-
-fn numbered(index: Int) -> Number { "+468000000{index}" }
 
 // `earlier` is what a rollback would give each number.
 data Model { forwards: List<Int?>, earlier: List<Int?> }
@@ -143,7 +137,7 @@ test "a forward is refused just when it could loop, whichever way the switches e
             companies[owner],
             carriers[serving[number]],
             carriers[1 - serving[number]],
-            filing([stage]).replace(scene.bakery_org, org_numbers[owner]),
+            filing([stage]).replace(bakery_org, org_numbers[owner]),
           )
         } else {
           companies[owner].patch(
@@ -196,7 +190,7 @@ test "another company's switch doesn't stop a change that has nothing to do with
 
     // Only the mill's earlier forward and its new one together would lead back to the bakery.
     stage = moving([mill_line, mill_desk], [(mill_line, :nowhere), (mill_desk, :forwards(support))])
-    body = filing([stage]).replace(scene.bakery_org, "556016-0680")
+    body = filing([stage]).replace(bakery_org, mill_org)
     expect try_switch(mill, cast.north, cast.south, body).status() == 201
 
     expect cast.bakery.patch(bakery_path, rerouting(extension, :forwards(main_line))).status()

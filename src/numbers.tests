@@ -4,14 +4,13 @@ import server/scenarios
 import ./company { Company }
 import ./network { Kind, Network, Service }
 import ./rewiring { NewService, Rewiring }
-import ./sample { extension, lift_line, main_line, mobile, support }
-import ./scene {
-  Cast, bakery_org, bakery_path, carrier_of, new_company, rerouting, set_up, with_server,
+import ./sample {
+  bakery_org, bakery_path, extension, lift_line, line_a, line_b, line_c, main_line, mill_line,
+  mill_org, mobile, org_numbers, other_mobile, support, west_line, west_spare,
 }
+import ./scene { Cast, carrier_of, new_company, rerouting, set_up, with_server }
 import ./tracing { Line, Route, ServiceName }
-import ./two_carriers {
-  mill_org, mill_x, mobile_m, mobile_n, north_a, north_b, north_c, on, west_v, west_w,
-}
+import ./two_carriers { on }
 
 with scenarios
 
@@ -20,7 +19,7 @@ test "any carrier can look up who serves a number, and a company only its own" {
     Cast { operator, south, bakery, .. } = set_up()
     expect carrier_of(south, main_line) == "north" and carrier_of(bakery, main_line) == "north"
     expect south.get("/numbers/{mobile}").status() == 404
-    expect new_company(operator, "mill", "556016-0680").get("/numbers/{main_line}").status() == 404
+    expect new_company(operator, "mill", mill_org).get("/numbers/{main_line}").status() == 404
   })
 }
 
@@ -42,8 +41,7 @@ test "only the operator registers numbers, and only free Swedish ones at a known
 test "when a number is registered for two companies at once, one gets it" {
   with_server(() => {
     operator = set_up().operator
-    _ = new_company(operator, "mill", "556016-0680")
-    org_numbers = [bakery_org, "556016-0680"]
+    _ = new_company(operator, "mill", mill_org)
     statuses = simulate(only: [], () => tasks.map_index(2, index => {
       scene.register(operator, org_numbers[index], "south", [mobile]).status()
     }))
@@ -111,7 +109,7 @@ test "a carrier can't change what another serves" {
       rerouting(support, :forwards(extension)),
       `{"services":{"lift":null}}`,
       `{"services":{"lift":{"kind":"fax","numbers":["+46701740605"]}}}`,
-      `{"services":{"fax":{"kind":"fax","numbers":["+4680000004"]}}}`,
+      `{"services":{"fax":{"kind":"fax","numbers":["+4680000014"]}}}`,
     ] {
       expect south.patch(bakery_path, body).status() == 403
     }
@@ -131,7 +129,7 @@ test "a stranger's change gets 404, whatever it asks for" {
     }
 
     earlier = bakery.get(bakery_path).body
-    for stranger in [south, new_company(operator, "mill", "556016-0680")] {
+    for stranger in [south, new_company(operator, "mill", mill_org)] {
       for body in bodies { expect stranger.patch(bakery_path, body).status() == 404 }
     }
 
@@ -140,7 +138,15 @@ test "a stranger's change gets 404, whatever it asks for" {
 }
 
 // The routes of the first three are kept from west, and lead only among the first five.
-const places: List<Number> = [north_a, north_b, mill_x, mobile_m, mobile_n, west_w, west_v]
+const places: List<Number> = [
+  line_a,
+  line_b,
+  mill_line,
+  mobile,
+  other_mobile,
+  west_line,
+  west_spare,
+]
 
 type Place = Int where 0 <= it < 7
 
@@ -160,11 +166,11 @@ fn every_secret() -> List<List<Route>> {
 fn sort_of_ending(secret: [Route], start: Int) -> Text? {
   var at = start, has_left = false
   for _ in 0..4 {
-    if places[at] == mill_x { has_left = true }
+    if places[at] == mill_line { has_left = true }
     match secret.get(at) else return "outside" {
       :forwards(next) => at = places.find(next) else panic("it's one of the places")
       :rings(_) => return "service, {has_left}"
-      :nowhere => return if places[at] == mill_x { "outside" } else { "nowhere, {has_left}" }
+      :nowhere => return if places[at] == mill_line { "outside" } else { "nowhere, {has_left}" }
     }
   }
 
@@ -173,22 +179,22 @@ fn sort_of_ending(secret: [Route], start: Int) -> Text? {
 
 // It's none if west's own routes loop.
 fn state_with(secret: [Route], west: WestPart, lift_dials: Place) -> State? {
-  var lines = sample.at_north([(north_a, secret[0]), (north_b, secret[1]), (north_c, :nowhere)])
-  lines[west_w] = Line { carrier: "west", route: route_to(west.w) }
-  lines[west_v] = Line { carrier: "west", route: route_to(west.v) }
+  var lines = sample.at_north([(line_a, secret[0]), (line_b, secret[1]), (line_c, :nowhere)])
+  lines[west_line] = Line { carrier: "west", route: route_to(west.w) }
+  lines[west_spare] = Line { carrier: "west", route: route_to(west.v) }
 
   var services = Map<ServiceName, Service>()
-  services["desk"] = sample.service(:phone, [north_a, north_b])
-  services["lift"] = sample.service(:elevator_phone, [north_c], places[lift_dials])
-  services["chain"] = Service { ..sample.service(:forwarding_chain, [west_v]), carrier: "west" }
+  services["desk"] = sample.service(:phone, [line_a, line_b])
+  services["lift"] = sample.service(:elevator_phone, [line_c], places[lift_dials])
+  services["chain"] = Service { ..sample.service(:forwarding_chain, [west_spare]), carrier: "west" }
   services["probe"] = Service {
-    ..sample.service(:phone, [west_w], places[west.dials]),
+    ..sample.service(:phone, [west_line], places[west.dials]),
     carrier: "west",
   }
 
   var state = State {}, bakery = Company("Bakery"), mill = Company("Mill")
   bakery.set_network(Network(lines, services) catch _ { return none })
-  mill.set_network(Network(sample.at_north([(mill_x, secret[2])]), Map()))
+  mill.set_network(Network(sample.at_north([(mill_line, secret[2])]), Map()))
   state.companies.put(bakery_org, bakery)
   state.companies.put(mill_org, mill)
   state
@@ -208,11 +214,13 @@ test "what a carrier's change gets doesn't depend on which numbers the others fo
 ) {
   set_time_limit(120s)
   var change = Rewiring {}
-  for at, number in [west_w, west_v] {
+  for at, number in [west_line, west_spare] {
     if routes[at] is some(place) { change.routes[number] = route_to(place) }
   }
 
-  if dials is some(place) { change.services["probe"] = on(west_w, :phone, places[place]) }
+  if dials is some(place) {
+    change.services["probe"] = on(west_line, :phone, places[place])
+  }
 
   var replies = Map<List<Text>, Refusal?>()
   for secret in every_secret() {

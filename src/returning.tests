@@ -1,22 +1,18 @@
 // Calls that leave the company and come back through another, as the parties see them.
 import server/scenarios
-import ./answering {
-  Answered, answering_org, answering_path, day_desk, night_desk, on_call, pbx_line, reception,
-  set_up_answered,
+import ./answering { Answered, set_up_answered }
+import ./sample {
+  bakery_org, bakery_path, farm_line, farm_org, mill_desk, mill_line, mill_org, mill_path, moving,
+  on_call, other_mobile, pbx_line, reception,
 }
-import ./sample { moving }
 import ./scene {
-  Cast, approve_with, bakery_org, bakery_path, filed_by, filing, is_refused, new_company, register,
-  rerouting, with_server,
+  Cast, approve_with, filed_by, filing, is_refused, new_company, register, rerouting, with_server,
 }
 import ./stage { Stage }
-import ./tracing { Number }
 
 with scenarios
 
-const other_mobile: Number = "+46701740606"
-
-const lift_and_chain_lost: Str = `{"lift":{"kind":"elevator_phone","is_disconnected":false,"lost_numbers":[],"lost_dial":"+4690000001"},"oncall":{"kind":"forwarding_chain","is_disconnected":false,"lost_numbers":["+4680000003"]}}`
+const lift_and_chain_lost: Str = `{"lift":{"kind":"elevator_phone","is_disconnected":false,"lost_numbers":[],"lost_dial":"+4690000001"},"oncall":{"kind":"forwarding_chain","is_disconnected":false,"lost_numbers":["+4680000016"]}}`
 
 fn drops_reception() -> Stage { moving([reception], [(reception, :nowhere)]) }
 
@@ -35,7 +31,7 @@ test "a stage that drops the number which calls come back to needs their service
     cast = set_up_answered().cast
     path = confirmed(cast, drops_reception())
     expect cast.bakery.get("{path}/consequences").json_at("stages.0.calls")
-      == `{"+4680000002":{"before":{"outside":"+46701740605"},"after":"nowhere"}}`
+      == `{"+4680000015":{"before":{"outside":"+46701740605"},"after":"nowhere"}}`
     expect cut_offs_of(cast, path) == lift_and_chain_lost
     expect is_refused(approve_with(cast.bakery, path), "unacknowledged")
     expect approve_with(cast.bakery, path, [(1, "lift"), (1, "oncall")]).status() == 200
@@ -59,22 +55,22 @@ test "only the customer can drop the number that calls come back to" {
 
 test "a switch is refused once another company has changed what it cuts off" {
   with_server(() => {
-    Answered { cast, answerer, .. } = set_up_answered()
-    away = rerouting(night_desk, :forwards(other_mobile))
-    back = rerouting(night_desk, :forwards(reception))
-    expect answerer.patch(answering_path, away).status() == 204
+    Answered { cast, mill, .. } = set_up_answered()
+    away = rerouting(mill_line, :forwards(other_mobile))
+    back = rerouting(mill_line, :forwards(reception))
+    expect mill.patch(mill_path, away).status() == 204
     path = confirmed(cast, drops_reception())
     expect cut_offs_of(cast, path) == `{}`
     revision = approve_with(cast.bakery, path).int_at("approval.revision")
 
-    expect answerer.patch(answering_path, back).status() == 204
+    expect mill.patch(mill_path, back).status() == 204
     expect is_refused(cast.begin(path, 1), "unacknowledged")
     again = approve_with(cast.bakery, path, [(1, "lift"), (1, "oncall")])
     expect again.int_at("approval.revision") == revision
 
-    expect answerer.patch(answering_path, away).status() == 204
+    expect mill.patch(mill_path, away).status() == 204
     expect is_refused(cast.begin(path, 1), "not_cut_off")
-    expect answerer.patch(answering_path, back).status() == 204
+    expect mill.patch(mill_path, back).status() == 204
     cast.book(path, 1)
     expect cast.begin(path, 1).status() == 201
   })
@@ -83,14 +79,14 @@ test "a switch is refused once another company has changed what it cuts off" {
 test "a call is followed as often as it comes back, though `ends` stops at the company's edge" {
   with_server(() => {
     bakery = set_up_answered().cast.bakery
-    out_again = rerouting(reception, :forwards(day_desk), ["lift", "oncall"])
+    out_again = rerouting(reception, :forwards(mill_desk), ["lift", "oncall"])
     expect bakery.patch(bakery_path, out_again).status() == 204
     expect bakery.get(bakery_path).json_at("numbers.{on_call}.ends") == `{"outside":"+4690000001"}`
 
     refused = bakery.patch(bakery_path, rerouting(pbx_line, :nowhere))
     expect is_refused(refused, "unacknowledged")
     expect refused.json_at("cut_offs")
-      == `{"lift":{"kind":"elevator_phone","is_disconnected":false,"lost_numbers":[],"lost_dial":"+4690000001"},"oncall":{"kind":"forwarding_chain","is_disconnected":false,"lost_numbers":["+4680000003"]},"pbx":{"kind":"switchboard","is_disconnected":false,"lost_numbers":["+4680000002","+4680000003","+4680000004"]}}`
+      == `{"lift":{"kind":"elevator_phone","is_disconnected":false,"lost_numbers":[],"lost_dial":"+4690000001"},"oncall":{"kind":"forwarding_chain","is_disconnected":false,"lost_numbers":["+4680000016"]},"pbx":{"kind":"switchboard","is_disconnected":false,"lost_numbers":["+4680000015","+4680000016","+4680000019"]}}`
   })
 }
 
@@ -100,20 +96,19 @@ test "a chain that skips the other company is cut off, though its calls end in t
     refused = north.patch(bakery_path, rerouting(on_call, :forwards(reception)))
     expect is_refused(refused, "unacknowledged")
     expect refused.json_at("cut_offs")
-      == `{"oncall":{"kind":"forwarding_chain","is_disconnected":false,"lost_numbers":["+4680000003"]}}`
+      == `{"oncall":{"kind":"forwarding_chain","is_disconnected":false,"lost_numbers":["+4680000016"]}}`
   })
 }
 
 test "a call comes back through several companies, and no reply shows the numbers on its way" {
   with_server(() => {
-    Answered { cast, answerer, .. } = set_up_answered()
-    mill_line: Number = "+4691000001"
-    mill = new_company(cast.operator, "mill", "556016-0680")
-    expect register(cast.operator, "556016-0680", "north", [mill_line]).status() == 204
+    Answered { cast, mill, .. } = set_up_answered()
+    farm = new_company(cast.operator, "farm", farm_org)
+    expect register(cast.operator, farm_org, "north", [farm_line]).status() == 204
     for (company, path, number, target) in [
-      (mill, "/companies/556016-0680", mill_line, reception),
-      (answerer, answering_path, day_desk, mill_line),
-      (answerer, answering_path, night_desk, day_desk),
+      (farm, "/companies/{farm_org}", farm_line, reception),
+      (mill, mill_path, mill_desk, farm_line),
+      (mill, mill_path, mill_line, mill_desk),
     ] {
       expect company.patch(path, rerouting(number, :forwards(target))).status() == 204
     }
@@ -123,28 +118,28 @@ test "a call comes back through several companies, and no reply shows the number
     shown = cast.bakery.get("{confirmed(cast, drops_reception())}/consequences")
     expect shown.json_at("stages.0.cut_offs") == lift_and_chain_lost
     for reply in [refused, shown] {
-      expect not reply.contains(day_desk) and not reply.contains(mill_line)
+      expect not reply.contains(mill_desk) and not reply.contains(farm_line)
     }
   })
 }
 
 test "during another company's switch, its new forwards count and its earlier ones don't" {
   with_server(() => {
-    Answered { cast, answerer, .. } = set_up_answered()
+    Answered { cast, mill, .. } = set_up_answered()
     path = confirmed(cast, drops_reception())
-    stage = moving([night_desk], [(night_desk, :forwards(pbx_line))])
-    filed = cast.south.post("/transfers", filing([stage]).replace(bakery_org, answering_org))
+    stage = moving([mill_line], [(mill_line, :forwards(pbx_line))])
+    filed = cast.south.post("/transfers", filing([stage]).replace(bakery_org, mill_org))
     theirs = "/transfers/{filed.text_at("id")}"
     expect cast.north.post("{theirs}/confirm", "").status() == 200
-    expect approve_with(answerer, theirs).status() == 200
-    scene.book(theirs, 1, cast.south, [answerer, cast.north])
+    expect approve_with(mill, theirs).status() == 200
+    scene.book(theirs, 1, cast.south, [mill, cast.north])
 
     expect cast.begin(theirs, 1).status() == 201
     expect cut_offs_of(cast, path) == `{}`
     refused = cast.north.patch(bakery_path, rerouting(pbx_line, :nowhere))
-    expect refused.text_at("cut_offs.lift.lost_dial") == night_desk
+    expect refused.text_at("cut_offs.lift.lost_dial") == mill_line
 
-    expect answerer.post("{theirs}/switches/1/abort", "").status() == 200
+    expect mill.post("{theirs}/switches/1/abort", "").status() == 200
     expect cut_offs_of(cast, path) == lift_and_chain_lost
   })
 }
@@ -152,7 +147,7 @@ test "during another company's switch, its new forwards count and its earlier on
 test "a stage's consequences are the same during its switch, which has replaced the way out" {
   with_server(() => {
     cast = set_up_answered().cast
-    out = rerouting(reception, :forwards(day_desk), ["lift", "oncall"])
+    out = rerouting(reception, :forwards(mill_desk), ["lift", "oncall"])
     expect cast.bakery.patch(bakery_path, out).status() == 204
     path = confirmed(cast, drops_reception())
     shown = cut_offs_of(cast, path)

@@ -5,19 +5,17 @@ import ./neighbors { Neighbors }
 import ./network { Kind, Network }
 import ./outline
 import ./party { Carrier, OrgNumber }
-import ./sample { extension, moving, office, support, to_south }
+import ./sample { bakery_org, extension, mill_line, mill_org, moving, office, support, to_south }
 import ./stage { Handover }
 import ./tracing { Number, Route, ServiceName }
 import ./transfer { Approval, Correction, Filing, Status }
-
-const bakery: OrgNumber = "556036-0793"
 
 fn State.change_transfer<E>(edit self, step: fn(edit Transfer, edit Company) fails E) {
   var found = @transfers.get("t") else panic("it's filed")
   var company = @company_of(found)
   step(edit found, edit company)
   @transfers.put("t", found)
-  @companies.put(bakery, company)
+  @companies.put(bakery_org, company)
 }
 
 fn State.roll_back(edit self) {
@@ -33,7 +31,7 @@ fn State.begin_with(edit self, network: Network) {
 }
 
 fn State.put_network(edit self, network: Network, acknowledged: [ServiceName] = []) {
-  _ = @companies.update(bakery, company => company.set_network(network, Set.of(acknowledged)))
+  _ = @companies.update(bakery_org, company => company.set_network(network, Set.of(acknowledged)))
 }
 
 fn rerouted(network: Network, number: Number, route: Route) -> Network {
@@ -57,7 +55,7 @@ fn mistaken_for(network: Network) -> Company {
 
 fn filed(number: Number, routes: [(Number, Route)] = []) -> Transfer {
   filing = Filing {
-    company: bakery,
+    company: bakery_org,
     supports: Set.of(Kind.all),
     stages: [moving([number], routes)],
   }
@@ -92,14 +90,14 @@ fn State.book(edit self) {
 // The store once a transfer of the support number has taken this many steps.
 fn state_after(steps: Int, is_booked: Bool = true) -> State {
   var state = State {}
-  state.accounts.put("bakery", :company(bakery))
-  state.accounts.put("mill", :company("556016-0680"))
+  state.accounts.put("bakery", :company(bakery_org))
+  state.accounts.put("mill", :company(mill_org))
   for id in ["north", "south"] {
     state.carriers.put(id, Carrier { name: id })
     state.accounts.put(id, :carrier(id))
   }
 
-  state.companies.put(bakery, Company("Bakery"))
+  state.companies.put(bakery_org, Company("Bakery"))
   state.put_network(office())
   state.transfers.put("t", filed(support))
   for step in 0..steps {
@@ -135,7 +133,7 @@ fn broken_rule<E>(
 
 test "no carrier, company, number or transfer is removed" {
   expect broken_rule(0, "north", state => state.carriers.remove("south")).contains("never removed")
-  expect broken_rule(0, "north", state => state.companies.remove(bakery))
+  expect broken_rule(0, "north", state => state.companies.remove(bakery_org))
     .contains("without a carrier")
   expect broken_rule(0, "north", state => state.put_network(Network.empty()))
     .contains("without a carrier")
@@ -254,7 +252,7 @@ test "an approval isn't of an earlier network, and a revision isn't used twice" 
   expect broken_rule(
     2,
     "north",
-    state => state.companies.put(bakery, mistaken_for(with_fax(office()))),
+    state => state.companies.put(bakery_org, mistaken_for(with_fax(office()))),
   ).contains("new revision")
 }
 
@@ -332,20 +330,19 @@ test "only the customer cancels during a switch, and only with the earlier routi
 
 test "only the operator opens or closes an account, and nobody gives it to another party" {
   user_id = each("operator", "bakery", "")
-  opened = broken_rule(0, user_id, state => state.accounts.put("new", :company(bakery)))
+  opened = broken_rule(0, user_id, state => state.accounts.put("new", :company(bakery_org)))
   closed = broken_rule(0, user_id, state => state.accounts.remove("mill"))
   expect [opened, closed].all(broken => (broken == "") == (user_id == "operator"))
-  expect broken_rule(0, user_id, state => state.accounts.put("mill", :company(bakery)))
+  expect broken_rule(0, user_id, state => state.accounts.put("mill", :company(bakery_org)))
     .contains("keeps its party")
   expect broken_rule(0, user_id, state => state.accounts.put("new", :operator)) != ""
 }
 
 test "a forward may come back through another company, but not to itself" {
-  mill_line: Number = "+4690000001"
   back_to: Number = each(support, extension)
   var before = state_after(0)
   before.companies.put(
-    "556016-0680",
+    mill_org,
     mistaken_for(Network(sample.at_north([(mill_line, :forwards(back_to))]), Map())),
   )
 
@@ -357,10 +354,9 @@ test "a forward may come back through another company, but not to itself" {
 // The lift dials the mill's number, which forwards to the support number, and that leads to a
 // mobile.
 fn with_answered_lift() -> State {
-  mill_line: Number = "+4690000001"
   var state = state_after(0), services = copy office().services
   mill = Network(sample.at_north([(mill_line, :forwards(support))]), Map())
-  state.companies.put("556016-0680", mistaken_for(mill))
+  state.companies.put(mill_org, mistaken_for(mill))
   services["lift"].dials = mill_line
   state.put_network(Network(rerouted(office(), support, :forwards(sample.mobile)).lines, services))
   state
@@ -368,7 +364,7 @@ fn with_answered_lift() -> State {
 
 test "a service whose calls come back is cut off only by its customer, in a change that names it" {
   before = with_answered_lift()
-  company = before.companies.get(bakery) else panic("it's registered")
+  company = before.companies.get(bakery_org) else panic("it's registered")
   dead = rerouted(company.network, support, :nowhere)
   user_id = each("bakery", "north")
   named: List<ServiceName> = each([], ["lift"])
@@ -393,7 +389,7 @@ test "a switch doesn't cut off a service whose calls come back, if its approval 
 test "only the customer's approval changes what an acknowledgment covers" {
   user_id = each("bakery", "north", "south")
   var after = state_after(2)
-  neighbors = Neighbors { ways_back: Map.of_pairs<Number, Number>([("+4690000001", support)]) }
+  neighbors = Neighbors { ways_back: Map.of_pairs<Number, Number>([(mill_line, support)]) }
   after.change_transfer((edit found, edit company) => {
     found.approve(Approval { revision: company.revision }, company, neighbors)
   })
@@ -422,7 +418,7 @@ fn with_dropped(count: Int) -> State {
 fn State.may_file(self, old_carrier: Str, new_carrier: Str, after_time: Duration = 0s) -> Bool {
   var known = outline.of(office())
   for edit entry in known.carriers { entry.1 = old_carrier }
-  filing = Filing { company: bakery, supports: Set(), stages: [moving([sample.lift_line])] }
+  filing = Filing { company: bakery_org, supports: Set(), stages: [moving([sample.lift_line])] }
   new = transfer.file(filing, new_carrier, known, Moment.epoch() + after_time)
   @broken_rule(new_carrier, state => state.transfers.put("new", new), after_time) == ""
 }
@@ -585,7 +581,7 @@ fn State.correct(edit self, stage: Int) {
 fn two_stages_after(steps: Int) -> State {
   var state = state_after(0)
   stages: transfer.Stages = [moving([support]), moving([sample.lift_line])]
-  filing = Filing { company: bakery, supports: Set.of(Kind.all), stages }
+  filing = Filing { company: bakery_org, supports: Set.of(Kind.all), stages }
   state.transfers.put("t", transfer.file(filing, "south", outline.of(office()), Moment.epoch()))
   for step in 0..steps {
     state.advance()

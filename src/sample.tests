@@ -1,13 +1,49 @@
-// A small company, for the tests of the rules.
+// The companies and numbers that the tests share. Each number has one name.
 import ./network { Kind, Network, Service }
+import ./party { OrgNumber }
 import ./stage { Handover, Stage }
 import ./tracing { Line, Number, Route, ServiceName }
 
-pub const main_line: Number = "+4680000001"
-pub const extension: Number = "+4680000002"
-pub const lift_line: Number = "+4680000003"
-pub const support: Number = "+4680000004"
-pub const mobile: Number = "+46701740605"  // It isn't the company's.
+// The bakery is the customer. The other two are there for calls that leave it.
+pub const bakery_org: OrgNumber = "556036-0793"
+pub const mill_org: OrgNumber = "556016-0680"
+pub const farm_org: OrgNumber = "202100-5489"
+pub const org_numbers: List<OrgNumber> = [bakery_org, mill_org, farm_org]
+
+pub const bakery_path: Str = "/companies/556036-0793"
+pub const mill_path: Str = "/companies/556016-0680"
+
+// The bakery's numbers at north that have no fixed use.
+pub const line_a: Number = "+4680000001"
+pub const line_b: Number = "+4680000002"
+pub const line_c: Number = "+4680000003"
+
+// Those at west.
+pub const west_line: Number = "+4680000005"
+pub const west_spare: Number = "+4680000006"
+
+// Those at north that are named for their use.
+pub const main_line: Number = "+4680000011"
+pub const extension: Number = "+4680000012"
+pub const lift_line: Number = "+4680000013"
+pub const support: Number = "+4680000014"
+pub const reception: Number = "+4680000015"
+pub const on_call: Number = "+4680000016"
+pub const relay: Number = "+4680000017"
+pub const plain_forward: Number = "+4680000018"
+pub const pbx_line: Number = "+4680000019"
+
+// The other companies' numbers.
+pub const mill_line: Number = "+4690000001"
+pub const mill_desk: Number = "+4690000002"
+pub const farm_line: Number = "+4691000001"
+
+// No company has these.
+pub const mobile: Number = "+46701740605"
+pub const other_mobile: Number = "+46701740606"
+
+// For a model, which knows a number by its index.
+pub fn numbered(index: Int) -> Number { "+468100000{index}" }
 
 pub fn at_north(routes: [(Number, Route)]) -> Map<Number, Line> {
   Map.of(routes, ((number, route)) => (number, Line { carrier: "north", route }))

@@ -5,11 +5,11 @@ import server/scenarios { Reply, TestClient, anonymous, as_user, checkpoint }
 import ./booking { Proposal }
 import ./main
 import ./rewiring { Rewiring }
+import ./sample { bakery_org, bakery_path, extension, lift_line, main_line, support }
 import ./tracing { Number, Route, ServiceName }
 import ./network { Kind }
 import ./stage { Stage }
 import ./transfer { Acknowledgment, Approval, Correction }
-import ./sample { extension, lift_line, main_line, support }
 
 pub fn with_server(scene: fn()) {
   scenarios.run(
@@ -43,9 +43,6 @@ pub fn new_company(operator: TestClient, name: Str, org_number: Str) -> TestClie
   new_account(operator, name, json.object().put("company", org_number).finish())
 }
 
-pub const bakery_org: Str = "556036-0793"
-pub const bakery_path: Str = "/companies/556036-0793"
-
 pub fn register(operator: TestClient, org_number: Str, carrier: Str, numbers: [Text]) -> Reply {
   body = json.object().put("carrier", carrier).put("numbers", numbers).finish()
   operator.post("/companies/{org_number}/numbers", body)
@@ -56,14 +53,14 @@ pub data Cast { operator: TestClient, north: TestClient, south: TestClient, bake
 const office_wiring: Str = """
   \{
     "services": \{
-      "board": \{"kind": "switchboard", "numbers": ["+4680000001", "+4680000002"]},
-      "lift": \{"kind": "elevator_phone", "numbers": ["+4680000003"], "dials": "+4680000004"}
+      "board": \{"kind": "switchboard", "numbers": ["+4680000011", "+4680000012"]},
+      "lift": \{"kind": "elevator_phone", "numbers": ["+4680000013"], "dials": "+4680000014"}
     },
     "routes": \{
-      "+4680000001": \{"rings": "board"},
-      "+4680000002": \{"rings": "board"},
-      "+4680000003": \{"rings": "lift"},
-      "+4680000004": \{"forwards": "+4680000001"}
+      "+4680000011": \{"rings": "board"},
+      "+4680000012": \{"rings": "board"},
+      "+4680000013": \{"rings": "lift"},
+      "+4680000014": \{"forwards": "+4680000011"}
     }
   }
   """

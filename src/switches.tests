@@ -1,11 +1,10 @@
 // Switches, as the carriers and the customer see them.
 import tasks
 import server/scenarios { becomes_true, kill, move_clock, power_loss, start }
-import ./sample { extension, lift_line, main_line, mobile, moving, support }
-import ./scene {
-  approve_with, bakery_org, bakery_path, carrier_of, filed_by, filing, rerouting, set_up,
-  with_server,
+import ./sample {
+  bakery_org, bakery_path, extension, lift_line, main_line, mobile, moving, support,
 }
+import ./scene { approve_with, carrier_of, filed_by, filing, rerouting, set_up, with_server }
 
 with scenarios
 
@@ -117,7 +116,7 @@ test "a service that's added after the approval isn't cut off without a new one"
     for stage in [1, 2] { cast.book(path, stage) }
     expect cast.switch(path, 1).int_at("stages_done") == 1
 
-    alarm = `{"services":{"alarm":{"kind":"alarm","numbers":["+4680000004"]}}}`
+    alarm = `{"services":{"alarm":{"kind":"alarm","numbers":["+4680000014"]}}}`
     expect cast.north.patch(bakery_path, alarm).status() == 204
     expect cast.begin(path, 2).text_at("error") == "network_changed"
     expect approve_with(cast.bakery, path).text_at("error") == "unacknowledged"
@@ -131,7 +130,7 @@ test "a group that has grown since the filing isn't split" {
     cast = set_up()
     path = cast.booked([moving([support])])
     chain =
-      `{"services":{"chain":{"kind":"forwarding_chain","numbers":["+4680000004","+4680000001"]}}}`
+      `{"services":{"chain":{"kind":"forwarding_chain","numbers":["+4680000014","+4680000011"]}}}`
     expect cast.north.patch(bakery_path, chain).status() == 204
     expect cast.begin(path, 1).status() == 409
     expect cast.bakery.get("{path}/consequences").text_at("error") == "splits_group"

@@ -1,14 +1,14 @@
 // What a refused everyday change tells one of the company's carriers.
 import json
 import server/scenarios { Reply }
-import ./answering {
-  Answered, answering_path, day_desk, lift_line, night_desk, on_call, pbx_line, reception,
-  set_up_answered, west_line,
-}
+import ./answering { Answered, set_up_answered }
 import ./cut_off { CutOffs }
 import ./rewiring { Rewiring }
-import ./sample { moving }
-import ./scene { approve_with, filed_by, bakery_path, is_refused, rerouting, with_server }
+import ./sample {
+  bakery_path, lift_line, mill_desk, mill_line, mill_path, moving, on_call, pbx_line, reception,
+  west_line,
+}
+import ./scene { approve_with, filed_by, is_refused, rerouting, with_server }
 import ./tracing { Number, ServiceName }
 
 with scenarios
@@ -23,11 +23,11 @@ test "a carrier's refusal has only the services and the lost numbers that it ser
     for (party, cut_offs) in [
       (
         cast.north,
-        `{"pbx":{"kind":"switchboard","is_disconnected":false,"lost_numbers":["+4680000004"]}}`,
+        `{"pbx":{"kind":"switchboard","is_disconnected":false,"lost_numbers":["+4680000019"]}}`,
       ),
       (
         cast.bakery,
-        `{"pbx":{"kind":"switchboard","is_disconnected":false,"lost_numbers":["+4680000004","+4680000005"]}}`,
+        `{"pbx":{"kind":"switchboard","is_disconnected":false,"lost_numbers":["+4680000019","+4680000005"]}}`,
       ),
     ] {
       refused = party.patch(bakery_path, rerouting(pbx_line, :nowhere))
@@ -48,7 +48,7 @@ test "a refused loop names its number to the customer, and to a carrier only if 
     expect cast.bakery.patch(bakery_path, back).text_at("number") == reception
 
     // This loop passes through the answering service.
-    around = rerouting(west_line, :forwards(night_desk))
+    around = rerouting(west_line, :forwards(mill_line))
     refused_again = west.patch(bakery_path, around)
     expect is_refused(refused_again, "forwarding_loop") and not refused_again.contains(reception)
     expect cast.bakery.patch(bakery_path, around).text_at("number") == reception
@@ -60,16 +60,16 @@ test "a refused loop names its number to the customer, and to a carrier only if 
 
 test "a transfer's consequences and refusals still show both carriers what's at a third" {
   with_server(() => {
-    Answered { cast, west, answerer } = set_up_answered()
-    expect west.patch(bakery_path, rerouting(west_line, :forwards(day_desk))).status() == 204
-    away = rerouting(day_desk, :nowhere)
-    expect answerer.patch(answering_path, away).status() == 204
+    Answered { cast, west, mill } = set_up_answered()
+    expect west.patch(bakery_path, rerouting(west_line, :forwards(mill_desk))).status() == 204
+    away = rerouting(mill_desk, :nowhere)
+    expect mill.patch(mill_path, away).status() == 204
     path = filed_by(cast.south, [moving([west_line], [(west_line, :nowhere)])])
     expect west.post("{path}/confirm", "").status() == 200
     expect approve_with(cast.bakery, path).status() == 200
 
-    back = rerouting(day_desk, :forwards(pbx_line))
-    expect answerer.patch(answering_path, back).status() == 204
+    back = rerouting(mill_desk, :forwards(pbx_line))
+    expect mill.patch(mill_path, back).status() == 204
     pbx_lost =
       `{"pbx":{"kind":"switchboard","is_disconnected":false,"lost_numbers":["+4680000005"]}}`
     expect cast.begin(path, 1).json_at("cut_offs") == pbx_lost
@@ -86,8 +86,8 @@ const numbers: List<Number> = [
   on_call,
   pbx_line,
   west_line,
-  night_desk,
-  day_desk,
+  mill_line,
+  mill_desk,
 ]
 
 const services: List<ServiceName> = ["lift", "oncall", "pbx", "telefax"]
@@ -111,8 +111,8 @@ fn Probe.body(self) -> Text {
 
 // Where a call ends, once it has come back from the answering service as often as it does.
 fn last_ending(company: Reply, number: Number) -> Text {
-  if number == night_desk { return last_ending(company, reception) }
-  if number == day_desk { return last_ending(company, pbx_line) }
+  if number == mill_line { return last_ending(company, reception) }
+  if number == mill_desk { return last_ending(company, pbx_line) }
   ends = company.json_at("numbers.{number}.ends")
   desk = numbers[5..].first_where(it => ends.contains(it)) else return ends
   last_ending(company, desk)
@@ -132,7 +132,7 @@ test "whatever a carrier tries, it's refused with just its own part of what the 
   with_server(() => {
     Answered { cast, west, .. } = set_up_answered()
     telefax =
-      `{"services":{"telefax":{"kind":"fax","numbers":["+4680000005"],"dials":"+4680000002"}}}`
+      `{"services":{"telefax":{"kind":"fax","numbers":["+4680000005"],"dials":"+4680000015"}}}`
     expect west.patch(bakery_path, telefax).status() == 204
     for probe in probes {
       for (carrier, is_west) in [(cast.north, false), (west, true)] {

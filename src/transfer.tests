@@ -1,4 +1,6 @@
-import ./sample { at_north, lift_line, main_line, mobile, moving, support, to_south }
+import ./sample {
+  at_north, bakery_org, lift_line, main_line, mill_line, mobile, moving, support, to_south,
+}
 
 // `approve` refuses such an approval, but the store may hold one from an earlier release.
 test "an approval that doesn't name a chain doesn't cover it, until the customer approves again" {
@@ -13,7 +15,7 @@ test "an approval that doesn't name a chain doesn't cover it, until the customer
 
   var approval = Approval { revision: company.revision }
   var stored = Transfer {
-    company: "556036-0793",
+    company: bakery_org,
     handover: to_south(),
     stages: [moving([main_line], [(main_line, :nowhere)])],
     filed_at: Clock.now(),
@@ -39,7 +41,6 @@ test "an approval that doesn't name a chain doesn't cover it, until the customer
 }
 
 test "an earlier release's approval covers whatever its services lose, until the next approval" {
-  mill_line: Number = "+4690000001"
   var services = copy sample.office().services, company = Company("Bageriet AB")
   services["lift"].dials = mill_line
   company.set_network(Network(sample.office().lines, services))
@@ -64,7 +65,7 @@ test "an earlier release's approval covers whatever its services lose, until the
 // The office's transfer of the support number and then the lift's, which is approved and booked.
 fn ready_for(company: Company) -> Transfer {
   stages: Stages = [moving([support]), moving([lift_line], [(lift_line, :rings("lift"))])]
-  filing = Filing { company: "556036-0793", supports: Set.of(Kind.all), stages }
+  filing = Filing { company: bakery_org, supports: Set.of(Kind.all), stages }
   var ready = file(filing, "south", outline.of(company.network), Clock.now())
   ready.confirm_ownership()
   ready.approve(Approval { revision: ready.revision(company) }, company, Neighbors {})

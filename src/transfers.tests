@@ -1,10 +1,12 @@
 import tasks
 import server/scenarios { kill, move_clock, start }
 import ./rewiring { NewService, Rewiring }
-import ./sample { extension, lift_line, main_line, mobile, moving, support }
+import ./sample {
+  bakery_org, bakery_path, extension, lift_line, main_line, mill_org, mobile, moving, support,
+}
 import ./scene {
-  Cast, approve_with, bakery_org, bakery_path, filed_by, filing, new_carrier, new_company,
-  rerouting, set_up, signed_in, with_server,
+  Cast, approve_with, filed_by, filing, new_carrier, new_company, rerouting, set_up, signed_in,
+  with_server,
 }
 import ./tracing { Number, Route }
 
@@ -21,7 +23,7 @@ test "a filing is widened to whole groups, and only its parties see it" {
     }
 
     expect new_carrier(operator, "west").get(path).status() == 404
-    expect new_company(operator, "mill", "556016-0680").get(path).status() == 404
+    expect new_company(operator, "mill", mill_org).get(path).status() == 404
   })
 }
 
@@ -34,9 +36,9 @@ test "a filing is validated" {
     expect south.post("/transfers", filing([])).status() == 400
     expect south.post("/transfers", filing([moving([])])).status() == 400
 
-    for_mill = fair.replace(bakery_org, "556016-0680")
+    for_mill = fair.replace(bakery_org, mill_org)
     expect south.post("/transfers", for_mill).text_at("error") == "unknown_company"
-    _ = new_company(operator, "mill", "556016-0680")
+    _ = new_company(operator, "mill", mill_org)
     expect south.post("/transfers", for_mill).text_at("error") == "unknown_number"
 
     _ = new_carrier(operator, "west")

@@ -4,20 +4,11 @@ import json
 import server/scenarios { Reply, TestClient }
 import ./network { Kind }
 import ./rewiring { NewService, Rewiring }
-import ./scene { Cast, bakery_org, bakery_path, new_carrier, new_company, register, signed_in }
+import ./sample {
+  bakery_org, bakery_path, line_a, line_b, line_c, mill_line, mill_org, west_line, west_spare,
+}
+import ./scene { Cast, new_carrier, new_company, register, signed_in }
 import ./tracing { Number, Route, ServiceName }
-
-pub const north_a: Number = "+4680000001"
-pub const north_b: Number = "+4680000002"
-pub const north_c: Number = "+4680000003"
-pub const west_w: Number = "+4680000004"
-pub const west_v: Number = "+4680000005"
-pub const mill_x: Number = "+4680000008"
-pub const mobile_m: Number = "+46701740605"
-pub const mobile_n: Number = "+46701740606"
-
-pub const mill_org: Str = "556016-0680"
-pub const mill_path: Str = "/companies/556016-0680"
 
 pub data TwoCarriers { cast: Cast, west: TestClient, mill: TestClient }
 
@@ -27,9 +18,9 @@ pub fn set_up_two_carriers() -> TwoCarriers {
   west = new_carrier(operator, "west")
   bakery = new_company(operator, "bakery", bakery_org)
   mill = new_company(operator, "mill", mill_org)
-  expect register(operator, bakery_org, "north", [north_a, north_b, north_c]).status() == 204
-  expect register(operator, bakery_org, "west", [west_w, west_v]).status() == 204
-  expect register(operator, mill_org, "north", [mill_x]).status() == 204
+  expect register(operator, bakery_org, "north", [line_a, line_b, line_c]).status() == 204
+  expect register(operator, bakery_org, "west", [west_line, west_spare]).status() == 204
+  expect register(operator, mill_org, "north", [mill_line]).status() == 204
   TwoCarriers { cast: Cast { operator, north, south, bakery }, west, mill }
 }
 

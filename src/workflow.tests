@@ -1,7 +1,7 @@
 // Takes the real server through generated steps of a two-stage transfer, beside a plain model.
 import server/scenarios { kill, move_clock, start, wait }
-import ./sample { extension, lift_line, main_line, moving, support }
-import ./scene { Cast, bakery_path, carrier_of, filed_by, rerouting, set_up, with_server }
+import ./sample { bakery_path, extension, lift_line, main_line, moving, support }
+import ./scene { Cast, carrier_of, filed_by, rerouting, set_up, with_server }
 import ./tracing { Route }
 
 // `proceed` is whichever step comes next on a good day, so that the later states are reached often.
@@ -194,7 +194,7 @@ test "a transfer and its numbers follow the model, whatever is tried when" (step
 
       expect cast.bakery.get(bakery_path).json_at("numbers.{extension}.route")
         == if stages_moved > 0 and model.has_route[0] {
-          `{"forwards":"+4680000001"}`
+          `{"forwards":"+4680000011"}`
         } else {
           `{"rings":"board"}`
         }
