@@ -1,32 +1,15 @@
 // What the tests of bookings share. Their times count from the start of the case.
 import server/scenarios { Reply, TestClient, checkpoint, move_clock }
-import ./sample { bakery_org, bakery_path, line_a, line_b, line_c, moving, west_line }
-import ./scene {
-  Cast, booking_ids, filed_by, new_carrier, new_company, proposal, register, signed_in,
-}
-
-const wiring: Str = """
-  \{
-    "services": \{"pbx": \{"kind": "switchboard", "numbers": ["+4680000001"]}},
-    "routes": \{"+4680000001": \{"rings": "pbx"}}
-  }
-  """
+import ./sample { line_a, line_b, line_c, moving, small_pbx }
+import ./scene { Cast, booking_ids, filed_by, proposal, set_up }
 
 // `path` is south's transfer, which is approved. It has A in stage 1, and B in stage 2.
 pub data Case { cast: Cast, west: TestClient, path: Text, start: Moment }
 
 pub fn set_up_case() -> Case {
-  operator = signed_in("operator")
-  (north, south) = (new_carrier(operator, "north"), new_carrier(operator, "south"))
-  west = new_carrier(operator, "west")
-  bakery = new_company(operator, "bakery", bakery_org)
-  expect register(operator, bakery_org, "north", [line_a, line_b, line_c]).status() == 204
-  expect register(operator, bakery_org, "west", [west_line]).status() == 204
-  expect north.patch(bakery_path, wiring).status() == 204
-
-  cast = Cast { operator, north, south, bakery }
+  cast = set_up(small_pbx())
   path = cast.approved([moving([line_a]), moving([line_b])])
-  Case { cast, west, path, start: scene.now() }
+  Case { cast, west: cast.west, path, start: scene.now() }
 }
 
 // The same case, but about a transfer that west now files for C.

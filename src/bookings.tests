@@ -4,7 +4,7 @@ import tasks
 import server/scenarios { becomes_true, kill, start }
 import ./booked { Case, is_invalid, set_up_case }
 import ./sample { bakery_org, bakery_path, line_a, line_c, mill_line, mill_org, moving }
-import ./scene { Cast, booking_ids, carrier_of, filed_by, is_refused, new_company, with_server }
+import ./scene { Cast, booking_ids, carrier_of, filed_by, is_refused, with_server }
 
 with scenarios
 
@@ -32,9 +32,9 @@ test "a proposal is shown in stage order, accepted by its proposer alone, and ou
 test "only the customer and the new carrier propose, from the confirmation until the end" {
   with_server(() => {
     case = set_up_case()
-    Cast { operator, north, south, bakery } = case.cast
+    Cast { operator, north, south, bakery, .. } = case.cast
     for party in [operator, north] { expect case.propose(party, 1, 1h, 3h).status() == 403 }
-    for stranger in [case.west, new_company(operator, "mill", mill_org)] {
+    for stranger in [case.west, case.cast.mill] {
       expect case.propose(stranger, 1, 1h, 3h).status() == 404
     }
 
@@ -116,7 +116,7 @@ test "a window's times may be far off or in another zone, but have to be times" 
 test "a booking is agreed once all three have accepted it, and nobody else can" {
   with_server(() => {
     case = set_up_case()
-    Cast { operator, north, south, bakery } = case.cast
+    Cast { operator, north, south, bakery, .. } = case.cast
     expect case.propose(south, 1, 1h, 3h).status() == 201
     expect case.accept(operator, 1).status() == 403 and case.accept(case.west, 1).status() == 404
 
@@ -189,7 +189,7 @@ test "the customer can't accept overlapping windows in two transfers, but a carr
 test "a window isn't taken by one that has closed, or by another company's" {
   with_server(() => {
     case = set_up_case()
-    Cast { operator, north, south, bakery } = case.cast
+    Cast { operator, north, south, bakery, .. } = case.cast
     other = case.filed_by_west()
     expect north.post("{other.path}/confirm", "").status() == 200
     expect other.propose(bakery, 1, 0h, 2h).status() == 201
@@ -199,12 +199,11 @@ test "a window isn't taken by one that has closed, or by another company's" {
     expect is_refused(case.propose(bakery, 2, 1h, 2h), "out_of_order")
     expect is_refused(case.propose(bakery, 2, 1h, 3h), "window_taken")
 
-    mill = new_company(operator, "mill", mill_org)
     expect scene.register(operator, mill_org, "north", [mill_line]).status() == 204
     body = scene.filing([moving([mill_line])]).replace(bakery_org, mill_org)
     mills = Case { ..case, path: "/transfers/{south.post("/transfers", body).text_at("id")}" }
     expect north.post("{mills.path}/confirm", "").status() == 200
-    expect mills.propose(mill, 1, 1h, 3h).status() == 201
+    expect mills.propose(case.cast.mill, 1, 1h, 3h).status() == 201
 
     case.move_to(2h)
     expect case.propose(bakery, 2, 1h, 3h).status() == 201

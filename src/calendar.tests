@@ -1,7 +1,7 @@
 import server/scenarios { Reply, TestClient, kill, start }
 import ./booked { Case, set_up_case }
-import ./sample { bakery_path, line_c, mill_org, mobile }
-import ./scene { Cast, approve_with, booking_ids, new_company, rerouting, with_server }
+import ./sample { bakery_path, line_c, mobile }
+import ./scene { Cast, approve_with, booking_ids, rerouting, with_server }
 
 with scenarios
 
@@ -22,7 +22,7 @@ fn calendar_of(party: TestClient) -> List<(Text, Int, Bool)> { entries(party.get
 test "a calendar has the party's live bookings in order, and says which need approval" {
   with_server(() => {
     case = set_up_case()
-    Cast { operator, north, south, bakery } = case.cast
+    Cast { operator, north, south, bakery, .. } = case.cast
     expect case.propose(south, 1, 5h, 7h).status() == 201
     expect case.propose(south, 2, 4h, 6h).status() == 201
     other = case.filed_by_west()
@@ -38,7 +38,7 @@ test "a calendar has the party's live bookings in order, and says which need app
     ]
     for party in [north, bakery, operator] { expect calendar_of(party) == all }
     expect calendar_of(south) == all[1..] and calendar_of(case.west) == all[..1]
-    expect new_company(operator, "mill", mill_org).get("/bookings").body == `{"bookings":[]}`
+    expect case.cast.mill.get("/bookings").body == `{"bookings":[]}`
 
     expect bakery.patch(bakery_path, rerouting(line_c, :forwards(mobile))).status() == 204
     expect calendar_of(north).map(it => it.2) == [true, true, true]

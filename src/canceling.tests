@@ -1,15 +1,14 @@
 // The customer's way out of a transfer.
 import tasks
 import server/scenarios
-import ./answering { Answered, set_up_answered }
-import ./sample { bakery_path, moving, pbx_line, reception }
-import ./scene { carrier_of, filing, is_refused, with_server }
+import ./sample { answered, answering_mill, bakery_path, moving, pbx_line, reception }
+import ./scene { carrier_of, filing, is_refused, set_up, with_server }
 
 with scenarios
 
 test "the customer's cancel rolls a switch back, even if one carrier has confirmed it" {
   with_server(() => {
-    Answered { cast, west, .. } = set_up_answered()
+    cast = set_up(answered(), answering_mill())
     path = cast.booked([moving([pbx_line])])
     expect cast.begin(path, 1).int_at("switch.id") == 1
     expect cast.south.post("{path}/switches/1/confirm", "").status() == 200
@@ -25,13 +24,13 @@ test "the customer's cancel rolls a switch back, even if one carrier has confirm
 
     expect is_refused(cast.north.post("{path}/switches/1/confirm", ""), "switch_over")
     expect is_refused(cast.begin(path, 1), "wrong_status")
-    expect west.post("/transfers", filing([moving([pbx_line])])).status() == 201
+    expect cast.west.post("/transfers", filing([moving([pbx_line])])).status() == 201
   })
 }
 
 test "a cancel during a switch leaves the stages that are done" {
   with_server(() => {
-    cast = set_up_answered().cast
+    cast = set_up(answered(), answering_mill())
     path = cast.booked([moving([pbx_line]), moving([reception])])
     expect cast.switch(path, 1).int_at("stages_done") == 1
     expect cast.begin(path, 2).status() == 201
@@ -46,7 +45,7 @@ test "a cancel during a switch leaves the stages that are done" {
 
 test "when a cancel races the carriers, it loses only to a transfer that has ended" {
   with_server(() => {
-    cast = set_up_answered().cast
+    cast = set_up(answered(), answering_mill())
     earlier = cast.bakery.get(bakery_path).body
     path = cast.booked([moving([pbx_line])])
     expect cast.begin(path, 1).status() == 201

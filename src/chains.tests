@@ -1,46 +1,34 @@
 // A forwarding chain's cut-offs, as the carriers and the customer see them.
 import json
 import server/scenarios
-import ./network { Kind }
+import ./network { Kind, Network }
 import ./rewiring { NewService, Rewiring }
 import ./sample {
-  bakery_org, bakery_path, mobile, moving, on_call, other_mobile, pbx_line, plain_forward, relay,
+  bakery_path, mobile, moving, network_of, on_call, other_mobile, pbx_line, plain_forward, relay,
 }
-import ./scene {
-  Cast, approve_with, filed_by, is_refused, new_carrier, new_company, rerouting, signed_in,
-  with_server,
-}
+import ./scene { Cast, approve_with, filed_by, is_refused, rerouting, set_up, with_server }
 import ./stage { Stage }
 import ./tracing { Number, Route }
 
 with scenarios
 
-const wiring: Str = """
-  \{
-    "services": \{
-      "oncall": \{"kind": "forwarding_chain", "numbers": ["+4680000016", "+4680000017"]},
-      "pbx": \{"kind": "switchboard", "numbers": ["+4680000019"]}
-    },
-    "routes": \{
-      "+4680000016": \{"forwards": "+4680000017"},
-      "+4680000017": \{"forwards": "+46701740605"},
-      "+4680000018": \{"forwards": "+46701740606"},
-      "+4680000019": \{"rings": "pbx"}
-    }
-  }
-  """
+// The chain passes its calls on to a mobile. No service depends on the plain forward.
+fn with_chain() -> Network {
+  network_of(
+    [
+      (on_call, :forwards(relay)),
+      (relay, :forwards(mobile)),
+      (plain_forward, :forwards(other_mobile)),
+      (pbx_line, :rings("pbx")),
+    ],
+    services: [
+      ("oncall", sample.service(:forwarding_chain, [on_call, relay])),
+      ("pbx", sample.service(:switchboard, [pbx_line])),
+    ],
+  )
+}
 
 const whole_chain_lost: Str = `{"oncall":{"kind":"forwarding_chain","is_disconnected":false,"lost_numbers":["+4680000016","+4680000017"]}}`
-
-fn set_up_chain() -> Cast {
-  operator = signed_in("operator")
-  (north, south) = (new_carrier(operator, "north"), new_carrier(operator, "south"))
-  bakery = new_company(operator, "bakery", bakery_org)
-  numbers: List<Text> = [on_call, relay, plain_forward, pbx_line]
-  expect scene.register(operator, bakery_org, "north", numbers).status() == 204
-  expect north.patch(bakery_path, wiring).status() == 204
-  Cast { operator, north, south, bakery }
-}
 
 // South files a transfer of one stage, and north confirms it. Returns its path.
 fn confirmed(cast: Cast, stage: Stage, supports: Kind) -> Text {
@@ -55,7 +43,7 @@ fn cut_offs_of(cast: Cast, path: Str) -> Text {
 
 test "a stage that drops a chain's last forward needs the chain acknowledged" {
   with_server(() => {
-    cast = set_up_chain()
+    cast = set_up(with_chain())
     path = confirmed(cast, moving([on_call], [(relay, :nowhere)]), :forwarding_chain)
     expect cut_offs_of(cast, path) == whole_chain_lost
     expect is_refused(approve_with(cast.bakery, path), "unacknowledged")
@@ -67,7 +55,7 @@ test "a stage that drops a chain's last forward needs the chain acknowledged" {
 
 test "a chain that takes another way to the same ending isn't cut off" {
   with_server(() => {
-    cast = set_up_chain()
+    cast = set_up(with_chain())
     path = confirmed(cast, moving([on_call], [(on_call, :forwards(mobile))]), :forwarding_chain)
     expect cut_offs_of(cast, path) == `{}`
     expect is_refused(approve_with(cast.bakery, path, [(1, "oncall")]), "not_cut_off")
@@ -76,7 +64,7 @@ test "a chain that takes another way to the same ending isn't cut off" {
 
 test "a chain loses only the numbers whose calls are lost" {
   with_server(() => {
-    cast = set_up_chain()
+    cast = set_up(with_chain())
     path = confirmed(cast, moving([on_call], [(on_call, :nowhere)]), :forwarding_chain)
     expect cut_offs_of(cast, path)
       == `{"oncall":{"kind":"forwarding_chain","is_disconnected":false,"lost_numbers":["+4680000016"]}}`
@@ -85,7 +73,7 @@ test "a chain loses only the numbers whose calls are lost" {
 
 test "only the customer can send a chain's calls somewhere else" {
   with_server(() => {
-    Cast { north, bakery, .. } = set_up_chain()
+    Cast { north, bakery, .. } = set_up(with_chain())
     earlier = bakery.get(bakery_path).body
     refused = north.patch(bakery_path, rerouting(relay, :forwards(other_mobile)))
     expect is_refused(refused, "unacknowledged") and refused.json_at("cut_offs") == whole_chain_lost
@@ -104,14 +92,14 @@ test "a chain's own numbers are those that it had before the change" {
         "routes": \{"+4680000017": "nowhere"}
       }
       """
-    refused = set_up_chain().north.patch(bakery_path, change)
+    refused = set_up(with_chain()).north.patch(bakery_path, change)
     expect is_refused(refused, "unacknowledged") and refused.json_at("cut_offs") == whole_chain_lost
   })
 }
 
 test "a chain that's already dead is mended without an acknowledgment" {
   with_server(() => {
-    Cast { north, bakery, .. } = set_up_chain()
+    Cast { north, bakery, .. } = set_up(with_chain())
     expect bakery.patch(bakery_path, rerouting(relay, :nowhere, ["oncall"])).status() == 204
     expect north.patch(bakery_path, rerouting(relay, :forwards(mobile))).status() == 204
   })
@@ -119,7 +107,7 @@ test "a chain that's already dead is mended without an acknowledgment" {
 
 test "a chain that doesn't move is cut off with the service that it ends at" {
   with_server(() => {
-    cast = set_up_chain()
+    cast = set_up(with_chain())
     to_pbx = rerouting(relay, :forwards(pbx_line), ["oncall"])
     expect cast.bakery.patch(bakery_path, to_pbx).status() == 204
 
@@ -135,7 +123,7 @@ test "a chain that doesn't move is cut off with the service that it ends at" {
 
 test "a forward that no service depends on shows in the calls, and cuts nothing off" {
   with_server(() => {
-    cast = set_up_chain()
+    cast = set_up(with_chain())
     path = confirmed(cast, moving([plain_forward], [(plain_forward, :nowhere)]), :phone)
     expect cast.bakery.get("{path}/consequences").json_at("stages.0.calls.{plain_forward}")
       == `{"before":{"outside":"+46701740606"},"after":"nowhere"}`
@@ -145,7 +133,7 @@ test "a forward that no service depends on shows in the calls, and cuts nothing 
 
 test "a carrier can't take a number out of a chain, and then drop its forward" {
   with_server(() => {
-    Cast { north, bakery, .. } = set_up_chain()
+    Cast { north, bakery, .. } = set_up(with_chain())
     without_on_call =
       `{"services":{"oncall":{"kind":"forwarding_chain","numbers":["+4680000017"]}}}`
     expect north.patch(bakery_path, without_on_call).status() == 403
@@ -191,7 +179,7 @@ fn Tampering.body(self) -> Text {
 test "no run of changes by a carrier sends a chain's calls anywhere else" (steps: [Tampering; 12]) {
   set_time_limit(120s)
   with_server(() => {
-    Cast { north, bakery, .. } = set_up_chain()
+    Cast { north, bakery, .. } = set_up(with_chain())
     for step in steps {
       expect north.patch(bakery_path, step.body()).status() is 204 | 403 | 409
       shown = bakery.get(bakery_path)

@@ -3,41 +3,28 @@ import json
 import tasks
 import server/scenarios { Reply, kill, move_clock, start, wait }
 import ./booked { is_invalid }
+import ./network { Network }
 import ./sample {
-  bakery_org, bakery_path, line_a, line_b, line_c, mill_org, mobile, moving, other_mobile,
+  bakery_path, line_a, line_b, line_c, mobile, moving, network_of, office, other_mobile,
 }
 import ./scene {
-  Cast, approve_with, carrier_of, correct, filed_by, is_refused, new_carrier, new_company, register,
-  signed_in, with_server,
+  Cast, approve_with, carrier_of, correct, filed_by, is_refused, set_up, with_server,
 }
 import ./stage { Stage }
 import ./tracing { Number, Route }
 
 with scenarios
 
-const wiring: Str = """
-  \{
-    "services": \{"pbx": \{"kind": "switchboard", "numbers": ["+4680000001"]}},
-    "routes": \{"+4680000001": \{"rings": "pbx"}, "+4680000002": \{"forwards": "+46701740605"}}
-  }
-  """
+fn forwarding_pbx() -> Network {
+  network_of([(line_a, :rings("pbx")), (line_b, :forwards(mobile)), (line_c, :nowhere)], services: [
+    ("pbx", sample.service(:switchboard, [line_a])),
+  ])
+}
 
 const as_filed: List<Stage> = [
   moving([line_a], [(line_a, :forwards(other_mobile))]),
   moving([line_b, line_c], [(line_b, :nowhere), (line_c, :forwards(mobile))]),
 ]
-
-// The bakery has A, B and C at north, and south has filed for them. It returns that path too.
-fn set_up_filing(is_confirmed: Bool = true) -> (Cast, Text) {
-  operator = signed_in("operator")
-  (north, south) = (new_carrier(operator, "north"), new_carrier(operator, "south"))
-  bakery = new_company(operator, "bakery", bakery_org)
-  expect register(operator, bakery_org, "north", [line_a, line_b, line_c]).status() == 204
-  expect north.patch(bakery_path, wiring).status() == 204
-  path = filed_by(south, as_filed)
-  if is_confirmed { expect north.post("{path}/confirm", "").status() == 200 }
-  (Cast { operator, north, south, bakery }, path)
-}
 
 fn stages_in(shown: Reply) -> List<Stage> { json.decode<List<Stage>>(shown.json_at("stages")) }
 
@@ -47,7 +34,8 @@ fn Cast.route_of(self, number: Number) -> Route {
 
 test "a correction changes the routes that it names, and no call yet" {
   with_server(() => {
-    (cast, path) = set_up_filing()
+    cast = set_up(forwarding_pbx())
+    path = cast.confirmed(as_filed)
     (filed, network) = (cast.south.get(path), cast.bakery.get(bakery_path).body)
     corrected =
       cast.south.patch("{path}/stages/2", `{"routes":{"+4680000003":{"forwards":"+46701740606"}}}`)
@@ -69,7 +57,8 @@ test "a correction changes the routes that it names, and no call yet" {
 
 test "a route that's taken out is as though it hadn't been filed" {
   with_server(() => {
-    (cast, path) = set_up_filing()
+    cast = set_up(forwarding_pbx())
+    path = cast.confirmed(as_filed)
     expect cast.bakery.get("{path}/consequences").text_at("stages.0.cut_offs.pbx.kind")
       == "switchboard"
     corrected = cast.south.patch("{path}/stages/1", `{"routes":{"+4680000001":null}}`)
@@ -86,7 +75,8 @@ test "a route that's taken out is as though it hadn't been filed" {
 
 test "a corrected stage keeps its agreed booking" {
   with_server(() => {
-    (cast, path) = set_up_filing()
+    cast = set_up(forwarding_pbx())
+    path = cast.confirmed(as_filed)
     cast.book(path, 1)
     bookings = cast.south.get(path).json_at("bookings")
     corrected = correct(cast.south, path, 1, [(line_a, :forwards(mobile))])
@@ -97,19 +87,19 @@ test "a corrected stage keeps its agreed booking" {
 
 test "only the new carrier corrects a stage, and it needn't wait for the old one" {
   with_server(() => {
-    (cast, path) = set_up_filing(is_confirmed: false)
+    cast = set_up(forwarding_pbx())
+    path = filed_by(cast.south, as_filed)
     routes: List<(Number, Route?)> = [(line_a, :forwards(mobile))]
     corrected = correct(cast.south, path, 1, routes)
     expect corrected.status() == 200 and corrected.text_at("status") == "filed"
 
     // These come before any other refusal.
-    strangers = [new_carrier(cast.operator, "west"), new_company(cast.operator, "mill", mill_org)]
     for stage in [1, 3] {
       for party in [cast.bakery, cast.north, cast.operator] {
         expect correct(party, path, stage, routes).status() == 403
       }
 
-      for stranger in strangers {
+      for stranger in [cast.west, cast.mill] {
         expect correct(stranger, path, stage, routes).status() == 404
       }
     }
@@ -118,7 +108,8 @@ test "only the new carrier corrects a stage, and it needn't wait for the old one
 
 test "a correction names a stage that exists, and only numbers that it moves" {
   with_server(() => {
-    (cast, path) = set_up_filing()
+    cast = set_up(forwarding_pbx())
+    path = cast.confirmed(as_filed)
     both = correct(cast.south, path, 1, [(line_a, :nowhere), (line_b, :nowhere)])
     for refused in [both, correct(cast.south, path, 1, [(line_b, none)])] {
       expect is_invalid(refused, "route_outside_stage")
@@ -141,7 +132,8 @@ test "a correction names a stage that exists, and only numbers that it moves" {
 
 test "a correction is refused if the stages' own forwards would make a loop" {
   with_server(() => {
-    (cast, path) = set_up_filing()
+    cast = set_up(forwarding_pbx())
+    path = cast.confirmed(as_filed)
     expect correct(cast.south, path, 1, [(line_a, :forwards(line_b))]).status() == 200
     back: List<(Number, Route?)> = [(line_b, :forwards(line_a))]
     refused = correct(cast.south, path, 2, back)
@@ -160,7 +152,8 @@ test "a correction is refused if the stages' own forwards would make a loop" {
 
 test "a stage isn't corrected while it's switching, once it's done, or after the transfer ends" {
   with_server(() => {
-    (cast, path) = set_up_filing()
+    cast = set_up(forwarding_pbx())
+    path = cast.confirmed(as_filed)
     expect approve_with(cast.bakery, path, [(1, "pbx")]).status() == 200
     cast.book(path, 1)
     expect cast.begin(path, 1).status() == 201
@@ -180,12 +173,12 @@ test "a stage isn't corrected while it's switching, once it's done, or after the
   })
 }
 
-// Both stages are approved as they were filed, and booked.
-fn set_up_booked() -> (Cast, Text) {
-  (cast, path) = set_up_filing()
-  expect approve_with(cast.bakery, path, [(1, "pbx")]).status() == 200
-  for stage in [1, 2] { cast.book(path, stage) }
-  (cast, path)
+// Returns the path of a transfer whose stages are approved as they were filed, and booked.
+fn Cast.ready(self) -> Text {
+  path = @confirmed(as_filed)
+  expect approve_with(@bakery, path, [(1, "pbx")]).status() == 200
+  for stage in [1, 2] { @book(path, stage) }
+  path
 }
 
 fn Cast.needs_approval(self) -> Bool {
@@ -194,7 +187,8 @@ fn Cast.needs_approval(self) -> Bool {
 
 test "after a correction of any stage, nothing moves until the customer approves again" {
   with_server(() => {
-    (cast, path) = set_up_booked()
+    cast = set_up(forwarding_pbx())
+    path = cast.ready()
     (stage, number) = each((1, line_a), (2, line_c))
     expect correct(cast.south, path, stage, [(number, :nowhere)]).status() == 200
     expect cast.needs_approval() and is_refused(cast.begin(path, 1), "network_changed")
@@ -208,7 +202,8 @@ test "after a correction of any stage, nothing moves until the customer approves
 
 test "consequences that were read before a correction can't be approved" {
   with_server(() => {
-    (cast, path) = set_up_filing()
+    cast = set_up(forwarding_pbx())
+    path = cast.confirmed(as_filed)
     revision = cast.bakery.get("{path}/consequences").int_at("revision")
     seen = "\{\"revision\":{revision},\"acknowledged\":[\{\"stage\":1,\"service\":\"pbx\"}]}"
 
@@ -220,7 +215,8 @@ test "consequences that were read before a correction can't be approved" {
 
 test "a correction that's refused or changes nothing keeps the approval" {
   with_server(() => {
-    (cast, path) = set_up_booked()
+    cast = set_up(forwarding_pbx())
+    path = cast.ready()
     before = cast.south.get(path).body
     expect correct(cast.south, path, 1, []).body == before
     expect correct(cast.south, path, 2, [(line_b, :nowhere)]).body == before
@@ -231,7 +227,8 @@ test "a correction that's refused or changes nothing keeps the approval" {
 
 test "a later stage is corrected during a switch, and needs approval however that ends" {
   with_server(() => {
-    (cast, path) = set_up_booked()
+    cast = set_up(forwarding_pbx())
+    path = cast.ready()
     expect cast.begin(path, 1).status() == 201
     expect correct(cast.south, path, 2, [(line_b, none)]).text_at("status") == "switching"
     expect cast.bakery.get("{path}/consequences").text_at("stages.1.calls.{line_b}.after.outside")
@@ -267,7 +264,8 @@ test "a later stage is corrected during a switch, and needs approval however tha
 
 test "a loop through a switching stage is refused at once, and one through a done stage later" {
   with_server(() => {
-    (cast, path) = set_up_booked()
+    cast = set_up(forwarding_pbx())
+    path = cast.ready()
     expect correct(cast.south, path, 1, [(line_a, :forwards(line_b))]).status() == 200
     expect approve_with(cast.bakery, path, [(1, "pbx")]).status() == 200
     expect cast.begin(path, 1).status() == 201
@@ -287,7 +285,7 @@ test "a loop through a switching stage is refused at once, and one through a don
 
 test "a correction doesn't disturb another transfer, before its switch or during it" {
   with_server(() => {
-    cast = scene.set_up()
+    cast = set_up(office())
     path = cast.approved([moving([sample.support])])
     other = cast.booked([moving([sample.lift_line])])
     shown = [other, "{other}/consequences", "/bookings"].map(it => cast.bakery.get(it).body)
@@ -303,7 +301,8 @@ test "a correction doesn't disturb another transfer, before its switch or during
 
 test "when a correction races the start of its switch, just one of them happens" {
   with_server(() => {
-    (cast, path) = set_up_booked()
+    cast = set_up(forwarding_pbx())
+    path = cast.ready()
     replies = simulate(only: [], () => tasks.map_index(2, index => {
       if index == 0 {
         cast.begin(path, 1)

@@ -3,16 +3,15 @@ import json
 import server/scenarios { becomes_true, kill, move_clock, start, set_disk_fault, wait }
 import ./sample {
   bakery_path, line_a, line_b, line_c, mill_line, mill_path, mobile, moving, other_mobile,
-  west_line,
+  two_carriers, unwired, west_line,
 }
-import ./scene { carrier_of, proposal, with_server }
-import ./two_carriers { TwoCarriers, on, rewire, set_up_two_carriers }
+import ./scene { Cast, carrier_of, on, proposal, rewire, set_up, with_server }
 
 with scenarios
 
 test "a number is back at the old carrier from the deadline on, though the disk takes no writes" {
   with_server(() => {
-    cast = set_up_two_carriers().cast
+    cast = set_up(two_carriers())
     expect rewire(cast.bakery, routes: [(line_a, :forwards(mobile))]).status() == 204
     path = cast.booked([moving([line_a], [(line_a, :forwards(other_mobile))])])
     expect cast.begin(path, 1).status() == 201
@@ -37,10 +36,10 @@ test "a number is back at the old carrier from the deadline on, though the disk 
 }
 
 // All that each party is told of the companies and their numbers, refusals included.
-fn TwoCarriers.all_shown(self) -> List<Text> {
+fn Cast.all_shown(self) -> List<Text> {
   numbers = [line_a, line_b, line_c, west_line, mill_line].map(number => "/numbers/{number}")
   paths = numbers + [bakery_path, mill_path].map(path => copy path)
-  clients = [@cast.operator, @cast.north, @cast.south, @cast.bakery, @west, @mill]
+  clients = [@operator, @north, @south, @bakery, @west, @mill]
   clients.flat_map(client => paths.map(path => copy client.get(path).body))
 }
 
@@ -49,8 +48,7 @@ test "from a switch's deadline on, everyone is shown just what they were before 
   set_time_limit(120s)
   (stage, window, is_half_confirmed) = (each(1, 2), each(30m, 2h), each(false, true))
   with_server(() => {
-    parties = set_up_two_carriers()
-    cast = parties.cast
+    cast = set_up(two_carriers(), unwired([mill_line]))
     wired = rewire(cast.bakery, services: [("desk", on(line_b, :phone))], routes: [
       (line_b, :rings("desk")),
       (west_line, :forwards(line_a)),
@@ -71,27 +69,27 @@ test "from a switch's deadline on, everyone is shown just what they were before 
       expect party.post("{path}/bookings/{stage}/accept", "").status() == 200
     }
 
-    before = parties.all_shown()
+    before = cast.all_shown()
     deadline = json.decode<Moment>(cast.begin(path, stage).json_at("switch.deadline"))
     if is_half_confirmed {
       expect cast.south.post("{path}/switches/{stage}/confirm", "").status() == 200
     }
 
-    during = parties.all_shown()
+    during = cast.all_shown()
     set_disk_fault(:full)
     move_clock(deadline - scene.now() - 5s)
-    expect parties.all_shown() == during and during != before
+    expect cast.all_shown() == during and during != before
 
     move_clock(deadline - scene.now())
-    expect parties.all_shown() == before
+    expect cast.all_shown() == before
     wait(5m)
     kill()
     start([])
-    expect parties.all_shown() == before
+    expect cast.all_shown() == before
     expect cast.bakery.get(path).text_at("status") == "switching"
 
     set_disk_fault(:ok)
     expect becomes_true(2m, () => cast.bakery.get(path).text_at("status") == "approved")
-    expect parties.all_shown() == before
+    expect cast.all_shown() == before
   })
 }

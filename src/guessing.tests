@@ -1,21 +1,20 @@
 // One of a company's carriers guesses where another forwards its calls.
 import server/scenarios
-import ./sample { line_a, line_b, mobile, other_mobile, west_line, west_spare }
-import ./scene { is_refused, with_server }
-import ./two_carriers { TwoCarriers, on, rewire, set_up_two_carriers }
+import ./sample { line_a, line_b, mobile, other_mobile, two_carriers, west_line, west_spare }
+import ./scene { is_refused, on, rewire, set_up, with_server }
 
 with scenarios
 
 test "a carrier that dials its guesses is refused alike for the right one and the wrong one" {
   secret = each(mobile, other_mobile)
   with_server(() => {
-    TwoCarriers { cast, west, .. } = set_up_two_carriers()
+    cast = set_up(two_carriers())
     expect rewire(cast.north, routes: [(line_a, :forwards(secret))]).status() == 204
     probe = on(west_line, :phone, dials: line_a)
-    expect rewire(west, [("m", probe), ("n", probe)]).status() == 204
+    expect rewire(cast.west, [("m", probe), ("n", probe)]).status() == 204
 
     (m, n) = (on(west_line, :phone, dials: mobile), on(west_line, :phone, dials: other_mobile))
-    refused = rewire(west, [("m", m), ("n", n)])
+    refused = rewire(cast.west, [("m", m), ("n", n)])
     expect is_refused(refused, "unacknowledged")
     expect refused.json_at("cut_offs")
       == `{"m":{"kind":"phone","is_disconnected":false,"lost_numbers":[],"lost_dial":"+4680000001"},"n":{"kind":"phone","is_disconnected":false,"lost_numbers":[],"lost_dial":"+4680000001"}}`
@@ -25,7 +24,7 @@ test "a carrier that dials its guesses is refused alike for the right one and th
 
 test "a carrier can't skip another's number on a call's way, but may go round by its own" {
   with_server(() => {
-    TwoCarriers { cast, west, .. } = set_up_two_carriers()
+    cast = set_up(two_carriers())
     wired = rewire(
       cast.bakery,
       services: [("lift", on(line_b, :elevator_phone, dials: west_line))],
@@ -33,13 +32,15 @@ test "a carrier can't skip another's number on a call's way, but may go round by
     )
     expect wired.status() == 204
 
-    right = rewire(west, routes: [(west_line, :forwards(mobile))])
+    right = rewire(cast.west, routes: [(west_line, :forwards(mobile))])
     expect is_refused(right, "unacknowledged") and right.json_at("cut_offs") == `{}`
-    wrong = rewire(west, routes: [(west_line, :forwards(other_mobile))])
+    wrong = rewire(cast.west, routes: [(west_line, :forwards(other_mobile))])
     expect wrong.status() == right.status() and wrong.body == right.body
 
-    around =
-      rewire(west, routes: [(west_line, :forwards(west_spare)), (west_spare, :forwards(line_a))])
+    around = rewire(cast.west, routes: [
+      (west_line, :forwards(west_spare)),
+      (west_spare, :forwards(line_a)),
+    ])
     expect around.status() == 204
   })
 }

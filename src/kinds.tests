@@ -1,14 +1,13 @@
 // Giving a service another kind, as the customer sees it.
 import server/scenarios
-import ./sample { line_a, line_b, line_c }
-import ./scene { is_refused, with_server }
-import ./two_carriers { on, rewire, set_up_two_carriers }
+import ./sample { line_a, line_b, line_c, two_carriers }
+import ./scene { is_refused, on, rewire, set_up, with_server }
 
 with scenarios
 
 test "making a phone a fax cuts off the lift that dials it and the chain that ends at it" {
   with_server(() => {
-    bakery = set_up_two_carriers().cast.bakery
+    bakery = set_up(two_carriers()).bakery
     wired = rewire(
       bakery,
       services: [

@@ -4,12 +4,14 @@ import server/scenarios { kill, start }
 import ./cut_off { CutOffs }
 import ./rewiring { NewService }
 import ./sample {
-  line_a, line_b, line_c, mill_line, mill_path, mobile, moving, west_line, west_spare,
+  line_a, line_b, line_c, mill_line, mill_path, mobile, moving, two_carriers, unwired, west_line,
+  west_spare,
 }
-import ./scene { Cast, approve_with, carrier_of, filed_by, is_refused, rerouting, with_server }
+import ./scene {
+  Cast, approve_with, carrier_of, filed_by, is_refused, on, rerouting, rewire, set_up, with_server,
+}
 import ./stage { Stage }
 import ./tracing { Number, ServiceName }
-import ./two_carriers { TwoCarriers, on, rewire, set_up_two_carriers }
 
 with scenarios
 
@@ -18,7 +20,7 @@ const loses_incoming: Str =
 
 const loses_both: Str = `{"alarm":{"kind":"alarm","is_disconnected":false,"lost_numbers":["+4680000001"],"lost_dial":"+4690000001"}}`
 
-fn TwoCarriers.forward_mill(self, target: Number) {
+fn Cast.forward_mill(self, target: Number) {
   expect @mill.patch(mill_path, rerouting(mill_line, :forwards(target))).status() == 204
 }
 
@@ -42,13 +44,12 @@ fn approved_for_alarm(cast: Cast, shown: Str) -> Text {
 
 test "a switch that would now take the alarm's outgoing call too needs a new approval" {
   with_server(() => {
-    parties = set_up_two_carriers()
-    cast = parties.cast
-    parties.forward_mill(mobile)
+    cast = set_up(two_carriers(), unwired([mill_line]))
+    cast.forward_mill(mobile)
     path = approved_for_alarm(cast, loses_incoming)
     approval = cast.bakery.get(path).json_at("approval")
 
-    parties.forward_mill(line_b)
+    cast.forward_mill(line_b)
     for _ in 0..2 {
       refused = cast.begin(path, 1)
       expect is_refused(refused, "unacknowledged") and refused.json_at("cut_offs") == loses_both
@@ -64,11 +65,11 @@ test "a switch that would now take the alarm's outgoing call too needs a new app
 
 test "a switch that would now take less from the alarm needs nothing new" {
   with_server(() => {
-    parties = set_up_two_carriers()
-    parties.forward_mill(line_b)
-    path = approved_for_alarm(parties.cast, loses_both)
-    parties.forward_mill(mobile)
-    expect parties.cast.begin(path, 1).status() == 201
+    cast = set_up(two_carriers(), unwired([mill_line]))
+    cast.forward_mill(line_b)
+    path = approved_for_alarm(cast, loses_both)
+    cast.forward_mill(mobile)
+    expect cast.begin(path, 1).status() == 201
   })
 }
 
@@ -92,8 +93,7 @@ test "a switch begins just if it takes nothing that wasn't shown at the latest a
   set_time_limit(120s)
   has_earlier_stage = each(false, true)
   with_server(() => {
-    parties = set_up_two_carriers()
-    cast = parties.cast
+    cast = set_up(two_carriers(), unwired([mill_line]))
     chain = NewService { kind: :forwarding_chain, numbers: [west_line, west_spare] }
     wired = rewire(
       cast.bakery,
@@ -117,7 +117,7 @@ test "a switch begins just if it takes nothing that wasn't shown at the latest a
     for each_stage in 1..=stage { cast.book(path, each_stage) }
 
     for at_approval in mill_targets {
-      parties.forward_mill(at_approval)
+      cast.forward_mill(at_approval)
       approved = losses_in(last_cut_offs(cast, path))
       expect approve_with(cast.bakery, path, acknowledged).status() == 200
       if cast.bakery.get(path).int_at("stages_done") < stage - 1 {
@@ -125,7 +125,7 @@ test "a switch begins just if it takes nothing that wasn't shown at the latest a
       }
 
       for at_switch in mill_targets {
-        parties.forward_mill(at_switch)
+        cast.forward_mill(at_switch)
         cut_offs = last_cut_offs(cast, path)
         begun = cast.begin(path, stage)
         if approved.has_all(losses_in(cut_offs)) {

@@ -2,43 +2,38 @@ import server/scenarios { Reply, TestClient }
 import ./rewiring { Rewiring }
 import ./sample {
   at_north, bakery_org, bakery_path, extension, line_a, main_line, mill_desk, mill_line, mill_org,
-  mill_path, moving, numbered, org_numbers, support,
+  mill_path, moving, network_of, numbered, office, org_numbers, support,
 }
 import ./scene {
-  Cast, filing, new_carrier, new_company, register, rerouting, set_up, signed_in, with_server,
+  filing, new_carrier, new_company, register, rerouting, set_up, signed_in, with_server,
 }
 
 with scenarios
 
-fn add_mill(cast: Cast) -> TestClient {
-  mill = new_company(cast.operator, "mill", mill_org)
-  expect register(cast.operator, mill_org, "north", [mill_line, mill_desk]).status() == 204
-  expect mill.patch(mill_path, rerouting(mill_line, :forwards(mill_desk))).status() == 204
-  mill
+fn forwarding_mill() -> Network {
+  network_of([(mill_line, :forwards(mill_desk)), (mill_desk, :nowhere)])
 }
 
 test "a call may go through another company and back, but not round and round" {
   with_server(() => {
-    cast = set_up()
-    mill = add_mill(cast)
+    cast = set_up(office(), forwarding_mill())
     out = rerouting(support, :forwards(mill_line), ["board", "lift"])
     expect cast.bakery.patch(bakery_path, out).status() == 204
-    expect mill.patch(mill_path, rerouting(mill_desk, :forwards(main_line))).status() == 204
+    expect cast.mill.patch(mill_path, rerouting(mill_desk, :forwards(main_line))).status() == 204
 
-    refused = mill.patch(mill_path, rerouting(mill_desk, :forwards(support)))
+    refused = cast.mill.patch(mill_path, rerouting(mill_desk, :forwards(support)))
     expect refused.text_at("error") == "forwarding_loop" and refused.text_at("number") == mill_line
   })
 }
 
 test "a stage that loops through another company is refused, before it's approved or when it begins" {
   with_server(() => {
-    cast = set_up()
-    mill = add_mill(cast)
+    cast = set_up(office(), forwarding_mill())
     expect register(cast.operator, bakery_org, "north", [line_a]).status() == 204
     stages = [moving([line_a], [(line_a, :forwards(mill_line))])]
     path = cast.approved(stages)
 
-    expect mill.patch(mill_path, rerouting(mill_desk, :forwards(line_a))).status() == 204
+    expect cast.mill.patch(mill_path, rerouting(mill_desk, :forwards(line_a))).status() == 204
     expect cast.begin(path, 1).text_at("error") == "forwarding_loop"
     expect cast.bakery.post("{path}/cancel", "").status() == 200
     again = scene.filed_by(cast.south, stages)
@@ -51,20 +46,19 @@ test "a stage that loops through another company is refused, before it's approve
 
 test "a forward is refused while another company's rollback would make it loop" {
   with_server(() => {
-    cast = set_up()
-    mill = add_mill(cast)
+    cast = set_up(office(), forwarding_mill())
     out = rerouting(extension, :forwards(mill_line), ["board"])
     expect cast.bakery.patch(bakery_path, out).status() == 204
     path = cast.booked([moving([extension], [(extension, :forwards(mill_desk))])])
     expect cast.begin(path, 1).status() == 201
 
     back = rerouting(mill_line, :forwards(extension))
-    expect mill.patch(mill_path, back).text_at("error") == "forwarding_loop"
+    expect cast.mill.patch(mill_path, back).text_at("error") == "forwarding_loop"
     for carrier in [cast.north, cast.south] {
       expect carrier.post("{path}/switches/1/confirm", "").status() == 200
     }
 
-    expect mill.patch(mill_path, back).status() == 204
+    expect cast.mill.patch(mill_path, back).status() == 204
   })
 }
 
@@ -183,15 +177,14 @@ fn try_switch(customer: TestClient, leaving: TestClient, gaining: TestClient, bo
 
 test "another company's switch doesn't stop a change that has nothing to do with it" {
   with_server(() => {
-    cast = set_up()
-    mill = add_mill(cast)
+    cast = set_up(office(), forwarding_mill())
     out = rerouting(support, :forwards(mill_line), ["board", "lift"])
     expect cast.bakery.patch(bakery_path, out).status() == 204
 
     // Only the mill's earlier forward and its new one together would lead back to the bakery.
     stage = moving([mill_line, mill_desk], [(mill_line, :nowhere), (mill_desk, :forwards(support))])
     body = filing([stage]).replace(bakery_org, mill_org)
-    expect try_switch(mill, cast.north, cast.south, body).status() == 201
+    expect try_switch(cast.mill, cast.north, cast.south, body).status() == 201
 
     expect cast.bakery.patch(bakery_path, rerouting(extension, :forwards(main_line))).status()
       == 204

@@ -6,30 +6,29 @@ import ./network { Kind, Network, Service }
 import ./rewiring { NewService, Rewiring }
 import ./sample {
   bakery_org, bakery_path, extension, lift_line, line_a, line_b, line_c, main_line, mill_line,
-  mill_org, mobile, org_numbers, other_mobile, support, west_line, west_spare,
+  mill_org, mobile, office, org_numbers, other_mobile, support, west_line, west_spare,
 }
-import ./scene { Cast, carrier_of, new_company, rerouting, set_up, with_server }
+import ./scene { Cast, carrier_of, on, rerouting, set_up, with_server }
 import ./tracing { Line, Route, ServiceName }
-import ./two_carriers { on }
 
 with scenarios
 
 test "any carrier can look up who serves a number, and a company only its own" {
   with_server(() => {
-    Cast { operator, south, bakery, .. } = set_up()
+    Cast { south, bakery, mill, .. } = set_up(office())
     expect carrier_of(south, main_line) == "north" and carrier_of(bakery, main_line) == "north"
     expect south.get("/numbers/{mobile}").status() == 404
-    expect new_company(operator, "mill", mill_org).get("/numbers/{main_line}").status() == 404
+    expect mill.get("/numbers/{main_line}").status() == 404
   })
 }
 
 test "only the operator registers numbers, and only free Swedish ones at a known carrier" {
   with_server(() => {
-    Cast { operator, north, bakery, .. } = set_up()
+    Cast { operator, north, bakery, .. } = set_up(office())
     expect scene.register(north, bakery_org, "north", [mobile]).status() == 403
     expect scene.register(bakery, bakery_org, "north", [mobile]).status() == 403
 
-    expect scene.register(operator, bakery_org, "west", [mobile]).contains("unknown_carrier")
+    expect scene.register(operator, bakery_org, "east", [mobile]).contains("unknown_carrier")
     expect scene.register(operator, bakery_org, "south", ["+4722334455"]).contains("not_swedish")
     expect scene.register(operator, bakery_org, "south", [mobile, mobile]).contains("number_taken")
     taken = scene.register(operator, bakery_org, "south", [mobile, main_line])
@@ -40,8 +39,7 @@ test "only the operator registers numbers, and only free Swedish ones at a known
 
 test "when a number is registered for two companies at once, one gets it" {
   with_server(() => {
-    operator = set_up().operator
-    _ = new_company(operator, "mill", mill_org)
+    operator = set_up(office()).operator
     statuses = simulate(only: [], () => tasks.map_index(2, index => {
       scene.register(operator, org_numbers[index], "south", [mobile]).status()
     }))
@@ -52,7 +50,7 @@ test "when a number is registered for two companies at once, one gets it" {
 
 test "a carrier sees only the numbers that it serves" {
   with_server(() => {
-    Cast { operator, north, south, bakery } = set_up()
+    Cast { operator, north, south, bakery, .. } = set_up(office())
     expect south.get(bakery_path).status() == 404
     expect scene.register(operator, bakery_org, "south", [mobile]).status() == 204
     expect south.get(bakery_path).json_at("groups") == `[["+46701740605"]]`
@@ -64,7 +62,7 @@ test "a carrier sees only the numbers that it serves" {
 
 test "the customer sees where each call ends, and which numbers are tied together" {
   with_server(() => {
-    Cast { north, bakery, .. } = set_up()
+    Cast { north, bakery, .. } = set_up(office())
     shown = bakery.get(bakery_path)
     expect shown.text_at("numbers.{support}.ends.service") == "board"
     expect shown.json_at("groups.0") == json.encode([main_line, extension])
@@ -74,14 +72,14 @@ test "the customer sees where each call ends, and which numbers are tied togethe
 
 test "a route that would loop is refused" {
   with_server(() => {
-    reply = set_up().bakery.patch(bakery_path, rerouting(main_line, :forwards(support)))
+    reply = set_up(office()).bakery.patch(bakery_path, rerouting(main_line, :forwards(support)))
     expect reply.status() == 409 and reply.text_at("error") == "forwarding_loop"
   })
 }
 
 test "only the customer can cut a service off, and only by naming it" {
   with_server(() => {
-    Cast { operator, north, bakery, .. } = set_up()
+    Cast { operator, north, bakery, .. } = set_up(office())
     refused = north.patch(bakery_path, rerouting(lift_line, :nowhere))
     expect refused.text_at("error") == "unacknowledged"
     expect refused.text_at("cut_offs.lift.lost_numbers.0") == lift_line
@@ -102,7 +100,7 @@ test "only the customer can cut a service off, and only by naming it" {
 
 test "a carrier can't change what another serves" {
   with_server(() => {
-    Cast { operator, south, .. } = set_up()
+    Cast { operator, south, .. } = set_up(office())
     expect scene.register(operator, bakery_org, "south", [mobile]).status() == 204
     expect south.patch(bakery_path, rerouting(mobile, :forwards(main_line))).status() == 204
     for body in [
@@ -118,7 +116,7 @@ test "a carrier can't change what another serves" {
 
 test "a stranger's change gets 404, whatever it asks for" {
   with_server(() => {
-    Cast { operator, south, bakery, .. } = set_up()
+    Cast { south, bakery, mill, .. } = set_up(office())
     routes: List<Route> = [:nowhere, :forwards(extension), :rings("board")]
     var bodies = routes.map(route => rerouting(support, route))
     bodies.push(`{"services":{"lift":null},"acknowledged":["lift"]}`)
@@ -129,7 +127,7 @@ test "a stranger's change gets 404, whatever it asks for" {
     }
 
     earlier = bakery.get(bakery_path).body
-    for stranger in [south, new_company(operator, "mill", mill_org)] {
+    for stranger in [south, mill] {
       for body in bodies { expect stranger.patch(bakery_path, body).status() == 404 }
     }
 

@@ -1,8 +1,8 @@
 // Plays a scene twice, with different secrets, and compares all that an outsider is sent.
 import server/scenarios { TestClient }
 import server/two_worlds
-import ./sample { bakery_path, extension, main_line, mill_org, moving, support }
-import ./scene { Cast, correct, filed_by, filing, new_carrier, new_company, set_up, with_server }
+import ./sample { bakery_path, extension, main_line, moving, office, support }
+import ./scene { Cast, correct, filed_by, filing, set_up, with_server }
 
 with scenarios
 
@@ -29,7 +29,7 @@ fn try_steps(client: TestClient, path: Str) {
 test "filing and correcting don't tell a carrier where a number forwards, or what its services are" {
   set_time_limit(5m)
   two_worlds.run(with_server, worlds => {
-    cast = set_up()
+    cast = set_up(office())
     as_fax = `{"services":{"fax":{"kind":"fax","numbers":["+4680000014"]}},"routes":{"+4680000014":{"forwards":"+4680000012"}}}`
     _ = worlds.secretly(
       owner: cast.bakery,
@@ -54,8 +54,8 @@ test "a carrier or a company with no part in a transfer can't tell that it was f
 }
 
 fn hide_a_filing(edit worlds: two_worlds.Worlds) {
-  Cast { operator, south, .. } = set_up()
-  outsiders = [new_carrier(operator, "west"), new_company(operator, "mill", mill_org)]
+  Cast { south, west, mill, .. } = set_up(office())
+  outsiders = [west, mill]
   filed = worlds.secretly(owner: south, outsiders, () => south.post("/transfers", filing([
     moving([support]),
   ])))

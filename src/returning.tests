@@ -1,12 +1,12 @@
 // Calls that leave the company and come back through another, as the parties see them.
 import server/scenarios
-import ./answering { Answered, set_up_answered }
 import ./sample {
-  bakery_org, bakery_path, farm_line, farm_org, mill_desk, mill_line, mill_org, mill_path, moving,
-  on_call, other_mobile, pbx_line, reception,
+  answered, answering_mill, bakery_org, bakery_path, farm_line, farm_org, mill_desk, mill_line,
+  mill_org, mill_path, moving, on_call, other_mobile, pbx_line, reception,
 }
 import ./scene {
-  Cast, approve_with, filed_by, filing, is_refused, new_company, register, rerouting, with_server,
+  Cast, approve_with, filed_by, filing, is_refused, new_company, register, rerouting, set_up,
+  with_server,
 }
 import ./stage { Stage }
 
@@ -28,7 +28,7 @@ fn cut_offs_of(cast: Cast, path: Str) -> Text {
 
 test "a stage that drops the number which calls come back to needs their services acknowledged" {
   with_server(() => {
-    cast = set_up_answered().cast
+    cast = set_up(answered(), answering_mill())
     path = confirmed(cast, drops_reception())
     expect cast.bakery.get("{path}/consequences").json_at("stages.0.calls")
       == `{"+4680000015":{"before":{"outside":"+46701740605"},"after":"nowhere"}}`
@@ -42,7 +42,7 @@ test "a stage that drops the number which calls come back to needs their service
 
 test "only the customer can drop the number that calls come back to" {
   with_server(() => {
-    Cast { north, bakery, .. } = set_up_answered().cast
+    Cast { north, bakery, .. } = set_up(answered(), answering_mill())
     earlier = bakery.get(bakery_path).body
     refused = north.patch(bakery_path, rerouting(reception, :nowhere))
     expect is_refused(refused, "unacknowledged")
@@ -55,22 +55,22 @@ test "only the customer can drop the number that calls come back to" {
 
 test "a switch is refused once another company has changed what it cuts off" {
   with_server(() => {
-    Answered { cast, mill, .. } = set_up_answered()
+    cast = set_up(answered(), answering_mill())
     away = rerouting(mill_line, :forwards(other_mobile))
     back = rerouting(mill_line, :forwards(reception))
-    expect mill.patch(mill_path, away).status() == 204
+    expect cast.mill.patch(mill_path, away).status() == 204
     path = confirmed(cast, drops_reception())
     expect cut_offs_of(cast, path) == `{}`
     revision = approve_with(cast.bakery, path).int_at("approval.revision")
 
-    expect mill.patch(mill_path, back).status() == 204
+    expect cast.mill.patch(mill_path, back).status() == 204
     expect is_refused(cast.begin(path, 1), "unacknowledged")
     again = approve_with(cast.bakery, path, [(1, "lift"), (1, "oncall")])
     expect again.int_at("approval.revision") == revision
 
-    expect mill.patch(mill_path, away).status() == 204
+    expect cast.mill.patch(mill_path, away).status() == 204
     expect is_refused(cast.begin(path, 1), "not_cut_off")
-    expect mill.patch(mill_path, back).status() == 204
+    expect cast.mill.patch(mill_path, back).status() == 204
     cast.book(path, 1)
     expect cast.begin(path, 1).status() == 201
   })
@@ -78,7 +78,7 @@ test "a switch is refused once another company has changed what it cuts off" {
 
 test "a call is followed as often as it comes back, though `ends` stops at the company's edge" {
   with_server(() => {
-    bakery = set_up_answered().cast.bakery
+    bakery = set_up(answered(), answering_mill()).bakery
     out_again = rerouting(reception, :forwards(mill_desk), ["lift", "oncall"])
     expect bakery.patch(bakery_path, out_again).status() == 204
     expect bakery.get(bakery_path).json_at("numbers.{on_call}.ends") == `{"outside":"+4690000001"}`
@@ -92,7 +92,7 @@ test "a call is followed as often as it comes back, though `ends` stops at the c
 
 test "a chain that skips the other company is cut off, though its calls end in the same place" {
   with_server(() => {
-    north = set_up_answered().cast.north
+    north = set_up(answered(), answering_mill()).north
     refused = north.patch(bakery_path, rerouting(on_call, :forwards(reception)))
     expect is_refused(refused, "unacknowledged")
     expect refused.json_at("cut_offs")
@@ -102,13 +102,13 @@ test "a chain that skips the other company is cut off, though its calls end in t
 
 test "a call comes back through several companies, and no reply shows the numbers on its way" {
   with_server(() => {
-    Answered { cast, mill, .. } = set_up_answered()
+    cast = set_up(answered(), answering_mill())
     farm = new_company(cast.operator, "farm", farm_org)
     expect register(cast.operator, farm_org, "north", [farm_line]).status() == 204
     for (company, path, number, target) in [
       (farm, "/companies/{farm_org}", farm_line, reception),
-      (mill, mill_path, mill_desk, farm_line),
-      (mill, mill_path, mill_line, mill_desk),
+      (cast.mill, mill_path, mill_desk, farm_line),
+      (cast.mill, mill_path, mill_line, mill_desk),
     ] {
       expect company.patch(path, rerouting(number, :forwards(target))).status() == 204
     }
@@ -125,28 +125,28 @@ test "a call comes back through several companies, and no reply shows the number
 
 test "during another company's switch, its new forwards count and its earlier ones don't" {
   with_server(() => {
-    Answered { cast, mill, .. } = set_up_answered()
+    cast = set_up(answered(), answering_mill())
     path = confirmed(cast, drops_reception())
     stage = moving([mill_line], [(mill_line, :forwards(pbx_line))])
     filed = cast.south.post("/transfers", filing([stage]).replace(bakery_org, mill_org))
     theirs = "/transfers/{filed.text_at("id")}"
     expect cast.north.post("{theirs}/confirm", "").status() == 200
-    expect approve_with(mill, theirs).status() == 200
-    scene.book(theirs, 1, cast.south, [mill, cast.north])
+    expect approve_with(cast.mill, theirs).status() == 200
+    scene.book(theirs, 1, cast.south, [cast.mill, cast.north])
 
     expect cast.begin(theirs, 1).status() == 201
     expect cut_offs_of(cast, path) == `{}`
     refused = cast.north.patch(bakery_path, rerouting(pbx_line, :nowhere))
     expect refused.text_at("cut_offs.lift.lost_dial") == mill_line
 
-    expect mill.post("{theirs}/switches/1/abort", "").status() == 200
+    expect cast.mill.post("{theirs}/switches/1/abort", "").status() == 200
     expect cut_offs_of(cast, path) == lift_and_chain_lost
   })
 }
 
 test "a stage's consequences are the same during its switch, which has replaced the way out" {
   with_server(() => {
-    cast = set_up_answered().cast
+    cast = set_up(answered(), answering_mill())
     out = rerouting(reception, :forwards(mill_desk), ["lift", "oncall"])
     expect cast.bakery.patch(bakery_path, out).status() == 204
     path = confirmed(cast, drops_reception())

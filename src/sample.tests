@@ -53,20 +53,73 @@ pub fn service(kind: Kind, numbers: [Number], dials: Number? = none) -> Service 
   Service { kind, carrier: "north", numbers: Set.of(numbers), dials }
 }
 
+// A company with these routes and services at north, and numbers at west that lead nowhere.
+pub fn network_of(
+  routes: [(Number, Route)],
+  services: [(ServiceName, Service)] = [],
+  at_west: [Number] = [],
+) -> Network {
+  var lines = at_north(routes)
+  for number in at_west { lines[number] = Line { carrier: "west", route: :nowhere } }
+  Network(lines, Map.of_pairs(services)) catch _ { panic("a sample is a valid network") }
+}
+
+// A company whose numbers all lead nowhere.
+pub fn unwired(numbers: [Number], at_west: [Number] = []) -> Network {
+  network_of(numbers.map(number => (number, :nowhere)), at_west: at_west)
+}
+
+pub fn two_carriers() -> Network {
+  unwired([line_a, line_b, line_c], at_west: [west_line, west_spare])
+}
+
 // A switchboard has two numbers. The support number forwards to it, and is what the elevator phone
 // dials.
 pub fn office() -> Network {
-  lines = at_north([
-    (main_line, :rings("board")),
-    (extension, :rings("board")),
-    (lift_line, :rings("lift")),
-    (support, :forwards(main_line)),
-  ])
+  network_of(
+    [
+      (main_line, :rings("board")),
+      (extension, :rings("board")),
+      (lift_line, :rings("lift")),
+      (support, :forwards(main_line)),
+    ],
+    services: [
+      ("board", service(:switchboard, [main_line, extension])),
+      ("lift", service(:elevator_phone, [lift_line], dials: support)),
+    ],
+  )
+}
 
-  var services = Map<ServiceName, Service>()
-  services["board"] = service(:switchboard, [main_line, extension])
-  services["lift"] = service(:elevator_phone, [lift_line], dials: support)
-  Network(lines, services)
+// A has a switchboard, and the other numbers lead nowhere.
+pub fn small_pbx() -> Network {
+  network_of(
+    [(line_a, :rings("pbx")), (line_b, :nowhere), (line_c, :nowhere)],
+    services: [("pbx", service(:switchboard, [line_a]))],
+    at_west: [west_line],
+  )
+}
+
+// The elevator phone and the chain send their calls to the mill.
+pub fn answered() -> Network {
+  network_of(
+    [
+      (lift_line, :rings("lift")),
+      (reception, :forwards(mobile)),
+      (on_call, :forwards(mill_line)),
+      (pbx_line, :rings("pbx")),
+    ],
+    services: [
+      ("lift", service(:elevator_phone, [lift_line], dials: mill_line)),
+      ("oncall", service(:forwarding_chain, [on_call])),
+      ("pbx", service(:switchboard, [pbx_line])),
+    ],
+    at_west: [west_line],
+  )
+}
+
+// The mill as an answering service, which sends calls back to the `answered` bakery.
+pub fn answering_mill() -> Network {
+  network_of([(mill_line, :forwards(reception)), (mill_desk, :forwards(pbx_line))])
 }
 
 pub fn to_south(supports: [Kind] = Kind.all) -> Handover {

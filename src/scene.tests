@@ -4,10 +4,10 @@ import json
 import server/scenarios { Reply, TestClient, anonymous, as_user, checkpoint }
 import ./booking { Proposal }
 import ./main
-import ./rewiring { Rewiring }
-import ./sample { bakery_org, bakery_path, extension, lift_line, main_line, support }
+import ./rewiring { NewService, Rewiring }
+import ./sample { bakery_org, bakery_path, mill_org }
 import ./tracing { Number, Route, ServiceName }
-import ./network { Kind }
+import ./network { Kind, Network, Service }
 import ./stage { Stage }
 import ./transfer { Acknowledgment, Approval, Correction }
 
@@ -43,37 +43,57 @@ pub fn new_company(operator: TestClient, name: Str, org_number: Str) -> TestClie
   new_account(operator, name, json.object().put("company", org_number).finish())
 }
 
-pub fn register(operator: TestClient, org_number: Str, carrier: Str, numbers: [Text]) -> Reply {
+pub fn register(operator: TestClient, org_number: Str, carrier: Str, numbers: [Number]) -> Reply {
   body = json.object().put("carrier", carrier).put("numbers", numbers).finish()
   operator.post("/companies/{org_number}/numbers", body)
 }
 
-pub data Cast { operator: TestClient, north: TestClient, south: TestClient, bakery: TestClient }
+// Everyone who has an account in a scene. Transfers go from north to south unless a test says so.
+pub data Cast {
+  operator: TestClient,
+  north: TestClient,
+  south: TestClient,
+  west: TestClient,
+  bakery: TestClient,
+  mill: TestClient,
+}
 
-const office_wiring: Str = """
-  \{
-    "services": \{
-      "board": \{"kind": "switchboard", "numbers": ["+4680000011", "+4680000012"]},
-      "lift": \{"kind": "elevator_phone", "numbers": ["+4680000013"], "dials": "+4680000014"}
-    },
-    "routes": \{
-      "+4680000011": \{"rings": "board"},
-      "+4680000012": \{"rings": "board"},
-      "+4680000013": \{"rings": "lift"},
-      "+4680000014": \{"forwards": "+4680000011"}
-    }
-  }
-  """
-
-// The bakery has `sample.office()`, all at north.
-pub fn set_up() -> Cast {
+// Opens everyone's accounts, and gives the two companies these networks. sample.tests has some.
+pub fn set_up(bakery: Network, mill: Network = Network.empty()) -> Cast {
   operator = signed_in("operator")
-  (north, south) = (new_carrier(operator, "north"), new_carrier(operator, "south"))
-  bakery = new_company(operator, "bakery", bakery_org)
-  numbers: List<Text> = [main_line, extension, lift_line, support]
-  expect register(operator, bakery_org, "north", numbers).status() == 204
-  expect north.patch(bakery_path, office_wiring).status() == 204
-  Cast { operator, north, south, bakery }
+  cast = Cast {
+    operator,
+    north: new_carrier(operator, "north"),
+    south: new_carrier(operator, "south"),
+    west: new_carrier(operator, "west"),
+    bakery: new_company(operator, "bakery", bakery_org),
+    mill: new_company(operator, "mill", mill_org),
+  }
+
+  cast.install(bakery_org, bakery)
+  cast.install(mill_org, mill)
+  cast
+}
+
+// The operator registers the numbers, and north records the routes and services.
+fn Cast.install(self, org_number: Str, network: Network) {
+  for carrier in ["north", "west"] {
+    numbers = network.lines.keys().filter(number => network.serves(carrier, number))
+    if numbers.is_empty() { continue }
+    expect register(@operator, org_number, carrier, numbers).status() == 204
+  }
+
+  var wiring = Rewiring {}
+  for number, line in network.lines {
+    if line.route is not :nowhere { wiring.routes[number] = line.route }
+  }
+
+  for name, Service { kind, numbers, dials, .. } in network.services {
+    wiring.services[name] = NewService { kind, numbers: numbers.keys(), dials }
+  }
+
+  if wiring == Rewiring {} { return }
+  expect @north.patch("/companies/{org_number}", json.encode(wiring)).status() == 204
 }
 
 pub fn carrier_of(client: TestClient, number: Str) -> Text {
@@ -82,6 +102,26 @@ pub fn carrier_of(client: TestClient, number: Str) -> Text {
 
 pub fn is_refused(reply: Reply, code: Str) -> Bool {
   reply.status() == 409 and reply.text_at("error") == code
+}
+
+pub fn on(number: Number, kind: Kind, dials: Number? = none) -> NewService {
+  NewService { kind, numbers: [number], dials }
+}
+
+// Sends an everyday change for the bakery.
+pub fn rewire(
+  client: TestClient,
+  services: [(ServiceName, NewService)] = [],
+  routes: [(Number, Route)] = [],
+  acknowledged: [ServiceName] = [],
+) -> Reply {
+  change = Rewiring {
+    routes: Map.of_pairs(routes),
+    services: Map.of(services, ((name, service)) => (name, some(service))),
+    acknowledged: Set.of(acknowledged),
+  }
+
+  client.patch(bakery_path, json.encode(change))
 }
 
 // The body of a PATCH that changes one route.
@@ -120,10 +160,16 @@ pub fn approve_with(
   customer.post("{path}/approve", json.encode(approval))
 }
 
-// Takes a transfer to south as far as the customer's approval, and returns its path.
-pub fn Cast.approved(self, stages: [Stage]) -> Text {
-  path = filed_by(@south, stages)
+// South files a transfer, and north confirms it. Returns its path.
+pub fn Cast.confirmed(self, stages: [Stage], supports: [Kind] = Kind.all) -> Text {
+  path = filed_by(@south, stages, supports)
   expect @north.post("{path}/confirm", "").status() == 200
+  path
+}
+
+// Like `confirmed`, but the customer has approved it too.
+pub fn Cast.approved(self, stages: [Stage]) -> Text {
+  path = @confirmed(stages)
   expect approve_with(@bakery, path).status() == 200
   path
 }

@@ -2,7 +2,7 @@
 import tasks
 import server/scenarios { becomes_true, kill, move_clock, power_loss, start }
 import ./sample {
-  bakery_org, bakery_path, extension, lift_line, main_line, mobile, moving, support,
+  bakery_org, bakery_path, extension, lift_line, main_line, mobile, moving, office, support,
 }
 import ./scene { approve_with, carrier_of, filed_by, filing, rerouting, set_up, with_server }
 
@@ -10,7 +10,7 @@ with scenarios
 
 test "stages move their groups in order, once both carriers have confirmed each" {
   with_server(() => {
-    cast = set_up()
+    cast = set_up(office())
     path = cast.booked([moving([extension]), moving([support])])
     expect cast.begin(path, 2).text_at("error") == "not_next_stage"
     expect cast.switch(path, 1).text_at("status") == "approved"
@@ -27,7 +27,7 @@ test "stages move their groups in order, once both carriers have confirmed each"
 
 test "only the new carrier begins a switch, and not before the customer has approved" {
   with_server(() => {
-    cast = set_up()
+    cast = set_up(office())
     path = filed_by(cast.south, [moving([support])])
     expect cast.begin(path, 1).text_at("error") == "wrong_status"
     expect cast.north.post("{path}/confirm", "").status() == 200
@@ -41,7 +41,7 @@ test "only the new carrier begins a switch, and not before the customer has appr
 
 test "one carrier can't confirm for both, and nobody else can confirm" {
   with_server(() => {
-    cast = set_up()
+    cast = set_up(office())
     path = cast.booked([moving([support])])
     expect cast.begin(path, 1).status() == 201
     confirm = "{path}/switches/1/confirm"
@@ -55,7 +55,7 @@ test "one carrier can't confirm for both, and nobody else can confirm" {
 
 test "an abort by any party restores the routing, and the next try needs new confirmations" {
   with_server(() => {
-    cast = set_up()
+    cast = set_up(office())
     earlier = cast.bakery.get(bakery_path).body
     path = cast.booked([moving([support], [(support, :forwards(extension))])])
     for index, party in [cast.north, cast.south, cast.bakery] {
@@ -76,7 +76,7 @@ test "an abort by any party restores the routing, and the next try needs new con
 
 test "nothing else changes the network during a switch" {
   with_server(() => {
-    cast = set_up()
+    cast = set_up(office())
     (path, other) = (cast.booked([moving([support])]), cast.approved([moving([lift_line])]))
     expect cast.begin(path, 1).status() == 201
     for reply in [
@@ -93,7 +93,7 @@ test "nothing else changes the network during a switch" {
 
 test "what's refused during a switch is refused in words that fit any request" {
   with_server(() => {
-    cast = set_up()
+    cast = set_up(office())
     path = cast.booked([moving([support])])
     expect cast.begin(path, 1).status() == 201
     for reply in [
@@ -109,7 +109,7 @@ test "what's refused during a switch is refused in words that fit any request" {
 
 test "a service that's added after the approval isn't cut off without a new one" {
   with_server(() => {
-    cast = set_up()
+    cast = set_up(office())
     path = filed_by(cast.south, [moving([lift_line]), moving([support])], supports: [])
     expect cast.north.post("{path}/confirm", "").status() == 200
     expect approve_with(cast.bakery, path, [(1, "lift")]).status() == 200
@@ -127,7 +127,7 @@ test "a service that's added after the approval isn't cut off without a new one"
 
 test "a group that has grown since the filing isn't split" {
   with_server(() => {
-    cast = set_up()
+    cast = set_up(office())
     path = cast.booked([moving([support])])
     chain =
       `{"services":{"chain":{"kind":"forwarding_chain","numbers":["+4680000014","+4680000011"]}}}`
@@ -139,7 +139,7 @@ test "a group that has grown since the filing isn't split" {
 
 test "a switch that one carrier hasn't confirmed within the hour is rolled back" {
   with_server(() => {
-    cast = set_up()
+    cast = set_up(office())
     earlier = cast.bakery.get(bakery_path).body
     path = cast.booked([moving([main_line], [(extension, :forwards(main_line))])])
     expect cast.begin(path, 1).status() == 201
@@ -157,7 +157,7 @@ test "a switch that one carrier hasn't confirmed within the hour is rolled back"
 
 test "a rollback undoes only its own stage, even if the server was down at the deadline" {
   with_server(() => {
-    cast = set_up()
+    cast = set_up(office())
     path = cast.booked([moving([support]), moving([main_line])])
     expect cast.switch(path, 1).status() == 200
     after_first = cast.bakery.get(bakery_path).body
@@ -174,7 +174,7 @@ test "a rollback undoes only its own stage, even if the server was down at the d
 
 test "when the last confirmation races an abort, the group goes the way of the one that wins" {
   with_server(() => {
-    cast = set_up()
+    cast = set_up(office())
     path = cast.booked([moving([main_line])])
     expect cast.begin(path, 1).status() == 201
     expect cast.south.post("{path}/switches/1/confirm", "").status() == 200
@@ -192,7 +192,7 @@ test "when the last confirmation races an abort, the group goes the way of the o
 
 test "whatever fails during a switch, the group ends up whole, and moved only if both confirmed" {
   with_server(() => {
-    cast = set_up()
+    cast = set_up(office())
     path = cast.booked([moving([main_line])])
     confirm = "{path}/switches/1/confirm"
     replies = simulate(() => [

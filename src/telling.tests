@@ -1,23 +1,22 @@
 // What a refused everyday change tells one of the company's carriers.
 import json
 import server/scenarios { Reply }
-import ./answering { Answered, set_up_answered }
 import ./cut_off { CutOffs }
 import ./rewiring { Rewiring }
 import ./sample {
-  bakery_path, lift_line, mill_desk, mill_line, mill_path, moving, on_call, pbx_line, reception,
-  west_line,
+  answered, answering_mill, bakery_path, lift_line, mill_desk, mill_line, mill_path, moving,
+  on_call, pbx_line, reception, west_line,
 }
-import ./scene { approve_with, filed_by, is_refused, rerouting, with_server }
+import ./scene { approve_with, filed_by, is_refused, rerouting, set_up, with_server }
 import ./tracing { Number, ServiceName }
 
 with scenarios
 
 test "a carrier's refusal has only the services and the lost numbers that it serves" {
   with_server(() => {
-    Answered { cast, west, .. } = set_up_answered()
-    expect west.patch(bakery_path, rerouting(west_line, :forwards(pbx_line))).status() == 204
-    undone = west.patch(bakery_path, rerouting(west_line, :nowhere))
+    cast = set_up(answered(), answering_mill())
+    expect cast.west.patch(bakery_path, rerouting(west_line, :forwards(pbx_line))).status() == 204
+    undone = cast.west.patch(bakery_path, rerouting(west_line, :nowhere))
     expect is_refused(undone, "unacknowledged") and undone.json_at("cut_offs") == `{}`
 
     for (party, cut_offs) in [
@@ -38,18 +37,18 @@ test "a carrier's refusal has only the services and the lost numbers that it ser
 
 test "a refused loop names its number to the customer, and to a carrier only if it serves it" {
   with_server(() => {
-    Answered { cast, west, .. } = set_up_answered()
+    cast = set_up(answered(), answering_mill())
     out = rerouting(reception, :forwards(west_line), ["lift", "oncall"])
     expect cast.bakery.patch(bakery_path, out).status() == 204
 
     back = rerouting(west_line, :forwards(reception))
-    refused = west.patch(bakery_path, back)
+    refused = cast.west.patch(bakery_path, back)
     expect is_refused(refused, "forwarding_loop") and not refused.body.contains(`"number":`)
     expect cast.bakery.patch(bakery_path, back).text_at("number") == reception
 
     // This loop passes through the answering service.
     around = rerouting(west_line, :forwards(mill_line))
-    refused_again = west.patch(bakery_path, around)
+    refused_again = cast.west.patch(bakery_path, around)
     expect is_refused(refused_again, "forwarding_loop") and not refused_again.contains(reception)
     expect cast.bakery.patch(bakery_path, around).text_at("number") == reception
 
@@ -60,20 +59,20 @@ test "a refused loop names its number to the customer, and to a carrier only if 
 
 test "a transfer's consequences and refusals still show both carriers what's at a third" {
   with_server(() => {
-    Answered { cast, west, mill } = set_up_answered()
-    expect west.patch(bakery_path, rerouting(west_line, :forwards(mill_desk))).status() == 204
+    cast = set_up(answered(), answering_mill())
+    expect cast.west.patch(bakery_path, rerouting(west_line, :forwards(mill_desk))).status() == 204
     away = rerouting(mill_desk, :nowhere)
-    expect mill.patch(mill_path, away).status() == 204
+    expect cast.mill.patch(mill_path, away).status() == 204
     path = filed_by(cast.south, [moving([west_line], [(west_line, :nowhere)])])
-    expect west.post("{path}/confirm", "").status() == 200
+    expect cast.west.post("{path}/confirm", "").status() == 200
     expect approve_with(cast.bakery, path).status() == 200
 
     back = rerouting(mill_desk, :forwards(pbx_line))
-    expect mill.patch(mill_path, back).status() == 204
+    expect cast.mill.patch(mill_path, back).status() == 204
     pbx_lost =
       `{"pbx":{"kind":"switchboard","is_disconnected":false,"lost_numbers":["+4680000005"]}}`
     expect cast.begin(path, 1).json_at("cut_offs") == pbx_lost
-    for carrier in [west, cast.south] {
+    for carrier in [cast.west, cast.south] {
       expect carrier.get("{path}/consequences").json_at("stages.0.cut_offs") == pbx_lost
     }
   })
@@ -130,12 +129,12 @@ test "whatever a carrier tries, it's refused with just its own part of what the 
 ) {
   set_time_limit(120s)
   with_server(() => {
-    Answered { cast, west, .. } = set_up_answered()
+    cast = set_up(answered(), answering_mill())
     telefax =
       `{"services":{"telefax":{"kind":"fax","numbers":["+4680000005"],"dials":"+4680000015"}}}`
-    expect west.patch(bakery_path, telefax).status() == 204
+    expect cast.west.patch(bakery_path, telefax).status() == 204
     for probe in probes {
-      for (carrier, is_west) in [(cast.north, false), (west, true)] {
+      for (carrier, is_west) in [(cast.north, false), (cast.west, true)] {
         reply = carrier.patch(bakery_path, probe.body())
         for name in services {
           if (name == "telefax") != is_west { expect not reply.body.contains("\"{name}\"") }

@@ -2,11 +2,11 @@ import tasks
 import server/scenarios { kill, move_clock, start }
 import ./rewiring { NewService, Rewiring }
 import ./sample {
-  bakery_org, bakery_path, extension, lift_line, main_line, mill_org, mobile, moving, support,
+  bakery_org, bakery_path, extension, farm_org, lift_line, main_line, mobile, moving, office,
+  support,
 }
 import ./scene {
-  Cast, approve_with, filed_by, filing, new_carrier, new_company, rerouting, set_up, signed_in,
-  with_server,
+  Cast, approve_with, filed_by, filing, new_company, rerouting, set_up, signed_in, with_server,
 }
 import ./tracing { Number, Route }
 
@@ -14,7 +14,7 @@ with scenarios
 
 test "a filing is widened to whole groups, and only its parties see it" {
   with_server(() => {
-    Cast { operator, north, south, bakery } = set_up()
+    Cast { operator, north, south, west, bakery, mill } = set_up(office())
     path = filed_by(south, [moving([extension])])
     for party in [operator, north, south, bakery] {
       shown = party.get(path)
@@ -22,26 +22,24 @@ test "a filing is widened to whole groups, and only its parties see it" {
       expect shown.json_at("stages.0.numbers") == json.encode([extension, main_line])
     }
 
-    expect new_carrier(operator, "west").get(path).status() == 404
-    expect new_company(operator, "mill", mill_org).get(path).status() == 404
+    for stranger in [west, mill] { expect stranger.get(path).status() == 404 }
   })
 }
 
 test "a filing is validated" {
   with_server(() => {
-    Cast { operator, north, south, bakery } = set_up()
+    Cast { operator, north, south, bakery, .. } = set_up(office())
     fair = filing([moving([support])])
     expect bakery.post("/transfers", fair).status() == 403
     expect north.post("/transfers", fair).text_at("error") == "already_served"
     expect south.post("/transfers", filing([])).status() == 400
     expect south.post("/transfers", filing([moving([])])).status() == 400
 
-    for_mill = fair.replace(bakery_org, mill_org)
-    expect south.post("/transfers", for_mill).text_at("error") == "unknown_company"
-    _ = new_company(operator, "mill", mill_org)
-    expect south.post("/transfers", for_mill).text_at("error") == "unknown_number"
+    for_farm = fair.replace(bakery_org, farm_org)
+    expect south.post("/transfers", for_farm).text_at("error") == "unknown_company"
+    _ = new_company(operator, "farm", farm_org)
+    expect south.post("/transfers", for_farm).text_at("error") == "unknown_number"
 
-    _ = new_carrier(operator, "west")
     expect scene.register(operator, bakery_org, "west", [mobile]).status() == 204
     from_two = filing([moving([support, mobile])])
     expect south.post("/transfers", from_two).text_at("error") == "not_at_old_carrier"
@@ -54,7 +52,7 @@ test "a filing whose own forwards make a loop is refused" {
       moving([support], [(support, :forwards(main_line))]),
       moving([main_line], [(main_line, :forwards(support))]),
     ]
-    refused = set_up().south.post("/transfers", filing(stages))
+    refused = set_up(office()).south.post("/transfers", filing(stages))
     expect refused.status() == 409 and refused.text_at("error") == "forwarding_loop"
     expect refused.int_at("stage") == 2
   })
@@ -62,7 +60,7 @@ test "a filing whose own forwards make a loop is refused" {
 
 test "a stage that doesn't fit the company's routing is filed, but can't be approved or switched" {
   with_server(() => {
-    cast = set_up()
+    cast = set_up(office())
     (route, status, code) = each(
       (Route.forwards(support), 409, "forwarding_loop"),
       (Route.rings("lift"), 422, "unknown_service"),
@@ -84,8 +82,8 @@ test "a stage that doesn't fit the company's routing is filed, but can't be appr
 
 test "when two carriers ask for one group at once, one gets it" {
   with_server(() => {
-    Cast { operator, south, .. } = set_up()
-    rivals = [(south, main_line), (new_carrier(operator, "west"), extension)]
+    Cast { south, west, .. } = set_up(office())
+    rivals = [(south, main_line), (west, extension)]
     replies = simulate(only: [], () => tasks.map_index(2, index => {
       (carrier, number) = rivals[index]
       carrier.post("/transfers", filing([moving([number])]))
@@ -98,7 +96,7 @@ test "when two carriers ask for one group at once, one gets it" {
 
 test "only the old carrier confirms ownership, and it answers once" {
   with_server(() => {
-    Cast { operator, north, south, bakery } = set_up()
+    Cast { operator, north, south, bakery, .. } = set_up(office())
     path = filed_by(south, [moving([support])])
     for other in [operator, south, bakery] {
       expect other.post("{path}/confirm", "").status() == 403
@@ -113,7 +111,7 @@ test "only the old carrier confirms ownership, and it answers once" {
 
 test "a permitted objection ends the transfer and frees its numbers, and no other is accepted" {
   with_server(() => {
-    Cast { north, south, bakery, .. } = set_up()
+    Cast { north, south, bakery, .. } = set_up(office())
     path = filed_by(south, [moving([support])])
     unpaid = `{"ground":"unpaid_bill","explanation":"They owe us"}`
     expect north.post("{path}/object", unpaid).status() == 400
@@ -129,7 +127,7 @@ test "a permitted objection ends the transfer and frees its numbers, and no othe
 
 test "the customer or the new carrier can cancel, but not the old one" {
   with_server(() => {
-    Cast { north, south, bakery, .. } = set_up()
+    Cast { north, south, bakery, .. } = set_up(office())
     for party in [south, bakery] {
       path = filed_by(south, [moving([support])])
       expect north.post("{path}/cancel", "").status() == 403
@@ -140,8 +138,7 @@ test "the customer or the new carrier can cancel, but not the old one" {
 
 test "each party lists its own transfers, newest first, by status and in pages" {
   with_server(() => {
-    Cast { operator, north, south, bakery } = set_up()
-    west = new_carrier(operator, "west")
+    Cast { operator, north, south, west, bakery, .. } = set_up(office())
     first = filed_by(south, [moving([support])])
     second = filed_by(west, [moving([lift_line])])
     expect north.post("{first}/confirm", "").status() == 200
@@ -165,7 +162,7 @@ fn listed(party: scenarios.TestClient, query: Str) -> List<Text> {
 
 test "the consequences trace each stage, and wait for the old carrier before the new one sees them" {
   with_server(() => {
-    Cast { north, south, bakery, .. } = set_up()
+    Cast { north, south, bakery, .. } = set_up(office())
     path = filed_by(south, [moving([support]), moving([main_line])], supports: [:elevator_phone])
     shown = bakery.get("{path}/consequences")
     expect shown.text_at("stages.0.calls.{support}.after.service") == "board"
@@ -184,7 +181,7 @@ test "the consequences trace each stage, and wait for the old carrier before the
 
 test "only the customer approves, after the old carrier, naming each cut-off at its stage" {
   with_server(() => {
-    Cast { operator, north, south, bakery } = set_up()
+    Cast { operator, north, south, bakery, .. } = set_up(office())
     path = filed_by(south, [moving([support]), moving([lift_line])], supports: [])
     expect approve_with(bakery, path, [(2, "lift")]).text_at("error") == "wrong_status"
     expect north.post("{path}/confirm", "").status() == 200
@@ -202,7 +199,7 @@ test "only the customer approves, after the old carrier, naming each cut-off at 
 
 test "consequences that have changed since they were read can't be approved" {
   with_server(() => {
-    Cast { north, south, bakery, .. } = set_up()
+    Cast { north, south, bakery, .. } = set_up(office())
     path = filed_by(south, [moving([lift_line])])
     expect north.post("{path}/confirm", "").status() == 200
     seen =
@@ -225,7 +222,7 @@ fn grow_board(cast: Cast) {
 test "a carrier can't fill the store by filing and dropping transfers" {
   set_time_limit(120s)
   with_server(() => {
-    cast = set_up()
+    cast = set_up(office())
     grow_board(cast)
     whole_board = [moving([main_line])]
     for _ in 0..5 {
@@ -242,7 +239,7 @@ test "a carrier can't fill the store by filing and dropping transfers" {
     expect refused.status() == 429 and refused.text_at("error") == "too_many_dropped"
 
     // Other carriers aren't held up, and the next day nor is this one.
-    west = new_carrier(signed_in("operator"), "west")
+    west = signed_in("west")
     expect west.post("{filed_by(west, whole_board)}/cancel", "").status() == 200
     move_clock(1h)
     expect signed_in("south").post("/transfers", filing(whole_board)).status() == 201
@@ -252,7 +249,7 @@ test "a carrier can't fill the store by filing and dropping transfers" {
 test "a carrier may take over any amount of numbers in a day" {
   set_time_limit(120s)
   with_server(() => {
-    cast = set_up()
+    cast = set_up(office())
     grow_board(cast)
     back = Cast { ..cast, north: cast.south, south: cast.north }
     for _ in 0..11 {

@@ -1,6 +1,6 @@
 // Takes the real server through generated steps of a two-stage transfer, beside a plain model.
 import server/scenarios { kill, move_clock, start, wait }
-import ./sample { bakery_path, extension, lift_line, main_line, moving, support }
+import ./sample { bakery_path, extension, lift_line, main_line, moving, office, support }
 import ./scene { Cast, carrier_of, filed_by, rerouting, set_up, with_server }
 import ./tracing { Route }
 
@@ -156,7 +156,7 @@ test "a transfer and its numbers follow the model, whatever is tried when" (step
     with scenarios {
   set_time_limit(120s)
   with_server(() => {
-    cast = set_up()
+    cast = set_up(office())
     board = moving([main_line], [(extension, :forwards(main_line))])
     path = filed_by(cast.south, [board, moving([lift_line])])
     var model = Model {}
