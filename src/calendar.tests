@@ -1,7 +1,8 @@
 import server/scenarios { Reply, TestClient, kill, start }
-import ./booked { Case, set_up_case }
-import ./sample { bakery_path, line_c, mobile }
-import ./scene { Cast, approve_with, booking_ids, rerouting, with_server }
+import ./sample { a_then_b, bakery_path, line_c, mobile, moving, small_pbx }
+import ./scene {
+  Cast, approve_with, booking_ids, filed_by, rerouting, set_up, with_server, withdraw,
+}
 
 with scenarios
 
@@ -21,45 +22,42 @@ fn calendar_of(party: TestClient) -> List<(Text, Int, Bool)> { entries(party.get
 
 test "a calendar has the party's live bookings in order, and says which need approval" {
   with_server(() => {
-    case = set_up_case()
-    Cast { operator, north, south, bakery, .. } = case.cast
-    expect case.propose(south, 1, 5h, 7h).status() == 201
-    expect case.propose(south, 2, 4h, 6h).status() == 201
-    other = case.filed_by_west()
-    expect north.post("{other.path}/confirm", "").status() == 200
-    expect other.propose(case.west, 1, 1h, 2h).status() == 201
+    cast = set_up(small_pbx())
+    path = cast.approved(a_then_b)
+    Cast { operator, north, south, bakery, .. } = cast
+    expect cast.propose(south, path, 1, 5h, 7h).status() == 201
+    expect cast.propose(south, path, 2, 4h, 6h).status() == 201
+    other = filed_by(cast.west, [moving([line_c])])
+    expect north.post("{other}/confirm", "").status() == 200
+    expect cast.propose(cast.west, other, 1, 1h, 2h).status() == 201
 
     kill()
     start([])
-    all: List<(Text, Int, Bool)> = [
-      (other.path, 1, true),
-      (case.path, 2, false),
-      (case.path, 1, false),
-    ]
+    all: List<(Text, Int, Bool)> = [(other, 1, true), (path, 2, false), (path, 1, false)]
     for party in [north, bakery, operator] { expect calendar_of(party) == all }
-    expect calendar_of(south) == all[1..] and calendar_of(case.west) == all[..1]
-    expect case.cast.mill.get("/bookings").body == `{"bookings":[]}`
+    expect calendar_of(south) == all[1..] and calendar_of(cast.west) == all[..1]
+    expect cast.mill.get("/bookings").body == `{"bookings":[]}`
 
     expect bakery.patch(bakery_path, rerouting(line_c, :forwards(mobile))).status() == 204
     expect calendar_of(north).map(it => it.2) == [true, true, true]
-    case.move_to(2h)
-    expect calendar_of(north) == [(case.path, 2, true), (case.path, 1, true)]
-    expect approve_with(bakery, case.path).status() == 200
+    cast.move_to(2h)
+    expect calendar_of(north) == [(path, 2, true), (path, 1, true)]
+    expect approve_with(bakery, path).status() == 200
     expect calendar_of(north) == all[1..]
   })
 }
 
 test "a booking is in the calendar through its switch, and until its stage or its transfer ends" {
   with_server(() => {
-    case = set_up_case()
-    Case { cast, path, .. } = case
-    for stage in [1, 2] { case.agree(stage, 0h, 12h) }
+    cast = set_up(small_pbx())
+    path = cast.approved(a_then_b)
+    for stage in [1, 2] { cast.agree(path, stage, 0h, 12h) }
     shown = cast.north.get(path)
     extra = ",\"transfer\":\"{shown.text_at("id")}\",\"company\":\"556036-0793\",\"needs_approval\":false}"
     expect cast.north.get("/bookings").json_at("bookings.0")
       == shown.json_at("bookings.0").replace("}", extra)
 
-    case.move_to(12h - 5s)
+    cast.move_to(12h - 5s)
     expect cast.begin(path, 1).status() == 201
     expect calendar_of(cast.north) == [(path, 1, false), (path, 2, false)]
     for carrier in [cast.north, cast.south] {
@@ -74,12 +72,16 @@ test "a booking is in the calendar through its switch, and until its stage or it
 
 test "a calendar is paged through windows that open together, by transfer and then by stage" {
   with_server(() => {
-    case = set_up_case()
-    Cast { north, south, .. } = case.cast
-    other = case.filed_by_west()
-    expect north.post("{other.path}/confirm", "").status() == 200
-    expect other.propose(case.west, 1, 1h, 2h).status() == 201
-    for stage in [2, 1] { expect case.propose(south, stage, 1h, 3h).status() == 201 }
+    cast = set_up(small_pbx())
+    path = cast.approved(a_then_b)
+    Cast { north, south, .. } = cast
+    other = filed_by(cast.west, [moving([line_c])])
+    expect north.post("{other}/confirm", "").status() == 200
+    expect cast.propose(cast.west, other, 1, 1h, 2h).status() == 201
+    for stage in [2, 1] {
+      expect cast.propose(south, path, stage, 1h, 3h).status() == 201
+    }
+
     all = calendar_of(north)
     expect all.size == 3 and all.is_sorted()
 
@@ -91,9 +93,9 @@ test "a calendar is paged through windows that open together, by transfer and th
       and not north.get("/bookings?limit=3").body.contains("next")
 
     // A cursor outlasts its booking, and shows another party only their own.
-    expect case.withdraw(south, 2).status() == 200
+    expect withdraw(south, path, 2).status() == 200
     expect entries(north.get("/bookings?from={first.text_at("next")}")) == all[1..]
-    expect entries(south.get("/bookings?from={first.text_at("next")}")) == [(case.path, 2, false)]
+    expect entries(south.get("/bookings?from={first.text_at("next")}")) == [(path, 2, false)]
 
     for limit in [0, 201] { expect north.get("/bookings?limit={limit}").status() == 400 }
     for junk in ["x", "..", "1.%00.1", "9223372036854775807.a.1", "1.{"a".repeat(32_000)}.1"] {

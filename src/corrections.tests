@@ -2,13 +2,13 @@
 import json
 import tasks
 import server/scenarios { Reply, kill, move_clock, start, wait }
-import ./booked { is_invalid }
 import ./network { Network }
 import ./sample {
   bakery_path, line_a, line_b, line_c, mobile, moving, network_of, office, other_mobile,
 }
 import ./scene {
-  Cast, approve_with, carrier_of, correct, filed_by, is_refused, set_up, with_server,
+  Cast, approve_with, carrier_of, correct, filed_by, is_invalid, is_refused, set_up, with_server,
+  withdraw,
 }
 import ./stage { Stage }
 import ./tracing { Number, Route }
@@ -241,7 +241,7 @@ test "a later stage is corrected during a switch, and needs approval however tha
       }
       "aborted" => expect cast.bakery.post("{path}/switches/1/abort", "").status() == 200
       "withdrawn" => {
-        expect cast.south.post("{path}/bookings/1/withdraw", "").status() == 200
+        expect withdraw(cast.south, path, 1).status() == 200
         cast.book(path, 1)
       }
       else => {

@@ -5,7 +5,7 @@ import ./sample {
   bakery_path, line_a, line_b, line_c, mill_line, mill_path, mobile, moving, other_mobile,
   two_carriers, unwired, west_line,
 }
-import ./scene { Cast, carrier_of, on, proposal, rewire, set_up, with_server }
+import ./scene { Cast, accept, carrier_of, on, proposal, rewire, set_up, with_server }
 
 with scenarios
 
@@ -65,9 +65,7 @@ test "from a switch's deadline on, everyone is shown just what they were before 
     opens = scene.now()
     expect cast.south.post("{path}/bookings", proposal(stage, opens, opens + window)).status()
       == 201
-    for party in [cast.bakery, cast.north] {
-      expect party.post("{path}/bookings/{stage}/accept", "").status() == 200
-    }
+    for party in [cast.bakery, cast.north] { expect accept(party, path, stage).status() == 200 }
 
     before = cast.all_shown()
     deadline = json.decode<Moment>(cast.begin(path, stage).json_at("switch.deadline"))

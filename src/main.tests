@@ -6,7 +6,9 @@ import server/scenarios
 import ./network { Kind }
 import ./rewiring { NewService, Rewiring }
 import ./sample { bakery_org, moving, org_numbers }
-import ./scene { approve_with, new_account, new_carrier, register, signed_in, with_server }
+import ./scene {
+  accept, approve_with, new_account, new_carrier, register, signed_in, with_server, withdraw,
+}
 import ./tracing { Number, Route }
 
 with scenarios
@@ -99,11 +101,11 @@ fn set_up_customer(name: Str, is_left_switching: Bool = false) -> Customer {
   window = scene.proposal(1, scene.now(), scene.now() + 12h)
   for at in 0..2 {
     expect gaining.post("{paths[at]}/bookings", window).status() == 201
-    expect leaving.post("{paths[at]}/bookings/1/accept", "").status() == 200
+    expect accept(leaving, paths[at], 1).status() == 200
   }
 
-  expect company.post("{paths[1]}/bookings/1/withdraw", "").status() == 200
-  expect company.post("{paths[0]}/bookings/1/accept", "").status() == 200
+  expect withdraw(company, paths[1], 1).status() == 200
+  expect accept(company, paths[0], 1).status() == 200
   expect gaining.post("{paths[0]}/switches", `{"stage":1}`).status() == 201
   expect company.post("{paths[0]}/switches/1/abort", "").status() == 200
   expect gaining.post("{paths[0]}/switches", `{"stage":1}`).status() == 201

@@ -129,3 +129,5 @@ pub fn to_south(supports: [Kind] = Kind.all) -> Handover {
 pub fn moving(numbers: [Number], routes: [(Number, Route)] = []) -> Stage {
   Stage { numbers: Set.of(numbers), routes: Map.of_pairs(routes) }
 }
+
+pub const a_then_b: List<Stage> = [moving([line_a]), moving([line_b])]

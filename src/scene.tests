@@ -1,7 +1,7 @@
 // What the tests of the routes share. They run the real server on a simulated network, disk and
 // clock.
 import json
-import server/scenarios { Reply, TestClient, anonymous, as_user, checkpoint }
+import server/scenarios { Reply, TestClient, anonymous, as_user, checkpoint, move_clock }
 import ./booking { Proposal }
 import ./main
 import ./rewiring { NewService, Rewiring }
@@ -56,6 +56,7 @@ pub data Cast {
   west: TestClient,
   bakery: TestClient,
   mill: TestClient,
+  started_at: Moment,  // A window that's given as two Durations counts from this.
 }
 
 // Opens everyone's accounts, and gives the two companies these networks. sample.tests has some.
@@ -68,6 +69,7 @@ pub fn set_up(bakery: Network, mill: Network = Network.empty()) -> Cast {
     west: new_carrier(operator, "west"),
     bakery: new_company(operator, "bakery", bakery_org),
     mill: new_company(operator, "mill", mill_org),
+    started_at: now(),
   }
 
   cast.install(bakery_org, bakery)
@@ -124,6 +126,10 @@ pub fn rewire(
   client.patch(bakery_path, json.encode(change))
 }
 
+pub fn is_invalid(reply: Reply, code: Str) -> Bool {
+  reply.status() == 422 and reply.text_at("error") == code
+}
+
 // The body of a PATCH that changes one route.
 pub fn rerouting(number: Number, route: Route, acknowledged: [ServiceName] = []) -> Text {
   json.encode(Rewiring {
@@ -177,18 +183,47 @@ pub fn Cast.approved(self, stages: [Stage]) -> Text {
 // The server's date.
 pub fn now() -> Moment { Moment.from_ms(checkpoint().at) }
 
+pub fn Cast.move_to(self, time: Duration) { move_clock(@started_at + time - now()) }
+
 pub fn proposal(stage: Int, opens: Moment, closes: Moment) -> Text {
   json.encode(Proposal { stage, opens, closes })
+}
+
+pub fn Cast.propose(
+  self,
+  party: TestClient,
+  path: Str,
+  stage: Int,
+  opens: Duration,
+  closes: Duration,
+) -> Reply {
+  party.post("{path}/bookings", proposal(stage, @started_at + opens, @started_at + closes))
+}
+
+pub fn accept(party: TestClient, path: Str, booking: Int) -> Reply {
+  party.post("{path}/bookings/{booking}/accept", "")
+}
+
+pub fn withdraw(party: TestClient, path: Str, booking: Int) -> Reply {
+  party.post("{path}/bookings/{booking}/withdraw", "")
+}
+
+// Each of these accepts the booking that has just been proposed.
+fn accept_proposed(parties: [TestClient], path: Str, proposed: Reply) {
+  id = booking_ids(proposed).max() else panic("it has one")
+  for party in parties { expect accept(party, path, id).status() == 200 }
+}
+
+// South proposes a window, and the other two accept it.
+pub fn Cast.agree(self, path: Str, stage: Int, opens: Duration, closes: Duration) {
+  accept_proposed([@bakery, @north], path, @propose(@south, path, stage, opens, closes))
 }
 
 // All three agree on a window for this stage, from now and for as long as may be.
 pub fn book(path: Str, stage: Int, proposer: TestClient, others: [TestClient]) {
   opens = now()
   proposed = proposer.post("{path}/bookings", proposal(stage, opens, opens + 12h))
-  id = booking_ids(proposed).max() else panic("it has one")
-  for party in others {
-    expect party.post("{path}/bookings/{id}/accept", "").status() == 200
-  }
+  accept_proposed(others, path, proposed)
 }
 
 pub fn Cast.book(self, path: Str, stage: Int) { book(path, stage, @south, [@bakery, @north]) }

@@ -3,8 +3,10 @@
 import json
 import server/scenarios { Reply, TestClient, move_clock, wait }
 import ./booking { Participant }
-import ./booked { Case, set_up_case }
-import ./scene { approve_with, booking_ids, signed_in, with_server }
+import ./sample { a_then_b, line_c, moving, small_pbx }
+import ./scene {
+  Cast, accept, approve_with, booking_ids, filed_by, set_up, signed_in, with_server, withdraw,
+}
 
 type Which = Int where 0 <= it < 2  // South's transfer has two stages, and west's has one.
 type StageNumber = Int where 1 <= it <= 2
@@ -107,11 +109,11 @@ fn Model.id_at(self, which: Int, stage: Int) -> Int {
   if @plans[which].slots.get(stage - 1) is some(some(slot)) { slot.id } else { 0 }
 }
 
-fn client(case: Case, which: Int, participant: Participant) -> TestClient {
+fn Cast.client(self, which: Int, participant: Participant) -> TestClient {
   match participant {
-    :customer => case.cast.bakery
-    :new_carrier => if which == 0 { case.cast.south } else { case.west }
-    :old_carrier => case.cast.north
+    :customer => @bakery
+    :new_carrier => if which == 0 { @south } else { @west }
+    :old_carrier => @north
   }
 }
 
@@ -119,45 +121,47 @@ fn code_of(reply: Reply) -> Text {
   if reply.status() < 300 { "" } else { reply.text_at("error") }
 }
 
-fn take_step(cases: [Case], edit model: Model, step: Step) {
+fn take_step(cast: Cast, paths: [Text], edit model: Model, step: Step) {
   match step {
     :propose(which, stage, by, opening, length) => {
       opens = model.hour + openings[opening]
       closes = opens + lengths[length]
-      reply = cases[which].propose(client(cases[0], which, by), stage, 1h * opens, 1h * closes)
+      reply = cast.propose(cast.client(which, by), paths[which], stage, 1h * opens, 1h * closes)
       expect code_of(reply) == model.propose(which, stage, by, opens, closes)
     }
     :agree(which, stage, opening, length) => {
-      take_step(cases, edit model, :propose(which, stage, :new_carrier, opening, length))
-      for by in Participant.all { take_step(cases, edit model, :accept(which, stage, by)) }
+      take_step(cast, paths, edit model, :propose(which, stage, :new_carrier, opening, length))
+      for by in Participant.all {
+        take_step(cast, paths, edit model, :accept(which, stage, by))
+      }
     }
     :accept(which, stage, by) => {
-      reply = cases[which].accept(client(cases[0], which, by), model.id_at(which, stage))
+      reply = accept(cast.client(which, by), paths[which], model.id_at(which, stage))
       expect code_of(reply) == model.accept(which, stage, by)
     }
     :withdraw(which, stage, by) => {
-      reply = cases[which].withdraw(client(cases[0], which, by), model.id_at(which, stage))
+      reply = withdraw(cast.client(which, by), paths[which], model.id_at(which, stage))
       expect code_of(reply) == model.withdraw(which, stage, by)
     }
     :begin(which) => {
       // The other transfer's switches put this one's approval out of date.
-      (path, plan) = (cases[which].path, model.plans[which])
+      (path, plan) = (paths[which], model.plans[which])
       if not plan.is_switching and plan.done < plan.slots.size {
-        expect approve_with(cases[0].cast.bakery, path).status() == 200
+        expect approve_with(cast.bakery, path).status() == 200
       }
 
       body = json.object().put("stage", plan.done + 1).finish()
-      reply = client(cases[0], which, :new_carrier).post("{path}/switches", body)
+      reply = cast.client(which, :new_carrier).post("{path}/switches", body)
       expect code_of(reply) == model.begin(which)
     }
     :finish(which) => {
-      take_step(cases, edit model, :begin(which))
+      take_step(cast, paths, edit model, :begin(which))
       edit plan = model.plans[which]
       if not plan.is_switching { return }
-      path = cases[which].path
-      confirm = "{path}/switches/{cases[0].cast.north.get(path).int_at("switch.id")}/confirm"
+      path = paths[which]
+      confirm = "{path}/switches/{cast.north.get(path).int_at("switch.id")}/confirm"
       for by in [Participant.new_carrier, :old_carrier] {
-        expect client(cases[0], which, by).post(confirm, "").status() == 200
+        expect cast.client(which, by).post(confirm, "").status() == 200
       }
 
       plan.done += 1
@@ -183,13 +187,11 @@ fn check_transfer(shown: Reply, plan: Plan) {
   }
 }
 
-fn check_calendar(shown: Reply, cases: [Case], model: Model, visible: [Int]) {
+fn check_calendar(shown: Reply, paths: [Text], model: Model, visible: [Int]) {
   var live = List<(Int, Text, Int)>()
   for which in visible {
     for stage in [1, 2] {
-      if model.live(which, stage) is some(slot) {
-        live.push((slot.opens, cases[which].path, stage))
-      }
+      if model.live(which, stage) is some(slot) { live.push((slot.opens, paths[which], stage)) }
     }
   }
 
@@ -205,31 +207,28 @@ fn check_calendar(shown: Reply, cases: [Case], model: Model, visible: [Int]) {
 }
 
 // A session lasts 30 days, and 15 steps can take longer.
-fn sign_in_again(edit case: Case) {
-  case.cast.north = signed_in("north")
-  case.cast.south = signed_in("south")
-  case.cast.bakery = signed_in("bakery")
-  case.west = signed_in("west")
+fn sign_in_again(edit cast: Cast) {
+  cast.north = signed_in("north")
+  cast.south = signed_in("south")
+  cast.bakery = signed_in("bakery")
+  cast.west = signed_in("west")
 }
 
 test "bookings, switches and calendars follow the model, whatever is tried when" (steps: [Step; 30])
     with scenarios {
   set_time_limit(120s)
   with_server(() => {
-    var case = set_up_case()
-    west_path = case.filed_by_west().path
-    expect case.cast.north.post("{west_path}/confirm", "").status() == 200
+    var cast = set_up(small_pbx())
+    paths = [cast.approved(a_then_b), filed_by(cast.west, [moving([line_c])])]
+    expect cast.north.post("{paths[1]}/confirm", "").status() == 200
     var model = Model { plans: [Plan { slots: [none, none] }, Plan { slots: [none] }] }
     for at, step in steps {
-      if at > 0 and at % 10 == 0 { sign_in_again(edit case) }
-      cases = [case, Case { ..case, path: west_path }]
-      take_step(cases, edit model, step)
-      for which, plan in model.plans {
-        check_transfer(case.cast.north.get(cases[which].path), plan)
-      }
+      if at > 0 and at % 10 == 0 { sign_in_again(edit cast) }
+      take_step(cast, paths, edit model, step)
+      for which, plan in model.plans { check_transfer(cast.north.get(paths[which]), plan) }
 
-      check_calendar(case.cast.north.get("/bookings"), cases, model, [0, 1])
-      check_calendar(case.west.get("/bookings"), cases, model, [1])
+      check_calendar(cast.north.get("/bookings"), paths, model, [0, 1])
+      check_calendar(cast.west.get("/bookings"), paths, model, [1])
     }
   })
 }

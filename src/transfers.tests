@@ -14,7 +14,7 @@ with scenarios
 
 test "a filing is widened to whole groups, and only its parties see it" {
   with_server(() => {
-    Cast { operator, north, south, west, bakery, mill } = set_up(office())
+    Cast { operator, north, south, west, bakery, mill, .. } = set_up(office())
     path = filed_by(south, [moving([extension])])
     for party in [operator, north, south, bakery] {
       shown = party.get(path)

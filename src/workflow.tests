@@ -1,7 +1,7 @@
 // Takes the real server through generated steps of a two-stage transfer, beside a plain model.
 import server/scenarios { kill, move_clock, start, wait }
 import ./sample { bakery_path, extension, lift_line, main_line, moving, office, support }
-import ./scene { Cast, carrier_of, filed_by, rerouting, set_up, with_server }
+import ./scene { Cast, accept, carrier_of, filed_by, rerouting, set_up, with_server, withdraw }
 import ./tracing { Route }
 
 // `proceed` is whichever step comes next on a good day, so that the later states are reached often.
@@ -118,13 +118,13 @@ fn send(cast: Cast, path: Str, model: Model, action: Action) -> scenarios.Reply 
       window = scene.proposal(model.stages_done + 1, scene.now(), scene.now() + 2h)
       proposed = cast.south.post("{path}/bookings", window)
       for party in [cast.bakery, cast.north] {
-        accepted = party.post("{path}/bookings/{model.bookings + 1}/accept", "")
+        accepted = accept(party, path, model.bookings + 1)
         expect accepted.status() == if proposed.status() == 201 { 200 } else { 409 }
       }
 
       proposed
     }
-    :withdraw => cast.bakery.post("{path}/bookings/{model.bookings}/withdraw", "")
+    :withdraw => withdraw(cast.bakery, path, model.bookings)
     :begin => cast.begin(path, model.stages_done + 1)
     :old_confirms => cast.north.post("{switch}/confirm", "")
     :new_confirms => cast.south.post("{switch}/confirm", "")
