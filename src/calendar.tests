@@ -1,7 +1,7 @@
 import server/scenarios { Reply, TestClient, kill, start }
 import ./sample { a_then_b, bakery_path, line_c, mobile, moving, small_pbx }
 import ./scene {
-  Cast, approve_with, booking_ids, filed_by, rerouting, set_up, with_server, withdraw,
+  Cast, approve_with, booking_ids, changing, filed_by, set_up, with_server, withdraw,
 }
 
 with scenarios
@@ -38,7 +38,7 @@ test "a calendar has the party's live bookings in order, and says which need app
     expect calendar_of(south) == all[1..] and calendar_of(cast.west) == all[..1]
     expect cast.mill.get("/bookings").body == `{"bookings":[]}`
 
-    expect bakery.patch(bakery_path, rerouting(line_c, :forwards(mobile))).status() == 204
+    expect bakery.patch(bakery_path, changing([(line_c, :forwards(mobile))])).status() == 204
     expect calendar_of(north).map(it => it.2) == [true, true, true]
     cast.move_to(2h)
     expect calendar_of(north) == [(path, 2, true), (path, 1, true)]

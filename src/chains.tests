@@ -6,7 +6,7 @@ import ./rewiring { NewService, Rewiring }
 import ./sample {
   bakery_path, mobile, moving, network_of, on_call, other_mobile, pbx_line, plain_forward, relay,
 }
-import ./scene { Cast, approve_with, filed_by, is_refused, rerouting, set_up, with_server }
+import ./scene { Cast, approve_with, changing, filed_by, is_refused, set_up, with_server }
 import ./stage { Stage }
 import ./tracing { Number, Route }
 
@@ -75,11 +75,11 @@ test "only the customer can send a chain's calls somewhere else" {
   with_server(() => {
     Cast { north, bakery, .. } = set_up(with_chain())
     earlier = bakery.get(bakery_path).body
-    refused = north.patch(bakery_path, rerouting(relay, :forwards(other_mobile)))
+    refused = north.patch(bakery_path, changing([(relay, :forwards(other_mobile))]))
     expect is_refused(refused, "unacknowledged") and refused.json_at("cut_offs") == whole_chain_lost
     expect bakery.get(bakery_path).body == earlier
 
-    acknowledged = rerouting(relay, :forwards(other_mobile), ["oncall"])
+    acknowledged = changing([(relay, :forwards(other_mobile))], acknowledged: ["oncall"])
     expect bakery.patch(bakery_path, acknowledged).status() == 204
   })
 }
@@ -100,15 +100,17 @@ test "a chain's own numbers are those that it had before the change" {
 test "a chain that's already dead is mended without an acknowledgment" {
   with_server(() => {
     Cast { north, bakery, .. } = set_up(with_chain())
-    expect bakery.patch(bakery_path, rerouting(relay, :nowhere, ["oncall"])).status() == 204
-    expect north.patch(bakery_path, rerouting(relay, :forwards(mobile))).status() == 204
+    expect bakery.patch(bakery_path, changing([(relay, :nowhere)], acknowledged: ["oncall"]))
+        .status()
+      == 204
+    expect north.patch(bakery_path, changing([(relay, :forwards(mobile))])).status() == 204
   })
 }
 
 test "a chain that doesn't move is cut off with the service that it ends at" {
   with_server(() => {
     cast = set_up(with_chain())
-    to_pbx = rerouting(relay, :forwards(pbx_line), ["oncall"])
+    to_pbx = changing([(relay, :forwards(pbx_line))], acknowledged: ["oncall"])
     expect cast.bakery.patch(bakery_path, to_pbx).status() == 204
 
     path = confirmed(cast, moving([pbx_line]), :phone)
@@ -137,7 +139,7 @@ test "a carrier can't take a number out of a chain, and then drop its forward" {
     without_on_call =
       `{"services":{"oncall":{"kind":"forwarding_chain","numbers":["+4680000017"]}}}`
     expect north.patch(bakery_path, without_on_call).status() == 403
-    expect is_refused(north.patch(bakery_path, rerouting(on_call, :nowhere)), "unacknowledged")
+    expect is_refused(north.patch(bakery_path, changing([(on_call, :nowhere)])), "unacknowledged")
 
     // No call changes, so the customer has nothing to acknowledge.
     expect bakery.patch(bakery_path, without_on_call).status() == 204

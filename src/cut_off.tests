@@ -1,11 +1,5 @@
-import ./sample { extension, lift_line, main_line, mobile, office, support }
+import ./sample { extension, lift_line, main_line, mobile, office, rerouted, support }
 import ./tracing { Route }
-
-fn rerouted(before: Network, number: Number, route: Route) -> Network {
-  var lines = copy before.lines
-  lines[number].route = route
-  Network(lines, before.services)
-}
 
 fn with_lift(lift: Service) -> Network {
   var services = copy office().services

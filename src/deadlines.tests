@@ -5,14 +5,14 @@ import ./sample {
   bakery_path, line_a, line_b, line_c, mill_line, mill_path, mobile, moving, other_mobile,
   two_carriers, unwired, west_line,
 }
-import ./scene { Cast, accept, carrier_of, on, proposal, rewire, set_up, with_server }
+import ./scene { Cast, accept, carrier_of, changing, on, proposal, set_up, with_server }
 
 with scenarios
 
 test "a number is back at the old carrier from the deadline on, though the disk takes no writes" {
   with_server(() => {
     cast = set_up(two_carriers())
-    expect rewire(cast.bakery, routes: [(line_a, :forwards(mobile))]).status() == 204
+    expect cast.bakery.patch(bakery_path, changing([(line_a, :forwards(mobile))])).status() == 204
     path = cast.booked([moving([line_a], [(line_a, :forwards(other_mobile))])])
     expect cast.begin(path, 1).status() == 201
 
@@ -49,11 +49,10 @@ test "from a switch's deadline on, everyone is shown just what they were before 
   (stage, window, is_half_confirmed) = (each(1, 2), each(30m, 2h), each(false, true))
   with_server(() => {
     cast = set_up(two_carriers(), unwired([mill_line]))
-    wired = rewire(cast.bakery, services: [("desk", on(line_b, :phone))], routes: [
-      (line_b, :rings("desk")),
-      (west_line, :forwards(line_a)),
+    wiring = changing([(line_b, :rings("desk")), (west_line, :forwards(line_a))], services: [
+      ("desk", on(line_b, :phone)),
     ])
-    expect wired.status() == 204
+    expect cast.bakery.patch(bakery_path, wiring).status() == 204
 
     path =
       cast.approved([moving([line_a], [(line_a, :forwards(line_b))]), moving([line_b, line_c])])

@@ -4,11 +4,11 @@ import server/scenarios { kill, start }
 import ./cut_off { CutOffs }
 import ./rewiring { NewService }
 import ./sample {
-  line_a, line_b, line_c, mill_line, mill_path, mobile, moving, two_carriers, unwired, west_line,
-  west_spare,
+  bakery_path, line_a, line_b, line_c, mill_line, mill_path, mobile, moving, two_carriers, unwired,
+  west_line, west_spare,
 }
 import ./scene {
-  Cast, approve_with, carrier_of, filed_by, is_refused, on, rerouting, rewire, set_up, with_server,
+  Cast, approve_with, carrier_of, changing, filed_by, is_refused, on, set_up, with_server,
 }
 import ./stage { Stage }
 import ./tracing { Number, ServiceName }
@@ -21,17 +21,16 @@ const loses_incoming: Str =
 const loses_both: Str = `{"alarm":{"kind":"alarm","is_disconnected":false,"lost_numbers":["+4680000001"],"lost_dial":"+4690000001"}}`
 
 fn Cast.forward_mill(self, target: Number) {
-  expect @mill.patch(mill_path, rerouting(mill_line, :forwards(target))).status() == 204
+  expect @mill.patch(mill_path, changing([(mill_line, :forwards(target))])).status() == 204
 }
 
 // The alarm dials the mill. Returns the path of an approved and booked stage that drops two
 // numbers.
 fn approved_for_alarm(cast: Cast, shown: Str) -> Text {
-  wired = rewire(cast.bakery, services: [("alarm", on(line_a, :alarm, dials: mill_line))], routes: [
-    (line_a, :rings("alarm")),
-    (line_b, :forwards(mobile)),
+  wiring = changing([(line_a, :rings("alarm")), (line_b, :forwards(mobile))], services: [
+    ("alarm", on(line_a, :alarm, dials: mill_line)),
   ])
-  expect wired.status() == 204
+  expect cast.bakery.patch(bakery_path, wiring).status() == 204
 
   stage = moving([line_a, line_b], [(line_a, :nowhere), (line_b, :nowhere)])
   path = filed_by(cast.south, [stage])
@@ -95,18 +94,17 @@ test "a switch begins just if it takes nothing that wasn't shown at the latest a
   with_server(() => {
     cast = set_up(two_carriers(), unwired([mill_line]))
     chain = NewService { kind: :forwarding_chain, numbers: [west_line, west_spare] }
-    wired = rewire(
-      cast.bakery,
-      services: [("alarm", on(line_a, :alarm, dials: mill_line)), ("oncall", chain)],
-      routes: [
+    wiring = changing(
+      [
         (line_a, :rings("alarm")),
         (line_b, :forwards(mobile)),
         (line_c, :forwards(mobile)),
         (west_line, :forwards(line_b)),
         (west_spare, :forwards(mill_line)),
       ],
+      services: [("alarm", on(line_a, :alarm, dials: mill_line)), ("oncall", chain)],
     )
-    expect wired.status() == 204
+    expect cast.bakery.patch(bakery_path, wiring).status() == 204
 
     last = moving([line_a, line_b], [(line_a, :nowhere), (line_b, :nowhere)])
     stages: List<Stage> = if has_earlier_stage { [moving([line_c]), last] } else { [last] }

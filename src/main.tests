@@ -7,7 +7,8 @@ import ./network { Kind }
 import ./rewiring { NewService, Rewiring }
 import ./sample { bakery_org, moving, org_numbers }
 import ./scene {
-  accept, approve_with, new_account, new_carrier, register, signed_in, with_server, withdraw,
+  accept, approve_with, changing, new_account, new_carrier, register, signed_in, with_server,
+  withdraw,
 }
 import ./tracing { Number, Route }
 
@@ -69,7 +70,7 @@ fn set_up_customer(name: Str, is_left_switching: Bool = false) -> Customer {
   }
 
   expect company.patch(path, json.encode(removal)).status() == 204
-  expect company.patch(path, scene.rerouting(numbers[2], :nowhere)).status() == 204
+  expect company.patch(path, changing([(numbers[2], :nowhere)])).status() == 204
 
   paths = numbers[..5].map(number => {
     // The last two numbers are one group, and their filing gives each a route.

@@ -5,7 +5,7 @@ import ./sample {
   mill_path, moving, network_of, numbered, office, org_numbers, support,
 }
 import ./scene {
-  filing, new_carrier, new_company, register, rerouting, set_up, signed_in, with_server,
+  changing, filing, new_carrier, new_company, register, set_up, signed_in, with_server,
 }
 
 with scenarios
@@ -17,11 +17,11 @@ fn forwarding_mill() -> Network {
 test "a call may go through another company and back, but not round and round" {
   with_server(() => {
     cast = set_up(office(), forwarding_mill())
-    out = rerouting(support, :forwards(mill_line), ["board", "lift"])
+    out = changing([(support, :forwards(mill_line))], acknowledged: ["board", "lift"])
     expect cast.bakery.patch(bakery_path, out).status() == 204
-    expect cast.mill.patch(mill_path, rerouting(mill_desk, :forwards(main_line))).status() == 204
+    expect cast.mill.patch(mill_path, changing([(mill_desk, :forwards(main_line))])).status() == 204
 
-    refused = cast.mill.patch(mill_path, rerouting(mill_desk, :forwards(support)))
+    refused = cast.mill.patch(mill_path, changing([(mill_desk, :forwards(support))]))
     expect refused.text_at("error") == "forwarding_loop" and refused.text_at("number") == mill_line
   })
 }
@@ -33,7 +33,7 @@ test "a stage that loops through another company is refused, before it's approve
     stages = [moving([line_a], [(line_a, :forwards(mill_line))])]
     path = cast.approved(stages)
 
-    expect cast.mill.patch(mill_path, rerouting(mill_desk, :forwards(line_a))).status() == 204
+    expect cast.mill.patch(mill_path, changing([(mill_desk, :forwards(line_a))])).status() == 204
     expect cast.begin(path, 1).text_at("error") == "forwarding_loop"
     expect cast.bakery.post("{path}/cancel", "").status() == 200
     again = scene.filed_by(cast.south, stages)
@@ -47,12 +47,12 @@ test "a stage that loops through another company is refused, before it's approve
 test "a forward is refused while another company's rollback would make it loop" {
   with_server(() => {
     cast = set_up(office(), forwarding_mill())
-    out = rerouting(extension, :forwards(mill_line), ["board"])
+    out = changing([(extension, :forwards(mill_line))], acknowledged: ["board"])
     expect cast.bakery.patch(bakery_path, out).status() == 204
     path = cast.booked([moving([extension], [(extension, :forwards(mill_desk))])])
     expect cast.begin(path, 1).status() == 201
 
-    back = rerouting(mill_line, :forwards(extension))
+    back = changing([(mill_line, :forwards(extension))])
     expect cast.mill.patch(mill_path, back).text_at("error") == "forwarding_loop"
     for carrier in [cast.north, cast.south] {
       expect carrier.post("{path}/switches/1/confirm", "").status() == 200
@@ -134,10 +134,9 @@ test "a forward is refused just when it could loop, whichever way the switches e
             filing([stage]).replace(bakery_org, org_numbers[owner]),
           )
         } else {
-          companies[owner].patch(
-            "/companies/{org_numbers[owner]}",
-            rerouting(numbered(number), route),
-          )
+          companies[owner].patch("/companies/{org_numbers[owner]}", changing([
+            (numbered(number), route),
+          ]))
         }
 
         if [0, 1, 2, 3].any(at => owners[at] == owner and wanted.can_loop(at)) {
@@ -178,7 +177,7 @@ fn try_switch(customer: TestClient, leaving: TestClient, gaining: TestClient, bo
 test "another company's switch doesn't stop a change that has nothing to do with it" {
   with_server(() => {
     cast = set_up(office(), forwarding_mill())
-    out = rerouting(support, :forwards(mill_line), ["board", "lift"])
+    out = changing([(support, :forwards(mill_line))], acknowledged: ["board", "lift"])
     expect cast.bakery.patch(bakery_path, out).status() == 204
 
     // Only the mill's earlier forward and its new one together would lead back to the bakery.
@@ -186,7 +185,7 @@ test "another company's switch doesn't stop a change that has nothing to do with
     body = filing([stage]).replace(bakery_org, mill_org)
     expect try_switch(cast.mill, cast.north, cast.south, body).status() == 201
 
-    expect cast.bakery.patch(bakery_path, rerouting(extension, :forwards(main_line))).status()
+    expect cast.bakery.patch(bakery_path, changing([(extension, :forwards(main_line))])).status()
       == 204
     expect cast.switch(cast.booked([moving([support])]), 1).text_at("status") == "completed"
   })

@@ -8,7 +8,7 @@ import ./sample {
   bakery_org, bakery_path, extension, lift_line, line_a, line_b, line_c, main_line, mill_line,
   mill_org, mobile, office, org_numbers, other_mobile, support, west_line, west_spare,
 }
-import ./scene { Cast, carrier_of, on, rerouting, set_up, with_server }
+import ./scene { Cast, carrier_of, changing, on, set_up, with_server }
 import ./tracing { Line, Route, ServiceName }
 
 with scenarios
@@ -72,7 +72,7 @@ test "the customer sees where each call ends, and which numbers are tied togethe
 
 test "a route that would loop is refused" {
   with_server(() => {
-    reply = set_up(office()).bakery.patch(bakery_path, rerouting(main_line, :forwards(support)))
+    reply = set_up(office()).bakery.patch(bakery_path, changing([(main_line, :forwards(support))]))
     expect reply.status() == 409 and reply.text_at("error") == "forwarding_loop"
   })
 }
@@ -80,12 +80,12 @@ test "a route that would loop is refused" {
 test "only the customer can cut a service off, and only by naming it" {
   with_server(() => {
     Cast { operator, north, bakery, .. } = set_up(office())
-    refused = north.patch(bakery_path, rerouting(lift_line, :nowhere))
+    refused = north.patch(bakery_path, changing([(lift_line, :nowhere)]))
     expect refused.text_at("error") == "unacknowledged"
     expect refused.text_at("cut_offs.lift.lost_numbers.0") == lift_line
-    expect bakery.patch(bakery_path, rerouting(lift_line, :nowhere)).status() == 409
+    expect bakery.patch(bakery_path, changing([(lift_line, :nowhere)])).status() == 409
 
-    acknowledged = rerouting(lift_line, :nowhere, ["lift"])
+    acknowledged = changing([(lift_line, :nowhere)], acknowledged: ["lift"])
     expect north.patch(bakery_path, acknowledged).status() == 403
     expect operator.patch(bakery_path, acknowledged).status() == 403
     expect bakery.patch(bakery_path, acknowledged).status() == 204
@@ -102,9 +102,9 @@ test "a carrier can't change what another serves" {
   with_server(() => {
     Cast { operator, south, .. } = set_up(office())
     expect scene.register(operator, bakery_org, "south", [mobile]).status() == 204
-    expect south.patch(bakery_path, rerouting(mobile, :forwards(main_line))).status() == 204
+    expect south.patch(bakery_path, changing([(mobile, :forwards(main_line))])).status() == 204
     for body in [
-      rerouting(support, :forwards(extension)),
+      changing([(support, :forwards(extension))]),
       `{"services":{"lift":null}}`,
       `{"services":{"lift":{"kind":"fax","numbers":["+46701740605"]}}}`,
       `{"services":{"fax":{"kind":"fax","numbers":["+4680000014"]}}}`,
@@ -118,7 +118,7 @@ test "a stranger's change gets 404, whatever it asks for" {
   with_server(() => {
     Cast { south, bakery, mill, .. } = set_up(office())
     routes: List<Route> = [:nowhere, :forwards(extension), :rings("board")]
-    var bodies = routes.map(route => rerouting(support, route))
+    var bodies = routes.map(route => changing([(support, route)]))
     bodies.push(`{"services":{"lift":null},"acknowledged":["lift"]}`)
     for kind in Kind.all {
       var change = Rewiring {}

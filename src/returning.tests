@@ -5,7 +5,7 @@ import ./sample {
   mill_org, mill_path, moving, on_call, other_mobile, pbx_line, reception,
 }
 import ./scene {
-  Cast, approve_with, filed_by, filing, is_refused, new_company, register, rerouting, set_up,
+  Cast, approve_with, changing, filed_by, filing, is_refused, new_company, register, set_up,
   with_server,
 }
 import ./stage { Stage }
@@ -44,20 +44,21 @@ test "only the customer can drop the number that calls come back to" {
   with_server(() => {
     Cast { north, bakery, .. } = set_up(answered(), answering_mill())
     earlier = bakery.get(bakery_path).body
-    refused = north.patch(bakery_path, rerouting(reception, :nowhere))
+    refused = north.patch(bakery_path, changing([(reception, :nowhere)]))
     expect is_refused(refused, "unacknowledged")
     expect refused.json_at("cut_offs") == lift_and_chain_lost
     expect bakery.get(bakery_path).body == earlier
-    expect bakery.patch(bakery_path, rerouting(reception, :nowhere, ["lift", "oncall"])).status()
-      == 204
+    expect bakery.patch(bakery_path, changing([(reception, :nowhere)], acknowledged: [
+      "lift", "oncall",
+    ])).status() == 204
   })
 }
 
 test "a switch is refused once another company has changed what it cuts off" {
   with_server(() => {
     cast = set_up(answered(), answering_mill())
-    away = rerouting(mill_line, :forwards(other_mobile))
-    back = rerouting(mill_line, :forwards(reception))
+    away = changing([(mill_line, :forwards(other_mobile))])
+    back = changing([(mill_line, :forwards(reception))])
     expect cast.mill.patch(mill_path, away).status() == 204
     path = confirmed(cast, drops_reception())
     expect cut_offs_of(cast, path) == `{}`
@@ -79,11 +80,11 @@ test "a switch is refused once another company has changed what it cuts off" {
 test "a call is followed as often as it comes back, though `ends` stops at the company's edge" {
   with_server(() => {
     bakery = set_up(answered(), answering_mill()).bakery
-    out_again = rerouting(reception, :forwards(mill_desk), ["lift", "oncall"])
+    out_again = changing([(reception, :forwards(mill_desk))], acknowledged: ["lift", "oncall"])
     expect bakery.patch(bakery_path, out_again).status() == 204
     expect bakery.get(bakery_path).json_at("numbers.{on_call}.ends") == `{"outside":"+4690000001"}`
 
-    refused = bakery.patch(bakery_path, rerouting(pbx_line, :nowhere))
+    refused = bakery.patch(bakery_path, changing([(pbx_line, :nowhere)]))
     expect is_refused(refused, "unacknowledged")
     expect refused.json_at("cut_offs")
       == `{"lift":{"kind":"elevator_phone","is_disconnected":false,"lost_numbers":[],"lost_dial":"+4690000001"},"oncall":{"kind":"forwarding_chain","is_disconnected":false,"lost_numbers":["+4680000016"]},"pbx":{"kind":"switchboard","is_disconnected":false,"lost_numbers":["+4680000015","+4680000016","+4680000019"]}}`
@@ -93,7 +94,7 @@ test "a call is followed as often as it comes back, though `ends` stops at the c
 test "a chain that skips the other company is cut off, though its calls end in the same place" {
   with_server(() => {
     north = set_up(answered(), answering_mill()).north
-    refused = north.patch(bakery_path, rerouting(on_call, :forwards(reception)))
+    refused = north.patch(bakery_path, changing([(on_call, :forwards(reception))]))
     expect is_refused(refused, "unacknowledged")
     expect refused.json_at("cut_offs")
       == `{"oncall":{"kind":"forwarding_chain","is_disconnected":false,"lost_numbers":["+4680000016"]}}`
@@ -110,10 +111,10 @@ test "a call comes back through several companies, and no reply shows the number
       (cast.mill, mill_path, mill_desk, farm_line),
       (cast.mill, mill_path, mill_line, mill_desk),
     ] {
-      expect company.patch(path, rerouting(number, :forwards(target))).status() == 204
+      expect company.patch(path, changing([(number, :forwards(target))])).status() == 204
     }
 
-    refused = cast.bakery.patch(bakery_path, rerouting(reception, :nowhere))
+    refused = cast.bakery.patch(bakery_path, changing([(reception, :nowhere)]))
     expect refused.json_at("cut_offs") == lift_and_chain_lost
     shown = cast.bakery.get("{confirmed(cast, drops_reception())}/consequences")
     expect shown.json_at("stages.0.cut_offs") == lift_and_chain_lost
@@ -136,7 +137,7 @@ test "during another company's switch, its new forwards count and its earlier on
 
     expect cast.begin(theirs, 1).status() == 201
     expect cut_offs_of(cast, path) == `{}`
-    refused = cast.north.patch(bakery_path, rerouting(pbx_line, :nowhere))
+    refused = cast.north.patch(bakery_path, changing([(pbx_line, :nowhere)]))
     expect refused.text_at("cut_offs.lift.lost_dial") == mill_line
 
     expect cast.mill.post("{theirs}/switches/1/abort", "").status() == 200
@@ -147,7 +148,7 @@ test "during another company's switch, its new forwards count and its earlier on
 test "a stage's consequences are the same during its switch, which has replaced the way out" {
   with_server(() => {
     cast = set_up(answered(), answering_mill())
-    out = rerouting(reception, :forwards(mill_desk), ["lift", "oncall"])
+    out = changing([(reception, :forwards(mill_desk))], acknowledged: ["lift", "oncall"])
     expect cast.bakery.patch(bakery_path, out).status() == 204
     path = confirmed(cast, drops_reception())
     shown = cut_offs_of(cast, path)

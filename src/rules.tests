@@ -5,7 +5,9 @@ import ./neighbors { Neighbors }
 import ./network { Kind, Network }
 import ./outline
 import ./party { Carrier, OrgNumber }
-import ./sample { bakery_org, extension, mill_line, mill_org, moving, office, support, to_south }
+import ./sample {
+  bakery_org, extension, mill_line, mill_org, moving, office, rerouted, support, to_south,
+}
 import ./stage { Handover }
 import ./tracing { Number, Route, ServiceName }
 import ./transfer { Approval, Correction, Filing, Status }
@@ -32,12 +34,6 @@ fn State.begin_with(edit self, network: Network) {
 
 fn State.put_network(edit self, network: Network, acknowledged: [ServiceName] = []) {
   _ = @companies.update(bakery_org, company => company.set_network(network, Set.of(acknowledged)))
-}
-
-fn rerouted(network: Network, number: Number, route: Route) -> Network {
-  var lines = copy network.lines
-  lines[number].route = route
-  Network(lines, network.services)
 }
 
 fn with_fax(network: Network) -> Network {

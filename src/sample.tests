@@ -122,6 +122,12 @@ pub fn answering_mill() -> Network {
   network_of([(mill_line, :forwards(reception)), (mill_desk, :forwards(pbx_line))])
 }
 
+pub fn rerouted(before: Network, number: Number, route: Route) -> Network {
+  var lines = copy before.lines
+  lines[number].route = route
+  Network(lines, before.services)
+}
+
 pub fn to_south(supports: [Kind] = Kind.all) -> Handover {
   Handover { old_carrier: "north", new_carrier: "south", supports: Set.of(supports) }
 }

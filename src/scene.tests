@@ -5,7 +5,7 @@ import server/scenarios { Reply, TestClient, anonymous, as_user, checkpoint, mov
 import ./booking { Proposal }
 import ./main
 import ./rewiring { NewService, Rewiring }
-import ./sample { bakery_org, bakery_path, mill_org }
+import ./sample { bakery_org, mill_org }
 import ./tracing { Number, Route, ServiceName }
 import ./network { Kind, Network, Service }
 import ./stage { Stage }
@@ -106,36 +106,26 @@ pub fn is_refused(reply: Reply, code: Str) -> Bool {
   reply.status() == 409 and reply.text_at("error") == code
 }
 
-pub fn on(number: Number, kind: Kind, dials: Number? = none) -> NewService {
-  NewService { kind, numbers: [number], dials }
-}
-
-// Sends an everyday change for the bakery.
-pub fn rewire(
-  client: TestClient,
-  services: [(ServiceName, NewService)] = [],
-  routes: [(Number, Route)] = [],
-  acknowledged: [ServiceName] = [],
-) -> Reply {
-  change = Rewiring {
-    routes: Map.of_pairs(routes),
-    services: Map.of(services, ((name, service)) => (name, some(service))),
-    acknowledged: Set.of(acknowledged),
-  }
-
-  client.patch(bakery_path, json.encode(change))
-}
-
 pub fn is_invalid(reply: Reply, code: Str) -> Bool {
   reply.status() == 422 and reply.text_at("error") == code
 }
 
-// The body of a PATCH that changes one route.
-pub fn rerouting(number: Number, route: Route, acknowledged: [ServiceName] = []) -> Text {
+// The body of an everyday change.
+pub fn changing(
+  routes: [(Number, Route)] = [],
+  services: [(ServiceName, NewService)] = [],
+  acknowledged: [ServiceName] = [],
+) -> Text {
   json.encode(Rewiring {
-    routes: Map.of_pairs([(number, route)]),
+    routes: Map.of_pairs(routes),
+    services: Map.of(services, ((name, service)) => (name, some(service))),
     acknowledged: Set.of(acknowledged),
   })
+}
+
+// A service with one number, for `changing`.
+pub fn on(number: Number, kind: Kind, dials: Number? = none) -> NewService {
+  NewService { kind, numbers: [number], dials }
 }
 
 // The body of a filing for the bakery.

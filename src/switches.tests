@@ -4,7 +4,7 @@ import server/scenarios { becomes_true, kill, move_clock, power_loss, start }
 import ./sample {
   bakery_org, bakery_path, extension, lift_line, main_line, mobile, moving, office, support,
 }
-import ./scene { approve_with, carrier_of, filed_by, filing, rerouting, set_up, with_server }
+import ./scene { approve_with, carrier_of, changing, filed_by, filing, set_up, with_server }
 
 with scenarios
 
@@ -81,7 +81,7 @@ test "nothing else changes the network during a switch" {
     expect cast.begin(path, 1).status() == 201
     for reply in [
       cast.begin(other, 1),
-      cast.bakery.patch(bakery_path, rerouting(support, :forwards(extension))),
+      cast.bakery.patch(bakery_path, changing([(support, :forwards(extension))])),
       scene.register(cast.operator, bakery_org, "north", [mobile]),
     ] {
       expect reply.text_at("error") == "switch_under_way"
@@ -99,7 +99,7 @@ test "what's refused during a switch is refused in words that fit any request" {
     for reply in [
       cast.south.post("{path}/bookings", scene.proposal(1, scene.now(), scene.now() + 1h)),
       scene.correct(cast.south, path, 1, [(support, some(:nowhere))]),
-      cast.bakery.patch(bakery_path, rerouting(support, :forwards(extension))),
+      cast.bakery.patch(bakery_path, changing([(support, :forwards(extension))])),
     ] {
       expect scene.is_refused(reply, "switch_under_way")
       expect reply.text_at("message") == "that can't be done while a switch is under way"

@@ -7,7 +7,7 @@ import ./sample {
   answered, answering_mill, bakery_path, lift_line, mill_desk, mill_line, mill_path, moving,
   on_call, pbx_line, reception, west_line,
 }
-import ./scene { approve_with, filed_by, is_refused, rerouting, set_up, with_server }
+import ./scene { approve_with, changing, filed_by, is_refused, set_up, with_server }
 import ./tracing { Number, ServiceName }
 
 with scenarios
@@ -15,8 +15,9 @@ with scenarios
 test "a carrier's refusal has only the services and the lost numbers that it serves" {
   with_server(() => {
     cast = set_up(answered(), answering_mill())
-    expect cast.west.patch(bakery_path, rerouting(west_line, :forwards(pbx_line))).status() == 204
-    undone = cast.west.patch(bakery_path, rerouting(west_line, :nowhere))
+    expect cast.west.patch(bakery_path, changing([(west_line, :forwards(pbx_line))])).status()
+      == 204
+    undone = cast.west.patch(bakery_path, changing([(west_line, :nowhere)]))
     expect is_refused(undone, "unacknowledged") and undone.json_at("cut_offs") == `{}`
 
     for (party, cut_offs) in [
@@ -29,7 +30,7 @@ test "a carrier's refusal has only the services and the lost numbers that it ser
         `{"pbx":{"kind":"switchboard","is_disconnected":false,"lost_numbers":["+4680000019","+4680000005"]}}`,
       ),
     ] {
-      refused = party.patch(bakery_path, rerouting(pbx_line, :nowhere))
+      refused = party.patch(bakery_path, changing([(pbx_line, :nowhere)]))
       expect is_refused(refused, "unacknowledged") and refused.json_at("cut_offs") == cut_offs
     }
   })
@@ -38,21 +39,21 @@ test "a carrier's refusal has only the services and the lost numbers that it ser
 test "a refused loop names its number to the customer, and to a carrier only if it serves it" {
   with_server(() => {
     cast = set_up(answered(), answering_mill())
-    out = rerouting(reception, :forwards(west_line), ["lift", "oncall"])
+    out = changing([(reception, :forwards(west_line))], acknowledged: ["lift", "oncall"])
     expect cast.bakery.patch(bakery_path, out).status() == 204
 
-    back = rerouting(west_line, :forwards(reception))
+    back = changing([(west_line, :forwards(reception))])
     refused = cast.west.patch(bakery_path, back)
     expect is_refused(refused, "forwarding_loop") and not refused.body.contains(`"number":`)
     expect cast.bakery.patch(bakery_path, back).text_at("number") == reception
 
     // This loop passes through the answering service.
-    around = rerouting(west_line, :forwards(mill_line))
+    around = changing([(west_line, :forwards(mill_line))])
     refused_again = cast.west.patch(bakery_path, around)
     expect is_refused(refused_again, "forwarding_loop") and not refused_again.contains(reception)
     expect cast.bakery.patch(bakery_path, around).text_at("number") == reception
 
-    own = rerouting(pbx_line, :forwards(pbx_line))
+    own = changing([(pbx_line, :forwards(pbx_line))])
     expect cast.north.patch(bakery_path, own).text_at("number") == pbx_line
   })
 }
@@ -60,14 +61,15 @@ test "a refused loop names its number to the customer, and to a carrier only if 
 test "a transfer's consequences and refusals still show both carriers what's at a third" {
   with_server(() => {
     cast = set_up(answered(), answering_mill())
-    expect cast.west.patch(bakery_path, rerouting(west_line, :forwards(mill_desk))).status() == 204
-    away = rerouting(mill_desk, :nowhere)
+    expect cast.west.patch(bakery_path, changing([(west_line, :forwards(mill_desk))])).status()
+      == 204
+    away = changing([(mill_desk, :nowhere)])
     expect cast.mill.patch(mill_path, away).status() == 204
     path = filed_by(cast.south, [moving([west_line], [(west_line, :nowhere)])])
     expect cast.west.post("{path}/confirm", "").status() == 200
     expect approve_with(cast.bakery, path).status() == 200
 
-    back = rerouting(mill_desk, :forwards(pbx_line))
+    back = changing([(mill_desk, :forwards(pbx_line))])
     expect cast.mill.patch(mill_path, back).status() == 204
     pbx_lost =
       `{"pbx":{"kind":"switchboard","is_disconnected":false,"lost_numbers":["+4680000005"]}}`

@@ -6,7 +6,7 @@ import ./sample {
   support,
 }
 import ./scene {
-  Cast, approve_with, filed_by, filing, new_company, rerouting, set_up, signed_in, with_server,
+  Cast, approve_with, changing, filed_by, filing, new_company, set_up, signed_in, with_server,
 }
 import ./tracing { Number, Route }
 
@@ -204,7 +204,7 @@ test "consequences that have changed since they were read can't be approved" {
     expect north.post("{path}/confirm", "").status() == 200
     seen =
       json.object().put("revision", bakery.get("{path}/consequences").int_at("revision")).finish()
-    expect north.patch(bakery_path, rerouting(support, :forwards(extension))).status() == 204
+    expect north.patch(bakery_path, changing([(support, :forwards(extension))])).status() == 204
     expect bakery.post("{path}/approve", seen).text_at("error") == "network_changed"
   })
 }

@@ -1,7 +1,7 @@
 // Takes the real server through generated steps of a two-stage transfer, beside a plain model.
 import server/scenarios { kill, move_clock, start, wait }
 import ./sample { bakery_path, extension, lift_line, main_line, moving, office, support }
-import ./scene { Cast, accept, carrier_of, filed_by, rerouting, set_up, with_server, withdraw }
+import ./scene { Cast, accept, carrier_of, changing, filed_by, set_up, with_server, withdraw }
 import ./tracing { Route }
 
 // `proceed` is whichever step comes next on a good day, so that the later states are reached often.
@@ -131,7 +131,7 @@ fn send(cast: Cast, path: Str, model: Model, action: Action) -> scenarios.Reply 
     :abort => cast.bakery.post("{switch}/abort", "")
     :reroute => {
       target = if model.is_rerouted { main_line } else { extension }
-      cast.bakery.patch(bakery_path, rerouting(support, :forwards(target)))
+      cast.bakery.patch(bakery_path, changing([(support, :forwards(target))]))
     }
     :correct_first => {
       route = if model.has_route[0] { none } else { some(Route.forwards(main_line)) }
