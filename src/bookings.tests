@@ -2,12 +2,10 @@
 import json
 import tasks
 import server/scenarios { becomes_true, kill, start }
-import ./sample {
-  a_then_b, bakery_org, bakery_path, line_a, line_c, mill_line, mill_org, moving, small_pbx,
-}
+import ./sample { a_then_b, bakery_path, line_a, line_c, mill_line, mill_org, moving, small_pbx }
 import ./scene {
-  Cast, accept, booking_ids, carrier_of, filed_by, is_invalid, is_refused, set_up, with_server,
-  withdraw,
+  Cast, accept, booking_ids, carrier_of, confirm_ownership, confirm_switch, filed_by, is_invalid,
+  is_refused, set_up, with_server, withdraw,
 }
 
 with scenarios
@@ -47,7 +45,7 @@ test "only the customer and the new carrier propose, from the confirmation until
     // A wrong status comes before a wrong stage, and that before a wrong window.
     other = filed_by(south, [moving([line_c])])
     expect is_refused(cast.propose(south, other, 2, 3h, 1h), "wrong_status")
-    expect north.post("{other}/confirm", "").status() == 200
+    confirm_ownership(north, other)
     for stage in [-1, 0, 2] {
       expect is_invalid(cast.propose(south, other, stage, 3h, 1h), "unknown_stage")
     }
@@ -68,10 +66,7 @@ test "a stage that's switching or done can't be booked, though the next one can"
     expect is_refused(cast.propose(south, path, 1, 3h, 1h), "switch_under_way")
     expect cast.propose(south, path, 2, 1h, 3h).text_at("status") == "switching"
 
-    for carrier in [north, south] {
-      expect carrier.post("{path}/switches/1/confirm", "").status() == 200
-    }
-
+    cast.finish(path, 1)
     expect is_invalid(cast.propose(south, path, 1, 1h, 3h), "unknown_stage")
   })
 }
@@ -190,7 +185,7 @@ test "the customer can't accept overlapping windows in two transfers, but a carr
     expect cast.propose(cast.bakery, path, 1, 1h, 3h).status() == 201
     other = filed_by(cast.west, [moving([line_c])])
     expect is_refused(cast.propose(west, other, 1, 2h, 4h), "wrong_status")
-    expect cast.north.post("{other}/confirm", "").status() == 200
+    confirm_ownership(cast.north, other)
     expect cast.propose(west, other, 1, 2h, 4h).status() == 201
     expect is_refused(accept(cast.bakery, other, 1), "window_taken")
     expect accept(cast.north, other, 1).status() == 200
@@ -210,7 +205,7 @@ test "a window isn't taken by one that has closed, or by another company's" {
     path = cast.approved(a_then_b)
     Cast { operator, north, south, bakery, .. } = cast
     other = filed_by(cast.west, [moving([line_c])])
-    expect north.post("{other}/confirm", "").status() == 200
+    confirm_ownership(north, other)
     expect cast.propose(bakery, other, 1, 0h, 2h).status() == 201
 
     // A window that's out of order is refused for that first.
@@ -219,9 +214,8 @@ test "a window isn't taken by one that has closed, or by another company's" {
     expect is_refused(cast.propose(bakery, path, 2, 1h, 3h), "window_taken")
 
     expect scene.register(operator, mill_org, "north", [mill_line]).status() == 204
-    body = scene.filing([moving([mill_line])]).replace(bakery_org, mill_org)
-    mills = "/transfers/{south.post("/transfers", body).text_at("id")}"
-    expect north.post("{mills}/confirm", "").status() == 200
+    mills = filed_by(south, [moving([mill_line])], company: mill_org)
+    confirm_ownership(north, mills)
     expect cast.propose(cast.mill, mills, 1, 1h, 3h).status() == 201
 
     cast.move_to(2h)
@@ -234,7 +228,7 @@ test "when the customer accepts two overlapping windows at once, just one is tak
     cast = set_up(small_pbx())
     path = cast.approved(a_then_b)
     other = filed_by(cast.west, [moving([line_c])])
-    expect cast.north.post("{other}/confirm", "").status() == 200
+    confirm_ownership(cast.north, other)
     expect cast.propose(cast.south, path, 1, 1h, 3h).status() == 201
     expect cast.propose(cast.west, other, 1, 2h, 4h).status() == 201
     statuses = simulate(only: [], () => tasks.map_index(2, at => {
@@ -285,9 +279,9 @@ test "when a withdrawal races the last confirmation, the number goes the way of 
     path = cast.approved(a_then_b)
     cast.agree(path, 1, 0h, 4h)
     expect cast.begin(path, 1).status() == 201
-    expect cast.south.post("{path}/switches/1/confirm", "").status() == 200
+    expect confirm_switch(cast.south, path, 1).status() == 200
     statuses = simulate(only: [], () => tasks.map_index(2, racer => match racer {
-      0 => cast.north.post("{path}/switches/1/confirm", "").status()
+      0 => confirm_switch(cast.north, path, 1).status()
       else => withdraw(cast.bakery, path, 1).status()
     }))
 
@@ -325,10 +319,7 @@ test "a stage is switched only in its own window, once that's agreed" {
     expect agreed.json_at("bookings.0.is_agreed") == "true"
     expect agreed.json_at("bookings.0.accepted_by") == `["customer","new_carrier","old_carrier"]`
     expect has_hour_from(cast.begin(path, 1), zero + 1h)
-    for carrier in [cast.north, cast.south] {
-      expect carrier.post("{path}/switches/1/confirm", "").status() == 200
-    }
-
+    cast.finish(path, 1)
     expect booking_ids(cast.bakery.get(path)) == [1]
     expect booking_ids(cast.bakery.get("/bookings")).is_empty()
     expect is_refused(withdraw(cast.bakery, path, 1), "booking_over")
@@ -346,7 +337,7 @@ test "a switch is rolled back when its window closes, even within its hour" {
     cast.agree(path, 1, 0h, closes)
     cast.move_to(1h + 40m)
     expect cast.begin(path, 1).text_at("switch.deadline") == "{cast.started_at + closes}"
-    expect cast.south.post("{path}/switches/1/confirm", "").status() == 200
+    expect confirm_switch(cast.south, path, 1).status() == 200
 
     since = scenarios.checkpoint()
     cast.move_to(2h - 5s)
@@ -355,7 +346,7 @@ test "a switch is rolled back when its window closes, even within its hour" {
     expect not since.was_logged("due yet")
     expect carrier_of(cast.bakery, line_a) == "north"
     expect cast.bakery.get(bakery_path).text_at("numbers.{line_a}.route.rings") == "pbx"
-    expect is_refused(cast.north.post("{path}/switches/1/confirm", ""), "switch_over")
+    expect is_refused(confirm_switch(cast.north, path, 1), "switch_over")
     expect is_refused(cast.begin(path, 1), "not_booked")
     expect is_refused(withdraw(cast.bakery, path, 1), "booking_over")
   })

@@ -1,7 +1,8 @@
 import server/scenarios { Reply, TestClient, kill, start }
 import ./sample { a_then_b, bakery_path, line_c, mobile, moving, small_pbx }
 import ./scene {
-  Cast, approve_with, booking_ids, changing, filed_by, set_up, with_server, withdraw,
+  Cast, approve_with, booking_ids, changing, confirm_ownership, filed_by, set_up, with_server,
+  withdraw,
 }
 
 with scenarios
@@ -28,7 +29,7 @@ test "a calendar has the party's live bookings in order, and says which need app
     expect cast.propose(south, path, 1, 5h, 7h).status() == 201
     expect cast.propose(south, path, 2, 4h, 6h).status() == 201
     other = filed_by(cast.west, [moving([line_c])])
-    expect north.post("{other}/confirm", "").status() == 200
+    confirm_ownership(north, other)
     expect cast.propose(cast.west, other, 1, 1h, 2h).status() == 201
 
     kill()
@@ -60,10 +61,7 @@ test "a booking is in the calendar through its switch, and until its stage or it
     cast.move_to(12h - 5s)
     expect cast.begin(path, 1).status() == 201
     expect calendar_of(cast.north) == [(path, 1, false), (path, 2, false)]
-    for carrier in [cast.north, cast.south] {
-      expect carrier.post("{path}/switches/1/confirm", "").status() == 200
-    }
-
+    cast.finish(path, 1)
     expect calendar_of(cast.north) == [(path, 2, false)]
     expect booking_ids(cast.bakery.post("{path}/cancel", "")) == [1, 2]
     expect calendar_of(cast.north).is_empty()
@@ -76,7 +74,7 @@ test "a calendar is paged through windows that open together, by transfer and th
     path = cast.approved(a_then_b)
     Cast { north, south, .. } = cast
     other = filed_by(cast.west, [moving([line_c])])
-    expect north.post("{other}/confirm", "").status() == 200
+    confirm_ownership(north, other)
     expect cast.propose(cast.west, other, 1, 1h, 2h).status() == 201
     for stage in [2, 1] {
       expect cast.propose(south, path, stage, 1h, 3h).status() == 201

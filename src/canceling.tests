@@ -2,7 +2,7 @@
 import tasks
 import server/scenarios
 import ./sample { answered, answering_mill, bakery_path, moving, pbx_line, reception }
-import ./scene { carrier_of, filing, is_refused, set_up, with_server }
+import ./scene { carrier_of, confirm_switch, filing, is_refused, set_up, with_server }
 
 with scenarios
 
@@ -11,7 +11,7 @@ test "the customer's cancel rolls a switch back, even if one carrier has confirm
     cast = set_up(answered(), answering_mill())
     path = cast.booked([moving([pbx_line])])
     expect cast.begin(path, 1).int_at("switch.id") == 1
-    expect cast.south.post("{path}/switches/1/confirm", "").status() == 200
+    expect confirm_switch(cast.south, path, 1).status() == 200
     expect is_refused(cast.south.post("{path}/cancel", ""), "wrong_status")
 
     canceled = cast.bakery.post("{path}/cancel", "")
@@ -22,7 +22,7 @@ test "the customer's cancel rolls a switch back, even if one carrier has confirm
     expect carrier_of(cast.bakery, pbx_line) == "north"
     expect cast.bakery.get(bakery_path).text_at("numbers.{pbx_line}.route.rings") == "pbx"
 
-    expect is_refused(cast.north.post("{path}/switches/1/confirm", ""), "switch_over")
+    expect is_refused(confirm_switch(cast.north, path, 1), "switch_over")
     expect is_refused(cast.begin(path, 1), "wrong_status")
     expect cast.west.post("/transfers", filing([moving([pbx_line])])).status() == 201
   })
@@ -49,10 +49,10 @@ test "when a cancel races the carriers, it loses only to a transfer that has end
     earlier = cast.bakery.get(bakery_path).body
     path = cast.booked([moving([pbx_line])])
     expect cast.begin(path, 1).status() == 201
-    expect cast.south.post("{path}/switches/1/confirm", "").status() == 200
+    expect confirm_switch(cast.south, path, 1).status() == 200
     statuses = simulate(only: [], () => tasks.map_index(3, racer => match racer {
       0 => cast.bakery.post("{path}/cancel", "").status()
-      1 => cast.north.post("{path}/switches/1/confirm", "").status()
+      1 => confirm_switch(cast.north, path, 1).status()
       else => {
         _ = cast.south.post("{path}/switches/1/abort", "")
         cast.begin(path, 1).status()

@@ -6,8 +6,7 @@ import ./rewiring { NewService, Rewiring }
 import ./sample {
   bakery_path, mobile, moving, network_of, on_call, other_mobile, pbx_line, plain_forward, relay,
 }
-import ./scene { Cast, approve_with, changing, filed_by, is_refused, set_up, with_server }
-import ./stage { Stage }
+import ./scene { Cast, approve_with, changing, is_refused, set_up, with_server }
 import ./tracing { Number, Route }
 
 with scenarios
@@ -30,22 +29,11 @@ fn with_chain() -> Network {
 
 const whole_chain_lost: Str = `{"oncall":{"kind":"forwarding_chain","is_disconnected":false,"lost_numbers":["+4680000016","+4680000017"]}}`
 
-// South files a transfer of one stage, and north confirms it. Returns its path.
-fn confirmed(cast: Cast, stage: Stage, supports: Kind) -> Text {
-  path = filed_by(cast.south, [stage], [supports])
-  expect cast.north.post("{path}/confirm", "").status() == 200
-  path
-}
-
-fn cut_offs_of(cast: Cast, path: Str) -> Text {
-  cast.bakery.get("{path}/consequences").json_at("stages.0.cut_offs")
-}
-
 test "a stage that drops a chain's last forward needs the chain acknowledged" {
   with_server(() => {
     cast = set_up(with_chain())
-    path = confirmed(cast, moving([on_call], [(relay, :nowhere)]), :forwarding_chain)
-    expect cut_offs_of(cast, path) == whole_chain_lost
+    path = cast.confirmed([moving([on_call], [(relay, :nowhere)])], supports: [:forwarding_chain])
+    expect cast.cut_offs_of(path) == whole_chain_lost
     expect is_refused(approve_with(cast.bakery, path), "unacknowledged")
     expect approve_with(cast.bakery, path, [(1, "oncall")]).status() == 200
     cast.book(path, 1)
@@ -56,8 +44,10 @@ test "a stage that drops a chain's last forward needs the chain acknowledged" {
 test "a chain that takes another way to the same ending isn't cut off" {
   with_server(() => {
     cast = set_up(with_chain())
-    path = confirmed(cast, moving([on_call], [(on_call, :forwards(mobile))]), :forwarding_chain)
-    expect cut_offs_of(cast, path) == `{}`
+    path = cast.confirmed([moving([on_call], [(on_call, :forwards(mobile))])], supports: [
+      :forwarding_chain,
+    ])
+    expect cast.cut_offs_of(path) == `{}`
     expect is_refused(approve_with(cast.bakery, path, [(1, "oncall")]), "not_cut_off")
   })
 }
@@ -65,8 +55,8 @@ test "a chain that takes another way to the same ending isn't cut off" {
 test "a chain loses only the numbers whose calls are lost" {
   with_server(() => {
     cast = set_up(with_chain())
-    path = confirmed(cast, moving([on_call], [(on_call, :nowhere)]), :forwarding_chain)
-    expect cut_offs_of(cast, path)
+    path = cast.confirmed([moving([on_call], [(on_call, :nowhere)])], supports: [:forwarding_chain])
+    expect cast.cut_offs_of(path)
       == `{"oncall":{"kind":"forwarding_chain","is_disconnected":false,"lost_numbers":["+4680000016"]}}`
   })
 }
@@ -113,7 +103,7 @@ test "a chain that doesn't move is cut off with the service that it ends at" {
     to_pbx = changing([(relay, :forwards(pbx_line))], acknowledged: ["oncall"])
     expect cast.bakery.patch(bakery_path, to_pbx).status() == 204
 
-    path = confirmed(cast, moving([pbx_line]), :phone)
+    path = cast.confirmed([moving([pbx_line])], supports: [:phone])
     shown = cast.bakery.get("{path}/consequences")
     expect shown.json_at("stages.0.cut_offs.pbx")
       == `{"kind":"switchboard","is_disconnected":true,"lost_numbers":["+4680000016","+4680000017","+4680000019"]}`
@@ -126,10 +116,11 @@ test "a chain that doesn't move is cut off with the service that it ends at" {
 test "a forward that no service depends on shows in the calls, and cuts nothing off" {
   with_server(() => {
     cast = set_up(with_chain())
-    path = confirmed(cast, moving([plain_forward], [(plain_forward, :nowhere)]), :phone)
+    path =
+      cast.confirmed([moving([plain_forward], [(plain_forward, :nowhere)])], supports: [:phone])
     expect cast.bakery.get("{path}/consequences").json_at("stages.0.calls.{plain_forward}")
       == `{"before":{"outside":"+46701740606"},"after":"nowhere"}`
-    expect cut_offs_of(cast, path) == `{}`
+    expect cast.cut_offs_of(path) == `{}`
   })
 }
 

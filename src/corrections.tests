@@ -161,10 +161,7 @@ test "a stage isn't corrected while it's switching, once it's done, or after the
     // Each of these refusals comes before the one for a number outside the stage.
     routes: List<(Number, Route?)> = [(each(line_a, line_b), none)]
     expect is_refused(correct(cast.south, path, 1, routes), "switch_under_way")
-    for carrier in [cast.north, cast.south] {
-      expect carrier.post("{path}/switches/1/confirm", "").status() == 200
-    }
-
+    cast.finish(path, 1)
     expect is_invalid(correct(cast.south, path, 1, routes), "unknown_stage")
     expect cast.bakery.post("{path}/cancel", "").status() == 200
     expect is_refused(correct(cast.south, path, 1, routes), "wrong_status")
@@ -236,9 +233,7 @@ test "a later stage is corrected during a switch, and needs approval however tha
 
     ending = each("confirmed", "aborted", "withdrawn", "timed out")
     match ending {
-      "confirmed" => for carrier in [cast.north, cast.south] {
-        expect carrier.post("{path}/switches/1/confirm", "").status() == 200
-      }
+      "confirmed" => cast.finish(path, 1)
       "aborted" => expect cast.bakery.post("{path}/switches/1/abort", "").status() == 200
       "withdrawn" => {
         expect withdraw(cast.south, path, 1).status() == 200
@@ -271,10 +266,7 @@ test "a loop through a switching stage is refused at once, and one through a don
     expect cast.begin(path, 1).status() == 201
     back: List<(Number, Route?)> = [(line_b, :forwards(line_a))]
     expect is_refused(correct(cast.south, path, 2, back), "forwarding_loop")
-    for carrier in [cast.north, cast.south] {
-      expect carrier.post("{path}/switches/1/confirm", "").status() == 200
-    }
-
+    cast.finish(path, 1)
     own = correct(cast.south, path, 2, [(line_b, :forwards(line_b))])
     expect is_refused(own, "forwarding_loop") and own.int_at("stage") == 2
     expect correct(cast.south, path, 2, back).status() == 200

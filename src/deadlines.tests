@@ -5,7 +5,9 @@ import ./sample {
   bakery_path, line_a, line_b, line_c, mill_line, mill_path, mobile, moving, other_mobile,
   two_carriers, unwired, west_line,
 }
-import ./scene { Cast, accept, carrier_of, changing, on, proposal, set_up, with_server }
+import ./scene {
+  Cast, accept, carrier_of, changing, confirm_switch, on, proposal, set_up, with_server,
+}
 
 with scenarios
 
@@ -69,7 +71,7 @@ test "from a switch's deadline on, everyone is shown just what they were before 
     before = cast.all_shown()
     deadline = json.decode<Moment>(cast.begin(path, stage).json_at("switch.deadline"))
     if is_half_confirmed {
-      expect cast.south.post("{path}/switches/{stage}/confirm", "").status() == 200
+      expect confirm_switch(cast.south, path, stage).status() == 200
     }
 
     during = cast.all_shown()

@@ -7,9 +7,7 @@ import ./sample {
   bakery_path, line_a, line_b, line_c, mill_line, mill_path, mobile, moving, two_carriers, unwired,
   west_line, west_spare,
 }
-import ./scene {
-  Cast, approve_with, carrier_of, changing, filed_by, is_refused, on, set_up, with_server,
-}
+import ./scene { Cast, approve_with, carrier_of, changing, is_refused, on, set_up, with_server }
 import ./stage { Stage }
 import ./tracing { Number, ServiceName }
 
@@ -33,9 +31,8 @@ fn approved_for_alarm(cast: Cast, shown: Str) -> Text {
   expect cast.bakery.patch(bakery_path, wiring).status() == 204
 
   stage = moving([line_a, line_b], [(line_a, :nowhere), (line_b, :nowhere)])
-  path = filed_by(cast.south, [stage])
-  expect cast.north.post("{path}/confirm", "").status() == 200
-  expect cast.bakery.get("{path}/consequences").json_at("stages.0.cut_offs") == shown
+  path = cast.confirmed([stage])
+  expect cast.cut_offs_of(path) == shown
   expect approve_with(cast.bakery, path, [(1, "alarm")]).status() == 200
   cast.book(path, 1)
   path
@@ -110,8 +107,7 @@ test "a switch begins just if it takes nothing that wasn't shown at the latest a
     stages: List<Stage> = if has_earlier_stage { [moving([line_c]), last] } else { [last] }
     stage = stages.size
     acknowledged: List<(Int, ServiceName)> = [(stage, "alarm"), (stage, "oncall")]
-    path = filed_by(cast.south, stages)
-    expect cast.north.post("{path}/confirm", "").status() == 200
+    path = cast.confirmed(stages)
     for each_stage in 1..=stage { cast.book(path, each_stage) }
 
     for at_approval in mill_targets {

@@ -5,10 +5,10 @@ import server/request_search
 import server/scenarios
 import ./network { Kind }
 import ./rewiring { NewService, Rewiring }
-import ./sample { bakery_org, moving, org_numbers }
+import ./sample { moving, org_numbers }
 import ./scene {
-  accept, approve_with, changing, new_account, new_carrier, register, signed_in, with_server,
-  withdraw,
+  accept, approve_with, changing, confirm_ownership, confirm_switch, filed_by, finish, new_account,
+  new_carrier, register, signed_in, with_server, withdraw,
 }
 import ./tracing { Number, Route }
 
@@ -80,9 +80,7 @@ fn set_up_customer(name: Str, is_left_switching: Bool = false) -> Customer {
       []
     }
 
-    filing = scene.filing([moving([number], routes)], supports: [:fax, :phone])
-      .replace(bakery_org, org_number)
-    "/transfers/{gaining.post("/transfers", filing).text_at("id")}"
+    filed_by(gaining, [moving([number], routes)], supports: [:fax, :phone], company: org_number)
   })
 
   // A correction gives each kind of route, and takes one out.
@@ -94,9 +92,7 @@ fn set_up_customer(name: Str, is_left_switching: Bool = false) -> Customer {
     json.object().put("ground", "wrong_customer").put("explanation", "Not {name}").finish()
   expect leaving.post("{paths[2]}/object", objection).status() == 200
   expect company.post("{paths[4]}/cancel", "").status() == 200
-  for at in 0..2 {
-    expect leaving.post("{paths[at]}/confirm", "").status() == 200
-  }
+  for at in 0..2 { confirm_ownership(leaving, paths[at]) }
 
   expect approve_with(company, paths[0], [(1, "{name}-lift")]).status() == 200
   window = scene.proposal(1, scene.now(), scene.now() + 12h)
@@ -110,16 +106,14 @@ fn set_up_customer(name: Str, is_left_switching: Bool = false) -> Customer {
   expect gaining.post("{paths[0]}/switches", `{"stage":1}`).status() == 201
   expect company.post("{paths[0]}/switches/1/abort", "").status() == 200
   expect gaining.post("{paths[0]}/switches", `{"stage":1}`).status() == 201
-  for carrier in [leaving, gaining] {
-    expect carrier.post("{paths[0]}/switches/2/confirm", "").status() == 200
-  }
+  _ = finish(paths[0], 2, leaving, gaining)
 
   // The search can't get this far by itself, since an approval has to name the current revision.
   expect approve_with(company, paths[1]).status() == 200
   scene.book(paths[1], 1, gaining, [company, leaving])
   if is_left_switching {
     expect gaining.post("{paths[1]}/switches", `{"stage":1}`).status() == 201
-    expect leaving.post("{paths[1]}/switches/1/confirm", "").status() == 200
+    expect confirm_switch(leaving, paths[1], 1).status() == 200
   }
 
   // A company is registered only once, so the access test has everyone else try this one first.

@@ -5,7 +5,8 @@ import ./sample {
   mill_path, moving, network_of, numbered, office, org_numbers, support,
 }
 import ./scene {
-  changing, filing, new_carrier, new_company, register, set_up, signed_in, with_server,
+  changing, confirm_ownership, filing, finish, new_carrier, new_company, register, set_up,
+  signed_in, with_server,
 }
 
 with scenarios
@@ -36,8 +37,7 @@ test "a stage that loops through another company is refused, before it's approve
     expect cast.mill.patch(mill_path, changing([(mill_desk, :forwards(line_a))])).status() == 204
     expect cast.begin(path, 1).text_at("error") == "forwarding_loop"
     expect cast.bakery.post("{path}/cancel", "").status() == 200
-    again = scene.filed_by(cast.south, stages)
-    expect cast.north.post("{again}/confirm", "").status() == 200
+    again = cast.confirmed(stages)
     expect cast.south.get("{again}/consequences").text_at("error") == "forwarding_loop"
     expect cast.bakery.post("{again}/approve", `{"revision":3}`).text_at("error")
       == "forwarding_loop"
@@ -54,10 +54,7 @@ test "a forward is refused while another company's rollback would make it loop" 
 
     back = changing([(mill_line, :forwards(extension))])
     expect cast.mill.patch(mill_path, back).text_at("error") == "forwarding_loop"
-    for carrier in [cast.north, cast.south] {
-      expect carrier.post("{path}/switches/1/confirm", "").status() == 200
-    }
-
+    cast.finish(path, 1)
     expect cast.mill.patch(mill_path, back).status() == 204
   })
 }
@@ -107,10 +104,7 @@ test "a forward is refused just when it could loop, whichever way the switches e
       if switches.swap_remove(owner) is some(ended) {
         at = ended.number
         if is_confirmed {
-          for carrier in carriers {
-            expect carrier.post("{ended.path}/switches/1/confirm", "").status() == 200
-          }
-
+          _ = finish(ended.path, 1, carriers[0], carriers[1])
           model.earlier[at] = model.forwards[at]
           serving[at] = 1 - serving[at]
         } else {
@@ -131,7 +125,7 @@ test "a forward is refused just when it could loop, whichever way the switches e
             companies[owner],
             carriers[serving[number]],
             carriers[1 - serving[number]],
-            filing([stage]).replace(bakery_org, org_numbers[owner]),
+            filing([stage], company: org_numbers[owner]),
           )
         } else {
           companies[owner].patch("/companies/{org_numbers[owner]}", changing([
@@ -162,7 +156,7 @@ fn try_switch(customer: TestClient, leaving: TestClient, gaining: TestClient, bo
   filed = gaining.post("/transfers", body)
   if filed.status() != 201 { return filed }
   path = "/transfers/{filed.text_at("id")}"
-  expect leaving.post("{path}/confirm", "").status() == 200
+  confirm_ownership(leaving, path)
   shown = customer.get("{path}/consequences")
   if shown.status() != 200 {
     expect customer.post("{path}/cancel", "").status() == 200
@@ -182,7 +176,7 @@ test "another company's switch doesn't stop a change that has nothing to do with
 
     // Only the mill's earlier forward and its new one together would lead back to the bakery.
     stage = moving([mill_line, mill_desk], [(mill_line, :nowhere), (mill_desk, :forwards(support))])
-    body = filing([stage]).replace(bakery_org, mill_org)
+    body = filing([stage], company: mill_org)
     expect try_switch(cast.mill, cast.north, cast.south, body).status() == 201
 
     expect cast.bakery.patch(bakery_path, changing([(extension, :forwards(main_line))])).status()

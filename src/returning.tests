@@ -1,12 +1,12 @@
 // Calls that leave the company and come back through another, as the parties see them.
 import server/scenarios
 import ./sample {
-  answered, answering_mill, bakery_org, bakery_path, farm_line, farm_org, mill_desk, mill_line,
-  mill_org, mill_path, moving, on_call, other_mobile, pbx_line, reception,
+  answered, answering_mill, bakery_path, farm_line, farm_org, mill_desk, mill_line, mill_org,
+  mill_path, moving, on_call, other_mobile, pbx_line, reception,
 }
 import ./scene {
-  Cast, approve_with, changing, filed_by, filing, is_refused, new_company, register, set_up,
-  with_server,
+  Cast, approve_with, changing, confirm_ownership, filed_by, is_refused, new_company, register,
+  set_up, with_server,
 }
 import ./stage { Stage }
 
@@ -16,23 +16,13 @@ const lift_and_chain_lost: Str = `{"lift":{"kind":"elevator_phone","is_disconnec
 
 fn drops_reception() -> Stage { moving([reception], [(reception, :nowhere)]) }
 
-fn confirmed(cast: Cast, stage: Stage) -> Text {
-  path = filed_by(cast.south, [stage])
-  expect cast.north.post("{path}/confirm", "").status() == 200
-  path
-}
-
-fn cut_offs_of(cast: Cast, path: Str) -> Text {
-  cast.bakery.get("{path}/consequences").json_at("stages.0.cut_offs")
-}
-
 test "a stage that drops the number which calls come back to needs their services acknowledged" {
   with_server(() => {
     cast = set_up(answered(), answering_mill())
-    path = confirmed(cast, drops_reception())
+    path = cast.confirmed([drops_reception()])
     expect cast.bakery.get("{path}/consequences").json_at("stages.0.calls")
       == `{"+4680000015":{"before":{"outside":"+46701740605"},"after":"nowhere"}}`
-    expect cut_offs_of(cast, path) == lift_and_chain_lost
+    expect cast.cut_offs_of(path) == lift_and_chain_lost
     expect is_refused(approve_with(cast.bakery, path), "unacknowledged")
     expect approve_with(cast.bakery, path, [(1, "lift"), (1, "oncall")]).status() == 200
     cast.book(path, 1)
@@ -60,8 +50,8 @@ test "a switch is refused once another company has changed what it cuts off" {
     away = changing([(mill_line, :forwards(other_mobile))])
     back = changing([(mill_line, :forwards(reception))])
     expect cast.mill.patch(mill_path, away).status() == 204
-    path = confirmed(cast, drops_reception())
-    expect cut_offs_of(cast, path) == `{}`
+    path = cast.confirmed([drops_reception()])
+    expect cast.cut_offs_of(path) == `{}`
     revision = approve_with(cast.bakery, path).int_at("approval.revision")
 
     expect cast.mill.patch(mill_path, back).status() == 204
@@ -116,7 +106,7 @@ test "a call comes back through several companies, and no reply shows the number
 
     refused = cast.bakery.patch(bakery_path, changing([(reception, :nowhere)]))
     expect refused.json_at("cut_offs") == lift_and_chain_lost
-    shown = cast.bakery.get("{confirmed(cast, drops_reception())}/consequences")
+    shown = cast.bakery.get("{cast.confirmed([drops_reception()])}/consequences")
     expect shown.json_at("stages.0.cut_offs") == lift_and_chain_lost
     for reply in [refused, shown] {
       expect not reply.contains(mill_desk) and not reply.contains(farm_line)
@@ -127,21 +117,20 @@ test "a call comes back through several companies, and no reply shows the number
 test "during another company's switch, its new forwards count and its earlier ones don't" {
   with_server(() => {
     cast = set_up(answered(), answering_mill())
-    path = confirmed(cast, drops_reception())
+    path = cast.confirmed([drops_reception()])
     stage = moving([mill_line], [(mill_line, :forwards(pbx_line))])
-    filed = cast.south.post("/transfers", filing([stage]).replace(bakery_org, mill_org))
-    theirs = "/transfers/{filed.text_at("id")}"
-    expect cast.north.post("{theirs}/confirm", "").status() == 200
+    theirs = filed_by(cast.south, [stage], company: mill_org)
+    confirm_ownership(cast.north, theirs)
     expect approve_with(cast.mill, theirs).status() == 200
     scene.book(theirs, 1, cast.south, [cast.mill, cast.north])
 
     expect cast.begin(theirs, 1).status() == 201
-    expect cut_offs_of(cast, path) == `{}`
+    expect cast.cut_offs_of(path) == `{}`
     refused = cast.north.patch(bakery_path, changing([(pbx_line, :nowhere)]))
     expect refused.text_at("cut_offs.lift.lost_dial") == mill_line
 
     expect cast.mill.post("{theirs}/switches/1/abort", "").status() == 200
-    expect cut_offs_of(cast, path) == lift_and_chain_lost
+    expect cast.cut_offs_of(path) == lift_and_chain_lost
   })
 }
 
@@ -150,11 +139,11 @@ test "a stage's consequences are the same during its switch, which has replaced 
     cast = set_up(answered(), answering_mill())
     out = changing([(reception, :forwards(mill_desk))], acknowledged: ["lift", "oncall"])
     expect cast.bakery.patch(bakery_path, out).status() == 204
-    path = confirmed(cast, drops_reception())
-    shown = cut_offs_of(cast, path)
+    path = cast.confirmed([drops_reception()])
+    shown = cast.cut_offs_of(path)
     expect approve_with(cast.bakery, path, [(1, "lift"), (1, "oncall"), (1, "pbx")]).status() == 200
     cast.book(path, 1)
     expect cast.begin(path, 1).status() == 201
-    expect cut_offs_of(cast, path) == shown
+    expect cast.cut_offs_of(path) == shown
   })
 }

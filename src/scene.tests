@@ -128,18 +128,32 @@ pub fn on(number: Number, kind: Kind, dials: Number? = none) -> NewService {
   NewService { kind, numbers: [number], dials }
 }
 
-// The body of a filing for the bakery.
-pub fn filing(stages: [Stage], supports: [Kind] = Kind.all) -> Text {
-  json.object().put("company", bakery_org).put("supports", supports).put("stages", stages).finish()
+// The body of a filing.
+pub fn filing(stages: [Stage], supports: [Kind] = Kind.all, company: Str = bakery_org) -> Text {
+  json.object().put("company", company).put("supports", supports).put("stages", stages).finish()
 }
 
 // Files a transfer, and returns its path.
-pub fn filed_by(carrier: TestClient, stages: [Stage], supports: [Kind] = Kind.all) -> Text {
-  "/transfers/{carrier.post("/transfers", filing(stages, supports)).text_at("id")}"
+pub fn filed_by(
+  carrier: TestClient,
+  stages: [Stage],
+  supports: [Kind] = Kind.all,
+  company: Str = bakery_org,
+) -> Text {
+  "/transfers/{carrier.post("/transfers", filing(stages, supports, company)).text_at("id")}"
+}
+
+pub fn confirm_ownership(old_carrier: TestClient, path: Str) {
+  expect old_carrier.post("{path}/confirm", "").status() == 200
 }
 
 pub fn correct(client: TestClient, path: Str, stage: Int, routes: [(Number, Route?)]) -> Reply {
   client.patch("{path}/stages/{stage}", json.encode(Correction { routes: Map.of_pairs(routes) }))
+}
+
+// What the customer is shown that the next stage cuts off.
+pub fn Cast.cut_offs_of(self, path: Str) -> Text {
+  @bakery.get("{path}/consequences").json_at("stages.0.cut_offs")
 }
 
 // The customer reads a transfer's consequences, and approves with these stages and services.
@@ -159,7 +173,7 @@ pub fn approve_with(
 // South files a transfer, and north confirms it. Returns its path.
 pub fn Cast.confirmed(self, stages: [Stage], supports: [Kind] = Kind.all) -> Text {
   path = filed_by(@south, stages, supports)
-  expect @north.post("{path}/confirm", "").status() == 200
+  confirm_ownership(@north, path)
   path
 }
 
@@ -234,9 +248,21 @@ pub fn Cast.begin(self, path: Str, stage: Int) -> Reply {
   @south.post("{path}/switches", json.object().put("stage", stage).finish())
 }
 
+pub fn confirm_switch(carrier: TestClient, path: Str, switch: Int) -> Reply {
+  carrier.post("{path}/switches/{switch}/confirm", "")
+}
+
+// The carriers confirm a switch that's under way, in this order. Returns the second's reply.
+pub fn finish(path: Str, switch: Int, first: TestClient, second: TestClient) -> Reply {
+  expect confirm_switch(first, path, switch).text_at("status") == "switching"
+  finished = confirm_switch(second, path, switch)
+  expect finished.status() == 200
+  finished
+}
+
+pub fn Cast.finish(self, path: Str, switch: Int) { _ = finish(path, switch, @north, @south) }
+
 // Begins a stage's switch, and has both carriers confirm it.
 pub fn Cast.switch(self, path: Str, stage: Int) -> Reply {
-  confirm = "{path}/switches/{@begin(path, stage).int_at("switch.id")}/confirm"
-  expect @north.post(confirm, "").text_at("status") == "switching"
-  @south.post(confirm, "")
+  finish(path, @begin(path, stage).int_at("switch.id"), @north, @south)
 }

@@ -4,7 +4,10 @@ import server/scenarios { becomes_true, kill, move_clock, power_loss, start }
 import ./sample {
   bakery_org, bakery_path, extension, lift_line, main_line, mobile, moving, office, support,
 }
-import ./scene { approve_with, carrier_of, changing, filed_by, filing, set_up, with_server }
+import ./scene {
+  approve_with, carrier_of, changing, confirm_ownership, confirm_switch, filed_by, filing, set_up,
+  with_server,
+}
 
 with scenarios
 
@@ -30,7 +33,7 @@ test "only the new carrier begins a switch, and not before the customer has appr
     cast = set_up(office())
     path = filed_by(cast.south, [moving([support])])
     expect cast.begin(path, 1).text_at("error") == "wrong_status"
-    expect cast.north.post("{path}/confirm", "").status() == 200
+    confirm_ownership(cast.north, path)
     expect cast.begin(path, 1).text_at("error") == "wrong_status"
     expect approve_with(cast.bakery, path).status() == 200
     for other in [cast.operator, cast.north, cast.bakery] {
@@ -44,12 +47,13 @@ test "one carrier can't confirm for both, and nobody else can confirm" {
     cast = set_up(office())
     path = cast.booked([moving([support])])
     expect cast.begin(path, 1).status() == 201
-    confirm = "{path}/switches/1/confirm"
     for _ in 0..2 {
-      expect cast.south.post(confirm, "").text_at("switch.confirmed_by") == "new_carrier"
+      expect confirm_switch(cast.south, path, 1).text_at("switch.confirmed_by") == "new_carrier"
     }
 
-    for other in [cast.operator, cast.bakery] { expect other.post(confirm, "").status() == 403 }
+    for other in [cast.operator, cast.bakery] {
+      expect confirm_switch(other, path, 1).status() == 403
+    }
   })
 }
 
@@ -60,11 +64,9 @@ test "an abort by any party restores the routing, and the next try needs new con
     path = cast.booked([moving([support], [(support, :forwards(extension))])])
     for index, party in [cast.north, cast.south, cast.bakery] {
       expect cast.begin(path, 1).int_at("switch.id") == index + 1
-      expect cast.south.post("{path}/switches/{index}/confirm", "").text_at("error")
-        == "switch_over"
+      expect confirm_switch(cast.south, path, index).text_at("error") == "switch_over"
       expect cast.south.post("{path}/switches/{index}/abort", "").text_at("error") == "switch_over"
-      expect cast.north.post("{path}/switches/{index + 1}/confirm", "").text_at("status")
-        == "switching"
+      expect confirm_switch(cast.north, path, index + 1).text_at("status") == "switching"
       expect carrier_of(cast.bakery, support) == "south"
 
       aborted = party.post("{path}/switches/{index + 1}/abort", "")
@@ -110,8 +112,7 @@ test "what's refused during a switch is refused in words that fit any request" {
 test "a service that's added after the approval isn't cut off without a new one" {
   with_server(() => {
     cast = set_up(office())
-    path = filed_by(cast.south, [moving([lift_line]), moving([support])], supports: [])
-    expect cast.north.post("{path}/confirm", "").status() == 200
+    path = cast.confirmed([moving([lift_line]), moving([support])], supports: [])
     expect approve_with(cast.bakery, path, [(1, "lift")]).status() == 200
     for stage in [1, 2] { cast.book(path, stage) }
     expect cast.switch(path, 1).int_at("stages_done") == 1
@@ -144,10 +145,10 @@ test "a switch that one carrier hasn't confirmed within the hour is rolled back"
     path = cast.booked([moving([main_line], [(extension, :forwards(main_line))])])
     expect cast.begin(path, 1).status() == 201
     move_clock(59m)
-    expect cast.south.post("{path}/switches/1/confirm", "").text_at("status") == "switching"
+    expect confirm_switch(cast.south, path, 1).text_at("status") == "switching"
 
     move_clock(1m)
-    expect cast.north.post("{path}/switches/1/confirm", "").text_at("error") == "switch_over"
+    expect confirm_switch(cast.north, path, 1).text_at("error") == "switch_over"
     expect becomes_true(5s, () => cast.bakery.get(path).text_at("status") == "approved")
     expect cast.bakery.get(bakery_path).body == earlier
     expect cast.bakery.get(path).text_at("last_rollback.cause") == "timed_out"
@@ -177,7 +178,7 @@ test "when the last confirmation races an abort, the group goes the way of the o
     cast = set_up(office())
     path = cast.booked([moving([main_line])])
     expect cast.begin(path, 1).status() == 201
-    expect cast.south.post("{path}/switches/1/confirm", "").status() == 200
+    expect confirm_switch(cast.south, path, 1).status() == 200
     racers = [(cast.north, "confirm"), (cast.bakery, "abort")]
     statuses = simulate(only: [], () => tasks.map_index(2, index => {
       (party, action) = racers[index]
@@ -194,11 +195,10 @@ test "whatever fails during a switch, the group ends up whole, and moved only if
   with_server(() => {
     cast = set_up(office())
     path = cast.booked([moving([main_line])])
-    confirm = "{path}/switches/1/confirm"
     replies = simulate(() => [
       cast.begin(path, 1),
-      cast.north.post(confirm, ""),
-      cast.south.post(confirm, ""),
+      confirm_switch(cast.north, path, 1),
+      confirm_switch(cast.south, path, 1),
     ])
 
     kill()

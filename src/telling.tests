@@ -7,7 +7,9 @@ import ./sample {
   answered, answering_mill, bakery_path, lift_line, mill_desk, mill_line, mill_path, moving,
   on_call, pbx_line, reception, west_line,
 }
-import ./scene { approve_with, changing, filed_by, is_refused, set_up, with_server }
+import ./scene {
+  approve_with, changing, confirm_ownership, filed_by, is_refused, set_up, with_server,
+}
 import ./tracing { Number, ServiceName }
 
 with scenarios
@@ -66,7 +68,7 @@ test "a transfer's consequences and refusals still show both carriers what's at 
     away = changing([(mill_desk, :nowhere)])
     expect cast.mill.patch(mill_path, away).status() == 204
     path = filed_by(cast.south, [moving([west_line], [(west_line, :nowhere)])])
-    expect cast.west.post("{path}/confirm", "").status() == 200
+    confirm_ownership(cast.west, path)
     expect approve_with(cast.bakery, path).status() == 200
 
     back = changing([(mill_desk, :forwards(pbx_line))])

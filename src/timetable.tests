@@ -5,7 +5,8 @@ import server/scenarios { Reply, TestClient, move_clock, wait }
 import ./booking { Participant }
 import ./sample { a_then_b, line_c, moving, small_pbx }
 import ./scene {
-  Cast, accept, approve_with, booking_ids, filed_by, set_up, signed_in, with_server, withdraw,
+  Cast, accept, approve_with, booking_ids, confirm_ownership, filed_by, finish, set_up, signed_in,
+  with_server, withdraw,
 }
 
 type Which = Int where 0 <= it < 2  // South's transfer has two stages, and west's has one.
@@ -158,12 +159,8 @@ fn take_step(cast: Cast, paths: [Text], edit model: Model, step: Step) {
       take_step(cast, paths, edit model, :begin(which))
       edit plan = model.plans[which]
       if not plan.is_switching { return }
-      path = paths[which]
-      confirm = "{path}/switches/{cast.north.get(path).int_at("switch.id")}/confirm"
-      for by in [Participant.new_carrier, :old_carrier] {
-        expect cast.client(which, by).post(confirm, "").status() == 200
-      }
-
+      switch = cast.north.get(paths[which]).int_at("switch.id")
+      _ = finish(paths[which], switch, cast.client(which, :new_carrier), cast.north)
       plan.done += 1
       plan.is_switching = false
     }
@@ -220,7 +217,7 @@ test "bookings, switches and calendars follow the model, whatever is tried when"
   with_server(() => {
     var cast = set_up(small_pbx())
     paths = [cast.approved(a_then_b), filed_by(cast.west, [moving([line_c])])]
-    expect cast.north.post("{paths[1]}/confirm", "").status() == 200
+    confirm_ownership(cast.north, paths[1])
     var model = Model { plans: [Plan { slots: [none, none] }, Plan { slots: [none] }] }
     for at, step in steps {
       if at > 0 and at % 10 == 0 { sign_in_again(edit cast) }

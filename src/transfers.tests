@@ -35,7 +35,7 @@ test "a filing is validated" {
     expect south.post("/transfers", filing([])).status() == 400
     expect south.post("/transfers", filing([moving([])])).status() == 400
 
-    for_farm = fair.replace(bakery_org, farm_org)
+    for_farm = filing([moving([support])], company: farm_org)
     expect south.post("/transfers", for_farm).text_at("error") == "unknown_company"
     _ = new_company(operator, "farm", farm_org)
     expect south.post("/transfers", for_farm).text_at("error") == "unknown_number"
@@ -67,7 +67,7 @@ test "a stage that doesn't fit the company's routing is filed, but can't be appr
     )
     path = filed_by(cast.south, [moving([lift_line]), moving([main_line], [(main_line, route)])])
     expect cast.south.get("{path}/consequences").status() == 403
-    expect cast.north.post("{path}/confirm", "").status() == 200
+    scene.confirm_ownership(cast.north, path)
 
     // The set-up has changed the network twice.
     approval = cast.bakery.post("{path}/approve", `{"revision":2}`)
@@ -141,7 +141,7 @@ test "each party lists its own transfers, newest first, by status and in pages" 
     Cast { operator, north, south, west, bakery, .. } = set_up(office())
     first = filed_by(south, [moving([support])])
     second = filed_by(west, [moving([lift_line])])
-    expect north.post("{first}/confirm", "").status() == 200
+    scene.confirm_ownership(north, first)
 
     expect listed(south, "") == [first] and listed(west, "") == [second]
     for party in [operator, north, bakery] { expect listed(party, "") == [second, first] }
@@ -172,7 +172,7 @@ test "the consequences trace each stage, and wait for the old carrier before the
     expect shown.text_at("stages.1.cut_offs.lift.lost_dial") == support
 
     expect south.get("{path}/consequences").status() == 403
-    expect north.post("{path}/confirm", "").status() == 200
+    scene.confirm_ownership(north, path)
     expect south.get("{path}/consequences").body == shown.body
     expect bakery.post("{path}/cancel", "").status() == 200
     expect south.get("{path}/consequences").status() == 409
@@ -184,7 +184,7 @@ test "only the customer approves, after the old carrier, naming each cut-off at 
     Cast { operator, north, south, bakery, .. } = set_up(office())
     path = filed_by(south, [moving([support]), moving([lift_line])], supports: [])
     expect approve_with(bakery, path, [(2, "lift")]).text_at("error") == "wrong_status"
-    expect north.post("{path}/confirm", "").status() == 200
+    scene.confirm_ownership(north, path)
     for other in [operator, north, south] {
       expect approve_with(other, path, [(2, "lift")]).status() == 403
     }
@@ -201,7 +201,7 @@ test "consequences that have changed since they were read can't be approved" {
   with_server(() => {
     Cast { north, south, bakery, .. } = set_up(office())
     path = filed_by(south, [moving([lift_line])])
-    expect north.post("{path}/confirm", "").status() == 200
+    scene.confirm_ownership(north, path)
     seen =
       json.object().put("revision", bakery.get("{path}/consequences").int_at("revision")).finish()
     expect north.patch(bakery_path, changing([(support, :forwards(extension))])).status() == 204

@@ -1,7 +1,9 @@
 // Takes the real server through generated steps of a two-stage transfer, beside a plain model.
 import server/scenarios { kill, move_clock, start, wait }
 import ./sample { bakery_path, extension, lift_line, main_line, moving, office, support }
-import ./scene { Cast, accept, carrier_of, changing, filed_by, set_up, with_server, withdraw }
+import ./scene {
+  Cast, accept, carrier_of, changing, confirm_switch, filed_by, set_up, with_server, withdraw,
+}
 import ./tracing { Route }
 
 // `proceed` is whichever step comes next on a good day, so that the later states are reached often.
@@ -104,7 +106,6 @@ fn Model.act(edit self, action: Action) -> Bool {
 }
 
 fn send(cast: Cast, path: Str, model: Model, action: Action) -> scenarios.Reply {
-  switch = "{path}/switches/{model.switches}"
   match action {
     :confirm => cast.north.post("{path}/confirm", "")
     :object => cast.north.post("{path}/object", `{"ground":"suspected_fraud","explanation":"Odd"}`)
@@ -126,9 +127,9 @@ fn send(cast: Cast, path: Str, model: Model, action: Action) -> scenarios.Reply 
     }
     :withdraw => withdraw(cast.bakery, path, model.bookings)
     :begin => cast.begin(path, model.stages_done + 1)
-    :old_confirms => cast.north.post("{switch}/confirm", "")
-    :new_confirms => cast.south.post("{switch}/confirm", "")
-    :abort => cast.bakery.post("{switch}/abort", "")
+    :old_confirms => confirm_switch(cast.north, path, model.switches)
+    :new_confirms => confirm_switch(cast.south, path, model.switches)
+    :abort => cast.bakery.post("{path}/switches/{model.switches}/abort", "")
     :reroute => {
       target = if model.is_rerouted { main_line } else { extension }
       cast.bakery.patch(bakery_path, changing([(support, :forwards(target))]))
