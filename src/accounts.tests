@@ -2,8 +2,8 @@ import json
 import tasks
 import server/saved_state
 import server/scenarios { anonymous, kill, move_clock, start }
+import ./helpers/scene { new_carrier, new_company, signed_in, with_server }
 import ./main
-import ./scene { new_carrier, new_company, signed_in, with_server }
 
 with scenarios
 

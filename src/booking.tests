@@ -1,3 +1,4 @@
+// When a Booking is agreed. booking_routes.tests and booking_model.tests go through the server.
 test "48 hours' notice is just enough, counted from the later of the two acceptances" {
   opens = Moment.epoch() + 100h
   notices: List<Duration?> = [none, -1h, 48h - 1ms, 48h, 49h]

@@ -1,6 +1,6 @@
 import server/scenarios { Reply, TestClient, kill, start }
-import ./sample { a_then_b, bakery_path, line_c, mobile, moving, small_pbx }
-import ./scene {
+import ./helpers/sample { a_then_b, bakery_path, line_c, mobile, moving, small_pbx }
+import ./helpers/scene {
   Cast, approve_with, booking_ids, changing, confirm_ownership, filed_by, set_up, with_server,
   withdraw,
 }

@@ -1,8 +1,8 @@
 // The customer's way out of a transfer.
 import tasks
 import server/scenarios
-import ./sample { answered, answering_mill, bakery_path, moving, pbx_line, reception }
-import ./scene { carrier_of, confirm_switch, filing, is_refused, set_up, with_server }
+import ./helpers/sample { answered, answering_mill, bakery_path, moving, pbx_line, reception }
+import ./helpers/scene { carrier_of, confirm_switch, filing, is_refused, set_up, with_server }
 
 with scenarios
 

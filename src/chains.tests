@@ -1,12 +1,12 @@
 // A forwarding chain's cut-offs, as the carriers and the customer see them.
 import json
 import server/scenarios
-import ./network { Kind, Network }
-import ./rewiring { NewService, Rewiring }
-import ./sample {
+import ./helpers/sample {
   bakery_path, mobile, moving, network_of, on_call, other_mobile, pbx_line, plain_forward, relay,
 }
-import ./scene { Cast, approve_with, changing, is_refused, set_up, with_server }
+import ./helpers/scene { Cast, approve_with, changing, is_refused, set_up, with_server }
+import ./network { Kind, Network }
+import ./rewiring { NewService, Rewiring }
 import ./tracing { Number, Route }
 
 with scenarios

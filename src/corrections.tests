@@ -2,14 +2,14 @@
 import json
 import tasks
 import server/scenarios { Reply, kill, move_clock, start, wait }
-import ./network { Network }
-import ./sample {
+import ./helpers/sample {
   bakery_path, line_a, line_b, line_c, mobile, moving, network_of, office, other_mobile,
 }
-import ./scene {
+import ./helpers/scene {
   Cast, approve_with, carrier_of, correct, filed_by, is_invalid, is_refused, set_up, with_server,
   withdraw,
 }
+import ./network { Network }
 import ./stage { Stage }
 import ./tracing { Number, Route }
 

@@ -1,4 +1,4 @@
-import ./sample { extension, lift_line, main_line, mobile, office, rerouted, support }
+import ./helpers/sample { extension, lift_line, main_line, mobile, office, rerouted, support }
 import ./tracing { Route }
 
 fn with_lift(lift: Service) -> Network {

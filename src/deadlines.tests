@@ -1,11 +1,11 @@
 // What's shown once a switch's deadline has passed, while its rollback can't be saved.
 import json
 import server/scenarios { becomes_true, kill, move_clock, start, set_disk_fault, wait }
-import ./sample {
+import ./helpers/sample {
   bakery_path, line_a, line_b, line_c, mill_line, mill_path, mobile, moving, other_mobile,
   two_carriers, unwired, west_line,
 }
-import ./scene {
+import ./helpers/scene {
   Cast, accept, carrier_of, changing, confirm_switch, on, proposal, set_up, with_server,
 }
 

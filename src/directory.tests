@@ -1,5 +1,5 @@
 import server/scenarios { anonymous, kill, start }
-import ./scene { signed_in, with_server }
+import ./helpers/scene { signed_in, with_server }
 
 with scenarios
 

@@ -1,4 +1,6 @@
-import ./sample { extension, lift_line, main_line, mobile, moving, office, support, to_south }
+import ./helpers/sample {
+  extension, lift_line, main_line, mobile, moving, office, support, to_south,
+}
 
 // These turn the forward round, so that the main line leads to the support number.
 fn board_stage() -> Stage {

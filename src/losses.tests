@@ -2,12 +2,14 @@
 import json
 import server/scenarios { kill, start }
 import ./cut_off { CutOffs }
-import ./rewiring { NewService }
-import ./sample {
+import ./helpers/sample {
   bakery_path, line_a, line_b, line_c, mill_line, mill_path, mobile, moving, two_carriers, unwired,
   west_line, west_spare,
 }
-import ./scene { Cast, approve_with, carrier_of, changing, is_refused, on, set_up, with_server }
+import ./helpers/scene {
+  Cast, approve_with, carrier_of, changing, is_refused, on, set_up, with_server,
+}
+import ./rewiring { NewService }
 import ./stage { Stage }
 import ./tracing { Number, ServiceName }
 

@@ -3,13 +3,13 @@ import json
 import server/access_test { Customer }
 import server/request_search
 import server/scenarios
-import ./network { Kind }
-import ./rewiring { NewService, Rewiring }
-import ./sample { moving, org_numbers }
-import ./scene {
+import ./helpers/sample { moving, org_numbers }
+import ./helpers/scene {
   accept, approve_with, changing, confirm_ownership, confirm_switch, filed_by, finish, new_account,
   new_carrier, register, signed_in, with_server, withdraw,
 }
+import ./network { Kind }
+import ./rewiring { NewService, Rewiring }
 import ./tracing { Number, Route }
 
 with scenarios

@@ -1,13 +1,13 @@
 import server/scenarios { Reply, TestClient }
-import ./rewiring { Rewiring }
-import ./sample {
+import ./helpers/sample {
   at_north, bakery_org, bakery_path, extension, line_a, main_line, mill_desk, mill_line, mill_org,
   mill_path, moving, network_of, numbered, office, org_numbers, support,
 }
-import ./scene {
+import ./helpers/scene {
   changing, confirm_ownership, filing, finish, new_carrier, new_company, register, set_up,
   signed_in, with_server,
 }
+import ./rewiring { Rewiring }
 
 with scenarios
 
@@ -128,9 +128,8 @@ test "a forward is refused just when it could loop, whichever way the switches e
             filing([stage], company: org_numbers[owner]),
           )
         } else {
-          companies[owner].patch("/companies/{org_numbers[owner]}", changing([
-            (numbered(number), route),
-          ]))
+          change = changing([(numbered(number), route)])
+          companies[owner].patch("/companies/{org_numbers[owner]}", change)
         }
 
         if [0, 1, 2, 3].any(at => owners[at] == owner and wanted.can_loop(at)) {

@@ -1,4 +1,4 @@
-import ./sample { at_north, extension, lift_line, main_line, mobile, office, support }
+import ./helpers/sample { at_north, extension, lift_line, main_line, mobile, office, support }
 
 test "a call ends at a service, or where it leaves the company" {
   expect office().ending(support) == :service("board")

@@ -2,13 +2,13 @@ import json
 import tasks
 import server/scenarios
 import ./company { Company }
+import ./helpers/sample {
+  bakery_org, bakery_path, extension, lift_line, line_a, line_b, line_c, main_line, mill_line,
+  mill_org, mobile, office, org_numbers, other_mobile, support, two_carriers, west_line, west_spare,
+}
+import ./helpers/scene { Cast, carrier_of, changing, is_refused, on, set_up, with_server }
 import ./network { Kind, Network, Service }
 import ./rewiring { NewService, Rewiring }
-import ./sample {
-  bakery_org, bakery_path, extension, lift_line, line_a, line_b, line_c, main_line, mill_line,
-  mill_org, mobile, office, org_numbers, other_mobile, support, west_line, west_spare,
-}
-import ./scene { Cast, carrier_of, changing, on, set_up, with_server }
 import ./tracing { Line, Route, ServiceName }
 
 with scenarios
@@ -95,6 +95,31 @@ test "only the customer can cut a service off, and only by naming it" {
     expect bakery.patch(bakery_path, `{"services":{"lift":null},"acknowledged":["lift"]}`).status()
       == 204
     expect not bakery.get(bakery_path).contains("lift")
+  })
+}
+
+test "making a phone a fax cuts off the lift that dials it and the chain that ends at it" {
+  with_server(() => {
+    bakery = set_up(two_carriers()).bakery
+    wiring = changing([(line_b, :rings("desk")), (line_c, :forwards(line_b))], services: [
+      ("lift", on(line_a, :elevator_phone, dials: line_b)),
+      ("desk", on(line_b, :phone)),
+      ("oncall", on(line_c, :forwarding_chain)),
+    ])
+    expect bakery.patch(bakery_path, wiring).status() == 204
+
+    fax = on(line_b, :fax)
+    for refused in [
+      bakery.patch(bakery_path, changing(services: [("desk", fax)])),
+      bakery.patch(bakery_path, changing(services: [("desk", fax)], acknowledged: ["desk"])),
+    ] {
+      expect is_refused(refused, "unacknowledged")
+      expect refused.json_at("cut_offs")
+        == `{"lift":{"kind":"elevator_phone","is_disconnected":false,"lost_numbers":[],"lost_dial":"+4680000002"},"desk":{"kind":"phone","is_disconnected":true,"lost_numbers":["+4680000002","+4680000003"]},"oncall":{"kind":"forwarding_chain","is_disconnected":false,"lost_numbers":["+4680000003"]}}`
+    }
+
+    acknowledged = changing(services: [("desk", fax)], acknowledged: ["desk", "lift", "oncall"])
+    expect bakery.patch(bakery_path, acknowledged).status() == 204
   })
 }
 

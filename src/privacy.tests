@@ -1,8 +1,8 @@
 // Plays a scene twice, with different secrets, and compares all that an outsider is sent.
 import server/scenarios { TestClient }
 import server/two_worlds
-import ./sample { bakery_path, extension, main_line, moving, office, support }
-import ./scene { Cast, correct, filed_by, filing, set_up, with_server }
+import ./helpers/sample { bakery_path, extension, main_line, moving, office, support }
+import ./helpers/scene { Cast, correct, filed_by, filing, set_up, with_server }
 
 with scenarios
 

@@ -1,10 +1,10 @@
 // Calls that leave the company and come back through another, as the parties see them.
 import server/scenarios
-import ./sample {
+import ./helpers/sample {
   answered, answering_mill, bakery_path, farm_line, farm_org, mill_desk, mill_line, mill_org,
   mill_path, moving, on_call, other_mobile, pbx_line, reception,
 }
-import ./scene {
+import ./helpers/scene {
   Cast, approve_with, changing, confirm_ownership, filed_by, is_refused, new_company, register,
   set_up, with_server,
 }
@@ -38,9 +38,8 @@ test "only the customer can drop the number that calls come back to" {
     expect is_refused(refused, "unacknowledged")
     expect refused.json_at("cut_offs") == lift_and_chain_lost
     expect bakery.get(bakery_path).body == earlier
-    expect bakery.patch(bakery_path, changing([(reception, :nowhere)], acknowledged: [
-      "lift", "oncall",
-    ])).status() == 204
+    acknowledged = changing([(reception, :nowhere)], acknowledged: ["lift", "oncall"])
+    expect bakery.patch(bakery_path, acknowledged).status() == 204
   })
 }
 

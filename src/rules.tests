@@ -1,13 +1,13 @@
 // These tests break each rule on purpose. The routes never do, so nothing else would notice if one
 // were weakened.
 import ./booking { Participant, Proposal }
+import ./helpers/sample {
+  bakery_org, extension, mill_line, mill_org, moving, office, rerouted, support, to_south,
+}
 import ./neighbors { Neighbors }
 import ./network { Kind, Network }
 import ./outline
 import ./party { Carrier, OrgNumber }
-import ./sample {
-  bakery_org, extension, mill_line, mill_org, moving, office, rerouted, support, to_south,
-}
 import ./stage { Handover }
 import ./tracing { Number, Route, ServiceName }
 import ./transfer { Approval, Correction, Filing, Status }

@@ -1,4 +1,6 @@
-import ./sample { extension, lift_line, main_line, mobile, moving, office, support, to_south }
+import ./helpers/sample {
+  extension, lift_line, main_line, mobile, moving, office, support, to_south,
+}
 
 test "naming one number of a group moves the whole group" {
   widened = with_whole_groups([moving([extension]), moving([support])], office().groups())

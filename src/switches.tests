@@ -1,10 +1,10 @@
 // Switches, as the carriers and the customer see them.
 import tasks
 import server/scenarios { becomes_true, kill, move_clock, power_loss, start }
-import ./sample {
+import ./helpers/sample {
   bakery_org, bakery_path, extension, lift_line, main_line, mobile, moving, office, support,
 }
-import ./scene {
+import ./helpers/scene {
   approve_with, carrier_of, changing, confirm_ownership, confirm_switch, filed_by, filing, set_up,
   with_server,
 }

@@ -1,4 +1,4 @@
-import ./sample {
+import ./helpers/sample {
   at_north, bakery_org, lift_line, main_line, mill_line, mobile, moving, support, to_south,
 }
 

@@ -1,13 +1,13 @@
 import tasks
 import server/scenarios { kill, move_clock, start }
-import ./rewiring { NewService, Rewiring }
-import ./sample {
+import ./helpers/sample {
   bakery_org, bakery_path, extension, farm_org, lift_line, main_line, mobile, moving, office,
   support,
 }
-import ./scene {
+import ./helpers/scene {
   Cast, approve_with, changing, filed_by, filing, new_company, set_up, signed_in, with_server,
 }
+import ./rewiring { NewService, Rewiring }
 import ./tracing { Number, Route }
 
 with scenarios

@@ -1,8 +1,8 @@
 // The companies and numbers that the tests share. Each number has one name.
-import ./network { Kind, Network, Service }
-import ./party { OrgNumber }
-import ./stage { Handover, Stage }
-import ./tracing { Line, Number, Route, ServiceName }
+import ../network { Kind, Network, Service }
+import ../party { OrgNumber }
+import ../stage { Handover, Stage }
+import ../tracing { Line, Number, Route, ServiceName }
 
 // The bakery is the customer. The other two are there for calls that leave it.
 pub const bakery_org: OrgNumber = "556036-0793"

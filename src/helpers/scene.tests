@@ -2,14 +2,14 @@
 // clock.
 import json
 import server/scenarios { Reply, TestClient, anonymous, as_user, checkpoint, move_clock }
-import ./booking { Proposal }
-import ./main
-import ./rewiring { NewService, Rewiring }
+import ../booking { Proposal }
+import ../main
+import ../network { Kind, Network, Service }
+import ../rewiring { NewService, Rewiring }
+import ../stage { Stage }
+import ../tracing { Number, Route, ServiceName }
+import ../transfer { Acknowledgment, Approval, Correction }
 import ./sample { bakery_org, mill_org }
-import ./tracing { Number, Route, ServiceName }
-import ./network { Kind, Network, Service }
-import ./stage { Stage }
-import ./transfer { Acknowledgment, Approval, Correction }
 
 pub fn with_server(scene: fn()) {
   scenarios.run(

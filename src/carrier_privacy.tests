@@ -1,15 +1,15 @@
-// What a refused everyday change tells one of the company's carriers.
+// What its everyday changes tell one of a company's carriers about the part that others serve.
 import json
 import server/scenarios { Reply }
 import ./cut_off { CutOffs }
+import ./helpers/sample {
+  answered, answering_mill, bakery_path, lift_line, line_a, line_b, mill_desk, mill_line, mill_path,
+  mobile, moving, on_call, other_mobile, pbx_line, reception, two_carriers, west_line, west_spare,
+}
+import ./helpers/scene {
+  approve_with, changing, confirm_ownership, filed_by, is_refused, on, set_up, with_server,
+}
 import ./rewiring { Rewiring }
-import ./sample {
-  answered, answering_mill, bakery_path, lift_line, mill_desk, mill_line, mill_path, moving,
-  on_call, pbx_line, reception, west_line,
-}
-import ./scene {
-  approve_with, changing, confirm_ownership, filed_by, is_refused, set_up, with_server,
-}
 import ./tracing { Number, ServiceName }
 
 with scenarios
@@ -82,6 +82,44 @@ test "a transfer's consequences and refusals still show both carriers what's at 
   })
 }
 
+test "a carrier that dials its guesses is refused alike for the right one and the wrong one" {
+  secret = each(mobile, other_mobile)
+  with_server(() => {
+    cast = set_up(two_carriers())
+    expect cast.north.patch(bakery_path, changing([(line_a, :forwards(secret))])).status() == 204
+    probe = on(west_line, :phone, dials: line_a)
+    probes = changing(services: [("m", probe), ("n", probe)])
+    expect cast.west.patch(bakery_path, probes).status() == 204
+
+    (m, n) = (on(west_line, :phone, dials: mobile), on(west_line, :phone, dials: other_mobile))
+    refused = cast.west.patch(bakery_path, changing(services: [("m", m), ("n", n)]))
+    expect is_refused(refused, "unacknowledged")
+    expect refused.json_at("cut_offs")
+      == `{"m":{"kind":"phone","is_disconnected":false,"lost_numbers":[],"lost_dial":"+4680000001"},"n":{"kind":"phone","is_disconnected":false,"lost_numbers":[],"lost_dial":"+4680000001"}}`
+
+    direct = changing(services: [("m", on(west_line, :phone, dials: secret))])
+    expect cast.bakery.patch(bakery_path, direct).status() == 204
+  })
+}
+
+test "a carrier can't skip another's number on a call's way, but may go round by its own" {
+  with_server(() => {
+    cast = set_up(two_carriers())
+    wiring = changing([(west_line, :forwards(line_a)), (line_a, :forwards(mobile))], services: [
+      ("lift", on(line_b, :elevator_phone, dials: west_line)),
+    ])
+    expect cast.bakery.patch(bakery_path, wiring).status() == 204
+
+    right = cast.west.patch(bakery_path, changing([(west_line, :forwards(mobile))]))
+    expect is_refused(right, "unacknowledged") and right.json_at("cut_offs") == `{}`
+    wrong = cast.west.patch(bakery_path, changing([(west_line, :forwards(other_mobile))]))
+    expect wrong.status() == right.status() and wrong.body == right.body
+
+    around = changing([(west_line, :forwards(west_spare)), (west_spare, :forwards(line_a))])
+    expect cast.west.patch(bakery_path, around).status() == 204
+  })
+}
+
 // The company has the first five of these. West serves the fifth, and the last service.
 const numbers: List<Number> = [
   lift_line,
@@ -122,7 +160,7 @@ fn last_ending(company: Reply, number: Number) -> Text {
 }
 
 // A call that takes another way to the same ending may count as lost for a carrier, though it never
-// does for the customer. model.tests says when.
+// does for the customer. network_model.tests says when.
 fn Probe.keeps_ending(self, company: Reply) -> Bool {
   self is :forward(at, target)
     and last_ending(company, numbers[at]) == last_ending(company, numbers[target])

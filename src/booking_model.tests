@@ -3,8 +3,8 @@
 import json
 import server/scenarios { Reply, TestClient, move_clock, wait }
 import ./booking { Participant }
-import ./sample { a_then_b, line_c, moving, small_pbx }
-import ./scene {
+import ./helpers/sample { a_then_b, line_c, moving, small_pbx }
+import ./helpers/scene {
   Cast, accept, approve_with, booking_ids, confirm_ownership, filed_by, finish, set_up, signed_in,
   with_server, withdraw,
 }

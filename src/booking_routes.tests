@@ -1,9 +1,11 @@
-// Bookings, as the carriers and the customer see them.
+// The routes for bookings, as the carriers and the customer see them.
 import json
 import tasks
 import server/scenarios { becomes_true, kill, start }
-import ./sample { a_then_b, bakery_path, line_a, line_c, mill_line, mill_org, moving, small_pbx }
-import ./scene {
+import ./helpers/sample {
+  a_then_b, bakery_path, line_a, line_c, mill_line, mill_org, moving, small_pbx,
+}
+import ./helpers/scene {
   Cast, accept, booking_ids, carrier_of, confirm_ownership, confirm_switch, filed_by, is_invalid,
   is_refused, set_up, with_server, withdraw,
 }

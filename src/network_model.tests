@@ -3,11 +3,11 @@
 import ./company { Company }
 import ./cut_off { CutOffs }
 import ./forecast
+import ./helpers/sample { at_north, moving, numbered, org_numbers, to_south }
 import ./neighbors { Neighbors }
 import ./network { Kind, Network, Service }
 import ./party { CarrierId, OrgNumber }
 import ./rewiring { NewService, Rewiring }
-import ./sample { at_north, moving, numbered, org_numbers, to_south }
 import ./stage
 import ./state { State }
 import ./tracing { Ending, Line, Number, Route, ServiceName }

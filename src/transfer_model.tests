@@ -1,7 +1,7 @@
 // Takes the real server through generated steps of a two-stage transfer, beside a plain model.
 import server/scenarios { kill, move_clock, start, wait }
-import ./sample { bakery_path, extension, lift_line, main_line, moving, office, support }
-import ./scene {
+import ./helpers/sample { bakery_path, extension, lift_line, main_line, moving, office, support }
+import ./helpers/scene {
   Cast, accept, carrier_of, changing, confirm_switch, filed_by, set_up, with_server, withdraw,
 }
 import ./tracing { Route }
