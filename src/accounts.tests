@@ -2,7 +2,8 @@ import json
 import tasks
 import server/saved_state
 import server/scenarios { anonymous, kill, move_clock, start }
-import ./helpers/scene { new_carrier, new_company, signed_in, with_server }
+import ./helpers/sample { three_lines }
+import ./helpers/scene { Cast, new_carrier, new_company, set_up, signed_in, with_server }
 import ./main
 
 with scenarios
@@ -38,6 +39,18 @@ test "a closed account stops working at once" {
     expect operator.delete("/accounts/operator").status() == 403
     expect operator.delete("/accounts/north").status() == 204
     expect north.get("/me").status() == 401
+  })
+}
+
+test "logging out ends just that session, even across a restart" {
+  with_server(() => {
+    first = set_up(three_lines()).bakery
+    second = signed_in("bakery")
+    expect first.post("/logout", "").status() == 204
+    for _ in 0..2 {
+      expect first.get("/me").status() == 401 and second.get("/me").status() == 200
+      start([])
+    }
   })
 }
 
@@ -78,6 +91,20 @@ test "a new operator shuts an earlier one out for good, and the accounts that it
       expect bakery.get("/me").status() == 200 and second.get("/me").status() == 200
       restart_with_operator("operator")
     }
+  })
+}
+
+test "a restart with a name that's in use adds no operator, and changes nobody's rank" {
+  with_server(() => {
+    Cast { operator, north, .. } = set_up(three_lines())
+    for name in ["second", "operator", "north"] { restart_with_operator(name) }
+    for client in [north, signed_in("north")] {
+      expect client.get("/me").text_at("party.carrier") == "north"
+      expect client.post("/carriers", `{"id":"east","name":"East Tel"}`).status() == 403
+    }
+
+    expect operator.delete("/accounts/second").status() == 403
+    expect signed_in("second").delete("/accounts/operator").status() == 204
   })
 }
 

@@ -2,12 +2,14 @@
 import tasks
 import server/scenarios { becomes_true, kill, move_clock, power_loss, start }
 import ./helpers/sample {
-  bakery_org, bakery_path, extension, lift_line, main_line, mobile, moving, office, support,
+  bakery_org, bakery_path, extension, lift_line, line_a, line_b, line_c, line_d, main_line, mobile,
+  moving, office, support, three_lines,
 }
 import ./helpers/scene {
-  approve_with, carrier_of, changing, confirm_ownership, confirm_switch, filed_by, filing, set_up,
-  with_server,
+  approve_with, carrier_of, changing, confirm_ownership, confirm_switch, filed_by, filing,
+  is_refused, on, register, set_up, with_server,
 }
+import ./rewiring { NewService }
 
 with scenarios
 
@@ -84,7 +86,7 @@ test "nothing else changes the network during a switch" {
     for reply in [
       cast.begin(other, 1),
       cast.bakery.patch(bakery_path, changing([(support, :forwards(extension))])),
-      scene.register(cast.operator, bakery_org, "north", [mobile]),
+      register(cast.operator, bakery_org, "north", [mobile]),
     ] {
       expect reply.text_at("error") == "switch_under_way"
     }
@@ -103,7 +105,7 @@ test "what's refused during a switch is refused in words that fit any request" {
       scene.correct(cast.south, path, 1, [(support, some(:nowhere))]),
       cast.bakery.patch(bakery_path, changing([(support, :forwards(extension))])),
     ] {
-      expect scene.is_refused(reply, "switch_under_way")
+      expect is_refused(reply, "switch_under_way")
       expect reply.text_at("message") == "that can't be done while a switch is under way"
     }
   })
@@ -135,6 +137,73 @@ test "a group that has grown since the filing isn't split" {
     expect cast.north.patch(bakery_path, chain).status() == 204
     expect cast.begin(path, 1).status() == 409
     expect cast.bakery.get("{path}/consequences").text_at("error") == "splits_group"
+  })
+}
+
+test "a transfer goes on once its grown group has been untied again" {
+  with_server(() => {
+    cast = set_up(three_lines())
+    path = cast.booked([moving([line_a])])
+    tied = NewService { kind: :switchboard, numbers: [line_a, line_b] }
+    expect cast.north.patch(bakery_path, changing(services: [("pbx", tied)])).status() == 204
+    refused = cast.bakery.get("{path}/consequences")
+    expect is_refused(refused, "splits_group")
+    expect refused.int_at("stage") == 1 and refused.text_at("service") == "pbx"
+
+    untied = changing(services: [("pbx", on(line_b, :switchboard))])
+    expect cast.north.patch(bakery_path, untied).status() == 204
+    expect approve_with(cast.bakery, path).status() == 200
+    expect cast.begin(path, 1).status() == 201
+    expect carrier_of(cast.bakery, line_a) == "south" and carrier_of(cast.bakery, line_b) == "north"
+  })
+}
+
+test "changes that leave the network as it was keep the approval" {
+  with_server(() => {
+    cast = set_up(three_lines())
+    path = cast.booked([moving([line_a])])
+    revision = cast.bakery.get("{path}/consequences").int_at("revision")
+    for body in [`{}`, `{"routes":{"+4680000003":"nowhere"}}`, `{"services":{"missing":null}}`] {
+      expect cast.north.patch(bakery_path, body).status() == 204
+    }
+
+    expect cast.north.patch(bakery_path, `{"routes":{"+4680000003":null}}`).status() == 400
+    expect register(cast.operator, bakery_org, "north", []).status() == 204
+    expect cast.bakery.get("{path}/consequences").int_at("revision") == revision
+    expect cast.begin(path, 1).status() == 201
+  })
+}
+
+test "a change that's undone needs a new approval, and so does a new number" {
+  with_server(() => {
+    cast = set_up(three_lines())
+    path = cast.booked([moving([line_a])])
+    for body in [changing([(line_c, :forwards(mobile))]), changing([(line_c, :nowhere)])] {
+      expect cast.north.patch(bakery_path, body).status() == 204
+    }
+
+    expect is_refused(cast.begin(path, 1), "network_changed")
+    expect approve_with(cast.bakery, path).status() == 200
+    expect register(cast.operator, bakery_org, "north", [line_d]).status() == 204
+    expect is_refused(cast.begin(path, 1), "network_changed")
+    expect approve_with(cast.bakery, path).status() == 200
+    expect cast.begin(path, 1).status() == 201
+  })
+}
+
+test "an aborted switch keeps its own transfer's approval, but not another's" {
+  with_server(() => {
+    cast = set_up(three_lines())
+    path = cast.booked([moving([line_a])])
+    other = filed_by(cast.west, [moving([line_b])])
+    confirm_ownership(cast.north, other)
+    expect approve_with(cast.bakery, other).status() == 200
+    expect is_refused(cast.west.post("{other}/switches", `{"stage":1}`), "not_booked")
+
+    expect cast.begin(path, 1).status() == 201
+    expect cast.south.post("{path}/switches/1/abort", "").status() == 200
+    expect is_refused(cast.west.post("{other}/switches", `{"stage":1}`), "network_changed")
+    expect cast.begin(path, 1).status() == 201
   })
 }
 

@@ -1,11 +1,12 @@
 import tasks
 import server/scenarios { kill, move_clock, start }
 import ./helpers/sample {
-  bakery_org, bakery_path, extension, farm_org, lift_line, main_line, mobile, moving, office,
-  support,
+  a_then_b, bakery_org, bakery_path, extension, farm_org, lift_line, line_a, line_b, main_line,
+  mobile, moving, office, support, three_lines,
 }
 import ./helpers/scene {
-  Cast, approve_with, changing, filed_by, filing, new_company, set_up, signed_in, with_server,
+  Cast, approve_with, changing, filed_by, filing, is_refused, new_company, set_up, signed_in,
+  with_server,
 }
 import ./rewiring { NewService, Rewiring }
 import ./tracing { Number, Route }
@@ -91,6 +92,37 @@ test "when two carriers ask for one group at once, one gets it" {
 
     expect replies.count(reply => reply.status() == 201) == 1
     expect replies.count(reply => reply.contains("number_in_transfer")) == 1
+  })
+}
+
+test "a filing that's repeated under its idempotency key is made once, even across a restart" {
+  with_server(() => {
+    south = set_up(three_lines()).south
+    body = filing([moving([line_a])])
+    first = south.with_header("idempotency-key", "one").post("/transfers", body)
+    expect first.status() == 201
+    for _ in 0..2 {
+      repeated = south.with_header("idempotency-key", "one").post("/transfers", body)
+      expect repeated.status() == 201 and repeated.body == first.body
+      start([])
+    }
+
+    other = south.with_header("idempotency-key", "two").post("/transfers", body)
+    expect is_refused(other, "number_in_transfer")
+    expect listed(south, "").size == 1
+  })
+}
+
+test "a number is free for another transfer once its own stage is done" {
+  with_server(() => {
+    cast = set_up(three_lines())
+    expect cast.switch(cast.booked(a_then_b), 1).int_at("stages_done") == 1
+    moved = cast.west.post("/transfers", filing([moving([line_a])]))
+    expect moved.status() == 201 and moved.text_at("old_carrier") == "south"
+    expect is_refused(
+      cast.west.post("/transfers", filing([moving([line_b])])),
+      "number_in_transfer",
+    )
   })
 }
 

@@ -17,6 +17,7 @@ pub const mill_path: Str = "/companies/556016-0680"
 pub const line_a: Number = "+4680000001"
 pub const line_b: Number = "+4680000002"
 pub const line_c: Number = "+4680000003"
+pub const line_d: Number = "+4680000004"
 
 // Those at west.
 pub const west_line: Number = "+4680000005"
@@ -68,6 +69,8 @@ pub fn network_of(
 pub fn unwired(numbers: [Number], at_west: [Number] = []) -> Network {
   network_of(numbers.map(number => (number, :nowhere)), at_west: at_west)
 }
+
+pub fn three_lines() -> Network { unwired([line_a, line_b, line_c]) }
 
 pub fn two_carriers() -> Network {
   unwired([line_a, line_b, line_c], at_west: [west_line, west_spare])
