@@ -6,7 +6,7 @@ import ./booking { Participant }
 import ./company { Company }
 import ./network { Network }
 import ./party { CarrierId, OrgNumber, Party }
-import ./rewiring { Rewiring }
+import ./rewiring { Judgment, Rewiring }
 import ./state { State }
 import ./transfer { Side, Transfer }
 
@@ -84,9 +84,8 @@ pub fn may_see_number(party: Party, network: Network, number: Str) -> Bool {
 pub fn may_see_endings(party: Party) -> Bool { party is not :carrier(_) }
 
 // For the same reason, a carrier's everyday change is judged more strictly than the customer's.
-pub fn carrier_of(party: Party) -> CarrierId? {
-  :carrier(id) = party else return none
-  id
+pub fn judgment_for(party: Party) -> Judgment {
+  if party is :carrier(id) { :strict(id) } else { :exact }
 }
 
 // The customer may change anything of their own. A carrier may change what it serves, but can't

@@ -1,8 +1,7 @@
-// Finds the services that a change to a network would strand.
+// Finds exactly the services that a change to a network would strand. detours.stet adds to those
+// for a carrier's everyday change.
 import json { Json }
-import ./detours { Detours }
 import ./network { Kind, Network, Service, WaysBack }
-import ./party { CarrierId }
 import ./refusal { Refusal }
 import ./tracing { Number, ServiceName }
 
@@ -99,47 +98,37 @@ pub spec fn is_exact(found: CutOffs, before: Network, after: Network, ways_back:
 }
 
 // All that either judgment finds. The caller has to have ruled out a loop through other companies.
-// In an everyday change by `carrier`, a call that takes a detour counts as lost too.
-pub fn judge(
-  before: Network,
-  after: Network,
-  ways_back: WaysBack,
-  carrier: CarrierId? = none,
-) -> CutOffs {
-  claim if carrier is none { is_exact(result, before, after, ways_back) }
-  claim every name, _ in before.services {
-    if is_cut_off(before, after, ways_back, name) { result.has(name) }
-  }
-
+pub fn judge(before: Network, after: Network, ways_back: WaysBack) -> CutOffs {
+  claim is_exact(result, before, after, ways_back)
   claim every name, service in before.services {
     service.kind is not :forwarding_chain
       or result.has(name)
       or keeps_endings(before, after, ways_back, service)
   }
 
-  to_edge = between(before, after, detours.made_by(carrier, before, after, Map()))
+  to_edge = between(before, after)
   if ways_back.is_empty() { return to_edge }
 
   start = before.followed(ways_back) else panic("no call loops through other companies")
   end = after.followed(ways_back) else panic("the caller has refused a new loop")
-  followed = between(start, end, detours.made_by(carrier, before, after, ways_back))
-  merged(before, to_edge, followed)
+  merged(before, to_edge, between(start, end))
 }
 
-fn merged(before: Network, to_edge: CutOffs, followed: CutOffs) -> CutOffs {
+// All that's lost in either of two findings about one change.
+pub fn merged(before: Network, first: CutOffs, second: CutOffs) -> CutOffs {
   claim every name, _ in before.services {
-    result.has(name) == (to_edge.has(name) or followed.has(name))
+    result.has(name) == (first.has(name) or second.has(name))
   }
 
   claim every name, _ in result { before.services.has(name) }
 
   var found = CutOffs()
   for name, service in before.services {
-    var lost = copy (to_edge.get(name) else followed.get(name) else continue)
-    if followed.get(name) is some(more) {
+    var lost = copy (first.get(name) else second.get(name) else continue)
+    if second.get(name) is some(more) {
       lost.lost_numbers = before.in_order(lost.lost_numbers + more.lost_numbers)
 
-      // `more` has the number that the call comes back to, and not the one that's dialed.
+      // `more` may have the number that the call comes back to, and not the one that's dialed.
       if more.lost_dial is not none { lost.lost_dial = service.dials }
     }
 
@@ -150,25 +139,18 @@ fn merged(before: Network, to_edge: CutOffs, followed: CutOffs) -> CutOffs {
 }
 
 // What one judgment finds.
-pub fn between(before: Network, after: Network, detoured: Detours = Detours {}) -> CutOffs {
-  claim every name, _ in before.services {
-    if is_stranded(before, after, name) { result.has(name) }
-  }
-
-  claim if detoured.is_empty() {
-    every name, _ in result { is_stranded(before, after, name) }
-  }
-
+pub fn between(before: Network, after: Network) -> CutOffs {
+  claim every name, _ in before.services { result.has(name) == is_stranded(before, after, name) }
   claim every name, _ in result { before.services.has(name) }
 
-  lost = lost_numbers(before, after, detoured)
+  lost = lost_numbers(before, after)
   var found = CutOffs()
   for name, service in before.services {
     remaining = after.services.get(name)
     is_disconnected = remaining?.kind != service.kind
-    has_lost_dial = service.dials is some(dialed)
-      and is_lost(before, dialed, after, remaining?.dials, detoured.dialers.has(name))
-    diverted = diverted_numbers(before, service, after, detoured)
+    has_lost_dial =
+      service.dials is some(dialed) and is_lost(before, dialed, after, remaining?.dials)
+    diverted = diverted_numbers(before, service, after)
     if is_disconnected or has_lost_dial or lost.has(name) or not diverted.is_empty() {
       found[name] = CutOff {
         kind: service.kind,
@@ -183,25 +165,16 @@ pub fn between(before: Network, after: Network, detoured: Detours = Detours {}) 
 }
 
 // For each service that loses any, the numbers whose calls no longer reach it.
-fn lost_numbers(
-  before: Network,
-  after: Network,
-  detoured: Detours,
-) -> Map<ServiceName, List<Number>> {
+fn lost_numbers(before: Network, after: Network) -> Map<ServiceName, List<Number>> {
   claim every name, _ in before.services {
     if misses_calls(before, after, name) { result.has(name) }
   }
 
-  claim if detoured.is_empty() {
-    every name, _ in result { misses_calls(before, after, name) }
-  }
+  claim every name, _ in result { misses_calls(before, after, name) }
 
   var lost = Map<ServiceName, List<Number>>()
   for number, _ in before.lines {
-    invariant if detoured.is_empty() {
-      every name, _ in lost { misses_calls(before, after, name) }
-    }
-
+    invariant every name, _ in lost { misses_calls(before, after, name) }
     invariant every done, _ in before.lines {
       if not _rest.has(done)
           and before.ending(done) is :service(name)
@@ -210,8 +183,7 @@ fn lost_numbers(
       }
     }
 
-    if before.ending(number) is :service(name)
-        and is_lost(before, number, after, number, detoured.numbers.has(number)) {
+    if before.ending(number) is :service(name) and is_lost(before, number, after, number) {
       lost.get_or_insert(name, []).push(number)
     }
   }
@@ -220,26 +192,18 @@ fn lost_numbers(
 }
 
 // A forwarding chain passes its calls on, so it depends on wherever they end.
-fn diverted_numbers(
-  before: Network,
-  service: Service,
-  after: Network,
-  detoured: Detours,
-) -> List<Number> {
-  claim if diverts_chain(before, service, after) { not result.is_empty() }
-  claim if detoured.is_empty() and not result.is_empty() { diverts_chain(before, service, after) }
+fn diverted_numbers(before: Network, service: Service, after: Network) -> List<Number> {
+  claim result.is_empty() != diverts_chain(before, service, after)
 
   if service.kind is not :forwarding_chain { return [] }
-  service.numbers.keys()
-    .filter(number => is_lost(before, number, after, number, detoured.numbers.has(number)))
+  service.numbers.keys().filter(number => is_lost(before, number, after, number))
 }
 
-// Whether a call to `was` got through, and one to `now` wouldn't reach whoever answered it, or
-// would only by a detour.
-fn is_lost(before: Network, was: Number, after: Network, now: Number?, is_detoured: Bool) -> Bool {
+// Whether a call to `was` got through, and one to `now` wouldn't reach whoever answered it.
+fn is_lost(before: Network, was: Number, after: Network, now: Number?) -> Bool {
   ending = before.ending(was)
   if ending is :nowhere { return false }
-  if is_detoured or after.ending(now else return true) != ending { return true }
+  if after.ending(now else return true) != ending { return true }
   ending is :service(name) and after.services.get(name)?.kind != before.services.get(name)?.kind
 }
 

@@ -1,56 +1,115 @@
-// Finds the calls that a carrier's everyday change sends another way. If it were judged only by
-// where calls end, a carrier could try guesses at another's forwards, and be let through for the
-// right one.
+// The stricter judgment of a carrier's everyday change. If that were judged only by where calls
+// end, a carrier could try guesses at another's forwards, and be let through for the right one. So
+// a call also counts as lost if it takes a detour: if it wouldn't pass the same numbers as before,
+// in order, leaving aside the company's numbers that this carrier serves.
 import graph
+import ./cut_off { CutOff, CutOffs }
 import ./network { Network, WaysBack }
 import ./party { CarrierId }
 import ./tracing { Number, ServiceName }
 
-// The calls that wouldn't pass the same numbers as before, in order, leaving aside the company's
-// numbers that the carrier serves. It may also have calls that would end somewhere else.
-pub data Detours {
-  numbers: Set<Number> = Set(),       // Calls to these.
-  dialers: Set<ServiceName> = Set(),  // Calls from these.
-}
-
-pub fn Detours.is_empty(self) -> Bool { @numbers.is_empty() and @dialers.is_empty() }
-
-// None count unless a carrier makes the change, and that has to keep to its own part. A call that
-// leaves the company is followed on only if `ways_back` has its way back.
-pub fn made_by(maker: CarrierId?, before: Network, after: Network, ways_back: WaysBack) -> Detours {
-  claim if maker is none { result.is_empty() }
-
-  carrier = maker else return Detours {}
-
-  // In these, a call ends at the first number on its way that isn't the carrier's. Only that can
-  // change, since each of those passes it on as it did.
-  (was, now) = (part_at(carrier, before), part_at(carrier, after))
-
-  var callers = Map<Number, List<Number>>()
-  for exit, own in ways_back { callers.get_or_insert(own, []).push(exit) }
-  for number, line in before.lines {
-    if line.carrier == carrier {
-      if was.ending(number) is :outside(next) { callers.get_or_insert(next, []).push(number) }
-    } else if line.route is :forwards(next) {
-      callers.get_or_insert(next, []).push(number)
-    }
+// All that `cut_off.judge` finds, and all that's lost by a detour. The change has to keep to the
+// carrier's own part. Detours are found twice too: as far as the company's edge, and followed on.
+pub fn judge(carrier: CarrierId, before: Network, after: Network, ways_back: WaysBack) -> CutOffs {
+  claim every name, _ in before.services {
+    if cut_off.is_cut_off(before, after, ways_back, name) { result.has(name) }
   }
 
-  changed = was.lines.keys().filter(number => now.ending(number) != was.ending(number))
-  numbers = graph.reachable(changed, number => callers.get(number) else [])
-
-  var dialers = Set<ServiceName>()
-  for name, service in before.services {
-    first = was.ending(service.dials else continue)
-    first_now = now.ending(after.services.get(name)?.dials else continue)
-    if first_now != first or (first is :outside(next) and numbers.has(next)) { dialers.add(name) }
+  claim every name, service in before.services {
+    service.kind is not :forwarding_chain
+      or result.has(name)
+      or cut_off.keeps_endings(before, after, ways_back, service)
   }
 
-  Detours { numbers, dialers }
+  exact = cut_off.judge(before, after, ways_back)
+  own = OwnPart { before: part_at(carrier, before), after: part_at(carrier, after) }
+  found = cut_off.merged(before, exact, made_by(own, before, after, Map()).losses_in(before))
+  if ways_back.is_empty() { return found }
+
+  followed = before.followed(ways_back) else panic("no call loops through other companies")
+  cut_off.merged(before, found, made_by(own, before, after, ways_back).losses_in(followed))
 }
+
+// The carrier's numbers and services, as though they were the whole company. So here a call ends at
+// the first number on its way that isn't the carrier's.
+data OwnPart { before: Network, after: Network }
 
 fn part_at(carrier: CarrierId, whole: Network) -> Network {
   lines = whole.lines.filter((_, line) => line.carrier == carrier)
   services = whole.services.filter((_, service) => service.carrier == carrier)
   Network(lines, services) catch _ { panic("a carrier's part has whole services, and no loop") }
 }
+
+// The calls that take a detour. It may also have calls that would end somewhere else.
+data Detours {
+  numbers: Set<Number>,       // Calls to these.
+  dialers: Set<ServiceName>,  // Calls from these.
+}
+
+// Every other number passes a call on as it did, so a detour can only start at one of the carrier's
+// own that now hands its calls to someone else. Each call that came to such a number takes it.
+//
+// To follow each number's call forwards would take the square of a long chain's length. So this
+// walks backwards from where the detours start, and passes each number once.
+fn made_by(own: OwnPart, before: Network, after: Network, ways_back: WaysBack) -> Detours {
+  starts = own.before.lines.keys().filter(it => own.after.ending(it) != own.before.ending(it))
+  callers = callers_in(before, own.before, ways_back)
+  numbers = graph.reachable(starts, number => callers.get(number) else [])
+
+  var dialers = Set<ServiceName>()
+  for name, service in before.services {
+    first = own.before.ending(service.dials else continue)
+    first_now = own.after.ending(after.services.get(name)?.dials else continue)
+    if first_now != first or (first is :outside(next) and numbers.has(next)) { dialers.add(name) }
+  }
+
+  Detours { numbers, dialers }
+}
+
+// A route says only where a call goes next, so the walk backwards needs this: for each number,
+// those that hand their calls to it. The carrier's own hand them straight to the first that isn't
+// its own, since their way there may change freely.
+fn callers_in(whole: Network, own: Network, ways_back: WaysBack) -> Map<Number, List<Number>> {
+  var callers = Map<Number, List<Number>>()
+  for exit, back in ways_back { callers.get_or_insert(back, []).push(exit) }
+  for number, line in whole.lines {
+    if own.lines.has(number) {
+      if own.ending(number) is :outside(next) { callers.get_or_insert(next, []).push(number) }
+    } else if line.route is :forwards(next) {
+      callers.get_or_insert(next, []).push(number)
+    }
+  }
+
+  callers
+}
+
+// What each service loses if none of these calls gets through. One that already ended nowhere
+// isn't lost.
+fn Detours.losses_in(self, before: Network) -> CutOffs {
+  var answered = Map<ServiceName, List<Number>>()
+  for number in @numbers {
+    if before.ending(number) is :service(name) { answered.get_or_insert(name, []).push(number) }
+  }
+
+  var found = CutOffs()
+  for name, service in before.services {
+    var lost = copy (answered.get(name) else [])
+    if service.kind is :forwarding_chain {
+      lost += service.numbers.keys().filter(it => @numbers.has(it) and gets_through(before, it))
+    }
+
+    has_lost_dial =
+      @dialers.has(name) and service.dials is some(dialed) and gets_through(before, dialed)
+    if lost.is_empty() and not has_lost_dial { continue }
+    found[name] = CutOff {
+      kind: service.kind,
+      is_disconnected: false,
+      lost_numbers: before.in_order(lost),
+      lost_dial: if has_lost_dial { service.dials } else { none },
+    }
+  }
+
+  found
+}
+
+fn gets_through(network: Network, number: Number) -> Bool { network.ending(number) is not :nowhere }

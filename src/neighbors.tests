@@ -216,10 +216,10 @@ test "beside a switch of several forwards, a new loop is refused and an idle cha
 
       for own in all_pairs().filter(own => not loops(own, earlier) and not loops(own, later)) {
         before = Network(at_north(forwarding(own)), Map())
-        expect Rewiring {}.applied_to(before, around, none) == before
+        expect Rewiring {}.applied_to(before, around, :exact) == before
         for wanted in all_pairs().filter(it => loops(it, earlier) or loops(it, later)) {
           change = Rewiring { routes: Map.of_pairs(forwarding(wanted)) }
-          expect change.applied_to(before, around, none) fails Refusal {
+          expect change.applied_to(before, around, :exact) fails Refusal {
             reason: :forwarding_loop,
             ..,
           }

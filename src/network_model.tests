@@ -6,8 +6,7 @@ import ./forecast
 import ./helpers/sample { at_north, moving, numbered, org_numbers, to_south }
 import ./neighbors { Neighbors }
 import ./network { Kind, Network, Service }
-import ./party { CarrierId, OrgNumber }
-import ./rewiring { NewService, Rewiring }
+import ./rewiring { Judgment, NewService, Rewiring }
 import ./stage
 import ./state { State }
 import ./tracing { Ending, Line, Number, Route, ServiceName }
@@ -363,14 +362,14 @@ fn check_change(
 
   losses = before.losses(after)
   around = before.neighbors(change.routes.values(), has_one_neighbor)
-  carrier: CarrierId? = if before.is_changed_by_north { "north" } else { none }
+  judgment: Judgment = if before.is_changed_by_north { :strict("north") } else { :exact }
   var asked = CutOffs()
-  _ = change.applied_to(before.network(), around, carrier) catch e {
+  _ = change.applied_to(before.network(), around, judgment) catch e {
     expect e.reason is :unacknowledged
     asked = e.cut_offs else panic("this refusal lists them")
   }
 
   expect losses_in(asked) == losses
   change.acknowledged = Set.of(asked.keys())
-  expect change.applied_to(before.network(), around, carrier) == after.network()
+  expect change.applied_to(before.network(), around, judgment) == after.network()
 }

@@ -85,7 +85,7 @@ fn rewire_for(edit state: State, party: Party, org_number: OrgNumber, change: Re
   access.permit_rewiring(party, company.network, change)
   state.check_not_switching(org_number)
   neighbors = state.neighbors_of(org_number, change.routes.values())
-  rewired = change.applied_to(company.network, neighbors, access.carrier_of(party)) catch e {
+  rewired = change.applied_to(company.network, neighbors, access.judgment_for(party)) catch e {
     fail views.refusal_of_change(party, company.network, e)
   }
 

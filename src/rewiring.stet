@@ -1,6 +1,7 @@
 // An everyday change to a company's routes and services, in which no number changes carrier.
 import json { Json }
 import ./cut_off
+import ./detours
 import ./neighbors { Neighbors, diverts_a_call }
 import ./network { Kind, Network, Service }
 import ./party { CarrierId }
@@ -19,12 +20,15 @@ pub data Rewiring {
 
 pub Rewiring is Json
 
-// `carrier` is the one that makes the change, and none for the customer.
+// How a change's cut-offs are found: exactly, by cut_off.stet, or with this carrier's detours
+// counted too, by detours.stet.
+pub type Judgment = exact | strict(CarrierId)
+
 pub fn Rewiring.applied_to(
   self,
   before: Network,
   neighbors: Neighbors,
-  carrier: CarrierId?,
+  judgment: Judgment,
 ) -> Network {
   claim if succeeds {
     every number, line in before.lines { result.serves(line.carrier, number) }
@@ -45,14 +49,14 @@ pub fn Rewiring.applied_to(
   }
 
   // The customer is asked about just what the change cuts off, and can acknowledge nothing else.
-  claim if succeeds and carrier is none {
+  claim if succeeds and judgment is :exact {
     every name in @acknowledged {
       cut_off.is_cut_off(before, result, neighbors.ways_back, name)
     }
   }
 
   claim if fails refusal {
-    if carrier is none and refusal.cut_offs is some(asked) {
+    if judgment is :exact and refusal.cut_offs is some(asked) {
       @rewired(before) succeeds
         and cut_off.is_exact(asked, before, @rewired(before), neighbors.ways_back)
     }
@@ -67,7 +71,11 @@ pub fn Rewiring.applied_to(
 
   after = @rewired(before)
   neighbors.check_no_loop(before, after)
-  cut_offs = cut_off.judge(before, after, neighbors.ways_back, carrier)
+  cut_offs = match judgment {
+    :exact => cut_off.judge(before, after, neighbors.ways_back)
+    :strict(carrier) => detours.judge(carrier, before, after, neighbors.ways_back)
+  }
+
   cut_off.check_acknowledged(cut_offs, @acknowledged)
   after
 }
