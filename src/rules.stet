@@ -1,8 +1,12 @@
 // What every change to the stored data has to obey, whichever route or job makes it. The routes
 // refuse such changes themselves, so these are for the day that one has a bug. That's why they
-// share no helpers with the routes, except `cut_off.between`, which is proved exact,
-// `allowance.is_used_up`, those that list the windows that are taken, and those that follow the
-// calls that come back.
+// keep helpers of their own, and share only these:
+// - `cut_off.between` and `Network.ending`, which are proved exact
+// - `allowance.is_used_up`
+// - `Transfer.taken_windows` and `State.windows_taken`
+// - `Network.exits`, `Network.followed` and `State.ways_back_to`, for the calls that come back
+// - `Transfer.with_routes_of` and `Transfer.with_bookings_of`, which no route calls. They're in
+//   transfer.stet's parts because they have to see a private field.
 import server/saved_state { Tx }
 import ./access { operator_role }
 import ./allowance
@@ -35,12 +39,7 @@ pub fn numbers_stay(before: State, after: State) -> Bool {
 }
 
 pub fn moves_by_switch(before: State, after: State) -> Bool {
-  after.companies.all_changes(before.companies, (org_number, was, now) => {
-    (earlier, later) = (was else return true, now else return true)
-    is_switching(before, org_number)
-      or is_switching(after, org_number)
-      or keeps_carriers(earlier, later)
-  })
+  all_outside_switches(before, after, (_, earlier, later) => keeps_carriers(earlier, later))
 }
 
 // The other rules about a company's network leave a switch to this one.
@@ -56,16 +55,12 @@ pub fn switch_is_alone(before: State, after: State) -> Bool {
   })
 }
 
-// `begins_well` has the same rule for a switch. A rollback needs no acknowledgment, and nor does
-// the operator, whom `is_authorized` only lets add numbers.
+// `switches_begin_as_approved` has the same rule for a switch. A rollback needs no acknowledgment,
+// and nor does the operator, whom `rewires_own_part` only lets add numbers.
 pub fn cut_offs_named(before: State, after: State, tx: Tx) -> Bool {
   actor = before.accounts.get(tx.user_id)
-  after.companies.all_changes(before.companies, (org_number, was, now) => {
-    (earlier, later) = (was else return true, now else return true)
-    is_switching(before, org_number)
-      or is_switching(after, org_number)
-      or tx.role >= operator_role
-      or cuts_off_only_named(earlier, later, actor == :company(org_number))
+  all_outside_switches(before, after, (org_number, earlier, later) => {
+    tx.role >= operator_role or cuts_off_only_named(earlier, later, actor == :company(org_number))
   })
 }
 
@@ -73,21 +68,18 @@ pub fn cut_offs_named(before: State, after: State, tx: Tx) -> Bool {
 // A switch moves a service whole, or cuts it off.
 pub fn chains_stay(before: State, after: State, tx: Tx) -> Bool {
   actor = before.accounts.get(tx.user_id)
-  after.companies.all_changes(before.companies, (org_number, was, now) => {
-    (earlier, later) = (was else return true, now else return true)
-    is_switching(before, org_number)
-      or is_switching(after, org_number)
-      or actor == :company(org_number)
-      or keeps_chains(earlier.network, later.network)
+  all_outside_switches(before, after, (org_number, earlier, later) => {
+    actor == :company(org_number) or keeps_chains(earlier.network, later.network)
   })
 }
 
-pub fn is_authorized(before: State, after: State, tx: Tx) -> Bool {
+pub fn rewires_own_part(before: State, after: State, tx: Tx) -> Bool {
   actor = before.accounts.get(tx.user_id)
-  after.companies.all_changes(before.companies, (org_number, was, now) => {
-    later = now else return true
-    earlier = was else return later.network.lines.is_empty()
-    if is_switching(before, org_number) or is_switching(after, org_number) { return true }
+  starts_empty = after.companies.all_changes(before.companies, (_, was, now) => {
+    was is not none or now is not some(added) or added.network.lines.is_empty()
+  })
+
+  starts_empty and all_outside_switches(before, after, (org_number, earlier, later) => {
     if tx.role >= operator_role { return only_adds_numbers(earlier.network, later.network) }
     may_rewire(actor, org_number, earlier.network, later.network)
   })
@@ -101,8 +93,8 @@ pub fn calls_end(before: State, after: State) -> Bool {
   })
 }
 
-// `cut_offs_named` and `begins_well` judge a change as far as the company's edge. This judges it
-// again, with the calls that come back followed on.
+// `cut_offs_named` and `switches_begin_as_approved` judge a change as far as the company's edge.
+// This judges it again, with the calls that come back followed on.
 pub fn returning_calls_kept(before: State, after: State, tx: Tx) -> Bool {
   actor = before.accounts.get(tx.user_id)
   after.companies.all_changes(before.companies, (org_number, was, now) => {
@@ -145,11 +137,11 @@ pub fn files_in_allowance(before: State, after: State, tx: Tx) -> Bool {
   })
 }
 
-pub fn has_consents(before: State, after: State, tx: Tx) -> Bool {
+pub fn steps_in_turn(before: State, after: State, tx: Tx) -> Bool {
   actor = before.accounts.get(tx.user_id)
   after.transfers.all_changes(before.transfers, (_, was, now) => {
     later = now else return true
-    has_consent(was, later, actor)
+    is_own_step(was, later, actor)
       or (was is some(earlier)
         and is_party(earlier, actor)
         and (earlier.with_bookings_of(later) == later or only_routes_differ(earlier, later)))
@@ -234,7 +226,7 @@ pub proof fn clashes_come_only_from_changes(state: State, now: Moment, later: Mo
   claim if now <= later and has_no_clash(state, now) { has_no_clash(state, later) }
 }
 
-pub fn ends_well(before: State, after: State, tx: Tx) -> Bool {
+pub fn switches_end_confirmed_or_undone(before: State, after: State, tx: Tx) -> Bool {
   actor = before.accounts.get(tx.user_id)
   after.transfers.all_changes(before.transfers, (_, was, now) => {
     (earlier, later) = (was else return true, now else return true)
@@ -258,7 +250,7 @@ pub fn ends_well(before: State, after: State, tx: Tx) -> Bool {
   })
 }
 
-pub fn begins_well(before: State, after: State, tx: Tx) -> Bool {
+pub fn switches_begin_as_approved(before: State, after: State, tx: Tx) -> Bool {
   after.transfers.all_changes(before.transfers, (_, was, now) => {
     (earlier, later) = (was else return true, now else return true)
     if earlier.switch is not none { return true }
@@ -271,8 +263,9 @@ pub fn begins_well(before: State, after: State, tx: Tx) -> Bool {
   })
 }
 
-// `ends_well` keeps a switch to its deadline, and `books_by_consent` keeps a booking to its window.
-// A switch that began before there were bookings has none, and may still end either way.
+// `switches_end_confirmed_or_undone` keeps a switch to its deadline, and `books_by_consent` keeps a
+// booking to its window. A switch that began before there were bookings has none, and may still end
+// either way.
 pub fn switches_in_window(before: State, after: State, tx: Tx) -> Bool {
   after.transfers.all_changes(before.transfers, (_, was, now) => {
     (earlier, later) = (was else return true, now else return true)
@@ -297,7 +290,7 @@ pub fn approvals_stay(before: State, after: State, tx: Tx) -> Bool {
     later = now else return true
     approval = later.approval else return was?.approval is none
     earlier = was else return false
-    is_given = actor == :company(later.company) and earlier.switch is none
+    is_given = acts_as(:customer, later, actor) and earlier.switch is none
     (earlier.approval?.acknowledged == approval.acknowledged or is_given)
       and (earlier.approved_ways_back == later.approved_ways_back or is_given)
       and (earlier.approval?.revision == approval.revision
@@ -339,6 +332,21 @@ fn is_current(state: State, transfer: Transfer) -> Bool {
 
 fn revision_of(state: State, org_number: OrgNumber) -> Int? {
   state.companies.read(org_number, company => company.revision)
+}
+
+// Whether this holds of each company that was edited, unless it was or is now in a switch.
+// `switch_is_alone` covers those.
+fn all_outside_switches(
+  before: State,
+  after: State,
+  holds: fn(OrgNumber, Company, Company) -> Bool,
+) -> Bool {
+  after.companies.all_changes(before.companies, (org_number, was, now) => {
+    (earlier, later) = (was else return true, now else return true)
+    is_switching(before, org_number)
+      or is_switching(after, org_number)
+      or holds(org_number, earlier, later)
+  })
 }
 
 fn is_switching(state: State, org_number: Str) -> Bool {
@@ -454,10 +462,10 @@ fn only_routes_differ(earlier: Transfer, later: Transfer) -> Bool {
   later.stages.size == earlier.stages.size and earlier.with_routes_of(later) == later
 }
 
-fn has_consent(was: Transfer?, later: Transfer, actor: Party?) -> Bool {
-  is_old = actor == :carrier(later.handover.old_carrier)
-  is_new = actor == :carrier(later.handover.new_carrier)
-  is_customer = actor == :company(later.company)
+fn is_own_step(was: Transfer?, later: Transfer, actor: Party?) -> Bool {
+  is_old = acts_as(:old_carrier, later, actor)
+  is_new = acts_as(:new_carrier, later, actor)
+  is_customer = acts_as(:customer, later, actor)
   earlier = was else return later.status is :filed and is_new
   match (earlier.status, later.status) {
     (:filed, :confirmed | :objected) => is_old
@@ -470,7 +478,8 @@ fn has_consent(was: Transfer?, later: Transfer, actor: Party?) -> Bool {
       none => false
     }
     (:switching, :canceled) => is_customer
-    (:switching, :approved | :completed) => true  // The next rule says how a switch may end.
+    // `switches_end_confirmed_or_undone` says who may take these, and when.
+    (:switching, :approved | :completed) => true
     else => false
   }
 }
@@ -498,6 +507,7 @@ fn has_agreement(booking: Booking) -> Bool {
   })
 }
 
+// `actor` is the party whose account makes the change. A job or an operator has none.
 fn acts_as(participant: Participant, transfer: Transfer, actor: Party?) -> Bool {
   match participant {
     :customer => actor == :company(transfer.company)
@@ -507,15 +517,15 @@ fn acts_as(participant: Participant, transfer: Transfer, actor: Party?) -> Bool 
 }
 
 fn is_party(transfer: Transfer, actor: Party?) -> Bool {
-  actor == :company(transfer.company)
-    or actor == :carrier(transfer.handover.old_carrier)
-    or actor == :carrier(transfer.handover.new_carrier)
+  acts_as(:customer, transfer, actor)
+    or acts_as(:old_carrier, transfer, actor)
+    or acts_as(:new_carrier, transfer, actor)
 }
 
 fn is_second_confirmation(switching: Transfer, switch: Switch, actor: Party?) -> Bool {
   match switch.confirmed_by {
-    some(:old_carrier) => actor == :carrier(switching.handover.new_carrier)
-    some(:new_carrier) => actor == :carrier(switching.handover.old_carrier)
+    some(:old_carrier) => acts_as(:new_carrier, switching, actor)
+    some(:new_carrier) => acts_as(:old_carrier, switching, actor)
     none => false
   }
 }

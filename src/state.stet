@@ -326,8 +326,8 @@ pub State is saved_state.Stored {
       tx.keeps_rule("only the customer takes a number out of a forwarding chain", chains_stay)
     proved require kept_chains_stay
 
-    is_authorized = rules.is_authorized(before, after, tx)
-    tx.guard_rule("each party changes only its own part of a network", is_authorized)
+    rewires_own_part = rules.rewires_own_part(before, after, tx)
+    tx.guard_rule("each party changes only its own part of a network", rewires_own_part)
 
     calls_end = rules.calls_end(before, after)
     tx.guard_rule("no call is forwarded in a loop through other companies", calls_end)
@@ -354,10 +354,10 @@ pub State is saved_state.Stored {
       tx.keeps_rule("a carrier that has dropped too many filings makes no more", files_in_allowance)
     proved require kept_files_in_allowance
 
-    has_consents = rules.has_consents(before, after, tx)
-    kept_has_consents =
-      tx.keeps_rule("each step of a transfer is taken in turn, by its own party", has_consents)
-    proved require kept_has_consents
+    steps_in_turn = rules.steps_in_turn(before, after, tx)
+    kept_steps_in_turn =
+      tx.keeps_rule("each step of a transfer is taken in turn, by its own party", steps_in_turn)
+    proved require kept_steps_in_turn
 
     books_by_consent = rules.books_by_consent(before, after, tx)
     kept_books_by_consent = tx.keeps_rule(
@@ -376,17 +376,19 @@ pub State is saved_state.Stored {
       proved require if rules.has_no_clash(before, tx.now) { rules.has_no_clash(after, tx.now) }
     }
 
-    ends_well = rules.ends_well(before, after, tx)
-    kept_ends_well =
-      tx.keeps_rule("both carriers confirm a switch in time, or it's undone", ends_well)
-    proved require kept_ends_well
-
-    begins_well = rules.begins_well(before, after, tx)
-    kept_begins_well = tx.keeps_rule(
-      "a switch carries out the stage that was approved, and nothing else",
-      begins_well,
+    switches_end_confirmed_or_undone = rules.switches_end_confirmed_or_undone(before, after, tx)
+    kept_switches_end_confirmed_or_undone = tx.keeps_rule(
+      "both carriers confirm a switch in time, or it's undone",
+      switches_end_confirmed_or_undone,
     )
-    proved require kept_begins_well
+    proved require kept_switches_end_confirmed_or_undone
+
+    switches_begin_as_approved = rules.switches_begin_as_approved(before, after, tx)
+    kept_switches_begin_as_approved = tx.keeps_rule(
+      "a switch carries out the stage that was approved, and nothing else",
+      switches_begin_as_approved,
+    )
+    proved require kept_switches_begin_as_approved
 
     switches_in_window = rules.switches_in_window(before, after, tx)
     kept_switches_in_window =
