@@ -54,8 +54,7 @@ fn is_party(transfer: Transfer, actor: Party?) -> Bool {
     or acts_as(:new_carrier, transfer, actor)
 }
 
-// Whether this holds of each company that was edited, unless it was or is now in a switch.
-// `switch_is_alone` covers those.
+// Whether this holds of each company that was edited outside a switch.
 fn all_outside_switches(
   before: State,
   after: State,
@@ -63,10 +62,13 @@ fn all_outside_switches(
 ) -> Bool {
   after.companies.all_changes(before.companies, (org_number, was, now) => {
     (earlier, later) = (was else return true, now else return true)
-    is_switching(before, org_number)
-      or is_switching(after, org_number)
-      or holds(org_number, earlier, later)
+    is_in_switch(before, after, org_number) or holds(org_number, earlier, later)
   })
+}
+
+// Whether the company's switch begins, goes on or ends in this change.
+fn is_in_switch(before: State, after: State, org_number: Str) -> Bool {
+  is_switching(before, org_number) or is_switching(after, org_number)
 }
 
 fn is_switching(state: State, org_number: Str) -> Bool {

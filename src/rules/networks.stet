@@ -21,7 +21,7 @@ fn keeps_carriers(earlier: Company, later: Company) -> Bool {
   )
 }
 
-// The rules that use `all_outside_switches` leave a switch to this one.
+// The other rules about a company's network leave a switch to this one.
 pub fn switch_is_alone(before: State, after: State) -> Bool {
   after.companies.all_changes(before.companies, (org_number, was, now) => {
     (earlier, later) = (was else return true, now else return true)
@@ -39,13 +39,13 @@ fn switch_at(state: State, org_number: Str) -> Switch? {
   switching.switch
 }
 
+// This also judges a new company, which `all_outside_switches` would skip.
 pub fn rewires_own_part(before: State, after: State, tx: Tx) -> Bool {
   actor = before.accounts.get(tx.user_id)
-  starts_empty = after.companies.all_changes(before.companies, (_, was, now) => {
-    was is not none or now is not some(added) or added.network.lines.is_empty()
-  })
-
-  starts_empty and all_outside_switches(before, after, (org_number, earlier, later) => {
+  after.companies.all_changes(before.companies, (org_number, was, now) => {
+    later = now else return true
+    earlier = was else return later.network.lines.is_empty()
+    if is_in_switch(before, after, org_number) { return true }
     if tx.role >= operator_role { return only_adds_numbers(earlier.network, later.network) }
     may_rewire(actor, org_number, earlier.network, later.network)
   })
