@@ -8,7 +8,7 @@ import ./neighbors { Neighbors }
 import ./network { Kind, Network }
 import ./outline
 import ./party { Carrier, OrgNumber }
-import ./stage { Handover }
+import ./stage { Handover, Stage }
 import ./tracing { Number, Route, ServiceName }
 import ./transfer { Approval, Correction, Filing, Status }
 
@@ -49,14 +49,13 @@ fn mistaken_for(network: Network) -> Company {
   company
 }
 
-fn filed(number: Number, routes: [(Number, Route)] = []) -> Transfer {
-  filing = Filing {
-    company: bakery_org,
-    supports: Set.of(Kind.all),
-    stages: [moving([number], routes)],
-  }
-
+fn filed_in(stages: [Stage]) -> Transfer {
+  filing = Filing { company: bakery_org, supports: Set.of(Kind.all), stages }
   transfer.file(filing, "south", outline.of(office()), Moment.epoch())
+}
+
+fn filed(number: Number, routes: [(Number, Route)] = []) -> Transfer {
+  filed_in([moving([number], routes)])
 }
 
 // Takes the transfer's next step on its way to being completed.
@@ -83,8 +82,16 @@ fn State.book(edit self) {
   for participant in [Participant.customer, :old_carrier] { @accept(participant) }
 }
 
-// The store once a transfer of the support number has taken this many steps.
-fn state_after(steps: Int, is_booked: Bool = true) -> State {
+// How far the transfer has come. Each `advance` takes it to the next. In `half_confirmed`, north
+// has confirmed the switch and south hasn't.
+type Progress = filed | confirmed | approved | switching | half_confirmed | stage_done
+
+const one_stage: List<Stage> = [moving([support])]
+const two_stages: List<Stage> = [moving([support]), moving([sample.lift_line])]
+
+// The store with one transfer that has come this far. Its first stage is booked once it's
+// confirmed.
+fn state_at(progress: Progress, stages: [Stage] = one_stage, is_booked: Bool = true) -> State {
   var state = State {}
   state.accounts.put("bakery", :company(bakery_org))
   state.accounts.put("mill", :company(mill_org))
@@ -95,10 +102,10 @@ fn state_after(steps: Int, is_booked: Bool = true) -> State {
 
   state.companies.put(bakery_org, Company("Bakery"))
   state.put_network(office())
-  state.transfers.put("t", filed(support))
-  for step in 0..steps {
+  state.transfers.put("t", filed_in(stages))
+  for reached in Progress.all[1..Int(progress) + 1] {
     state.advance()
-    if step == 0 and is_booked { state.book() }
+    if reached is :confirmed and is_booked { state.book() }
   }
 
   state
@@ -119,41 +126,49 @@ fn State.broken_rule<E>(
 }
 
 fn broken_rule<E>(
-  steps: Int,
+  progress: Progress,
   user_id: Str,
   make_edit: fn(edit State) fails E,
   after_time: Duration = 0s,
 ) -> Text {
-  state_after(steps).broken_rule(user_id, make_edit, after_time)
+  state_at(progress).broken_rule(user_id, make_edit, after_time)
 }
 
 test "no carrier, company, number or transfer is removed" {
-  expect broken_rule(0, "north", state => state.carriers.remove("south")).contains("never removed")
-  expect broken_rule(0, "north", state => state.companies.remove(bakery_org))
+  expect broken_rule(:filed, "north", state => state.carriers.remove("south"))
+    .contains("never removed")
+  expect broken_rule(:filed, "north", state => state.companies.remove(bakery_org))
     .contains("without a carrier")
-  expect broken_rule(0, "north", state => state.put_network(Network.empty()))
+  expect broken_rule(:filed, "north", state => state.put_network(Network.empty()))
     .contains("without a carrier")
-  expect broken_rule(0, "south", state => state.transfers.remove("t")).contains("terms")
-  expect broken_rule(0, "south", state => state.transfers.put("t", filed(extension)))
+  expect broken_rule(:filed, "south", state => state.transfers.remove("t")).contains("terms")
+  expect broken_rule(:filed, "south", state => state.transfers.put("t", filed(extension)))
     .contains("terms")
 }
 
 test "a number doesn't change carrier outside a switch, or beside one" {
   moved = moving([sample.lift_line]).applied_to(office(), to_south())
-  expect broken_rule(each(0, 3), "south", state => state.put_network(moved))
+  expect broken_rule(each(Progress.filed, :switching), "south", state => state.put_network(moved))
     .contains("only a switch")
 }
 
 test "each step is only for its own party" {
-  for steps, party in ["north", "bakery", "south", "north", "south"] {
+  for (progress, party) in [
+    (Progress.filed, "north"),
+    (:confirmed, "bakery"),
+    (:approved, "south"),
+    (:switching, "north"),
+    (:half_confirmed, "south"),
+  ] {
     for user_id in ["north", "south", "bakery", ""] {
-      expect (broken_rule(steps, user_id, state => state.advance()) == "") == (user_id == party)
+      expect (broken_rule(progress, user_id, state => state.advance()) == "") == (user_id == party)
     }
   }
 }
 
 test "no step can be skipped" {
-  broken = broken_rule(each(0..4), each("north", "south", "bakery"), state => {
+  progress = each(Progress.filed, :confirmed, :approved, :switching)
+  broken = broken_rule(progress, each("north", "south", "bakery"), state => {
     for _ in 0..2 { state.advance() }
   })
 
@@ -161,18 +176,23 @@ test "no step can be skipped" {
 }
 
 test "a switch ends with a second confirmation in time, or with the earlier routing" {
-  expect broken_rule(4, "south", state => state.advance(), after_time: 1h).contains("in time")
-  expect broken_rule(3, "", state => state.roll_back(), after_time: 1h) == ""
+  expect broken_rule(:half_confirmed, "south", state => state.advance(), after_time: 1h)
+    .contains("in time")
+  expect broken_rule(:switching, "", state => state.roll_back(), after_time: 1h) == ""
 
-  expect broken_rule(3, "bakery", state => state.change_transfer((edit found, edit company) => {
-    var unsaved = copy company
-    found.roll_back(edit unsaved, :timed_out, Moment.epoch())
-    _ = unsaved
-  })).contains("undone")
+  expect broken_rule(
+    :switching,
+    "bakery",
+    state => state.change_transfer((edit found, edit company) => {
+      var unsaved = copy company
+      found.roll_back(edit unsaved, :timed_out, Moment.epoch())
+      _ = unsaved
+    }),
+  ).contains("undone")
 }
 
 test "a switch that's under way keeps its deadline" {
-  broken = broken_rule(3, "north", state => {
+  broken = broken_rule(:switching, "north", state => {
     state.change_transfer((edit found, edit company) => {
       var unsaved = copy company
       found.roll_back(edit unsaved, :aborted, Moment.epoch())
@@ -186,7 +206,7 @@ test "a switch that's under way keeps its deadline" {
 
 test "a switch moves its stage's numbers, with their filed routes, and nothing else" {
   fair = moving([support]).applied_to(office(), to_south())
-  expect broken_rule(2, "south", state => state.advance()) == ""
+  expect broken_rule(:approved, "south", state => state.advance()) == ""
 
   unfair = each(
     office(),
@@ -197,7 +217,7 @@ test "a switch moves its stage's numbers, with their filed routes, and nothing e
     with_fax(fair),
   )
 
-  expect broken_rule(2, "south", state => state.begin_with(unfair)).contains("nothing else")
+  expect broken_rule(:approved, "south", state => state.begin_with(unfair)).contains("nothing else")
 }
 
 test "a switch doesn't cut off a service that its approval leaves out" {
@@ -220,7 +240,7 @@ test "a switch doesn't cut off a service that its approval leaves out" {
 }
 
 test "a switch doesn't begin on an approval that's out of date, or get more than its hour" {
-  var stale = state_after(2)
+  var stale = state_at(:approved)
   stale.put_network(with_fax(office()))
   stale.put_network(office())
   expect stale
@@ -231,13 +251,17 @@ test "a switch doesn't begin on an approval that's out of date, or get more than
     }))
     .contains("nothing else")
 
-  expect broken_rule(2, "south", state => state.change_transfer((edit found, edit company) => {
-    found.begin_switch(edit company, Neighbors {}, 1, Moment.epoch() + 1ms)
-  })).contains("nothing else")
+  expect broken_rule(
+    :approved,
+    "south",
+    state => state.change_transfer((edit found, edit company) => {
+      found.begin_switch(edit company, Neighbors {}, 1, Moment.epoch() + 1ms)
+    }),
+  ).contains("nothing else")
 }
 
 test "an approval isn't of an earlier network, and a revision isn't used twice" {
-  var changed = state_after(1)
+  var changed = state_at(:confirmed)
   changed.put_network(with_fax(office()))
   expect changed
     .broken_rule("bakery", state => state.change_transfer((edit found, edit _) => {
@@ -246,7 +270,7 @@ test "an approval isn't of an earlier network, and a revision isn't used twice" 
     .contains("current network")
 
   expect broken_rule(
-    2,
+    :approved,
     "north",
     state => state.companies.put(bakery_org, mistaken_for(with_fax(office()))),
   ).contains("new revision")
@@ -256,7 +280,7 @@ test "a service is cut off only by its customer, in a change that names it" {
   dead = rerouted(office(), support, :nowhere)
   user_id = each("bakery", "mill", "north", "operator", "")
   named: List<ServiceName> = each([], ["board"], ["board", "lift"])
-  broken = broken_rule(0, user_id, state => state.put_network(dead, named))
+  broken = broken_rule(:filed, user_id, state => state.put_network(dead, named))
   expect if user_id == "bakery" and named.size == 2 {
     broken == ""
   } else {
@@ -265,7 +289,7 @@ test "a service is cut off only by its customer, in a change that names it" {
 }
 
 test "an acknowledgment doesn't carry over to the next change" {
-  var before = state_after(0)
+  var before = state_at(:filed)
   before.put_network(rerouted(office(), sample.main_line, :forwards(extension)), ["board", "lift"])
   expect before
     .broken_rule("bakery", state => state.put_network(rerouted(office(), support, :nowhere)))
@@ -279,7 +303,7 @@ fn with_chain(numbers: [Number]) -> Network {
 }
 
 test "a carrier may add a number to a chain, but only the customer takes one out" {
-  var before = state_after(0)
+  var before = state_at(:filed)
   before.put_network(with_chain([support]))
   longer = with_chain([extension, support])
   expect before.broken_rule("north", state => state.put_network(longer)) == ""
@@ -292,51 +316,56 @@ test "a carrier may add a number to a chain, but only the customer takes one out
 test "only the customer and the serving carrier rewire, and only the operator adds numbers" {
   user_id = each("bakery", "mill", "north", "south", "operator", "")
   rewired = each(rerouted(office(), support, :forwards(extension)), with_fax(office()))
-  expect (broken_rule(0, user_id, state => state.put_network(rewired)) == "")
+  expect (broken_rule(:filed, user_id, state => state.put_network(rewired)) == "")
     == (user_id is "bakery" | "north")
 
   larger = office().with_numbers([sample.mobile], "north")
-  expect (broken_rule(0, user_id, state => state.put_network(larger)) == "")
+  expect (broken_rule(:filed, user_id, state => state.put_network(larger)) == "")
     == (user_id == "operator")
 
   routed = rerouted(larger, sample.mobile, :forwards(support))
-  expect broken_rule(0, user_id, state => state.put_network(routed)) != ""
+  expect broken_rule(:filed, user_id, state => state.put_network(routed)) != ""
 }
 
 test "until its deadline, only its parties can undo a switch" {
   user_id = each("bakery", "north", "south", "mill", "operator", "")
-  broken = broken_rule(3, user_id, state => state.roll_back(), after_time: 59m)
+  broken = broken_rule(:switching, user_id, state => state.roll_back(), after_time: 59m)
   expect (broken == "") == (user_id is "bakery" | "north" | "south")
 }
 
 test "only the customer cancels during a switch, and only with the earlier routing back" {
   user_id = each("bakery", "north", "south", "mill", "operator", "")
   is_restored = each(true, false)
-  broken = broken_rule(each(3, 4), user_id, after_time: each(0s, 1h), state => {
-    state.change_transfer((edit found, edit company) => {
-      var restored = copy company
-      found.roll_back(edit restored, :aborted, Moment.epoch())
-      found.cancel()
-      if is_restored { company = restored }
-    })
-  })
+  broken = broken_rule(
+    each(Progress.switching, :half_confirmed),
+    user_id,
+    after_time: each(0s, 1h),
+    state => {
+      state.change_transfer((edit found, edit company) => {
+        var restored = copy company
+        found.roll_back(edit restored, :aborted, Moment.epoch())
+        found.cancel()
+        if is_restored { company = restored }
+      })
+    },
+  )
 
   expect (broken == "") == (user_id == "bakery" and is_restored)
 }
 
 test "only the operator opens or closes an account, and nobody gives it to another party" {
   user_id = each("operator", "bakery", "")
-  opened = broken_rule(0, user_id, state => state.accounts.put("new", :company(bakery_org)))
-  closed = broken_rule(0, user_id, state => state.accounts.remove("mill"))
+  opened = broken_rule(:filed, user_id, state => state.accounts.put("new", :company(bakery_org)))
+  closed = broken_rule(:filed, user_id, state => state.accounts.remove("mill"))
   expect [opened, closed].all(broken => (broken == "") == (user_id == "operator"))
-  expect broken_rule(0, user_id, state => state.accounts.put("mill", :company(bakery_org)))
+  expect broken_rule(:filed, user_id, state => state.accounts.put("mill", :company(bakery_org)))
     .contains("keeps its party")
-  expect broken_rule(0, user_id, state => state.accounts.put("new", :operator)) != ""
+  expect broken_rule(:filed, user_id, state => state.accounts.put("new", :operator)) != ""
 }
 
 test "a forward may come back through another company, but not to itself" {
   back_to: Number = each(support, extension)
-  var before = state_after(0)
+  var before = state_at(:filed)
   before.companies.put(
     mill_org,
     mistaken_for(Network(sample.at_north([(mill_line, :forwards(back_to))]), Map())),
@@ -350,7 +379,7 @@ test "a forward may come back through another company, but not to itself" {
 // The lift dials the mill's number, which forwards to the support number, and that leads to a
 // mobile.
 fn with_answered_lift() -> State {
-  var state = state_after(0), services = copy office().services
+  var state = state_at(:filed), services = copy office().services
   mill = Network(sample.at_north([(mill_line, :forwards(support))]), Map())
   state.companies.put(mill_org, mistaken_for(mill))
   services["lift"].dials = mill_line
@@ -384,18 +413,18 @@ test "a switch doesn't cut off a service whose calls come back, if its approval 
 
 test "only the customer's approval changes what an acknowledgment covers" {
   user_id = each("bakery", "north", "south")
-  var after = state_after(2)
+  var after = state_at(:approved)
   neighbors = Neighbors { ways_back: Map.of_pairs<Number, Number>([(mill_line, support)]) }
   after.change_transfer((edit found, edit company) => {
     found.approve(Approval { revision: company.revision }, company, neighbors)
   })
 
   tx = saved_state.fake_tx(user_id, Moment.epoch(), 0)
-  expect approvals_stay(state_after(2), after, tx) == (user_id == "bakery")
+  expect approvals_stay(state_at(:approved), after, tx) == (user_id == "bakery")
 }
 
 test "a stage doesn't count as done while its numbers go back" {
-  broken = broken_rule(4, "south", state => {
+  broken = broken_rule(:half_confirmed, "south", state => {
     state.advance()
     state.put_network(office())
   })
@@ -405,7 +434,7 @@ test "a stage doesn't count as done while its numbers go back" {
 
 // South's filing at north of the support number, which is then canceled, this many times over.
 fn with_dropped(count: Int) -> State {
-  var state = state_after(0), dropped = filed(support)
+  var state = state_at(:filed), dropped = filed(support)
   dropped.cancel()
   for at in 0..count { state.transfers.put("dropped-{at}", dropped) }
   state
@@ -444,13 +473,18 @@ const everyone: List<Text> = ["bakery", "south", "north", "mill", "operator", ""
 
 test "only the customer or the new carrier proposes, for itself and at the time of the change" {
   (user_id, proposer, after_time) = (each(everyone), each(Participant.all), each(0s, 1ms))
-  broken = broken_rule(each(1, 2), user_id, state => state.propose(proposer), after_time)
+  broken = broken_rule(
+    each(Progress.confirmed, :approved),
+    user_id,
+    state => state.propose(proposer),
+    after_time,
+  )
   is_own = (user_id[..], proposer) is ("bakery", :customer) | ("south", :new_carrier)
   expect (broken == "") == (is_own and after_time == 0s)
 }
 
 test "each party accepts only for itself, and at the time of the change" {
-  var before = state_after(each(1, 2))
+  var before = state_at(each(Progress.confirmed, :approved))
   before.propose(:new_carrier)
   (user_id, participant) = (each(everyone), each(Participant.customer, :old_carrier))
   after_time = each(0s, 1ms)
@@ -460,7 +494,7 @@ test "each party accepts only for itself, and at the time of the change" {
 }
 
 test "only the customer or the new carrier withdraws a booking" {
-  var before = state_after(each(1, 2))
+  var before = state_at(each(Progress.confirmed, :approved))
   before.propose(:new_carrier)
   user_id = each(everyone)
   broken = before.broken_rule(user_id, state => state.change_transfer((edit found, edit _) => {
@@ -471,7 +505,7 @@ test "only the customer or the new carrier withdraws a booking" {
 }
 
 test "a booking that has been accepted isn't moved, or stripped of an acceptance" {
-  var before = state_after(2), swapped = state_after(2)
+  var before = state_at(:approved), swapped = state_at(:approved)
   before.propose(:new_carrier)
   before.accept(:customer)
   if each(true, false) {
@@ -486,7 +520,7 @@ test "a booking that has been accepted isn't moved, or stripped of an acceptance
 }
 
 test "the customer doesn't accept a window that overlaps one of theirs in another transfer" {
-  var before = state_after(2, is_booked: false), other = filed(extension)
+  var before = state_at(:approved, is_booked: false), other = filed(extension)
   (opens, proposer) = (each(2h - 1ms, 2h), each(Participant.customer, :new_carrier))
   other.confirm_ownership()
   proposal = Proposal { stage: 1, opens: Moment.epoch() + opens, closes: Moment.epoch() + 3h }
@@ -502,7 +536,7 @@ test "the customer doesn't accept a window that overlaps one of theirs in anothe
 }
 
 test "a booking is no cover for another party's step" {
-  broken = broken_rule(1, "south", state => {
+  broken = broken_rule(:confirmed, "south", state => {
     state.propose(:new_carrier)
     state.advance()
   })
@@ -513,14 +547,14 @@ test "a booking is no cover for another party's step" {
 // Begins the switch at this time, as a route would if it didn't check the booking.
 fn State.begin_regardless(edit self, now: Moment) {
   @change_transfer((edit found, edit company) => {
-    var booked = state_after(2).transfers.get("t") else panic("it's filed")
+    var booked = state_at(:approved).transfers.get("t") else panic("it's filed")
     booked.begin_switch(edit company, Neighbors {}, 1, now)
     found = booked.with_bookings_of(found)
   })
 }
 
 test "a switch begins only in an agreed window, and its deadline is in it too" {
-  var before = state_after(2, is_booked: false)
+  var before = state_at(:approved, is_booked: false)
   (acceptances, closes) = (each(0..=3), each(1h - 1ms, 1h))
   after_time = each(-1ms, 0s)
   if acceptances > 0 {
@@ -539,7 +573,7 @@ test "a switch begins only in an agreed window, and its deadline is in it too" {
 }
 
 test "a switch that's under way keeps its booking" {
-  var other = state_after(2)
+  var other = state_at(:approved)
   if each(true, false) {
     other.propose(:new_carrier)
   } else {
@@ -547,7 +581,7 @@ test "a switch that's under way keeps its booking" {
   }
 
   rebooked = other.transfers.get("t") else panic("it's filed")
-  broken = broken_rule(3, "south", state => state.change_transfer((edit found, edit _) => {
+  broken = broken_rule(:switching, "south", state => state.change_transfer((edit found, edit _) => {
     found = found.with_bookings_of(rebooked)
   }))
 
@@ -555,7 +589,7 @@ test "a switch that's under way keeps its booking" {
 }
 
 test "a switch that began before there were bookings can still be confirmed or rolled back" {
-  var before = state_after(each(3, 4))
+  var before = state_at(each(Progress.switching, :half_confirmed))
   before.change_transfer((edit found, edit _) => found = found.with_bookings_of(filed(support)))
   next = if before.transfers.get("t")?.switch?.confirmed_by is none { "north" } else { "south" }
   expect before.broken_rule(next, state => state.advance(), after_time: 59m) == ""
@@ -573,38 +607,25 @@ fn State.correct(edit self, stage: Int) {
   _ = @transfers.update("t", found => found.correct_to_extension(stage))
 }
 
-// Like `state_after`, but the lift's number follows in a second stage.
-fn two_stages_after(steps: Int) -> State {
-  var state = state_after(0)
-  stages: transfer.Stages = [moving([support]), moving([sample.lift_line])]
-  filing = Filing { company: bakery_org, supports: Set.of(Kind.all), stages }
-  state.transfers.put("t", transfer.file(filing, "south", outline.of(office()), Moment.epoch()))
-  for step in 0..steps {
-    state.advance()
-    if step == 0 { state.book() }
-  }
-
-  state
-}
-
 test "only the new carrier corrects a stage, and not one that's switching or done" {
-  (steps, stage, user_id) = (each(0..=5), each(1, 2), each(everyone))
-  var corrected = two_stages_after(0).transfers.get("t") else panic("it's filed")
+  (progress, stage, user_id) = (each(Progress.all), each(1, 2), each(everyone))
+  var corrected = state_at(:filed, two_stages).transfers.get("t") else panic("it's filed")
   corrected.correct_to_extension(stage)
-  broken = two_stages_after(steps).broken_rule(user_id, state => {
+  broken = state_at(progress, two_stages).broken_rule(user_id, state => {
     state.change_transfer((edit found, edit _) => found = found.with_routes_of(corrected))
   })
 
-  expect (broken == "") == (user_id == "south" and (stage == 2 or steps < 3))
+  expect (broken == "")
+    == (user_id == "south" and (stage == 2 or progress is :filed | :confirmed | :approved))
 }
 
 test "a correction is counted, and isn't made once the transfer has ended" {
   uncounted = filed(support, [(support, :forwards(extension))])
-  expect broken_rule(2, "south", state => {
+  expect broken_rule(:approved, "south", state => {
     state.change_transfer((edit found, edit _) => found = found.with_routes_of(uncounted))
   }).contains("corrects routes")
 
-  var canceled = state_after(0), corrected = filed(support)
+  var canceled = state_at(:filed), corrected = filed(support)
   canceled.change_transfer((edit found, edit _) => found.cancel())
   corrected.correct_to_extension(1)
   expect canceled
@@ -617,9 +638,9 @@ test "a correction is counted, and isn't made once the transfer has ended" {
 test "a correction doesn't change which numbers move, and is no cover for another step" {
   var other = filed(sample.lift_line)
   other.correct_to_extension(1)
-  expect broken_rule(0, "south", state => state.transfers.put("t", other)).contains("terms")
+  expect broken_rule(:filed, "south", state => state.transfers.put("t", other)).contains("terms")
 
-  expect two_stages_after(2)
+  expect state_at(:approved, two_stages)
     .broken_rule("south", state => {
       state.advance()
       state.correct(2)
@@ -628,7 +649,7 @@ test "a correction doesn't change which numbers move, and is no cover for anothe
 }
 
 test "a switch doesn't begin on an approval from before a correction" {
-  var corrected = state_after(2).transfers.get("t") else panic("it's filed")
+  var corrected = state_at(:approved).transfers.get("t") else panic("it's filed")
   corrected.correct_to_extension(1)
   start = mistaken_for(office())
   end = mistaken_for(corrected.stages[0].applied_to(office(), corrected.handover))
@@ -639,7 +660,7 @@ test "a switch doesn't begin on an approval from before a correction" {
 }
 
 test "a rollback doesn't renew an approval that's out of date, even if it's the customer's" {
-  var before = two_stages_after(3)
+  var before = state_at(:switching, two_stages)
   before.correct(2)
   user_id = each("bakery", "north", "south")
   expect before.broken_rule(user_id, state => state.roll_back()) == ""
