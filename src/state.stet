@@ -10,7 +10,7 @@ import ./refusal { Refusal }
 import ./rules
 import ./stage { Handover }
 import ./tracing { Number, Route, targets_of }
-import ./transfer { Status, Transfer }
+import ./transfer { Status, Switch, Transfer }
 
 pub data CompanyIndexes { number: store.Index<Text> }
 
@@ -111,20 +111,24 @@ pub fn State.company_of(self, moving: Transfer) -> Company {
   @companies.get(moving.company) else panic("a transfer's company is never removed")
 }
 
+// Reads the company's switch, if one is under way. It doesn't copy the network that's kept there.
+fn State.read_switch<T: Owned>(self, org_number: Str, f: fn(Switch) -> T) -> T? {
+  ids = @transfers.all_with_key(it => it.switching, org_number).keys()
+
+  // The index is unique, so this never panics. The prover doesn't know that, and the claims on
+  // `company_at` and `carrier_at` need it, since they're about every switch of the company's.
+  if ids.size > 1 { panic("a company has one switch at a time") }
+
+  found = @transfers.read(try ids.first(), row => f(row.switch else panic("it's in the index")))
+  some(found else panic("it's in the index"))
+}
+
 // A switch is over at its deadline, even if its rollback can't be saved yet. If the company has
 // such a switch, this reads the network that the rollback will restore.
 fn State.read_overdue<T: Owned>(self, org_number: Str, now: Moment, f: fn(Network) -> T) -> T? {
-  ids = @transfers.all_with_key(it => it.switching, org_number).keys()
-  if ids.size > 1 { panic("a company has one switch at a time") }
-  found = @transfers.read(try ids.first(), row => {
-    if row.switch is some(switch) and now >= switch.deadline {
-      some(f(switch.earlier))
-    } else {
-      none
-    }
+  try @read_switch(org_number, switch => {
+    if now >= switch.deadline { some(f(switch.earlier)) } else { none }
   })
-
-  found else panic("it's in the index")
 }
 
 // Whether this is a transfer of that company's, whose switch is unfinished and past its deadline.
@@ -176,7 +180,7 @@ pub fn State.carrier_at(self, owner: OrgNumber, number: Number, now: Moment) -> 
 
 // A rollback puts back the company's whole network, so nothing else may change it during a switch.
 pub fn State.check_not_switching(self, org_number: Str) {
-  if @transfers.count_by(it => it.switching, org_number) > 0 {
+  if @read_switch(org_number, switch => switch.id) is not none {
     fail Refusal { reason: :switch_under_way }
   }
 }
@@ -228,13 +232,8 @@ pub fn State.neighbors_of(self, org_number: OrgNumber, planned: [Route]) -> Neig
   // During a switch, its stage's consequences are still judged from the earlier network. A number
   // that a service is newly to dial doesn't matter, since the first judgment finds that dial lost
   // unless it leaves the company where the old one did.
-  var exits = current_exits + targets_of(planned)
-  for id in @transfers.all_with_key(it => it.switching, org_number).keys() {
-    _ = @transfers.read(id, row => {
-      if row.switch is some(switch) { exits += switch.earlier.exits() }
-    })
-  }
-
+  earlier_exits = @read_switch(org_number, switch => switch.earlier.exits()) else []
+  exits = current_exits + targets_of(planned) + earlier_exits
   Neighbors { forwards, ways_back: @ways_back_to(org_number, exits) }
 }
 
@@ -271,10 +270,8 @@ pub fn State.ways_back_to(self, org_number: Str, exits: [Number]) -> WaysBack {
 fn State.possible_routes(self, owner: OrgNumber, number: Number) -> List<Route> {
   route = @companies.read(owner, company => company.network.lines[number].route)
   var routes: List<Route> = [route else panic("it owns the number")]
-  for id in @transfers.all_with_key(it => it.switching, owner).keys() {
-    _ = @transfers.read(id, row => {
-      if row.switch is some(switch) { routes.push(switch.earlier.lines[number].route) }
-    })
+  if @read_switch(owner, switch => switch.earlier.lines[number].route) is some(earlier) {
+    routes.push(earlier)
   }
 
   routes
@@ -285,126 +282,134 @@ pub fn State.is_held(self, number: Str) -> Bool { @transfers.count_by(it => it.h
 pub State is saved_state.Stored {
   keeps_members = true
 
-  // rules.stet has each rule. All are checked at each change, and those that use `keeps_rule` are
-  // also proved for every route and job.
+  // rules.stet and its parts have each rule. All are checked at each change, and the log names the
+  // first that's broken.
+  //
+  // A rule that's also proved, for every route and job, takes two statements. `keeps_rule` does the
+  // checking as the server runs. The `proved require` asks for the proof, and never runs, so the
+  // call can't be written inside it. A rule that uses `guard_rule` is only checked.
   fn rules(before: State, after: State, edit tx: Tx) {
     // A new table won't compile until it's listed here. Give it a rule.
     State { accounts: _, carriers: _, companies: _, transfers: _ } = after
 
-    accounts_stay = rules.accounts_stay(before, after, tx)
     kept_accounts_stay = tx.keeps_rule(
       "only the operator opens or closes an account, and it keeps its party",
-      accounts_stay,
+      rules.accounts_stay(before, after, tx),
     )
     proved require kept_accounts_stay
 
-    carriers_stay = rules.carriers_stay(before, after)
-    kept_carriers_stay = tx.keeps_rule("a carrier is never removed", carriers_stay)
+    kept_carriers_stay =
+      tx.keeps_rule("a carrier is never removed", rules.carriers_stay(before, after))
     proved require kept_carriers_stay
 
-    numbers_stay = rules.numbers_stay(before, after)
-    tx.guard_rule("a number is never left without a carrier", numbers_stay)
+    tx.guard_rule("a number is never left without a carrier", rules.numbers_stay(before, after))
 
-    moves_by_switch = rules.moves_by_switch(before, after)
-    kept_moves_by_switch =
-      tx.keeps_rule("only a switch changes a number's carrier", moves_by_switch)
+    kept_moves_by_switch = tx.keeps_rule(
+      "only a switch changes a number's carrier",
+      rules.moves_by_switch(before, after),
+    )
     proved require kept_moves_by_switch
 
-    switch_is_alone = rules.switch_is_alone(before, after)
     tx.guard_rule(
       "only a switch's start and its rollback change the network during it",
-      switch_is_alone,
+      rules.switch_is_alone(before, after),
     )
 
-    cut_offs_named = rules.cut_offs_named(before, after, tx)
-    kept_cut_offs_named =
-      tx.keeps_rule("only the customer cuts a service off, by naming it", cut_offs_named)
+    kept_cut_offs_named = tx.keeps_rule(
+      "only the customer cuts a service off, by naming it",
+      rules.cut_offs_named(before, after, tx),
+    )
     proved require kept_cut_offs_named
 
-    chains_stay = rules.chains_stay(before, after, tx)
-    kept_chains_stay =
-      tx.keeps_rule("only the customer takes a number out of a forwarding chain", chains_stay)
+    kept_chains_stay = tx.keeps_rule(
+      "only the customer takes a number out of a forwarding chain",
+      rules.chains_stay(before, after, tx),
+    )
     proved require kept_chains_stay
 
-    rewires_own_part = rules.rewires_own_part(before, after, tx)
-    tx.guard_rule("each party changes only its own part of a network", rewires_own_part)
-
-    calls_end = rules.calls_end(before, after)
-    tx.guard_rule("no call is forwarded in a loop through other companies", calls_end)
-
-    returning_calls_kept = rules.returning_calls_kept(before, after, tx)
     tx.guard_rule(
-      "a service whose calls come back is cut off only if it's acknowledged",
-      returning_calls_kept,
+      "each party changes only its own part of a network",
+      rules.rewires_own_part(before, after, tx),
     )
 
-    terms_stay = rules.terms_stay(before, after)
-    kept_terms_stay = tx.keeps_rule("a transfer keeps the terms that it was filed with", terms_stay)
+    tx.guard_rule(
+      "no call is forwarded in a loop through other companies",
+      rules.calls_end(before, after),
+    )
+
+    tx.guard_rule(
+      "a service whose calls come back is cut off only if it's acknowledged",
+      rules.returning_calls_kept(before, after, tx),
+    )
+
+    kept_terms_stay = tx.keeps_rule(
+      "a transfer keeps the terms that it was filed with",
+      rules.terms_stay(before, after),
+    )
     proved require kept_terms_stay
 
-    corrects_by_consent = rules.corrects_by_consent(before, after, tx)
     kept_corrects_by_consent = tx.keeps_rule(
       "only the new carrier corrects routes, in a stage that's still to be switched",
-      corrects_by_consent,
+      rules.corrects_by_consent(before, after, tx),
     )
     proved require kept_corrects_by_consent
 
-    files_in_allowance = rules.files_in_allowance(before, after, tx)
-    kept_files_in_allowance =
-      tx.keeps_rule("a carrier that has dropped too many filings makes no more", files_in_allowance)
+    kept_files_in_allowance = tx.keeps_rule(
+      "a carrier that has dropped too many filings makes no more",
+      rules.files_in_allowance(before, after, tx),
+    )
     proved require kept_files_in_allowance
 
-    steps_in_turn = rules.steps_in_turn(before, after, tx)
-    kept_steps_in_turn =
-      tx.keeps_rule("each step of a transfer is taken in turn, by its own party", steps_in_turn)
+    kept_steps_in_turn = tx.keeps_rule(
+      "each step of a transfer is taken in turn, by its own party",
+      rules.steps_in_turn(before, after, tx),
+    )
     proved require kept_steps_in_turn
 
-    books_by_consent = rules.books_by_consent(before, after, tx)
     kept_books_by_consent = tx.keeps_rule(
       "the customer or the new carrier books and withdraws, and each party accepts for itself",
-      books_by_consent,
+      rules.books_by_consent(before, after, tx),
     )
     proved require kept_books_by_consent
 
-    windows_apart = rules.windows_apart(before, after, tx)
     tx.guard_rule(
       "the windows that a customer accepts in different transfers don't overlap",
-      windows_apart,
+      rules.windows_apart(before, after, tx),
     )
 
+    // What that rule is for is proved too. Only the tests that break a rule on purpose skip this.
     if not tx.skips_proof {
       proved require if rules.has_no_clash(before, tx.now) { rules.has_no_clash(after, tx.now) }
     }
 
-    switches_end_confirmed_or_undone = rules.switches_end_confirmed_or_undone(before, after, tx)
     kept_switches_end_confirmed_or_undone = tx.keeps_rule(
       "both carriers confirm a switch in time, or it's undone",
-      switches_end_confirmed_or_undone,
+      rules.switches_end_confirmed_or_undone(before, after, tx),
     )
     proved require kept_switches_end_confirmed_or_undone
 
-    switches_begin_as_approved = rules.switches_begin_as_approved(before, after, tx)
     kept_switches_begin_as_approved = tx.keeps_rule(
       "a switch carries out the stage that was approved, and nothing else",
-      switches_begin_as_approved,
+      rules.switches_begin_as_approved(before, after, tx),
     )
     proved require kept_switches_begin_as_approved
 
-    switches_in_window = rules.switches_in_window(before, after, tx)
-    kept_switches_in_window =
-      tx.keeps_rule("a switch keeps to its stage's agreed window", switches_in_window)
+    kept_switches_in_window = tx.keeps_rule(
+      "a switch keeps to its stage's agreed window",
+      rules.switches_in_window(before, after, tx),
+    )
     proved require kept_switches_in_window
 
-    approvals_stay = rules.approvals_stay(before, after, tx)
     kept_approvals_stay = tx.keeps_rule(
       "an approval is the customer's own, and of the current network and routes",
-      approvals_stay,
+      rules.approvals_stay(before, after, tx),
     )
     proved require kept_approvals_stay
 
-    revisions_rise = rules.revisions_rise(before, after)
-    kept_revisions_rise =
-      tx.keeps_rule("a network that changes gets a new revision", revisions_rise)
+    kept_revisions_rise = tx.keeps_rule(
+      "a network that changes gets a new revision",
+      rules.revisions_rise(before, after),
+    )
     proved require kept_revisions_rise
   }
 }
