@@ -9,7 +9,8 @@
 //   transfer.stet's parts because they have to see a private field.
 //
 // Each part has one subject's rules, each followed by its helpers. This file has those about
-// accounts and carriers, and the helpers that several parts use.
+// accounts and carriers, and the helpers that several parts use. state/enforcing.stet lists them
+// all, and says which are proved.
 part rules/networks, rules/cut_offs, rules/steps, rules/approvals, rules/bookings, rules/switches
 
 import server/saved_state { Tx }
