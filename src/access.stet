@@ -148,8 +148,15 @@ pub fn filing_carrier(party: Party) -> CarrierId {
   id
 }
 
-// A party's part in one transfer.
-pub type Role = old_carrier | new_carrier | customer | operator
+// A party's part in one transfer, which decides what it `may` do. It's never saved. A transfer
+// saves who has accepted a booking and who has confirmed a switch, and each of those has a narrower
+// type, so that it can't hold the operator's acceptance or the customer's confirmation.
+pub table Role | participant: Participant? | side: Side? {
+  old_carrier  | :old_carrier              | :old_carrier
+  new_carrier  | :new_carrier              | :new_carrier
+  customer     | :customer                 | none
+  operator     | none                      | none
+}
 
 pub fn role_in(transfer: Transfer, party: Party) -> Role? {
   match party {
@@ -161,18 +168,46 @@ pub fn role_in(transfer: Transfer, party: Party) -> Role? {
   }
 }
 
-pub type Action = see | correct | answer | approve | cancel | book | begin_switch | abort_switch
+pub type Action =
+  | see
+  | correct
+  | answer
+  | approve
+  | cancel
+  | book
+  | accept_booking
+  | begin_switch
+  | confirm_switch
+  | abort_switch
 
+// Who may take each action in a transfer. Two things also depend on its status, and are in
+// `permit_consequences` and `may_always_cancel`.
 table may(role: Role, action: Action) -> Bool {
-  _                                         | :see          => true
-  :new_carrier                              | :correct      => true
-  :old_carrier                              | :answer       => true
-  :customer                                 | :approve      => true
-  :new_carrier                              | :begin_switch => true
-  :old_carrier or :new_carrier or :customer | :abort_switch => true
-  :new_carrier or :customer                 | :cancel       => true
-  :new_carrier or :customer                 | :book         => true
-  _                                         | _             => false
+  _                                         | :see            => true
+  :new_carrier                              | :correct        => true
+  :old_carrier                              | :answer         => true
+  :customer                                 | :approve        => true
+  :new_carrier or :customer                 | :cancel         => true
+  :new_carrier or :customer                 | :book           => true
+  :old_carrier or :new_carrier or :customer | :accept_booking => true
+  :new_carrier                              | :begin_switch   => true
+  :old_carrier or :new_carrier              | :confirm_switch => true
+  :old_carrier or :new_carrier or :customer | :abort_switch   => true
+  _                                         | _               => false
+}
+
+// `participant` and `confirming_side` have an answer for everyone whom that lets through.
+claim every role: Role {
+  (if may(role, :book) or may(role, :accept_booking) { role.participant is not none })
+    and if may(role, :confirm_switch) { role.side is not none }
+}
+
+fn denial_of(action: Action) -> error.Error {
+  match action {
+    :accept_booking => error.forbidden("only the customer and the two carriers accept a booking")
+    :confirm_switch => error.forbidden("only the two carriers confirm a switch")
+    else => error.forbidden("that's for another party to the transfer")
+  }
 }
 
 // The new carrier can't cancel during a switch, but nothing may keep the customer in a transfer.
@@ -199,10 +234,7 @@ pub fn transfer(state: State, party: Party, id: Str, action: Action) -> Transfer
 
   found = error.found(state.transfers.get(id))
   role = error.found(role_in(found, party))
-  if not may(role, action) {
-    fail error.forbidden("that's for another party to the transfer")
-  }
-
+  if not may(role, action) { fail denial_of(action) }
   found
 }
 
@@ -214,22 +246,12 @@ pub fn permit_consequences(party: Party, transfer: Transfer) {
   }
 }
 
-// Which of the transfer's two carriers is confirming a switch.
-pub fn confirming_side(party: Party, transfer: Transfer) -> Side {
-  match role_in(transfer, party) {
-    some(:old_carrier) => :old_carrier
-    some(:new_carrier) => :new_carrier
-    else => fail error.forbidden("only the two carriers confirm a switch")
-  }
+// Whose acceptance is given by a party that may book or accept a booking.
+pub fn participant(party: Party, transfer: Transfer) -> Participant {
+  role_in(transfer, party)?.participant else panic("`may` lets only a participant book or accept")
 }
 
-// Whose acceptance of a booking this party gives.
-pub fn participant(party: Party, transfer: Transfer) -> Participant {
-  match role_in(transfer, party) {
-    some(:customer) => :customer
-    some(:new_carrier) => :new_carrier
-    some(:old_carrier) => :old_carrier
-    some(:operator) | none =>
-      fail error.forbidden("only the customer and the two carriers accept a booking")
-  }
+// Whose confirmation is given by a party that may confirm a switch.
+pub fn confirming_side(party: Party, transfer: Transfer) -> Side {
+  role_in(transfer, party)?.side else panic("`may` lets only a carrier confirm")
 }

@@ -13,7 +13,7 @@ pub fn Window.overlaps(self, other: Window) -> Bool {
   @opens < other.closes and other.opens < @closes
 }
 
-// Those whose acceptance counts, in the order that they're shown.
+// Those whose acceptance counts, in the order that they're shown. `access.Role` says who they are.
 pub type Participant = customer | new_carrier | old_carrier
 pub Participant is Json
 

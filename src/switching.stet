@@ -4,6 +4,7 @@ part of transfer
 
 pub const time_to_confirm = 1h
 
+// Those whose confirmation counts. `access.Role` says who they are.
 pub type Side = old_carrier | new_carrier
 pub Side is Json
 

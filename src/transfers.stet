@@ -176,7 +176,7 @@ fn propose_booking(
 
 fn accept_booking(caller: SignedIn<Text>, request: Request, id: Str, booking: Int) -> Response {
   write_for(caller, request, (state, tx, party) => {
-    var found = access.transfer(state, party, id, :see)
+    var found = access.transfer(state, party, id, :accept_booking)
     taken = state.windows_taken(found.company, id, tx.now)
     found.accept(booking, access.participant(party, found), taken, tx.now)
     state.transfers.put(id, found)
@@ -221,7 +221,7 @@ fn begin_switch(caller: SignedIn<Text>, request: Request, id: Str, new: NewSwitc
 
 fn confirm_switch(caller: SignedIn<Text>, request: Request, id: Str, switch: Int) -> Response {
   write_for(caller, request, (state, tx, party) => {
-    var found = access.transfer(state, party, id, :see)
+    var found = access.transfer(state, party, id, :confirm_switch)
     found.confirm_switch(switch, access.confirming_side(party, found), tx.now)
     state.transfers.put(id, found)
     http.json_of(200, view_of(id, found))
