@@ -20,6 +20,10 @@ pub fn Transfer.correct(edit self, stage: Int, correction: Correction, known: Ou
     identical(@stages[at].numbers, was.numbers) and (at == stage - 1 or identical(@stages[at], was))
   }
 
+  // `rules.corrects_by_consent` compares stages with `==`, and its proof is slow to get that from
+  // `identical`.
+  claim every at, was in old @stages { at == stage - 1 or @stages[at] == was }
+
   // Each number that it names gets that route or none, and any other keeps what it had.
   claim if succeeds {
     every number: Number {
