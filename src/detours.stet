@@ -6,7 +6,7 @@ import graph
 import ./cut_off { CutOff, CutOffs }
 import ./network { Network, WaysBack }
 import ./party { CarrierId }
-import ./tracing { Number, ServiceName }
+import ./tracing { Ending, Number, ServiceName, Trace }
 
 // All that `cut_off.judge` finds, and all that's lost by a detour. The change has to keep to the
 // carrier's own part. Detours are found twice too: as far as the company's edge, and followed on.
@@ -21,23 +21,38 @@ pub fn judge(carrier: CarrierId, before: Network, after: Network, ways_back: Way
       or cut_off.keeps_endings(before, after, ways_back, service)
   }
 
-  exact = cut_off.judge(before, after, ways_back)
-  own = OwnPart { before: part_at(carrier, before), after: part_at(carrier, after) }
-  found = cut_off.merged(before, exact, made_by(own, before, after, Map()).losses_in(before))
-  if ways_back.is_empty() { return found }
+  own = OwnChange { before: own_part(carrier, before), after: own_part(carrier, after) }
+  to_edge = between(before, after, made_by(own, before, after, Map()))
+  if ways_back.is_empty() { return to_edge }
 
-  followed = before.followed(ways_back) else panic("no call loops through other companies")
-  cut_off.merged(before, found, made_by(own, before, after, ways_back).losses_in(followed))
+  start = before.followed(ways_back) else panic("no call loops through other companies")
+  end = after.followed(ways_back) else panic("the caller has refused a new loop")
+  cut_off.merged(before, to_edge, between(start, end, made_by(own, before, after, ways_back)))
 }
 
-// The carrier's numbers and services, as though they were the whole company. So here a call ends at
-// the first number on its way that isn't the carrier's.
-data OwnPart { before: Network, after: Network }
+// What one judgment finds exactly, and what its detours add.
+fn between(before: Network, after: Network, detours: Detours) -> CutOffs {
+  claim every name, _ in before.services {
+    if cut_off.is_stranded(before, after, name) { result.has(name) }
+  }
 
-fn part_at(carrier: CarrierId, whole: Network) -> Network {
+  exact = cut_off.between(before, after)
+  added = detours.losses_between(before, after)
+  if added.is_empty() { exact } else { cut_off.merged(before, exact, added) }
+}
+
+// The calls to the carrier's numbers, traced as though those were the whole company. So here a call
+// ends at the first number on its way that isn't the carrier's.
+data OwnPart { traces: Map<Number, Trace> }
+data OwnChange { before: OwnPart, after: OwnPart }
+
+fn own_part(carrier: CarrierId, whole: Network) -> OwnPart {
   lines = whole.lines.filter((_, line) => line.carrier == carrier)
-  services = whole.services.filter((_, service) => service.carrier == carrier)
-  Network(lines, services) catch _ { panic("a carrier's part has whole services, and no loop") }
+  OwnPart { traces: tracing.trace_all(lines) catch _ { panic("a part of a network has no loop") } }
+}
+
+fn OwnPart.ending(self, number: Number) -> Ending {
+  @traces.get(number)?.ending else :outside(number)
 }
 
 // The calls that take a detour. It may also have calls that would end somewhere else.
@@ -51,8 +66,8 @@ data Detours {
 //
 // To follow each number's call forwards would take the square of a long chain's length. So this
 // walks backwards from where the detours start, and passes each number once.
-fn made_by(own: OwnPart, before: Network, after: Network, ways_back: WaysBack) -> Detours {
-  starts = own.before.lines.keys().filter(it => own.after.ending(it) != own.before.ending(it))
+fn made_by(own: OwnChange, before: Network, after: Network, ways_back: WaysBack) -> Detours {
+  starts = own.before.traces.keys().filter(it => own.after.ending(it) != own.before.ending(it))
   callers = callers_in(before, own.before, ways_back)
   numbers = graph.reachable(starts, number => callers.get(number) else [])
 
@@ -69,11 +84,11 @@ fn made_by(own: OwnPart, before: Network, after: Network, ways_back: WaysBack) -
 // A route says only where a call goes next, so the walk backwards needs this: for each number,
 // those that hand their calls to it. The carrier's own hand them straight to the first that isn't
 // its own, since their way there may change freely.
-fn callers_in(whole: Network, own: Network, ways_back: WaysBack) -> Map<Number, List<Number>> {
+fn callers_in(whole: Network, own: OwnPart, ways_back: WaysBack) -> Map<Number, List<Number>> {
   var callers = Map<Number, List<Number>>()
   for exit, back in ways_back { callers.get_or_insert(back, []).push(exit) }
   for number, line in whole.lines {
-    if own.lines.has(number) {
+    if own.traces.has(number) {
       if own.ending(number) is :outside(next) { callers.get_or_insert(next, []).push(number) }
     } else if line.route is :forwards(next) {
       callers.get_or_insert(next, []).push(number)
@@ -83,11 +98,13 @@ fn callers_in(whole: Network, own: Network, ways_back: WaysBack) -> Map<Number, 
   callers
 }
 
-// What each service loses if none of these calls gets through. One that already ended nowhere
-// isn't lost.
-fn Detours.losses_in(self, before: Network) -> CutOffs {
+// What each service loses by these calls alone. The exact judgment has those that end somewhere
+// new.
+fn Detours.losses_between(self, before: Network, after: Network) -> CutOffs {
+  detoured =
+    @numbers.filter(it => gets_through(before, it) and after.ending(it) == before.ending(it))
   var answered = Map<ServiceName, List<Number>>()
-  for number in @numbers {
+  for number in detoured {
     if before.ending(number) is :service(name) { answered.get_or_insert(name, []).push(number) }
   }
 
@@ -95,7 +112,9 @@ fn Detours.losses_in(self, before: Network) -> CutOffs {
   for name, service in before.services {
     var lost = copy (answered.get(name) else [])
     if service.kind is :forwarding_chain {
-      lost += service.numbers.keys().filter(it => @numbers.has(it) and gets_through(before, it))
+      for number in service.numbers {
+        if detoured.has(number) { lost.push(number) }
+      }
     }
 
     has_lost_dial =
