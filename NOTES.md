@@ -35,10 +35,8 @@ README.md gives the limits of these, such as calls that aren't recorded, and wha
 ## Other rules
 
 ### Numbers and services
-- The operator is trusted.
 - Only Swedish numbers are registered, though a forward may go anywhere. A registered number can't be
   removed, or given to another company.
-- Only services tie numbers together. A plain forward doesn't, since it works between carriers.
 - A company has at most 10,000 numbers, 2,000 services, and 20,000 ties between the two.
 - Loops are followed through other registered companies. While one of those is switching, both its
   new and its earlier forwards count. So until that switch ends, a change that sends calls its way
@@ -65,11 +63,10 @@ README.md gives the limits of these, such as calls that aren't recorded, and wha
   or the customer cancels it.
 
 ### Approving
-- Any change to the company's network, even recording a chain, puts an approval out of date, and
-  changing it back doesn't mend that. The same goes for a correction of the transfer's routes. A change
-  or a correction that leaves everything as it was keeps the approval.
+- An approval that's out of date stays so, even if the change or the correction is undone. A change or a
+  correction that leaves everything as it was keeps the approval.
 - A switch and its rollback each raise the revision, even if the rollback comes from a withdrawal. That
-  transfer's approval keeps up if it was current, and those of the company's other transfers don't.
+  transfer's approval keeps up if it was current.
 - An approval doesn't cover a chain that it didn't name, even if an earlier release accepted it. A switch
   that would cut that chain off is refused as `unacknowledged` until the customer approves again.
 
@@ -82,11 +79,7 @@ README.md gives the limits of these, such as calls that aren't recorded, and wha
   revision or the approval, and changes to those don't change a booking.
 
 ### Switching
-- The new carrier serves a stage's numbers from the moment that its switch begins. A company has one
-  switch at a time, and its network can't be changed during it.
 - Cut-offs aren't judged again once a switch has begun, whatever other companies change during it.
-- A stage that was rolled back may be tried again, in the same window if that's still open. A rollback
-  leaves the stages that are done as they are.
 
 ### Who learns what
 - Nobody is notified of anything. Parties poll their list of transfers and their calendar.

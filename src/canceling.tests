@@ -43,6 +43,16 @@ test "a cancel during a switch leaves the stages that are done" {
   })
 }
 
+test "a cancel is refused while the disk takes no writes" {
+  with_server(() => {
+    cast = set_up(answered(), answering_mill())
+    path = cast.booked([moving([pbx_line])])
+    is_full = each(true, false)
+    scenarios.set_disk_fault(if is_full { :full } else { :error })
+    expect cast.bakery.post("{path}/cancel", "").status() == if is_full { 507 } else { 503 }
+  })
+}
+
 test "when a cancel races the carriers, it loses only to a transfer that has ended" {
   with_server(() => {
     cast = set_up(answered(), answering_mill())

@@ -1,33 +1,34 @@
 // A service that moves a company's phone numbers between carriers. NOTES.md lists what must always
 // hold, and this is what enforces each rule:
 // 1. One carrier for each number: a Line has one, state.stet's index gives a number one Line, and
-//    rules.stet lets none go.
+//    rules/networks.stet lets none go.
 // 2. Groups move whole: the claims on Network, on `Stage.applied_to` and in outline.stet.
-// 3. No loops: the claim on Network within a company, and neighbors.stet and rules.stet between
-//    them.
-// 4. Cut-offs are acknowledged: rules.stet, and the claims on `Transfer.begin_switch` and
-//    `Rewiring.applied_to`, which use `cut_off.keeps_endings` for a chain. following.stet follows
-//    the calls that come back, and rules.stet lets only the customer take a number out of a chain.
+// 3. No loops: the claim on Network within a company, and neighbors.stet and rules/networks.stet
+//    between them.
+// 4. Cut-offs are acknowledged: rules/cut_offs.stet, rules/switches.stet, and the claims on
+//    `Transfer.begin_switch` and `Rewiring.applied_to`, which use `cut_off.keeps_endings` for a
+//    chain. following.stet follows the calls that come back.
 // 5. Only real cut-offs are asked about: the claims on `Transfer.approve`, `Transfer.begin_switch`
 //    and `Rewiring.applied_to`.
-// 6. Consent comes first: rules.stet, and the claims on `Transfer.begin_switch` and
-//    `correction_needs_approval`.
-// 7. A switch does what was shown and takes no more: rules.stet by way of effect.stet, and the
-//    claims on `Transfer.approve` and `Transfer.begin_switch`, which foresight.stet joins up.
-// 8. Both carriers confirm, or it's undone: rules.stet, the claims in switching.stet, and those on
-//    `State.carrier_at` and `State.company_at`.
-// 9. A switch keeps to its agreed window: rules.stet, and the claims on `Transfer.begin_switch`.
-// 10. Accepted windows don't overlap: rules.stet, where `has_no_clash` is proved of every change.
+// 6. Consent comes first: rules/steps.stet, rules/approvals.stet, rules/switches.stet, and the
+//    claims on `Transfer.begin_switch` and `correction_needs_approval`.
+// 7. A switch does what was shown and takes no more: rules/switches.stet by way of effect.stet, and
+//    the claims on `Transfer.approve` and `Transfer.begin_switch`, which foresight.stet joins up.
+// 8. Both carriers confirm, or it's undone: rules/switches.stet, and the claims in switching.stet
+//    and state/deadlines.stet.
+// 9. A switch keeps to its window: rules/switches.stet, and the claims on `Transfer.begin_switch`.
+// 10. Accepted windows don't overlap: `has_no_clash` in rules/bookings.stet, which every change is
+//     proved to keep true.
 // 11. The customer can always cancel: the claims on `transfers.cancel_for`.
 // 12. A correction changes only the routes that it names: the claims on `Transfer.correct`.
-//     rules.stet says who makes one and when, and replies.stet discards one that's refused. It
-//     edits only its own transfer, whose `revision` counts it.
-// 13. Only its parties see or change a transfer: access.stet, rules.stet, and the claims in
-//     views.stet, calendar.stet and privacy.stet.
+//     rules/steps.stet says who makes one and when, and replies.stet discards one that's refused.
+//     It edits only its own transfer, whose `revision` counts it.
+// 13. Only its parties see or change a transfer: access.stet, rules/steps.stet,
+//     rules/bookings.stet, and the claims in views.stet, calendar.stet and privacy.stet.
 // 14. A filing tells nothing of the routing: outline.stet and privacy.stet.
 // 15. A carrier's change tells it nothing of another's part: the claim on `numbers.rewire_for`,
 //     detours.stet, and the drawn test in numbers.tests.
-// 16. Dropped filings can't fill the store: rules.stet, by way of allowance.stet.
+// 16. Dropped filings can't fill the store: rules/steps.stet, by way of allowance.stet.
 
 import cores
 import settings

@@ -145,7 +145,7 @@ test "each route keeps companies and their carriers apart" {
 // cheaper than one for each `request_search.Seed`.
 type FewSeeds = u8 where it < 8
 
-// This fails if a request breaks a rule in rules.stet, panics or gets a 500. One customer starts in
+// This fails if a request breaks a store's rule, panics or gets a 500. One customer starts in
 // the middle of a switch, and the other is ready to begin one.
 test "no sequence of requests breaks a rule" (seed: FewSeeds) {
   set_time_limit(10m)
