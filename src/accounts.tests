@@ -3,7 +3,7 @@ import tasks
 import server/saved_state
 import server/scenarios { anonymous, kill, move_clock, start }
 import ./helpers/sample { three_lines }
-import ./helpers/scene { Cast, new_carrier, new_company, set_up, signed_in, with_server }
+import ./helpers/scene { Cast, new_carrier, new_company, race, set_up, signed_in, with_server }
 import ./main
 
 with scenarios
@@ -148,11 +148,11 @@ test "a thief who races the closing can't close the new operator, or open an acc
     restart_with_operator("second")
     second = signed_in("second")
     account = `{"name":"eve","password":"eve password","party":{"company":"556036-0793"}}`
-    statuses = simulate(only: [], () => tasks.map_index(3, index => match index {
+    statuses = race(3, index => match index {
       0 => second.delete("/accounts/operator").status()
       1 => thief.delete("/accounts/second").status()
       else => thief.post("/accounts", account).status()
-    }))
+    })
 
     expect statuses[0] == 204 and statuses[1] is 401 | 403
     expect (login_status("eve") == 200) == (statuses[2] == 201)

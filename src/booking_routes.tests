@@ -7,7 +7,7 @@ import ./helpers/sample {
 }
 import ./helpers/scene {
   Cast, accept, booking_ids, carrier_of, confirm_ownership, confirm_switch, filed_by, is_invalid,
-  is_refused, set_up, with_server, withdraw,
+  is_refused, race, set_up, with_server, withdraw,
 }
 
 with scenarios
@@ -233,9 +233,7 @@ test "when the customer accepts two overlapping windows at once, just one is tak
     confirm_ownership(cast.north, other)
     expect cast.propose(cast.south, path, 1, 1h, 3h).status() == 201
     expect cast.propose(cast.west, other, 1, 2h, 4h).status() == 201
-    statuses = simulate(only: [], () => tasks.map_index(2, at => {
-      accept(cast.bakery, [path, other][at], 1).status()
-    }))
+    statuses = race(2, at => { accept(cast.bakery, [path, other][at], 1).status() })
 
     expect statuses.sorted() == [200, 409]
   })
@@ -282,10 +280,10 @@ test "when a withdrawal races the last confirmation, the number goes the way of 
     cast.agree(path, 1, 0h, 4h)
     expect cast.begin(path, 1).status() == 201
     expect confirm_switch(cast.south, path, 1).status() == 200
-    statuses = simulate(only: [], () => tasks.map_index(2, racer => match racer {
+    statuses = race(2, racer => match racer {
       0 => confirm_switch(cast.north, path, 1).status()
       else => withdraw(cast.bakery, path, 1).status()
-    }))
+    })
 
     expect statuses.sorted() == [200, 409]
     is_done = statuses[0] == 200

@@ -2,7 +2,7 @@
 import tasks
 import server/scenarios
 import ./helpers/sample { answered, answering_mill, bakery_path, moving, pbx_line, reception }
-import ./helpers/scene { carrier_of, confirm_switch, filing, is_refused, set_up, with_server }
+import ./helpers/scene { carrier_of, confirm_switch, filing, is_refused, race, set_up, with_server }
 
 with scenarios
 
@@ -60,14 +60,14 @@ test "when a cancel races the carriers, it loses only to a transfer that has end
     path = cast.booked([moving([pbx_line])])
     expect cast.begin(path, 1).status() == 201
     expect confirm_switch(cast.south, path, 1).status() == 200
-    statuses = simulate(only: [], () => tasks.map_index(3, racer => match racer {
+    statuses = race(3, racer => match racer {
       0 => cast.bakery.post("{path}/cancel", "").status()
       1 => confirm_switch(cast.north, path, 1).status()
       else => {
         _ = cast.south.post("{path}/switches/1/abort", "")
         cast.begin(path, 1).status()
       }
-    }))
+    })
 
     expect statuses[..2].sorted() == [200, 409]
     is_canceled = statuses[0] == 200

@@ -6,8 +6,8 @@ import ./helpers/sample {
   bakery_path, line_a, line_b, line_c, mobile, moving, network_of, office, other_mobile,
 }
 import ./helpers/scene {
-  Cast, approve_with, carrier_of, correct, filed_by, is_invalid, is_refused, set_up, with_server,
-  withdraw,
+  Cast, approve_with, carrier_of, correct, filed_by, is_invalid, is_refused, race, set_up,
+  with_server, withdraw,
 }
 import ./network { Network }
 import ./stage { Stage }
@@ -295,13 +295,13 @@ test "when a correction races the start of its switch, just one of them happens"
   with_server(() => {
     cast = set_up(forwarding_pbx())
     path = cast.ready()
-    replies = simulate(only: [], () => tasks.map_index(2, index => {
+    replies = race(2, index => {
       if index == 0 {
         cast.begin(path, 1)
       } else {
         correct(cast.south, path, 1, [(line_a, :nowhere)])
       }
-    }))
+    })
 
     if replies[0].status() == 201 {
       expect is_refused(replies[1], "switch_under_way")

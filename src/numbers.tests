@@ -6,7 +6,7 @@ import ./helpers/sample {
   bakery_org, bakery_path, extension, lift_line, line_a, line_b, line_c, main_line, mill_line,
   mill_org, mobile, office, org_numbers, other_mobile, support, two_carriers, west_line, west_spare,
 }
-import ./helpers/scene { Cast, carrier_of, changing, is_refused, on, set_up, with_server }
+import ./helpers/scene { Cast, carrier_of, changing, is_refused, on, race, set_up, with_server }
 import ./network { Kind, Network, Service }
 import ./rewiring { NewService, Rewiring }
 import ./tracing { Line, Route, ServiceName }
@@ -40,9 +40,9 @@ test "only the operator registers numbers, and only free Swedish ones at a known
 test "when a number is registered for two companies at once, one gets it" {
   with_server(() => {
     operator = set_up(office()).operator
-    statuses = simulate(only: [], () => tasks.map_index(2, index => {
+    statuses = race(2, index => {
       scene.register(operator, org_numbers[index], "south", [mobile]).status()
-    }))
+    })
 
     expect statuses.sorted() == [204, 409]
   })

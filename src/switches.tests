@@ -7,7 +7,7 @@ import ./helpers/sample {
 }
 import ./helpers/scene {
   approve_with, carrier_of, changing, confirm_ownership, confirm_switch, filed_by, filing,
-  is_refused, on, register, set_up, with_server,
+  is_refused, on, race, register, set_up, with_server,
 }
 import ./rewiring { NewService }
 
@@ -249,10 +249,10 @@ test "when the last confirmation races an abort, the group goes the way of the o
     expect cast.begin(path, 1).status() == 201
     expect confirm_switch(cast.south, path, 1).status() == 200
     racers = [(cast.north, "confirm"), (cast.bakery, "abort")]
-    statuses = simulate(only: [], () => tasks.map_index(2, index => {
+    statuses = race(2, index => {
       (party, action) = racers[index]
       party.post("{path}/switches/1/{action}", "").status()
-    }))
+    })
 
     expect statuses.sorted() == [200, 409]
     winner = if statuses[0] == 200 { "south" } else { "north" }

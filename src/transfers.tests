@@ -5,7 +5,7 @@ import ./helpers/sample {
   mobile, moving, office, support, three_lines,
 }
 import ./helpers/scene {
-  Cast, approve_with, changing, filed_by, filing, is_refused, new_company, set_up, signed_in,
+  Cast, approve_with, changing, filed_by, filing, is_refused, new_company, race, set_up, signed_in,
   with_server,
 }
 import ./rewiring { NewService, Rewiring }
@@ -85,10 +85,10 @@ test "when two carriers ask for one group at once, one gets it" {
   with_server(() => {
     Cast { south, west, .. } = set_up(office())
     rivals = [(south, main_line), (west, extension)]
-    replies = simulate(only: [], () => tasks.map_index(2, index => {
+    replies = race(2, index => {
       (carrier, number) = rivals[index]
       carrier.post("/transfers", filing([moving([number])]))
-    }))
+    })
 
     expect replies.count(reply => reply.status() == 201) == 1
     expect replies.count(reply => reply.contains("number_in_transfer")) == 1

@@ -1,6 +1,7 @@
 // What the tests of the routes share. They run the real server on a simulated network, disk and
 // clock.
 import json
+import tasks
 import server/scenarios { Reply, TestClient, anonymous, as_user, checkpoint, move_clock }
 import ../booking { Proposal }
 import ../main
@@ -96,6 +97,14 @@ fn Cast.install(self, org_number: Str, network: Network) {
 
   if wiring == Rewiring {} { return }
   expect @north.patch("/companies/{org_number}", json.encode(wiring)).status() == 204
+}
+
+// Runs `count` racers at once, and returns their results by index. A scene is long, so a simulation
+// tries only some 20 orders of its tasks. This gets that many with each racer started first.
+pub fn race<T: Owned + Copy>(count: Size, racer: fn(Int) -> T) -> List<T> {
+  first = each(0..count)
+  results = simulate(only: [], () => tasks.map_index(count, at => racer((first + at) % count)))
+  results[count - first..] + results[..count - first]
 }
 
 pub fn carrier_of(client: TestClient, number: Str) -> Text {
